@@ -1,0 +1,64 @@
+# Notes
+
+## Open questions
+The brief leaves these open. Each says what the app does until the owner decides otherwise.
+
+1. **Whose wait is a "longer wait"?** The member's: the time since they submitted their oldest
+   eligible question. So putting a new question first doesn't cost them their place.
+2. **Do turns ever start again from zero,** as after an election? No. They're counted over all the
+   papers, so a new member goes first in each round until they've caught up.
+3. **Does a carried question keep its number?** Numbers belong to a paper, and start at 1. The
+   question keeps its number on the old paper, gets another on the new one, and each links to the
+   other.
+4. **May the clerk rearrange the proposal?** No. The clerk can change the places and the ministers,
+   or hold a question back with a reason that its member sees, and the list is then proposed afresh.
+5. **Does a withdrawn question's text stay public?** Yes, if it was published. It's marked withdrawn.
+
+## Rules that must always hold
+### Who may see and do what
+- **A visitor** reads and searches the published papers, their answers, and each member's turns.
+- **A member** also sees the coming sittings, and submits, rewords, ranks and withdraws their own
+  questions.
+- **The clerk** sees every waiting question, keeps the lists of people and ministers, sets up
+  sittings, holds questions back, publishes papers and records answers. The clerk asks no questions.
+
+### Fairness
+- No member gets a second place while another with an eligible question has none. The same goes for
+  a third place, and so on.
+- In each round, members who've had fewer turns go first, and then those who've waited longer.
+- A member's places go to their eligible questions in the order that they ranked them.
+- No place is left empty while an eligible question waits, and no paper has more questions than places.
+- Only an answered question costs a turn. One that wasn't reached costs none, and returns to the pool
+  with its rank and its wait.
+- Nobody's question is lost, and one that was answered or withdrawn is never listed again.
+
+### Privacy
+- Members can't see each other's unpublished questions, or tell that there are any. Nor can visitors.
+- Only its member can submit, reword, rank or withdraw a question.
+
+### The record
+- A published paper never changes: not its numbers, its wording or its names, even when a question is
+  withdrawn.
+- The clerk publishes exactly the list that they were looking at, or nothing.
+- Only the clerk publishes a paper, records an answer or closes a sitting.
+- Once the next paper is published, which questions were answered on the one before is settled.
+
+## Other rules
+- A question is *eligible* for a sitting if it's waiting, its minister attends, the clerk isn't
+  holding it, and its member still serves.
+- Nobody joins by themselves. The clerk invites each person, as a member or as a clerk.
+- Days are those of the server's time zone.
+- A sitting has 1 to 60 places and at least one minister, and can't be set for a day that has passed.
+- Papers are published in the order of their sittings, no later than the day itself, and never empty.
+- One paper is open at a time. The clerk closes it before publishing the next, so that turns are up
+  to date and unreached questions can be carried forward.
+- Answers are recorded from the day of the sitting. Closing a sitting before its day calls it off.
+- The clerk can reopen the latest paper. An answer's wording can be corrected at any time, and the
+  paper says so if that's after it was closed.
+- Rewording a question keeps its wait, and ends the clerk's hold. Once it has been published it can't
+  be reworded, even if it's carried forward.
+- A member can withdraw a question until its answer is recorded. Nobody else gets its place. If it's
+  withdrawn on or after the sitting's day the clerk can still record that it was answered, so that
+  nobody saves a turn by withdrawing a question that they've asked.
+- Questions are put to an office, so they stay when its holder changes. A retired office takes no new
+  questions or sittings, and can't be retired while it's down to attend one.
