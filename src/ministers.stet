@@ -1,0 +1,47 @@
+// The offices that questions are put to. The clerk keeps them up to date.
+import calls { Edit }
+import unicode
+import server/backend { Staff }
+import ./model { Minister, Post }
+import ./state { State }
+
+pub data ListedMinister { key id: Int, post: Post, is_retired: Bool }
+
+export query list(_clerk: Staff, db: State) -> List<ListedMinister> { all(db) }
+
+export mutation add(_clerk: Staff, edit db: State, post: Post) {
+  id = db.ministers.size() + 1  // A minister is never removed, so this hasn't been used.
+  check_office_is_free(db, id, post.office)
+  db.ministers.put(id, Minister { post })
+}
+
+export mutation update(_clerk: Staff, edit db: State, id: Int, change: Edit<Post>) -> Post {
+  saved = find(db, id)
+  post = change.over(saved.post)
+  check_office_is_free(db, id, post.office)
+  db.ministers.put(id, Minister { ..saved, post })
+  post
+}
+
+export mutation set_retired(_clerk: Staff, edit db: State, id: Int, is_retired: Bool) {
+  db.ministers.put(id, Minister { ..find(db, id), is_retired })
+}
+
+pub fn all(db: State) -> List<ListedMinister> {
+  db.ministers.all().to_list().map(((id, minister)) => {
+    ListedMinister { id, post: minister.post, is_retired: minister.is_retired }
+  })
+}
+
+pub fn find(db: State, id: Int) -> Minister {
+  db.ministers.get(id) else fail calls.not_found("There's no such minister.")
+}
+
+fn check_office_is_free(db: State, id: Int, office: Str) {
+  name = unicode.name_key(office)
+  for other in all(db) {
+    if other.id != id and unicode.name_key(other.post.office) == name {
+      fail calls.invalid("That office is already on the list.", field: "office")
+    }
+  }
+}
