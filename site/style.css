@@ -19,3 +19,15 @@
 .sign-in-again[open] { display: grid; gap: 1rem }
 .sign-in-again > .row { order: -1 }
 .sign-in-again::backdrop { background: var(--background) }
+
+/* A question looks the same wherever it's shown. */
+.question { display: grid; gap: 0.375rem; flex: 1; min-width: 0; overflow-wrap: anywhere }
+.question h3 { font-size: 1.15rem }
+.byline { color: var(--muted-foreground); font-size: 0.875rem }
+.wording { font-family: var(--font-serif); font-size: 1.0625rem; line-height: 1.5; white-space: pre-line }
+.numeral {
+  min-width: 1.75rem;
+  color: var(--primary-text);
+  font: 700 1.5rem/1.1 var(--font-serif);
+  font-variant-numeric: lining-nums tabular-nums;
+}

@@ -1,10 +1,12 @@
 import server/access_test { Customer }
-import server/scenarios { anonymous }
+import server/scenarios { TestClient, anonymous }
 import server/two_worlds
 import ./account { joined, signed_in }
+import ./chamber { ask, open_chamber, wording }
 import ./main { play }
 import ./model { Profile }
 import ./people { invited }
+import ./questions
 
 with scenarios
 
@@ -12,7 +14,7 @@ with scenarios
 // finds each export by itself.
 test "each route keeps users apart" {
   set_time_limit(5m)
-  access_test.run(play, set_up_users, [:shared("/_calls/reset/*")])
+  access_test.run(play_in_chamber, set_up_users, [:shared("/_calls/reset/*")])
 }
 
 // This plays a scene twice, changing only a secret, and fails if any route then sends an outsider
@@ -20,13 +22,40 @@ test "each route keeps users apart" {
 test "only the clerk can tell what a member's email address is" {
   set_time_limit(5m)
   two_worlds.run(play, worlds => {
-    (clerk, bo, ann) = (signed_in("clerk"), joined("bo"), Profile { name: "Ann" })
+    (clerk, bo, ann) = (open_chamber(), joined("bo"), Profile { name: "Ann" })
     _ = worlds.secretly_either(
       owner: clerk,
       outsiders: [bo, anonymous()],
       () => clerk.post_call(Server.people.invite(ann, "ann@example.com", :member)),
       () => clerk.post_call(Server.people.invite(ann, "amy@example.com", :member)),
     )
+
+    use_own_desk(bo)
+  })
+}
+
+test "nobody but the clerk can tell that a member has submitted a question" {
+  set_time_limit(5m)
+  two_worlds.run(play, worlds => {
+    (_, ann, bo) = (open_chamber(), joined("ann"), joined("bo"))
+    _ = worlds.secretly(owner: ann, outsiders: [bo, anonymous()], () => {
+      ann.post_call(Server.questions.submit(wording("Beds")))
+    })
+
+    use_own_desk(bo)
+  })
+}
+
+// Makes the calls whose arguments two_worlds can't make up.
+fn use_own_desk(member: TestClient) {
+  ask(member, "Nurses")
+  member.send(Server.questions.move(1, none))
+}
+
+fn play_in_chamber(scene: fn()) {
+  play(() => {
+    _ = open_chamber()
+    scene()
   })
 }
 
@@ -34,6 +63,7 @@ test "only the clerk can tell what a member's email address is" {
 fn set_up_users(name: Str) -> Customer {
   (member, signed_out, clerk) = (joined(name), joined("old-{name}"), signed_in("clerk"))
   expect signed_out.post("/_calls/sign_out", "").status() == 204
+  ask(member, "Beds")
   (leaver, leaver_id) = invited("left-{name}", :clerk)
   Customer {
     people: [member],

@@ -25,3 +25,21 @@ pub type Office = Text
 pub data Post { office: Office, holder: Name }
 
 pub data Minister { post: Post, is_retired: Bool = false }
+
+// ## Questions
+
+pub type Subject = Text
+  where not it.is_blank() and it.char_count() <= 80, "Give a subject of up to 80 characters."
+
+pub type QuestionText = Text
+  where not it.is_blank() and it.char_count() <= 1_000,
+    "Write your question, in up to 1,000 characters."
+
+pub data Wording { minister_id: Int, subject: Subject, text: QuestionText }
+
+// A member's id and a serial. Each member's serials run from 1, so that they say nothing about how
+// many questions the others have.
+pub type QuestionId = (Text, Int)
+
+// A lower `rank` is asked sooner. Ranks are only compared between one member's questions.
+pub data Question { wording: Wording, submitted_at: Moment, rank: Int, is_withdrawn: Bool = false }

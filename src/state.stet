@@ -1,14 +1,16 @@
 // What the server saves, and the rules that every change has to follow. Rows are held in memory,
 // and each change is synced to a log on disk before the reply is sent.
 import server/members
+import server/private_rows { Private }
 import server/saved_state
 import server/store
-import ./model { Minister, Person }
+import ./model { Minister, Person, Question, QuestionId }
 import ./roles { Role }
 
 pub type State {
   pub people: store.Table<Text, Person> = store.Table(),      // by account id
   pub ministers: store.Table<Int, Minister> = store.Table(),  // by id, from 1
+  pub questions: store.Table<QuestionId, Private<Question>> = store.Table(),
 }
 
 pub State is store.Tables
@@ -32,7 +34,7 @@ pub State is saved_state.Stored {
   // This runs after every change, and nothing is saved if a rule is broken. Each `proved require`
   // also has the prover show that no mutation breaks that rule.
   fn rules(before: State, after: State, edit tx: saved_state.Tx) {
-    State { people, ministers } = after
+    State { people, ministers, questions } = after
     is_clerk = tx.role >= Role.clerk.rank()
 
     // The first clerk is added as the server starts, by a change in their own name.
@@ -44,5 +46,11 @@ pub State is saved_state.Stored {
 
     same_ministers = ministers.all_changes(before.ministers, (_, _, _) => false)
     tx.guard_rule("only the clerk changes the ministers", is_clerk or same_ministers)
+
+    only_own = questions.all_changes(before.questions, (id, _, stored) => {
+      id.0 == tx.user_id and stored?.owner == tx.user_id
+    })
+
+    tx.guard_rule("only its member changes a question, and nobody removes it", only_own)
   }
 }

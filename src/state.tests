@@ -1,16 +1,26 @@
 // These tests break each rule in `State.rules` on purpose. The mutations never do, so nothing else
 // would notice if a rule were weakened or removed.
-import ./model { Post, Profile }
+import ./model { Post, Profile, Wording }
 
 fn member(name: Str) -> Person { Person { profile: Profile { name }, role: :member } }
 
 const minister = Minister { post: Post { office: "Treasurer", holder: "Tom" } }
 
-// Ann and Bo are members, and there are two ministers.
+fn question(owner: Str, rank: Int = 1) -> Private<Question> {
+  wording = Wording { minister_id: 1, subject: "Beds", text: "How many?" }
+  Private(owner, Question { wording, submitted_at: Moment.epoch(), rank })
+}
+
+// Ann has two questions for the one minister, and Bo has one.
 fn chamber() -> State {
   var db = State {}
   for id in ["ann", "bo"] { db.people.insert(id, member(id)) }
-  for id in 1..=2 { db.ministers.insert(id, minister) }
+  db.ministers.insert(1, minister)
+  for serial in 1..=2 {
+    db.questions.insert(("ann", serial), question("ann", serial))
+  }
+
+  db.questions.insert(("bo", 1), question("bo"))
   db
 }
 
@@ -33,4 +43,14 @@ test "only the clerk changes the ministers" {
   expect broken_rule(chamber(), "clerk", db => db.ministers.put(3, minister)) is none
   expect broken_rule(chamber(), "ann", db => db.ministers.put(3, minister))
     == "only the clerk changes the ministers"
+}
+
+test "only its member changes a question, and nobody removes it" {
+  rule = "only its member changes a question, and nobody removes it"
+  id: QuestionId = ("ann", each(1, 3))
+  other = each("bo", "clerk")
+  expect broken_rule(chamber(), "ann", db => db.questions.put(id, question("ann", 9))) is none
+  expect broken_rule(chamber(), other, db => db.questions.put(id, question("ann", 9))) == rule
+  expect broken_rule(chamber(), "ann", db => db.questions.put(id, question("bo"))) == rule
+  expect broken_rule(chamber(), "ann", db => db.questions.remove(("ann", 1))) == rule
 }

@@ -5,6 +5,7 @@ import ./layout { Shell }
 import ./account_screen
 import ./ministers_screen
 import ./people_screen
+import ./questions_screen
 import ./reset_screens
 import ./sign_in { SignInForm }
 

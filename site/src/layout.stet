@@ -31,6 +31,11 @@ pub view Shell(children: view()) in Layout {
       <a class="brand" href="/"><Icon name={icons.landmark}/>"Question Paper"</a>
       <nav>
         <NavLink href="/" section={none}><Icon name={icons.scroll_text}/>"Latest"</NavLink>
+        if @me?.role == :member {
+          <NavLink href="/questions" section="questions">
+            <Icon name={icons.pen_line}/>"My questions"
+          </NavLink>
+        }
       </nav>
       <div class="row">
         if @me is some(me) {

@@ -7,7 +7,9 @@ view SignInScreen() at "/sign-in" in Shell {
   live me = await Server.account.me()
 
   task go_to_work {
-    if @me is not none { router.replace("/") }
+    if @me is some(me) {
+      router.replace(if me.role is :clerk { "/people" } else { "/questions" })
+    }
   }
 
   <title>"Sign in"</title>

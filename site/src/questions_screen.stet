@@ -1,0 +1,76 @@
+// A member's own questions.
+import extra/sortable { Move, Place, Sortable }
+import ../../src/ministers { ListedMinister }
+import ../../src/questions { OwnQuestion }
+import ./layout { Shell }
+import ./own_question { OwnQuestionCard }
+import ./question_form { NewQuestionForm }
+
+view QuestionsScreen() at "/questions" in Shell {
+  live desk = await Server.questions.desk()
+
+  <title>"My questions"</title>
+  <hgroup>
+    <h1>"My questions"</h1>
+    <p>"Only you and the clerk can see a question until it's published."</p>
+  </hgroup>
+  <div class="columns">
+    <div class="wide stack">
+      <h2>"Waiting"</h2>
+      <Ranking waiting={@desk.waiting} ministers={@desk.ministers}/>
+      if not @desk.finished.is_empty() {
+        <h2>"Earlier"</h2>
+        <ul class="list" id="finished">
+          for own in @desk.finished key own.version.serial {
+            <li><OwnQuestionCard own={own} ministers={@desk.ministers}/></li>
+          }
+        </ul>
+      }
+    </div>
+    <aside class="stack">
+      if @desk.ministers.all(minister => minister.is_retired) {
+        <p class="empty">"You can ask questions once the clerk has added the ministers."</p>
+      } else {
+        <NewQuestionForm ministers={@desk.ministers}/>
+      }
+    </aside>
+  </div>
+}
+
+view Ranking(waiting: [OwnQuestion], ministers: [ListedMinister]) {
+  // A move shows at once, and goes back by itself if the server refuses it.
+  live ranked =
+    with_moves(waiting, Server.questions.move.pending.map(it => (it.args.serial, it.args.before)))
+
+  if waiting.is_empty() {
+    <p class="empty">"You have no questions waiting."</p>
+  } else {
+    <p class="muted">
+      "Drag them into the order that you'd like them asked. Your place at a sitting goes to the highest one whose minister is there."
+    </p>
+    <Sortable
+      id={own => own.version.serial}
+      class="ranking"
+      items={@ranked}
+      name={own => Text(own.version.wording.subject)}
+      label="Your order"
+      by_handle_only
+      on.move={Server.questions.move(value.id, value.before)}
+    >
+      view row(own) {
+        <span class="numeral">"{(@ranked.find(own) else 0) + 1}"</span>
+        <OwnQuestionCard own={own} ministers={ministers}/>
+      }
+    </Sortable>
+  }
+}
+
+fn with_moves(waiting: [OwnQuestion], moves: [(Int, Int?)]) -> List<OwnQuestion> {
+  var ranked: List<OwnQuestion> = copy waiting
+  last = Place { list: 0, index: waiting.size }
+  for (id, before) in moves {
+    Move { id, before, from: last, to: last }.apply(edit ranked, own => own.version.serial)
+  }
+
+  ranked
+}

@@ -1,0 +1,45 @@
+// Who may see and do what. An export that takes `Staff` is for the clerk alone, and any other gets
+// its private rows from here.
+import calls
+import server/backend { User }
+import server/private_rows { Private }
+import ./model { Question, QuestionId }
+import ./roles { Role }
+import ./state { State }
+
+// This is the only way for an export to look inside a private row (see main.stet).
+pub fn open<T>(user: User, stored: Private<T>) -> read T? {
+  from stored
+
+  claim (result is not none) == (stored.owner == user.id or user.role >= Role.clerk.rank())
+
+  stored.read(private_rows.read_as(if is_clerk(user) { stored.owner } else { user.id }))
+}
+
+fn is_clerk(user: User) -> Bool { user.role >= Role.clerk.rank() }
+
+pub fn check_is_member(user: User) {
+  if is_clerk(user) { fail calls.forbidden("Only members ask questions.") }
+}
+
+pub data Filed { id: QuestionId, question: Question }
+
+// In the order that the member has ranked them.
+pub fn own_questions(db: State, user: User) -> List<Filed> {
+  check_is_member(user)
+  rows = db.questions.all().under(user.id).to_list()
+  opened(user, rows).sorted_by(it => it.question.rank)
+}
+
+pub fn own_question(db: State, user: User, serial: Int) -> Question {
+  check_is_member(user)
+  if db.questions.get((user.id, serial)) is some(stored) and open(user, stored) is some(question) {
+    return question
+  }
+
+  fail calls.not_found("You have no such question.")
+}
+
+fn opened(user: User, rows: [(QuestionId, Private<Question>)]) -> List<Filed> {
+  rows.filter_map(((id, stored)) => Filed { id, question: try open(user, stored) })
+}
