@@ -31,3 +31,16 @@
   font: 700 1.5rem/1.1 var(--font-serif);
   font-variant-numeric: lining-nums tabular-nums;
 }
+
+.date-tile {
+  display: grid;
+  flex: none;
+  width: 3rem;
+  overflow: hidden;
+  border: 1px solid var(--border);
+  border-radius: var(--radius);
+  background: var(--card);
+  text-align: center;
+}
+.date-tile span { background: var(--primary); color: var(--primary-foreground); font-size: 0.7rem; text-transform: uppercase }
+.date-tile b { font: 700 1.25rem/1.5 var(--font-serif) }

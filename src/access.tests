@@ -1,8 +1,9 @@
+import calls { Edit }
 import server/access_test { Customer }
 import server/scenarios { TestClient, anonymous }
 import server/two_worlds
 import ./account { joined, signed_in }
-import ./chamber { ask, open_chamber, wording }
+import ./chamber { ask, open_chamber, set_up, wording }
 import ./main { play }
 import ./model { Profile }
 import ./people { invited }
@@ -14,7 +15,10 @@ with scenarios
 // finds each export by itself.
 test "each route keeps users apart" {
   set_time_limit(5m)
-  access_test.run(play_in_chamber, set_up_users, [:shared("/_calls/reset/*")])
+  access_test.run(play_in_chamber, set_up_users, [
+    :shared("/_calls/reset/*"),
+    :shared_reply("/_calls/sittings/list"),
+  ])
 }
 
 // This plays a scene twice, changing only a secret, and fails if any route then sends an outsider
@@ -64,11 +68,18 @@ fn set_up_users(name: Str) -> Customer {
   (member, signed_out, clerk) = (joined(name), joined("old-{name}"), signed_in("clerk"))
   expect signed_out.post("/_calls/sign_out", "").status() == 204
   ask(member, "Beds")
-  (leaver, leaver_id) = invited("left-{name}", :clerk)
+  _ = member.send(Server.questions.reword(1, Edit.of(wording("Beds"), wording("Wards"))))
+  (leaver, leaver_id) = invited("left-{name}")
+  ask(leaver, "Nurses")
+  _ = set_up(clerk)
   Customer {
     people: [member],
     staff: [copy clerk],
-    staff_only: ["/_calls/people/*", "/_calls/ministers/*"],
+    staff_only: [
+      "/_calls/people/*",
+      "/_calls/ministers/*",
+      "/_calls/sittings/* except /_calls/sittings/list",
+    ],
     refused: [(signed_out, "/_calls/account/my_email")],
     leavers: [(leaver, clerk.new_call(Server.people.set_left(leaver_id, true)))],
   }

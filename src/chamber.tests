@@ -1,9 +1,11 @@
 // What the scenes share: a legislature to play in, and short ways to act in it.
+import time
 import server/scenarios { TestClient }
 import ./account { signed_in }
 import ./ministers
-import ./model { Post, Subject, Wording }
+import ./model { Places, Plan, Post, Subject, Wording }
 import ./questions { OwnQuestion }
+import ./sittings
 
 pub const health = 1
 pub const transport = 2
@@ -33,4 +35,16 @@ pub fn own(member: TestClient, subject: Str) -> OwnQuestion {
   desk = member.send(Server.questions.desk())
   all = desk.waiting + desk.finished
   copy (all.first_where(it => it.version.wording.subject == subject) else panic("not theirs"))
+}
+
+pub fn march(day: Int) -> time.Date { time.Date.of(2027, 3, day) else panic("not in March") }
+
+// Sets up a sitting, and returns its id. A scene begins on day 1.
+pub fn set_up(
+  clerk: TestClient,
+  day: Int = 1,
+  places: Places = 3,
+  attending: [Int] = [health, transport],
+) -> Int {
+  clerk.send(Server.sittings.add(Plan { date: march(day), places, minister_ids: attending }))
 }

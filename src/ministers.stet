@@ -24,6 +24,10 @@ export mutation update(_clerk: Staff, edit db: State, id: Int, change: Edit<Post
 }
 
 export mutation set_retired(_clerk: Staff, edit db: State, id: Int, is_retired: Bool) {
+  if is_retired and db.sittings.all().values().any(it => it.plan.minister_ids.has(id)) {
+    fail calls.invalid("That minister is down to attend a sitting. Change the sitting first.")
+  }
+
   db.ministers.put(id, Minister { ..find(db, id), is_retired })
 }
 
@@ -35,6 +39,13 @@ pub fn all(db: State) -> List<ListedMinister> {
 
 pub fn find(db: State, id: Int) -> Minister {
   db.ministers.get(id) else fail calls.not_found("There's no such minister.")
+}
+
+pub fn check_in_office(db: State, id: Int, field: Str) {
+  Minister { post, is_retired } = find(db, id)
+  if is_retired {
+    fail calls.invalid("The office of {post.office} has been retired.", field: field)
+  }
 }
 
 fn check_office_is_free(db: State, id: Int, office: Str) {

@@ -1,4 +1,5 @@
 // The rows that the server saves. A form shows the message that follows each `where`.
+import time
 import ./roles { Role }
 
 // ## People
@@ -43,3 +44,12 @@ pub type QuestionId = (Text, Int)
 
 // A lower `rank` is asked sooner. Ranks are only compared between one member's questions.
 pub data Question { wording: Wording, submitted_at: Moment, rank: Int, is_withdrawn: Bool = false }
+
+// ## Sittings
+
+pub type Places = Int where 1 <= it <= 60, "Choose from 1 to 60 places."
+
+// A sitting whose paper hasn't been published yet.
+pub data Sitting { plan: Plan }
+
+pub data Plan { date: time.Date, places: Places, minister_ids: List<Int> }

@@ -46,7 +46,7 @@ fn version_of(serial: Int, question: Question) -> Version {
 // A new question goes last in the member's order.
 export mutation submit(user: User, edit db: State, now: Now, wording: Wording) {
   access.check_is_member(user)
-  check_minister(db, wording)
+  ministers.check_in_office(db, wording.minister_id, field: "minister_id")
   serial = db.questions.count_under(user.id) + 1  // A question is never removed.
   question = Question { wording, submitted_at: now, rank: serial }
   db.questions.insert((user.id, serial), Private(user.id, question))
@@ -56,7 +56,7 @@ export mutation reword(user: User, edit db: State, serial: Int, change: Edit<Wor
   saved = access.own_question(db, user, serial)
   if saved.is_withdrawn { fail calls.invalid("You've withdrawn this question.") }
   wording = change.over(saved.wording)
-  check_minister(db, wording)
+  ministers.check_in_office(db, wording.minister_id, field: "minister_id")
   db.questions.put((user.id, serial), Private(user.id, Question { ..saved, wording }))
   wording
 }
@@ -83,10 +83,4 @@ export mutation withdraw(user: User, edit db: State, seen: Seen<Version>) {
   if saved.is_withdrawn { return }
   seen.check_unchanged(version_of(serial, saved))
   db.questions.put((user.id, serial), Private(user.id, Question { ..saved, is_withdrawn: true }))
-}
-
-fn check_minister(db: State, wording: Wording) {
-  if ministers.find(db, wording.minister_id).is_retired {
-    fail calls.invalid("That office has been retired. Choose another.", field: "minister_id")
-  }
 }

@@ -7,6 +7,7 @@ import ./ministers
 import ./people
 import ./questions
 import ./reset
+import ./sittings
 import ./state { database }
 
 pub fn config() -> http.Config {
@@ -22,6 +23,7 @@ pub fn add(edit router: backend.Router) {
   people.add_routes(edit router)
   questions.add_routes(edit router)
   reset.add_routes(edit router)
+  sittings.add_routes(edit router)
   backend.add_sign_out(edit router, database)
   router.background(() => account_mail.send_links(database))
 }

@@ -4,13 +4,15 @@ import server/members
 import server/private_rows { Private }
 import server/saved_state
 import server/store
-import ./model { Minister, Person, Question, QuestionId }
+import ./model { Minister, Person, Question, QuestionId, Sitting }
 import ./roles { Role }
 
 pub type State {
   pub people: store.Table<Text, Person> = store.Table(),      // by account id
   pub ministers: store.Table<Int, Minister> = store.Table(),  // by id, from 1
   pub questions: store.Table<QuestionId, Private<Question>> = store.Table(),
+  pub sittings: store.Table<Int, Sitting> = store.Table(),  // by id
+  pub last_sitting_id: Int = 0,
 }
 
 pub State is store.Tables
@@ -34,7 +36,7 @@ pub State is saved_state.Stored {
   // This runs after every change, and nothing is saved if a rule is broken. Each `proved require`
   // also has the prover show that no mutation breaks that rule.
   fn rules(before: State, after: State, edit tx: saved_state.Tx) {
-    State { people, ministers, questions } = after
+    State { people, ministers, questions, sittings, last_sitting_id: _ } = after
     is_clerk = tx.role >= Role.clerk.rank()
 
     // The first clerk is added as the server starts, by a change in their own name.
@@ -46,6 +48,9 @@ pub State is saved_state.Stored {
 
     same_ministers = ministers.all_changes(before.ministers, (_, _, _) => false)
     tx.guard_rule("only the clerk changes the ministers", is_clerk or same_ministers)
+
+    same_sittings = sittings.all_changes(before.sittings, (_, _, _) => false)
+    tx.guard_rule("only the clerk changes the sittings", is_clerk or same_sittings)
 
     only_own = questions.all_changes(before.questions, (id, _, stored) => {
       id.0 == tx.user_id and stored?.owner == tx.user_id

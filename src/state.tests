@@ -1,6 +1,7 @@
 // These tests break each rule in `State.rules` on purpose. The mutations never do, so nothing else
 // would notice if a rule were weakened or removed.
-import ./model { Post, Profile, Wording }
+import time
+import ./model { Plan, Post, Profile, Wording }
 
 fn member(name: Str) -> Person { Person { profile: Profile { name }, role: :member } }
 
@@ -43,6 +44,13 @@ test "only the clerk changes the ministers" {
   expect broken_rule(chamber(), "clerk", db => db.ministers.put(3, minister)) is none
   expect broken_rule(chamber(), "ann", db => db.ministers.put(3, minister))
     == "only the clerk changes the ministers"
+}
+
+test "only the clerk changes the sittings" {
+  sitting = Sitting { plan: Plan { date: time.date(Moment.epoch()), places: 2, minister_ids: [1] } }
+  expect broken_rule(chamber(), "clerk", db => db.sittings.put(1, sitting)) is none
+  expect broken_rule(chamber(), "ann", db => db.sittings.put(1, sitting))
+    == "only the clerk changes the sittings"
 }
 
 test "only its member changes a question, and nobody removes it" {

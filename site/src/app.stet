@@ -8,6 +8,8 @@ import ./people_screen
 import ./questions_screen
 import ./reset_screens
 import ./sign_in { SignInForm }
+import ./sitting_screen
+import ./sittings_screen
 
 const config = site.Config {}
 

@@ -36,6 +36,11 @@ pub view Shell(children: view()) in Layout {
             <Icon name={icons.pen_line}/>"My questions"
           </NavLink>
         }
+        if @me?.role == :clerk {
+          <NavLink href="/sittings" section="sittings">
+            <Icon name={icons.calendar_days}/>"Sittings"
+          </NavLink>
+        }
       </nav>
       <div class="row">
         if @me is some(me) {

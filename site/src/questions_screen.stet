@@ -1,13 +1,17 @@
 // A member's own questions.
+import locale
 import extra/sortable { Move, Place, Sortable }
 import ../../src/ministers { ListedMinister }
 import ../../src/questions { OwnQuestion }
+import ../../src/sittings { ListedSitting }
 import ./layout { Shell }
 import ./own_question { OwnQuestionCard }
+import ./parts { DateTile, offices }
 import ./question_form { NewQuestionForm }
 
 view QuestionsScreen() at "/questions" in Shell {
   live desk = await Server.questions.desk()
+  live sittings = await Server.sittings.list()
 
   <title>"My questions"</title>
   <hgroup>
@@ -33,8 +37,29 @@ view QuestionsScreen() at "/questions" in Shell {
       } else {
         <NewQuestionForm ministers={@desk.ministers}/>
       }
+      <ComingSittings coming={@sittings.filter(sitting => not sitting.has_passed)}/>
     </aside>
   </div>
+}
+
+view ComingSittings(coming: [ListedSitting]) {
+  <h2>"Coming sittings"</h2>
+  if coming.is_empty() {
+    <p class="muted">"None is set up yet. Your questions will wait for one."</p>
+  }
+  <ul class="list" id="coming">
+    for sitting in coming {
+      <li>
+        <DateTile date={sitting.plan.date}/>
+        <div>
+          {locale.date(sitting.plan.date, :full)}
+          <small>
+            "{sitting.plan.places.with_noun("place", "places")} · {offices(sitting.attending)}"
+          </small>
+        </div>
+      </li>
+    }
+  </ul>
 }
 
 view Ranking(waiting: [OwnQuestion], ministers: [ListedMinister]) {

@@ -8,7 +8,7 @@ view SignInScreen() at "/sign-in" in Shell {
 
   task go_to_work {
     if @me is some(me) {
-      router.replace(if me.role is :clerk { "/people" } else { "/questions" })
+      router.replace(if me.role is :clerk { "/sittings" } else { "/questions" })
     }
   }
 
