@@ -44,3 +44,16 @@
 }
 .date-tile span { background: var(--primary); color: var(--primary-foreground); font-size: 0.7rem; text-transform: uppercase }
 .date-tile b { font: 700 1.25rem/1.5 var(--font-serif) }
+
+/* A paper, or the draft of one, is drawn as a sheet with its numbers down the margin. */
+.sheet {
+  display: grid;
+  gap: 1.25rem;
+  padding: clamp(1rem, 4vw, 2.5rem);
+  border: 1px solid var(--border);
+  border-radius: var(--radius);
+  background: var(--card);
+}
+.entries { margin: 0; padding: 0; list-style: none }
+.entries > li { display: flex; gap: 0.75rem; margin: 0; padding-block: 1.25rem; border-top: 1px solid var(--border) }
+.byline b { color: var(--foreground); font-weight: 600 }

@@ -1,7 +1,7 @@
 // Who may see and do what. An export that takes `Staff` is for the clerk alone, and any other gets
 // its private rows from here.
 import calls
-import server/backend { User }
+import server/backend { Staff, User }
 import server/private_rows { Private }
 import ./model { Question, QuestionId }
 import ./roles { Role }
@@ -33,11 +33,23 @@ pub fn own_questions(db: State, user: User) -> List<Filed> {
 
 pub fn own_question(db: State, user: User, serial: Int) -> Question {
   check_is_member(user)
-  if db.questions.get((user.id, serial)) is some(stored) and open(user, stored) is some(question) {
+  one_question(db, user, (user.id, serial))
+}
+
+pub fn all_questions(db: State, clerk: Staff) -> List<Filed> {
+  opened(User.of_staff(clerk), db.questions.all().to_list())
+}
+
+pub fn any_question(db: State, clerk: Staff, id: QuestionId) -> Question {
+  one_question(db, User.of_staff(clerk), id)
+}
+
+fn one_question(db: State, user: User, id: QuestionId) -> Question {
+  if db.questions.get(id) is some(stored) and open(user, stored) is some(question) {
     return question
   }
 
-  fail calls.not_found("You have no such question.")
+  fail calls.not_found("There's no such question.")
 }
 
 fn opened(user: User, rows: [(QuestionId, Private<Question>)]) -> List<Filed> {

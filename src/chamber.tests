@@ -4,6 +4,7 @@ import server/scenarios { TestClient }
 import ./account { signed_in }
 import ./ministers
 import ./model { Places, Plan, Post, Subject, Wording }
+import ./proposals
 import ./questions { OwnQuestion }
 import ./sittings
 
@@ -47,4 +48,9 @@ pub fn set_up(
   attending: [Int] = [health, transport],
 ) -> Int {
   clerk.send(Server.sittings.add(Plan { date: march(day), places, minister_ids: attending }))
+}
+
+// The subjects on the list that's proposed for a sitting.
+pub fn proposed(clerk: TestClient, sitting: Int) -> List<Text> {
+  clerk.send(Server.proposals.show(sitting)).draft.entries.map(it => Text(it.printed.subject))
 }

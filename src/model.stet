@@ -53,3 +53,10 @@ pub type Places = Int where 1 <= it <= 60, "Choose from 1 to 60 places."
 pub data Sitting { plan: Plan }
 
 pub data Plan { date: time.Date, places: Places, minister_ids: List<Int> }
+
+// ## Papers
+
+// A question as it stands on a paper, with the names as they were at the time.
+pub data Printed { member: Profile, minister: Post, subject: Subject, text: QuestionText }
+
+pub data Entry { question_id: QuestionId, printed: Printed }

@@ -106,6 +106,6 @@ export mutation set_left(clerk: Staff, edit db: State, edit tx: Tx, id: Text, ha
   db.people.put(id, Person { ..find(db, id), has_left })
 }
 
-fn find(db: State, id: Str) -> Person {
+pub fn find(db: State, id: Str) -> Person {
   db.people.get(id) else fail calls.not_found("That person is no longer on the list.")
 }

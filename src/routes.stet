@@ -5,6 +5,7 @@ import ./account
 import ./account_mail
 import ./ministers
 import ./people
+import ./proposals
 import ./questions
 import ./reset
 import ./sittings
@@ -21,6 +22,7 @@ pub fn add(edit router: backend.Router) {
   account.add_routes(edit router)
   ministers.add_routes(edit router)
   people.add_routes(edit router)
+  proposals.add_routes(edit router)
   questions.add_routes(edit router)
   reset.add_routes(edit router)
   sittings.add_routes(edit router)

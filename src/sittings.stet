@@ -13,10 +13,6 @@ export query list(_user: User, db: State, now: Now, zone: ServerZone) -> List<Li
   in_order(db).map(((id, sitting)) => describe(db, id, sitting.plan, today(now, zone)))
 }
 
-export query one(_clerk: Staff, db: State, now: Now, zone: ServerZone, id: Int) -> ListedSitting {
-  describe(db, id, find(db, id), today(now, zone))
-}
-
 export mutation add(_clerk: Staff, edit db: State, now: Now, zone: ServerZone, plan: Plan) -> Int {
   db.last_sitting_id += 1
   db.sittings.put(db.last_sitting_id, Sitting { plan: checked(db, plan, today(now, zone)) })

@@ -1,7 +1,7 @@
 // Small pieces that several screens draw.
 import locale
 import time
-import ../../src/model { Post }
+import ../../src/model { Post, Printed }
 
 // A leaf from a calendar. The date is always written beside it, so a screen reader skips this.
 pub view DateTile(date: time.Date) {
@@ -9,6 +9,21 @@ pub view DateTile(date: time.Date) {
     <span>{locale.date(date, :short_month)}</span>
     <b>"{date.day}"</b>
   </span>
+}
+
+// A row of a paper. `children` goes under the question.
+pub view PrintedQuestion(number: Int, printed: Printed, children: view()) {
+  <span class="numeral">"{number}"</span>
+  <article class="question">
+    <h3>{printed.subject}</h3>
+    <p class="byline">
+      <b>{printed.member.name}</b>
+      if not printed.member.constituency.is_blank() { " ({printed.member.constituency})" }
+      " to the {printed.minister.office}"
+    </p>
+    <p class="wording">{printed.text}</p>
+    children()
+  </article>
 }
 
 pub fn offices(attending: [Post]) -> Text { attending.map(post => Text(post.office)).join(", ") }

@@ -4,14 +4,17 @@ import locale
 import router
 import widgets/dialog
 import ../../src/ministers
+import ../../src/proposals
 import ../../src/sittings { ListedSitting }
 import ./layout { Shell }
 import ./parts { offices }
+import ./proposal { ProposedList }
 import ./sitting_form { SittingEditor }
 
 view SittingScreen(id: Int) at "/sittings/{id}" in Shell {
   live all_ministers = await Server.ministers.list()
-  live sitting = await Server.sittings.one(id)
+  live proposal = await Server.proposals.show(id)
+  live sitting = @proposal.sitting
   var is_editing = false
 
   <title>"Sitting of {locale.date(@sitting.plan.date)}"</title>
@@ -23,6 +26,7 @@ view SittingScreen(id: Int) at "/sittings/{id}" in Shell {
     <DeleteButton sitting={@sitting}/>
     <button on.click={@is_editing = true}>"Change"</button>
   </header>
+  <ProposedList proposal={@proposal}/>
   if @is_editing {
     <SittingEditor sitting={@sitting} ministers={@all_ministers} on.close={@is_editing = false}/>
   }
