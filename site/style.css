@@ -57,3 +57,13 @@
 .entries { margin: 0; padding: 0; list-style: none }
 .entries > li { display: flex; gap: 0.75rem; margin: 0; padding-block: 1.25rem; border-top: 1px solid var(--border) }
 .byline b { color: var(--foreground); font-weight: 600 }
+
+.paper { width: 100%; max-width: 50rem; margin-inline: auto }
+.masthead { display: grid; justify-items: center; gap: 0.5rem; padding-bottom: 1.25rem; border-bottom: 4px double var(--primary-text); text-align: center }
+.masthead > svg { width: 2.25rem; height: 2.25rem; color: var(--primary-text) }
+.masthead h1 { font-size: clamp(1.5rem, 5vw, 2.25rem) }
+.masthead .eyebrow { color: var(--primary-text); font-size: 0.8125rem; font-weight: 600; letter-spacing: 0.12em; text-transform: uppercase }
+.attending { display: flex; flex-wrap: wrap; justify-content: center; gap: 0.5rem 2.5rem; margin: 0; padding: 0; list-style: none }
+.attending li { display: grid; margin: 0; text-align: center }
+.attending small { color: var(--muted-foreground) }
+.colophon { text-align: center }

@@ -1,9 +1,11 @@
 // What the scenes share: a legislature to play in, and short ways to act in it.
+import calls { Seen }
 import time
-import server/scenarios { TestClient }
+import server/scenarios { TestClient, anonymous }
 import ./account { signed_in }
 import ./ministers
 import ./model { Places, Plan, Post, Subject, Wording }
+import ./papers
 import ./proposals
 import ./questions { OwnQuestion }
 import ./sittings
@@ -53,4 +55,14 @@ pub fn set_up(
 // The subjects on the list that's proposed for a sitting.
 pub fn proposed(clerk: TestClient, sitting: Int) -> List<Text> {
   clerk.send(Server.proposals.show(sitting)).draft.entries.map(it => Text(it.printed.subject))
+}
+
+pub fn publish(clerk: TestClient, sitting: Int) {
+  draft = clerk.send(Server.proposals.show(sitting)).draft
+  _ = clerk.send(Server.proposals.publish(sitting, Seen.of(draft)))
+}
+
+// The subjects on a paper, as a visitor sees them.
+pub fn published(number: Int) -> List<Text> {
+  anonymous().send(Server.papers.one(number)).entries.map(it => Text(it.printed.subject))
 }

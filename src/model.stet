@@ -60,3 +60,9 @@ pub data Plan { date: time.Date, places: Places, minister_ids: List<Int> }
 pub data Printed { member: Profile, minister: Post, subject: Subject, text: QuestionText }
 
 pub data Entry { question_id: QuestionId, printed: Printed }
+
+// A paper as it was published, which never changes. Its entries are numbered from 1, in order.
+pub data Paper { plan: Plan, attending: List<Post>, published_at: Moment, entries: List<Entry> }
+
+// One numbered question on one paper.
+pub data Place { paper: Int, number: Int }

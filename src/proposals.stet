@@ -1,10 +1,14 @@
-// The list that the app proposes for a sitting. It's worked out afresh each time, and never saved.
+// The list that the app proposes for a sitting. It's worked out afresh each time, and saved only
+// when the clerk publishes it.
+import calls { Seen }
+import time
 import server/backend { Now, ServerZone, Staff }
 import ./access { Filed }
 import ./allocation { Allocation, Candidate, Priority }
 import ./ministers
-import ./model { Entry, Plan, Printed, Profile }
+import ./model { Entry, Paper, Plan, Printed, Profile }
 import ./people
+import ./record
 import ./sittings { ListedSitting }
 import ./state { State }
 
@@ -24,16 +28,58 @@ pub data Proposal {
   sitting: ListedSitting,
   draft: Draft,
   shares: List<Share>,  // in the order that the members are served
+  obstacle: Text?,      // why it can't be published yet
 }
 
 export query show(clerk: Staff, db: State, now: Now, zone: ServerZone, id: Int) -> Proposal {
-  plan = sittings.find(db, id)
+  (plan, today) = (sittings.find(db, id), sittings.today(now, zone))
   proposed = propose(db, clerk, plan)
+  draft = draft_of(db, clerk, plan, proposed)
   Proposal {
-    sitting: sittings.describe(db, id, plan, sittings.today(now, zone)),
-    draft: draft_of(db, clerk, plan, proposed),
+    sitting: sittings.describe(db, id, plan, today),
+    obstacle: obstacle(db, draft, today),
+    draft,
     shares: shares_of(db, proposed),
   }
+}
+
+// Turns the sitting into a paper, and returns its number. The list is proposed again here, so what
+// the browser sends is only compared with it.
+export mutation publish(
+  clerk: Staff,
+  edit db: State,
+  now: Now,
+  zone: ServerZone,
+  id: Int,
+  seen: Seen<Draft>,
+) -> Int {
+  plan = sittings.find(db, id)
+  draft = draft_of(db, clerk, plan, propose(db, clerk, plan))
+  if obstacle(db, draft, sittings.today(now, zone)) is some(reason) { fail calls.invalid(reason) }
+  seen.check_unchanged(draft, message: "The list has changed since you saw it. Look it over again.")
+
+  number = db.papers.size() + 1
+  attending = sittings.attending(db, plan)
+  db.papers.insert(number, Paper { plan, attending, published_at: now, entries: draft.entries })
+  db.sittings.remove(id)
+  number
+}
+
+fn obstacle(db: State, draft: Draft, today: time.Date) -> Text? {
+  date = draft.plan.date
+  if date < today {
+    return "This sitting's day has passed. Change its date, or delete it."
+  }
+
+  if record.open_paper(db) is some(number) {
+    return "Paper No. {number} is still open. Close it first, since its turns and its unreached questions will change this list."
+  }
+
+  if db.sittings.all().values().any(other => today <= other.plan.date < date) {
+    return "An earlier sitting is still to have its paper, which will change this list."
+  }
+
+  if draft.entries.is_empty() { "There are no eligible questions to publish." } else { none }
 }
 
 fn propose(db: State, clerk: Staff, plan: Plan) -> Allocation {
@@ -50,6 +96,7 @@ fn propose(db: State, clerk: Staff, plan: Plan) -> Allocation {
 fn is_eligible(db: State, filed: Filed, plan: Plan) -> Bool {
   plan.minister_ids.has(filed.question.wording.minister_id)
     and not filed.question.is_withdrawn
+    and record.is_in_pool(db, filed.id)
     and db.people.get(filed.id.0)?.is_serving_member() == true
 }
 

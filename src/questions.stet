@@ -70,6 +70,8 @@ export mutation move(user: User, edit db: State, serial: Int, before: Int?) {
     fail calls.invalid("Your waiting questions have changed. Look again before you move one.")
   }
 
+  if before == serial { fail calls.invalid("A question can't go ahead of itself.") }
+
   for at, moved in ranking.move(order, serial, before) {
     saved = access.own_question(db, user, moved)
     rank = waiting[at].question.rank

@@ -49,13 +49,14 @@ test "a member ranks their questions, and a new one goes last" with test_tabs {
   })
 }
 
-test "a move is refused if either question is no longer waiting" {
+test "a move is refused if either question is no longer waiting, or they're the same one" {
   play(() => {
     (_, ann) = (open_chamber(), joined("ann"))
     for subject in ["Beds", "Nurses", "Dentists"] { ask(ann, subject) }
     ann.send(Server.questions.withdraw(Seen.of(own(ann, "Beds").version)))
     expect ann.send(each(Server.questions.move(1, 3), Server.questions.move(3, 1))) fails e
       and e.message.contains("have changed")
+    expect ann.send(Server.questions.move(2, 2)) fails e and e.message.contains("ahead of itself")
     expect waiting(ann) == ["Nurses", "Dentists"]
   })
 }

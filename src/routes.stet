@@ -4,6 +4,7 @@ import server/http
 import ./account
 import ./account_mail
 import ./ministers
+import ./papers
 import ./people
 import ./proposals
 import ./questions
@@ -21,6 +22,7 @@ pub fn config() -> http.Config {
 pub fn add(edit router: backend.Router) {
   account.add_routes(edit router)
   ministers.add_routes(edit router)
+  papers.add_routes(edit router)
   people.add_routes(edit router)
   proposals.add_routes(edit router)
   questions.add_routes(edit router)

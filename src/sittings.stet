@@ -44,13 +44,16 @@ pub fn find(db: State, id: Int) -> Plan {
     else fail calls.not_found("That sitting has been deleted, or its paper has been published.")
 }
 
-pub fn in_order(db: State) -> List<(Int, Sitting)> {
+fn in_order(db: State) -> List<(Int, Sitting)> {
   db.sittings.all().to_list().sorted_by(((_, sitting)) => sitting.plan.date)
 }
 
 pub fn describe(db: State, id: Int, plan: Plan, on: time.Date) -> ListedSitting {
-  attending = plan.minister_ids.map(minister_id => ministers.find(db, minister_id).post)
-  ListedSitting { id, plan, attending, has_passed: plan.date < on }
+  ListedSitting { id, plan, attending: attending(db, plan), has_passed: plan.date < on }
+}
+
+pub fn attending(db: State, plan: Plan) -> List<Post> {
+  plan.minister_ids.map(id => ministers.find(db, id).post)
 }
 
 // Returns the plan with each of its ministers once, in the order of the clerk's list.

@@ -4,7 +4,7 @@ import server/members
 import server/private_rows { Private }
 import server/saved_state
 import server/store
-import ./model { Minister, Person, Question, QuestionId, Sitting }
+import ./model { Minister, Paper, Person, Question, QuestionId, Sitting }
 import ./roles { Role }
 
 pub type State {
@@ -13,9 +13,18 @@ pub type State {
   pub questions: store.Table<QuestionId, Private<Question>> = store.Table(),
   pub sittings: store.Table<Int, Sitting> = store.Table(),  // by id
   pub last_sitting_id: Int = 0,
+  pub papers: store.Table<Int, Paper, store.InMemory, PaperIndexes> = store.Table(),  // from 1
 }
 
 pub State is store.Tables
+
+pub data PaperIndexes { question: store.Index<QuestionId> }
+
+pub PaperIndexes is store.Indexes<Int, Paper> {
+  fn add_keys(edit self, _number: Int, paper: Paper) {
+    for entry in paper.entries { @question.add(entry.question_id) }
+  }
+}
 
 pub const database = saved_state.Database<State>.new()
 
@@ -36,7 +45,7 @@ pub State is saved_state.Stored {
   // This runs after every change, and nothing is saved if a rule is broken. Each `proved require`
   // also has the prover show that no mutation breaks that rule.
   fn rules(before: State, after: State, edit tx: saved_state.Tx) {
-    State { people, ministers, questions, sittings, last_sitting_id: _ } = after
+    State { people, ministers, questions, sittings, last_sitting_id: _, papers } = after
     is_clerk = tx.role >= Role.clerk.rank()
 
     // The first clerk is added as the server starts, by a change in their own name.
@@ -57,5 +66,13 @@ pub State is saved_state.Stored {
     })
 
     tx.guard_rule("only its member changes a question, and nobody removes it", only_own)
+
+    tx.guard_rule("a published paper never changes", papers.all_old_rows(before.papers, _ => false))
+
+    in_order = papers.all_changes(before.papers, (number, _, _) => {
+      is_clerk and number == before.papers.size() + 1
+    })
+
+    tx.guard_rule("only the clerk publishes a paper, and it takes the next number", in_order)
   }
 }

@@ -1,7 +1,7 @@
 // These tests break each rule in `State.rules` on purpose. The mutations never do, so nothing else
 // would notice if a rule were weakened or removed.
 import time
-import ./model { Plan, Post, Profile, Wording }
+import ./model { Entry, Places, Plan, Post, Printed, Profile, Wording }
 
 fn member(name: Str) -> Person { Person { profile: Profile { name }, role: :member } }
 
@@ -10,6 +10,30 @@ const minister = Minister { post: Post { office: "Treasurer", holder: "Tom" } }
 fn question(owner: Str, rank: Int = 1) -> Private<Question> {
   wording = Wording { minister_id: 1, subject: "Beds", text: "How many?" }
   Private(owner, Question { wording, submitted_at: Moment.epoch(), rank })
+}
+
+fn plan(places: Places) -> Plan {
+  Plan { date: time.date(Moment.epoch()), places, minister_ids: [1] }
+}
+
+fn paper(ids: [QuestionId], places: Places = 2) -> Paper {
+  printed = Printed {
+    member: Profile { name: "Ann" },
+    minister: minister.post,
+    subject: "Beds",
+    text: "How many?",
+  }
+
+  entries = ids.map(question_id => Entry { question_id, printed })
+  Paper { plan: plan(places), attending: [], published_at: Moment.epoch(), entries }
+}
+
+const fair_list: List<QuestionId> = [("ann", 1), ("bo", 1)]
+
+fn with_paper() -> State {
+  var db = chamber()
+  db.papers.insert(1, paper(fair_list))
+  db
 }
 
 // Ann has two questions for the one minister, and Bo has one.
@@ -47,7 +71,7 @@ test "only the clerk changes the ministers" {
 }
 
 test "only the clerk changes the sittings" {
-  sitting = Sitting { plan: Plan { date: time.date(Moment.epoch()), places: 2, minister_ids: [1] } }
+  sitting = Sitting { plan: plan(2) }
   expect broken_rule(chamber(), "clerk", db => db.sittings.put(1, sitting)) is none
   expect broken_rule(chamber(), "ann", db => db.sittings.put(1, sitting))
     == "only the clerk changes the sittings"
@@ -61,4 +85,17 @@ test "only its member changes a question, and nobody removes it" {
   expect broken_rule(chamber(), other, db => db.questions.put(id, question("ann", 9))) == rule
   expect broken_rule(chamber(), "ann", db => db.questions.put(id, question("bo"))) == rule
   expect broken_rule(chamber(), "ann", db => db.questions.remove(("ann", 1))) == rule
+}
+
+test "a published paper never changes" {
+  rule = "a published paper never changes"
+  expect broken_rule(with_paper(), "clerk", db => db.papers.put(1, paper([("bo", 1)]))) == rule
+  expect broken_rule(with_paper(), "clerk", db => db.papers.remove(1)) == rule
+}
+
+test "only the clerk publishes a paper, and it takes the next number" {
+  rule = "only the clerk publishes a paper, and it takes the next number"
+  expect broken_rule(chamber(), "clerk", db => db.papers.put(1, paper(fair_list))) is none
+  expect broken_rule(chamber(), "clerk", db => db.papers.put(2, paper(fair_list))) == rule
+  expect broken_rule(chamber(), "ann", db => db.papers.put(1, paper(fair_list))) == rule
 }

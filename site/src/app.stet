@@ -4,6 +4,7 @@ import site
 import ./layout { Shell }
 import ./account_screen
 import ./ministers_screen
+import ./paper_screens
 import ./people_screen
 import ./questions_screen
 import ./reset_screens

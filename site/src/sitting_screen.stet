@@ -4,7 +4,7 @@ import locale
 import router
 import widgets/dialog
 import ../../src/ministers
-import ../../src/proposals
+import ../../src/proposals { Proposal }
 import ../../src/sittings { ListedSitting }
 import ./layout { Shell }
 import ./parts { offices }
@@ -25,11 +25,32 @@ view SittingScreen(id: Int) at "/sittings/{id}" in Shell {
     </hgroup>
     <DeleteButton sitting={@sitting}/>
     <button on.click={@is_editing = true}>"Change"</button>
+    <PublishButton proposal={@proposal}/>
   </header>
+  if @proposal.obstacle is some(reason) { <p class="alert warning">{reason}</p> }
   <ProposedList proposal={@proposal}/>
   if @is_editing {
     <SittingEditor sitting={@sitting} ministers={@all_ministers} on.close={@is_editing = false}/>
   }
+}
+
+view PublishButton(proposal: Proposal) {
+  live decision = calls.deciding_on(proposal.draft)
+
+  action publish() {
+    skip if running
+
+    count = proposal.draft.entries.size.with_noun("question", "questions")
+    detail = "Anyone will be able to read its {count}. Their numbers and wording can't be changed afterward."
+    if await dialog.confirm("Publish this paper?", detail, accept: "Publish it") {
+      number = await Server.proposals.publish(proposal.sitting.id, @decision.seen)
+      router.replace("/papers/{number}")
+    }
+  }
+
+  <button class="primary" disabled={proposal.obstacle is not none} on.click={publish()}>
+    "Publish"
+  </button>
 }
 
 view DeleteButton(sitting: ListedSitting) {

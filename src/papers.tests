@@ -1,0 +1,134 @@
+import calls { Edit, Seen }
+import tasks
+import test_tabs { css, open_tab }
+import server/scenarios { anonymous, kill, start, wait }
+import ./account { joined }
+import ./chamber { ask, health, open_chamber, publish, published, set_up, transport, wording }
+import ./main { play }
+import ./ministers
+import ./model { Profile }
+import ./people
+import ./people { id_of }
+import ./proposals
+import ./questions
+
+with scenarios
+
+test "the clerk publishes a paper, and a visitor reads it" with test_tabs {
+  play(() => {
+    (clerk, ann, bo) = (open_chamber(), joined("ann"), joined("bo"))
+    for subject in ["Beds", "Nurses", "Wards"] { ask(ann, subject) }
+    ask(bo, "Ferries", to: transport)
+    visitor = open_tab("/", browser: "visitor")
+    expect visitor.is_visible("No paper has been published yet.")
+
+    office = clerk.open_tab("/sittings/{set_up(clerk, day: 9, places: 3)}")
+    office.click("Publish")
+    office.click("Publish it")
+    expect office.address() == "/papers/1"
+
+    visitor.reload()
+    expect visitor.is_visible("Tuesday, March 9, 2027")
+    expect visitor.texts(css(".attending b")) == ["Hal", "Tess"]
+    expect visitor.texts(css(".entries .numeral")) == ["1", "2", "3"]
+    expect visitor.texts(css(".entries h3")) == ["Beds", "Ferries", "Nurses"]
+    expect visitor.has_text(css("#q2"), "bo to the Minister for Transport")
+    expect not visitor.received_text().contains("Wards")
+  })
+}
+
+test "the clerk can't publish a list that has changed since they saw it" {
+  play(() => {
+    (clerk, ann, bo) = (open_chamber(), joined("ann"), joined("bo"))
+    for subject in ["Beds", "Nurses"] { ask(ann, subject) }
+    sitting = set_up(clerk, places: 2)
+    seen = Seen.of(clerk.send(Server.proposals.show(sitting)).draft)
+    match each(1, 2, 3) {
+      1 => ask(bo, "Wards")
+      2 => ann.send(Server.questions.move(2, 1))
+      else => _ = ann.send(Server.questions.reword(1, Edit.of(wording("Beds"), wording("Libel"))))
+    }
+
+    expect clerk.send(Server.proposals.publish(sitting, seen)) fails e
+      and e.code == "changed_elsewhere"
+    expect anonymous().send(Server.papers.latest()) is none
+  })
+}
+
+test "a paper is published in its turn, by its day, and with something on it" with test_tabs {
+  play(() => {
+    (clerk, ann) = (open_chamber(), joined("ann"))
+    (missed, next, later) = (set_up(clerk, day: 1), set_up(clerk, day: 2), set_up(clerk, day: 9))
+    expect publish(clerk, missed) fails e and e.message.contains("no eligible questions")
+    for subject in ["Beds", "Nurses", "Wards", "Doctors"] { ask(ann, subject) }
+    wait(24h)
+    expect publish(clerk, missed) fails e and e.message.contains("day has passed")
+    expect publish(clerk, later) fails e and e.message.contains("An earlier sitting")
+    publish(clerk, next)
+    expect publish(clerk, next) fails e and e.kind is :not_found
+    expect publish(clerk, later) fails e and e.message.contains("No. 1 is still open")
+
+    tab = clerk.open_tab("/sittings/{later}")
+    expect tab.is_disabled("Publish") and tab.has_text(css(".alert"), "No. 1 is still open")
+    expect tab.texts(css(".entries h3")) == ["Doctors"]
+  })
+}
+
+test "a paper keeps the names that it was published with, through a restart" {
+  play(() => {
+    (clerk, ann) = (open_chamber(), joined("ann"))
+    ask(ann, "Beds")
+    publish(clerk, set_up(clerk))
+    as_published = anonymous().send(Server.papers.one(1))
+    post = as_published.attending[0]
+    _ = clerk.send(Server.ministers.update(health, Edit.of(post, Post {
+      office: "Care",
+      holder: "Cal",
+    })))
+
+    renaming = Edit.of(Profile { name: "ann" }, Profile { name: "Anne" })
+    _ = clerk.send(Server.people.update(id_of(clerk, "ann"), renaming))
+    kill()
+    start([])
+    expect anonymous().send(Server.papers.one(1)) == as_published
+  })
+}
+
+test "of two presses of Publish and a member's new question, all at once, no list is unfair" {
+  play(() => {
+    (clerk, ann, bo) = (open_chamber(), joined("ann"), joined("bo"))
+    for subject in ["Beds", "Nurses"] { ask(ann, subject) }
+    sitting = set_up(clerk, places: 2)
+    seen = Seen.of(clerk.send(Server.proposals.show(sitting)).draft)
+    simulate(only: [], () => {
+      statuses = tasks.map_index(3, at => match at {
+        0 => bo.post_call(Server.questions.submit(wording("Wards"))).status()
+        else => clerk.post_call(Server.proposals.publish(sitting, seen)).status()
+      })
+
+      // Bo's question either came first and stopped both, or came after the one that succeeded.
+      expect statuses[0] == 200
+      if anonymous().send(Server.papers.latest()) is some(paper) {
+        expect statuses.count(it => it == 200) == 2 and published(1) == ["Beds", "Nurses"]
+        expect paper.number == 1
+        expect bo.send(Server.questions.desk()).waiting[0].submitted_at >= paper.published_at
+      } else {
+        expect statuses.count(it => it == 200) == 1
+      }
+    })
+  })
+}
+
+test "a paper is published once, even if the server crashes or its disk fails" {
+  play(() => {
+    (clerk, ann) = (open_chamber(), joined("ann"))
+    ask(ann, "Beds")
+    sitting = set_up(clerk)
+    call =
+      Server.proposals.publish(sitting, Seen.of(clerk.send(Server.proposals.show(sitting)).draft))
+    same_press = clerk.with_header("idempotency-key", "publish")
+    _ = simulate(() => same_press.post_call(call))
+    expect same_press.send(call) == 1
+    expect anonymous().send(Server.papers.latest())?.number == 1
+  })
+}
