@@ -67,3 +67,5 @@
 .attending li { display: grid; margin: 0; text-align: center }
 .attending small { color: var(--muted-foreground) }
 .colophon { text-align: center }
+.standing { flex: 1; font-size: 0.875rem; --gap: 0.5rem }
+.withdrawn :is(h3, .wording) { color: var(--muted-foreground); text-decoration: line-through; text-decoration-thickness: 1px }

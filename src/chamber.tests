@@ -36,8 +36,12 @@ pub fn waiting(member: TestClient) -> List<Text> {
 
 pub fn own(member: TestClient, subject: Str) -> OwnQuestion {
   desk = member.send(Server.questions.desk())
-  all = desk.waiting + desk.finished
+  all = desk.listed + desk.waiting + desk.finished
   copy (all.first_where(it => it.version.wording.subject == subject) else panic("not theirs"))
+}
+
+pub fn withdraw(member: TestClient, subject: Str) {
+  member.send(Server.questions.withdraw(Seen.of(own(member, subject).version)))
 }
 
 pub fn march(day: Int) -> time.Date { time.Date.of(2027, 3, day) else panic("not in March") }

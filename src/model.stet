@@ -66,3 +66,8 @@ pub data Paper { plan: Plan, attending: List<Post>, published_at: Moment, entrie
 
 // One numbered question on one paper.
 pub data Place { paper: Int, number: Int }
+
+pub fn Place.key(self) -> (Int, Int) { (@paper, @number) }
+
+// What's added to a paper afterward is kept beside it, by the question's place.
+pub data Withdrawal { on: time.Date }

@@ -1,11 +1,13 @@
 // The published papers, which anyone may read.
 import time
 import server/backend { User }
-import ./model { Place, Post, Printed }
+import ./model { Entry, Place, Post, Printed }
 import ./record
 import ./state { State }
 
-pub data ShownEntry { key place: Place, printed: Printed }
+pub type Outcome = to_be_asked | withdrawn
+
+pub data ShownEntry { key place: Place, printed: Printed, outcome: Outcome }
 
 pub data ShownPaper {
   number: Int,
@@ -28,10 +30,7 @@ fn shown_paper(db: State, number: Int) -> ShownPaper {
   paper = record.paper(db, number)
   var entries = List<ShownEntry>()
   for at, entry in paper.entries {
-    entries.push(ShownEntry {
-      place: Place { paper: number, number: at + 1 },
-      printed: entry.printed,
-    })
+    entries.push(shown_entry(db, Place { paper: number, number: at + 1 }, entry))
   }
 
   ShownPaper {
@@ -42,4 +41,9 @@ fn shown_paper(db: State, number: Int) -> ShownPaper {
     entries,
     is_latest: number == db.papers.size(),
   }
+}
+
+fn shown_entry(db: State, place: Place, entry: Entry) -> ShownEntry {
+  outcome: Outcome = if db.withdrawals.has(place.key()) { :withdrawn } else { :to_be_asked }
+  ShownEntry { place, printed: entry.printed, outcome }
 }

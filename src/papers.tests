@@ -3,7 +3,7 @@ import tasks
 import test_tabs { css, open_tab }
 import server/scenarios { anonymous, kill, start, wait }
 import ./account { joined }
-import ./chamber { ask, health, open_chamber, publish, published, set_up, transport, wording }
+import ./chamber { ask, health, open_chamber, own, publish, published, set_up, transport, wording }
 import ./main { play }
 import ./ministers
 import ./model { Profile }
@@ -34,6 +34,40 @@ test "the clerk publishes a paper, and a visitor reads it" with test_tabs {
     expect visitor.texts(css(".entries h3")) == ["Beds", "Ferries", "Nurses"]
     expect visitor.has_text(css("#q2"), "bo to the Minister for Transport")
     expect not visitor.received_text().contains("Wards")
+  })
+}
+
+test "a withdrawn question keeps its number, and so do the rest" with test_tabs {
+  play(() => {
+    (clerk, ann, bo) = (open_chamber(), joined("ann"), joined("bo"))
+    for subject in ["Beds", "Nurses", "Wards"] { ask(ann, subject) }
+    ask(bo, "Doctors")
+    publish(clerk, set_up(clerk, day: 9))
+    tab = ann.open_tab("/questions")
+    expect tab.texts(css("#listed a")) == ["paper 1, question 1", "paper 1, question 3"]
+    expect tab.texts(css(".ranking h3")) == ["Wards"] and not tab.is_visible("Reword Beds")
+    tab.click("Withdraw Beds")
+    tab.click("Withdraw it")
+
+    visitor = open_tab("/", browser: "visitor")
+    expect visitor.texts(css(".entries .numeral")) == ["1", "2", "3"]
+    expect visitor.texts(css(".entries h3")) == ["Beds", "Doctors", "Nurses"]
+    expect visitor.texts(css(".withdrawn h3")) == ["Beds"]
+      and visitor.has_text(css("#q1"), "Withdrawn")
+  })
+}
+
+test "a member whose screen is behind is told that their question has been published" {
+  play(() => {
+    (clerk, ann) = (open_chamber(), joined("ann"))
+    ask(ann, "Beds")
+    seen = own(ann, "Beds").version
+    publish(clerk, set_up(clerk))
+    expect ann.send(Server.questions.withdraw(Seen.of(seen))) fails e
+      and e.message.contains("has been published")
+    expect ann.send(Server.questions.reword(1, Edit.of(seen.wording, wording("Wards")))) fails e
+      and e.message.contains("its wording is fixed")
+    expect ann.send(Server.questions.move(1, none)) fails e and e.message.contains("have changed")
   })
 }
 

@@ -95,8 +95,7 @@ fn propose(db: State, clerk: Staff, plan: Plan) -> Allocation {
 
 fn is_eligible(db: State, filed: Filed, plan: Plan) -> Bool {
   plan.minister_ids.has(filed.question.wording.minister_id)
-    and not filed.question.is_withdrawn
-    and record.is_in_pool(db, filed.id)
+    and record.standing(db, filed.id, filed.question) is :waiting
     and db.people.get(filed.id.0)?.is_serving_member() == true
 }
 

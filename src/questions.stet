@@ -1,21 +1,24 @@
 // A member's own questions. Nothing here reads another member's, so no answer or refusal can give
 // those away.
 import calls { Edit, Seen }
-import server/backend { Now, User }
+import server/backend { Now, ServerZone, User }
 import server/private_rows { Private }
 import ./access { Filed }
 import ./ministers
 import ./ministers { ListedMinister }
-import ./model { Question, Wording }
+import ./model { Question, QuestionId, Withdrawal, Wording }
 import ./ranking
+import ./record { Standing }
+import ./sittings
 import ./state { State }
 
 // What a member relies on when they withdraw a question.
-pub data Version { serial: Int, wording: Wording, is_withdrawn: Bool }
+pub data Version { serial: Int, wording: Wording, standing: Standing }
 
-pub data OwnQuestion { version: Version, office: Text, submitted_at: Moment }
+pub data OwnQuestion { version: Version, office: Text, submitted_at: Moment, may_reword: Bool }
 
 pub data Desk {
+  listed: List<OwnQuestion>,
   waiting: List<OwnQuestion>,   // in the member's order
   finished: List<OwnQuestion>,  // newest first
   ministers: List<ListedMinister>,
@@ -24,8 +27,11 @@ pub data Desk {
 export query desk(user: User, db: State) -> Desk {
   all = access.own_questions(db, user).map(filed => describe(db, filed))
   Desk {
-    waiting: all.filter(it => not it.version.is_withdrawn),
-    finished: all.filter(it => it.version.is_withdrawn).sorted_by(it => -it.version.serial),
+    listed: all.filter(it => it.version.standing is :listed(_)),
+    waiting: all.filter(it => it.version.standing is :waiting),
+    finished: all
+      .filter(it => it.version.standing is :withdrawn)
+      .sorted_by(it => -it.version.serial),
     ministers: ministers.all(db),
   }
 }
@@ -33,14 +39,21 @@ export query desk(user: User, db: State) -> Desk {
 fn describe(db: State, filed: Filed) -> OwnQuestion {
   Filed { id, question } = filed
   OwnQuestion {
-    version: version_of(id.1, question),
+    version: version_of(db, id, question),
     office: ministers.find(db, question.wording.minister_id).post.office,
     submitted_at: question.submitted_at,
+    may_reword: reword_refusal(db, id, question) is none,
   }
 }
 
-fn version_of(serial: Int, question: Question) -> Version {
-  Version { serial, wording: question.wording, is_withdrawn: question.is_withdrawn }
+fn version_of(db: State, id: QuestionId, question: Question) -> Version {
+  Version { serial: id.1, wording: question.wording, standing: record.standing(db, id, question) }
+}
+
+fn reword_refusal(db: State, id: QuestionId, question: Question) -> Str? {
+  if question.is_withdrawn { return "You've withdrawn this question." }
+  if record.places_of(db, id).is_empty() { return none }
+  "This question has been published, so its wording is fixed. You can withdraw it and ask another."
 }
 
 // A new question goes last in the member's order.
@@ -54,7 +67,7 @@ export mutation submit(user: User, edit db: State, now: Now, wording: Wording) {
 
 export mutation reword(user: User, edit db: State, serial: Int, change: Edit<Wording>) -> Wording {
   saved = access.own_question(db, user, serial)
-  if saved.is_withdrawn { fail calls.invalid("You've withdrawn this question.") }
+  if reword_refusal(db, (user.id, serial), saved) is some(reason) { fail calls.invalid(reason) }
   wording = change.over(saved.wording)
   ministers.check_in_office(db, wording.minister_id, field: "minister_id")
   db.questions.put((user.id, serial), Private(user.id, Question { ..saved, wording }))
@@ -64,7 +77,8 @@ export mutation reword(user: User, edit db: State, serial: Int, change: Edit<Wor
 // Puts a waiting question just ahead of `before`, or else last. The waiting questions only trade
 // ranks among themselves, so one that's away on a paper comes back to the place that it had.
 export mutation move(user: User, edit db: State, serial: Int, before: Int?) {
-  waiting = access.own_questions(db, user).filter(it => not it.question.is_withdrawn)
+  waiting =
+    access.own_questions(db, user).filter(it => record.standing(db, it.id, it.question) is :waiting)
   order = waiting.map(it => it.id.1)
   if not order.has(serial) or (before is some(other) and not order.has(other)) {
     fail calls.invalid("Your waiting questions have changed. Look again before you move one.")
@@ -79,10 +93,25 @@ export mutation move(user: User, edit db: State, serial: Int, before: Int?) {
   }
 }
 
-export mutation withdraw(user: User, edit db: State, seen: Seen<Version>) {
-  serial = seen.value.serial
-  saved = access.own_question(db, user, serial)
-  if saved.is_withdrawn { return }
-  seen.check_unchanged(version_of(serial, saved))
-  db.questions.put((user.id, serial), Private(user.id, Question { ..saved, is_withdrawn: true }))
+// A question that's on the open paper stays there, under its number, and is marked as withdrawn.
+export mutation withdraw(
+  user: User,
+  edit db: State,
+  now: Now,
+  zone: ServerZone,
+  seen: Seen<Version>,
+) {
+  id: QuestionId = (user.id, seen.value.serial)
+  saved = access.own_question(db, user, id.1)
+  current = version_of(db, id, saved)
+  if current.standing is :withdrawn { return }
+  seen.check_unchanged(
+    current,
+    message: "This question has been published or changed since you saw it. Look at it again.",
+  )
+  if current.standing is :listed(place) {
+    db.withdrawals.put(place.key(), Withdrawal { on: sittings.today(now, zone) })
+  }
+
+  db.questions.put(id, Private(user.id, Question { ..saved, is_withdrawn: true }))
 }

@@ -1,10 +1,16 @@
 // What the published record says. Nothing here is private.
 import calls
-import ./model { Paper, Place, QuestionId }
+import ./model { Entry, Paper, Place, Question, QuestionId }
 import ./state { State }
 
 pub fn paper(db: State, number: Int) -> Paper {
   db.papers.get(number) else fail calls.not_found("There's no paper with that number.")
+}
+
+pub fn entry_at(db: State, place: (Int, Int)) -> Entry? {
+  (paper_number, number) = place
+  if number < 1 { return none }
+  copy (try db.papers.get(paper_number)).entries.get(number - 1)
 }
 
 // Only the latest paper can be open.
@@ -20,5 +26,10 @@ pub fn places_of(db: State, id: QuestionId) -> List<Place> {
   })
 }
 
-// Whether a question is on no paper that's open.
-pub fn is_in_pool(db: State, id: QuestionId) -> Bool { places_of(db, id).is_empty() }
+// A question that's `listed` is on the paper that's open.
+pub type Standing = waiting | listed(Place) | withdrawn
+
+pub fn standing(db: State, id: QuestionId, question: Question) -> Standing {
+  if question.is_withdrawn { return :withdrawn }
+  if places_of(db, id).last() is some(place) { :listed(place) } else { :waiting }
+}

@@ -4,7 +4,8 @@ import server/members
 import server/private_rows { Private }
 import server/saved_state
 import server/store
-import ./model { Minister, Paper, Person, Question, QuestionId, Sitting }
+import ./model { Minister, Paper, Person, Question, QuestionId, Sitting, Withdrawal }
+import ./record
 import ./roles { Role }
 
 pub type State {
@@ -14,6 +15,7 @@ pub type State {
   pub sittings: store.Table<Int, Sitting> = store.Table(),  // by id
   pub last_sitting_id: Int = 0,
   pub papers: store.Table<Int, Paper, store.InMemory, PaperIndexes> = store.Table(),  // from 1
+  pub withdrawals: store.Table<(Int, Int), Withdrawal> = store.Table(),               // by place
 }
 
 pub State is store.Tables
@@ -45,7 +47,8 @@ pub State is saved_state.Stored {
   // This runs after every change, and nothing is saved if a rule is broken. Each `proved require`
   // also has the prover show that no mutation breaks that rule.
   fn rules(before: State, after: State, edit tx: saved_state.Tx) {
-    State { people, ministers, questions, sittings, last_sitting_id: _, papers } = after
+    State { people, ministers, questions, sittings, last_sitting_id: _, papers, withdrawals } =
+      after
     is_clerk = tx.role >= Role.clerk.rank()
 
     // The first clerk is added as the server starts, by a change in their own name.
@@ -74,5 +77,11 @@ pub State is saved_state.Stored {
     })
 
     tx.guard_rule("only the clerk publishes a paper, and it takes the next number", in_order)
+
+    own_withdrawals = withdrawals.all_changes(before.withdrawals, (place, old_row, _) => {
+      old_row is none and record.entry_at(before, place)?.question_id.0 == tx.user_id
+    })
+
+    tx.guard_rule("only its member withdraws a published question, and for good", own_withdrawals)
   }
 }

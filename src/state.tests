@@ -99,3 +99,18 @@ test "only the clerk publishes a paper, and it takes the next number" {
   expect broken_rule(chamber(), "clerk", db => db.papers.put(2, paper(fair_list))) == rule
   expect broken_rule(chamber(), "ann", db => db.papers.put(1, paper(fair_list))) == rule
 }
+
+test "only its member withdraws a published question, and for good" {
+  rule = "only its member withdraws a published question, and for good"
+  withdrawal = Withdrawal { on: plan(2).date }
+  expect broken_rule(with_paper(), "bo", db => db.withdrawals.put((1, 2), withdrawal)) is none
+  expect broken_rule(
+    with_paper(),
+    each("ann", "clerk"),
+    db => db.withdrawals.put((1, 2), withdrawal),
+  ) == rule
+
+  var withdrawn = with_paper()
+  withdrawn.withdrawals.put((1, 2), withdrawal)
+  expect broken_rule(withdrawn, "bo", db => db.withdrawals.remove((1, 2))) == rule
+}

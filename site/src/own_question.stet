@@ -4,6 +4,7 @@ import locale
 import widgets/dialog
 import ../../src/ministers { ListedMinister }
 import ../../src/questions { OwnQuestion }
+import ./parts { PlaceLink }
 import ./question_form { QuestionEditor }
 
 pub view OwnQuestionCard(own: OwnQuestion, ministers: [ListedMinister]) {
@@ -15,7 +16,12 @@ pub view OwnQuestionCard(own: OwnQuestion, ministers: [ListedMinister]) {
   action withdraw() {
     skip if running
 
-    detail = "This can't be undone."
+    detail = if @version.standing is :listed(_) {
+      "It will stay on the paper, marked as withdrawn, and costs you no turn. This can't be undone."
+    } else {
+      "This can't be undone."
+    }
+
     if await dialog.confirm(
       "Withdraw “{@subject}”?",
       detail,
@@ -31,16 +37,22 @@ pub view OwnQuestionCard(own: OwnQuestion, ministers: [ListedMinister]) {
     <p class="byline">"To the {own.office} · submitted {locale.moment_date(own.submitted_at)}"</p>
     <p class="wording">{@version.wording.text}</p>
     <footer class="row">
-      if @version.is_withdrawn {
-        <span class="badge">"Withdrawn"</span>
-      } else {
-        <button
-          class="ghost small end"
-          aria-label="Reword {@subject}"
-          on.click={@is_editing = true}
-        >
+      <p class="row standing">
+        match @version.standing {
+          :waiting => {}
+          :listed(place) => {
+            <span class="badge primary">"Published"</span>
+            <PlaceLink place={place}/>
+          }
+          :withdrawn => <span class="badge">"Withdrawn"</span>
+        }
+      </p>
+      if own.may_reword {
+        <button class="ghost small" aria-label="Reword {@subject}" on.click={@is_editing = true}>
           "Reword"
         </button>
+      }
+      if @version.standing is :waiting | :listed(_) {
         <button class="ghost small" aria-label="Withdraw {@subject}" on.click={withdraw()}>
           "Withdraw"
         </button>

@@ -56,8 +56,10 @@ view PaperView(paper: ShownPaper) {
     </ul>
     <ol class="entries">
       for entry in paper.entries {
-        <li id="q{entry.place.number}">
-          <PrintedQuestion number={entry.place.number} printed={entry.printed}/>
+        <li id="q{entry.place.number}" class.withdrawn={entry.outcome is :withdrawn}>
+          <PrintedQuestion number={entry.place.number} printed={entry.printed}>
+            if entry.outcome is :withdrawn { <p><span class="badge">"Withdrawn"</span></p> }
+          </PrintedQuestion>
         </li>
       }
     </ol>

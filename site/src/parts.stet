@@ -1,7 +1,7 @@
 // Small pieces that several screens draw.
 import locale
 import time
-import ../../src/model { Post, Printed }
+import ../../src/model { Place, Post, Printed }
 
 // A leaf from a calendar. The date is always written beside it, so a screen reader skips this.
 pub view DateTile(date: time.Date) {
@@ -24,6 +24,10 @@ pub view PrintedQuestion(number: Int, printed: Printed, children: view()) {
     <p class="wording">{printed.text}</p>
     children()
   </article>
+}
+
+pub view PlaceLink(place: Place) {
+  <a href="/papers/{place.paper}#q{place.number}">"paper {place.paper}, question {place.number}"</a>
 }
 
 pub fn offices(attending: [Post]) -> Text { attending.map(post => Text(post.office)).join(", ") }

@@ -20,16 +20,10 @@ view QuestionsScreen() at "/questions" in Shell {
   </hgroup>
   <div class="columns">
     <div class="wide stack">
+      <Unranked id="listed" title="On the paper" all={@desk.listed}/>
       <h2>"Waiting"</h2>
       <Ranking waiting={@desk.waiting} ministers={@desk.ministers}/>
-      if not @desk.finished.is_empty() {
-        <h2>"Earlier"</h2>
-        <ul class="list" id="finished">
-          for own in @desk.finished key own.version.serial {
-            <li><OwnQuestionCard own={own} ministers={@desk.ministers}/></li>
-          }
-        </ul>
-      }
+      <Unranked id="finished" title="Earlier" all={@desk.finished}/>
     </div>
     <aside class="stack">
       if @desk.ministers.all(minister => minister.is_retired) {
@@ -40,6 +34,15 @@ view QuestionsScreen() at "/questions" in Shell {
       <ComingSittings coming={@sittings.filter(sitting => not sitting.has_passed)}/>
     </aside>
   </div>
+}
+
+view Unranked(title: Str, all: [OwnQuestion], ...ul) {
+  if not all.is_empty() {
+    <h2>{title}</h2>
+    <ul class="list" ...>
+      for own in all key own.version.serial { <li><OwnQuestionCard own={own} ministers={[]}/></li> }
+    </ul>
+  }
 }
 
 view ComingSittings(coming: [ListedSitting]) {
