@@ -4,10 +4,12 @@ import time
 import server/scenarios { TestClient, anonymous }
 import ./account { signed_in }
 import ./ministers
-import ./model { Places, Plan, Post, Subject, Wording }
+import ./model { Place, Places, Plan, Post, Subject, Wording }
 import ./papers
+import ./proceedings
 import ./proposals
 import ./questions { OwnQuestion }
+import ./record { Outcome }
 import ./sittings
 
 pub const health = 1
@@ -69,4 +71,17 @@ pub fn publish(clerk: TestClient, sitting: Int) {
 // The subjects on a paper, as a visitor sees them.
 pub fn published(number: Int) -> List<Text> {
   anonymous().send(Server.papers.one(number)).entries.map(it => Text(it.printed.subject))
+}
+
+pub fn outcomes(number: Int) -> List<Outcome> {
+  anonymous().send(Server.papers.one(number)).entries.map(it => it.outcome)
+}
+
+pub fn answer(clerk: TestClient, paper: Int, number: Int) {
+  clerk.send(Server.proceedings.add_answer(Place { paper, number }, "Yes."))
+}
+
+pub fn close_paper(clerk: TestClient, paper: Int) {
+  unreached = clerk.send(Server.papers.one(paper)).entries.filter(it => it.outcome is :to_be_asked)
+  clerk.send(Server.proceedings.close(paper, Seen.of(unreached.map(it => it.place.number))))
 }

@@ -69,5 +69,17 @@ pub data Place { paper: Int, number: Int }
 
 pub fn Place.key(self) -> (Int, Int) { (@paper, @number) }
 
-// What's added to a paper afterward is kept beside it, by the question's place.
-pub data Withdrawal { on: time.Date }
+// ## What becomes of a paper
+// These are kept beside it, by its number or by a question's place.
+
+pub type AnswerText = Text
+  where not it.is_blank() and it.char_count() <= 5_000,
+    "Give the answer, in up to 5,000 characters."
+
+// `corrected_on` is only set by a change that was made after the sitting was closed.
+pub data Answer { member_id: Text, text: AnswerText, corrected_on: time.Date? = none }
+
+// If it's `after_closing`, the question wasn't reached, and was withdrawn from the pool.
+pub data Withdrawal { on: time.Date, after_closing: Bool = false }
+
+pub data Closing { on: time.Date }

@@ -1,13 +1,21 @@
 // The published papers, which anyone may read.
 import time
 import server/backend { User }
-import ./model { Entry, Place, Post, Printed }
-import ./record
+import ./model { AnswerText, Entry, Place, Post, Printed }
+import ./record { Outcome }
 import ./state { State }
 
-pub type Outcome = to_be_asked | withdrawn
+pub data ShownAnswer { text: AnswerText, corrected_on: time.Date? }
 
-pub data ShownEntry { key place: Place, printed: Printed, outcome: Outcome }
+pub data ShownEntry {
+  key place: Place,
+  printed: Printed,
+  outcome: Outcome,
+  answer: ShownAnswer?,
+  withdrawn_on: time.Date?,
+  carried_from: Place?,
+  carried_to: Place?,
+}
 
 pub data ShownPaper {
   number: Int,
@@ -44,6 +52,15 @@ fn shown_paper(db: State, number: Int) -> ShownPaper {
 }
 
 fn shown_entry(db: State, place: Place, entry: Entry) -> ShownEntry {
-  outcome: Outcome = if db.withdrawals.has(place.key()) { :withdrawn } else { :to_be_asked }
-  ShownEntry { place, printed: entry.printed, outcome }
+  places = record.places_of(db, entry.question_id)
+  ShownEntry {
+    place,
+    printed: entry.printed,
+    outcome: record.outcome(db, place),
+    answer: db.answers.get(place.key())
+      .map(it => ShownAnswer { text: it.text, corrected_on: it.corrected_on }),
+    withdrawn_on: db.withdrawals.get(place.key())?.on,
+    carried_from: places.last_where(other => other.paper < place.paper),
+    carried_to: places.first_where(other => other.paper > place.paper),
+  }
 }

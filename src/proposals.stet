@@ -87,7 +87,7 @@ fn propose(db: State, clerk: Staff, plan: Plan) -> Allocation {
   candidates = eligible.map(filed => Candidate {
     id: filed.id,
     rank: filed.question.rank,
-    priority: priority_of(filed, eligible),
+    priority: priority_of(db, filed, eligible),
   })
 
   allocation.allocate(candidates, plan.places)
@@ -100,7 +100,7 @@ fn is_eligible(db: State, filed: Filed, plan: Plan) -> Bool {
 }
 
 // A member's wait is that of their oldest eligible question, however they've ranked it.
-fn priority_of(filed: Filed, eligible: [Filed]) -> Priority {
+fn priority_of(db: State, filed: Filed, eligible: [Filed]) -> Priority {
   var waiting_since = filed.question.submitted_at
   for other in eligible {
     if other.id.0 == filed.id.0 {
@@ -108,7 +108,7 @@ fn priority_of(filed: Filed, eligible: [Filed]) -> Priority {
     }
   }
 
-  Priority { turns: 0, waiting_since }
+  Priority { turns: record.turns(db, filed.id.0), waiting_since }
 }
 
 fn draft_of(db: State, clerk: Staff, plan: Plan, proposed: Allocation) -> Draft {

@@ -30,7 +30,7 @@ export query desk(user: User, db: State) -> Desk {
     listed: all.filter(it => it.version.standing is :listed(_)),
     waiting: all.filter(it => it.version.standing is :waiting),
     finished: all
-      .filter(it => it.version.standing is :withdrawn)
+      .filter(it => it.version.standing is :withdrawn | :answered(_))
       .sorted_by(it => -it.version.serial),
     ministers: ministers.all(db),
   }
@@ -93,7 +93,8 @@ export mutation move(user: User, edit db: State, serial: Int, before: Int?) {
   }
 }
 
-// A question that's on the open paper stays there, under its number, and is marked as withdrawn.
+// A question that has been published stays on its paper, under its number, and is marked as
+// withdrawn.
 export mutation withdraw(
   user: User,
   edit db: State,
@@ -105,12 +106,17 @@ export mutation withdraw(
   saved = access.own_question(db, user, id.1)
   current = version_of(db, id, saved)
   if current.standing is :withdrawn { return }
+  if current.standing is :answered(_) {
+    fail calls.invalid("That question has been answered, so it can't be withdrawn.")
+  }
+
   seen.check_unchanged(
     current,
     message: "This question has been published or changed since you saw it. Look at it again.",
   )
-  if current.standing is :listed(place) {
-    db.withdrawals.put(place.key(), Withdrawal { on: sittings.today(now, zone) })
+  if record.places_of(db, id).last() is some(place) {
+    after_closing = current.standing is :waiting
+    db.withdrawals.put(place.key(), Withdrawal { on: sittings.today(now, zone), after_closing })
   }
 
   db.questions.put(id, Private(user.id, Question { ..saved, is_withdrawn: true }))

@@ -15,7 +15,30 @@ pub fn entry_at(db: State, place: (Int, Int)) -> Entry? {
 
 // Only the latest paper can be open.
 pub fn open_paper(db: State) -> Int? {
-  if db.papers.size() > 0 { db.papers.size() } else { none }
+  latest = db.papers.size()
+  if latest == 0 or db.closings.has(latest) { none } else { latest }
+}
+
+// Each answer is a turn, and nothing else is.
+pub fn turns(db: State, member_id: Str) -> Int { db.answers.count_by(it => it.member, member_id) }
+
+pub type Outcome = to_be_asked | answered | withdrawn | not_reached
+
+pub fn outcome(db: State, place: Place) -> Outcome {
+  if db.answers.has(place.key()) { return :answered }
+  is_closed = db.closings.has(place.paper)
+  if db.withdrawals.get(place.key()) is some(withdrawal)
+      and not (is_closed and withdrawal.after_closing) {
+    return :withdrawn
+  }
+
+  if is_closed { :not_reached } else { :to_be_asked }
+}
+
+// The numbers of a paper's questions that are still to be asked.
+pub fn unanswered(db: State, paper_number: Int) -> List<Int> {
+  numbers = List.filled_by(paper(db, paper_number).entries.size, at => at + 1)
+  numbers.filter(number => outcome(db, Place { paper: paper_number, number }) is :to_be_asked)
 }
 
 // Each place that a question has had, earliest first.
@@ -27,9 +50,12 @@ pub fn places_of(db: State, id: QuestionId) -> List<Place> {
 }
 
 // A question that's `listed` is on the paper that's open.
-pub type Standing = waiting | listed(Place) | withdrawn
+pub type Standing = waiting | listed(Place) | answered(Place) | withdrawn
 
+// This is worked out from the record and never saved, so the two can't disagree.
 pub fn standing(db: State, id: QuestionId, question: Question) -> Standing {
+  latest = places_of(db, id).last()
+  if latest is some(place) and db.answers.has(place.key()) { return :answered(place) }
   if question.is_withdrawn { return :withdrawn }
-  if places_of(db, id).last() is some(place) { :listed(place) } else { :waiting }
+  if latest is some(place) and not db.closings.has(place.paper) { :listed(place) } else { :waiting }
 }

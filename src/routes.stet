@@ -6,6 +6,7 @@ import ./account_mail
 import ./ministers
 import ./papers
 import ./people
+import ./proceedings
 import ./proposals
 import ./questions
 import ./reset
@@ -24,6 +25,7 @@ pub fn add(edit router: backend.Router) {
   ministers.add_routes(edit router)
   papers.add_routes(edit router)
   people.add_routes(edit router)
+  proceedings.add_routes(edit router)
   proposals.add_routes(edit router)
   questions.add_routes(edit router)
   reset.add_routes(edit router)

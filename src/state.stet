@@ -4,7 +4,9 @@ import server/members
 import server/private_rows { Private }
 import server/saved_state
 import server/store
-import ./model { Minister, Paper, Person, Question, QuestionId, Sitting, Withdrawal }
+import ./model {
+  Answer, Closing, Minister, Paper, Person, Question, QuestionId, Sitting, Withdrawal,
+}
 import ./record
 import ./roles { Role }
 
@@ -16,6 +18,8 @@ pub type State {
   pub last_sitting_id: Int = 0,
   pub papers: store.Table<Int, Paper, store.InMemory, PaperIndexes> = store.Table(),  // from 1
   pub withdrawals: store.Table<(Int, Int), Withdrawal> = store.Table(),               // by place
+  pub answers: store.Table<(Int, Int), Answer, store.InMemory, AnswerIndexes> = store.Table(),
+  pub closings: store.Table<Int, Closing> = store.Table(),  // by the paper's number
 }
 
 pub State is store.Tables
@@ -26,6 +30,12 @@ pub PaperIndexes is store.Indexes<Int, Paper> {
   fn add_keys(edit self, _number: Int, paper: Paper) {
     for entry in paper.entries { @question.add(entry.question_id) }
   }
+}
+
+pub data AnswerIndexes { member: store.Index<Text> }
+
+pub AnswerIndexes is store.Indexes<(Int, Int), Answer> {
+  fn add_keys(edit self, _place: (Int, Int), answer: Answer) { @member.add(answer.member_id) }
 }
 
 pub const database = saved_state.Database<State>.new()
@@ -47,8 +57,18 @@ pub State is saved_state.Stored {
   // This runs after every change, and nothing is saved if a rule is broken. Each `proved require`
   // also has the prover show that no mutation breaks that rule.
   fn rules(before: State, after: State, edit tx: saved_state.Tx) {
-    State { people, ministers, questions, sittings, last_sitting_id: _, papers, withdrawals } =
-      after
+    State {
+      people,
+      ministers,
+      questions,
+      sittings,
+      last_sitting_id: _,
+      papers,
+      withdrawals,
+      answers,
+      closings,
+    } = after
+
     is_clerk = tx.role >= Role.clerk.rank()
 
     // The first clerk is added as the server starts, by a change in their own name.
@@ -83,5 +103,27 @@ pub State is saved_state.Stored {
     })
 
     tx.guard_rule("only its member withdraws a published question, and for good", own_withdrawals)
+
+    one_open = papers.size() == before.papers.size() or record.open_paper(before) is none
+    tx.guard_rule("a paper is closed before the next is published", one_open)
+
+    latest_only =
+      closings.all_changes(before.closings, (number, _, _) => is_clerk and number == papers.size())
+    tx.guard_rule("only the clerk closes or reopens a paper, and only the latest", latest_only)
+
+    while_open = answers.all_changes(before.answers, (place, old_answer, new_answer) => {
+      is_correction = old_answer is not none and new_answer is not none
+      is_clerk and (is_correction or record.open_paper(before) == place.0)
+    })
+
+    tx.guard_rule("only the clerk adds or removes an answer, while its paper is open", while_open)
+
+    right_member = answers.all_changes(before.answers, (place, old_answer, new_answer) => {
+      member_id = new_answer?.member_id else return true
+      old_answer?.member_id == member_id
+        or record.entry_at(before, place)?.question_id.0 == member_id
+    })
+
+    tx.guard_rule("a turn is only charged to the member whose question was answered", right_member)
   }
 }

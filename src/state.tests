@@ -36,6 +36,13 @@ fn with_paper() -> State {
   db
 }
 
+fn with_closed_paper() -> State {
+  var db = with_paper()
+  db.answers.insert((1, 1), Answer { member_id: "ann", text: "Yes." })
+  db.closings.insert(1, Closing { on: plan(2).date })
+  db
+}
+
 // Ann has two questions for the one minister, and Bo has one.
 fn chamber() -> State {
   var db = State {}
@@ -113,4 +120,38 @@ test "only its member withdraws a published question, and for good" {
   var withdrawn = with_paper()
   withdrawn.withdrawals.put((1, 2), withdrawal)
   expect broken_rule(withdrawn, "bo", db => db.withdrawals.remove((1, 2))) == rule
+}
+
+const second_list: List<QuestionId> = [("bo", 1), ("ann", 2)]
+
+test "a paper is closed before the next is published" {
+  expect broken_rule(with_closed_paper(), "clerk", db => db.papers.put(2, paper(second_list)))
+    is none
+  expect broken_rule(with_paper(), "clerk", db => db.papers.put(2, paper([("ann", 2)])))
+    == "a paper is closed before the next is published"
+}
+
+test "only the clerk closes or reopens a paper, and only the latest" {
+  rule = "only the clerk closes or reopens a paper, and only the latest"
+  var before = with_closed_paper()
+  expect broken_rule(before, "clerk", db => db.closings.remove(1)) is none
+  expect broken_rule(before, "ann", db => db.closings.remove(1)) == rule
+  before.papers.insert(2, paper(second_list))
+  expect broken_rule(before, "clerk", db => db.closings.remove(1)) == rule
+}
+
+test "only the clerk adds or removes an answer, while its paper is open" {
+  rule = "only the clerk adds or removes an answer, while its paper is open"
+  (anns, bos) = (Answer { member_id: "ann", text: "No." }, Answer { member_id: "bo", text: "No." })
+  expect broken_rule(with_paper(), "clerk", db => db.answers.put((1, 2), bos)) is none
+  expect broken_rule(with_paper(), "bo", db => db.answers.put((1, 2), bos)) == rule
+  expect broken_rule(with_closed_paper(), "clerk", db => db.answers.put((1, 1), anns)) is none
+  expect broken_rule(with_closed_paper(), "clerk", db => db.answers.put((1, 2), bos)) == rule
+  expect broken_rule(with_closed_paper(), "clerk", db => db.answers.remove((1, 1))) == rule
+}
+
+test "a turn is only charged to the member whose question was answered" {
+  answer = Answer { member_id: "bo", text: "No." }
+  expect broken_rule(with_paper(), "clerk", db => db.answers.put((1, each(1, 3)), answer))
+    == "a turn is only charged to the member whose question was answered"
 }

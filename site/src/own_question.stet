@@ -44,6 +44,10 @@ pub view OwnQuestionCard(own: OwnQuestion, ministers: [ListedMinister]) {
             <span class="badge primary">"Published"</span>
             <PlaceLink place={place}/>
           }
+          :answered(place) => {
+            <span class="badge success">"Answered"</span>
+            <PlaceLink place={place}/>
+          }
           :withdrawn => <span class="badge">"Withdrawn"</span>
         }
       </p>

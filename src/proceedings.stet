@@ -1,0 +1,100 @@
+// What the clerk records after a sitting: each answer that was given, and then that it's over.
+import calls { Edit, Seen }
+import time
+import server/backend { Now, ServerZone, Staff }
+import ./model { Answer, AnswerText, Closing, Place }
+import ./record
+import ./sittings
+import ./state { State }
+
+// This is what costs a member a turn.
+export mutation add_answer(
+  _clerk: Staff,
+  edit db: State,
+  now: Now,
+  zone: ServerZone,
+  place: Place,
+  text: AnswerText,
+) {
+  entry = record.entry_at(db, place.key()) else fail calls.not_found("There's no such question.")
+  if answer_refusal(db, place, sittings.today(now, zone)) is some(reason) {
+    fail calls.invalid(reason)
+  }
+
+  db.answers.put(place.key(), Answer { member_id: entry.question_id.0, text })
+}
+
+// Returns why an answer can't be added at this place, or none if it can.
+pub fn answer_refusal(db: State, place: Place, today: time.Date) -> Str? {
+  date = record.paper(db, place.paper).plan.date
+  if record.open_paper(db) != place.paper { return closed_message }
+  if today < date {
+    return "Answers can be recorded from the day of the sitting."
+  }
+
+  if db.answers.has(place.key()) { return "An answer to that has already been recorded." }
+
+  // One that was withdrawn any later may have been asked first.
+  if db.withdrawals.get(place.key()) is some(withdrawal) and withdrawal.on < date {
+    return "That question was withdrawn before the sitting."
+  }
+
+  none
+}
+
+export mutation correct_answer(
+  _clerk: Staff,
+  edit db: State,
+  now: Now,
+  zone: ServerZone,
+  place: Place,
+  change: Edit<AnswerText>,
+) -> AnswerText {
+  var answer = find_answer(db, place)
+  text = change.over(answer.text)
+  if text != answer.text and record.open_paper(db) != place.paper {
+    answer.corrected_on = sittings.today(now, zone)
+  }
+
+  db.answers.put(place.key(), Answer { ..answer, text })
+  text
+}
+
+// For an answer that was recorded by mistake. The member gets their turn back.
+export mutation remove_answer(_clerk: Staff, edit db: State, place: Place, seen: Seen<AnswerText>) {
+  seen.check_unchanged(find_answer(db, place).text)
+  if record.open_paper(db) != place.paper { fail calls.invalid(closed_message) }
+  db.answers.remove(place.key())
+}
+
+// `unreached` has the numbers of the questions that the clerk was told would return to the pool.
+export mutation close(
+  _clerk: Staff,
+  edit db: State,
+  now: Now,
+  zone: ServerZone,
+  number: Int,
+  unreached: Seen<List<Int>>,
+) {
+  // Closing changes no question and no answer, so it can't cost anyone a rank, a wait or a turn.
+  claim identical(db, State { ..old db, closings: db.closings })
+
+  still_to_ask = record.unanswered(db, number)
+  if record.open_paper(db) != number { fail calls.invalid(closed_message) }
+  unreached.check_unchanged(
+    still_to_ask,
+    message: "What was answered has changed since you saw it. Look it over again.",
+  )
+  db.closings.put(number, Closing { on: sittings.today(now, zone) })
+}
+
+export mutation reopen(_clerk: Staff, edit db: State, number: Int) {
+  if number != db.papers.size() { fail calls.invalid("Only the latest paper can be reopened.") }
+  db.closings.remove(number)
+}
+
+fn find_answer(db: State, place: Place) -> Answer {
+  db.answers.get(place.key()) else fail calls.not_found("No answer is recorded for that question.")
+}
+
+const closed_message = "That sitting has been closed."
