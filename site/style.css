@@ -69,3 +69,10 @@
 .colophon { text-align: center }
 .standing { flex: 1; font-size: 0.875rem; --gap: 0.5rem }
 .withdrawn :is(h3, .wording) { color: var(--muted-foreground); text-decoration: line-through; text-decoration-thickness: 1px }
+
+.answer { display: grid; gap: 0.25rem; margin-top: 0.5rem; padding: 0.25rem 0 0.25rem 1rem; border-inline-start: 3px solid var(--primary-text) }
+.result { margin-top: 0.25rem; --gap: 0.5rem }
+.answer-form { display: grid; grid-template-columns: 1fr auto; align-items: start; gap: 0.5rem; margin-top: 0.5rem }
+.answer-form > p { grid-column: 1 / -1 }
+.sheet.entries { gap: 0; padding-block: 0.5rem }
+.sheet.entries > li:first-child { border-top: 0 }

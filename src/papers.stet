@@ -2,7 +2,7 @@
 import time
 import server/backend { User }
 import ./model { AnswerText, Entry, Place, Post, Printed }
-import ./record { Outcome }
+import ./record { Outcome, Stage }
 import ./state { State }
 
 pub data ShownAnswer { text: AnswerText, corrected_on: time.Date? }
@@ -20,6 +20,7 @@ pub data ShownEntry {
 pub data ShownPaper {
   number: Int,
   date: time.Date,
+  stage: Stage,
   attending: List<Post>,
   published_at: Moment,
   entries: List<ShownEntry>,
@@ -34,7 +35,7 @@ export query one(_user: User?, db: State, number: Int) -> ShownPaper by anyone {
   shown_paper(db, number)
 }
 
-fn shown_paper(db: State, number: Int) -> ShownPaper {
+pub fn shown_paper(db: State, number: Int) -> ShownPaper {
   paper = record.paper(db, number)
   var entries = List<ShownEntry>()
   for at, entry in paper.entries {
@@ -44,6 +45,7 @@ fn shown_paper(db: State, number: Int) -> ShownPaper {
   ShownPaper {
     number,
     date: paper.plan.date,
+    stage: record.stage(db, number, paper.plan.date),
     attending: paper.attending,
     published_at: paper.published_at,
     entries,

@@ -3,9 +3,28 @@ import calls { Edit, Seen }
 import time
 import server/backend { Now, ServerZone, Staff }
 import ./model { Answer, AnswerText, Closing, Place }
+import ./papers { ShownPaper }
 import ./record
 import ./sittings
 import ./state { State }
+
+pub data Minutes {
+  paper: ShownPaper,
+  answerable: List<Place>,
+  unanswered: List<Int>,
+  is_early: Bool,  // The sitting's day hasn't come.
+}
+
+export query minutes(_clerk: Staff, db: State, now: Now, zone: ServerZone, number: Int) -> Minutes {
+  (paper, today) = (papers.shown_paper(db, number), sittings.today(now, zone))
+  places = paper.entries.map(entry => entry.place)
+  Minutes {
+    answerable: places.filter(place => answer_refusal(db, place, today) is none),
+    unanswered: record.unanswered(db, number),
+    is_early: today < paper.date,
+    paper,
+  }
+}
 
 // This is what costs a member a turn.
 export mutation add_answer(
@@ -25,7 +44,7 @@ export mutation add_answer(
 }
 
 // Returns why an answer can't be added at this place, or none if it can.
-pub fn answer_refusal(db: State, place: Place, today: time.Date) -> Str? {
+fn answer_refusal(db: State, place: Place, today: time.Date) -> Str? {
   date = record.paper(db, place.paper).plan.date
   if record.open_paper(db) != place.paper { return closed_message }
   if today < date {

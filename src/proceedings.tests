@@ -1,3 +1,4 @@
+import test_tabs { becomes_true, css, open_tab }
 import server/scenarios { anonymous, wait }
 import ./account { joined }
 import ./chamber {
@@ -9,6 +10,70 @@ import ./papers
 import ./questions
 
 with scenarios
+
+test "the clerk records a sitting, and a visitor sees what became of each question" with test_tabs {
+  play(() => {
+    (clerk, ann, bo) = (open_chamber(), joined("ann"), joined("bo"))
+    for subject in ["A1", "A2", "A3"] { ask(ann, subject) }
+    for subject in ["B1", "B2"] { ask(bo, subject, to: transport) }
+    publish(clerk, set_up(clerk, day: 2, places: 5))
+    withdraw(ann, "A2")
+    wait(24h)
+
+    (office, visitor) = (clerk.open_tab("/sittings"), open_tab("/", browser: "visitor"))
+    expect office.is_visible("Tuesday, March 2, 2027 · 4 to be asked · 1 withdrawn")
+    office.click("Record answers")
+    expect not office.is_visible("Record answer 3")
+    for number in [1, 2] {
+      office.type("Answer to question {number}", "In the spring.")
+      office.click("Record answer {number}")
+    }
+
+    office.click("Remove answer 1")
+    office.click("Remove it")
+    office.click("Close the sitting")
+    expect office.has_text(css("dialog"), "Questions 1, 4, and 5 will be marked as not reached")
+    office.click("Yes, go ahead")
+    office.click("Correct answer 2")
+    office.type("Answer", "In the autumn.")
+    office.click("Save")
+
+    visitor.reload()
+    expect visitor.texts(css("#tally")) == ["1 answered · 3 not reached · 1 withdrawn"]
+    expect visitor.texts(css("#q2 .answer p"))
+      == ["Tess answered (corrected on Mar 2, 2027)", "In the autumn."]
+    expect visitor.has_text(css("#q3"), "By the member, on Mar 1, 2027")
+    expect visitor.has_text(css("#q4"), "Returned to the pool")
+    expect not visitor.is_visible("Record answers")
+
+    withdraw(ann, "A3")
+    publish(clerk, set_up(clerk, day: 9))
+    visitor.visit("/papers/1")
+    expect visitor.has_text(css("#q4"), "Carried forward to paper 2, question 2")
+    expect visitor.has_text(css("#q5"), "Withdrawn later, on Mar 2, 2027")
+    visitor.click("paper 2, question 2")
+    expect visitor.has_text(css("#q2"), "Carried forward from paper 1, question 4")
+  })
+}
+
+test "a sitting that's called off returns every question, as its member sees" with test_tabs {
+  play(() => {
+    (clerk, ann) = (open_chamber(), joined("ann"))
+    ask(ann, "Beds")
+    publish(clerk, set_up(clerk, day: 9))
+    (office, desk) =
+      (clerk.open_tab("/sittings/record/1"), ann.open_tab("/questions", browser: "ann"))
+    expect not office.is_visible("Record answer 1")
+    office.click("Call off the sitting")
+    office.click("Yes, go ahead")
+    expect becomes_true(15s, () => desk.texts(css(".ranking h3")) == ["Beds"])
+    expect desk.has_text(css(".ranking .standing"), "paper 1, question 1")
+    desk.visit("/")
+    expect desk.is_visible("This sitting was called off · 1 not reached")
+    office.click("Reopen")
+    expect outcomes(1) == [:to_be_asked]
+  })
+}
 
 test "an answer costs a turn, and an unreached question comes back without one" {
   play(() => {

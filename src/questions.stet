@@ -6,7 +6,7 @@ import server/private_rows { Private }
 import ./access { Filed }
 import ./ministers
 import ./ministers { ListedMinister }
-import ./model { Question, QuestionId, Withdrawal, Wording }
+import ./model { Place, Question, QuestionId, Withdrawal, Wording }
 import ./ranking
 import ./record { Standing }
 import ./sittings
@@ -15,7 +15,13 @@ import ./state { State }
 // What a member relies on when they withdraw a question.
 pub data Version { serial: Int, wording: Wording, standing: Standing }
 
-pub data OwnQuestion { version: Version, office: Text, submitted_at: Moment, may_reword: Bool }
+pub data OwnQuestion {
+  version: Version,
+  office: Text,
+  submitted_at: Moment,
+  last_place: Place?,
+  may_reword: Bool,
+}
 
 pub data Desk {
   listed: List<OwnQuestion>,
@@ -42,6 +48,7 @@ fn describe(db: State, filed: Filed) -> OwnQuestion {
     version: version_of(db, id, question),
     office: ministers.find(db, question.wording.minister_id).post.office,
     submitted_at: question.submitted_at,
+    last_place: copy record.places_of(db, id).last(),
     may_reword: reword_refusal(db, id, question) is none,
   }
 }

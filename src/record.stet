@@ -1,5 +1,6 @@
 // What the published record says. Nothing here is private.
 import calls
+import time
 import ./model { Entry, Paper, Place, Question, QuestionId }
 import ./state { State }
 
@@ -17,6 +18,13 @@ pub fn entry_at(db: State, place: (Int, Int)) -> Entry? {
 pub fn open_paper(db: State) -> Int? {
   latest = db.papers.size()
   if latest == 0 or db.closings.has(latest) { none } else { latest }
+}
+
+pub type Stage = open | closed | called_off
+
+pub fn stage(db: State, number: Int, date: time.Date) -> Stage {
+  closing = db.closings.get(number) else return :open
+  if closing.on < date { :called_off } else { :closed }
 }
 
 // Each answer is a turn, and nothing else is.

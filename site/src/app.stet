@@ -7,6 +7,7 @@ import ./ministers_screen
 import ./paper_screens
 import ./people_screen
 import ./questions_screen
+import ./record_screen
 import ./reset_screens
 import ./sign_in { SignInForm }
 import ./sitting_screen

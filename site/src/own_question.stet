@@ -39,17 +39,14 @@ pub view OwnQuestionCard(own: OwnQuestion, ministers: [ListedMinister]) {
     <footer class="row">
       <p class="row standing">
         match @version.standing {
-          :waiting => {}
-          :listed(place) => {
-            <span class="badge primary">"Published"</span>
-            <PlaceLink place={place}/>
+          :waiting => if own.last_place is not none {
+            <span class="badge warning">"Not reached"</span>
           }
-          :answered(place) => {
-            <span class="badge success">"Answered"</span>
-            <PlaceLink place={place}/>
-          }
+          :listed(_) => <span class="badge primary">"Published"</span>
+          :answered(_) => <span class="badge success">"Answered"</span>
           :withdrawn => <span class="badge">"Withdrawn"</span>
         }
+        if own.last_place is some(place) { <PlaceLink place={place}/> }
       </p>
       if own.may_reword {
         <button class="ghost small" aria-label="Reword {@subject}" on.click={@is_editing = true}>

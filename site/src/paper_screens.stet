@@ -1,9 +1,10 @@
 // A published paper, as anyone can read it.
 import icons { Icon }
 import locale
+import ../../src/account
 import ../../src/papers { ShownPaper }
+import ./entry { EntryRow, tally }
 import ./layout { Shell }
-import ./parts { PrintedQuestion }
 
 view LatestScreen() at "/" in Shell {
   live latest = await Server.papers.latest()
@@ -30,6 +31,8 @@ view PaperScreen(number: Int) at "/papers/{number}" in Shell {
 }
 
 view PaperView(paper: ShownPaper) {
+  live me = Server.account.me()
+
   <nav class="row paper" aria-label="Papers">
     if paper.number > 1 {
       <a class="button ghost" href="/papers/{paper.number - 1}">
@@ -42,12 +45,19 @@ view PaperView(paper: ShownPaper) {
       </a>
     }
     <button class="ghost end" on.click={Window.print()}><Icon name={icons.printer}/>"Print"</button>
+    if @me is some(some(me)) and me.role is :clerk {
+      <a class="button" href="/sittings/record/{paper.number}">"Record answers"</a>
+    }
   </nav>
   <div class="sheet paper">
     <hgroup class="masthead">
       <Icon name={icons.landmark}/>
       <p class="eyebrow">"Members' Question Paper No. {paper.number}"</p>
       <h1>{locale.date(paper.date, :full)}</h1>
+      <p id="tally">
+        if paper.stage is :called_off { "This sitting was called off · " }
+        {tally(paper.entries.map(entry => entry.outcome))}
+      </p>
     </hgroup>
     <ul class="attending" aria-label="Ministers attending">
       for post in paper.attending key post.office {
@@ -55,13 +65,7 @@ view PaperView(paper: ShownPaper) {
       }
     </ul>
     <ol class="entries">
-      for entry in paper.entries {
-        <li id="q{entry.place.number}" class.withdrawn={entry.outcome is :withdrawn}>
-          <PrintedQuestion number={entry.place.number} printed={entry.printed}>
-            if entry.outcome is :withdrawn { <p><span class="badge">"Withdrawn"</span></p> }
-          </PrintedQuestion>
-        </li>
-      }
+      for entry in paper.entries { <EntryRow entry={entry} id="q{entry.place.number}"/> }
     </ol>
     <p class="byline colophon">
       "Published by the clerk on {locale.moment_date(paper.published_at, :long)}"

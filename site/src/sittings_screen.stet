@@ -1,7 +1,9 @@
 // The clerk's first screen, with the sittings that are still to have a paper.
 import locale
 import ../../src/ministers
+import ../../src/papers { ShownPaper }
 import ../../src/sittings
+import ./entry { tally }
 import ./layout { Shell }
 import ./parts { DateTile, offices }
 import ./sitting_form { NewSittingForm }
@@ -9,6 +11,7 @@ import ./sitting_form { NewSittingForm }
 view SittingsScreen() at "/sittings" in Shell {
   live all_ministers = await Server.ministers.list()
   live coming = await Server.sittings.list()
+  live latest = await Server.papers.latest()
 
   <title>"Sittings"</title>
   <hgroup>
@@ -17,6 +20,7 @@ view SittingsScreen() at "/sittings" in Shell {
   </hgroup>
   <div class="columns">
     <div class="wide stack">
+      if @latest is some(paper) and paper.stage is :open { <OpenPaper paper={paper}/> }
       <h2>"Coming up"</h2>
       if @coming.is_empty() { <p class="empty">"No sittings are set up."</p> }
       <ul class="list" id="coming">
@@ -43,5 +47,16 @@ view SittingsScreen() at "/sittings" in Shell {
     } else {
       <NewSittingForm ministers={@all_ministers}/>
     }
+  </div>
+}
+
+view OpenPaper(paper: ShownPaper) {
+  <div class="card row open-paper">
+    <DateTile date={paper.date}/>
+    <hgroup>
+      <h2>"Paper No. {paper.number} is open"</h2>
+      <p>"{locale.date(paper.date, :full)} · {tally(paper.entries.map(it => it.outcome))}"</p>
+    </hgroup>
+    <a class="button end" href="/sittings/record/{paper.number}">"Record answers"</a>
   </div>
 }

@@ -1,0 +1,61 @@
+// A question on a published paper, with what became of it.
+import locale
+import ../../src/papers { ShownEntry }
+import ../../src/record { Outcome }
+import ./parts { PlaceLink, PrintedQuestion }
+
+// `children` goes at the end, as for the clerk's buttons.
+pub view EntryRow(entry: ShownEntry, children: view(), ...li) {
+  <li class.withdrawn={entry.outcome is :withdrawn} ...>
+    <PrintedQuestion number={entry.place.number} printed={entry.printed}>
+      if entry.carried_from is some(place) {
+        <p class="byline">"Carried forward from " <PlaceLink place={place}/></p>
+      }
+      <Result entry={entry}/>
+      children()
+    </PrintedQuestion>
+  </li>
+}
+
+view Result(entry: ShownEntry) {
+  if entry.answer is some(answer) {
+    <div class="answer">
+      <p class="byline">
+        <b>{entry.printed.minister.holder}</b>
+        " answered"
+        if answer.corrected_on is some(day) { " (corrected on {locale.date(day)})" }
+      </p>
+      <p class="wording">{answer.text}</p>
+    </div>
+  } else if entry.outcome is :not_reached {
+    <p class="row result">
+      <span class="badge warning">"Not reached"</span>
+      <span class="byline">
+        match (entry.carried_to, entry.withdrawn_on) {
+          (some(place), _) => { "Carried forward to " <PlaceLink place={place}/> }
+          (none, some(day)) => "Withdrawn later, on {locale.date(day)}"
+          (none, none) => "Returned to the pool"
+        }
+      </span>
+    </p>
+  } else if entry.withdrawn_on is some(day) {
+    <p class="row result">
+      <span class="badge">"Withdrawn"</span>
+      <span class="byline">"By the member, on {locale.date(day)}"</span>
+    </p>
+  }
+}
+
+// Such as "3 answered · 1 not reached".
+pub fn tally(outcomes: [Outcome]) -> Text {
+  order: List<Outcome> = [:answered, :to_be_asked, :not_reached, :withdrawn]
+  present = order.filter(outcome => outcomes.has(outcome))
+  present.map(outcome => "{outcomes.count(it => it == outcome)} {words(outcome)}").join(" · ")
+}
+
+table words(outcome: Outcome) -> Str {
+  :to_be_asked => "to be asked"
+  :answered    => "answered"
+  :withdrawn   => "withdrawn"
+  :not_reached => "not reached"
+}
