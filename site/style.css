@@ -76,3 +76,5 @@
 .answer-form > p { grid-column: 1 / -1 }
 .sheet.entries { gap: 0; padding-block: 0.5rem }
 .sheet.entries > li:first-child { border-top: 0 }
+
+.pooled { min-width: min(22rem, 100%); gap: 0.125rem; padding-block: 0.375rem; white-space: normal }

@@ -44,6 +44,11 @@ pub fn any_question(db: State, clerk: Staff, id: QuestionId) -> Question {
   one_question(db, User.of_staff(clerk), id)
 }
 
+pub fn hold_reason(db: State, user: User, id: QuestionId) -> Text? {
+  stored = try db.holds.get(id)
+  Text((try open(user, stored)).reason)
+}
+
 fn one_question(db: State, user: User, id: QuestionId) -> Question {
   if db.questions.get(id) is some(stored) and open(user, stored) is some(question) {
     return question

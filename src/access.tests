@@ -78,6 +78,7 @@ fn set_up_users(name: Str) -> Customer {
     staff_only: [
       "/_calls/people/*",
       "/_calls/ministers/*",
+      "/_calls/pool/*",
       "/_calls/proceedings/*",
       "/_calls/proposals/*",
       "/_calls/sittings/* except /_calls/sittings/list",

@@ -45,6 +45,12 @@ pub type QuestionId = (Text, Int)
 // A lower `rank` is asked sooner. Ranks are only compared between one member's questions.
 pub data Question { wording: Wording, submitted_at: Moment, rank: Int, is_withdrawn: Bool = false }
 
+pub type Reason = Text
+  where not it.is_blank() and it.char_count() <= 500, "Give a reason of up to 500 characters."
+
+// The clerk is keeping a question off the paper.
+pub data Hold { reason: Reason }
+
 // ## Sittings
 
 pub type Places = Int where 1 <= it <= 60, "Choose from 1 to 60 places."

@@ -5,9 +5,9 @@ import time
 import server/backend { Now, ServerZone, Staff }
 import ./access { Filed }
 import ./allocation { Allocation, Candidate, Priority }
-import ./ministers
-import ./model { Entry, Paper, Plan, Printed, Profile }
+import ./model { Entry, Paper, Plan, Profile }
 import ./people
+import ./pool
 import ./record
 import ./sittings { ListedSitting }
 import ./state { State }
@@ -83,7 +83,7 @@ fn obstacle(db: State, draft: Draft, today: time.Date) -> Text? {
 }
 
 fn propose(db: State, clerk: Staff, plan: Plan) -> Allocation {
-  eligible = access.all_questions(db, clerk).filter(filed => is_eligible(db, filed, plan))
+  eligible = pool.waiting_questions(db, clerk).filter(filed => is_eligible(db, filed, plan))
   candidates = eligible.map(filed => Candidate {
     id: filed.id,
     rank: filed.question.rank,
@@ -95,7 +95,7 @@ fn propose(db: State, clerk: Staff, plan: Plan) -> Allocation {
 
 fn is_eligible(db: State, filed: Filed, plan: Plan) -> Bool {
   plan.minister_ids.has(filed.question.wording.minister_id)
-    and record.standing(db, filed.id, filed.question) is :waiting
+    and not db.holds.has(filed.id)
     and db.people.get(filed.id.0)?.is_serving_member() == true
 }
 
@@ -113,15 +113,7 @@ fn priority_of(db: State, filed: Filed, eligible: [Filed]) -> Priority {
 
 fn draft_of(db: State, clerk: Staff, plan: Plan, proposed: Allocation) -> Draft {
   entries = proposed.listed.map(it => {
-    wording = access.any_question(db, clerk, it.id).wording
-    printed = Printed {
-      member: people.find(db, it.id.0).profile,
-      minister: ministers.find(db, wording.minister_id).post,
-      subject: wording.subject,
-      text: wording.text,
-    }
-
-    Entry { question_id: it.id, printed }
+    pool.entry_for(db, Filed { id: it.id, question: access.any_question(db, clerk, it.id) })
   })
 
   Draft { plan, entries }

@@ -20,6 +20,8 @@ pub data OwnQuestion {
   office: Text,
   submitted_at: Moment,
   last_place: Place?,
+  hold_reason: Text?,
+  is_office_retired: Bool,
   may_reword: Bool,
 }
 
@@ -31,7 +33,7 @@ pub data Desk {
 }
 
 export query desk(user: User, db: State) -> Desk {
-  all = access.own_questions(db, user).map(filed => describe(db, filed))
+  all = access.own_questions(db, user).map(filed => describe(db, user, filed))
   Desk {
     listed: all.filter(it => it.version.standing is :listed(_)),
     waiting: all.filter(it => it.version.standing is :waiting),
@@ -42,13 +44,16 @@ export query desk(user: User, db: State) -> Desk {
   }
 }
 
-fn describe(db: State, filed: Filed) -> OwnQuestion {
+fn describe(db: State, user: User, filed: Filed) -> OwnQuestion {
   Filed { id, question } = filed
+  minister = ministers.find(db, question.wording.minister_id)
   OwnQuestion {
     version: version_of(db, id, question),
-    office: ministers.find(db, question.wording.minister_id).post.office,
+    office: minister.post.office,
     submitted_at: question.submitted_at,
     last_place: copy record.places_of(db, id).last(),
+    hold_reason: access.hold_reason(db, user, id),
+    is_office_retired: minister.is_retired,
     may_reword: reword_refusal(db, id, question) is none,
   }
 }
@@ -78,6 +83,7 @@ export mutation reword(user: User, edit db: State, serial: Int, change: Edit<Wor
   wording = change.over(saved.wording)
   ministers.check_in_office(db, wording.minister_id, field: "minister_id")
   db.questions.put((user.id, serial), Private(user.id, Question { ..saved, wording }))
+  if wording != saved.wording { db.holds.remove((user.id, serial)) }
   wording
 }
 

@@ -6,6 +6,7 @@ import ./account_mail
 import ./ministers
 import ./papers
 import ./people
+import ./pool
 import ./proceedings
 import ./proposals
 import ./questions
@@ -25,6 +26,7 @@ pub fn add(edit router: backend.Router) {
   ministers.add_routes(edit router)
   papers.add_routes(edit router)
   people.add_routes(edit router)
+  pool.add_routes(edit router)
   proceedings.add_routes(edit router)
   proposals.add_routes(edit router)
   questions.add_routes(edit router)

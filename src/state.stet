@@ -5,7 +5,7 @@ import server/private_rows { Private }
 import server/saved_state
 import server/store
 import ./model {
-  Answer, Closing, Minister, Paper, Person, Question, QuestionId, Sitting, Withdrawal,
+  Answer, Closing, Hold, Minister, Paper, Person, Question, QuestionId, Sitting, Withdrawal,
 }
 import ./record
 import ./roles { Role }
@@ -14,6 +14,7 @@ pub type State {
   pub people: store.Table<Text, Person> = store.Table(),      // by account id
   pub ministers: store.Table<Int, Minister> = store.Table(),  // by id, from 1
   pub questions: store.Table<QuestionId, Private<Question>> = store.Table(),
+  pub holds: store.Table<QuestionId, Private<Hold>> = store.Table(),
   pub sittings: store.Table<Int, Sitting> = store.Table(),  // by id
   pub last_sitting_id: Int = 0,
   pub papers: store.Table<Int, Paper, store.InMemory, PaperIndexes> = store.Table(),  // from 1
@@ -61,6 +62,7 @@ pub State is saved_state.Stored {
       people,
       ministers,
       questions,
+      holds,
       sittings,
       last_sitting_id: _,
       papers,
@@ -89,6 +91,13 @@ pub State is saved_state.Stored {
     })
 
     tx.guard_rule("only its member changes a question, and nobody removes it", only_own)
+
+    by_clerk = holds.all_changes(before.holds, (id, _, stored) => match stored {
+      some(hold) => is_clerk and hold.owner == id.0
+      none => is_clerk or id.0 == tx.user_id
+    })
+
+    tx.guard_rule("only the clerk holds a question, and only they or its member end that", by_clerk)
 
     tx.guard_rule("a published paper never changes", papers.all_old_rows(before.papers, _ => false))
 

@@ -94,6 +94,19 @@ test "only its member changes a question, and nobody removes it" {
   expect broken_rule(chamber(), "ann", db => db.questions.remove(("ann", 1))) == rule
 }
 
+test "only the clerk holds a question, and only they or its member end that" {
+  rule = "only the clerk holds a question, and only they or its member end that"
+  id: QuestionId = ("ann", 1)
+  hold = Private("ann", Hold { reason: "Too long." })
+  var before = chamber()
+  expect broken_rule(before, "clerk", db => db.holds.put(id, hold)) is none
+  expect broken_rule(before, "clerk", db => db.holds.put(("bo", 1), hold)) == rule
+  expect broken_rule(before, each("ann", "bo"), db => db.holds.put(id, hold)) == rule
+  before.holds.put(id, hold)
+  expect broken_rule(before, "ann", db => db.holds.remove(id)) is none
+  expect broken_rule(before, "bo", db => db.holds.remove(id)) == rule
+}
+
 test "a published paper never changes" {
   rule = "a published paper never changes"
   expect broken_rule(with_paper(), "clerk", db => db.papers.put(1, paper([("bo", 1)]))) == rule

@@ -6,6 +6,7 @@ import ./account_screen
 import ./ministers_screen
 import ./paper_screens
 import ./people_screen
+import ./pool_screen
 import ./questions_screen
 import ./record_screen
 import ./reset_screens

@@ -40,6 +40,7 @@ pub view Shell(children: view()) in Layout {
           <NavLink href="/sittings" section="sittings">
             <Icon name={icons.calendar_days}/>"Sittings"
           </NavLink>
+          <NavLink href="/pool" section="pool"><Icon name={icons.inbox}/>"Pool"</NavLink>
         }
       </nav>
       <div class="row">

@@ -36,6 +36,7 @@ pub view OwnQuestionCard(own: OwnQuestion, ministers: [ListedMinister]) {
     <h3>{@subject}</h3>
     <p class="byline">"To the {own.office} · submitted {locale.moment_date(own.submitted_at)}"</p>
     <p class="wording">{@version.wording.text}</p>
+    if @version.standing is :waiting { <Obstacle own={own}/> }
     <footer class="row">
       <p class="row standing">
         match @version.standing {
@@ -63,4 +64,26 @@ pub view OwnQuestionCard(own: OwnQuestion, ministers: [ListedMinister]) {
       <QuestionEditor version={@version} ministers={ministers} on.close={@is_editing = false}/>
     }
   </article>
+}
+
+// Says why a waiting question won't be listed, and what the member can do about it.
+view Obstacle(own: OwnQuestion) {
+  if own.hold_reason is some(reason) {
+    <div class="alert warning">
+      <p>
+        <b>"Held by the clerk: "</b>
+        {reason}
+        if own.may_reword { " Reword it to return it to the pool." }
+      </p>
+    </div>
+  } else if own.is_office_retired {
+    <p class="alert warning">
+      "That office has been retired. "
+      if own.may_reword {
+        "Reword this to put it to another minister."
+      } else {
+        "Withdraw this, and ask another minister."
+      }
+    </p>
+  }
 }

@@ -1,6 +1,7 @@
 // The list that's proposed for a sitting, and the reasons for its order.
 import locale
 import ../../src/proposals { Proposal, Share }
+import ./hold_button { HoldButton }
 import ./parts { PrintedQuestion }
 
 pub view ProposedList(proposal: Proposal) {
@@ -21,7 +22,10 @@ pub view ProposedList(proposal: Proposal) {
       }
       <ol class="entries">
         for at, entry in @entries key entry.question_id {
-          <li><PrintedQuestion number={at + 1} printed={entry.printed}/></li>
+          <li>
+            <PrintedQuestion number={at + 1} printed={entry.printed}/>
+            <div><HoldButton entry={entry}/></div>
+          </li>
         }
       </ol>
     </div>

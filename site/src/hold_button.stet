@@ -1,0 +1,40 @@
+// How the clerk keeps a question off the paper, as when it's out of order.
+import calls
+import widgets/toasts
+import ../../src/model { Entry }
+import ../../src/pool
+import ./layout { FormButtons, FormDialog }
+
+pub view HoldButton(entry: Entry) {
+  var is_open = false
+
+  <button class="ghost small" aria-label="Hold {entry.printed.subject}" on.click={@is_open = true}>
+    "Hold back"
+  </button>
+  if @is_open { <HoldDialog entry={entry} on.close={@is_open = false}/> }
+}
+
+view HoldDialog(entry: Entry, on.close) {
+  live decision = calls.deciding_on(entry)
+
+  <FormDialog title="Hold back “{entry.printed.subject}”" on.close={on.close()}>
+    <form
+      key={entry.question_id}
+      on.submit={
+        await Server.pool.hold(@decision.seen, form)
+        toasts.show("It's held until it's reworded, or you release it from the pool.")
+        on.close()
+      }
+    >
+      <p class="wording">{entry.printed.text}</p>
+      <div>
+        <label>
+          "Reason"
+          <textarea name="reason" rows="3" required autofocus></textarea>
+          <small>"{entry.printed.member.name} will see this, and nobody else."</small>
+        </label>
+      </div>
+      <FormButtons submit="Hold it" on.cancel={on.close()}/>
+    </form>
+  </FormDialog>
+}

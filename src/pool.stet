@@ -1,0 +1,71 @@
+// The waiting questions, as the clerk sees them. The clerk can hold one back, but has to say why.
+import calls { Seen }
+import server/backend { Staff, User }
+import server/private_rows { Private }
+import ./access { Filed }
+import ./ministers
+import ./model { Entry, Hold, Printed, QuestionId, Reason }
+import ./people
+import ./record
+import ./state { State }
+
+pub type Status = waiting | carried | held | member_left | office_retired
+
+pub data PoolQuestion {
+  entry: Entry,
+  choice: Int,  // 1 for the question that its member has put first
+  submitted_at: Moment,
+  status: Status,
+  hold_reason: Text?,
+}
+
+export query list(clerk: Staff, db: State) -> List<PoolQuestion> {
+  waiting = waiting_questions(db, clerk)
+  waiting.map(filed => PoolQuestion {
+    entry: entry_for(db, filed),
+    choice: waiting.count(it => it.id.0 == filed.id.0 and it.question.rank <= filed.question.rank),
+    submitted_at: filed.question.submitted_at,
+    status: status_of(db, filed),
+    hold_reason: access.hold_reason(db, User.of_staff(clerk), filed.id),
+  })
+}
+
+export mutation hold(clerk: Staff, edit db: State, seen: Seen<Entry>, reason: Reason) {
+  id = seen.value.question_id
+  question = access.any_question(db, clerk, id)
+  if record.standing(db, id, question) is not :waiting {
+    fail calls.invalid("That question is no longer in the pool.")
+  }
+
+  seen.check_unchanged(
+    entry_for(db, Filed { id, question }),
+    message: "The member has reworded it since you saw it. Read it again.",
+  )
+  db.holds.put(id, Private(id.0, Hold { reason }))
+}
+
+export mutation release(_clerk: Staff, edit db: State, id: QuestionId) { db.holds.remove(id) }
+
+pub fn waiting_questions(db: State, clerk: Staff) -> List<Filed> {
+  access.all_questions(db, clerk).filter(it => record.standing(db, it.id, it.question) is :waiting)
+}
+
+// A question as it would be printed today.
+pub fn entry_for(db: State, filed: Filed) -> Entry {
+  wording = filed.question.wording
+  printed = Printed {
+    member: people.find(db, filed.id.0).profile,
+    minister: ministers.find(db, wording.minister_id).post,
+    subject: wording.subject,
+    text: wording.text,
+  }
+
+  Entry { question_id: filed.id, printed }
+}
+
+fn status_of(db: State, filed: Filed) -> Status {
+  if db.holds.has(filed.id) { return :held }
+  if not people.find(db, filed.id.0).is_serving_member() { return :member_left }
+  if ministers.find(db, filed.question.wording.minister_id).is_retired { return :office_retired }
+  if record.places_of(db, filed.id).is_empty() { :waiting } else { :carried }
+}
