@@ -78,3 +78,15 @@
 .sheet.entries > li:first-child { border-top: 0 }
 
 .pooled { min-width: min(22rem, 100%); gap: 0.125rem; padding-block: 0.375rem; white-space: normal }
+
+.search { max-width: 44rem }
+.search input { flex: 1; width: auto; min-width: 12rem }
+.source { order: -1 }
+
+.principles { padding: 0; list-style: none; color: var(--muted-foreground); --column-width: 15rem }
+.principles li { margin: 0; padding-top: 0.75rem; border-top: 2px solid var(--primary-text) }
+.principles b { display: block; color: var(--foreground); font: 700 1.0625rem/1.5 var(--font-serif) }
+.named { display: grid; padding-block: 0.25rem }
+.named small { color: var(--muted-foreground) }
+.gauge { display: grid; grid-template-columns: minmax(6rem, 14rem) 2rem; justify-content: end; align-items: center }
+.gauge i { justify-self: end; height: 0.5rem; border-radius: 1rem; background: var(--primary-text) }

@@ -17,6 +17,9 @@ test "each route keeps users apart" {
   set_time_limit(5m)
   access_test.run(play_in_chamber, set_up_users, [
     :shared("/_calls/reset/*"),
+    :shared("/_calls/papers/*"),
+    :shared("/_calls/archive/*"),
+    :shared("/_calls/turns/list"),
     :shared_reply("/_calls/sittings/list"),
   ])
 }

@@ -37,23 +37,18 @@ export query one(_user: User?, db: State, number: Int) -> ShownPaper by anyone {
 
 pub fn shown_paper(db: State, number: Int) -> ShownPaper {
   paper = record.paper(db, number)
-  var entries = List<ShownEntry>()
-  for at, entry in paper.entries {
-    entries.push(shown_entry(db, Place { paper: number, number: at + 1 }, entry))
-  }
-
   ShownPaper {
     number,
     date: paper.plan.date,
     stage: record.stage(db, number, paper.plan.date),
     attending: paper.attending,
     published_at: paper.published_at,
-    entries,
+    entries: record.placed(number, paper).map(((place, entry)) => shown_entry(db, place, entry)),
     is_latest: number == db.papers.size(),
   }
 }
 
-fn shown_entry(db: State, place: Place, entry: Entry) -> ShownEntry {
+pub fn shown_entry(db: State, place: Place, entry: Entry) -> ShownEntry {
   places = record.places_of(db, entry.question_id)
   ShownEntry {
     place,

@@ -8,6 +8,14 @@ pub fn paper(db: State, number: Int) -> Paper {
   db.papers.get(number) else fail calls.not_found("There's no paper with that number.")
 }
 
+// This is where a question gets its number, which is why a paper's entries can never change.
+pub fn placed(number: Int, listing: Paper) -> List<(Place, Entry)> {
+  List.filled_by(
+    listing.entries.size,
+    at => (Place { paper: number, number: at + 1 }, listing.entries[at]),
+  )
+}
+
 pub fn entry_at(db: State, place: (Int, Int)) -> Entry? {
   (paper_number, number) = place
   if number < 1 { return none }
@@ -45,8 +53,8 @@ pub fn outcome(db: State, place: Place) -> Outcome {
 
 // The numbers of a paper's questions that are still to be asked.
 pub fn unanswered(db: State, paper_number: Int) -> List<Int> {
-  numbers = List.filled_by(paper(db, paper_number).entries.size, at => at + 1)
-  numbers.filter(number => outcome(db, Place { paper: paper_number, number }) is :to_be_asked)
+  places = placed(paper_number, paper(db, paper_number)).map(((place, _)) => place)
+  places.filter(place => outcome(db, place) is :to_be_asked).map(place => place.number)
 }
 
 // Each place that a question has had, earliest first.

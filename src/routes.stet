@@ -3,6 +3,7 @@ import server/backend
 import server/http
 import ./account
 import ./account_mail
+import ./archive
 import ./ministers
 import ./papers
 import ./people
@@ -13,6 +14,7 @@ import ./questions
 import ./reset
 import ./sittings
 import ./state { database }
+import ./turns
 
 pub fn config() -> http.Config {
   http.Config {
@@ -23,6 +25,7 @@ pub fn config() -> http.Config {
 // A file's add_routes serves its queries and mutations.
 pub fn add(edit router: backend.Router) {
   account.add_routes(edit router)
+  archive.add_routes(edit router)
   ministers.add_routes(edit router)
   papers.add_routes(edit router)
   people.add_routes(edit router)
@@ -32,6 +35,7 @@ pub fn add(edit router: backend.Router) {
   questions.add_routes(edit router)
   reset.add_routes(edit router)
   sittings.add_routes(edit router)
+  turns.add_routes(edit router)
   backend.add_sign_out(edit router, database)
   router.background(() => account_mail.send_links(database))
 }

@@ -3,6 +3,7 @@ import calls { CallError }
 import site
 import ./layout { Shell }
 import ./account_screen
+import ./archive_screen
 import ./ministers_screen
 import ./paper_screens
 import ./people_screen
@@ -13,6 +14,7 @@ import ./reset_screens
 import ./sign_in { SignInForm }
 import ./sitting_screen
 import ./sittings_screen
+import ./turns_screen
 
 const config = site.Config {}
 

@@ -31,6 +31,8 @@ pub view Shell(children: view()) in Layout {
       <a class="brand" href="/"><Icon name={icons.landmark}/>"Question Paper"</a>
       <nav>
         <NavLink href="/" section={none}><Icon name={icons.scroll_text}/>"Latest"</NavLink>
+        <NavLink href="/papers" section="papers"><Icon name={icons.library}/>"Archive"</NavLink>
+        <NavLink href="/turns" section="turns"><Icon name={icons.scale}/>"Turns"</NavLink>
         if @me?.role == :member {
           <NavLink href="/questions" section="questions">
             <Icon name={icons.pen_line}/>"My questions"

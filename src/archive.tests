@@ -1,0 +1,79 @@
+import test_tabs { css, open_tab }
+import server/scenarios { anonymous, wait }
+import ./account { joined }
+import ./chamber { answer, ask, close_paper, open_chamber, publish, set_up, transport, withdraw }
+import ./main { play }
+import ./people { invited }
+import ./proceedings
+
+with scenarios, test_tabs
+
+// Paper 1 has Beds (answered), Ferries (not reached) and Nurses (answered). Paper 2, which is still
+// open, has Ferries (answered), Wards (withdrawn) and Buses. Cy has asked nothing, and Di has left.
+fn hold_two_sittings() {
+  (clerk, ann, bo, _) = (open_chamber(), joined("ann"), joined("bo"), joined("cy"))
+  clerk.send(Server.people.set_left(invited("di").1, true))
+  for subject in ["Beds", "Nurses", "Wards", "Secrets"] { ask(ann, subject) }
+  ask(bo, "Ferries", to: transport)
+  publish(clerk, set_up(clerk))
+  answer(clerk, 1, 1)
+  clerk.send(Server.proceedings.add_answer(Place { paper: 1, number: 3 }, "The café is hiring."))
+  close_paper(clerk, 1)
+
+  wait(24h)
+  ask(bo, "Buses", to: transport)
+  publish(clerk, set_up(clerk, day: 2))
+  answer(clerk, 2, 1)
+  withdraw(ann, "Wards")
+}
+
+test "the archive lists each paper, and finds only what has been published" {
+  play(() => {
+    hold_two_sittings()
+    tab = open_tab("/papers", browser: "visitor")
+    expect tab.texts(css("tbody a")) == ["No. 2", "No. 1"]
+    expect tab.texts(css("tbody td:last-child"))
+      == ["1 answered · 1 to be asked · 1 withdrawn", "2 answered · 1 not reached"]
+
+    searches: List<(Str, List<Text>)> = [
+      ("ferries", ["Ferries", "Ferries"]),
+      ("CAFE ann", ["Nurses"]),
+      ("transport", ["Ferries", "Buses", "Ferries"]),
+      ("secrets", []),
+    ]
+    for (words, subjects) in searches {
+      tab.type("Words to search for", words)
+      tab.click("Search")
+      expect tab.texts(css(".entries h3")) == subjects
+    }
+
+    expect tab.is_visible("No published question has all of those words.")
+  })
+}
+
+test "the second page of a search starts where the first one ends" {
+  play(() => {
+    (clerk, ann) = (open_chamber(), joined("ann"))
+    for _ in 0..22 { ask(ann, "Beds") }
+    publish(clerk, set_up(clerk, places: 22))
+    tab = open_tab("/papers?search=beds", browser: "visitor")
+    expect tab.is_visible("22 questions, newest first") and tab.count(css(".numeral")) == 20
+    tab.click(css("main nav button", text: "2"))
+    expect tab.texts(css(".numeral")) == ["21", "22"]
+    expect anonymous().send(Server.archive.search("a ".repeat(21), 1)) fails e
+      and e.kind is :invalid
+  })
+}
+
+test "the table of turns counts answers, places and unreached questions" {
+  play(() => {
+    hold_two_sittings()
+    tab = open_tab("/turns", browser: "visitor")
+    expect tab.texts(css("tbody a")) == ["cy", "bo", "ann"]
+    expect tab.texts(css(".gauge b")) == ["0", "1", "2"]
+    expect tab.attribute(css("tr:nth-child(2) .gauge i"), "style")?.contains("50%") == true
+    expect tab.texts(css("tbody td:nth-child(3)")) == ["0", "3", "3"]
+    expect tab.texts(css("tbody td:nth-child(4)")) == ["0", "1", "0"]
+    expect tab.texts(css("tbody td:nth-child(5)")) == ["", "Mar 2, 2027", "Mar 1, 2027"]
+  })
+}
