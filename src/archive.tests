@@ -69,11 +69,11 @@ test "the table of turns counts answers, places and unreached questions" {
   play(() => {
     hold_two_sittings()
     tab = open_tab("/turns", browser: "visitor")
-    expect tab.texts(css("tbody a")) == ["cy", "bo", "ann"]
-    expect tab.texts(css(".gauge b")) == ["0", "1", "2"]
+    expect tab.texts(css("tbody a")) == ["ann", "bo", "cy"]
+    expect tab.texts(css(".gauge b")) == ["2", "1", "0"]
     expect tab.attribute(css("tr:nth-child(2) .gauge i"), "style")?.contains("50%") == true
-    expect tab.texts(css("tbody td:nth-child(3)")) == ["0", "3", "3"]
+    expect tab.texts(css("tbody td:nth-child(3)")) == ["3", "3", "0"]
     expect tab.texts(css("tbody td:nth-child(4)")) == ["0", "1", "0"]
-    expect tab.texts(css("tbody td:nth-child(5)")) == ["", "Mar 2, 2027", "Mar 1, 2027"]
+    expect tab.texts(css("tbody td:nth-child(5)")) == ["Mar 1, 2027", "Mar 2, 2027", ""]
   })
 }

@@ -46,6 +46,8 @@ test "the clerk records a sitting, and a visitor sees what became of each questi
     expect visitor.has_text(css("#q4"), "Returned to the pool")
     expect not visitor.is_visible("Record answers")
 
+    expect ann.open_tab("/questions", browser: "ann").is_visible("You've had 0 turns")
+    expect bo.open_tab("/questions", browser: "bo").is_visible("You've had 1 turn")
     withdraw(ann, "A3")
     publish(clerk, set_up(clerk, day: 9))
     visitor.visit("/papers/1")

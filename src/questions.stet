@@ -30,6 +30,7 @@ pub data Desk {
   waiting: List<OwnQuestion>,   // in the member's order
   finished: List<OwnQuestion>,  // newest first
   ministers: List<ListedMinister>,
+  turns: Int,
 }
 
 export query desk(user: User, db: State) -> Desk {
@@ -41,6 +42,7 @@ export query desk(user: User, db: State) -> Desk {
       .filter(it => it.version.standing is :withdrawn | :answered(_))
       .sorted_by(it => -it.version.serial),
     ministers: ministers.all(db),
+    turns: record.turns(db, user.id),
   }
 }
 

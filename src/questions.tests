@@ -11,13 +11,16 @@ test "a member submits, rewords and withdraws a question" with test_tabs {
     _ = open_chamber()
     tab = joined("ann").open_tab("/questions")
     expect tab.is_visible("You have no questions waiting.")
+    tab.click("Ask a question")
     tab.type("To", "Minister for Transport")
     tab.type("Subject", "Ferries")
     tab.type("Question", "Why was the ferry late?")
     tab.click("Submit")
     expect tab.texts(css(".ranking .byline"))
       == ["To the Minister for Transport · submitted Mar 1, 2027"]
+    tab.click("Ask a question")
     expect tab.value("Subject") == ""
+    tab.click("Cancel")
 
     wait(48h)
     tab.click("Reword Ferries")
@@ -65,6 +68,7 @@ test "a mistake is explained, and what was typed stays" with test_tabs {
   play(() => {
     _ = open_chamber()
     tab = joined("ann").open_tab("/questions")
+    tab.click("Ask a question")
     tab.type("To", "Minister for Health")
     tab.type("Subject", "Beds")
     tab.type("Question", "?".repeat(1_001))
@@ -79,6 +83,7 @@ test "a question is submitted once, whatever the network does, and outlasts a re
   play(() => {
     (_, ann) = (open_chamber(), joined("ann"))
     tab = ann.open_tab("/questions")
+    tab.click("Ask a question")
     tab.type("To", "Minister for Health")
     tab.type("Subject", "Beds")
     tab.type("Question", "How many beds?")

@@ -23,8 +23,9 @@ pub view ProposedList(proposal: Proposal) {
       <ol class="entries">
         for at, entry in @entries key entry.question_id {
           <li>
-            <PrintedQuestion number={at + 1} printed={entry.printed}/>
-            <div><HoldButton entry={entry}/></div>
+            <PrintedQuestion number={at + 1} printed={entry.printed}>
+              <footer class="row"><span class="end"><HoldButton entry={entry}/></span></footer>
+            </PrintedQuestion>
           </li>
         }
       </ol>

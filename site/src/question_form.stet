@@ -6,23 +6,23 @@ import ../../src/model { Wording }
 import ../../src/questions { Version }
 import ./layout { Field, FormButtons, FormDialog }
 
-pub view NewQuestionForm(ministers: [ListedMinister]) {
+pub view NewQuestionForm(ministers: [ListedMinister], on.close) {
   var draft = Draft<Wording>.blank()
 
-  <form
-    class="card"
-    edits={edit @draft}
-    key={0}
-    on.submit={
-      await Server.questions.submit(form)
-      form.reset()
-      toasts.show("Your question is in the pool.", kind: :success)
-    }
-  >
-    <h2>"Ask a question"</h2>
-    <WordingFields wording={edit @draft} ministers={ministers}/>
-    <footer><button class="primary">"Submit"</button></footer>
-  </form>
+  <FormDialog title="Your question" on.close={on.close()}>
+    <form
+      edits={edit @draft}
+      key={0}
+      on.submit={
+        await Server.questions.submit(form)
+        toasts.show("Your question is in the pool.", kind: :success)
+        on.close()
+      }
+    >
+      <WordingFields wording={edit @draft} ministers={ministers}/>
+      <FormButtons submit="Submit" on.cancel={on.close()}/>
+    </form>
+  </FormDialog>
 }
 
 pub view QuestionEditor(version: Version, ministers: [ListedMinister], on.close) {

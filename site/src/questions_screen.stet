@@ -1,4 +1,5 @@
 // A member's own questions.
+import icons { Icon }
 import locale
 import extra/sortable { Move, Place, Sortable }
 import ../../src/ministers { ListedMinister }
@@ -12,25 +13,40 @@ import ./question_form { NewQuestionForm }
 view QuestionsScreen() at "/questions" in Shell {
   live desk = await Server.questions.desk()
   live sittings = await Server.sittings.list()
+  live has_ministers = @desk.ministers.any(minister => not minister.is_retired)
+  var is_asking = false
 
   <title>"My questions"</title>
-  <hgroup>
-    <h1>"My questions"</h1>
-    <p>"Only you and the clerk can see a question until it's published."</p>
-  </hgroup>
+  <header>
+    <hgroup>
+      <h1>"My questions"</h1>
+      <p>"Only you and the clerk can see a question until it's published."</p>
+    </hgroup>
+    <button class="primary" disabled={not @has_ministers} on.click={@is_asking = true}>
+      <Icon name={icons.plus}/>"Ask a question"
+    </button>
+  </header>
+  if @is_asking {
+    <NewQuestionForm ministers={@desk.ministers} on.close={@is_asking = false}/>
+  }
+  if not @has_ministers {
+    <p class="alert">"You can ask questions once the clerk has added the ministers."</p>
+  }
   <div class="columns">
-    <div class="wide stack">
+    <div class="wide stack own-questions">
       <Unranked id="listed" title="On the paper" all={@desk.listed}/>
       <h2>"Waiting"</h2>
       <Ranking waiting={@desk.waiting} ministers={@desk.ministers}/>
       <Unranked id="finished" title="Earlier" all={@desk.finished}/>
     </div>
     <aside class="stack">
-      if @desk.ministers.all(minister => minister.is_retired) {
-        <p class="empty">"You can ask questions once the clerk has added the ministers."</p>
-      } else {
-        <NewQuestionForm ministers={@desk.ministers}/>
-      }
+      <div class="card">
+        <h2>"You've had {@desk.turns.with_noun("turn", "turns")}"</h2>
+        <p class="muted">
+          "Members with fewer go first, and only an answer counts. "
+          <a href="/turns">"See everyone's"</a>
+        </p>
+      </div>
       <ComingSittings coming={@sittings.filter(sitting => not sitting.has_passed)}/>
     </aside>
   </div>
@@ -39,8 +55,10 @@ view QuestionsScreen() at "/questions" in Shell {
 view Unranked(title: Str, all: [OwnQuestion], ...ul) {
   if not all.is_empty() {
     <h2>{title}</h2>
-    <ul class="list" ...>
-      for own in all key own.version.serial { <li><OwnQuestionCard own={own} ministers={[]}/></li> }
+    <ul class="cards" ...>
+      for own in all key own.version.serial {
+        <li class="card"><OwnQuestionCard own={own} ministers={[]}/></li>
+      }
     </ul>
   }
 }

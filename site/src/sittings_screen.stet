@@ -14,10 +14,14 @@ view SittingsScreen() at "/sittings" in Shell {
   live latest = await Server.papers.latest()
 
   <title>"Sittings"</title>
-  <hgroup>
-    <h1>"Sittings"</h1>
-    <p>"Set one up, look over the list that's proposed for it, and publish."</p>
-  </hgroup>
+  <header>
+    <hgroup>
+      <h1>"Sittings"</h1>
+      <p>"Set one up, look over the list that's proposed for it, and publish."</p>
+    </hgroup>
+    <a class="button ghost" href="/ministers">"Ministers"</a>
+    <a class="button ghost" href="/people">"People"</a>
+  </header>
   <div class="columns">
     <div class="wide stack">
       if @latest is some(paper) and paper.stage is :open { <OpenPaper paper={paper}/> }

@@ -35,7 +35,7 @@ view TurnsScreen() at "/turns" in Shell {
     column("not_reached", "Not reached"),
     column("last_turn", "Last turn"),
   ]
-  live table = data_table.table(@rows, row => "{row.at}", @columns, default_sort: "turns,name")
+  live table = data_table.table(@rows, row => "{row.at}", @columns, default_sort: "name")
 
   <title>"Turns"</title>
   <hgroup><h1>"Turns"</h1><p>"How question time has been shared among the members."</p></hgroup>
@@ -60,7 +60,7 @@ view TurnsScreen() at "/turns" in Shell {
           <a href="/papers?search={row.name}">{row.name}</a><small>{row.note}</small>
         </span>
         "turns" => <span class="gauge">
-          <i style.width="{row.turns * 100 / @most}%"></i><b>"{row.turns}"</b>
+          <span class="wide-only"><i style.width="{row.turns * 100 / @most}%"></i></span><b>"{row.turns}"</b>
         </span>
         "last_turn" => if row.last_turn is some(day) { "{locale.date(day)}" }
         else => "{@table.cell_text(row, field)}"
