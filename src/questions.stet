@@ -102,6 +102,11 @@ export mutation move(user: User, edit db: State, serial: Int, before: Int?) {
   if before == serial { fail calls.invalid("A question can't go ahead of itself.") }
 
   for at, moved in ranking.move(order, serial, before) {
+    invariant every id: QuestionId {
+      identical(db.questions.row(id), (old db.questions).row(id))
+        or (id.0 == user.id and db.questions.row(id)?.owner == user.id)
+    }
+
     saved = access.own_question(db, user, moved)
     rank = waiting[at].question.rank
     db.questions.put((user.id, moved), Private(user.id, Question { ..saved, rank }))

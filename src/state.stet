@@ -1,5 +1,5 @@
-// What the server saves, and the rules that every change has to follow. Rows are held in memory,
-// and each change is synced to a log on disk before the reply is sent.
+// What the server saves. Rows are held in memory, and each change is synced to a log on disk before
+// the reply is sent.
 import server/members
 import server/private_rows { Private }
 import server/saved_state
@@ -7,8 +7,8 @@ import server/store
 import ./model {
   Answer, Closing, Hold, Minister, Paper, Person, Question, QuestionId, Sitting, Withdrawal,
 }
-import ./record
 import ./roles { Role }
+import ./rules
 
 pub type State {
   pub people: store.Table<Text, Person> = store.Table(),      // by account id
@@ -56,83 +56,41 @@ pub State is saved_state.Stored {
   staff_role = Role.clerk.rank()
 
   // This runs after every change, and nothing is saved if a rule is broken. Each `proved require`
-  // also has the prover show that no mutation breaks that rule.
+  // also has the prover show that no mutation breaks that rule. A new table needs a rule here.
   fn rules(before: State, after: State, edit tx: saved_state.Tx) {
-    State {
-      people,
-      ministers,
-      questions,
-      holds,
-      sittings,
-      last_sitting_id: _,
-      papers,
-      withdrawals,
-      answers,
-      closings,
-    } = after
+    kept_people = tx.keeps_rule("only the clerk changes the list of people", rules.clerk_keeps_people(before, after, tx))
+    proved require kept_people
 
-    is_clerk = tx.role >= Role.clerk.rank()
+    kept_ministers = tx.keeps_rule("only the clerk changes the ministers", rules.clerk_keeps_ministers(before, after, tx))
+    proved require kept_ministers
 
-    // The first clerk is added as the server starts, by a change in their own name.
-    is_adding_self = people.all_changes(before.people, (id, old_person, _) => {
-      id == tx.user_id and old_person is none
-    })
+    kept_sittings = tx.keeps_rule("only the clerk changes the sittings", rules.clerk_keeps_sittings(before, after, tx))
+    proved require kept_sittings
 
-    tx.guard_rule("only the clerk changes the list of people", is_clerk or is_adding_self)
+    kept_questions = tx.keeps_rule("only its member changes a question, and nobody removes it", rules.members_keep_questions(before, after, tx))
+    proved require kept_questions
 
-    same_ministers = ministers.all_changes(before.ministers, (_, _, _) => false)
-    tx.guard_rule("only the clerk changes the ministers", is_clerk or same_ministers)
+    kept_holds = tx.keeps_rule("only the clerk holds a question, and only they or its member end that", rules.clerk_makes_holds(before, after, tx))
+    proved require kept_holds
 
-    same_sittings = sittings.all_changes(before.sittings, (_, _, _) => false)
-    tx.guard_rule("only the clerk changes the sittings", is_clerk or same_sittings)
+    tx.guard_rule("only its member withdraws a published question, and for good", rules.members_withdraw(before, after, tx))
 
-    only_own = questions.all_changes(before.questions, (id, _, stored) => {
-      id.0 == tx.user_id and stored?.owner == tx.user_id
-    })
+    kept_papers = tx.keeps_rule("a published paper never changes", rules.papers_are_fixed(before, after))
+    proved require kept_papers
 
-    tx.guard_rule("only its member changes a question, and nobody removes it", only_own)
+    kept_order = tx.keeps_rule("only the clerk publishes a paper, and it takes the next number", rules.clerk_publishes_in_order(before, after, tx))
+    proved require kept_order
 
-    by_clerk = holds.all_changes(before.holds, (id, _, stored) => match stored {
-      some(hold) => is_clerk and hold.owner == id.0
-      none => is_clerk or id.0 == tx.user_id
-    })
+    kept_one_open = tx.keeps_rule("a paper is closed before the next is published", rules.one_paper_is_open(before, after))
+    proved require kept_one_open
 
-    tx.guard_rule("only the clerk holds a question, and only they or its member end that", by_clerk)
+    kept_closings = tx.keeps_rule("only the clerk closes or reopens a paper, and only the latest", rules.clerk_closes_latest(before, after, tx))
+    proved require kept_closings
 
-    tx.guard_rule("a published paper never changes", papers.all_old_rows(before.papers, _ => false))
+    kept_answers = tx.keeps_rule("only the clerk adds or removes an answer, while its paper is open", rules.clerk_answers_while_open(before, after, tx))
+    proved require kept_answers
 
-    in_order = papers.all_changes(before.papers, (number, _, _) => {
-      is_clerk and number == before.papers.size() + 1
-    })
-
-    tx.guard_rule("only the clerk publishes a paper, and it takes the next number", in_order)
-
-    own_withdrawals = withdrawals.all_changes(before.withdrawals, (place, old_row, _) => {
-      old_row is none and record.entry_at(before, place)?.question_id.0 == tx.user_id
-    })
-
-    tx.guard_rule("only its member withdraws a published question, and for good", own_withdrawals)
-
-    one_open = papers.size() == before.papers.size() or record.open_paper(before) is none
-    tx.guard_rule("a paper is closed before the next is published", one_open)
-
-    latest_only =
-      closings.all_changes(before.closings, (number, _, _) => is_clerk and number == papers.size())
-    tx.guard_rule("only the clerk closes or reopens a paper, and only the latest", latest_only)
-
-    while_open = answers.all_changes(before.answers, (place, old_answer, new_answer) => {
-      is_correction = old_answer is not none and new_answer is not none
-      is_clerk and (is_correction or record.open_paper(before) == place.0)
-    })
-
-    tx.guard_rule("only the clerk adds or removes an answer, while its paper is open", while_open)
-
-    right_member = answers.all_changes(before.answers, (place, old_answer, new_answer) => {
-      member_id = new_answer?.member_id else return true
-      old_answer?.member_id == member_id
-        or record.entry_at(before, place)?.question_id.0 == member_id
-    })
-
-    tx.guard_rule("a turn is only charged to the member whose question was answered", right_member)
+    kept_turns = tx.keeps_rule("a turn is only charged to the member whose question was answered", rules.turns_go_to_askers(before, after))
+    proved require kept_turns
   }
 }

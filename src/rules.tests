@@ -1,7 +1,12 @@
 // These tests break each rule in `State.rules` on purpose. The mutations never do, so nothing else
 // would notice if a rule were weakened or removed.
 import time
-import ./model { Entry, Places, Plan, Post, Printed, Profile, Wording }
+import server/private_rows { Private }
+import server/saved_state
+import ./model {
+  Answer, Closing, Entry, Hold, Minister, Paper, Person, Places, Plan, Post, Printed, Profile,
+  Question, QuestionId, Sitting, Withdrawal, Wording,
+}
 
 fn member(name: Str) -> Person { Person { profile: Profile { name }, role: :member } }
 

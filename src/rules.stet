@@ -1,0 +1,83 @@
+// What each rule in `State.rules` tests. Each is given the State from before and after a change.
+import server/saved_state { Tx }
+import ./record
+import ./roles { Role }
+import ./state { State }
+
+fn is_clerk(tx: Tx) -> Bool { tx.role >= Role.clerk.rank() }
+
+pub fn clerk_keeps_people(before: State, after: State, tx: Tx) -> Bool {
+  // The first clerk is added as the server starts, by a change in their own name.
+  is_clerk(tx)
+    or after.people.all_changes(
+      before.people,
+      (id, old_row, _) => id == tx.user_id and old_row is none,
+    )
+}
+
+pub fn clerk_keeps_ministers(before: State, after: State, tx: Tx) -> Bool {
+  after.ministers.all_changes(before.ministers, (_, _, _) => is_clerk(tx))
+}
+
+pub fn clerk_keeps_sittings(before: State, after: State, tx: Tx) -> Bool {
+  after.sittings.all_changes(before.sittings, (_, _, _) => is_clerk(tx))
+}
+
+// ## Questions
+
+pub fn members_keep_questions(before: State, after: State, tx: Tx) -> Bool {
+  after.questions.all_changes(before.questions, (id, _, stored) => {
+    id.0 == tx.user_id and stored?.owner == tx.user_id
+  })
+}
+
+pub fn clerk_makes_holds(before: State, after: State, tx: Tx) -> Bool {
+  after.holds.all_changes(before.holds, (id, _, stored) => match stored {
+    some(hold) => is_clerk(tx) and hold.owner == id.0
+    none => is_clerk(tx) or id.0 == tx.user_id
+  })
+}
+
+pub fn members_withdraw(before: State, after: State, tx: Tx) -> Bool {
+  after.withdrawals.all_changes(before.withdrawals, (place, old_row, _) => {
+    old_row is none and record.entry_at(before, place)?.question_id.0 == tx.user_id
+  })
+}
+
+// ## Papers
+
+pub fn papers_are_fixed(before: State, after: State) -> Bool {
+  after.papers.all_old_rows(before.papers, _ => false)
+}
+
+pub fn clerk_publishes_in_order(before: State, after: State, tx: Tx) -> Bool {
+  after.papers.all_changes(before.papers, (number, _, _) => {
+    is_clerk(tx) and number == before.papers.size() + 1
+  })
+}
+
+pub fn one_paper_is_open(before: State, after: State) -> Bool {
+  after.papers.size() == before.papers.size() or record.open_paper(before) is none
+}
+
+pub fn clerk_closes_latest(before: State, after: State, tx: Tx) -> Bool {
+  after.closings.all_changes(before.closings, (number, _, _) => {
+    is_clerk(tx) and number == after.papers.size()
+  })
+}
+
+// ## Answers
+
+pub fn clerk_answers_while_open(before: State, after: State, tx: Tx) -> Bool {
+  after.answers.all_changes(before.answers, (place, old_answer, new_answer) => {
+    is_correction = old_answer is not none and new_answer is not none
+    is_clerk(tx) and (is_correction or record.open_paper(before) == place.0)
+  })
+}
+
+pub fn turns_go_to_askers(before: State, after: State) -> Bool {
+  after.answers.all_changes(before.answers, (place, old_answer, new_answer) => {
+    member_id = new_answer?.member_id else return true
+    old_answer?.member_id == member_id or record.entry_at(before, place)?.question_id.0 == member_id
+  })
+}
