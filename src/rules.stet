@@ -1,5 +1,6 @@
 // What each rule in `State.rules` tests. Each is given the State from before and after a change.
 import server/saved_state { Tx }
+import ./fairness
 import ./record
 import ./roles { Role }
 import ./state { State }
@@ -58,6 +59,12 @@ pub fn clerk_publishes_in_order(before: State, after: State, tx: Tx) -> Bool {
 
 pub fn one_paper_is_open(before: State, after: State) -> Bool {
   after.papers.size() == before.papers.size() or record.open_paper(before) is none
+}
+
+pub fn papers_are_fair(before: State, after: State) -> Bool {
+  after.papers.all_changes(before.papers, (_, _, new_paper) => {
+    fairness.is_fair(before, new_paper else return true)
+  })
 }
 
 pub fn clerk_closes_latest(before: State, after: State, tx: Tx) -> Bool {

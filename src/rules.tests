@@ -142,6 +142,28 @@ test "only its member withdraws a published question, and for good" {
 
 const second_list: List<QuestionId> = [("bo", 1), ("ann", 2)]
 
+test "a paper shares its places evenly among eligible questions" {
+  rule = "a paper shares its places evenly among eligible questions"
+  unfair: List<List<QuestionId>> = [
+    [("ann", 1), ("ann", 2)],             // Bo has none.
+    [("ann", 1)],                         // A place is empty.
+    [("ann", 1), ("bo", 1), ("ann", 2)],  // There are only two places.
+    [("ann", 1), ("bo", 2)],              // There's no such question.
+    [("bo", 1), ("bo", 1)],
+  ]
+  for ids in unfair {
+    expect broken_rule(chamber(), "clerk", db => db.papers.put(1, paper(ids))) == rule
+  }
+
+  // The first of these has been answered.
+  expect broken_rule(with_closed_paper(), "clerk", db => db.papers.put(2, paper(fair_list))) == rule
+
+  var held = chamber()
+  held.holds.put(("bo", 1), Private("bo", Hold { reason: "Too long." }))
+  expect broken_rule(held, "clerk", db => db.papers.put(1, paper(fair_list))) == rule
+  expect broken_rule(held, "clerk", db => db.papers.put(1, paper(unfair[0]))) is none
+}
+
 test "a paper is closed before the next is published" {
   expect broken_rule(with_closed_paper(), "clerk", db => db.papers.put(2, paper(second_list)))
     is none

@@ -58,39 +58,78 @@ pub State is saved_state.Stored {
   // This runs after every change, and nothing is saved if a rule is broken. Each `proved require`
   // also has the prover show that no mutation breaks that rule. A new table needs a rule here.
   fn rules(before: State, after: State, edit tx: saved_state.Tx) {
-    kept_people = tx.keeps_rule("only the clerk changes the list of people", rules.clerk_keeps_people(before, after, tx))
+    kept_people = tx.keeps_rule(
+      "only the clerk changes the list of people",
+      rules.clerk_keeps_people(before, after, tx),
+    )
     proved require kept_people
 
-    kept_ministers = tx.keeps_rule("only the clerk changes the ministers", rules.clerk_keeps_ministers(before, after, tx))
+    kept_ministers = tx.keeps_rule(
+      "only the clerk changes the ministers",
+      rules.clerk_keeps_ministers(before, after, tx),
+    )
     proved require kept_ministers
 
-    kept_sittings = tx.keeps_rule("only the clerk changes the sittings", rules.clerk_keeps_sittings(before, after, tx))
+    kept_sittings = tx.keeps_rule(
+      "only the clerk changes the sittings",
+      rules.clerk_keeps_sittings(before, after, tx),
+    )
     proved require kept_sittings
 
-    kept_questions = tx.keeps_rule("only its member changes a question, and nobody removes it", rules.members_keep_questions(before, after, tx))
+    kept_questions = tx.keeps_rule(
+      "only its member changes a question, and nobody removes it",
+      rules.members_keep_questions(before, after, tx),
+    )
     proved require kept_questions
 
-    kept_holds = tx.keeps_rule("only the clerk holds a question, and only they or its member end that", rules.clerk_makes_holds(before, after, tx))
+    kept_holds = tx.keeps_rule(
+      "only the clerk holds a question, and only they or its member end that",
+      rules.clerk_makes_holds(before, after, tx),
+    )
     proved require kept_holds
 
-    tx.guard_rule("only its member withdraws a published question, and for good", rules.members_withdraw(before, after, tx))
+    tx.guard_rule(
+      "only its member withdraws a published question, and for good",
+      rules.members_withdraw(before, after, tx),
+    )
 
-    kept_papers = tx.keeps_rule("a published paper never changes", rules.papers_are_fixed(before, after))
+    kept_papers =
+      tx.keeps_rule("a published paper never changes", rules.papers_are_fixed(before, after))
     proved require kept_papers
 
-    kept_order = tx.keeps_rule("only the clerk publishes a paper, and it takes the next number", rules.clerk_publishes_in_order(before, after, tx))
+    kept_order = tx.keeps_rule(
+      "only the clerk publishes a paper, and it takes the next number",
+      rules.clerk_publishes_in_order(before, after, tx),
+    )
     proved require kept_order
 
-    kept_one_open = tx.keeps_rule("a paper is closed before the next is published", rules.one_paper_is_open(before, after))
+    kept_one_open = tx.keeps_rule(
+      "a paper is closed before the next is published",
+      rules.one_paper_is_open(before, after),
+    )
     proved require kept_one_open
 
-    kept_closings = tx.keeps_rule("only the clerk closes or reopens a paper, and only the latest", rules.clerk_closes_latest(before, after, tx))
+    tx.guard_rule(
+      "a paper shares its places evenly among eligible questions",
+      rules.papers_are_fair(before, after),
+    )
+
+    kept_closings = tx.keeps_rule(
+      "only the clerk closes or reopens a paper, and only the latest",
+      rules.clerk_closes_latest(before, after, tx),
+    )
     proved require kept_closings
 
-    kept_answers = tx.keeps_rule("only the clerk adds or removes an answer, while its paper is open", rules.clerk_answers_while_open(before, after, tx))
+    kept_answers = tx.keeps_rule(
+      "only the clerk adds or removes an answer, while its paper is open",
+      rules.clerk_answers_while_open(before, after, tx),
+    )
     proved require kept_answers
 
-    kept_turns = tx.keeps_rule("a turn is only charged to the member whose question was answered", rules.turns_go_to_askers(before, after))
+    kept_turns = tx.keeps_rule(
+      "a turn is only charged to the member whose question was answered",
+      rules.turns_go_to_askers(before, after),
+    )
     proved require kept_turns
   }
 }

@@ -60,7 +60,8 @@ view TurnsScreen() at "/turns" in Shell {
           <a href="/papers?search={row.name}">{row.name}</a><small>{row.note}</small>
         </span>
         "turns" => <span class="gauge">
-          <span class="wide-only"><i style.width="{row.turns * 100 / @most}%"></i></span><b>"{row.turns}"</b>
+          <span class="wide-only"><i style.width="{row.turns * 100 / @most}%"></i></span>
+          <b>"{row.turns}"</b>
         </span>
         "last_turn" => if row.last_turn is some(day) { "{locale.date(day)}" }
         else => "{@table.cell_text(row, field)}"
