@@ -1,11 +1,13 @@
-import calls { Edit }
+import calls { Edit, Seen }
+import test_tabs { css, open_tab }
 import server/access_test { Customer }
 import server/scenarios { TestClient, anonymous }
 import server/two_worlds
 import ./account { joined, signed_in }
-import ./chamber { ask, open_chamber, set_up, wording }
+import ./chamber { answer, ask, open_chamber, publish, set_up, transport, wording }
 import ./main { play }
-import ./model { Profile }
+import ./model { Profile, Reason }
+import ./pool
 import ./people { invited }
 import ./questions
 
@@ -53,6 +55,37 @@ test "nobody but the clerk can tell that a member has submitted a question" {
   })
 }
 
+test "nobody but the clerk can tell what's in a question that missed the paper, or why it's held" {
+  set_time_limit(5m)
+  two_worlds.run(play, worlds => {
+    (clerk, ann, bo) = (open_chamber(), joined("ann"), joined("bo"))
+    ask(ann, "Beds")
+    _ = worlds.secretly_either(
+      owner: ann,
+      outsiders: [bo, anonymous()],
+      () => ann.post_call(Server.questions.submit(wording("Fraud"))),
+      () => ann.post_call(Server.questions.submit(wording("Ferries", to: transport))),
+    )
+
+    publish(clerk, set_up(clerk, places: 1))
+    answer(clerk, 1, 1)
+    entry = copy clerk.send(Server.pool.list())[0].entry
+    reason = Reason.of("{entry.printed.subject} is before the courts.") else never
+    clerk.send(Server.pool.hold(Seen.of(entry), reason))
+    use_own_desk(bo)
+  })
+}
+
+test "a member or a visitor who opens the clerk's screens is told why they can't" with test_tabs {
+  play(() => {
+    (_, path) =
+      (open_chamber(), each("/sittings", "/sittings/1", "/sittings/record/1", "/pool", "/people"))
+    expect joined("ann").open_tab(path).texts(css("h1"))
+      == ["You don't have permission to do that."]
+    expect open_tab(path, browser: "visitor").is_visible("Forgot your password?")
+  })
+}
+
 // Makes the calls whose arguments two_worlds can't make up.
 fn use_own_desk(member: TestClient) {
   ask(member, "Nurses")
@@ -72,8 +105,9 @@ fn set_up_users(name: Str) -> Customer {
   expect signed_out.post("/_calls/sign_out", "").status() == 204
   ask(member, "Beds")
   _ = member.send(Server.questions.reword(1, Edit.of(wording("Beds"), wording("Wards"))))
-  (leaver, leaver_id) = invited("left-{name}")
-  ask(leaver, "Nurses")
+  ask(member, "Doctors")
+  member.send(Server.questions.move(2, 1))
+  (leaver, leaver_id) = invited("left-{name}", :clerk)
   _ = set_up(clerk)
   Customer {
     people: [member],

@@ -69,3 +69,13 @@ test "a clerk can remove another, even the first, but not themselves" with scena
     expect ann.send(Server.people.set_role(ann_id, :member)) fails e and e.kind is :forbidden
   })
 }
+
+test "an address that has an account can't be invited again" with scenarios {
+  play(() => {
+    (clerk, _) = (signed_in("clerk"), invited("ann"))
+    expect clerk.send(
+      Server.people.invite(Profile { name: "Mal" }, "ann@example.com", :clerk)
+    ) fails e and e.message == "That name or email address already has an account."
+    expect clerk.send(Server.people.list()).map(it => it.role) == [:clerk, :member]
+  })
+}
