@@ -1,0 +1,102 @@
+#!/usr/bin/env python3
+"""Fills the built server with five years of sittings, and checks that its largest reads stay quick."""
+import http.client, json, os, re, subprocess, time, uuid
+
+MEMBERS, PAPERS, PLACES = 10, 100, 12
+PORT, PASSWORD = int(os.environ["PORT"]), "a-long-password"
+
+
+class Client:
+    def __init__(self, email=None):
+        self.cookie = ""
+        if email:
+            self.call("account/sign_in", email=email, password=PASSWORD)
+
+    def call(self, export, **arguments):
+        connection = http.client.HTTPConnection("127.0.0.1", PORT, timeout=60)
+        headers = {"content-type": "application/json", "idempotency-key": uuid.uuid4().hex}
+        if self.cookie:
+            headers["cookie"] = self.cookie
+        connection.request("POST", "/_calls/" + export, json.dumps(arguments), headers)
+        reply = connection.getresponse()
+        body = reply.read()
+        assert reply.status == 200, (export, reply.status, body)
+        self.cookie = reply.getheader("set-cookie", self.cookie).split(";")[0]
+        connection.close()
+        return json.loads(body)
+
+
+def wait_for_log(pattern, count=1):
+    for _ in range(600):
+        found = re.findall(pattern, open("server.log").read())
+        if len(found) >= count:
+            return found[count - 1]
+        time.sleep(0.05)
+    raise TimeoutError(pattern)
+
+
+def invite(clerk, number):
+    email = f"member{number}@example.com"
+    clerk.call("people/invite", profile={"name": f"Member {number}"}, email=email, role="member")
+    code = wait_for_log(r"/reset#([\w-]+)", number)
+    Client().call("reset/set_password", code=code, password=PASSWORD)
+    return Client(email)
+
+
+def set_up(clerk, places):
+    today = time.strftime("%Y-%m-%d", time.gmtime(time.time() + hours_ahead * 3600))
+    return clerk.call("sittings/add", plan={"date": today, "places": places, "minister_ids": [1]})
+
+
+def hold_sitting(clerk, members):
+    for at in range(PLACES + 1):
+        wording = {"minister_id": 1, "subject": "Ferries", "text": "Why late? " * 100}
+        members[at % MEMBERS].call("questions/submit", wording=wording)
+    sitting = set_up(clerk, PLACES)
+    draft = clerk.call("proposals/show", id=sitting)["draft"]
+    paper = clerk.call("proposals/publish", id=sitting, seen=draft)
+    for number in range(1, PLACES - 1):
+        place = {"paper": paper, "number": number}
+        clerk.call("proceedings/add_answer", place=place, text="Weather. " * 555)
+    clerk.call("proceedings/close", number=paper, unreached=[PLACES - 1, PLACES])
+
+
+def timed(client, export, **arguments):
+    began = time.monotonic()
+    result = client.call(export, **arguments)
+    seconds = time.monotonic() - began
+    print(f"{export}: {seconds * 1000:.0f} ms")
+    assert seconds < 5
+    return result
+
+
+# In this zone it's about noon, so the day can't change while the script runs.
+hours_ahead = 12 - time.gmtime().tm_hour
+settings = dict(
+    os.environ,
+    TZ=f"ISL{-hours_ahead}",
+    SMTP="log",
+    ADMIN_EMAIL="clerk@example.com",
+    ADMIN_PASSWORD=PASSWORD,
+)
+with open("server.log", "w") as log:
+    server = subprocess.Popen([os.environ["PROGRAM"]], env=settings, stdout=log, stderr=log)
+try:
+    wait_for_log("listening on")
+    clerk, visitor = Client("clerk@example.com"), Client()
+    clerk.call("ministers/add", post={"office": "Minister for Transport", "holder": "Tess"})
+    members = [invite(clerk, number) for number in range(1, MEMBERS + 1)]
+    for _ in range(PAPERS):
+        hold_sitting(clerk, members)
+
+    # Three members ask twice as much as the rest, but the turns come out even.
+    turns = [row["turns"] for row in timed(visitor, "turns/list")]
+    assert turns == [PAPERS * (PLACES - 2) // MEMBERS] * MEMBERS, turns
+    assert len(timed(visitor, "archive/summaries")) == PAPERS
+    assert timed(visitor, "archive/search", text="ferries", page=1)["total"] == PAPERS * PLACES
+    assert len(timed(clerk, "pool/list")) == PAPERS * 3
+    assert len(timed(clerk, "proposals/show", id=set_up(clerk, 60))["draft"]["entries"]) == 60
+    timed(members[0], "questions/desk")
+finally:
+    server.terminate()
+    server.wait()
