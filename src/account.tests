@@ -27,6 +27,19 @@ pub fn sign_in_by_form(tab: BrowserTab, name: Str, password: Str) {
   tab.click("Sign in")
 }
 
+test "signing in leads each person to their own work" with scenarios, test_tabs {
+  play(() => {
+    (_, tab) = (joined("ann"), open_tab("/"))
+    (name, work) = each(("ann", "/questions"), ("clerk", "/sittings"))
+    tab.click("Member sign-in")
+    sign_in_by_form(tab, name, "a-password")
+    expect tab.address() == work
+    tab.click("Account")
+    tab.click("Sign out")
+    expect tab.address() == "/" and tab.is_visible("Member sign-in")
+  })
+}
+
 test "signing in takes the right password, which its owner can change" with scenarios, test_tabs {
   play(() => {
     (_, tab) = (joined("ann"), open_tab("/sign-in"))

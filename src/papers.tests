@@ -89,6 +89,30 @@ test "the clerk can't publish a list that has changed since they saw it" {
   })
 }
 
+test "if the list changes while the clerk is confirming, they're told, and can press again"
+    with test_tabs {
+  play(() => {
+    (clerk, ann, bo) = (open_chamber(), joined("ann"), joined("bo"))
+    for subject in ["Beds", "Nurses"] { ask(ann, subject) }
+    tab = clerk.open_tab("/sittings/{set_up(clerk, places: 2)}")
+    tab.click("Publish")
+    ask(bo, "Wards")
+
+    // The server refuses if the page hasn't heard of the change yet, and otherwise the page does.
+    (delay, message) = each(
+      (0s, "The list has changed since you saw it."),
+      (20s, "this has changed since you opened it"),
+    )
+    wait(delay)
+    tab.click("Publish it")
+    expect tab.has_text(css("body"), message)
+    expect tab.texts(css(".entries h3")) == ["Beds", "Wards"]
+    tab.click("Publish")
+    tab.click("Publish it")
+    expect published(1) == ["Beds", "Wards"]
+  })
+}
+
 test "a paper is published in its turn, by its day, and with something on it" with test_tabs {
   play(() => {
     (clerk, ann) = (open_chamber(), joined("ann"))

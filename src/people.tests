@@ -1,5 +1,5 @@
 import test_tabs { css }
-import server/scenarios { TestClient, anonymous, checkpoint }
+import server/scenarios { TestClient, anonymous, checkpoint, wait }
 import ./account { mailed_code, signed_in }
 import ./main { play }
 import ./reset
@@ -49,13 +49,18 @@ test "the clerk invites a member, changes their name and role, and marks them as
   })
 }
 
-test "the clerk cancels an invitation" with scenarios, test_tabs {
+test "the clerk sends an invitation again, and then cancels it" with scenarios, test_tabs {
   play(() => {
     clerk = signed_in("clerk")
     clerk.send(Server.people.invite(Profile { name: "Ann" }, "ann@example.com", :member))
-    office = clerk.open_tab("/people")
+    wait(192h)
+    (office, since) = (clerk.open_tab("/people"), checkpoint())
+    office.click("Manage Ann")
+    office.click("Send the invitation again")
+    code = mailed_code("ann", since)
     office.click("Manage Ann")
     office.click("Cancel the invitation")
+    expect anonymous().send(Server.reset.set_password(code, "a-password")) fails _
     expect office.texts(css("main li strong")) == ["Clerk"]
   })
 }

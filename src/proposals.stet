@@ -76,7 +76,7 @@ fn obstacle(db: State, draft: Draft, today: time.Date) -> Text? {
   }
 
   if db.sittings.all().values().any(other => today <= other.plan.date < date) {
-    return "An earlier sitting is still to have its paper, which will change this list."
+    return "An earlier sitting has no paper yet. Publish that one first, or delete it."
   }
 
   if draft.entries.is_empty() { "There are no eligible questions to publish." } else { none }

@@ -83,6 +83,7 @@ view AccountActions(account: Account) {
     <MenuItem on.click={make_clerk(account)}>"Make a clerk"</MenuItem>
   }
   if account.is_invited {
+    <MenuItem on.click={invite_again(account)}>"Send the invitation again"</MenuItem>
     <MenuItem on.click={await Server.people.cancel_invitation(account.id)}>
       "Cancel the invitation"
     </MenuItem>
@@ -91,6 +92,13 @@ view AccountActions(account: Account) {
       if account.has_left { "Reinstate" } else { "Mark as having left" }
     </MenuItem>
   }
+}
+
+action invite_again(account: Account) {
+  queue if running
+
+  await Server.people.invite(account.profile, account.email, account.role)
+  toasts.show("The invitation is on its way.", kind: :success)
 }
 
 action make_clerk(account: Account) {
