@@ -1,9 +1,9 @@
 import test_tabs { css, open_tab }
 import server/scenarios { anonymous, wait }
-import ./account { joined }
+import ./account { joined, signed_in }
 import ./chamber { answer, ask, close_paper, open_chamber, publish, set_up, transport, withdraw }
 import ./main { play }
-import ./people { invited }
+import ./people { id_of, invited }
 import ./proceedings
 
 with scenarios, test_tabs
@@ -68,7 +68,10 @@ test "the second page of a search starts where the first one ends" {
 test "the table of turns counts answers, places and unreached questions" {
   play(() => {
     hold_two_sittings()
+    clerk = signed_in("clerk")
+    clerk.send(Server.people.set_left(id_of(clerk, "bo"), true))
     tab = open_tab("/turns", browser: "visitor")
+    expect tab.texts(css("tbody small")) == ["", "No longer a member", ""]
     expect tab.texts(css("tbody a")) == ["ann", "bo", "cy"]
     expect tab.texts(css(".gauge b")) == ["2", "1", "0"]
     expect tab.attribute(css("tr:nth-child(2) .gauge i"), "style")?.contains("50%") == true

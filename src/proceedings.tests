@@ -73,6 +73,8 @@ test "a sitting that's called off returns every question, as its member sees" wi
     expect desk.has_text(css(".ranking .standing"), "paper 1, question 1")
     desk.visit("/")
     expect desk.is_visible("This sitting was called off · 1 not reached")
+    desk.visit("/papers")
+    expect desk.texts(css("tbody td:last-child")) == ["Called off"]
     office.click("Reopen")
     expect outcomes(1) == [:to_be_asked]
   })
@@ -98,6 +100,21 @@ test "an answer costs a turn, and an unreached question comes back without one" 
       == Place { paper: 2, number: 1 }
     expect anonymous().send(Server.papers.one(2)).entries.map(it => it.carried_from)
       == [Place { paper: 1, number: 2 }, none, none, none]
+  })
+}
+
+test "a question that's carried twice links to the papers on either side" {
+  play(() => {
+    (clerk, ann) = (open_chamber(), joined("ann"))
+    ask(ann, "Beds")
+    for number in 1..=3 {
+      publish(clerk, set_up(clerk))
+      close_paper(clerk, number)
+    }
+
+    entries = [1, 2, 3].map(number => anonymous().send(Server.papers.one(number)).entries[0])
+    expect entries.map(it => it.carried_from?.paper) == [none, 1, 2]
+    expect entries.map(it => it.carried_to?.paper) == [2, 3, none]
   })
 }
 
@@ -163,13 +180,20 @@ test "a closed sitting takes only corrections, and can be reopened until the nex
 
     clerk.send(Server.proceedings.reopen(1))
     answer(clerk, 1, 2)
+    _ = clerk.send(
+      Server.proceedings.correct_answer(Place { paper: 1, number: 2 }, Edit.of("Yes.", "Aye."))
+    )
     close_paper(clerk, 1)
     publish(clerk, set_up(clerk))
     expect published(2) == ["Wards"]
     expect clerk.send(Server.proceedings.reopen(1)) fails e
       and e.message.contains("Only the latest")
     _ = clerk.send(Server.proceedings.correct_answer(first, Edit.of("Yes.", "No.")))
-    expect anonymous().send(Server.papers.one(1)).entries[0].answer?.text == "No."
+    expect anonymous()
+        .send(Server.papers.one(1)).entries
+        .map(it => (it.answer?.text, it.answer?.corrected_on is not none))
+      == [("No.", true), ("Aye.", false), (none, false)]
+    expect ann.send(Server.questions.desk()).finished.map(it => it.version.serial) == [2, 1]
   })
 }
 

@@ -2,7 +2,9 @@ import calls { Seen }
 import test_tabs { css }
 import server/scenarios { wait }
 import ./account { joined }
-import ./chamber { ask, health, open_chamber, own, proposed, set_up, transport }
+import ./chamber {
+  answer, ask, close_paper, health, open_chamber, own, proposed, publish, set_up, transport,
+}
 import ./main { play }
 import ./people { invited }
 import ./questions
@@ -33,6 +35,22 @@ test "the clerk sees the proposed list, and why each member has their places" wi
       "0 turns · waiting since Mar 3",
     ]
     expect tab.is_visible("5 of 5 places filled · 1 eligible question left waiting")
+  })
+}
+
+test "the reasons put a member who has had a turn behind one who hasn't" with test_tabs {
+  play(() => {
+    (clerk, ann, bo) = (open_chamber(), joined("ann"), joined("bo"))
+    for subject in ["Beds", "Nurses"] { ask(ann, subject) }
+    publish(clerk, set_up(clerk, places: 1))
+    answer(clerk, 1, 1)
+    close_paper(clerk, 1)
+    wait(24h)
+    ask(bo, "Wards")
+    tab = clerk.open_tab("/sittings/{set_up(clerk, day: 9, places: 1)}")
+    expect tab.texts(css("#shares small"))
+      == ["0 turns · waiting since Mar 2", "1 turn · waiting since Mar 1"]
+    expect tab.texts(css("#shares .badge")) == ["1 of 1", "0 of 1"]
   })
 }
 
