@@ -70,6 +70,7 @@ fn find_next(left: [Candidate], listed: [Candidate]) -> Size {
 fn goes_first(a: Candidate, b: Candidate, listed: [Candidate]) -> Bool {
   spec lead = places_of(listed, b.id.0) - places_of(listed, a.id.0)
   claim if lead > 0 or (lead == 0 and is_ahead(a.priority, b.priority)) { result }
+  claim if a.id.0 == b.id.0 and a.priority == b.priority { result == (a.rank < b.rank) }
 
   (a_places, b_places) = (places_of(listed, a.id.0), places_of(listed, b.id.0))
   if a_places != b_places { return a_places < b_places }
@@ -82,6 +83,8 @@ fn goes_first(a: Candidate, b: Candidate, listed: [Candidate]) -> Bool {
 }
 
 pub fn places_of(listed: [Candidate], member_id: Str) -> Size {
+  claim result == listed.map(candidate => candidate.id.0).count(id => id == member_id)
+
   listed.count(candidate => candidate.id.0 == member_id)
 }
 

@@ -102,6 +102,7 @@ export mutation move(user: User, edit db: State, serial: Int, before: Int?) {
   if before == serial { fail calls.invalid("A question can't go ahead of itself.") }
 
   for at, moved in ranking.move(order, serial, before) {
+    // This shows the prover that the loop only touches the member's own rows.
     invariant every id: QuestionId {
       identical(db.questions.row(id), (old db.questions).row(id))
         or (id.0 == user.id and db.questions.row(id)?.owner == user.id)

@@ -10,6 +10,11 @@ pub fn paper(db: State, number: Int) -> Paper {
 
 // This is where a question gets its number, which is why a paper's entries can never change.
 pub fn placed(number: Int, listing: Paper) -> List<(Place, Entry)> {
+  claim result.size == listing.entries.size
+  claim every at, (place, entry) in result {
+    place.paper == number and place.number == at + 1 and entry == listing.entries[at]
+  }
+
   List.filled_by(
     listing.entries.size,
     at => (Place { paper: number, number: at + 1 }, listing.entries[at]),
@@ -17,6 +22,13 @@ pub fn placed(number: Int, listing: Paper) -> List<(Place, Entry)> {
 }
 
 pub fn entry_at(db: State, place: (Int, Int)) -> Entry? {
+  // The rules and the mutations both call this, so only this claim would notice a slip in it.
+  claim if db.papers.row(place.0) is some(listing) and 1 <= place.1 <= listing.entries.size {
+    result == listing.entries[place.1 - 1]
+  } else {
+    result is none
+  }
+
   (paper_number, number) = place
   if number < 1 { return none }
   copy (try db.papers.get(paper_number)).entries.get(number - 1)
@@ -24,6 +36,13 @@ pub fn entry_at(db: State, place: (Int, Int)) -> Entry? {
 
 // Only the latest paper can be open.
 pub fn open_paper(db: State) -> Int? {
+  // The same goes for this.
+  claim if result is some(number) {
+    number == db.papers.size() and db.closings.row(number) is none
+  } else {
+    db.papers.size() == 0 or db.closings.row(db.papers.size()) is not none
+  }
+
   latest = db.papers.size()
   if latest == 0 or db.closings.has(latest) { none } else { latest }
 }
