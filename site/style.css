@@ -130,6 +130,8 @@ main > .paper.paper { width: 100%; max-width: 50rem; margin-inline: auto }
 
 /* ## The clerk's screens */
 
+.open-paper { --gap: 0.75rem }
+.open-paper hgroup { flex: 1 1 12rem }
 .answer-form { display: grid; grid-template-columns: 1fr auto; align-items: start; gap: 0.5rem }
 .answer-form > p { grid-column: 1 / -1 }
 .pooled { gap: 0.125rem; min-width: min(22rem, 100%); padding-block: 0.375rem; white-space: normal }
