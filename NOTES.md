@@ -33,7 +33,8 @@ The brief leaves these open. Each says what the app does until the owner decides
 - Nobody's question is lost, and one that was answered or withdrawn is never listed again.
 
 ### Privacy
-- Members can't see each other's unpublished questions, or tell that there are any. Nor can visitors.
+- Members can't see each other's unpublished questions, how many there are, or why one is held. Nor
+  can visitors.
 - Only its member can submit, reword, rank or withdraw a question.
 
 ### The record
@@ -47,7 +48,8 @@ The brief leaves these open. Each says what the app does until the owner decides
 - A question is *eligible* for a sitting if it's waiting, its minister attends, the clerk isn't
   holding it, and its member still serves.
 - Nobody joins by themselves. The clerk invites each person, as a member or as a clerk.
-- Days are those of the server's time zone.
+- If two members tie on both turns and wait, the one who was invited first goes first.
+- A sitting's day is that of the server's time zone.
 - A sitting has 1 to 60 places and at least one minister, and can't be set for a day that has passed.
 - Papers are published in the order of their sittings, no later than the day itself, and never empty.
 - One paper is open at a time. The clerk closes it before publishing the next, so that turns are up
@@ -60,5 +62,7 @@ The brief leaves these open. Each says what the app does until the owner decides
 - A member can withdraw a question until its answer is recorded. Nobody else gets its place. If it's
   withdrawn on or after the sitting's day the clerk can still record that it was answered, so that
   nobody saves a turn by withdrawing a question that they've asked.
+- Someone who has left can't sign in. Their turns and questions are kept, in case they return.
+- A search finds the published questions that have all of its words, of which there can be 20.
 - Questions are put to an office, so they stay when its holder changes. A retired office takes no new
   questions or sittings, and can't be retired while it's down to attend one.
