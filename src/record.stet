@@ -1,6 +1,7 @@
 // What the published record says. Nothing here is private.
 import calls
 import time
+import ./brief
 import ./model { Entry, Paper, Place, Question, QuestionId }
 import ./state { State }
 
@@ -55,7 +56,11 @@ pub fn stage(db: State, number: Int, date: time.Date) -> Stage {
 }
 
 // Each answer is a turn, and nothing else is.
-pub fn turns(db: State, member_id: Str) -> Int { db.answers.count_by(it => it.member, member_id) }
+pub fn turns(db: State, member_id: Str) -> Int {
+  claim result == min(brief.turns(db, member_id), 1 << 50)  // An index counts no higher.
+
+  db.answers.count_by(it => it.member, member_id)
+}
 
 pub type Outcome = to_be_asked | answered | withdrawn | not_reached
 
@@ -78,10 +83,73 @@ pub fn unanswered(db: State, paper_number: Int) -> List<Int> {
 
 // Each place that a question has had, earliest first.
 pub fn places_of(db: State, id: QuestionId) -> List<Place> {
-  db.papers.all_with_key(it => it.question, id).map(row => {
-    at = row.read(listing => listing.entries.find_where(entry => entry.question_id == id))
-    Place { paper: row.key(), number: (at else panic("the index says that it's there")) + 1 }
+  claim every place in result { brief.is_printed_at(db, id, place) }
+  claim every place: Place {
+    if brief.is_printed_at(db, id, place) { result.has(place) }
+  }
+
+  claim every i in 0..result.size {
+    every j in i..result.size { result[i].paper <= result[j].paper }
+  }
+
+  numbers = db.papers.all_with_key(it => it.question, id).keys()
+  prove every place: Place {
+    if brief.is_printed_at(db, id, place) {
+      db.papers.rows_with(it => it.question, id).has(place.paper)
+    }
+  }
+
+  prove every place: Place {
+    if brief.is_printed_at(db, id, place) { numbers.has(place.paper) }
+  }
+
+  prove every i in 0..numbers.size {
+    every j in i..numbers.size { numbers[i] <= numbers[j] }
+  }
+
+  var places = List<Place>()
+  for done, number in numbers {
+    invariant every place in places { brief.is_printed_at(db, id, place) }
+    invariant every place in places {
+      every later in done..numbers.size { place.paper <= numbers[later] }
+    }
+
+    invariant every place: Place {
+      if brief.is_printed_at(db, id, place) and numbers[..done].has(place.paper) {
+        places.has(place)
+      }
+    }
+
+    invariant every i in 0..places.size {
+      every j in i..places.size { places[i].paper <= places[j].paper }
+    }
+
+    places.append(places_on(db, number, id))
+  }
+
+  places
+}
+
+fn places_on(db: State, number: Int, id: QuestionId) -> List<Place> {
+  claim every place in result { place.paper == number and brief.is_printed_at(db, id, place) }
+  claim every place: Place {
+    if place.paper == number and brief.is_printed_at(db, id, place) { result.has(place) }
+  }
+
+  var places = List<Place>()
+  _ = db.papers.read(number, listing => {
+    for at, entry in listing.entries {
+      invariant every n in 1..=at {
+        if listing.entries[n - 1].question_id == id {
+          places.has(Place { paper: number, number: n })
+        }
+      }
+
+      if entry.question_id == id { places.push(Place { paper: number, number: at + 1 }) }
+    }
   })
+
+  places
 }
 
 // A question that's `listed` is on the paper that's open.
@@ -89,8 +157,23 @@ pub type Standing = waiting | listed(Place) | answered(Place) | withdrawn
 
 // This is worked out from the record and never saved, so the two can't disagree.
 pub fn standing(db: State, id: QuestionId, question: Question) -> Standing {
-  latest = places_of(db, id).last()
-  if latest is some(place) and db.answers.has(place.key()) { return :answered(place) }
+  claim (result is :waiting) == brief.is_waiting(db, id, question)
+  claim (result is :answered(_)) == brief.was_answered(db, id)
+  claim (result is :withdrawn) == (question.is_withdrawn and not brief.was_answered(db, id))
+  claim if result is :answered(place) {
+    brief.is_printed_at(db, id, place) and db.answers.row(place.key()) is not none
+  }
+
+  claim if result is :listed(place) {
+    brief.is_printed_at(db, id, place) and db.closings.row(place.paper) is none
+  }
+
+  places = places_of(db, id)
+  if places.last_where(it => db.answers.has(it.key())) is some(place) { return :answered(place) }
   if question.is_withdrawn { return :withdrawn }
-  if latest is some(place) and not db.closings.has(place.paper) { :listed(place) } else { :waiting }
+  if places.last_where(it => not db.closings.has(it.paper)) is some(place) {
+    :listed(place)
+  } else {
+    :waiting
+  }
 }

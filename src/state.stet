@@ -29,6 +29,11 @@ pub data PaperIndexes { question: store.Index<QuestionId> }
 
 pub PaperIndexes is store.Indexes<Int, Paper> {
   fn add_keys(edit self, _number: Int, paper: Paper) {
+    claim every id: QuestionId {
+      @question.has(id)
+        == ((old @question).has(id) or paper.entries.any(it => it.question_id == id))
+    }
+
     for entry in paper.entries { @question.add(entry.question_id) }
   }
 }

@@ -1,0 +1,38 @@
+// What the brief's words mean, in terms of the saved rows alone. Only proofs read this. It uses no
+// index and none of the app's functions, so that a slip in those can't change a rule as well.
+import ./model { Place, Question, QuestionId }
+import ./state { State }
+
+// ## The record
+
+pub spec fn is_printed_at(db: State, id: QuestionId, place: Place) -> Bool {
+  db.papers.row(place.paper) is some(paper)
+    and 1 <= place.number <= paper.entries.size
+    and paper.entries[place.number - 1].question_id == id
+}
+
+pub spec fn was_published(db: State, id: QuestionId) -> Bool {
+  any place: Place { is_printed_at(db, id, place) }
+}
+
+pub spec fn was_answered(db: State, id: QuestionId) -> Bool {
+  any place: Place {
+    is_printed_at(db, id, place) and db.answers.row((place.paper, place.number)) is not none
+  }
+}
+
+pub spec fn is_on_open_paper(db: State, id: QuestionId) -> Bool {
+  any place: Place {
+    is_printed_at(db, id, place) and db.closings.row(place.paper) is none
+  }
+}
+
+// So a question that wasn't reached is waiting again, however many papers it has been on.
+pub spec fn is_waiting(db: State, id: QuestionId, question: Question) -> Bool {
+  not question.is_withdrawn and not was_answered(db, id) and not is_on_open_paper(db, id)
+}
+
+// This reads only the answers, so a place that wasn't reached costs nothing.
+pub spec fn turns(db: State, member_id: Text) -> Int {
+  db.answers.contents().filter((_, answer) => answer.member_id == member_id).size()
+}
