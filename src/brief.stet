@@ -32,6 +32,18 @@ pub spec fn is_waiting(db: State, id: QuestionId, question: Question) -> Bool {
   not question.is_withdrawn and not was_answered(db, id) and not is_on_open_paper(db, id)
 }
 
+// The papers are numbered from 1 with no gaps, and all but the latest are closed.
+pub spec fn papers_are_in_order(db: State) -> Bool {
+  every number: Int {
+    if db.papers.row(number) is not none {
+      1 <= number <= db.papers.size()
+        and (number == db.papers.size() or db.closings.row(number) is not none)
+    }
+  }
+}
+
+pub proof fn an_empty_record_is_in_order() { claim papers_are_in_order(State {}) }
+
 // This reads only the answers, so a place that wasn't reached costs nothing.
 pub spec fn turns(db: State, member_id: Text) -> Int {
   db.answers.contents().filter((_, answer) => answer.member_id == member_id).size()

@@ -2,7 +2,8 @@
 import calls { Edit, Seen }
 import time
 import server/backend { Now, ServerZone, Staff }
-import ./model { Answer, AnswerText, Closing, Place }
+import ./brief
+import ./model { Answer, AnswerText, Closing, Place, Question, QuestionId }
 import ./papers { ShownPaper }
 import ./record
 import ./sittings
@@ -97,6 +98,17 @@ export mutation close(
 ) {
   // Closing changes no question and no answer, so it can't cost anyone a rank, a wait or a turn.
   claim identical(db, State { ..old db, closings: db.closings })
+  claim every member_id: Text { brief.turns(db, member_id) == brief.turns(old db, member_id) }
+
+  // Every question that hasn't been answered or withdrawn is then back in the pool.
+  claim if succeeds and brief.papers_are_in_order(old db) {
+    every id: QuestionId {
+      every question: Question {
+        brief.is_waiting(db, id, question)
+          == not (question.is_withdrawn or brief.was_answered(old db, id))
+      }
+    }
+  }
 
   still_to_ask = record.unanswered(db, number)
   if record.open_paper(db) != number { fail calls.invalid(closed_message) }

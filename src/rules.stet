@@ -1,5 +1,6 @@
 // What each rule in `State.rules` tests. Each is given the State from before and after a change.
 import server/saved_state { Tx }
+import ./brief
 import ./fairness
 import ./record
 import ./roles { Role }
@@ -71,6 +72,16 @@ pub fn clerk_closes_latest(before: State, after: State, tx: Tx) -> Bool {
   after.closings.all_changes(before.closings, (number, _, _) => {
     is_clerk(tx) and number == after.papers.size()
   })
+}
+
+// This reads every paper, so it's only for a start.
+pub fn papers_are_in_order(db: State) -> Bool {
+  claim result == brief.papers_are_in_order(db)
+
+  latest = db.papers.size()
+  db.papers.all()
+    .keys()
+    .all(number => 1 <= number <= latest and (number == latest or db.closings.has(number)))
 }
 
 // ## Answers

@@ -4,6 +4,7 @@ import server/members
 import server/private_rows { Private }
 import server/saved_state
 import server/store
+import ./brief
 import ./model {
   Answer, Closing, Hold, Minister, Paper, Person, Question, QuestionId, Sitting, Withdrawal,
 }
@@ -136,5 +137,17 @@ pub State is saved_state.Stored {
       rules.turns_go_to_askers(before, after),
     )
     proved require kept_turns
+
+    // This leaves out the tests that break a rule on purpose. Nothing else may skip a proof.
+    if not tx.skips_proof {
+      proved require if brief.papers_are_in_order(before) { brief.papers_are_in_order(after) }
+    }
+  }
+
+  // The proofs above say that each change keeps these true. A start runs this with an empty
+  // `before`, and so tests that they're true of the rows that another release saved.
+  fn invariants(before: State, after: State, edit checks: saved_state.Checks) {
+    if before.papers.size() > 0 { return }
+    checks.guard_rule("every paper but the latest is closed", rules.papers_are_in_order(after))
   }
 }
