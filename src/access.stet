@@ -3,6 +3,7 @@
 import calls
 import server/backend { Staff, User }
 import server/private_rows { Private }
+import ./brief
 import ./model { Question, QuestionId }
 import ./roles { Role }
 import ./state { State }
@@ -50,6 +51,8 @@ pub fn hold_reason(db: State, user: User, id: QuestionId) -> Text? {
 }
 
 fn one_question(db: State, user: User, id: QuestionId) -> Question {
+  claim if succeeds { brief.question(db, id) == result }
+
   if db.questions.get(id) is some(stored) and open(user, stored) is some(question) {
     return question
   }

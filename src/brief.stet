@@ -1,7 +1,13 @@
 // What the brief's words mean, in terms of the saved rows alone. Only proofs read this. It uses no
 // index and none of the app's functions, so that a slip in those can't change a rule as well.
-import ./model { Place, Question, QuestionId }
+import server/private_rows
+import ./model { Entry, Place, Plan, Question, QuestionId }
 import ./state { State }
+
+pub spec fn question(db: State, id: QuestionId) -> Question? {
+  stored = try db.questions.row(id)
+  stored.read(private_rows.read_as(stored.owner))
+}
 
 // ## The record
 
@@ -47,4 +53,14 @@ pub proof fn an_empty_record_is_in_order() { claim papers_are_in_order(State {})
 // This reads only the answers, so a place that wasn't reached costs nothing.
 pub spec fn turns(db: State, member_id: Text) -> Int {
   db.answers.contents().filter((_, answer) => answer.member_id == member_id).size()
+}
+
+// ## What a paper prints
+
+pub spec fn is_true_copy(db: State, entry: Entry) -> Bool {
+  question(db, entry.question_id) is some(asked)
+    and entry.printed.subject == asked.wording.subject
+    and entry.printed.text == asked.wording.text
+    and db.people.row(entry.question_id.0)?.profile == entry.printed.member
+    and db.ministers.row(asked.wording.minister_id)?.post == entry.printed.minister
 }

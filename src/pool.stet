@@ -3,6 +3,7 @@ import calls { Seen }
 import server/backend { Staff, User }
 import server/private_rows { Private }
 import ./access { Filed }
+import ./brief
 import ./ministers
 import ./model { Entry, Hold, Printed, QuestionId, Reason }
 import ./people
@@ -52,6 +53,11 @@ pub fn waiting_questions(db: State, clerk: Staff) -> List<Filed> {
 
 // A question as it would be printed today.
 pub fn entry_for(db: State, filed: Filed) -> Entry {
+  claim if succeeds { result.question_id == filed.id }
+  claim if succeeds and brief.question(db, filed.id) == filed.question {
+    brief.is_true_copy(db, result)
+  }
+
   wording = filed.question.wording
   printed = Printed {
     member: people.find(db, filed.id.0).profile,

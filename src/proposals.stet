@@ -5,6 +5,7 @@ import time
 import server/backend { Now, ServerZone, Staff }
 import ./access { Filed }
 import ./allocation { Allocation, Candidate, Priority }
+import ./brief
 import ./model { Entry, Paper, Plan, Profile }
 import ./people
 import ./pool
@@ -53,6 +54,15 @@ export mutation publish(
   id: Int,
   seen: Seen<Draft>,
 ) -> Int {
+  // What's published is just what the clerk was looking at, and it's for that sitting.
+  claim if succeeds {
+    db.papers.row(result) is some(paper)
+      and Draft { plan: paper.plan, entries: paper.entries } == seen.value
+      and (old db).sittings.row(id)?.plan == paper.plan
+  }
+
+  claim if fails { identical(db, old db) }
+
   plan = sittings.find(db, id)
   draft = draft_of(db, clerk, plan, propose(db, clerk, plan))
   if obstacle(db, draft, sittings.today(now, zone)) is some(reason) { fail calls.invalid(reason) }
@@ -112,6 +122,12 @@ fn priority_of(db: State, filed: Filed, eligible: [Filed]) -> Priority {
 }
 
 fn draft_of(db: State, clerk: Staff, plan: Plan, proposed: Allocation) -> Draft {
+  claim if succeeds {
+    result.plan == plan
+      and result.entries.map(entry => entry.question_id) == proposed.listed.map(it => it.id)
+      and every entry in result.entries { brief.is_true_copy(db, entry) }
+  }
+
   entries = proposed.listed.map(it => {
     pool.entry_for(db, Filed { id: it.id, question: access.any_question(db, clerk, it.id) })
   })

@@ -1,7 +1,9 @@
 // What each rule in `State.rules` tests. Each is given the State from before and after a change.
+import server/private_rows { Private }
 import server/saved_state { Tx }
 import ./brief
 import ./fairness
+import ./model { Entry, Question }
 import ./record
 import ./roles { Role }
 import ./state { State }
@@ -26,6 +28,11 @@ pub fn clerk_keeps_sittings(before: State, after: State, tx: Tx) -> Bool {
 }
 
 // ## Questions
+
+fn inside(row: Private<Question>?) -> Question? {
+  stored = try row
+  stored.read(private_rows.read_as(stored.owner))
+}
 
 pub fn members_keep_questions(before: State, after: State, tx: Tx) -> Bool {
   after.questions.all_changes(before.questions, (id, _, stored) => {
@@ -66,6 +73,23 @@ pub fn papers_are_fair(before: State, after: State) -> Bool {
   after.papers.all_changes(before.papers, (_, _, new_paper) => {
     fairness.is_fair(before, new_paper else return true)
   })
+}
+
+pub fn papers_print_what_was_asked(before: State, after: State) -> Bool {
+  after.papers.all_changes(before.papers, (_, _, new_paper) => {
+    (new_paper else return true).entries.all(entry => is_true_copy(before, entry))
+  })
+}
+
+fn is_true_copy(db: State, entry: Entry) -> Bool {
+  claim result == brief.is_true_copy(db, entry)
+
+  (id, printed) = (entry.question_id, entry.printed)
+  wording = inside(db.questions.get(id))?.wording else return false
+  printed.subject == wording.subject
+    and printed.text == wording.text
+    and db.people.get(id.0)?.profile == printed.member
+    and db.ministers.get(wording.minister_id)?.post == printed.minister
 }
 
 pub fn clerk_closes_latest(before: State, after: State, tx: Tx) -> Bool {

@@ -22,14 +22,16 @@ fn plan(places: Places) -> Plan {
 }
 
 fn paper(ids: [QuestionId], places: Places = 2) -> Paper {
-  printed = Printed {
-    member: Profile { name: "Ann" },
-    minister: minister.post,
-    subject: "Beds",
-    text: "How many?",
-  }
+  entries = ids.map(id => Entry {
+    question_id: id,
+    printed: Printed {
+      member: member(id.0).profile,
+      minister: minister.post,
+      subject: "Beds",
+      text: "How many?",
+    },
+  })
 
-  entries = ids.map(question_id => Entry { question_id, printed })
   Paper { plan: plan(places), attending: [], published_at: Moment.epoch(), entries }
 }
 
@@ -162,6 +164,20 @@ test "a paper shares its places evenly among eligible questions" {
   held.holds.put(("bo", 1), Private("bo", Hold { reason: "Too long." }))
   expect broken_rule(held, "clerk", db => db.papers.put(1, paper(fair_list))) == rule
   expect broken_rule(held, "clerk", db => db.papers.put(1, paper(unfair[0]))) is none
+}
+
+test "a paper prints each question's own words, member and minister" {
+  var misprinted = paper(fair_list)
+  edit printed = misprinted.entries[each(0, 1)].printed
+  match each(1, 2, 3, 4) {
+    1 => printed.subject = "Fraud"
+    2 => printed.text = "Who took it?"
+    3 => printed.member.name = "cy"
+    else => printed.minister.office = "Sheriff"
+  }
+
+  expect broken_rule(chamber(), "clerk", db => db.papers.put(1, misprinted))
+    == "a paper prints each question's own words, member and minister"
 }
 
 test "a paper is closed before the next is published" {

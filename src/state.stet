@@ -120,6 +120,12 @@ pub State is saved_state.Stored {
       rules.papers_are_fair(before, after),
     )
 
+    kept_wording = tx.keeps_rule(
+      "a paper prints each question's own words, member and minister",
+      rules.papers_print_what_was_asked(before, after),
+    )
+    proved require kept_wording
+
     kept_closings = tx.keeps_rule(
       "only the clerk closes or reopens a paper, and only the latest",
       rules.clerk_closes_latest(before, after, tx),
