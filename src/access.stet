@@ -38,6 +38,16 @@ pub fn own_question(db: State, user: User, serial: Int) -> Question {
 }
 
 pub fn all_questions(db: State, clerk: Staff) -> List<Filed> {
+  require clerk.role >= Role.clerk.rank()  // Anyone else would get only some of them.
+  claim every filed in result { brief.question(db, filed.id) == filed.question }
+  claim every id: QuestionId {
+    if brief.question(db, id) is some(question) { result.has(Filed { id, question }) }
+  }
+
+  claim every i in 0..result.size {
+    every j in 0..i { result[i].id != result[j].id }
+  }
+
   opened(User.of_staff(clerk), db.questions.all().to_list())
 }
 

@@ -50,9 +50,34 @@ pub spec fn papers_are_in_order(db: State) -> Bool {
 
 pub proof fn an_empty_record_is_in_order() { claim papers_are_in_order(State {}) }
 
-// This reads only the answers, so a place that wasn't reached costs nothing.
+// This reads only the answers, so a place that wasn't reached costs nothing. The store counts no
+// higher than 2^50.
 pub spec fn turns(db: State, member_id: Text) -> Int {
-  db.answers.contents().filter((_, answer) => answer.member_id == member_id).size()
+  min(db.answers.contents().filter((_, answer) => answer.member_id == member_id).size(), 1 << 50)
+}
+
+// ## A fair list
+
+pub spec fn is_eligible(db: State, plan: Plan, id: QuestionId) -> Bool {
+  question(db, id) is some(asked)
+    and is_waiting(db, id, asked)
+    and plan.minister_ids.has(asked.wording.minister_id)
+    and db.holds.row(id) is none
+    and db.people.row(id.0) is some(person)
+    and person.role is :member
+    and not person.has_left
+}
+
+// Whether `since` is when the member submitted their oldest eligible question.
+pub spec fn is_start_of_wait(db: State, plan: Plan, member_id: Text, since: Moment) -> Bool {
+  (any id: QuestionId {
+    id.0 == member_id and is_eligible(db, plan, id) and question(db, id)?.submitted_at == since
+  })
+    and (every id: QuestionId {
+      if id.0 == member_id and is_eligible(db, plan, id) and question(db, id) is some(asked) {
+        since <= asked.submitted_at
+      }
+    })
 }
 
 // ## What a paper prints

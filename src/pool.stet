@@ -48,6 +48,21 @@ export mutation hold(clerk: Staff, edit db: State, seen: Seen<Entry>, reason: Re
 export mutation release(_clerk: Staff, edit db: State, id: QuestionId) { db.holds.remove(id) }
 
 pub fn waiting_questions(db: State, clerk: Staff) -> List<Filed> {
+  claim every filed in result {
+    brief.question(db, filed.id) == filed.question
+      and brief.is_waiting(db, filed.id, filed.question)
+  }
+
+  claim every id: QuestionId {
+    if brief.question(db, id) is some(question) and brief.is_waiting(db, id, question) {
+      result.has(Filed { id, question })
+    }
+  }
+
+  claim every i in 0..result.size {
+    every j in 0..i { result[i].id != result[j].id }
+  }
+
   access.all_questions(db, clerk).filter(it => record.standing(db, it.id, it.question) is :waiting)
 }
 

@@ -6,7 +6,7 @@ import server/backend { Now, ServerZone, Staff }
 import ./access { Filed }
 import ./allocation { Allocation, Candidate, Priority }
 import ./brief
-import ./model { Entry, Paper, Plan, Profile }
+import ./model { Entry, Paper, Plan, Profile, QuestionId }
 import ./people
 import ./pool
 import ./record
@@ -93,14 +93,48 @@ fn obstacle(db: State, draft: Draft, today: time.Date) -> Text? {
 }
 
 fn propose(db: State, clerk: Staff, plan: Plan) -> Allocation {
-  eligible = pool.waiting_questions(db, clerk).filter(filed => is_eligible(db, filed, plan))
-  candidates = eligible.map(filed => Candidate {
+  allocation.allocate(candidates(db, clerk, plan), plan.places)
+}
+
+fn candidates(db: State, clerk: Staff, plan: Plan) -> List<Candidate> {
+  claim every it in result { is_candidate(db, plan, it) }
+  claim every id: QuestionId {
+    if brief.is_eligible(db, plan, id) { result.any(it => it.id == id) }
+  }
+
+  claim every i in 0..result.size {
+    every j in 0..i { result[i].id != result[j].id }
+  }
+
+  eligible = eligible_questions(db, clerk, plan)
+  eligible.map(filed => Candidate {
     id: filed.id,
     rank: filed.question.rank,
     priority: priority_of(db, filed, eligible),
   })
+}
 
-  allocation.allocate(candidates, plan.places)
+spec fn is_candidate(db: State, plan: Plan, it: Candidate) -> Bool {
+  brief.is_eligible(db, plan, it.id)
+    and brief.question(db, it.id)?.rank == it.rank
+    and it.priority.turns == brief.turns(db, it.id.0)
+    and brief.is_start_of_wait(db, plan, it.id.0, it.priority.waiting_since)
+}
+
+fn eligible_questions(db: State, clerk: Staff, plan: Plan) -> List<Filed> {
+  claim every filed in result {
+    brief.is_eligible(db, plan, filed.id) and brief.question(db, filed.id) == filed.question
+  }
+
+  claim every id: QuestionId {
+    if brief.is_eligible(db, plan, id) { result.any(it => it.id == id) }
+  }
+
+  claim every i in 0..result.size {
+    every j in 0..i { result[i].id != result[j].id }
+  }
+
+  pool.waiting_questions(db, clerk).filter(filed => is_eligible(db, filed, plan))
 }
 
 fn is_eligible(db: State, filed: Filed, plan: Plan) -> Bool {
@@ -111,6 +145,15 @@ fn is_eligible(db: State, filed: Filed, plan: Plan) -> Bool {
 
 // A member's wait is that of their oldest eligible question, however they've ranked it.
 fn priority_of(db: State, filed: Filed, eligible: [Filed]) -> Priority {
+  claim result.turns == brief.turns(db, filed.id.0)
+  claim every other in eligible {
+    if other.id.0 == filed.id.0 { result.waiting_since <= other.question.submitted_at }
+  }
+
+  claim result.waiting_since == filed.question.submitted_at or any other in eligible {
+    other.id.0 == filed.id.0 and result.waiting_since == other.question.submitted_at
+  }
+
   var waiting_since = filed.question.submitted_at
   for other in eligible {
     if other.id.0 == filed.id.0 {

@@ -57,7 +57,7 @@ pub fn stage(db: State, number: Int, date: time.Date) -> Stage {
 
 // Each answer is a turn, and nothing else is.
 pub fn turns(db: State, member_id: Str) -> Int {
-  claim result == min(brief.turns(db, member_id), 1 << 50)  // An index counts no higher.
+  claim result == brief.turns(db, member_id)
 
   db.answers.count_by(it => it.member, member_id)
 }
