@@ -67,7 +67,7 @@ fn find_next(left: [Candidate], listed: [Candidate]) -> Size {
 }
 
 // The order of the members' ids settles an exact tie, so that a proposal is the same each time.
-fn goes_first(a: Candidate, b: Candidate, listed: [Candidate]) -> Bool {
+pub fn goes_first(a: Candidate, b: Candidate, listed: [Candidate]) -> Bool {
   spec lead = places_of(listed, b.id.0) - places_of(listed, a.id.0)
   claim if lead > 0 or (lead == 0 and is_ahead(a.priority, b.priority)) { result }
   claim if a.id.0 == b.id.0 and a.priority == b.priority { result == (a.rank < b.rank) }

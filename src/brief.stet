@@ -80,6 +80,88 @@ pub spec fn is_start_of_wait(db: State, plan: Plan, member_id: Text, since: Mome
     })
 }
 
+pub spec fn has_waited_longer(db: State, plan: Plan, a: Text, b: Text) -> Bool {
+  any a_since: Moment {
+    is_start_of_wait(db, plan, a, a_since)
+      and any b_since: Moment { is_start_of_wait(db, plan, b, b_since) and a_since < b_since }
+  }
+}
+
+pub spec fn places(listed: [QuestionId], member_id: Text) -> Int {
+  listed.count(id => id.0 == member_id)
+}
+
+// Whether `a` should have the place after `earlier`, rather than `b`. Members' ids are in the order
+// that they were invited.
+pub spec fn has_better_call(
+  db: State,
+  plan: Plan,
+  earlier: [QuestionId],
+  a: QuestionId,
+  b: QuestionId,
+) -> Bool {
+  if a.0 == b.0 {
+    return question(db, a) is some(first)
+      and question(db, b) is some(second)
+      and first.rank < second.rank
+  }
+
+  if places(earlier, a.0) != places(earlier, b.0) {
+    return places(earlier, a.0) < places(earlier, b.0)
+  }
+
+  if turns(db, a.0) != turns(db, b.0) { return turns(db, a.0) < turns(db, b.0) }
+  has_waited_longer(db, plan, a.0, b.0) or (not has_waited_longer(db, plan, b.0, a.0) and a.0 < b.0)
+}
+
+// Only eligible questions are listed, each once, and one is only left out if there's no room.
+pub spec fn fills_its_places(db: State, plan: Plan, listed: [QuestionId]) -> Bool {
+  listed.size <= plan.places
+    and (every id in listed { is_eligible(db, plan, id) })
+    and (every i in 0..listed.size {
+      every j in 0..i { listed[i] != listed[j] }
+    })
+    and (every id: QuestionId {
+      if is_eligible(db, plan, id) { listed.has(id) or listed.size == plan.places }
+    })
+}
+
+// No question is passed over for one that has a worse call on the place.
+pub spec fn is_in_order(db: State, plan: Plan, listed: [QuestionId]) -> Bool {
+  every at, placed in listed {
+    every other: QuestionId {
+      if is_eligible(db, plan, other) and not listed[..at].has(other) {
+        not has_better_call(db, plan, listed[..at], other, placed)
+      }
+    }
+  }
+}
+
+// The harm that the order is there to prevent, whatever that order is: a member getting a second
+// place while another with an eligible question has none, or a third while they have one.
+pub spec fn is_even(db: State, plan: Plan, listed: [QuestionId]) -> Bool {
+  every placed in listed {
+    every left: QuestionId {
+      if is_eligible(db, plan, left) and not listed.has(left) {
+        places(listed, placed.0) <= places(listed, left.0) + 1
+      }
+    }
+  }
+}
+
+pub spec fn is_fair(db: State, plan: Plan, listed: [QuestionId]) -> Bool {
+  opaque
+  fills_its_places(db, plan, listed) and is_in_order(db, plan, listed) and is_even(db, plan, listed)
+}
+
+pub spec fn new_papers_are_fair(before: State, after: State) -> Bool {
+  every number: Int {
+    if before.papers.row(number) is none and after.papers.row(number) is some(paper) {
+      is_fair(before, paper.plan, paper.entries.map(entry => entry.question_id))
+    }
+  }
+}
+
 // ## What a paper prints
 
 pub spec fn is_true_copy(db: State, entry: Entry) -> Bool {

@@ -1,5 +1,7 @@
 // The list that the app proposes for a sitting. It's worked out afresh each time, and saved only
 // when the clerk publishes it.
+part proposal_proofs
+
 import calls { Seen }
 import time
 import server/backend { Now, ServerZone, Staff }
@@ -93,7 +95,22 @@ fn obstacle(db: State, draft: Draft, today: time.Date) -> Text? {
 }
 
 fn propose(db: State, clerk: Staff, plan: Plan) -> Allocation {
-  allocation.allocate(candidates(db, clerk, plan), plan.places)
+  claim brief.is_fair(db, plan, ids(result.listed))
+
+  all = candidates(db, clerk, plan)
+  proposed = allocation.allocate(all, plan.places)
+  prove brief.fills_its_places(db, plan, ids(proposed.listed))
+  prove every it in proposed.listed { is_candidate(db, plan, it) }
+  prove every it in proposed.left { is_candidate(db, plan, it) }
+  prove every id: QuestionId {
+    if brief.is_eligible(db, plan, id) {
+      proposed.listed.any(it => it.id == id) or proposed.left.any(it => it.id == id)
+    }
+  }
+
+  proof stays_even(db, plan, proposed)
+  proof stays_in_order(db, plan, proposed)
+  proposed
 }
 
 fn candidates(db: State, clerk: Staff, plan: Plan) -> List<Candidate> {
@@ -112,13 +129,6 @@ fn candidates(db: State, clerk: Staff, plan: Plan) -> List<Candidate> {
     rank: filed.question.rank,
     priority: priority_of(db, filed, eligible),
   })
-}
-
-spec fn is_candidate(db: State, plan: Plan, it: Candidate) -> Bool {
-  brief.is_eligible(db, plan, it.id)
-    and brief.question(db, it.id)?.rank == it.rank
-    and it.priority.turns == brief.turns(db, it.id.0)
-    and brief.is_start_of_wait(db, plan, it.id.0, it.priority.waiting_since)
 }
 
 fn eligible_questions(db: State, clerk: Staff, plan: Plan) -> List<Filed> {
@@ -167,7 +177,7 @@ fn priority_of(db: State, filed: Filed, eligible: [Filed]) -> Priority {
 fn draft_of(db: State, clerk: Staff, plan: Plan, proposed: Allocation) -> Draft {
   claim if succeeds {
     result.plan == plan
-      and result.entries.map(entry => entry.question_id) == proposed.listed.map(it => it.id)
+      and result.entries.map(entry => entry.question_id) == ids(proposed.listed)
       and every entry in result.entries { brief.is_true_copy(db, entry) }
   }
 

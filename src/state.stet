@@ -146,6 +146,7 @@ pub State is saved_state.Stored {
 
     // This leaves out the tests that break a rule on purpose. Nothing else may skip a proof.
     if not tx.skips_proof {
+      proved require brief.new_papers_are_fair(before, after)
       proved require if brief.papers_are_in_order(before) { brief.papers_are_in_order(after) }
     }
   }
