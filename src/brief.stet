@@ -154,14 +154,6 @@ pub spec fn is_fair(db: State, plan: Plan, listed: [QuestionId]) -> Bool {
   fills_its_places(db, plan, listed) and is_in_order(db, plan, listed) and is_even(db, plan, listed)
 }
 
-pub spec fn new_papers_are_fair(before: State, after: State) -> Bool {
-  every number: Int {
-    if before.papers.row(number) is none and after.papers.row(number) is some(paper) {
-      is_fair(before, paper.plan, paper.entries.map(entry => entry.question_id))
-    }
-  }
-}
-
 // ## What a paper prints
 
 pub spec fn is_true_copy(db: State, entry: Entry) -> Bool {

@@ -12,9 +12,18 @@ fn member(name: Str) -> Person { Person { profile: Profile { name }, role: :memb
 
 const minister = Minister { post: Post { office: "Treasurer", holder: "Tom" } }
 
+const beds = Question {
+  wording: Wording { minister_id: 1, subject: "Beds", text: "How many?" },
+  submitted_at: Moment.epoch(),
+  rank: 1,
+}
+
 fn question(owner: Str, rank: Int = 1) -> Private<Question> {
-  wording = Wording { minister_id: 1, subject: "Beds", text: "How many?" }
-  Private(owner, Question { wording, submitted_at: Moment.epoch(), rank })
+  Private(owner, Question { ..beds, rank })
+}
+
+fn put_question(edit db: State, id: QuestionId, saved: Question) {
+  db.questions.put(id, Private(id.0, saved))
 }
 
 fn plan(places: Places) -> Plan {
@@ -144,8 +153,8 @@ test "only its member withdraws a published question, and for good" {
 
 const second_list: List<QuestionId> = [("bo", 1), ("ann", 2)]
 
-test "a paper shares its places evenly among eligible questions" {
-  rule = "a paper shares its places evenly among eligible questions"
+test "a paper shares its places fairly among eligible questions" {
+  rule = "a paper shares its places fairly among eligible questions"
   unfair: List<List<QuestionId>> = [
     [("ann", 1), ("ann", 2)],             // Bo has none.
     [("ann", 1)],                         // A place is empty.
@@ -164,6 +173,69 @@ test "a paper shares its places evenly among eligible questions" {
   held.holds.put(("bo", 1), Private("bo", Hold { reason: "Too long." }))
   expect broken_rule(held, "clerk", db => db.papers.put(1, paper(fair_list))) == rule
   expect broken_rule(held, "clerk", db => db.papers.put(1, paper(unfair[0]))) is none
+}
+
+// Returns each list of Ann's and Bo's questions that the rules would take as the next paper.
+fn lists_allowed(before: State, places: Places = 2) -> List<Text> {
+  ids: List<QuestionId> = [("ann", 1), ("ann", 2), ("bo", 1)]
+  var lists: List<List<QuestionId>> = [[]]
+  for size in 0..3 {
+    for shorter in lists.filter(it => it.size == size) {
+      for id in ids { lists.push(shorter + [id]) }
+    }
+  }
+
+  number = before.papers.size() + 1
+  lists
+    .filter(
+      list => broken_rule(before, "clerk", db => db.papers.put(number, paper(list, places))) is none
+    )
+    .map(list => list.map(id => "{id.0}{id.1}").join(" "))
+}
+
+test "of two members who tie, only the one who was invited first may go first" {
+  expect lists_allowed(chamber()) == ["ann1 bo1"]
+  expect lists_allowed(chamber(), places: each(3, 4)) == ["ann1 bo1 ann2"]
+}
+
+test "a paper has to follow a member's ranks" {
+  var db = chamber()
+  db.questions.put(("ann", 1), question("ann", rank: 3))
+  expect lists_allowed(db, places: 3) == ["ann2 bo1 ann1"]
+}
+
+test "a paper has to put the longer wait first, which is that of an eligible question" {
+  var db = chamber()
+  put_question(edit db, ("bo", 1), Question { ..beds, submitted_at: Moment.epoch() - 1h })
+  expect lists_allowed(db) == ["bo1 ann1"]
+  put_question(edit db, ("ann", 2), Question { ..beds, rank: 2, submitted_at: Moment.epoch() - 2h })
+  expect lists_allowed(db) == ["ann1 bo1"]
+  db.holds.put(("ann", 2), Private("ann", Hold { reason: "Too long." }))
+  expect lists_allowed(db) == ["bo1 ann1"]
+}
+
+test "a paper has to put fewer turns before a longer wait, and only an answer is a turn" {
+  var db = with_closed_paper()
+  put_question(edit db, ("ann", 2), Question { ..beds, rank: 2, submitted_at: Moment.epoch() - 2h })
+  expect lists_allowed(db, places: 3) == ["bo1 ann2"]
+  db.answers.remove((1, 1))
+  expect lists_allowed(db, places: 3) == ["ann1 bo1 ann2"]
+}
+
+test "a paper can't have a question that's withdrawn, for an absent minister, or not a member's" {
+  var db = chamber()
+  match each(1, 2, 3, 4) {
+    1 => put_question(edit db, ("bo", 1), Question { ..beds, is_withdrawn: true })
+    2 => put_question(edit db, ("bo", 1), Question {
+      ..beds,
+      wording: Wording { ..beds.wording, minister_id: 2 },
+    })
+    3 => db.people.put("bo", Person { ..member("bo"), has_left: true })
+    else => db.people.put("bo", Person { ..member("bo"), role: :clerk })
+  }
+
+  db.ministers.put(2, minister)
+  expect lists_allowed(db, places: 3) == ["ann1 ann2"]
 }
 
 test "a paper prints each question's own words, member and minister" {

@@ -115,10 +115,11 @@ pub State is saved_state.Stored {
     )
     proved require kept_one_open
 
-    tx.guard_rule(
-      "a paper shares its places evenly among eligible questions",
+    kept_fair = tx.keeps_rule(
+      "a paper shares its places fairly among eligible questions",
       rules.papers_are_fair(before, after),
     )
+    proved require kept_fair
 
     kept_wording = tx.keeps_rule(
       "a paper prints each question's own words, member and minister",
@@ -146,7 +147,6 @@ pub State is saved_state.Stored {
 
     // This leaves out the tests that break a rule on purpose. Nothing else may skip a proof.
     if not tx.skips_proof {
-      proved require brief.new_papers_are_fair(before, after)
       proved require if brief.papers_are_in_order(before) { brief.papers_are_in_order(after) }
     }
   }
