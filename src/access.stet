@@ -27,6 +27,12 @@ pub data Filed { id: QuestionId, question: Question }
 
 // In the order that the member has ranked them.
 pub fn own_questions(db: State, user: User) -> List<Filed> {
+  claim if succeeds {
+    every filed in result {
+      filed.id.0 == user.id and brief.question(db, filed.id) == filed.question
+    }
+  }
+
   check_is_member(user)
   rows = db.questions.all().under(user.id).to_list()
   opened(user, rows).sorted_by(it => it.question.rank)

@@ -4,6 +4,7 @@ import calls { Edit, Seen }
 import server/backend { Now, ServerZone, User }
 import server/private_rows { Private }
 import ./access { Filed }
+import ./brief
 import ./ministers
 import ./ministers { ListedMinister }
 import ./model { Place, Question, QuestionId, Withdrawal, Wording }
@@ -92,6 +93,9 @@ export mutation reword(user: User, edit db: State, serial: Int, change: Edit<Wor
 // Puts a waiting question just ahead of `before`, or else last. The waiting questions only trade
 // ranks among themselves, so one that's away on a paper comes back to the place that it had.
 export mutation move(user: User, edit db: State, serial: Int, before: Int?) {
+  claim identical(db, State { ..old db, questions: db.questions })
+  claim every id: QuestionId { is_at_most_moved(old db, db, id, user.id) }
+
   waiting =
     access.own_questions(db, user).filter(it => record.standing(db, it.id, it.question) is :waiting)
   order = waiting.map(it => it.id.1)
@@ -102,16 +106,28 @@ export mutation move(user: User, edit db: State, serial: Int, before: Int?) {
   if before == serial { fail calls.invalid("A question can't go ahead of itself.") }
 
   for at, moved in ranking.move(order, serial, before) {
-    // This shows the prover that the loop only touches the member's own rows.
-    invariant every id: QuestionId {
-      identical(db.questions.row(id), (old db.questions).row(id))
-        or (id.0 == user.id and db.questions.row(id)?.owner == user.id)
-    }
+    invariant identical(db, State { ..old db, questions: db.questions })
+    invariant every id: QuestionId { is_at_most_moved(old db, db, id, user.id) }
+
+    prove order.has(moved)
+    prove brief.question(old db, (user.id, moved)) is some(was)
+      and brief.is_waiting(old db, (user.id, moved), was)
 
     saved = access.own_question(db, user, moved)
     rank = waiting[at].question.rank
     db.questions.put((user.id, moved), Private(user.id, Question { ..saved, rank }))
   }
+}
+
+// The question is as it was, or else it's one of the member's waiting ones and has another rank.
+spec fn is_at_most_moved(before: State, after: State, id: QuestionId, member_id: Text) -> Bool {
+  identical(after.questions.row(id), before.questions.row(id))
+    or (id.0 == member_id
+      and after.questions.row(id)?.owner == member_id
+      and brief.question(before, id) is some(was)
+      and brief.question(after, id) is some(now)
+      and brief.is_waiting(before, id, was)
+      and now == Question { ..was, rank: now.rank })
 }
 
 // A question that has been published stays on its paper, under its number, and is marked as

@@ -40,10 +40,46 @@ pub fn members_keep_questions(before: State, after: State, tx: Tx) -> Bool {
   })
 }
 
+pub fn waits_are_fixed(before: State, after: State, tx: Tx) -> Bool {
+  after.questions.all_changes(before.questions, (_, old_row, new_row) => {
+    inside(new_row)?.submitted_at == (inside(old_row)?.submitted_at else tx.now)
+  })
+}
+
+pub fn withdrawing_is_final(before: State, after: State) -> Bool {
+  after.questions.all_changes(before.questions, (id, old_row, new_row) => {
+    (was, now) = (inside(old_row), inside(new_row))
+    if was?.is_withdrawn == true { return now == was }
+    now?.is_withdrawn != true
+      or (was is some(question) and record.standing(before, id, question) is not :answered(_))
+  })
+}
+
+pub fn published_wording_is_fixed(before: State, after: State) -> Bool {
+  after.questions.all_changes(before.questions, (id, old_row, new_row) => {
+    was = inside(old_row) else return true
+    inside(new_row)?.wording == was.wording or record.places_of(before, id).is_empty()
+  })
+}
+
+pub fn only_waiting_questions_move(before: State, after: State) -> Bool {
+  after.questions.all_changes(before.questions, (id, old_row, new_row) => {
+    was = inside(old_row) else return true
+    inside(new_row)?.rank == was.rank or record.standing(before, id, was) is :waiting
+  })
+}
+
 pub fn clerk_makes_holds(before: State, after: State, tx: Tx) -> Bool {
   after.holds.all_changes(before.holds, (id, _, stored) => match stored {
     some(hold) => is_clerk(tx) and hold.owner == id.0
     none => is_clerk(tx) or id.0 == tx.user_id
+  })
+}
+
+pub fn only_rewording_ends_holds(before: State, after: State, tx: Tx) -> Bool {
+  after.holds.all_changes(before.holds, (id, _, _) => {
+    is_clerk(tx)
+      or inside(after.questions.get(id))?.wording != inside(before.questions.get(id))?.wording
   })
 }
 

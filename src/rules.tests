@@ -110,6 +110,60 @@ test "only its member changes a question, and nobody removes it" {
   expect broken_rule(chamber(), "ann", db => db.questions.remove(("ann", 1))) == rule
 }
 
+const reworded = Question { ..beds, wording: Wording { ..beds.wording, text: "How few?" } }
+const withdrawn = Question { ..beds, is_withdrawn: true }
+
+// Returns the rule that stops Ann from saving this as her question with that serial.
+fn anns_broken_rule(before: State, serial: Int, saved: Question) -> Text? {
+  broken_rule(before, "ann", db => put_question(edit db, ("ann", serial), saved))
+}
+
+test "a question's wait begins when it's submitted, and never moves" {
+  moved = Question { ..beds, submitted_at: Moment.epoch() + each(-1ms, 1ms) }
+  expect anns_broken_rule(chamber(), 3, beds) is none
+  expect anns_broken_rule(chamber(), each(1, 3), moved)
+    == "a question's wait begins when it's submitted, and never moves"
+}
+
+test "a question is only withdrawn before it's answered, and for good" {
+  rule = "a question is only withdrawn before it's answered, and for good"
+  var db = chamber()
+  expect anns_broken_rule(db, 1, withdrawn) is none
+  expect anns_broken_rule(db, 3, withdrawn) == rule
+  expect anns_broken_rule(with_closed_paper(), 1, withdrawn) == rule
+  put_question(edit db, ("ann", 1), withdrawn)
+  expect anns_broken_rule(db, 1, each(beds, Question { ..reworded, is_withdrawn: true })) == rule
+}
+
+test "a question that has been published is never reworded" {
+  var carried = with_closed_paper()
+  carried.answers.remove((1, 1))
+  expect anns_broken_rule(chamber(), 1, reworded) is none
+  expect anns_broken_rule(each(with_paper(), with_closed_paper(), carried), 1, reworded)
+    == "a question that has been published is never reworded"
+}
+
+test "a question keeps its rank while it's out of the pool" {
+  var db = with_paper()
+  expect anns_broken_rule(db, 1, Question { ..beds, rank: 9 })
+    == "a question keeps its rank while it's out of the pool"
+  db.closings.put(1, Closing { on: plan(2).date })
+  expect anns_broken_rule(db, 1, Question { ..beds, rank: 9 }) is none
+}
+
+test "a member only ends a hold by rewording the question" {
+  var before = chamber()
+  before.holds.put(("ann", 1), Private("ann", Hold { reason: "Too long." }))
+  saved = each(reworded, beds, Question { ..beds, rank: 9 })
+  broken = broken_rule(before, "ann", db => {
+    put_question(edit db, ("ann", 1), saved)
+    db.holds.remove(("ann", 1))
+  })
+
+  expect broken
+    == if saved == reworded { none } else { "a member only ends a hold by rewording the question" }
+}
+
 test "only the clerk holds a question, and only they or its member end that" {
   rule = "only the clerk holds a question, and only they or its member end that"
   id: QuestionId = ("ann", 1)
@@ -119,7 +173,7 @@ test "only the clerk holds a question, and only they or its member end that" {
   expect broken_rule(before, "clerk", db => db.holds.put(("bo", 1), hold)) == rule
   expect broken_rule(before, each("ann", "bo"), db => db.holds.put(id, hold)) == rule
   before.holds.put(id, hold)
-  expect broken_rule(before, "ann", db => db.holds.remove(id)) is none
+  expect broken_rule(before, "clerk", db => db.holds.remove(id)) is none
   expect broken_rule(before, "bo", db => db.holds.remove(id)) == rule
 }
 
@@ -146,9 +200,9 @@ test "only its member withdraws a published question, and for good" {
     db => db.withdrawals.put((1, 2), withdrawal),
   ) == rule
 
-  var withdrawn = with_paper()
-  withdrawn.withdrawals.put((1, 2), withdrawal)
-  expect broken_rule(withdrawn, "bo", db => db.withdrawals.remove((1, 2))) == rule
+  var marked = with_paper()
+  marked.withdrawals.put((1, 2), withdrawal)
+  expect broken_rule(marked, "bo", db => db.withdrawals.remove((1, 2))) == rule
 }
 
 const second_list: List<QuestionId> = [("bo", 1), ("ann", 2)]
@@ -225,7 +279,7 @@ test "a paper has to put fewer turns before a longer wait, and only an answer is
 test "a paper can't have a question that's withdrawn, for an absent minister, or not a member's" {
   var db = chamber()
   match each(1, 2, 3, 4) {
-    1 => put_question(edit db, ("bo", 1), Question { ..beds, is_withdrawn: true })
+    1 => put_question(edit db, ("bo", 1), withdrawn)
     2 => put_question(edit db, ("bo", 1), Question {
       ..beds,
       wording: Wording { ..beds.wording, minister_id: 2 },

@@ -88,11 +88,41 @@ pub State is saved_state.Stored {
     )
     proved require kept_questions
 
+    kept_waits = tx.keeps_rule(
+      "a question's wait begins when it's submitted, and never moves",
+      rules.waits_are_fixed(before, after, tx),
+    )
+    proved require kept_waits
+
+    kept_withdrawn = tx.keeps_rule(
+      "a question is only withdrawn before it's answered, and for good",
+      rules.withdrawing_is_final(before, after),
+    )
+    proved require kept_withdrawn
+
+    kept_published = tx.keeps_rule(
+      "a question that has been published is never reworded",
+      rules.published_wording_is_fixed(before, after),
+    )
+    proved require kept_published
+
+    kept_ranks = tx.keeps_rule(
+      "a question keeps its rank while it's out of the pool",
+      rules.only_waiting_questions_move(before, after),
+    )
+    proved require kept_ranks
+
     kept_holds = tx.keeps_rule(
       "only the clerk holds a question, and only they or its member end that",
       rules.clerk_makes_holds(before, after, tx),
     )
     proved require kept_holds
+
+    kept_held = tx.keeps_rule(
+      "a member only ends a hold by rewording the question",
+      rules.only_rewording_ends_holds(before, after, tx),
+    )
+    proved require kept_held
 
     tx.guard_rule(
       "only its member withdraws a published question, and for good",
