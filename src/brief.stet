@@ -48,7 +48,34 @@ pub spec fn papers_are_in_order(db: State) -> Bool {
   }
 }
 
-pub proof fn an_empty_record_is_in_order() { claim papers_are_in_order(State {}) }
+// A paper marks a question as withdrawn just if it is, and that's the last paper that it was on.
+pub spec fn marks_are_true(db: State) -> Bool {
+  (every place: Place {
+    if db.withdrawals.row((place.paper, place.number)) is not none {
+      any id: QuestionId {
+        is_last_place(db, id, place) and question(db, id)?.is_withdrawn == true
+      }
+    }
+  })
+    and (every id: QuestionId {
+      if question(db, id)?.is_withdrawn == true and was_published(db, id) {
+        any place: Place {
+          is_last_place(db, id, place)
+            and db.withdrawals.row((place.paper, place.number)) is not none
+        }
+      }
+    })
+}
+
+pub spec fn is_last_place(db: State, id: QuestionId, place: Place) -> Bool {
+  is_printed_at(db, id, place) and every other: Place {
+    if is_printed_at(db, id, other) { other.paper <= place.paper }
+  }
+}
+
+pub proof fn a_new_server_starts_in_order() {
+  claim papers_are_in_order(State {}) and marks_are_true(State {})
+}
 
 // This reads only the answers, so a place that wasn't reached costs nothing. The store counts no
 // higher than 2^50.

@@ -54,7 +54,7 @@ fn describe(db: State, user: User, filed: Filed) -> OwnQuestion {
     version: version_of(db, id, question),
     office: minister.post.office,
     submitted_at: question.submitted_at,
-    last_place: copy record.places_of(db, id).last(),
+    last_place: record.last_place(db, id),
     hold_reason: access.hold_reason(db, user, id),
     is_office_retired: minister.is_retired,
     may_reword: reword_refusal(db, id, question) is none,
@@ -139,6 +139,14 @@ export mutation withdraw(
   zone: ServerZone,
   seen: Seen<Version>,
 ) {
+  claim if brief.marks_are_true(old db) { brief.marks_are_true(db) }
+  claim every id: QuestionId {
+    identical(db.questions.row(id), (old db).questions.row(id))
+      or (id == (user.id, seen.value.serial)
+        and brief.question(old db, id) is some(was)
+        and brief.question(db, id) == Question { ..was, is_withdrawn: true })
+  }
+
   id: QuestionId = (user.id, seen.value.serial)
   saved = access.own_question(db, user, id.1)
   current = version_of(db, id, saved)
@@ -151,10 +159,26 @@ export mutation withdraw(
     current,
     message: "This question has been published or changed since you saw it. Look at it again.",
   )
-  if record.places_of(db, id).last() is some(place) {
+  if record.last_place(db, id) is some(place) {
     after_closing = current.standing is :waiting
     db.withdrawals.put(place.key(), Withdrawal { on: sittings.today(now, zone), after_closing })
   }
 
   db.questions.put(id, Private(user.id, Question { ..saved, is_withdrawn: true }))
+  prove every other: QuestionId {
+    every place: Place {
+      brief.is_last_place(db, other, place) == brief.is_last_place(old db, other, place)
+    }
+  }
+
+  prove every other: QuestionId {
+    (brief.question(db, other)?.is_withdrawn == true)
+      == (other == id or brief.question(old db, other)?.is_withdrawn == true)
+  }
+
+  prove every place: Place {
+    if db.withdrawals.row(place.key()) is not none {
+      (old db).withdrawals.row(place.key()) is not none or brief.is_last_place(db, id, place)
+    }
+  }
 }

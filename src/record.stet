@@ -130,6 +130,16 @@ pub fn places_of(db: State, id: QuestionId) -> List<Place> {
   places
 }
 
+pub fn last_place(db: State, id: QuestionId) -> Place? {
+  claim if result is some(place) {
+    brief.is_last_place(db, id, place)
+  } else {
+    not brief.was_published(db, id)
+  }
+
+  copy places_of(db, id).last()
+}
+
 fn places_on(db: State, number: Int, id: QuestionId) -> List<Place> {
   claim every place in result { place.paper == number and brief.is_printed_at(db, id, place) }
   claim every place: Place {

@@ -89,6 +89,19 @@ pub fn members_withdraw(before: State, after: State, tx: Tx) -> Bool {
   })
 }
 
+pub fn marks_match_questions(before: State, after: State) -> Bool {
+  marks_are_true = after.withdrawals.all_changes(before.withdrawals, (place, _, _) => {
+    id = record.entry_at(after, place)?.question_id else return false
+    inside(after.questions.get(id))?.is_withdrawn == true
+      and record.last_place(after, id)?.paper == place.0
+  })
+
+  marks_are_true and after.questions.all_changes(before.questions, (id, _, row) => {
+    if inside(row)?.is_withdrawn != true { return true }
+    after.withdrawals.has((record.last_place(after, id) else return true).key())
+  })
+}
+
 // ## Papers
 
 pub fn papers_are_fixed(before: State, after: State) -> Bool {

@@ -190,10 +190,17 @@ test "only the clerk publishes a paper, and it takes the next number" {
   expect broken_rule(chamber(), "ann", db => db.papers.put(1, paper(fair_list))) == rule
 }
 
+const withdrawal = Withdrawal { on: time.date(Moment.epoch()) }
+
+// Withdraws Bo's question, and marks it at each of those places.
+fn withdraw_bos(edit db: State, marked: [(Int, Int)]) {
+  put_question(edit db, ("bo", 1), withdrawn)
+  for place in marked { db.withdrawals.put(place, withdrawal) }
+}
+
 test "only its member withdraws a published question, and for good" {
   rule = "only its member withdraws a published question, and for good"
-  withdrawal = Withdrawal { on: plan(2).date }
-  expect broken_rule(with_paper(), "bo", db => db.withdrawals.put((1, 2), withdrawal)) is none
+  expect broken_rule(with_paper(), "bo", db => withdraw_bos(edit db, [(1, 2)])) is none
   expect broken_rule(
     with_paper(),
     each("ann", "clerk"),
@@ -201,8 +208,28 @@ test "only its member withdraws a published question, and for good" {
   ) == rule
 
   var marked = with_paper()
-  marked.withdrawals.put((1, 2), withdrawal)
+  withdraw_bos(edit marked, [(1, 2)])
   expect broken_rule(marked, "bo", db => db.withdrawals.remove((1, 2))) == rule
+}
+
+test "a question and its last paper are marked as withdrawn together" {
+  rule = "a question and its last paper are marked as withdrawn together"
+  expect broken_rule(with_paper(), "bo", db => withdraw_bos(edit db, [])) == rule
+  expect broken_rule(with_paper(), "bo", db => db.withdrawals.put((1, 2), withdrawal)) == rule
+
+  var carried = with_closed_paper()
+  carried.papers.insert(2, paper(second_list))
+  expect broken_rule(carried, "bo", db => withdraw_bos(edit db, [(2, 1)])) is none
+  expect broken_rule(carried, "bo", db => withdraw_bos(edit db, [(1, 2)])) == rule
+  expect broken_rule(carried, "bo", db => withdraw_bos(edit db, [(1, 2), (2, 1)])) == rule
+}
+
+test "papers aren't in order if they have a gap, or one before the latest is open" {
+  var db = with_closed_paper()
+  db.papers.insert(2, paper(second_list))
+  expect papers_are_in_order(db)
+  if each(true, false) { db.closings.remove(1) } else { db.papers.remove(1) }
+  expect not papers_are_in_order(db)
 }
 
 const second_list: List<QuestionId> = [("bo", 1), ("ann", 2)]

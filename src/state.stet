@@ -124,10 +124,15 @@ pub State is saved_state.Stored {
     )
     proved require kept_held
 
-    tx.guard_rule(
-      "only its member withdraws a published question, and for good",
-      rules.members_withdraw(before, after, tx),
+    // This is proved below, since that takes a fact about all of the rows.
+    is_members_mark = rules.members_withdraw(before, after, tx)
+    tx.guard_rule("only its member withdraws a published question, and for good", is_members_mark)
+
+    kept_marks = tx.keeps_rule(
+      "a question and its last paper are marked as withdrawn together",
+      rules.marks_match_questions(before, after),
     )
+    proved require kept_marks
 
     kept_papers =
       tx.keeps_rule("a published paper never changes", rules.papers_are_fixed(before, after))
@@ -178,11 +183,13 @@ pub State is saved_state.Stored {
     // This leaves out the tests that break a rule on purpose. Nothing else may skip a proof.
     if not tx.skips_proof {
       proved require if brief.papers_are_in_order(before) { brief.papers_are_in_order(after) }
+      proved require if brief.marks_are_true(before) { brief.marks_are_true(after) }
+      proved require if brief.marks_are_true(before) { is_members_mark }
     }
   }
 
-  // The proofs above say that each change keeps these true. A start runs this with an empty
-  // `before`, and so tests that they're true of the rows that another release saved.
+  // A start runs this with an empty `before`, and so tests the rows that another release saved. It
+  // can't test the marks too, since it isn't allowed to look inside a question (see main.stet).
   fn invariants(before: State, after: State, edit checks: saved_state.Checks) {
     if before.papers.size() > 0 { return }
     checks.guard_rule("every paper but the latest is closed", rules.papers_are_in_order(after))
