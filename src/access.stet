@@ -34,8 +34,24 @@ pub fn own_questions(db: State, user: User) -> List<Filed> {
   }
 
   check_is_member(user)
-  rows = db.questions.all().under(user.id).to_list()
-  opened(user, rows).sorted_by(it => it.question.rank)
+  opened(user, rows_of(db, user.id)).sorted_by(it => it.question.rank)
+}
+
+fn rows_of(db: State, member_id: Text) -> List<(QuestionId, Private<Question>)> {
+  claim identical(result, own_rows(db, member_id))
+
+  rows = db.questions.all().under(member_id).to_list()
+  spec expected = own_rows(db, member_id)
+  prove every x in rows { expected.has(x) }
+  prove every x in expected { rows.has(x) }
+  prove every i in 1..rows.size { rows[i - 1].0 < rows[i].0 }
+  prove every i in 1..expected.size { expected[i - 1].0 < expected[i].0 }
+  proof same_members_sorted(rows, expected, (x, y) => x.0 < y.0)
+  rows
+}
+
+pub spec fn own_rows(db: State, member_id: Text) -> List<(QuestionId, Private<Question>)> {
+  db.questions.entries().filter(((id, _)) => id.0 == member_id)
 }
 
 pub fn own_question(db: State, user: User, serial: Int) -> Question {

@@ -49,7 +49,8 @@ export query desk(user: User, db: State) -> Desk {
 
 fn describe(db: State, user: User, filed: Filed) -> OwnQuestion {
   Filed { id, question } = filed
-  minister = ministers.find(db, question.wording.minister_id)
+  minister =
+    db.ministers.get(question.wording.minister_id) else panic("no minister is ever removed")
   OwnQuestion {
     version: version_of(db, id, question),
     office: minister.post.office,
