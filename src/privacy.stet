@@ -3,13 +3,17 @@
 //
 // Each function makes the same call in two States, and compares the replies or the refusals. Add
 // one for each new export that doesn't take `Staff`.
-import server/backend { Now, ServerZone, User }
+import calls { Edit, Seen }
+import server/backend { Now, ServerZone, Staff, User }
 import ./access
 import ./account
 import ./archive
-import ./model { QuestionId }
+import ./brief
+import ./model { Entry, QuestionId, Reason, Wording }
+import ./pool
 import ./papers
 import ./questions
+import ./questions { Version }
 import ./sittings
 import ./state { State }
 import ./turns
@@ -128,4 +132,131 @@ proof fn own_rows_agree(db: State, other: State, member_id: Text) {
   prove every i in 1..a.size { a[i - 1].0 < a[i].0 }
   prove every i in 1..b.size { b[i - 1].0 < b[i].0 }
   same_members_sorted(a, b, (x, y) => x.0 < y.0)
+}
+
+// ## What a member may change
+
+// The member gets the same reply in both, and still can't tell them apart afterward.
+fn agree_in_changing<T, E>(
+  db: State,
+  any_other: State,
+  user: User,
+  mutation: fn(edit State) -> T fails E,
+) -> ProofOnly<Bool> {
+  var a = copy db, b = with_secrets_of(db, any_other)
+  spec looked_alike = look_alike(a, b, user.id)
+
+  // allow(lost-edit): both are only trials, to compare.
+  (first, second) = (outcome(() => mutation(edit a)), outcome(() => mutation(edit b)))
+  proof_only(not looked_alike or (identical(first, second) and look_alike(a, b, user.id)))
+}
+
+pub fn submitting_keeps_secrets(
+  db: State,
+  any_other: State,
+  user: User,
+  now: Now,
+  wording: Wording,
+) -> ProofOnly<Bool> fails nothing {
+  claim result
+
+  // A new question's serial comes from a count of the member's own, which is the same in both.
+  other = with_secrets_of(db, any_other)
+  (ids, other_ids) =
+    (db.questions.keys_in(:under(user.id)), other.questions.keys_in(:under(user.id)))
+  prove if look_alike(db, other, user.id) { identical(ids, other_ids) } by {
+    same_members_sorted(ids, other_ids, (a, b) => a < b)
+  }
+
+  agree_in_changing(db, any_other, user, it => questions.submit(user, edit it, now, wording))
+}
+
+pub fn rewording_keeps_secrets(
+  db: State,
+  any_other: State,
+  user: User,
+  serial: Int,
+  change: Edit<Wording>,
+) -> ProofOnly<Bool> fails nothing {
+  claim result
+
+  agree_in_changing(db, any_other, user, it => questions.reword(user, edit it, serial, change))
+}
+
+pub fn moving_keeps_secrets(
+  db: State,
+  any_other: State,
+  user: User,
+  serial: Int,
+  before: Int?,
+) -> ProofOnly<Bool> fails nothing {
+  claim result
+
+  // This is `agree_in_changing`, with the steps that a walk of the member's rows needs.
+  var a = copy db, b = with_secrets_of(db, any_other)
+  spec looked_alike = look_alike(a, b, user.id)
+  proof own_rows_agree(a, b, user.id)
+
+  // allow(lost-edit): both are only trials, to compare.
+  (first, second) = (
+    outcome(() => questions.move(user, edit a, serial, before)),
+    outcome(() => questions.move(user, edit b, serial, before)),
+  )
+  prove not looked_alike or identical(first, second)
+  proof_only(not looked_alike or (identical(first, second) and look_alike(a, b, user.id)))
+}
+
+pub fn withdrawing_keeps_secrets(
+  db: State,
+  any_other: State,
+  user: User,
+  now: Now,
+  zone: ServerZone,
+  seen: Seen<Version>,
+) -> ProofOnly<Bool> fails nothing {
+  claim result
+
+  agree_in_changing(db, any_other, user, it => questions.withdraw(user, edit it, now, zone, seen))
+}
+
+// ## What a secret change leaves behind
+
+// Each change that's made to an unpublished question.
+pub type SecretChange =
+  | submit(Wording)
+  | reword(serial: Int, change: Edit<Wording>)
+  | move(serial: Int, before: Int?)
+  | withdraw(Seen<Version>)
+  | hold(Staff, Seen<Entry>, Reason)
+  | release(Staff, QuestionId)
+
+// None of them touches a row that's another member's or public, so the proofs above hide it all.
+pub fn secret_changes_leave_no_trace(
+  edit db: State,
+  user: User,
+  now: Now,
+  zone: ServerZone,
+  change: SecretChange,
+  outsider_id: Text,
+) -> ProofOnly<Bool> fails nothing {
+  claim result
+
+  spec is_secret = match change {
+    :submit(_) | :reword(_, _) | :move(_, _) => user.id != outsider_id
+    :withdraw(seen) =>
+      user.id != outsider_id and not brief.was_published(db, (user.id, seen.value.serial))
+    :hold(_, seen, _) => seen.value.question_id.0 != outsider_id
+    :release(_, id) => id.0 != outsider_id
+  }
+
+  _ = outcome(() => match change {
+    :submit(wording) => questions.submit(user, edit db, now, wording)
+    :reword(serial, new) => _ = questions.reword(user, edit db, serial, new)
+    :move(serial, before) => questions.move(user, edit db, serial, before)
+    :withdraw(seen) => questions.withdraw(user, edit db, now, zone, seen)
+    :hold(clerk, seen, reason) => pool.hold(clerk, edit db, seen, reason)
+    :release(clerk, id) => pool.release(clerk, edit db, id)
+  })
+
+  proof_only(not is_secret or look_alike(old db, db, outsider_id))
 }

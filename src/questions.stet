@@ -91,14 +91,37 @@ export mutation reword(user: User, edit db: State, serial: Int, change: Edit<Wor
   wording
 }
 
-// Puts a waiting question just ahead of `before`, or else last. The waiting questions only trade
-// ranks among themselves, so one that's away on a paper comes back to the place that it had.
+// Puts a waiting question just ahead of `before`, or else last.
 export mutation move(user: User, edit db: State, serial: Int, before: Int?) {
-  claim identical(db, State { ..old db, questions: db.questions })
-  claim every id: QuestionId { is_at_most_moved(old db, db, id, user.id) }
+  save_all(edit db, reranked(own_waiting(db, user), serial, before))
+}
 
-  waiting =
-    access.own_questions(db, user).filter(it => record.standing(db, it.id, it.question) is :waiting)
+fn own_waiting(db: State, user: User) -> List<Filed> {
+  claim if succeeds {
+    every filed in result {
+      filed.id.0 == user.id
+        and brief.question(db, filed.id) == filed.question
+        and brief.is_waiting(db, filed.id, filed.question)
+    }
+  }
+
+  // privacy.stet can follow a read of the store in `map`, but not in `filter`.
+  all = access.own_questions(db, user).map(it => (it, record.standing(db, it.id, it.question)))
+  all.filter(((_, standing)) => standing is :waiting).map(((filed, _)) => filed)
+}
+
+// The waiting questions only trade ranks among themselves, so one that's away on a paper comes back
+// to the place that it had.
+fn reranked(waiting: [Filed], serial: Int, before: Int?) -> List<Filed> {
+  claim if succeeds {
+    every filed in result {
+      any was in waiting {
+        was.id == filed.id
+          and filed.question == Question { ..was.question, rank: filed.question.rank }
+      }
+    }
+  }
+
   order = waiting.map(it => it.id.1)
   if not order.has(serial) or (before is some(other) and not order.has(other)) {
     fail calls.invalid("Your waiting questions have changed. Look again before you move one.")
@@ -106,29 +129,32 @@ export mutation move(user: User, edit db: State, serial: Int, before: Int?) {
 
   if before == serial { fail calls.invalid("A question can't go ahead of itself.") }
 
-  for at, moved in ranking.move(order, serial, before) {
+  new_order = ranking.move(order, serial, before)
+  waiting.map(it => {
+    at = new_order.find(it.id.1) else panic("a move loses no question")
+    Filed { id: it.id, question: Question { ..it.question, rank: waiting[at].question.rank } }
+  })
+}
+
+fn save_all(edit db: State, changed: [Filed]) {
+  claim identical(db, State { ..old db, questions: db.questions })
+  claim every id: QuestionId {
+    identical(db.questions.row(id), row_after(old db, changed, id))
+  }
+
+  for done, filed in changed {
     invariant identical(db, State { ..old db, questions: db.questions })
-    invariant every id: QuestionId { is_at_most_moved(old db, db, id, user.id) }
+    invariant every id: QuestionId {
+      identical(db.questions.row(id), row_after(old db, changed[..done], id))
+    }
 
-    prove order.has(moved)
-    prove brief.question(old db, (user.id, moved)) is some(was)
-      and brief.is_waiting(old db, (user.id, moved), was)
-
-    saved = access.own_question(db, user, moved)
-    rank = waiting[at].question.rank
-    db.questions.put((user.id, moved), Private(user.id, Question { ..saved, rank }))
+    db.questions.put(filed.id, Private(filed.id.0, filed.question))
   }
 }
 
-// The question is as it was, or else it's one of the member's waiting ones and has another rank.
-spec fn is_at_most_moved(before: State, after: State, id: QuestionId, member_id: Text) -> Bool {
-  identical(after.questions.row(id), before.questions.row(id))
-    or (id.0 == member_id
-      and after.questions.row(id)?.owner == member_id
-      and brief.question(before, id) is some(was)
-      and brief.question(after, id) is some(now)
-      and brief.is_waiting(before, id, was)
-      and now == Question { ..was, rank: now.rank })
+spec fn row_after(db: State, changed: [Filed], id: QuestionId) -> Private<Question>? {
+  filed = changed.last_where(it => it.id == id) else return db.questions.row(id)
+  Private(id.0, filed.question)
 }
 
 // A question that has been published stays on its paper, under its number, and is marked as

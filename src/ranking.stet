@@ -4,7 +4,6 @@
 pub fn move(order: [Int], moved: Int, before: Int?) -> List<Int> {
   claim result.count(serial => serial == moved) == 1
   claim result.filter(serial => serial != moved) == order.filter(serial => serial != moved)
-  claim every serial in result { serial == moved or order.has(serial) }
 
   var others = order.filter(serial => serial != moved)
   others.insert(others.find_where(serial => serial == before) else others.size, moved)
