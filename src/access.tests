@@ -4,7 +4,9 @@ import server/access_test { Customer }
 import server/scenarios { TestClient, anonymous }
 import server/two_worlds
 import ./account { joined, signed_in }
-import ./chamber { answer, ask, open_chamber, publish, set_up, transport, wording }
+import ./chamber {
+  answer, ask, close_paper, open_chamber, own, publish, set_up, transport, withdraw, wording,
+}
 import ./main { play }
 import ./model { Profile, Reason }
 import ./pool
@@ -73,6 +75,58 @@ test "nobody but the clerk can tell what's in a question that missed the paper, 
     reason = Reason.of("{entry.printed.subject} is before the courts.") else never
     clerk.send(Server.pool.hold(Seen.of(entry), reason))
     use_own_desk(bo)
+  })
+}
+
+type Secret = ranking | rewording | withdrawal | hold | release | reason
+
+// Both members have been on a paper, so each public screen has something that a secret could
+// change.
+test "nobody but the clerk can tell how a waiting question is ranked, reworded, withdrawn or held" {
+  set_time_limit(5m)
+  secret = each(Secret.all)
+  two_worlds.run(play, worlds => {
+    (clerk, ann, bo) = (open_chamber(), joined("ann"), joined("bo"))
+    for subject in ["Beds", "Fraud", "Libel"] { ask(ann, subject) }
+    ask(bo, "Wards")
+    publish(clerk, set_up(clerk, places: 2))
+    answer(clerk, 1, 2)
+    close_paper(clerk, 1)
+    _ = set_up(clerk, day: 9)
+
+    fraud = own(ann, "Fraud").version
+    entry = copy clerk.send(Server.pool.list())[1].entry
+    holding = Server.pool.hold(Seen.of(entry), "It's before the courts.")
+    if secret is :release { clerk.send(holding) }
+
+    outsiders = [copy bo, anonymous()]
+    reply = if secret is :reason {
+      worlds.secretly_either(
+        owner: ann,
+        outsiders: outsiders,
+        () => clerk.post_call(holding),
+        () => clerk.post_call(Server.pool.hold(Seen.of(entry), "It's rude.")),
+      )
+    } else {
+      worlds.secretly(owner: ann, outsiders: outsiders, () => match secret {
+        :ranking => ann.post_call(Server.questions.move(3, 1))
+        :rewording => ann.post_call(
+          Server.questions.reword(2, Edit.of(fraud.wording, wording("Ferries", to: transport)))
+        )
+        :withdrawal => ann.post_call(Server.questions.withdraw(Seen.of(fraud)))
+        :hold | :reason => clerk.post_call(holding)
+        :release => clerk.post_call(Server.pool.release(entry.question_id))
+      })
+    }
+
+    expect reply.status() == 200
+
+    // Bo's question has the same serial as Ann's.
+    ask(bo, "Nurses")
+    ask(bo, "Doctors")
+    bo.send(Server.questions.move(3, 2))
+    _ = bo.send(Server.questions.reword(2, Edit.of(wording("Nurses"), wording("Fraud"))))
+    withdraw(bo, "Fraud")
   })
 }
 
