@@ -1,5 +1,4 @@
 import calls { Edit, Seen }
-import tasks
 import test_tabs { css, open_tab }
 import server/scenarios { anonymous, kill, start, wait }
 import ./account { joined }
@@ -149,31 +148,6 @@ test "a paper keeps the names that it was published with, through a restart" {
     kill()
     start([])
     expect anonymous().send(Server.papers.one(1)) == as_published
-  })
-}
-
-test "of two presses of Publish and a member's new question, all at once, no list is unfair" {
-  play(() => {
-    (clerk, ann, bo) = (open_chamber(), joined("ann"), joined("bo"))
-    for subject in ["Beds", "Nurses"] { ask(ann, subject) }
-    sitting = set_up(clerk, places: 2)
-    seen = Seen.of(clerk.send(Server.proposals.show(sitting)).draft)
-    simulate(only: [], () => {
-      statuses = tasks.map_index(3, at => match at {
-        0 => bo.post_call(Server.questions.submit(wording("Wards"))).status()
-        else => clerk.post_call(Server.proposals.publish(sitting, seen)).status()
-      })
-
-      // Bo's question either came first and stopped both, or came after the one that succeeded.
-      expect statuses[0] == 200
-      if anonymous().send(Server.papers.latest()) is some(paper) {
-        expect statuses.count(it => it == 200) == 2 and published(1) == ["Beds", "Nurses"]
-        expect paper.number == 1
-        expect bo.send(Server.questions.desk()).waiting[0].submitted_at >= paper.published_at
-      } else {
-        expect statuses.count(it => it == 200) == 1
-      }
-    })
   })
 }
 

@@ -1,4 +1,3 @@
-import tasks
 import test_tabs { becomes_true, css, open_tab }
 import server/scenarios { anonymous, wait }
 import ./account { joined }
@@ -207,25 +206,5 @@ test "a question that's withdrawn after it came back isn't revived by reopening 
     expect outcomes(1) == [:not_reached]
     clerk.send(Server.proceedings.reopen(1))
     expect outcomes(1) == [:withdrawn]
-  })
-}
-
-test "a question that's withdrawn just as its answer is recorded costs one turn" {
-  play(() => {
-    (clerk, ann) = (open_chamber(), joined("ann"))
-    ask(ann, "Beds")
-    publish(clerk, set_up(clerk))
-    seen = Seen.of(own(ann, "Beds").version)
-    simulate(only: [], () => {
-      statuses = tasks.map_index(3, at => match at {
-        0 => ann.post_call(Server.questions.withdraw(seen)).status()
-        else => clerk.post_call(
-          Server.proceedings.add_answer(Place { paper: 1, number: 1 }, "Yes.")
-        ).status()
-      })
-
-      expect statuses[1..].sorted() == [200, 400]
-      expect outcomes(1) == [:answered] and ann.send(Server.questions.desk()).turns == 1
-    })
   })
 }

@@ -1,0 +1,165 @@
+// Several people acting at the same moment. Each mutation is one transaction, so a race has to end
+// as one order of its calls would. Each is played with its calls arriving in every order, while the
+// first is still being saved, and then with them all at once, in a simulation.
+import calls { Edit, Seen }
+import tasks
+import server/scenarios { Call, TestClient, anonymous, set_disk_fault, wait }
+import ./account { joined }
+import ./chamber {
+  ask, health, march, open_chamber, outcomes, own, publish, published, set_up, transport, waiting,
+  wording,
+}
+import ./main { play }
+import ./model { Place, Plan }
+import ./papers
+import ./people
+import ./people { invited }
+import ./pool
+import ./proceedings
+import ./proposals
+import ./questions
+import ./sittings
+import ./record { Outcome }
+
+with scenarios
+
+// For each of three calls, how many of the others arrive before it. With none, they come together.
+const arrivals: List<List<Int>?> = [
+  [0, 1, 2],
+  [0, 2, 1],
+  [1, 0, 2],
+  [1, 2, 0],
+  [2, 0, 1],
+  [2, 1, 0],
+  none,
+]
+
+// A call is `stale` if what its caller saw has changed.
+type Verdict = done | stale | refused | gone
+
+fn verdict_on(call: Call) -> Verdict {
+  reply = call.send()
+  match reply.status() {
+    200 => :done
+    400 => if reply.contains("changed_elsewhere") { :stale } else { :refused }
+    404 => :gone
+    else => panic("no race should end in {reply.status()}")
+  }
+}
+
+fn race(racing: [Call], arrival: [Int]?) -> List<Verdict> {
+  turns = arrival
+    else return simulate(only: [], () => tasks.map_index(racing.size, at => verdict_on(racing[at])))
+
+  set_disk_fault(:slow(200ms))
+  verdicts = tasks.map_index(racing.size, at => {
+    wait(10ms * turns[at])
+    verdict_on(racing[at])
+  })
+
+  set_disk_fault(:ok)
+  verdicts
+}
+
+// Each of these changes the proposed list. `if_late` is what it gets after the paper is out.
+table Rival    | if_late: Verdict {
+  submit       | :done
+  reword       | :refused
+  move         | :refused
+  withdraw     | :stale
+  hold         | :refused
+  leave        | :done
+  fewer_places | :gone
+}
+
+test "whatever races with two presses of Publish, the paper is the list that was seen, or there's none" {
+  set_time_limit(2m)
+  (rival, arrival) = (each(Rival.all), each(arrivals))
+  play(() => {
+    (clerk, (ann, ann_id), bo) = (open_chamber(), invited("ann"), joined("bo"))
+    for subject in ["Beds", "Nurses"] { ask(ann, subject) }
+    sitting = set_up(clerk, places: 2)
+    draft = clerk.send(Server.proposals.show(sitting)).draft
+    change = match rival {
+      :submit => bo.new_call(Server.questions.submit(wording("Wards")))
+      :reword =>
+        ann.new_call(Server.questions.reword(1, Edit.of(wording("Beds"), wording("Libel"))))
+      :move => ann.new_call(Server.questions.move(2, 1))
+      :withdraw => ann.new_call(Server.questions.withdraw(Seen.of(own(ann, "Beds").version)))
+      :hold => clerk.new_call(Server.pool.hold(Seen.of(draft.entries[0]), "Too long."))
+      :leave => clerk.new_call(Server.people.set_left(ann_id, true))
+      :fewer_places => clerk.new_call(Server.sittings.update(sitting, Edit.of(draft.plan, Plan {
+        ..draft.plan,
+        places: 1,
+      })))
+    }
+
+    publishing = Server.proposals.publish(sitting, Seen.of(draft))
+    verdicts = race([change, clerk.new_call(publishing), clerk.new_call(publishing)], arrival)
+
+    paper = anonymous().send(Server.papers.latest())
+    if arrival is some(turns) { expect (paper is none) == (turns[0] == 0) }
+    if paper is none {
+      // If Ann has left then the list is empty, which is refused before it's compared.
+      press: Verdict = if rival is :leave { :refused } else { :stale }
+      expect verdicts == [:done, press, press]
+    } else {
+      expect verdicts[0] == rival.if_late and verdicts[1..].has(:done) and verdicts[1..].has(:gone)
+      expect paper?.number == 1 and published(1) == ["Beds", "Nurses"]
+      expect outcomes(1) == [:to_be_asked, :to_be_asked]
+      if rival is :submit and paper is some(published_first) {
+        expect own(bo, "Wards").submitted_at >= published_first.published_at
+      }
+    }
+  })
+}
+
+test "a question that's withdrawn just as its answer is recorded twice costs one turn" {
+  set_time_limit(2m)
+  arrival = each(arrivals)
+  play(() => {
+    (clerk, ann) = (open_chamber(), joined("ann"))
+    ask(ann, "Beds")
+    publish(clerk, set_up(clerk))
+    withdrawing = ann.new_call(Server.questions.withdraw(Seen.of(own(ann, "Beds").version)))
+    answering = Server.proceedings.add_answer(Place { paper: 1, number: 1 }, "Yes.")
+    verdicts = race([withdrawing, clerk.new_call(answering), clerk.new_call(answering)], arrival)
+
+    if arrival is some(turns) {
+      expect verdicts[0] == if turns[0] == 0 { :done } else { :refused }
+    }
+
+    expect verdicts[1..].has(:done) and verdicts[1..].has(:refused)
+    expect outcomes(1) == [:answered] and ann.send(Server.questions.desk()).turns == 1
+  })
+}
+
+test "of a withdrawal, an answer and the closing of the sitting, only an answer costs a turn" {
+  set_time_limit(2m)
+  arrival = each(arrivals)
+  play(() => {
+    (clerk, ann) = (open_chamber(), joined("ann"))
+    ask(ann, "Beds")
+    publish(clerk, set_up(clerk))
+    verdicts = race(
+      [
+        ann.new_call(Server.questions.withdraw(Seen.of(own(ann, "Beds").version))),
+        clerk.new_call(Server.proceedings.add_answer(Place { paper: 1, number: 1 }, "Yes.")),
+        clerk.new_call(Server.proceedings.close(1, Seen.of([1]))),
+      ],
+      arrival,
+    )
+
+    // By which came first: the verdicts, the outcome, the turns and what's back in the pool.
+    endings: List<(List<Verdict>, List<Outcome>, Int, List<Text>)> = [
+      ([:done, :done, :stale], [:answered], 1, []),
+      ([:refused, :done, :stale], [:answered], 1, []),
+      ([:stale, :refused, :done], [:not_reached], 0, ["Beds"]),
+    ]
+    ending = (verdicts, outcomes(1), ann.send(Server.questions.desk()).turns, waiting(ann))
+    match arrival {
+      some(turns) => expect endings.find(ending) == turns.find(0)
+      none => expect endings.has(ending)
+    }
+  })
+}
