@@ -36,6 +36,16 @@ export query one(_user: User?, db: State, number: Int) -> ShownPaper by anyone {
 }
 
 pub fn shown_paper(db: State, number: Int) -> ShownPaper {
+  // Every entry is sent under the number that it was published with, whatever has become of it.
+  claim succeeds == (db.papers.row(number) is not none)
+  claim if succeeds and db.papers.row(number) is some(saved) {
+    result.entries.size == saved.entries.size and every at, shown in result.entries {
+      shown.place == Place { paper: number, number: at + 1 }
+        and shown.printed == saved.entries[at].printed
+        and shows_what_happened(db, shown)
+    }
+  }
+
   paper = record.paper(db, number)
   ShownPaper {
     number,
@@ -49,6 +59,9 @@ pub fn shown_paper(db: State, number: Int) -> ShownPaper {
 }
 
 pub fn shown_entry(db: State, place: Place, entry: Entry) -> ShownEntry {
+  claim result.place == place and result.printed == entry.printed
+  claim shows_what_happened(db, result)
+
   places = record.places_of(db, entry.question_id)
   ShownEntry {
     place,
@@ -60,4 +73,11 @@ pub fn shown_entry(db: State, place: Place, entry: Entry) -> ShownEntry {
     carried_from: places.last_where(other => other.paper < place.paper),
     carried_to: places.first_where(other => other.paper > place.paper),
   }
+}
+
+spec fn shows_what_happened(db: State, shown: ShownEntry) -> Bool {
+  place = (shown.place.paper, shown.place.number)
+  shown.answer?.text == db.answers.row(place)?.text
+    and shown.withdrawn_on == db.withdrawals.row(place)?.on
+    and (shown.outcome is :answered) == (db.answers.row(place) is not none)
 }

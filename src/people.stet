@@ -84,6 +84,10 @@ export mutation cancel_invitation(clerk: Staff, edit db: State, edit tx: Tx, id:
 }
 
 export mutation update(_clerk: Staff, edit db: State, id: Text, change: Edit<Profile>) -> Profile {
+  claim if succeeds and (old db).people.row(id) is some(was) {
+    db.people.row(id) == Person { ..was, profile: result }
+  }
+
   saved = find(db, id)
   profile = change.over(saved.profile)
   db.people.put(id, Person { ..saved, profile })
@@ -91,12 +95,20 @@ export mutation update(_clerk: Staff, edit db: State, id: Text, change: Edit<Pro
 }
 
 export mutation set_role(clerk: Staff, edit db: State, edit tx: Tx, id: Text, role: Role) {
+  claim if succeeds and (old db).people.row(id) is some(was) {
+    db.people.row(id) == Person { ..was, role }
+  }
+
   members.set_role(edit tx, id, role.rank(), members.as_staff(clerk), database)
   db.people.put(id, Person { ..find(db, id), role })
 }
 
 // Someone who has left is signed out and can't sign in. Their questions and their turns are kept.
 export mutation set_left(clerk: Staff, edit db: State, edit tx: Tx, id: Text, has_left: Bool) {
+  claim if succeeds and (old db).people.row(id) is some(was) {
+    db.people.row(id) == Person { ..was, has_left }
+  }
+
   if has_left {
     members.disable(edit tx, id, members.as_staff(clerk), database)
   } else {

@@ -1,5 +1,5 @@
 import test_tabs { css }
-import server/scenarios { TestClient, anonymous, checkpoint, wait }
+import server/scenarios { TestClient, anonymous, checkpoint, kill, start, wait }
 import ./account { mailed_code, signed_in }
 import ./main { play }
 import ./reset
@@ -82,5 +82,16 @@ test "an address that has an account can't be invited again" with scenarios {
       Server.people.invite(Profile { name: "Mal" }, "ann@example.com", :clerk)
     ) fails e and e.message == "That name or email address already has an account."
     expect clerk.send(Server.people.list()).map(it => it.role) == [:clerk, :member]
+  })
+}
+
+// The proofs settle a tie between two members by their ids.
+test "members' ids are in the order that they were invited, through a restart" with scenarios {
+  play(() => {
+    early = ["zed", "max", "amy"].map(name => invited(name).1)
+    kill()
+    start([])
+    ids = early + ["yan", "bo"].map(name => invited(name).1)
+    expect ids == ids.sorted()
   })
 }

@@ -36,6 +36,12 @@ export mutation add_answer(
   place: Place,
   text: AnswerText,
 ) {
+  claim if succeeds {
+    db.answers.row(place.key())?.text == text
+      and db.answers.differs_only_at((old db).answers, place.key())
+      and (old db).answers.row(place.key()) is none
+  }
+
   entry = record.entry_at(db, place.key()) else fail calls.not_found("There's no such question.")
   if answer_refusal(db, place, sittings.today(now, zone)) is some(reason) {
     fail calls.invalid(reason)

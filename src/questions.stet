@@ -10,6 +10,7 @@ import ./ministers { ListedMinister }
 import ./model { Place, Question, QuestionId, Withdrawal, Wording }
 import ./ranking
 import ./record { Standing }
+import ./roles { Role }
 import ./sittings
 import ./state { State }
 
@@ -74,6 +75,16 @@ fn reword_refusal(db: State, id: QuestionId, question: Question) -> Str? {
 
 // A new question goes last in the member's order.
 export mutation submit(user: User, edit db: State, now: Now, wording: Wording) {
+  claim succeeds
+    == (user.role < Role.clerk.rank()
+      and (old db).ministers.row(wording.minister_id)?.is_retired == false)
+  claim if succeeds {
+    any serial: Int {
+      (old db).questions.row((user.id, serial)) is none
+        and brief.question(db, (user.id, serial))?.wording == wording
+    }
+  }
+
   access.check_is_member(user)
   ministers.check_in_office(db, wording.minister_id, field: "minister_id")
   serial = db.questions.count_under(user.id) + 1  // A question is never removed.
