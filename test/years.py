@@ -1,5 +1,5 @@
 #!/usr/bin/env python3
-"""Fills the built server with five years of sittings, and checks that its largest reads stay quick."""
+"""Fills the built server with five years of sittings, and checks that its largest calls stay quick."""
 import http.client, json, os, re, subprocess, time, uuid
 
 MEMBERS, PAPERS, PLACES = 10, 100, 12
@@ -95,8 +95,12 @@ try:
     assert len(timed(visitor, "archive/summaries")) == PAPERS
     assert timed(visitor, "archive/search", text="ferries", page=1)["total"] == PAPERS * PLACES
     assert len(timed(clerk, "pool/list")) == PAPERS * 3
-    assert len(timed(clerk, "proposals/show", id=set_up(clerk, 60))["draft"]["entries"]) == 60
-    timed(members[0], "questions/desk")
+    sitting = set_up(clerk, 60)
+    draft = timed(clerk, "proposals/show", id=sitting)["draft"]
+    assert len(draft["entries"]) == 60
+    assert timed(clerk, "proposals/publish", id=sitting, seen=draft) == PAPERS + 1
+    waiting = timed(members[0], "questions/desk")["waiting"]
+    timed(members[0], "questions/move", serial=waiting[0]["version"]["serial"], before=None)
 finally:
     server.terminate()
     server.wait()
