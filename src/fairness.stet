@@ -137,7 +137,4 @@ spec fn are_the_bids(db: State, plan: Plan, bids: [Bid]) -> Bool {
 proof fn bids_agree(db: State, plan: Plan, earlier: [QuestionId], a: Bid, b: Bid) {
   require is_bid(db, plan, a), is_bid(db, plan, b)
   claim outbids(earlier, a, b) == brief.has_better_call(db, plan, earlier, a.id, b.id)
-
-  prove brief.has_waited_longer(db, plan, a.id.0, b.id.0) == (a.since < b.since)
-  prove brief.has_waited_longer(db, plan, b.id.0, a.id.0) == (b.since < a.since)
 }

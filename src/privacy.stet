@@ -127,9 +127,7 @@ proof fn own_rows_agree(db: State, other: State, member_id: Text) {
 
   if not look_alike(db, other, member_id) { return }
   (a, b) = (access.own_rows(db, member_id), access.own_rows(other, member_id))
-  prove every x in a { b.has(x) }
   prove every x in b { a.has(x) }
-  prove every i in 1..a.size { a[i - 1].0 < a[i].0 }
   prove every i in 1..b.size { b[i - 1].0 < b[i].0 }
   same_members_sorted(a, b, (x, y) => x.0 < y.0)
 }

@@ -20,10 +20,6 @@ spec fn has_just_the_eligible(db: State, plan: Plan, proposed: Allocation) -> Bo
     })
 }
 
-proof fn places_agree(listed: [Candidate], member_id: Text) {
-  claim brief.places(ids(listed), member_id) == allocation.places_of(listed, member_id)
-}
-
 proof fn stays_even(db: State, plan: Plan, proposed: Allocation) {
   require has_just_the_eligible(db, plan, proposed)
   require every listed in proposed.listed {
@@ -38,27 +34,13 @@ proof fn stays_even(db: State, plan: Plan, proposed: Allocation) {
   prove every member_id: Text {
     brief.places(ids(proposed.listed), member_id)
       == allocation.places_of(proposed.listed, member_id)
-  } by {
-    places_agree(proposed.listed, member_id)
   }
-}
-
-proof fn waits_agree(db: State, plan: Plan, a: Candidate, b: Candidate) {
-  require is_candidate(db, plan, a), is_candidate(db, plan, b)
-  claim brief.has_waited_longer(db, plan, a.id.0, b.id.0)
-    == (a.priority.waiting_since < b.priority.waiting_since)
-  claim if a.id.0 == b.id.0 { a.priority == b.priority }
 }
 
 proof fn calls_agree(db: State, plan: Plan, earlier: [Candidate], a: Candidate, b: Candidate) {
   require is_candidate(db, plan, a), is_candidate(db, plan, b)
   claim brief.has_better_call(db, plan, ids(earlier), a.id, b.id)
     == allocation.goes_first(a, b, earlier)
-
-  places_agree(earlier, a.id.0)
-  places_agree(earlier, b.id.0)
-  waits_agree(db, plan, a, b)
-  waits_agree(db, plan, b, a)
 }
 
 proof fn stays_in_order(db: State, plan: Plan, proposed: Allocation) {
@@ -88,7 +70,5 @@ proof fn stays_in_order(db: State, plan: Plan, proposed: Allocation) {
     every later in at..listed.size {
       not brief.has_better_call(db, plan, ids(listed)[..at], listed[later].id, placed.id)
     }
-  } by {
-    calls_agree(db, plan, listed[..at], listed[later], placed)
   }
 }

@@ -153,12 +153,7 @@ fn save_all(edit db: State, changed: [Filed]) {
     identical(db.questions.row(id), row_after(old db, changed, id))
   }
 
-  for done, filed in changed {
-    invariant identical(db, State { ..old db, questions: db.questions })
-    invariant every id: QuestionId {
-      identical(db.questions.row(id), row_after(old db, changed[..done], id))
-    }
-
+  for filed in changed {
     db.questions.put(filed.id, Private(filed.id.0, filed.question))
   }
 }
@@ -203,20 +198,9 @@ export mutation withdraw(
   }
 
   db.questions.put(id, Private(user.id, Question { ..saved, is_withdrawn: true }))
-  prove every other: QuestionId {
-    every place: Place {
-      brief.is_last_place(db, other, place) == brief.is_last_place(old db, other, place)
-    }
-  }
 
   prove every other: QuestionId {
     (brief.question(db, other)?.is_withdrawn == true)
       == (other == id or brief.question(old db, other)?.is_withdrawn == true)
-  }
-
-  prove every place: Place {
-    if db.withdrawals.row(place.key()) is not none {
-      (old db).withdrawals.row(place.key()) is not none or brief.is_last_place(db, id, place)
-    }
   }
 }

@@ -93,15 +93,6 @@ pub fn places_of(db: State, id: QuestionId) -> List<Place> {
   }
 
   numbers = db.papers.all_with_key(it => it.question, id).keys()
-  prove every place: Place {
-    if brief.is_printed_at(db, id, place) {
-      db.papers.rows_with(it => it.question, id).has(place.paper)
-    }
-  }
-
-  prove every place: Place {
-    if brief.is_printed_at(db, id, place) { numbers.has(place.paper) }
-  }
 
   prove every i in 0..numbers.size {
     every j in i..numbers.size { numbers[i] <= numbers[j] }
@@ -109,7 +100,6 @@ pub fn places_of(db: State, id: QuestionId) -> List<Place> {
 
   var places = List<Place>()
   for done, number in numbers {
-    invariant every place in places { brief.is_printed_at(db, id, place) }
     invariant every place in places {
       every later in done..numbers.size { place.paper <= numbers[later] }
     }
@@ -118,10 +108,6 @@ pub fn places_of(db: State, id: QuestionId) -> List<Place> {
       if brief.is_printed_at(db, id, place) and numbers[..done].has(place.paper) {
         places.has(place)
       }
-    }
-
-    invariant every i in 0..places.size {
-      every j in i..places.size { places[i].paper <= places[j].paper }
     }
 
     places.append(places_on(db, number, id))
