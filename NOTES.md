@@ -13,6 +13,10 @@ The brief leaves these open. Each says what the app does until the owner decides
 4. **May the clerk rearrange the proposal?** No. The clerk can change the places and the ministers,
    or hold a question back with a reason that its member sees, and the list is then proposed afresh.
 5. **Does a withdrawn question's text stay public?** Yes, if it was published. It's marked withdrawn.
+6. **May a paper's order hint at unpublished questions?** It does, a little. Of two members with the
+   same turns, the first has the older eligible question, which may not be on the paper. And a
+   paper with an empty place shows that no eligible question was left. Both follow from the rules of
+   fairness, so they're accepted.
 
 ## Rules that must always hold
 ### Who may see and do what
@@ -37,7 +41,15 @@ The brief leaves these open. Each says what the app does until the owner decides
   can visitors.
 - Only its member can submit, reword, rank or withdraw a question.
 
+### A question
+- Its wait begins when it's submitted, and never moves. Its rank only changes while it's in the pool.
+- Once it has been published it can't be reworded, even if it's carried forward.
+- Withdrawing it is final, and can't be done once its answer is recorded. If it has been published,
+  its last paper is marked to say so.
+- Its member can only end the clerk's hold by rewording it.
+
 ### The record
+- A paper prints each question's own words, member and minister.
 - A published paper never changes: not its numbers, its wording or its names, even when a question is
   withdrawn.
 - The clerk publishes exactly the list that they were looking at, or nothing.
@@ -57,8 +69,7 @@ The brief leaves these open. Each says what the app does until the owner decides
 - Answers are recorded from the day of the sitting. Closing a sitting before its day calls it off.
 - The clerk can reopen the latest paper. An answer's wording can be corrected at any time, and the
   paper says so if that's after it was closed.
-- Rewording a question keeps its wait, and ends the clerk's hold. Once it has been published it can't
-  be reworded, even if it's carried forward.
+- Rewording a question ends the clerk's hold.
 - A member can withdraw a question until its answer is recorded. Nobody else gets its place. If it's
   withdrawn on or after the sitting's day the clerk can still record that it was answered, so that
   nobody saves a turn by withdrawing a question that they've asked.

@@ -13,28 +13,42 @@ Open http://127.0.0.1:8081, sign in as that clerk, add the ministers and invite 
     stet accept                       # after a change to the saved types
 
 ## What's proved
-**The sharing of places** (src/allocation.stet), for any eligible questions, turns and waits that it's given:
-- No member is two places ahead of one who has a question left, so nobody gets a second while another has none.
-- Each place goes to the member with fewest places so far, then fewest turns, then the longest wait, and to their highest-ranked question.
-- Every place that can be filled is, and no question is lost or listed twice.
+src/brief.stet says what "waiting", "turn", "eligible" and "fair" mean, from the saved rows alone. The proofs take Stet's store and sign-in on trust, and say nothing of a call that panics.
 
-Finding the eligible questions, counting turns and working out waits are only tested. So each new paper is also checked as it's saved (src/fairness.stet), and refused unless it's full, even between members, and drawn from the eligible questions.
+**Every paper that's saved is fair,** whichever mutation saves it:
+- It has only eligible questions, each once, and leaves no place empty while one waits. So a question that was answered or withdrawn is never listed again.
+- No member is two places ahead of one who has an eligible question left, so nobody gets a second while another has none.
+- Each place goes to the member with fewest places so far, then fewest turns, then the longest wait, then the lowest id, and to their highest-ranked eligible question.
+- Each entry prints its own question's words, member and minister.
 
-**For every mutation** (`State.rules` in src/state.stet):
-- A published paper's list, wording and names never change. A question's number is its position in that list, and that the page shows it so is only tested.
-- Only its member can submit, reword, rank or withdraw a question, and nobody can delete one. That the "withdrawn" mark on a paper is theirs too is checked on every change.
-- Only a clerk changes the ministers or the sittings, holds a question, publishes or closes a paper, or records an answer.
-- A paper is closed before the next is published. Answers are only added or removed while their paper is open, and each is charged to the member who asked.
+`publish` saves just the list that the clerk saw, with that sitting's places and ministers, or nothing. That a sitting can be published when it should be, that ids are in the order of invitation, and that the list of people follows their accounts, are only tested.
 
-Closing a sitting is proved to change no question and no answer. That a turn is then counted just for each answer, and that unreached questions come back, is tested.
+**A question that wasn't reached costs no turn, and comes back.** A member's turns are the number of answers that are charged to them, and an answer is only charged to the member who asked. Closing a sitting changes nobody's turns and no question, and puts every question that isn't answered or withdrawn back in the pool.
 
-**Privacy.** The compiler checks that a query or a mutation can only read an unpublished question through `access.open`, which is proved to let in just its member and the clerk. That counts, ids and refusals give nothing away is only tested, by playing scenes with and without a secret. Timing isn't covered: an open page is told when anything has changed.
+**For every mutation** (`State.rules` in src/state.stet, which are also checked as each change is saved):
+- A published paper's list, wording and names never change. The server sends each entry under its published number, with its own answer and withdrawal. That the page shows them so is only tested.
+- Only its member can submit, reword, rank or withdraw a question, and nobody can delete one.
+- A question's wait never moves, and its rank only changes while it's in the pool. It's never reworded once it has been published, withdrawn once it's answered, or revived once it's withdrawn.
+- A published question is marked as withdrawn on its last paper just if it is. Only its member makes that mark, and nobody removes it.
+- Only a clerk changes the ministers or the sittings, holds a question, publishes or closes a paper, or records an answer. A member can only end a hold by rewording.
+- A paper is closed before the next is published, and answers are only added or removed while their paper is open.
+
+Two of these proofs rest on the rows being in order to begin with, which is proved of a new server and kept by every mutation. That questions come back needs the earlier papers to be closed, and a start checks that of another release's rows. That a mark is never replaced needs the marks to match the questions, and a start doesn't check that.
+
+**Privacy** (src/privacy.stet). No reply or refusal that a visitor or a member gets from the papers, the archive, the turns, the sittings, `account.me` or their own desk depends on anyone else's questions or holds, apart from what's on the papers. The same goes for submitting, rewording, ranking and withdrawing. Doing any of those to an unpublished question, or holding or releasing one, changes nothing that another member or a visitor can read. The compiler also checks that an export can only look inside a question through `access.open`, which is proved to let in just its member and the clerk.
+
+That proof covers only the exports that the file lists. The others, which are for signing in or for the clerk, and any that's added later, are left to src/access.tests. Timing isn't covered: an open page is told when anything has changed. Nor is what a paper's order implies (NOTES.md, open question 6).
 
 ## What's only tested
-Everything else, including dates, stale screens, lost replies, races, crashes, search and all of the page. src/session.tests compares runs of ten sittings with a clerk's working by hand, and test/years.py puts 100 papers through the built server.
+Everything else, including dates, the ranks that a move gives, the figures on the page of turns and the clerk's reasons, stale screens, lost replies, crashes, search and all of the page. Apart from submitting a question, that a valid change is accepted is only tested too.
+- src/rules.tests breaks each rule on purpose, and tries every short list on a few small pools, to see that only the fair one is taken.
+- src/session.tests compares runs of ten sittings with a clerk's working by hand.
+- src/races.tests plays each race with its calls arriving in every order. It also simulates them arriving at once, which tries only a sample of the server's task orders.
+- src/access.tests plays scenes with and without a secret question, ranking, rewording, withdrawal or hold, and compares what every route sends an outsider.
+- test/years.py puts 100 papers through the built server.
 
 ## Finding your way
-- src/ is the server. Start with model.stet and state.stet. record.stet works out turns and where a question stands, and access.stet says who may see what.
+- src/ is the server. Start with model.stet and state.stet. record.stet works out turns and where a question stands, and access.stet says who may see what. brief.stet, privacy.stet and proposal_proofs.stet are only for proofs.
 - site/src/ is the page, with a file for each screen. It uses Stet's look, data tables, sortable list, dialogs, menus and toasts. Ministers are chosen with a plain select and checkboxes, and not the combobox, since there are only a few.
 - A clerk can make another clerk, as for a handover. Each sees every question, and can demote or remove the other.
 

@@ -37,6 +37,7 @@ pub fn own_questions(db: State, user: User) -> List<Filed> {
   opened(user, rows_of(db, user.id)).sorted_by(it => it.question.rank)
 }
 
+// The claim lets privacy.stet show that other members' rows make no difference to this walk.
 fn rows_of(db: State, member_id: Text) -> List<(QuestionId, Private<Question>)> {
   claim identical(result, own_rows(db, member_id))
 

@@ -41,6 +41,7 @@ fn has_no_repeat(listed: [QuestionId]) -> Bool {
   true
 }
 
+// Only the proof reads `db` and `plan`.
 fn is_in_order(db: State, plan: Plan, bids: [Bid], listed: [QuestionId]) -> Bool {
   proved require are_the_bids(db, plan, bids)
     and every id in listed { bids.any(bid => bid.id == id) }

@@ -10,8 +10,8 @@ import ./account
 import ./archive
 import ./brief
 import ./model { Entry, QuestionId, Reason, Wording }
-import ./pool
 import ./papers
+import ./pool
 import ./questions
 import ./questions { Version }
 import ./sittings
@@ -120,6 +120,7 @@ pub fn desk_keeps_secrets(db: State, any_other: State, user: User) -> ProofOnly<
   proof_only(not look_alike(db, other, user.id) or is_same)
 }
 
+// Two lists that are in order of key are the same if they have the same rows.
 proof fn own_rows_agree(db: State, other: State, member_id: Text) {
   claim if look_alike(db, other, member_id) {
     identical(access.own_rows(db, member_id), access.own_rows(other, member_id))

@@ -93,7 +93,6 @@ pub fn places_of(db: State, id: QuestionId) -> List<Place> {
   }
 
   numbers = db.papers.all_with_key(it => it.question, id).keys()
-
   prove every i in 0..numbers.size {
     every j in i..numbers.size { numbers[i] <= numbers[j] }
   }

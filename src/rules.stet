@@ -29,6 +29,7 @@ pub fn clerk_keeps_sittings(before: State, after: State, tx: Tx) -> Bool {
 
 // ## Questions
 
+// Only `State.rules` may reach this (see main.stet).
 fn inside(row: Private<Question>?) -> Question? {
   stored = try row
   stored.read(private_rows.read_as(stored.owner))
