@@ -33,11 +33,11 @@ src/brief.stet says what "waiting", "turn", "eligible" and "fair" mean, from the
 - Only a clerk changes the ministers or the sittings, holds a question, publishes or closes a paper, or records an answer. A member can only end a hold by rewording.
 - A paper is closed before the next is published, and answers are only added or removed while their paper is open.
 
-Two of these proofs rest on the rows being in order to begin with, which is proved of a new server and kept by every mutation. That questions come back needs the earlier papers to be closed, and a start checks that of another release's rows. That a mark is never replaced needs the marks to match the questions, and a start doesn't check that.
+Two of these proofs rest on the rows being in order to begin with, which is proved of a new server and kept by every mutation. That questions come back needs the earlier papers to be closed, and a start checks that of another release's rows. The proofs about withdrawn marks need the older marks to match their questions, and a start doesn't check that.
 
 **Privacy** (src/privacy.stet). No reply or refusal that a visitor or a member gets from the papers, the archive, the turns, the sittings, `account.me` or their own desk depends on anyone else's questions or holds, apart from what's on the papers. The same goes for submitting, rewording, ranking and withdrawing. Doing any of those to an unpublished question, or holding or releasing one, changes nothing that another member or a visitor can read. The compiler also checks that an export can only look inside a question through `access.open`, which is proved to let in just its member and the clerk.
 
-That proof covers only the exports that the file lists. The others, which are for signing in or for the clerk, and any that's added later, are left to src/access.tests. Timing isn't covered: an open page is told when anything has changed. Nor is what a paper's order implies (NOTES.md, open question 6).
+That proof covers only the exports that the file lists. The others, which are for accounts or for the clerk, and any that's added later, are left to src/access.tests. Timing isn't covered: an open page is told when anything has changed. Nor is what a paper's order implies (NOTES.md, open question 6).
 
 ## What's only tested
 Everything else, including dates, the ranks that a move gives, the figures on the page of turns and the clerk's reasons, stale screens, lost replies, crashes, search and all of the page. Apart from submitting a question, that a valid change is accepted is only tested too.
