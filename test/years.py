@@ -1,5 +1,6 @@
 #!/usr/bin/env python3
-"""Fills the built server with five years of sittings, and checks that its largest calls stay quick."""
+"""Fills the built server with five years of sittings, and then with all the questions that it will
+take, and checks that its largest calls stay quick."""
 import http.client, json, os, re, subprocess, time, uuid
 
 MEMBERS, PAPERS, PLACES = 10, 100, 12
@@ -13,6 +14,11 @@ class Client:
             self.call("account/sign_in", email=email, password=PASSWORD)
 
     def call(self, export, **arguments):
+        status, body = self.post(export, **arguments)
+        assert status == 200, (export, status, body)
+        return json.loads(body)
+
+    def post(self, export, **arguments):
         connection = http.client.HTTPConnection("127.0.0.1", PORT, timeout=60)
         headers = {"content-type": "application/json", "idempotency-key": uuid.uuid4().hex}
         if self.cookie:
@@ -20,10 +26,9 @@ class Client:
         connection.request("POST", "/_calls/" + export, json.dumps(arguments), headers)
         reply = connection.getresponse()
         body = reply.read()
-        assert reply.status == 200, (export, reply.status, body)
         self.cookie = reply.getheader("set-cookie", self.cookie).split(";")[0]
         connection.close()
-        return json.loads(body)
+        return reply.status, body
 
 
 def wait_for_log(pattern, count=1):
@@ -59,6 +64,17 @@ def hold_sitting(clerk, members):
         place = {"paper": paper, "number": number}
         clerk.call("proceedings/add_answer", place=place, text="Weather. " * 555)
     clerk.call("proceedings/close", number=paper, unreached=[PLACES - 1, PLACES])
+
+
+def flood(member):
+    """Submits the largest question there can be, until that's refused. Returns how many were taken."""
+    wording = {"minister_id": 1, "subject": "\U0001F6A2" * 80, "text": "\U0001F6A2" * 1000}
+    for taken in range(30_000):
+        status, body = member.post("questions/submit", wording=wording)
+        if status != 200:
+            assert status == 400, (status, body)
+            return taken
+    return 30_000
 
 
 def timed(client, export, **arguments):
@@ -101,6 +117,16 @@ try:
     assert timed(clerk, "proposals/publish", id=sitting, seen=draft) == PAPERS + 1
     waiting = timed(members[0], "questions/desk")["waiting"]
     timed(members[0], "questions/move", serial=waiting[0]["version"]["serial"], before=None)
+
+    # However much is submitted, the clerk can read the pool and publish a paper.
+    clerk.call("proceedings/close", number=PAPERS + 1, unreached=list(range(1, 61)))
+    pooled = PAPERS * 3
+    for flooders in members[:1], members[1:]:
+        pooled += sum(flood(member) for member in flooders)
+        assert len(timed(clerk, "pool/list")) == pooled
+    sitting = set_up(clerk, 60)
+    draft = timed(clerk, "proposals/show", id=sitting)["draft"]
+    assert timed(clerk, "proposals/publish", id=sitting, seen=draft) == PAPERS + 2
 finally:
     server.terminate()
     server.wait()
