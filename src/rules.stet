@@ -1,6 +1,7 @@
 // What each rule in `State.rules` tests. Each is given the State from before and after a change.
 import server/private_rows { Private }
 import server/saved_state { Tx }
+import ./allowance
 import ./brief
 import ./fairness
 import ./model { Entry, Question }
@@ -38,6 +39,18 @@ fn inside(row: Private<Question>?) -> Question? {
 pub fn members_keep_questions(before: State, after: State, tx: Tx) -> Bool {
   after.questions.all_changes(before.questions, (id, _, stored) => {
     id.0 == tx.user_id and stored?.owner == tx.user_id
+  })
+}
+
+pub fn members_keep_to_allowance(before: State, after: State, tx: Tx) -> Bool {
+  after.questions.all_changes(before.questions, (id, old_row, _) => {
+    old_row is not none or allowance_used(after, id.0, tx.now) <= allowance.max_unpublished
+  })
+}
+
+fn allowance_used(db: State, member_id: Text, now: Moment) -> Size {
+  db.questions.all().under(member_id).to_list().count(((id, stored)) => {
+    inside(stored) is some(question) and allowance.is_used_by(db, id, question, now)
   })
 }
 

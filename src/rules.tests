@@ -118,6 +118,24 @@ fn anns_broken_rule(before: State, serial: Int, saved: Question) -> Text? {
   broken_rule(before, "ann", db => put_question(edit db, ("ann", serial), saved))
 }
 
+test "no question is added beyond its member's allowance" {
+  rule = "no question is added beyond its member's allowance"
+  var db = chamber()
+  for serial in 3..300 { put_question(edit db, ("ann", serial), beds) }
+  expect anns_broken_rule(db, 300, beds) is none
+  expect broken_rule(db, "ann", after => {
+    for serial in [300, 301] { put_question(edit after, ("ann", serial), beds) }
+  }) == rule
+
+  put_question(edit db, ("ann", 300), beds)
+  expect anns_broken_rule(db, 301, beds) == rule
+  expect broken_rule(db, "bo", after => put_question(edit after, ("bo", 2), beds)) is none
+
+  // Someone who is already over it can still withdraw.
+  put_question(edit db, ("ann", 301), beds)
+  expect anns_broken_rule(db, 301, withdrawn) is none
+}
+
 test "a question's wait begins when it's submitted, and never moves" {
   moved = Question { ..beds, submitted_at: Moment.epoch() + each(-1ms, 1ms) }
   expect anns_broken_rule(chamber(), 3, beds) is none

@@ -88,6 +88,12 @@ pub State is saved_state.Stored {
     )
     proved require kept_questions
 
+    kept_allowance = tx.keeps_rule(
+      "no question is added beyond its member's allowance",
+      rules.members_keep_to_allowance(before, after, tx),
+    )
+    proved require kept_allowance
+
     kept_waits = tx.keeps_rule(
       "a question's wait begins when it's submitted, and never moves",
       rules.waits_are_fixed(before, after, tx),
