@@ -17,6 +17,9 @@ The brief leaves these open. Each says what the app does until the owner decides
    same turns, the first has the older eligible question, which may not be on the paper. And a
    paper with an empty place shows that no eligible question was left. Both follow from the rules of
    fairness, so they're accepted.
+7. **How many unpublished questions may a member have?** 300, and one that's withdrawn counts until
+   it's a year old. The brief has no limit, but without one a member can submit so many that no
+   paper can be published again.
 
 ## Rules that must always hold
 ### Who may see and do what
@@ -42,6 +45,7 @@ The brief leaves these open. Each says what the app does until the owner decides
 - Only its member can submit, reword, rank or withdraw a question.
 
 ### A question
+- No member can add so many that the clerk can't work (open question 7).
 - Its wait begins when it's submitted, and never moves. Its rank only changes while it's in the pool.
 - Once it has been published it can't be reworded, even if it's carried forward.
 - Withdrawing it is final, and can't be done once its answer is recorded. If it has been published,

@@ -28,6 +28,7 @@ src/brief.stet says what "waiting", "turn", "eligible" and "fair" mean, from the
 **For every mutation** (`State.rules` in src/state.stet, which are also checked as each change is saved):
 - A published paper's list, wording and names never change. The server sends each entry under its published number, with its own answer and withdrawal. That the page shows them so is only tested.
 - Only its member can submit, reword, rank or withdraw a question, and nobody can delete one.
+- No question is added that takes its member past 300 unpublished ones (NOTES.md, open question 7), and `submit` refuses none below that for want of room.
 - A question's wait never moves, and its rank only changes while it's in the pool. It's never reworded once it has been published, withdrawn once it's answered, or revived once it's withdrawn.
 - A published question is marked as withdrawn on its last paper just if it is. Only its member makes that mark, and nobody removes it.
 - Only a clerk changes the ministers or the sittings, holds a question, publishes or closes a paper, or records an answer. A member can only end a hold by rewording.
@@ -45,7 +46,7 @@ Everything else, including dates, the ranks that a move gives, the figures on th
 - src/session.tests compares runs of ten sittings with a clerk's working by hand.
 - src/races.tests plays each race with its calls arriving in every order. It also simulates them arriving at once, which tries only a sample of the server's task orders.
 - src/access.tests plays scenes with and without a secret question, ranking, rewording, withdrawal or hold, and compares what every route sends an outsider.
-- test/years.py puts 100 papers through the built server.
+- test/years.py puts 100 papers through the built server, and then has ten members submit all that it will take.
 
 ## Finding your way
 - src/ is the server. Start with model.stet and state.stet. record.stet works out turns and where a question stands, and access.stet says who may see what. brief.stet, privacy.stet and proposal_proofs.stet are only for proofs.

@@ -38,7 +38,7 @@ pub fn own_questions(db: State, user: User) -> List<Filed> {
 }
 
 // The claim lets privacy.stet show that other members' rows make no difference to this walk.
-fn rows_of(db: State, member_id: Text) -> List<(QuestionId, Private<Question>)> {
+pub fn rows_of(db: State, member_id: Text) -> List<(QuestionId, Private<Question>)> {
   claim identical(result, own_rows(db, member_id))
 
   rows = db.questions.all().under(member_id).to_list()

@@ -1,6 +1,6 @@
 // What the brief's words mean, in terms of the saved rows alone. Only proofs read this. It uses no
 // index and none of the app's functions, so that a slip in those can't change a rule as well.
-import server/private_rows
+import server/private_rows { Private }
 import ./model { Entry, Place, Plan, Question, QuestionId }
 import ./state { State }
 
@@ -81,6 +81,24 @@ pub proof fn a_new_server_starts_in_order() {
 // higher than 2^50.
 pub spec fn turns(db: State, member_id: Text) -> Int {
   min(db.answers.contents().filter((_, answer) => answer.member_id == member_id).size(), 1 << 50)
+}
+
+// How many of a member's questions have never been published, apart from withdrawn ones that were
+// submitted a year ago or more.
+pub spec fn unpublished(db: State, member_id: Text, now: Moment) -> Int {
+  opaque
+  db.questions.entries()
+    .filter(((id, _)) => id.0 == member_id)
+    .count(row => is_unpublished(db, row, now))
+}
+
+pub spec fn is_unpublished(db: State, row: (QuestionId, Private<Question>), now: Moment) -> Bool {
+  (id, stored) = row
+  stored.read(private_rows.read_as(stored.owner)) is some(asked) and takes_room(db, id, asked, now)
+}
+
+pub spec fn takes_room(db: State, id: QuestionId, asked: Question, now: Moment) -> Bool {
+  not was_published(db, id) and not (asked.is_withdrawn and now - asked.submitted_at >= 8_760h)
 }
 
 // ## A fair list

@@ -167,6 +167,14 @@ pub fn submitting_keeps_secrets(
     same_members_sorted(ids, other_ids, (a, b) => a < b)
   }
 
+  prove if look_alike(db, other, user.id) {
+    brief.unpublished(db, user.id, now) == brief.unpublished(other, user.id, now)
+  } by {
+    own_rows_agree(db, other, user.id)
+    unfold brief.unpublished(db, user.id, now)
+    unfold brief.unpublished(other, user.id, now)
+  }
+
   agree_in_changing(db, any_other, user, it => questions.submit(user, edit it, now, wording))
 }
 

@@ -4,6 +4,7 @@ import calls { Edit, Seen }
 import server/backend { Now, ServerZone, User }
 import server/private_rows { Private }
 import ./access { Filed }
+import ./allowance
 import ./brief
 import ./ministers
 import ./ministers { ListedMinister }
@@ -77,7 +78,8 @@ fn reword_refusal(db: State, id: QuestionId, question: Question) -> Str? {
 export mutation submit(user: User, edit db: State, now: Now, wording: Wording) {
   claim succeeds
     == (user.role < Role.clerk.rank()
-      and (old db).ministers.row(wording.minister_id)?.is_retired == false)
+      and (old db).ministers.row(wording.minister_id)?.is_retired == false
+      and brief.unpublished(old db, user.id, now) < allowance.max_unpublished)
   claim if succeeds {
     any serial: Int {
       (old db).questions.row((user.id, serial)) is none
@@ -87,9 +89,44 @@ export mutation submit(user: User, edit db: State, now: Now, wording: Wording) {
 
   access.check_is_member(user)
   ministers.check_in_office(db, wording.minister_id, field: "minister_id")
+  if allowance_used(db, user, now) >= allowance.max_unpublished {
+    fail calls.invalid(allowance.refusal)
+  }
+
   serial = db.questions.count_under(user.id) + 1  // A question is never removed.
-  question = Question { wording, submitted_at: now, rank: serial }
-  db.questions.insert((user.id, serial), Private(user.id, question))
+  save_new(edit db, (user.id, serial), Question { wording, submitted_at: now, rank: serial })
+}
+
+fn save_new(edit db: State, id: QuestionId, question: Question) {
+  spec now = question.submitted_at
+  claim identical(db, State { ..old db, questions: db.questions })
+  claim db.questions.differs_only_at((old db).questions, id)
+  claim (old db).questions.row(id) is none
+    and identical(db.questions.row(id), some(Private(id.0, question)))
+  claim brief.unpublished(db, id.0, now) <= brief.unpublished(old db, id.0, now) + 1
+
+  db.questions.insert(id, Private(id.0, question))
+  proof {
+    (before, after) = (access.own_rows(old db, id.0), access.own_rows(db, id.0))
+    count_same(
+      after,
+      row => brief.is_unpublished(db, row, now),
+      row => brief.is_unpublished(old db, row, now),
+    )
+    prove after.count(row => brief.is_unpublished(old db, row, now))
+      <= before.count(row => brief.is_unpublished(old db, row, now)) + 1
+    unfold brief.unpublished(db, id.0, now)
+    unfold brief.unpublished(old db, id.0, now)
+  }
+}
+
+fn allowance_used(db: State, user: User, now: Moment) -> Size {
+  claim result == brief.unpublished(db, user.id, now)
+
+  access.rows_of(db, user.id).count(((id, stored)) => {
+    question = access.open(user, stored) else panic("a question is filed under its owner")
+    allowance.is_used_by(db, id, question, now)
+  })
 }
 
 export mutation reword(user: User, edit db: State, serial: Int, change: Edit<Wording>) -> Wording {

@@ -1,7 +1,10 @@
 import test_tabs { css }
 import server/scenarios { anonymous, kill, start, wait }
-import ./account { joined }
-import ./chamber { ask, health, open_chamber, own, transport, waiting, wording }
+import ./account { joined, signed_in }
+import ./chamber {
+  ask, close_paper, health, open_chamber, own, publish, set_up, transport, waiting, withdraw,
+  wording,
+}
 import ./main { play }
 
 with scenarios
@@ -104,6 +107,30 @@ test "a question needs a member, and a minister who's in office" {
     expect ask(ann, "Ferries", to: 99) fails e and e.message == "There's no such minister."
     expect ask(clerk, "Beds", to: health) fails e and e.message == "Only members ask questions."
     expect ask(anonymous(), "Beds") fails e and e.kind is :signed_out
+  })
+}
+
+test "a member can have 300 unpublished questions, and a withdrawn one counts for a year" {
+  set_time_limit(2m)
+  play(() => {
+    (clerk, ann, bo) = (open_chamber(), joined("ann"), joined("bo"))
+    for subject in ["Beds", "Nurses"] { ask(ann, subject) }
+    for _ in 2..300 { ask(ann, "Wards") }
+    expect ask(ann, "Ferries") fails e and e.message.contains("up to 300 unpublished questions")
+    ask(bo, "Ferries")
+    withdraw(ann, "Nurses")
+    expect ask(ann, "Ferries") fails e and e.kind is :invalid
+
+    // Publishing one makes room, even if it comes back.
+    publish(clerk, set_up(clerk, places: 1))
+    close_paper(clerk, 1)
+    ask(ann, "Ferries")
+
+    wait(24h * 364)
+    expect ask(signed_in("ann"), "Buses") fails e and e.kind is :invalid
+    wait(24h)
+    ask(signed_in("ann"), "Buses")
+    expect ask(signed_in("ann"), "Roads") fails e and e.kind is :invalid
   })
 }
 

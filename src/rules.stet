@@ -1,6 +1,7 @@
 // What each rule in `State.rules` tests. Each is given the State from before and after a change.
 import server/private_rows { Private }
 import server/saved_state { Tx }
+import ./access
 import ./allowance
 import ./brief
 import ./fairness
@@ -49,7 +50,9 @@ pub fn members_keep_to_allowance(before: State, after: State, tx: Tx) -> Bool {
 }
 
 fn allowance_used(db: State, member_id: Text, now: Moment) -> Size {
-  db.questions.all().under(member_id).to_list().count(((id, stored)) => {
+  claim result == brief.unpublished(db, member_id, now)
+
+  access.rows_of(db, member_id).count(((id, stored)) => {
     inside(stored) is some(question) and allowance.is_used_by(db, id, question, now)
   })
 }

@@ -124,6 +124,7 @@ try:
     for flooders in members[:1], members[1:]:
         pooled += sum(flood(member) for member in flooders)
         assert len(timed(clerk, "pool/list")) == pooled
+    assert pooled >= MEMBERS * 300
     sitting = set_up(clerk, 60)
     draft = timed(clerk, "proposals/show", id=sitting)["draft"]
     assert timed(clerk, "proposals/publish", id=sitting, seen=draft) == PAPERS + 2
