@@ -8,6 +8,7 @@ import ./chamber {
 import ./main { play }
 import ./papers
 import ./questions
+import ./turns
 
 with scenarios
 
@@ -206,5 +207,20 @@ test "a question that's withdrawn after it came back isn't revived by reopening 
     expect outcomes(1) == [:not_reached]
     clerk.send(Server.proceedings.reopen(1))
     expect outcomes(1) == [:withdrawn]
+  })
+}
+
+test "a question that was withdrawn before a sitting went ahead isn't shown as not reached" {
+  play(() => {
+    (clerk, ann) = (open_chamber(), joined("ann"))
+    ask(ann, "Beds")
+    publish(clerk, set_up(clerk, day: 3))
+    close_paper(clerk, 1)
+    withdraw(ann, "Beds")
+    clerk.send(Server.proceedings.reopen(1))
+    wait(48h)
+    close_paper(clerk, 1)
+    expect outcomes(1) == [:withdrawn]
+    expect anonymous().send(Server.turns.list()).map(it => it.not_reached) == [0]
   })
 }
