@@ -1,6 +1,7 @@
 // The published papers, which anyone may read.
 import time
 import server/backend { User }
+import ./brief
 import ./model { AnswerText, Entry, Place, Post, Printed }
 import ./record { Outcome, Stage }
 import ./state { State }
@@ -80,4 +81,7 @@ spec fn shows_what_happened(db: State, shown: ShownEntry) -> Bool {
   shown.answer?.text == db.answers.row(place)?.text
     and shown.withdrawn_on == db.withdrawals.row(place)?.on
     and (shown.outcome is :answered) == (db.answers.row(place) is not none)
+    and (db.papers.row(place.0) is none
+      or (shown.outcome is :not_reached)
+        == (db.answers.row(place) is none and brief.stood_to_the_end(db, shown.place)))
 }

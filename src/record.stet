@@ -65,6 +65,17 @@ pub fn turns(db: State, member_id: Str) -> Int {
 pub type Outcome = to_be_asked | answered | withdrawn | not_reached
 
 pub fn outcome(db: State, place: Place) -> Outcome {
+  spec key = (place.paper, place.number)
+  spec is_answered = db.answers.row(key) is not none
+  claim (result is :answered) == is_answered
+  claim (result is :to_be_asked)
+    == (not is_answered
+      and db.closings.row(place.paper) is none
+      and db.withdrawals.row(key) is none)
+  claim if db.papers.row(place.paper) is not none {
+    (result is :not_reached) == (not is_answered and brief.stood_to_the_end(db, place))
+  }
+
   if db.answers.has(place.key()) { return :answered }
   is_closed = db.closings.has(place.paper)
   if db.withdrawals.get(place.key()) is some(withdrawal)
