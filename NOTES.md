@@ -73,6 +73,8 @@ The brief leaves these open. Each says what the app does until the owner decides
 - Answers are recorded from the day of the sitting. Closing a sitting before its day calls it off.
 - The clerk can reopen the latest paper. An answer's wording can be corrected at any time, and the
   paper says so if that's after it was closed.
+- If a sitting is called off and then reinstated by reopening it, a question that was withdrawn
+  before its day is shown as withdrawn, and not as not reached.
 - Rewording a question ends the clerk's hold.
 - A member can withdraw a question until its answer is recorded. Nobody else gets its place. If it's
   withdrawn on or after the sitting's day the clerk can still record that it was answered, so that

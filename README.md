@@ -26,7 +26,7 @@ src/brief.stet says what "waiting", "turn", "eligible" and "fair" mean, from the
 **A question that wasn't reached costs no turn, and comes back.** A member's turns are the number of answers that are charged to them, and an answer is only charged to the member who asked. Closing a sitting changes nobody's turns and no question, and puts every question that isn't answered or withdrawn back in the pool.
 
 **For every mutation** (`State.rules` in src/state.stet, which are also checked as each change is saved):
-- A published paper's list, wording and names never change. The server sends each entry under its published number, with its own answer and withdrawal. That the page shows them so is only tested.
+- A published paper's list, wording and names never change. The server sends each entry under its published number, with its own answer and withdrawal, and calls it not reached just if it has no answer and wasn't withdrawn before the sitting ended, going by dates. That the page shows them so is only tested.
 - Only its member can submit, reword, rank or withdraw a question, and nobody can delete one.
 - No question is added that takes its member past 300 unpublished ones (NOTES.md, open question 7), and `submit` refuses none below that for want of room.
 - A question's wait never moves, and its rank only changes while it's in the pool. It's never reworded once it has been published, withdrawn once it's answered, or revived once it's withdrawn.

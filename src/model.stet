@@ -85,7 +85,7 @@ pub type AnswerText = Text
 // `corrected_on` is only set by a change that was made after the sitting was closed.
 pub data Answer { member_id: Text, text: AnswerText, corrected_on: time.Date? = none }
 
-// If it's `after_closing`, the question wasn't reached, and was withdrawn from the pool.
+// If it's `after_closing`, the question was withdrawn from the pool, while its paper was closed.
 pub data Withdrawal { on: time.Date, after_closing: Bool = false }
 
 pub data Closing { on: time.Date }

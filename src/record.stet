@@ -79,11 +79,17 @@ pub fn outcome(db: State, place: Place) -> Outcome {
   if db.answers.has(place.key()) { return :answered }
   is_closed = db.closings.has(place.paper)
   if db.withdrawals.get(place.key()) is some(withdrawal)
-      and not (is_closed and withdrawal.after_closing) {
+      and not (is_closed and withdrawal.after_closing and withdrawal.on >= ended_on(db, place.paper)) {
     return :withdrawn
   }
 
   if is_closed { :not_reached } else { :to_be_asked }
+}
+
+// The day of a closed paper's sitting, or the day that it was called off.
+fn ended_on(db: State, number: Int) -> time.Date {
+  closing = db.closings.get(number) else panic("it's closed")
+  min(closing.on, db.papers.get(number)?.plan.date else panic("only a paper is closed"))
 }
 
 // The numbers of a paper's questions that are still to be asked.
