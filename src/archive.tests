@@ -51,6 +51,16 @@ test "the archive lists each paper, and finds only what has been published" {
   })
 }
 
+test "any kind of space separates the words of a search" {
+  play(() => {
+    hold_two_sittings()
+    space = each(" ", "\t", "\u{a0}", "\u{2009}", "\u{202f}", "\u{3000}")
+    found = anonymous().send(Server.archive.search("hiring{space}nurses", 1))
+    expect found.matches.map(it => Text(it.entry.printed.subject)) == ["Nurses"]
+    expect anonymous().send(Server.archive.search(space, 1)).total == 0
+  })
+}
+
 test "the second page of a search starts where the first one ends" {
   play(() => {
     (clerk, ann) = (open_chamber(), joined("ann"))
