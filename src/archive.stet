@@ -2,6 +2,7 @@
 import calls
 import text_search
 import time
+import unicode
 import server/backend { User }
 import ./model { Entry, Place, Post, Printed }
 import ./papers { ShownEntry }
@@ -35,7 +36,7 @@ const max_words = 20
 
 // Gives a page of the questions that have all of these words, from the newest paper back.
 export query search(_user: User?, db: State, text: Text, page: u16) -> Found by anyone {
-  words = text.words().list().map(word => text_search.fold(word))
+  words = unicode.words(text).map(word => text_search.fold(word))
   if words.size > max_words { fail calls.invalid("Search for up to {max_words} words.") }
   if words.is_empty() { return Found { total: 0, page_count: 0, matches: [] } }
 
