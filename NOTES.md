@@ -53,7 +53,8 @@ The brief leaves these open. Each says what the app does until the owner decides
 - Its member can only end the clerk's hold by rewording it.
 
 ### The record
-- A paper prints each question's own words, member and minister.
+- A paper prints each question's own words, member and minister, and names just the ministers who
+  attend.
 - A published paper never changes: not its numbers, its wording or its names, even when a question is
   withdrawn.
 - The clerk publishes exactly the list that they were looking at, or nothing.

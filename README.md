@@ -19,7 +19,7 @@ src/brief.stet says what "waiting", "turn", "eligible" and "fair" mean, from the
 - It has only eligible questions, each once, and leaves no place empty while one waits. So a question that was answered or withdrawn is never listed again.
 - No member is two places ahead of one who has an eligible question left, so nobody gets a second while another has none.
 - Each place goes to the member with fewest places so far, then fewest turns, then the longest wait, then the lowest id, and to their highest-ranked eligible question.
-- Each entry prints its own question's words, member and minister.
+- Each entry prints its own question's words, member and minister, and the heading names just the ministers who attend.
 
 `publish` saves just the list that the clerk saw, with that sitting's places and ministers, or nothing. That a sitting can be published when it should be, that ids are in the order of invitation, and that the list of people follows their accounts, are only tested.
 

@@ -5,7 +5,7 @@ import ./access
 import ./allowance
 import ./brief
 import ./fairness
-import ./model { Entry, Question }
+import ./model { Entry, Paper, Question }
 import ./record
 import ./roles { Role }
 import ./state { State }
@@ -156,6 +156,13 @@ fn is_true_copy(db: State, entry: Entry) -> Bool {
     and printed.text == wording.text
     and db.people.get(id.0)?.profile == printed.member
     and db.ministers.get(wording.minister_id)?.post == printed.minister
+}
+
+pub fn papers_name_who_attends(before: State, after: State) -> Bool {
+  after.papers.all_changes(before.papers, (_, _, new_paper) => {
+    Paper { plan, attending, .. } = new_paper else return true
+    attending.map(post => some(post)) == plan.minister_ids.map(id => before.ministers.get(id)?.post)
+  })
 }
 
 pub fn clerk_closes_latest(before: State, after: State, tx: Tx) -> Bool {

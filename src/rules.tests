@@ -41,7 +41,7 @@ fn paper(ids: [QuestionId], places: Places = 2) -> Paper {
     },
   })
 
-  Paper { plan: plan(places), attending: [], published_at: Moment.epoch(), entries }
+  Paper { plan: plan(places), attending: [minister.post], published_at: Moment.epoch(), entries }
 }
 
 const fair_list: List<QuestionId> = [("ann", 1), ("bo", 1)]
@@ -349,6 +349,15 @@ test "a paper prints each question's own words, member and minister" {
 
   expect broken_rule(chamber(), "clerk", db => db.papers.put(1, misprinted))
     == "a paper prints each question's own words, member and minister"
+}
+
+test "a paper names just the ministers who attend" {
+  absent = Post { office: "Sheriff", holder: "Sam" }
+  var db = chamber(), misprinted = paper(fair_list)
+  db.ministers.put(2, Minister { post: absent })
+  misprinted.attending = each([], [absent], [minister.post, absent])
+  expect broken_rule(db, "clerk", after => after.papers.put(1, misprinted))
+    == "a paper names just the ministers who attend"
 }
 
 test "a paper is closed before the next is published" {

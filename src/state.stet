@@ -168,6 +168,12 @@ pub State is saved_state.Stored {
     )
     proved require kept_wording
 
+    kept_attending = tx.keeps_rule(
+      "a paper names just the ministers who attend",
+      rules.papers_name_who_attends(before, after),
+    )
+    proved require kept_attending
+
     kept_closings = tx.keeps_rule(
       "only the clerk closes or reopens a paper, and only the latest",
       rules.clerk_closes_latest(before, after, tx),
