@@ -29,6 +29,7 @@ src/brief.stet says what "waiting", "turn", "eligible" and "fair" mean, from the
 - A published paper's list, wording and names never change. The server sends each entry under its published number, with its own answer and withdrawal, and calls it not reached just if it has no answer and wasn't withdrawn before the sitting ended, going by dates. That the page shows them so is only tested.
 - Only its member can submit, reword, rank or withdraw a question, and nobody can delete one.
 - No question is added that takes its member past 300 unpublished ones (NOTES.md, open question 7), and `submit` refuses none below that for want of room.
+- A question is put to a minister who's on the list, and no minister is ever removed. That nobody who has asked a question is removed isn't proved, but is checked on every change.
 - A question's wait never moves, and its rank only changes while it's in the pool. It's never reworded once it has been published, withdrawn once it's answered, or revived once it's withdrawn.
 - A published question is marked as withdrawn on its last paper just if it is. Only its member makes that mark, and nobody removes it.
 - Only a clerk changes the ministers or the sittings, holds a question, publishes or closes a paper, or records an answer. A member can only end a hold by rewording.

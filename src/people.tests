@@ -65,6 +65,14 @@ test "the clerk sends an invitation again, and then cancels it" with scenarios, 
   })
 }
 
+test "an invitation can't be canceled once it has been accepted" with scenarios {
+  play(() => {
+    (clerk, (_, ann_id)) = (signed_in("clerk"), invited("ann"))
+    expect clerk.send(Server.people.cancel_invitation(ann_id)) fails e and e.code == "in_use"
+    expect clerk.send(Server.people.list()).size == 2
+  })
+}
+
 test "a clerk can remove another, even the first, but not themselves" with scenarios {
   play(() => {
     ((ann, ann_id), first) = (invited("ann", :clerk), signed_in("clerk"))

@@ -43,6 +43,21 @@ pub fn members_keep_questions(before: State, after: State, tx: Tx) -> Bool {
   })
 }
 
+// The pool can't be shown at all if one question's member or minister is missing.
+pub fn questions_keep_their_ministers(before: State, after: State) -> Bool {
+  after.ministers.all_changes(before.ministers, (_, _, minister) => minister is not none)
+    and after.questions.all_changes(before.questions, (_, old_row, new_row) => {
+      id = inside(new_row)?.wording.minister_id else return true
+      inside(old_row)?.wording.minister_id == id or after.ministers.has(id)
+    })
+}
+
+pub fn questions_keep_their_members(before: State, after: State) -> Bool {
+  after.people.all_changes(before.people, (id, _, person) => {
+    person is not none or after.questions.count_under(id) == 0
+  })
+}
+
 pub fn members_keep_to_allowance(before: State, after: State, tx: Tx) -> Bool {
   after.questions.all_changes(before.questions, (id, old_row, _) => {
     old_row is not none or allowance_used(after, id.0, tx.now) <= allowance.max_unpublished

@@ -118,6 +118,21 @@ fn anns_broken_rule(before: State, serial: Int, saved: Question) -> Text? {
   broken_rule(before, "ann", db => put_question(edit db, ("ann", serial), saved))
 }
 
+test "a question is put to a minister on the list, and no minister is removed" {
+  rule = "a question is put to a minister on the list, and no minister is removed"
+  astray = Question { ..beds, wording: Wording { ..beds.wording, minister_id: 2 } }
+  expect anns_broken_rule(chamber(), each(1, 3), astray) == rule
+  expect broken_rule(chamber(), "clerk", db => db.ministers.remove(1)) == rule
+}
+
+test "nobody who has asked a question is removed" {
+  var db = chamber()
+  db.people.insert("b", member("b"))
+  expect broken_rule(db, "clerk", after => after.people.remove("b")) is none
+  expect broken_rule(db, "clerk", after => after.people.remove("bo"))
+    == "nobody who has asked a question is removed"
+}
+
 test "no question is added beyond its member's allowance" {
   rule = "no question is added beyond its member's allowance"
   var db = chamber()

@@ -88,6 +88,16 @@ pub State is saved_state.Stored {
     )
     proved require kept_questions
 
+    kept_offices = tx.keeps_rule(
+      "a question is put to a minister on the list, and no minister is removed",
+      rules.questions_keep_their_ministers(before, after),
+    )
+    proved require kept_offices
+
+    // This isn't proved, since it rests on sign-in: an invitation can't be canceled once it's used.
+    has_members = rules.questions_keep_their_members(before, after)
+    tx.guard_rule("nobody who has asked a question is removed", has_members)
+
     kept_allowance = tx.keeps_rule(
       "no question is added beyond its member's allowance",
       rules.members_keep_to_allowance(before, after, tx),
