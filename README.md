@@ -23,7 +23,7 @@ src/brief.stet says what "waiting", "turn", "eligible" and "fair" mean, from the
 
 `publish` saves just the list that the clerk saw, with that sitting's places and ministers, or nothing. That a sitting can be published when it should be, that ids are in the order of invitation, and that the list of people follows their accounts, are only tested.
 
-**A question that wasn't reached costs no turn, and comes back.** A member's turns are the number of answers that are charged to them, and an answer is only charged to the member who asked. Closing a sitting changes nobody's turns and no question, and puts every question that isn't answered or withdrawn back in the pool.
+**A question that wasn't reached costs no turn, and comes back.** A member's turns are the number of answers that are charged to them, and an answer is only charged to the member who asked, and never for a question that was withdrawn before its sitting's day. Closing a sitting changes nobody's turns and no question, and puts every question that isn't answered or withdrawn back in the pool.
 
 **For every mutation** (`State.rules` in src/state.stet, which are also checked as each change is saved):
 - A published paper's list, wording and names never change. The server sends each entry under its published number, with its own answer and withdrawal, and calls it not reached just if it has no answer and wasn't withdrawn before the sitting ended, going by dates. That the page shows them so is only tested.
@@ -31,7 +31,7 @@ src/brief.stet says what "waiting", "turn", "eligible" and "fair" mean, from the
 - No question is added that takes its member past 300 unpublished ones (NOTES.md, open question 7), and `submit` refuses none below that for want of room.
 - A question is put to a minister who's on the list, and no minister is ever removed. That nobody who has asked a question is removed isn't proved, but is checked on every change.
 - A question's wait never moves, and its rank only changes while it's in the pool. It's never reworded once it has been published, withdrawn once it's answered, or revived once it's withdrawn.
-- A published question is marked as withdrawn on its last paper just if it is. Only its member makes that mark, and nobody removes it.
+- A published question is marked as withdrawn on its last paper just if it is. Only its member makes that mark, and nobody removes it. A withdrawal that's accepted has withdrawn the question.
 - Only a clerk changes the ministers or the sittings, holds a question, publishes or closes a paper, or records an answer. A member can only end a hold by rewording.
 - A paper is closed before the next is published, and answers are only added or removed while their paper is open.
 

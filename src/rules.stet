@@ -211,3 +211,11 @@ pub fn turns_go_to_askers(before: State, after: State) -> Bool {
     old_answer?.member_id == member_id or record.entry_at(before, place)?.question_id.0 == member_id
   })
 }
+
+pub fn early_withdrawals_cost_no_turn(before: State, after: State) -> Bool {
+  after.answers.all_changes(before.answers, (place, old_answer, _) => {
+    withdrawal = after.withdrawals.get(place) else return true
+    old_answer is not none
+      or (after.papers.get(place.0) is some(paper) and withdrawal.on >= paper.plan.date)
+  })
+}

@@ -406,3 +406,16 @@ test "a turn is only charged to the member whose question was answered" {
   expect broken_rule(with_paper(), "clerk", db => db.answers.put((1, each(1, 3)), answer))
     == "a turn is only charged to the member whose question was answered"
 }
+
+test "a question that was withdrawn before its sitting's day costs no turn" {
+  (answer, days_later) = (Answer { member_id: "bo", text: "No." }, each(-1, 0, 1))
+  var db = with_paper()
+  withdraw_bos(edit db, [])
+  db.withdrawals.put((1, 2), Withdrawal { on: plan(2).date.plus_days(days_later) else never })
+  expect broken_rule(db, "clerk", after => after.answers.put((1, 2), answer))
+    == if days_later < 0 {
+      "a question that was withdrawn before its sitting's day costs no turn"
+    } else {
+      none
+    }
+}

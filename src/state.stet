@@ -202,6 +202,12 @@ pub State is saved_state.Stored {
     )
     proved require kept_turns
 
+    kept_unasked = tx.keeps_rule(
+      "a question that was withdrawn before its sitting's day costs no turn",
+      rules.early_withdrawals_cost_no_turn(before, after),
+    )
+    proved require kept_unasked
+
     // This leaves out the tests that break a rule on purpose. Nothing else may skip a proof.
     if not tx.skips_proof {
       proved require if brief.papers_are_in_order(before) { brief.papers_are_in_order(after) }
