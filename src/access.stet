@@ -33,6 +33,14 @@ pub fn own_questions(db: State, user: User) -> List<Filed> {
     }
   }
 
+  claim if succeeds {
+    every id: QuestionId {
+      if id.0 == user.id and brief.question(db, id) is some(question) {
+        result.has(Filed { id, question })
+      }
+    }
+  }
+
   check_is_member(user)
   opened(user, rows_of(db, user.id)).sorted_by(it => it.question.rank)
 }
@@ -61,7 +69,7 @@ pub fn own_question(db: State, user: User, serial: Int) -> Question {
 }
 
 pub fn all_questions(db: State, clerk: Staff) -> List<Filed> {
-  require clerk.role >= Role.clerk.rank()  // Anyone else would get only some of them.
+  require clerk.role >= Role.clerk.rank()  // Nobody else can open them all.
   claim every filed in result { brief.question(db, filed.id) == filed.question }
   claim every id: QuestionId {
     if brief.question(db, id) is some(question) { result.has(Filed { id, question }) }
@@ -94,5 +102,8 @@ fn one_question(db: State, user: User, id: QuestionId) -> Question {
 }
 
 fn opened(user: User, rows: [(QuestionId, Private<Question>)]) -> List<Filed> {
-  rows.filter_map(((id, stored)) => Filed { id, question: try open(user, stored) })
+  rows.map(((id, stored)) => Filed {
+    id,
+    question: open(user, stored) else panic("a question is filed under its owner"),
+  })
 }

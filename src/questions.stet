@@ -209,7 +209,10 @@ export mutation withdraw(
   zone: ServerZone,
   seen: Seen<Version>,
 ) {
-  claim if succeeds { brief.question(db, (user.id, seen.value.serial))?.is_withdrawn == true }
+  claim if succeeds {
+    brief.question(db, (user.id, seen.value.serial))?.is_withdrawn == true
+  }
+
   claim if brief.marks_are_true(old db) { brief.marks_are_true(db) }
   claim every id: QuestionId {
     identical(db.questions.row(id), (old db).questions.row(id))

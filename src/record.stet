@@ -79,7 +79,9 @@ pub fn outcome(db: State, place: Place) -> Outcome {
   if db.answers.has(place.key()) { return :answered }
   is_closed = db.closings.has(place.paper)
   if db.withdrawals.get(place.key()) is some(withdrawal)
-      and not (is_closed and withdrawal.after_closing and withdrawal.on >= ended_on(db, place.paper)) {
+      and not (is_closed
+        and withdrawal.after_closing
+        and withdrawal.on >= ended_on(db, place.paper)) {
     return :withdrawn
   }
 
