@@ -39,7 +39,7 @@ Two of these proofs rest on the rows being in order to begin with, which is prov
 
 **Privacy** (src/privacy.stet). No reply or refusal that a visitor or a member gets from the papers, the archive, the turns, the sittings, `account.me` or their own desk depends on anyone else's questions or holds, apart from what's on the papers. The same goes for submitting, rewording, ranking and withdrawing. Doing any of those to an unpublished question, or holding or releasing one, changes nothing that another member or a visitor can read. The compiler also checks that an export can only look inside a question through `access.open`, which is proved to let in just its member and the clerk.
 
-That proof covers only the exports that the file lists. The others, which are for accounts or for the clerk, and any that's added later, are left to src/access.tests. Timing isn't covered: an open page is told when anything has changed. Nor is what a paper's order implies (NOTES.md, open question 6).
+That proof covers only the exports that the file lists. The others, which are for accounts or for the clerk, and any that's added later, are left to src/access.tests. That an open page is sent nothing when someone else's question changes is only tested. How long a reply takes isn't covered, and nor is what a paper's order implies (NOTES.md, open question 6).
 
 ## What's only tested
 Everything else, including dates, the ranks that a move gives, the figures on the page of turns and the clerk's reasons, stale screens, lost replies, crashes, search and all of the page. Apart from submitting a question, that a valid change is accepted is only tested too.

@@ -1,7 +1,7 @@
 import calls { Edit, Seen }
 import test_tabs { css, open_tab }
 import server/access_test { Customer }
-import server/scenarios { TestClient, anonymous }
+import server/scenarios { TestClient, anonymous, wait }
 import server/two_worlds
 import ./account { joined, signed_in }
 import ./chamber {
@@ -127,6 +127,39 @@ test "nobody but the clerk can tell how a waiting question is ranked, reworded, 
     bo.send(Server.questions.move(3, 2))
     _ = bo.send(Server.questions.reword(2, Edit.of(wording("Nurses"), wording("Fraud"))))
     withdraw(bo, "Fraud")
+  })
+}
+
+test "an open page is sent nothing when another member's questions change" with test_tabs {
+  play(() => {
+    (clerk, ann, bo) = (open_chamber(), joined("ann"), joined("bo"))
+    tabs = [bo.open_tab("/questions"), open_tab("/", browser: "visitor")]
+    wait(3s)
+    received = tabs.map(tab => tab.received_text())
+    for subject in ["Beds", "Fraud"] { ask(ann, subject) }
+    withdraw(ann, "Fraud")
+    wait(5s)
+    expect tabs.map(tab => tab.received_text()) == received
+
+    // Both were listening: Bo's screen hears of a sitting, and the visitor's of a paper.
+    _ = set_up(clerk, day: 9)
+    publish(clerk, set_up(clerk))
+    wait(5s)
+    expect tabs[0].received_text().contains("2027-03-09")
+    expect tabs[1].received_text().contains("Beds")
+  })
+}
+
+test "an open page stops being sent the pool when its clerk is made a member" with test_tabs {
+  play(() => {
+    (clerk, ann, (bo, bo_id)) = (open_chamber(), joined("ann"), invited("bo", :clerk))
+    ask(ann, "Beds")
+    tab = bo.open_tab("/pool")
+    expect tab.is_visible("Beds")
+    clerk.send(Server.people.set_role(bo_id, :member))
+    ask(ann, "Fraud")
+    wait(40s)
+    expect not tab.is_visible("Beds") and not tab.received_text().contains("Fraud")
   })
 }
 

@@ -160,3 +160,25 @@ test "a screen that's out of date can't withdraw a reworded question, or reword 
       and e.message == "You've withdrawn this question."
   })
 }
+
+test "a move puts a question where it was dropped, using only the ranks that were waiting" (
+  gaps: [u8; 5],
+  from: u8,
+  to: u8,
+) {
+  var waiting_ones = List<Filed>(), rank = 0
+  for at, gap in gaps {
+    rank += 1 + gap
+    question = Question { wording: wording("Beds"), submitted_at: Moment.epoch(), rank }
+    waiting_ones.push(Filed { id: ("ann", 5 - at), question })
+  }
+
+  var expected = waiting_ones.map(it => it.id.1)
+  moved = expected.remove(from % 5)
+  before = copy expected.get(to % 5)
+  expected.insert(to % 5, moved)
+
+  saved = reranked(waiting_ones, moved, before).sorted_by(it => it.question.rank)
+  expect saved.map(it => it.id.1) == expected
+  expect saved.map(it => it.question.rank) == waiting_ones.map(it => it.question.rank)
+}

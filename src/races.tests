@@ -13,7 +13,7 @@ import ./main { play }
 import ./model { Place, Plan }
 import ./papers
 import ./people
-import ./people { invited }
+import ./people { id_of, invited }
 import ./pool
 import ./proceedings
 import ./proposals
@@ -35,13 +35,14 @@ const arrivals: List<List<Int>?> = [
 ]
 
 // A call is `stale` if what its caller saw has changed.
-type Verdict = done | stale | refused | gone
+type Verdict = done | stale | refused | gone | shut_out
 
 fn verdict_on(call: Call) -> Verdict {
   reply = call.send()
   match reply.status() {
     200 => :done
     400 => if reply.contains("changed_elsewhere") { :stale } else { :refused }
+    401 | 403 => :shut_out
     404 => :gone
     else => panic("no race should end in {reply.status()}")
   }
@@ -129,6 +130,7 @@ test "a question that's withdrawn just as its answer is recorded twice costs one
       expect verdicts[0] == if turns[0] == 0 { :done } else { :refused }
     }
 
+    expect verdicts[0] is :done | :refused
     expect verdicts[1..].has(:done) and verdicts[1..].has(:refused)
     expect outcomes(1) == [:answered] and ann.send(Server.questions.desk()).turns == 1
   })
@@ -161,5 +163,30 @@ test "of a withdrawal, an answer and the closing of the sitting, only an answer 
       some(turns) => expect endings.find(ending) == turns.find(0)
       none => expect endings.has(ending)
     }
+  })
+}
+
+test "of two clerks who remove each other at once, one is left" {
+  set_time_limit(2m)
+  arrival: List<Int>? = each(some([0, 1]), some([1, 0]), none)
+  is_demotion = each(true, false)
+  play(() => {
+    (clerk, (ann, ann_id)) = (open_chamber(), invited("ann", :clerk))
+    removals = [(copy clerk, ann_id), (copy ann, id_of(clerk, "clerk"))].map(((remover, id)) => {
+      remover.new_call(
+        if is_demotion {
+          Server.people.set_role(id, :member)
+        } else {
+          Server.people.set_left(id, true)
+        }
+      )
+    })
+
+    verdicts = race(removals, arrival)
+    expect verdicts.has(:done) and verdicts.has(:shut_out)
+    if arrival is some(turns) { expect verdicts.find(:done) == turns.find(0) }
+    survivor = if verdicts[0] is :done { clerk } else { ann }
+    expect survivor.send(Server.people.list()).count(it => it.role is :clerk and not it.has_left)
+      == 1
   })
 }
