@@ -4,7 +4,9 @@
 The brief leaves these open. Each says what the app does until the owner decides otherwise.
 
 1. **Whose wait is a "longer wait"?** The member's: the time since they submitted their oldest
-   eligible question. So putting a new question first doesn't cost them their place.
+   eligible question. So putting a new question first doesn't cost them their place. It also
+   lets a member keep one old question ranked last, and so go first among those with the same turns
+   at every sitting. The alternative is the wait of the question that would be listed.
 2. **Do turns ever start again from zero,** as after an election? No. They're counted over all the
    papers, so a new member goes first in each round until they've caught up.
 3. **Does a carried question keep its number?** Numbers belong to a paper, and start at 1. The
@@ -12,14 +14,27 @@ The brief leaves these open. Each says what the app does until the owner decides
    other.
 4. **May the clerk rearrange the proposal?** No. The clerk can change the places and the ministers,
    or hold a question back with a reason that its member sees, and the list is then proposed afresh.
+   So a hold can give one member's place to another's second question, and the paper doesn't say so.
 5. **Does a withdrawn question's text stay public?** Yes, if it was published. It's marked withdrawn.
 6. **May a paper's order hint at unpublished questions?** It does, a little. Of two members with the
    same turns, the first has the older eligible question, which may not be on the paper. And a
    paper with an empty place shows that no eligible question was left. Both follow from the rules of
-   fairness, so they're accepted.
+   fairness, so they're accepted. The alternative in question 1 would end the first.
 7. **How many unpublished questions may a member have?** 300, and one that's withdrawn counts until
    it's a year old. The brief has no limit, but without one a member can submit so many that no
    paper can be published again.
+8. **Should withdrawing a published question cost anything?** It costs no turn, and its place stays
+   empty. So a member who has fewest turns can take a place at every sitting and withdraw it, and if
+   there's only one place then nobody else is ever heard. The alternative is to charge a turn.
+9. **Should a paper say that it was reopened?** It doesn't. Until the next is published, the clerk
+   can reopen it, change or remove an answer and close it again, and no correction is shown. The
+   alternative is to print the day of each reopening.
+10. **Should a hold outlast a rewording?** No. Any change ends it, even an added space, and a member
+    can also submit the same words again. The clerk still reads the list before publishing, but isn't
+    told that a question was held before. The alternative is that only the clerk ends a hold.
+11. **May there be more than one clerk?** Yes, for a handover, though the brief has one. A member
+    who's made a clerk sees everyone's questions, and can be made a member again. If two clerks work
+    at once, Release ends whichever hold a question has by then, even a newer one.
 
 ## Rules that must always hold
 ### Who may see and do what
@@ -73,7 +88,7 @@ The brief leaves these open. Each says what the app does until the owner decides
   to date and unreached questions can be carried forward.
 - Answers are recorded from the day of the sitting. Closing a sitting before its day calls it off.
 - The clerk can reopen the latest paper. An answer's wording can be corrected at any time, and the
-  paper says so if that's after it was closed.
+  paper says so if it's closed at the time.
 - If a sitting is called off and then reinstated by reopening it, a question that was withdrawn
   before its day is shown as withdrawn, and not as not reached.
 - Rewording a question ends the clerk's hold.

@@ -50,7 +50,7 @@ Everything else, including dates, the ranks that a move gives, the figures on th
 - test/years.py puts 100 papers through the built server, and then has ten members submit all that it will take.
 
 ## Finding your way
-- src/ is the server. Start with model.stet and state.stet. record.stet works out turns and where a question stands, and access.stet says who may see what. brief.stet, privacy.stet and proposal_proofs.stet are only for proofs.
+- src/ is the server. Start with model.stet and state.stet. record.stet works out turns and where a question stands, allowance.stet limits a member's questions, and access.stet says who may see what. brief.stet, privacy.stet and proposal_proofs.stet are only for proofs.
 - site/src/ is the page, with a file for each screen. It uses Stet's look, data tables, sortable list, dialogs, menus and toasts. Ministers are chosen with a plain select and checkboxes, and not the combobox, since there are only a few.
 - A clerk can make another clerk, as for a handover. Each sees every question, and can demote or remove the other.
 
@@ -61,6 +61,6 @@ For a hosting service, run `stet release --verify --target x86_64-linux-gnu` and
 - HOST=0.0.0.0 serves other machines, and PORT is 8080 by default. HOSTS lists the names that people call it by, separated by commas, such as notes.example.com or a router's nas.lan or nas.fritz.box. The server refuses any other, apart from an address or a local name such as localhost.
 - STET_BEHIND_PROXY=https says that a proxy in front of it handles TLS. With no proxy, as on a local network, set it to `none`. Passwords and cookies then travel unencrypted.
 - DATA is the folder that it saves in, which has to be on a disk that lasts. After the first start, set DATA_THERE=1, so that it won't start empty if that disk is missing. Back it up with `out/backup --from FOLDER --to NEW_FOLDER`, and never with cp.
-- ADMIN_EMAIL and ADMIN_PASSWORD add the clerk. Use an address that's yours, since its mail can reset the password. If no clerk can sign in, a new address adds another.
+- ADMIN_EMAIL and ADMIN_PASSWORD add the clerk. Use an address that's yours, since its mail can reset the password. A start with a new address adds another clerk, as is needed if none can sign in.
 - TZ is the island's time zone, such as Atlantic/Faroe, which decides when a sitting's day begins and ends. The machine needs that zone's file.
 - SMTP is the mail relay's HOST:PORT, or `log` to print the mail, and SMTP_LOGIN is user:password@HOST if it needs a login. MAIL_FROM is the sender's address, and SITE_URL is where a mail's links lead.
