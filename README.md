@@ -26,9 +26,9 @@ src/brief.stet says what "waiting", "turn", "eligible" and "fair" mean, from the
 **A question that wasn't reached costs no turn, and comes back.** A member's turns are the number of answers that are charged to them, and an answer is only charged to the member who asked, and never for a question that was withdrawn before its sitting's day. Closing a sitting changes nobody's turns and no question, and puts every question that isn't answered or withdrawn back in the pool.
 
 **For every mutation** (`State.rules` in src/state.stet, which are also checked as each change is saved):
-- A published paper's list, wording and names never change. The server sends each entry under its published number, with its own answer and withdrawal, and calls it not reached just if it has no answer and wasn't withdrawn before the sitting ended, going by dates. That the page shows them so is only tested.
+- A published paper's list, wording and names never change. The server sends each entry under its published number, with its own answer and withdrawal. It calls one not reached just if its paper is closed, it has no answer, and any withdrawal is recorded as coming after the sitting ended. That a withdrawal's time is recorded rightly, and that the page shows all this, are only tested.
 - Only its member can submit, reword, rank or withdraw a question, and nobody can delete one.
-- No question is added that takes its member past 300 unpublished ones (NOTES.md, open question 7), and `submit` refuses none below that for want of room.
+- No question is added that takes its member past 300 unpublished ones (NOTES.md, open question 7), and `submit` refuses none below that for want of room. The claims share that number with the code, so that it's 300 is only tested.
 - A question is put to a minister who's on the list, and no minister is ever removed. That nobody who has asked a question is removed isn't proved, but is checked on every change.
 - A question's wait never moves, and its rank only changes while it's in the pool. It's never reworded once it has been published, withdrawn once it's answered, or revived once it's withdrawn.
 - A published question is marked as withdrawn on its last paper just if it is. Only its member makes that mark, and nobody removes it. A withdrawal that's accepted has withdrawn the question.
