@@ -1,7 +1,7 @@
 // What the brief's words mean, in terms of the saved rows alone. Only proofs read this. It uses no
 // index and none of the app's functions, so that a slip in those can't change a rule as well.
 import server/private_rows { Private }
-import ./model { Entry, Place, Plan, Question, QuestionId }
+import ./model { AnswerText, Entry, Place, Plan, Question, QuestionId }
 import ./state { State }
 
 pub spec fn question(db: State, id: QuestionId) -> Question? {
@@ -80,6 +80,24 @@ pub spec fn marks_are_true(db: State) -> Bool {
 pub spec fn is_last_place(db: State, id: QuestionId, place: Place) -> Bool {
   is_printed_at(db, id, place) and every other: Place {
     if is_printed_at(db, id, other) { other.paper <= place.paper }
+  }
+}
+
+// Whether someone who quoted these words can rely on the paper: it either has them on the record,
+// or says that the answer was corrected or removed. That's so of every answer on a closed paper.
+pub spec fn bears_out(db: State, place: (Int, Int), quote: AnswerText) -> Bool {
+  answer = db.answers.row(place) else return db.removals.row(place) is not none
+  answer.corrected_on is not none
+    or (answer.text == quote
+      and (db.closings.row(place.0) is not none or answer.predates_reopening))
+}
+
+// The harm that marks are there to prevent: a true quotation coming to look like a false one.
+pub spec fn keeps_faith_with_readers(before: State, after: State) -> Bool {
+  every place: (Int, Int) {
+    every quote: AnswerText {
+      if bears_out(before, place, quote) { bears_out(after, place, quote) }
+    }
   }
 }
 

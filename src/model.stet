@@ -82,8 +82,15 @@ pub type AnswerText = Text
   where not it.is_blank() and it.char_count() <= 5_000,
     "Give the answer, in up to 5,000 characters."
 
-// `corrected_on` is only set by a change that was made after the sitting was closed.
-pub data Answer { member_id: Text, text: AnswerText, corrected_on: time.Date? = none }
+pub data Answer {
+  member_id: Text,
+  text: AnswerText,
+  corrected_on: time.Date? = none,   // the day of the latest change since it went on the record
+  predates_reopening: Bool = false,  // Its paper was closed with it, and has since been reopened.
+}
+
+// An answer that was on the record has been removed, and no other has been recorded in its place.
+pub data Removal { on: time.Date }
 
 // If it's `after_closing`, the question was withdrawn from the pool, while its paper was closed.
 pub data Withdrawal { on: time.Date, after_closing: Bool = false }

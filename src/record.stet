@@ -62,6 +62,14 @@ pub fn turns(db: State, member_id: Str) -> Int {
   db.answers.count_by(it => it.member, member_id)
 }
 
+// Whether the paper has to say so if this place's answer changes. That's true from when the paper
+// is closed with the answer on it, even if it's then reopened or the answer is removed.
+pub fn is_on_record(db: State, place: (Int, Int)) -> Bool {
+  if db.removals.has(place) { return true }
+  answer = db.answers.get(place) else return false
+  db.closings.has(place.0) or answer.predates_reopening or answer.corrected_on is not none
+}
+
 pub type Outcome = to_be_asked | answered | withdrawn | not_reached
 
 pub fn outcome(db: State, place: Place) -> Outcome {

@@ -1,4 +1,5 @@
 // What each rule in `State.rules` tests. Each is given the State from before and after a change.
+import time
 import server/private_rows { Private }
 import server/saved_state { Tx }
 import ./access
@@ -218,4 +219,57 @@ pub fn early_withdrawals_cost_no_turn(before: State, after: State) -> Bool {
     old_answer is not none
       or (after.papers.get(place.0) is some(paper) and withdrawal.on >= paper.plan.date)
   })
+}
+
+// Tests each place whose answer or note of a removal has changed.
+fn all_changed_answers(before: State, after: State, rule: fn((Int, Int)) -> Bool) -> Bool {
+  after.answers.all_changes(before.answers, (place, _, _) => rule(place))
+    and after.removals.all_changes(before.removals, (place, _, _) => rule(place))
+}
+
+pub fn answers_stay_on_record(before: State, after: State) -> Bool {
+  all_changed_answers(before, after, place => follows_closing(before, after, place))
+    and after.closings.all_changes(before.closings, (number, _, _) => {
+      after.answers.keys_in(:under(number)).all(place => follows_closing(before, after, place))
+    })
+}
+
+fn follows_closing(before: State, after: State, place: (Int, Int)) -> Bool {
+  record.is_on_record(after, place)
+    == (record.is_on_record(before, place)
+      or (after.closings.has(place.0) and after.answers.has(place)))
+}
+
+pub fn changes_are_marked(before: State, after: State) -> Bool {
+  all_changed_answers(before, after, place => {
+    (corrected_on, removed_on) = marks_at(after, place)
+    if not needs_mark(before, after, place) {
+      return (corrected_on, removed_on) == marks_at(before, place)
+    }
+
+    if after.answers.has(place) {
+      corrected_on is not none and removed_on is none
+    } else {
+      removed_on is not none
+    }
+  })
+}
+
+// A rule isn't given the time zone, so this takes the day in any.
+pub fn marks_are_dated(before: State, after: State, tx: Tx) -> Bool {
+  all_changed_answers(before, after, place => {
+    (corrected_on, removed_on) = marks_at(after, place)
+    day = corrected_on else (removed_on else return true)
+    not needs_mark(before, after, place)
+      or time.date(tx.now - 26h) <= day <= time.date(tx.now + 26h)
+  })
+}
+
+fn needs_mark(before: State, after: State, place: (Int, Int)) -> Bool {
+  record.is_on_record(before, place)
+    and after.answers.get(place)?.text != before.answers.get(place)?.text
+}
+
+fn marks_at(db: State, place: (Int, Int)) -> (time.Date?, time.Date?) {
+  (db.answers.get(place)?.corrected_on, db.removals.get(place)?.on)
 }

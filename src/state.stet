@@ -6,7 +6,8 @@ import server/saved_state
 import server/store
 import ./brief
 import ./model {
-  Answer, Closing, Hold, Minister, Paper, Person, Question, QuestionId, Sitting, Withdrawal,
+  Answer, Closing, Hold, Minister, Paper, Person, Question, QuestionId, Removal, Sitting,
+  Withdrawal,
 }
 import ./roles { Role }
 import ./rules
@@ -21,7 +22,8 @@ pub type State {
   pub papers: store.Table<Int, Paper, store.InMemory, PaperIndexes> = store.Table(),  // from 1
   pub withdrawals: store.Table<(Int, Int), Withdrawal> = store.Table(),               // by place
   pub answers: store.Table<(Int, Int), Answer, store.InMemory, AnswerIndexes> = store.Table(),
-  pub closings: store.Table<Int, Closing> = store.Table(),  // by the paper's number
+  pub removals: store.Table<(Int, Int), Removal> = store.Table(),  // by place
+  pub closings: store.Table<Int, Closing> = store.Table(),         // by the paper's number
 }
 
 pub State is store.Tables
@@ -208,11 +210,28 @@ pub State is saved_state.Stored {
     )
     proved require kept_unasked
 
+    kept_record = tx.keeps_rule(
+      "an answer goes on the record as its paper is closed, and stays there",
+      rules.answers_stay_on_record(before, after),
+    )
+    proved require kept_record
+
+    kept_corrections = tx.keeps_rule(
+      "a paper marks each change to an answer that's on the record, and no other",
+      rules.changes_are_marked(before, after),
+    )
+    proved require kept_corrections
+
+    // This isn't proved, since it rests on the time zone's file.
+    is_dated = rules.marks_are_dated(before, after, tx)
+    tx.guard_rule("an answer's mark gives the day of its latest change", is_dated)
+
     // This leaves out the tests that break a rule on purpose. Nothing else may skip a proof.
     if not tx.skips_proof {
       proved require if brief.papers_are_in_order(before) { brief.papers_are_in_order(after) }
       proved require if brief.marks_are_true(before) { brief.marks_are_true(after) }
       proved require if brief.marks_are_true(before) { is_members_mark }
+      proved require brief.keeps_faith_with_readers(before, after)
     }
   }
 
