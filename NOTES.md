@@ -26,9 +26,6 @@ The brief leaves these open. Each says what the app does until the owner decides
 8. **Should withdrawing a published question cost anything?** It costs no turn, and its place stays
    empty. So a member who has fewest turns can take a place at every sitting and withdraw it, and if
    there's only one place then nobody else is ever heard. The alternative is to charge a turn.
-9. **Should a paper say that it was reopened?** It doesn't. Until the next is published, the clerk
-   can reopen it, change or remove an answer and close it again, and no correction is shown. The
-   alternative is to print the day of each reopening.
 10. **Should a hold outlast a rewording?** No. Any change ends it, even an added space, and a member
     can also submit the same words again. The clerk still reads the list before publishing, but isn't
     told that a question was held before. The alternative is that only the clerk ends a hold.
@@ -75,6 +72,8 @@ The brief leaves these open. Each says what the app does until the owner decides
 - The clerk publishes exactly the list that they were looking at, or nothing.
 - Only the clerk publishes a paper, records an answer or closes a sitting.
 - Once the next paper is published, which questions were answered on the one before is settled.
+- An answer on the record is never changed or removed without its paper saying so, for good. An
+  answer is *on the record* once its paper has been closed with that answer on it, reopened or not.
 
 ## Other rules
 - A question is *eligible* for a sitting if it's waiting, its minister attends, the clerk isn't
@@ -87,8 +86,17 @@ The brief leaves these open. Each says what the app does until the owner decides
 - One paper is open at a time. The clerk closes it before publishing the next, so that turns are up
   to date and unreached questions can be carried forward.
 - Answers are recorded from the day of the sitting. Closing a sitting before its day calls it off.
-- The clerk can reopen the latest paper. An answer's wording can be corrected at any time, and the
-  paper says so if it's closed at the time.
+- The clerk can reopen the latest paper. An answer can be corrected at any time, and removed while
+  its paper is open. One that isn't on the record yet, even on a reopened paper, gets no mark.
+- Changing the words of an answer on the record shows "corrected on" that day, at once. Saving the
+  same words changes nothing.
+- Removing one gives the turn back. Its entry shows its outcome and "An answer was removed on" that
+  day, but not the old words. That stays even if the question is withdrawn or carried forward.
+- An answer that's recorded there again replaces the note with "corrected on" its own day, whatever
+  its words, and is on the record at once.
+- A mark gives the day of the latest change, and is shown wherever the entry is.
+- In data from an earlier release, the answers on closed papers are on the record, and so is any
+  that's already marked.
 - If a sitting is called off and then reinstated by reopening it, a question that was withdrawn
   before its day is shown as withdrawn, and not as not reached.
 - Rewording a question ends the clerk's hold.

@@ -1,13 +1,15 @@
 // What a paper says once an answer that's on the record has been changed or removed.
 import calls { Edit, Seen }
 import test_tabs { css, open_tab }
-import server/scenarios { TestClient, anonymous, wait }
+import server/scenarios { TestClient, anonymous, kill, start, wait }
 import ./account { joined }
-import ./chamber { ask, close_paper, open_chamber, publish, set_up }
+import ./archive
+import ./chamber { ask, close_paper, march, open_chamber, publish, published, set_up, withdraw }
 import ./main { play }
 import ./model { AnswerText, Place }
 import ./papers { ShownEntry }
 import ./proceedings
+import ./questions
 
 with scenarios
 
@@ -50,6 +52,14 @@ fn answers_at(address: Str) -> List<Text> {
   open_tab(address, browser: "visitor").texts(css(".answer p"))
 }
 
+// What a visitor is told there about a question that has no answer.
+fn result_at(address: Str, number: Int) -> List<Text> {
+  open_tab(address, browser: "visitor")
+    .texts(css(".entries > li:nth-child({number}) :is(.result > span, .removal)"))
+}
+
+fn turns_of(member: TestClient) -> Int { member.send(Server.questions.desk()).turns }
+
 test "an answer that's corrected on a reopened paper is marked at once, wherever it's shown"
     with test_tabs {
   play(() => {
@@ -76,7 +86,7 @@ test "an answer that's corrected on a reopened paper is marked at once, wherever
 
 test "removing an answer and recording it again doesn't shed its mark" with test_tabs {
   play(() => {
-    (clerk, _) = begin_sitting()
+    (clerk, ben) = begin_sitting()
     record_answer(clerk, second, "Ten")
     close_paper(clerk, 1)
     wait(24h)
@@ -85,9 +95,81 @@ test "removing an answer and recording it again doesn't shed its mark" with test
     wait(24h)
     reopen_paper(clerk)
     remove(clerk, second)
+    expect result_at("/", 2) == ["To be asked", "An answer was removed on Mar 5, 2027"]
+    expect entry(second).answer is none and turns_of(ben) == 0
+    expect anonymous().send(Server.archive.search("twelve", 1)).total == 0
 
     wait(24h)
     record_answer(clerk, second, "Twelve")
     expect answers_at("/") == ["Hal answered (corrected on Mar 6, 2027)", "Twelve"]
+    expect result_at("/", 2).is_empty() and turns_of(ben) == 1
+
+    remove(clerk, second)
+    expect result_at("/", 2) == ["To be asked", "An answer was removed on Mar 6, 2027"]
+  })
+}
+
+test "a removal stays on its paper when the question is carried forward and answered"
+    with test_tabs {
+  play(() => {
+    (clerk, ben) = begin_sitting()
+    for place in [first, second] { record_answer(clerk, place, "Yes") }
+    close_paper(clerk, 1)
+    wait(24h)
+    reopen_paper(clerk)
+    remove(clerk, second)
+    close_paper(clerk, 1)
+
+    publish(clerk, set_up(clerk, day: 10))
+    expect published(2) == ["Wards"]
+    wait(24h * 6)
+    record_answer(clerk, Place { paper: 2, number: 1 }, "Soon")
+    for address in ["/papers/1", "/papers?search=wards"] {
+      expect result_at(address, 2) == [
+        "Not reached",
+        "Carried forward to paper 2, question 1",
+        "An answer was removed on Mar 4, 2027",
+      ]
+    }
+
+    expect answers_at("/papers/2") == ["Hal answered", "Soon"]
+    expect result_at("/papers/2", 1).is_empty() and turns_of(ben) == 1
+  })
+}
+
+test "a removal stays on its paper when the question is withdrawn" with test_tabs {
+  play(() => {
+    (clerk, ben) = begin_sitting()
+    record_answer(clerk, second, "Ten")
+    close_paper(clerk, 1)
+    reopen_paper(clerk)
+    remove(clerk, second)
+    wait(24h)
+    withdraw(ben, "Wards")
+    close_paper(clerk, 1)
+    expect result_at("/", 2)
+      == ["Withdrawn", "By the member, on Mar 4, 2027", "An answer was removed on Mar 3, 2027"]
+  })
+}
+
+test "a first answer on a reopened paper goes on the record at the next closing, for good" {
+  play(() => {
+    (clerk, _) = begin_sitting()
+    record_answer(clerk, first, "Yes")
+    close_paper(clerk, 1)
+    wait(24h)
+    reopen_paper(clerk)
+    record_answer(clerk, second, "Sixx")
+    reopen_paper(clerk)  // A second press finds it open, and so puts nothing on the record.
+    correct(clerk, second, "Six")
+    close_paper(clerk, 1)
+    expect [first, second].map(place => entry(place).answer?.corrected_on) == [none, none]
+
+    wait(24h)
+    kill()
+    start([])
+    reopen_paper(clerk)
+    correct(clerk, second, "Seven")
+    expect [first, second].map(place => entry(place).answer?.corrected_on) == [none, march(5)]
   })
 }

@@ -13,6 +13,7 @@ pub data ShownEntry {
   printed: Printed,
   outcome: Outcome,
   answer: ShownAnswer?,
+  answer_removed_on: time.Date?,
   withdrawn_on: time.Date?,
   carried_from: Place?,
   carried_to: Place?,
@@ -70,6 +71,7 @@ pub fn shown_entry(db: State, place: Place, entry: Entry) -> ShownEntry {
     outcome: record.outcome(db, place),
     answer: db.answers.get(place.key())
       .map(it => ShownAnswer { text: it.text, corrected_on: it.corrected_on }),
+    answer_removed_on: db.removals.get(place.key())?.on,
     withdrawn_on: db.withdrawals.get(place.key())?.on,
     carried_from: places.last_where(other => other.paper < place.paper),
     carried_to: places.first_where(other => other.paper > place.paper),
@@ -79,6 +81,8 @@ pub fn shown_entry(db: State, place: Place, entry: Entry) -> ShownEntry {
 spec fn shows_what_happened(db: State, shown: ShownEntry) -> Bool {
   place = (shown.place.paper, shown.place.number)
   shown.answer?.text == db.answers.row(place)?.text
+    and shown.answer?.corrected_on == db.answers.row(place)?.corrected_on
+    and shown.answer_removed_on == db.removals.row(place)?.on
     and shown.withdrawn_on == db.withdrawals.row(place)?.on
     and (shown.outcome is :answered) == (db.answers.row(place) is not none)
     and (db.papers.row(place.0) is none

@@ -3,7 +3,7 @@ import calls { Edit, Seen }
 import time
 import server/backend { Now, ServerZone, Staff }
 import ./brief
-import ./model { Answer, AnswerText, Closing, Place, Question, QuestionId }
+import ./model { Answer, AnswerText, Closing, Place, Question, QuestionId, Removal }
 import ./papers { ShownPaper }
 import ./record
 import ./sittings
@@ -40,14 +40,25 @@ export mutation add_answer(
     db.answers.row(place.key())?.text == text
       and db.answers.differs_only_at((old db).answers, place.key())
       and (old db).answers.row(place.key()) is none
+      and db.answers.row(place.key())?.corrected_on == mark_due(old db, place, now, zone)
   }
 
   entry = record.entry_at(db, place.key()) else fail calls.not_found("There's no such question.")
-  if answer_refusal(db, place, sittings.today(now, zone)) is some(reason) {
-    fail calls.invalid(reason)
-  }
+  today = sittings.today(now, zone)
+  if answer_refusal(db, place, today) is some(reason) { fail calls.invalid(reason) }
+  save_answer(edit db, place, Answer { member_id: entry.question_id.0, text }, today)
+}
 
-  db.answers.put(place.key(), Answer { member_id: entry.question_id.0, text })
+// The day that a change to this place's answer has to be marked with, if it has to be marked.
+spec fn mark_due(db: State, place: Place, now: Moment, zone: ServerZone) -> time.Date? {
+  if record.is_on_record(db, place.key()) { zone.to_local(now).date } else { none }
+}
+
+// If the place is on the record, these words are a correction, even after a removal.
+fn save_answer(edit db: State, place: Place, answer: Answer, today: time.Date) {
+  corrected_on = if record.is_on_record(db, place.key()) { some(today) } else { none }
+  db.answers.put(place.key(), Answer { ..answer, corrected_on })
+  db.removals.remove(place.key())
 }
 
 // Returns why an answer can't be added at this place, or none if it can.
@@ -76,20 +87,44 @@ export mutation correct_answer(
   place: Place,
   change: Edit<AnswerText>,
 ) -> AnswerText {
-  var answer = find_answer(db, place)
-  text = change.over(answer.text)
-  if text != answer.text and record.open_paper(db) != place.paper {
-    answer.corrected_on = sittings.today(now, zone)
+  claim if succeeds {
+    db.answers.row(place.key())?.text == result
+      and if (old db).answers.row(place.key())?.text == result {
+        identical(db, old db)
+      } else {
+        db.answers.row(place.key())?.corrected_on == mark_due(old db, place, now, zone)
+      }
   }
 
-  db.answers.put(place.key(), Answer { ..answer, text })
+  answer = find_answer(db, place)
+  text = change.over(answer.text)
+  if text != answer.text {
+    save_answer(edit db, place, Answer { ..answer, text }, sittings.today(now, zone))
+  }
+
   text
 }
 
 // For an answer that was recorded by mistake. The member gets their turn back.
-export mutation remove_answer(_clerk: Staff, edit db: State, place: Place, seen: Seen<AnswerText>) {
+export mutation remove_answer(
+  _clerk: Staff,
+  edit db: State,
+  now: Now,
+  zone: ServerZone,
+  place: Place,
+  seen: Seen<AnswerText>,
+) {
+  claim if succeeds {
+    db.answers.row(place.key()) is none
+      and db.removals.row(place.key())?.on == mark_due(old db, place, now, zone)
+  }
+
   seen.check_unchanged(find_answer(db, place).text)
   if record.open_paper(db) != place.paper { fail calls.invalid(closed_message) }
+  if record.is_on_record(db, place.key()) {
+    db.removals.put(place.key(), Removal { on: sittings.today(now, zone) })
+  }
+
   db.answers.remove(place.key())
 }
 
@@ -126,7 +161,18 @@ export mutation close(
 }
 
 export mutation reopen(_clerk: Staff, edit db: State, number: Int) {
+  claim every place: (Int, Int) {
+    record.is_on_record(db, place) == record.is_on_record(old db, place)
+  }
+
   if number != db.papers.size() { fail calls.invalid("Only the latest paper can be reopened.") }
+  if not db.closings.has(number) { return }
+
+  // It was the closing that put these on the record, and they have to stay there without it.
+  for place in db.answers.keys_in(:under(number)) {
+    _ = db.answers.update(place, answer => { answer.predates_reopening = true })
+  }
+
   db.closings.remove(number)
 }
 

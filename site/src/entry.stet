@@ -12,6 +12,9 @@ pub view EntryRow(entry: ShownEntry, children: view(), ...li) {
         <p class="byline">"Carried forward from " <PlaceLink place={place}/></p>
       }
       <Result entry={entry}/>
+      if entry.answer_removed_on is some(day) {
+        <p class="byline removal">"An answer was removed on {locale.date(day)}"</p>
+      }
       children()
     </PrintedQuestion>
   </li>
@@ -43,6 +46,9 @@ view Result(entry: ShownEntry) {
       <span class="badge">"Withdrawn"</span>
       <span class="byline">"By the member, on {locale.date(day)}"</span>
     </p>
+  } else if entry.answer_removed_on is not none {
+    // This usually goes without saying, but not once there has been an answer.
+    <p class="row result"><span class="badge">"To be asked"</span></p>
   }
 }
 
