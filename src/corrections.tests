@@ -1,6 +1,8 @@
 // What a paper says once an answer that's on the record has been changed or removed.
 import calls { Edit, Seen }
+import random
 import test_tabs { css, open_tab }
+import time
 import server/scenarios { TestClient, anonymous, kill, start, wait }
 import ./account { joined }
 import ./archive
@@ -171,5 +173,84 @@ test "a first answer on a reopened paper goes on the record at the next closing,
     reopen_paper(clerk)
     correct(clerk, second, "Seven")
     expect [first, second].map(place => entry(place).answer?.corrected_on) == [none, march(5)]
+  })
+}
+
+test "the clerk is told which changes the paper will mark, and then sees the mark" with test_tabs {
+  play(() => {
+    (clerk, _) = begin_sitting()
+    record_answer(clerk, first, "Yes")
+    close_paper(clerk, 1)
+    reopen_paper(clerk)
+    record_answer(clerk, second, "Ten")
+
+    office = clerk.open_tab("/sittings/record/1")
+    for number in [1, 2] {
+      office.click("Correct answer {number}")
+      expect office.has_text(css("dialog"), "say that it was corrected") == (number == 1)
+      office.click("Cancel")
+      office.click("Remove answer {number}")
+      expect office.has_text(css("dialog"), "say that it was removed") == (number == 1)
+      office.click("Remove it")
+    }
+
+    expect office.texts(css("#q1 .removal")) == ["An answer was removed on Mar 3, 2027"]
+    expect office.count(css("#q2 .removal")) == 0
+  })
+}
+
+// One place on the paper, as a clerk would keep it by hand.
+data Line { words: AnswerText? = none, is_on_record: Bool = false, changed_on: time.Date? = none }
+
+test "after any run of changes and reopenings, the marks are those that a clerk would make by hand" {
+  set_time_limit(2m)
+  var rng = random.new(each(0..12))
+  play(() => {
+    (clerk, ben) = begin_sitting()
+    places = [first, second]
+    var lines = [Line {}, Line {}], is_closed = false, day = 3
+    for _ in 0..40 {
+      at = rng.below(2)
+      words: AnswerText = if rng.below(2) == 0 { "Yes" } else { "No" }
+      was = copy lines[at].words
+      match rng.below(8) {
+        0 => if not is_closed {
+          close_paper(clerk, 1)
+          is_closed = true
+          for edit line in lines {
+            if line.words is not none { line.is_on_record = true }
+          }
+        }
+        1 | 2 => {
+          reopen_paper(clerk)
+          is_closed = false
+        }
+        3 => {
+          wait(24h)
+          day += 1
+        }
+        4 => if was is not none and not is_closed {
+          remove(clerk, places[at])
+          lines[at].words = none
+        }
+        else => if was is not none {
+          correct(clerk, places[at], words)
+          lines[at].words = words
+        } else if not is_closed {
+          record_answer(clerk, places[at], words)
+          lines[at].words = words
+        }
+      }
+
+      if lines[at].is_on_record and lines[at].words != was { lines[at].changed_on = march(day) }
+      for number, line in lines {
+        shown = entry(places[number])
+        expect shown.answer?.text == line.words
+        expect (shown.answer?.corrected_on, shown.answer_removed_on)
+          == if line.words is none { (none, line.changed_on) } else { (line.changed_on, none) }
+      }
+
+      expect turns_of(ben) == if lines[1].words is none { 0 } else { 1 }
+    }
   })
 }

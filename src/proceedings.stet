@@ -12,6 +12,7 @@ import ./state { State }
 pub data Minutes {
   paper: ShownPaper,
   answerable: List<Place>,
+  on_record: List<Place>,
   unanswered: List<Int>,
   is_early: Bool,  // The sitting's day hasn't come.
 }
@@ -21,6 +22,7 @@ export query minutes(_clerk: Staff, db: State, now: Now, zone: ServerZone, numbe
   places = paper.entries.map(entry => entry.place)
   Minutes {
     answerable: places.filter(place => answer_refusal(db, place, today) is none),
+    on_record: places.filter(place => record.is_on_record(db, place.key())),
     unanswered: record.unanswered(db, number),
     is_early: today < paper.date,
     paper,

@@ -37,7 +37,12 @@ view RecordScreen(number: Int) at "/sittings/record/{number}" in Shell {
     for entry in @paper.entries {
       <EntryRow entry={entry} id="q{entry.place.number}">
         if entry.answer is some(answer) {
-          <AnswerButtons place={entry.place} text={answer.text} is_open={@is_open}/>
+          <AnswerButtons
+            place={entry.place}
+            text={answer.text}
+            is_open={@is_open}
+            is_on_record={@minutes.on_record.has(entry.place)}
+          />
         } else if @minutes.answerable.has(entry.place) {
           <AnswerForm place={entry.place} was_withdrawn={entry.outcome is :withdrawn}/>
         }
@@ -92,14 +97,18 @@ view AnswerForm(place: Place, was_withdrawn: Bool) {
   </form>
 }
 
-view AnswerButtons(place: Place, text: AnswerText, is_open: Bool) {
+view AnswerButtons(place: Place, text: AnswerText, is_open: Bool, is_on_record: Bool) {
   live decision = calls.deciding_on(text)
   var is_editing = false
 
   action remove() {
     skip if running
 
-    detail = "Its text is deleted, and the member gets their turn back."
+    var detail = "Its text is deleted, and the member gets their turn back."
+    if is_on_record {
+      detail += " It's on the record, so the paper will say that it was removed."
+    }
+
     if await dialog.confirm(
       "Remove answer {place.number}?",
       detail,
@@ -125,11 +134,16 @@ view AnswerButtons(place: Place, text: AnswerText, is_open: Bool) {
     }
   </footer>
   if @is_editing {
-    <AnswerEditor place={place} text={text} on.close={@is_editing = false}/>
+    <AnswerEditor
+      place={place}
+      text={text}
+      is_on_record={is_on_record}
+      on.close={@is_editing = false}
+    />
   }
 }
 
-view AnswerEditor(place: Place, text: AnswerText, on.close) {
+view AnswerEditor(place: Place, text: AnswerText, is_on_record: Bool, on.close) {
   var draft = Draft.of(text)
 
   <FormDialog title="Correct the answer to question {place.number}" on.close={on.close()}>
@@ -142,6 +156,9 @@ view AnswerEditor(place: Place, text: AnswerText, on.close) {
       }
     >
       <div><label>"Answer" <textarea value={edit @draft} rows="6" required></textarea></label></div>
+      if is_on_record {
+        <p class="muted">"It's on the record, so the paper will say that it was corrected."</p>
+      }
       <FormButtons submit="Save" on.cancel={on.close()}/>
     </form>
   </FormDialog>
