@@ -141,6 +141,15 @@ pub spec fn is_eligible(db: State, plan: Plan, id: QuestionId) -> Bool {
     and not person.has_left
 }
 
+// The harm that a hold is there to prevent: what the clerk kept back getting onto any list.
+pub spec fn frees_no_held_question(before: State, after: State) -> Bool {
+  every id: QuestionId {
+    every plan: Plan {
+      if before.holds.row(id) is not none { not is_eligible(after, plan, id) }
+    }
+  }
+}
+
 // Whether `since` is when the member submitted their oldest eligible question.
 pub spec fn is_start_of_wait(db: State, plan: Plan, member_id: Text, since: Moment) -> Bool {
   (any id: QuestionId {

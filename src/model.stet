@@ -48,8 +48,9 @@ pub data Question { wording: Wording, submitted_at: Moment, rank: Int, is_withdr
 pub type Reason = Text
   where not it.is_blank() and it.char_count() <= 500, "Give a reason of up to 500 characters."
 
-// The clerk is keeping a question off the paper.
-pub data Hold { reason: Reason }
+// The clerk is keeping a question off the paper. If it `is_reworded`, its member has changed it
+// since.
+pub data Hold { reason: Reason, is_reworded: Bool = false }
 
 // ## Sittings
 

@@ -6,7 +6,7 @@ import ./access
 import ./allowance
 import ./brief
 import ./fairness
-import ./model { Entry, Paper, Question }
+import ./model { Entry, Paper, QuestionId }
 import ./record
 import ./roles { Role }
 import ./state { State }
@@ -33,7 +33,7 @@ pub fn clerk_keeps_sittings(before: State, after: State, tx: Tx) -> Bool {
 // ## Questions
 
 // Only `State.rules` may reach this (see main.stet).
-fn inside(row: Private<Question>?) -> Question? {
+fn inside<T: Copy>(row: Private<T>?) -> T? {
   stored = try row
   stored.read(private_rows.read_as(stored.owner))
 }
@@ -103,17 +103,26 @@ pub fn only_waiting_questions_move(before: State, after: State) -> Bool {
 }
 
 pub fn clerk_makes_holds(before: State, after: State, tx: Tx) -> Bool {
-  after.holds.all_changes(before.holds, (id, _, stored) => match stored {
-    some(hold) => is_clerk(tx) and hold.owner == id.0
-    none => is_clerk(tx) or id.0 == tx.user_id
+  after.holds.all_changes(before.holds, (id, old_row, new_row) => {
+    (new_row is none or new_row?.owner == id.0)
+      and (is_clerk(tx) or inside(new_row)?.reason == inside(old_row)?.reason)
   })
 }
 
-pub fn only_rewording_ends_holds(before: State, after: State, tx: Tx) -> Bool {
-  after.holds.all_changes(before.holds, (id, _, _) => {
-    is_clerk(tx)
-      or inside(after.questions.get(id))?.wording != inside(before.questions.get(id))?.wording
-  })
+pub fn holds_show_rewordings(before: State, after: State, tx: Tx) -> Bool {
+  after.holds.all_changes(before.holds, (id, _, _) => shows_rewording(before, after, tx, id))
+    and after.questions.all_changes(
+      before.questions,
+      (id, _, _) => shows_rewording(before, after, tx, id),
+    )
+}
+
+fn shows_rewording(before: State, after: State, tx: Tx, id: QuestionId) -> Bool {
+  hold = inside(after.holds.get(id)) else return true
+  was = inside(before.questions.get(id)) else return true
+  if inside(after.questions.get(id))?.wording != was.wording { return hold.is_reworded }
+  hold.is_reworded == inside(before.holds.get(id))?.is_reworded
+    or (is_clerk(tx) and not hold.is_reworded)
 }
 
 pub fn members_withdraw(before: State, after: State, tx: Tx) -> Bool {

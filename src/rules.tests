@@ -5,7 +5,7 @@ import server/private_rows { Private }
 import server/saved_state
 import ./model {
   Answer, Closing, Entry, Hold, Minister, Paper, Person, Places, Plan, Post, Printed, Profile,
-  Question, QuestionId, Removal, Sitting, Withdrawal, Wording,
+  Question, QuestionId, Reason, Removal, Sitting, Withdrawal, Wording,
 }
 
 fn member(name: Str) -> Person { Person { profile: Profile { name }, role: :member } }
@@ -184,21 +184,42 @@ test "a question keeps its rank while it's out of the pool" {
   expect anns_broken_rule(db, 1, Question { ..beds, rank: 9 }) is none
 }
 
-test "a member only ends a hold by rewording the question" {
-  var before = chamber()
-  before.holds.put(("ann", 1), Private("ann", Hold { reason: "Too long." }))
-  saved = each(reworded, beds, Question { ..beds, rank: 9 })
-  broken = broken_rule(before, "ann", db => {
-    put_question(edit db, ("ann", 1), saved)
-    db.holds.remove(("ann", 1))
-  })
-
-  expect broken
-    == if saved == reworded { none } else { "a member only ends a hold by rewording the question" }
+fn put_hold(edit db: State, is_reworded: Bool = false, reason: Reason = "Too long.") {
+  db.holds.put(("ann", 1), Private("ann", Hold { reason, is_reworded }))
 }
 
-test "only the clerk holds a question, and only they or its member end that" {
-  rule = "only the clerk holds a question, and only they or its member end that"
+test "a member can't end a hold or change its reason, even by rewording the question" {
+  var before = chamber()
+  put_hold(edit before)
+  (saved, is_removed) = (each(reworded, beds, Question { ..beds, rank: 9 }), each(true, false))
+  broken = broken_rule(before, "ann", db => {
+    put_question(edit db, ("ann", 1), saved)
+    put_hold(edit db, is_reworded: true, reason: "It's fine.")
+    if is_removed { db.holds.remove(("ann", 1)) }
+  })
+
+  expect broken == "only the clerk holds a question, changes the reason or ends the hold"
+}
+
+test "a hold shows that its question was reworded, until the clerk rules again" {
+  rule = "a hold shows that its question was reworded, until the clerk rules again"
+  var before = chamber()
+  put_hold(edit before)
+  expect anns_broken_rule(before, 1, reworded) == rule
+  expect broken_rule(before, each("ann", "clerk"), db => put_hold(edit db, is_reworded: true))
+    == rule
+  expect broken_rule(before, "ann", db => {
+    put_question(edit db, ("ann", 1), reworded)
+    put_hold(edit db, is_reworded: true)
+  }) is none
+
+  put_hold(edit before, is_reworded: true)
+  expect broken_rule(before, "ann", db => put_hold(edit db)) == rule
+  expect broken_rule(before, "clerk", db => put_hold(edit db)) is none
+}
+
+test "only the clerk holds a question, changes the reason or ends the hold" {
+  rule = "only the clerk holds a question, changes the reason or ends the hold"
   id: QuestionId = ("ann", 1)
   hold = Private("ann", Hold { reason: "Too long." })
   var before = chamber()
@@ -207,7 +228,7 @@ test "only the clerk holds a question, and only they or its member end that" {
   expect broken_rule(before, each("ann", "bo"), db => db.holds.put(id, hold)) == rule
   before.holds.put(id, hold)
   expect broken_rule(before, "clerk", db => db.holds.remove(id)) is none
-  expect broken_rule(before, "bo", db => db.holds.remove(id)) == rule
+  expect broken_rule(before, each("ann", "bo"), db => db.holds.remove(id)) == rule
 }
 
 test "a published paper never changes" {

@@ -131,16 +131,16 @@ pub State is saved_state.Stored {
     proved require kept_ranks
 
     kept_holds = tx.keeps_rule(
-      "only the clerk holds a question, and only they or its member end that",
+      "only the clerk holds a question, changes the reason or ends the hold",
       rules.clerk_makes_holds(before, after, tx),
     )
     proved require kept_holds
 
-    kept_held = tx.keeps_rule(
-      "a member only ends a hold by rewording the question",
-      rules.only_rewording_ends_holds(before, after, tx),
+    kept_rewordings = tx.keeps_rule(
+      "a hold shows that its question was reworded, until the clerk rules again",
+      rules.holds_show_rewordings(before, after, tx),
     )
-    proved require kept_held
+    proved require kept_rewordings
 
     // This is proved below, since that takes a fact about all of the rows.
     is_members_mark = rules.members_withdraw(before, after, tx)
@@ -232,6 +232,7 @@ pub State is saved_state.Stored {
       proved require if brief.marks_are_true(before) { brief.marks_are_true(after) }
       proved require if brief.marks_are_true(before) { is_members_mark }
       proved require brief.keeps_faith_with_readers(before, after)
+      proved require if tx.role < Role.clerk.rank() { brief.frees_no_held_question(before, after) }
     }
   }
 
