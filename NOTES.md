@@ -26,9 +26,6 @@ The brief leaves these open. Each says what the app does until the owner decides
 8. **Should withdrawing a published question cost anything?** It costs no turn, and its place stays
    empty. So a member who has fewest turns can take a place at every sitting and withdraw it, and if
    there's only one place then nobody else is ever heard. The alternative is to charge a turn.
-10. **Should a hold outlast a rewording?** No. Any change ends it, even an added space, and a member
-    can also submit the same words again. The clerk still reads the list before publishing, but isn't
-    told that a question was held before. The alternative is that only the clerk ends a hold.
 11. **May there be more than one clerk?** Yes, for a handover, though the brief has one. A member
     who's made a clerk sees everyone's questions, and can be made a member again. If two clerks work
     at once, Release ends whichever hold a question has by then, even a newer one.
@@ -52,8 +49,8 @@ The brief leaves these open. Each says what the app does until the owner decides
 - Nobody's question is lost, and one that was answered or withdrawn is never listed again.
 
 ### Privacy
-- Members can't see each other's unpublished questions, how many there are, or why one is held. Nor
-  can visitors.
+- Members can't see each other's unpublished questions, or how many there are. Nor can visitors.
+- Nobody but its member and the clerk can tell that a question is held or reworded, or why.
 - Only its member can submit, reword, rank or withdraw a question.
 
 ### A question
@@ -62,7 +59,7 @@ The brief leaves these open. Each says what the app does until the owner decides
 - Once it has been published it can't be reworded, even if it's carried forward.
 - Withdrawing it is final, and can't be done once its answer is recorded. If it has been published,
   its last paper is marked to say so.
-- Its member can only end the clerk's hold by rewording it.
+- Only the clerk ends a hold.
 
 ### The record
 - A paper prints each question's own words, member and minister, and names just the ministers who
@@ -99,7 +96,11 @@ The brief leaves these open. Each says what the app does until the owner decides
   that's already marked.
 - If a sitting is called off and then reinstated by reopening it, a question that was withdrawn
   before its day is shown as withdrawn, and not as not reached.
-- Rewording a question ends the clerk's hold.
+- A held question whose subject, text or minister is changed stays held, with its reason, rank and
+  wait. Its member sees that it's waiting for the clerk to look again, and the pool shows "Held,
+  reworded", even if it's changed back. Saving the same wording isn't a rewording.
+- The clerk can release a reworded question, or hold it again with a reason, which makes it plain
+  "Held".
 - A member can withdraw a question until its answer is recorded. Nobody else gets its place. If it's
   withdrawn on or after the sitting's day the clerk can still record that it was answered, so that
   nobody saves a turn by withdrawing a question that they've asked.

@@ -4,7 +4,7 @@ import calls
 import server/backend { Staff, User }
 import server/private_rows { Private }
 import ./brief
-import ./model { Question, QuestionId }
+import ./model { Hold, Question, QuestionId }
 import ./roles { Role }
 import ./state { State }
 
@@ -86,9 +86,9 @@ pub fn any_question(db: State, clerk: Staff, id: QuestionId) -> Question {
   one_question(db, User.of_staff(clerk), id)
 }
 
-pub fn hold_reason(db: State, user: User, id: QuestionId) -> Text? {
+pub fn hold(db: State, user: User, id: QuestionId) -> Hold? {
   stored = try db.holds.get(id)
-  Text((try open(user, stored)).reason)
+  open(user, stored) else panic("a hold is filed under its member")
 }
 
 fn one_question(db: State, user: User, id: QuestionId) -> Question {

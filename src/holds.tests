@@ -1,5 +1,6 @@
 // A hold lasts until the clerk ends it, whatever its member does.
 import calls { Edit, Seen }
+import test_tabs { css }
 import server/scenarios { TestClient, wait }
 import ./account { joined }
 import ./chamber { ask, health, open_chamber, own, proposed, set_up, transport, wording }
@@ -47,5 +48,49 @@ test "a held question stays off the list when its text, its subject or its minis
     reword_to(ann, new)
     expect proposed(clerk, set_up(clerk)) == ["Beds"]
     expect own(ann, new.subject).hold_reason == "Names a person"
+  })
+}
+
+test "a reworded question waits for the clerk, who can hold it again" with test_tabs {
+  play(() => {
+    (clerk, ann, _) = hold_doctor()
+    (office, desk) = (clerk.open_tab("/pool"), ann.open_tab("/questions", browser: "ann"))
+    expect not office.is_visible("Hold Doctor")
+    desk.click("Reword Doctor")
+    desk.type("Question", spaced.text)
+    desk.click("Save")
+    expect desk.texts(css(".ranking .alert p")) == [
+      "Held by the clerk: Names a person",
+      "You've reworded it, and it's waiting for the clerk to look again.",
+    ]
+
+    office.reload()
+    expect office.texts(css("tbody .badge")) == ["Held, reworded", "Waiting"]
+    office.click("Hold Doctor")
+    office.type(css("dialog textarea"), "Still names a person")
+    office.click("Hold it")
+    expect office.texts(css("tbody .badge")) == ["Held", "Waiting"]
+    desk.reload()
+    expect desk.texts(css(".ranking .alert p"))
+      == ["Held by the clerk: Still names a person", "If you reword it, the clerk will look again."]
+  })
+}
+
+test "only a change of wording is a rewording, and it moves neither the rank nor the wait" {
+  play(() => {
+    (clerk, ann, _) = hold_doctor()
+    ask(ann, "Nurses")
+    ann.send(Server.questions.move(1, none))
+    reword_to(ann, wording("Doctor"))
+    before = pooled(clerk)
+    expect before.status is :held and before.choice == 2
+
+    // Going back to the words that were held doesn't undo it.
+    for new in [spaced, spaced, wording("Doctor")] {
+      reword_to(ann, new)
+      expect pooled(clerk).status is :held_reworded
+    }
+
+    expect pooled(clerk) == PoolQuestion { ..before, status: :held_reworded }
   })
 }

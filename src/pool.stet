@@ -10,7 +10,7 @@ import ./people
 import ./record
 import ./state { State }
 
-pub type Status = waiting | carried | held | member_left | office_retired
+pub type Status = waiting | carried | held | held_reworded | member_left | office_retired
 
 pub data PoolQuestion {
   entry: Entry,
@@ -22,15 +22,21 @@ pub data PoolQuestion {
 
 export query list(clerk: Staff, db: State) -> List<PoolQuestion> {
   waiting = waiting_questions(db, clerk)
-  waiting.map(filed => PoolQuestion {
-    entry: entry_for(db, filed),
-    choice: waiting.count(it => it.id.0 == filed.id.0 and it.question.rank <= filed.question.rank),
-    submitted_at: filed.question.submitted_at,
-    status: status_of(db, filed),
-    hold_reason: access.hold_reason(db, User.of_staff(clerk), filed.id),
+  waiting.map(filed => {
+    held = access.hold(db, User.of_staff(clerk), filed.id)
+    PoolQuestion {
+      entry: entry_for(db, filed),
+      choice: waiting.count(
+        it => it.id.0 == filed.id.0 and it.question.rank <= filed.question.rank
+      ),
+      submitted_at: filed.question.submitted_at,
+      status: status_of(db, filed, held),
+      hold_reason: held.map(it => Text(it.reason)),
+    }
   })
 }
 
+// If it's already held, this is a fresh ruling on the words that it has now.
 export mutation hold(clerk: Staff, edit db: State, seen: Seen<Entry>, reason: Reason) {
   id = seen.value.question_id
   question = access.any_question(db, clerk, id)
@@ -84,8 +90,11 @@ pub fn entry_for(db: State, filed: Filed) -> Entry {
   Entry { question_id: filed.id, printed }
 }
 
-fn status_of(db: State, filed: Filed) -> Status {
-  if db.holds.has(filed.id) { return :held }
+fn status_of(db: State, filed: Filed, held: Hold?) -> Status {
+  if held is some(it) {
+    return if it.is_reworded { :held_reworded } else { :held }
+  }
+
   if not people.find(db, filed.id.0).is_serving_member() { return :member_left }
   if ministers.find(db, filed.question.wording.minister_id).is_retired { return :office_retired }
   if record.places_of(db, filed.id).is_empty() { :waiting } else { :carried }

@@ -38,8 +38,7 @@ test "the pool has each waiting question, with its member's rank and its status"
   })
 }
 
-test "a held question gives way to the member's next, until it's reworded or released"
-    with test_tabs {
+test "a held question gives way to the member's next, until it's released" with test_tabs {
   play(() => {
     (clerk, ann) = (open_chamber(), joined("ann"))
     for subject in ["Beds", "Nurses"] { ask(ann, subject) }
@@ -55,14 +54,12 @@ test "a held question gives way to the member's next, until it's reworded or rel
     // Saving the same words isn't a rewording.
     _ = ann.send(Server.questions.reword(1, Edit.of(wording("Beds"), wording("Beds"))))
     expect proposed(clerk, sitting) == ["Nurses"]
-    if each(true, false) {
-      _ = ann.send(Server.questions.reword(1, Edit.of(wording("Beds"), wording("Wards"))))
-      expect proposed(clerk, sitting) == ["Wards"] and own(ann, "Wards").hold_reason is none
-    } else {
-      office.visit("/pool")
-      office.click("Release Beds")
-      expect proposed(clerk, sitting) == ["Beds"]
-    }
+    new = wording(each("Beds", "Wards"))
+    _ = ann.send(Server.questions.reword(1, Edit.of(wording("Beds"), new)))
+    expect proposed(clerk, sitting) == ["Nurses"]
+    office.visit("/pool")
+    office.click("Release {new.subject}")
+    expect proposed(clerk, sitting) == [new.subject] and own(ann, new.subject).hold_reason is none
   })
 }
 

@@ -8,7 +8,7 @@ import ./allowance
 import ./brief
 import ./ministers
 import ./ministers { ListedMinister }
-import ./model { Place, Question, QuestionId, Withdrawal, Wording }
+import ./model { Hold, Place, Question, QuestionId, Withdrawal, Wording }
 import ./ranking
 import ./record { Standing }
 import ./roles { Role }
@@ -24,6 +24,7 @@ pub data OwnQuestion {
   submitted_at: Moment,
   last_place: Place?,
   hold_reason: Text?,
+  awaits_clerk: Bool,  // It's held, and has been reworded since the clerk ruled.
   is_office_retired: Bool,
   may_reword: Bool,
 }
@@ -53,12 +54,14 @@ fn describe(db: State, user: User, filed: Filed) -> OwnQuestion {
   Filed { id, question } = filed
   minister =
     db.ministers.get(question.wording.minister_id) else panic("no minister is ever removed")
+  hold = access.hold(db, user, id)
   OwnQuestion {
     version: version_of(db, id, question),
     office: minister.post.office,
     submitted_at: question.submitted_at,
     last_place: record.last_place(db, id),
-    hold_reason: access.hold_reason(db, user, id),
+    hold_reason: hold.map(it => Text(it.reason)),
+    awaits_clerk: hold?.is_reworded == true,
     is_office_retired: minister.is_retired,
     may_reword: reword_refusal(db, id, question) is none,
   }
@@ -130,12 +133,16 @@ fn allowance_used(db: State, user: User, now: Moment) -> Size {
 }
 
 export mutation reword(user: User, edit db: State, serial: Int, change: Edit<Wording>) -> Wording {
+  id: QuestionId = (user.id, serial)
   saved = access.own_question(db, user, serial)
-  if reword_refusal(db, (user.id, serial), saved) is some(reason) { fail calls.invalid(reason) }
+  if reword_refusal(db, id, saved) is some(reason) { fail calls.invalid(reason) }
   wording = change.over(saved.wording)
   ministers.check_in_office(db, wording.minister_id, field: "minister_id")
-  db.questions.put((user.id, serial), Private(user.id, Question { ..saved, wording }))
-  if wording != saved.wording { db.holds.remove((user.id, serial)) }
+  db.questions.put(id, Private(user.id, Question { ..saved, wording }))
+  if wording != saved.wording and access.hold(db, user, id) is some(hold) {
+    db.holds.put(id, Private(user.id, Hold { ..hold, is_reworded: true }))
+  }
+
   wording
 }
 

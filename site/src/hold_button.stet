@@ -5,11 +5,11 @@ import ../../src/model { Entry }
 import ../../src/pool
 import ./layout { FormButtons, FormDialog }
 
-pub view HoldButton(entry: Entry) {
+pub view HoldButton(entry: Entry, is_held: Bool = false) {
   var is_open = false
 
   <button class="ghost small" aria-label="Hold {entry.printed.subject}" on.click={@is_open = true}>
-    "Hold back"
+    if is_held { "Hold again" } else { "Hold back" }
   </button>
   if @is_open { <HoldDialog entry={entry} on.close={@is_open = false}/> }
 }
@@ -22,7 +22,7 @@ view HoldDialog(entry: Entry, on.close) {
       key={entry.question_id}
       on.submit={
         await Server.pool.hold(@decision.seen, form)
-        toasts.show("It's held until it's reworded, or you release it from the pool.")
+        toasts.show("It's held until you release it from the pool.")
         on.close()
       }
     >

@@ -73,8 +73,12 @@ view Obstacle(own: OwnQuestion) {
       <p>
         <b>"Held by the clerk: "</b>
         {reason}
-        if own.may_reword { " Reword it to return it to the pool." }
       </p>
+      if own.awaits_clerk {
+        <p>"You've reworded it, and it's waiting for the clerk to look again."</p>
+      } else if own.may_reword {
+        <p>"If you reword it, the clerk will look again."</p>
+      }
     </div>
   } else if own.is_office_retired {
     <p class="alert warning">

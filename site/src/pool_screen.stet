@@ -37,6 +37,7 @@ table words(status: Status) -> Str {
   :waiting        => "Waiting"
   :carried        => "Carried forward"
   :held           => "Held"
+  :held_reworded  => "Held, reworded"
   :member_left    => "Member has left"
   :office_retired => "Office retired"
 }
@@ -70,7 +71,7 @@ view PoolScreen() at "/pool" in Shell {
         "status" => <span
           class="badge"
           class.warning={question.status is :carried}
-          class.danger={question.status is :held}
+          class.danger={question.status is :held | :held_reworded}
         >
           {row.status}
         </span>
@@ -95,7 +96,7 @@ view QuestionCell(question: PoolQuestion) {
 }
 
 view Action(question: PoolQuestion) {
-  if question.status is :held {
+  if question.status is :held | :held_reworded {
     <button
       class="ghost small"
       aria-label="Release {question.entry.printed.subject}"
@@ -103,7 +104,8 @@ view Action(question: PoolQuestion) {
     >
       "Release"
     </button>
-  } else {
-    <HoldButton entry={question.entry}/>
+  }
+  if question.status is not :held {
+    <HoldButton entry={question.entry} is_held={question.status is :held_reworded}/>
   }
 }
