@@ -94,3 +94,17 @@ test "only a change of wording is a rewording, and it moves neither the rank nor
     expect pooled(clerk) == PoolQuestion { ..before, status: :held_reworded }
   })
 }
+
+test "Release doesn't end a hold whose wording or reason changed under the clerk" with test_tabs {
+  play(() => {
+    (clerk, ann, _) = hold_doctor()
+    office = clerk.open_tab("/pool")
+    if each(true, false) { hold_for(clerk, "Before the courts") } else { reword_to(ann, spaced) }
+    newer = pooled(clerk)
+
+    // The server refuses if the page hasn't heard of the change yet, and otherwise the page does.
+    wait(each(0s, 15s))
+    office.click("Release Doctor")
+    expect pooled(clerk) == newer
+  })
+}
