@@ -9,7 +9,7 @@ import ./chamber {
 }
 import ./main { play }
 import ./model { Profile, Reason }
-import ./pool
+import ./pool { Ruling }
 import ./people { invited }
 import ./questions
 
@@ -96,7 +96,13 @@ test "nobody but the clerk can tell how a waiting question is ranked, reworded, 
 
     fraud = own(ann, "Fraud").version
     entry = copy clerk.send(Server.pool.list())[1].entry
-    holding = Server.pool.hold(Seen.of(entry), "It's before the courts.")
+    ruling = Ruling {
+      question_id: entry.question_id,
+      wording: fraud.wording,
+      reason: "It's before the courts.",
+    }
+
+    holding = Server.pool.hold(Seen.of(entry), ruling.reason)
     if secret is :release { clerk.send(holding) }
 
     outsiders = [copy bo, anonymous()]
@@ -115,7 +121,7 @@ test "nobody but the clerk can tell how a waiting question is ranked, reworded, 
         )
         :withdrawal => ann.post_call(Server.questions.withdraw(Seen.of(fraud)))
         :hold | :reason => clerk.post_call(holding)
-        :release => clerk.post_call(Server.pool.release(entry.question_id))
+        :release => clerk.post_call(Server.pool.release(Seen.of(ruling)))
       })
     }
 

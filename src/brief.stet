@@ -1,11 +1,16 @@
 // What the brief's words mean, in terms of the saved rows alone. Only proofs read this. It uses no
 // index and none of the app's functions, so that a slip in those can't change a rule as well.
 import server/private_rows { Private }
-import ./model { AnswerText, Entry, Place, Plan, Question, QuestionId }
+import ./model { AnswerText, Entry, Hold, Place, Plan, Question, QuestionId }
 import ./state { State }
 
 pub spec fn question(db: State, id: QuestionId) -> Question? {
   stored = try db.questions.row(id)
+  stored.read(private_rows.read_as(stored.owner))
+}
+
+pub spec fn hold(db: State, id: QuestionId) -> Hold? {
+  stored = try db.holds.row(id)
   stored.read(private_rows.read_as(stored.owner))
 }
 

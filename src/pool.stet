@@ -5,19 +5,22 @@ import server/private_rows { Private }
 import ./access { Filed }
 import ./brief
 import ./ministers
-import ./model { Entry, Hold, Printed, QuestionId, Reason }
+import ./model { Entry, Hold, Printed, QuestionId, Reason, Wording }
 import ./people
 import ./record
 import ./state { State }
 
 pub type Status = waiting | carried | held | held_reworded | member_left | office_retired
 
+// All that the clerk relies on when they release a question.
+pub data Ruling { question_id: QuestionId, wording: Wording, reason: Reason }
+
 pub data PoolQuestion {
   entry: Entry,
   choice: Int,  // 1 for the question that its member has put first
   submitted_at: Moment,
   status: Status,
-  hold_reason: Text?,
+  ruling: Ruling?,
 }
 
 export query list(clerk: Staff, db: State) -> List<PoolQuestion> {
@@ -31,7 +34,7 @@ export query list(clerk: Staff, db: State) -> List<PoolQuestion> {
       ),
       submitted_at: filed.question.submitted_at,
       status: status_of(db, filed, held),
-      hold_reason: held.map(it => Text(it.reason)),
+      ruling: held.map(it => ruling_on(filed, it)),
     }
   })
 }
@@ -51,7 +54,28 @@ export mutation hold(clerk: Staff, edit db: State, seen: Seen<Entry>, reason: Re
   db.holds.put(id, Private(id.0, Hold { reason }))
 }
 
-export mutation release(_clerk: Staff, edit db: State, id: QuestionId) { db.holds.remove(id) }
+export mutation release(_clerk: Staff, edit db: State, seen: Seen<Ruling>) {
+  spec id = seen.value.question_id
+  spec is_as_seen = brief.question(old db, id)?.wording == seen.value.wording
+    and brief.hold(old db, id)?.reason == seen.value.reason
+
+  // It ends that one hold just if the wording and the reason are those that the clerk saw.
+  claim if is_as_seen {
+    db.holds.row(id) is none
+      and db.holds.differs_only_at((old db).holds, id)
+      and identical(db, State { ..old db, holds: db.holds })
+  } else {
+    identical(db, old db)
+  }
+
+  claim succeeds == (is_as_seen or (old db).holds.row(id) is none)
+
+  db.holds.remove(seen.value.question_id)
+}
+
+fn ruling_on(filed: Filed, held: Hold) -> Ruling {
+  Ruling { question_id: filed.id, wording: filed.question.wording, reason: held.reason }
+}
 
 pub fn waiting_questions(db: State, clerk: Staff) -> List<Filed> {
   claim every filed in result {

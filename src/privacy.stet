@@ -12,6 +12,7 @@ import ./brief
 import ./model { Entry, QuestionId, Reason, Wording }
 import ./papers
 import ./pool
+import ./pool { Ruling }
 import ./questions
 import ./questions { Version }
 import ./sittings
@@ -235,7 +236,7 @@ pub type SecretChange =
   | move(serial: Int, before: Int?)
   | withdraw(Seen<Version>)
   | hold(Staff, Seen<Entry>, Reason)
-  | release(Staff, QuestionId)
+  | release(Staff, Seen<Ruling>)
 
 // None of them touches a row that's another member's or public, so the proofs above hide it all.
 pub fn secret_changes_leave_no_trace(
@@ -253,7 +254,7 @@ pub fn secret_changes_leave_no_trace(
     :withdraw(seen) =>
       user.id != outsider_id and not brief.was_published(db, (user.id, seen.value.serial))
     :hold(_, seen, _) => seen.value.question_id.0 != outsider_id
-    :release(_, id) => id.0 != outsider_id
+    :release(_, seen) => seen.value.question_id.0 != outsider_id
   }
 
   _ = outcome(() => match change {
@@ -262,7 +263,7 @@ pub fn secret_changes_leave_no_trace(
     :move(serial, before) => questions.move(user, edit db, serial, before)
     :withdraw(seen) => questions.withdraw(user, edit db, now, zone, seen)
     :hold(clerk, seen, reason) => pool.hold(clerk, edit db, seen, reason)
-    :release(clerk, id) => pool.release(clerk, edit db, id)
+    :release(clerk, seen) => pool.release(clerk, edit db, seen)
   })
 
   proof_only(not is_secret or look_alike(old db, db, outsider_id))

@@ -1,4 +1,5 @@
 // Every waiting question, for the clerk to read through.
+import calls
 import fields
 import locale
 import extra/data_table { DataTable, column }
@@ -91,16 +92,16 @@ view QuestionCell(question: PoolQuestion) {
   <div class="question pooled">
     <strong>{question.entry.printed.subject}</strong>
     <p>{question.entry.printed.text}</p>
-    if question.hold_reason is some(reason) { <p class="danger">"Held: {reason}"</p> }
+    if question.ruling is some(ruling) { <p class="danger">"Held: {ruling.reason}"</p> }
   </div>
 }
 
 view Action(question: PoolQuestion) {
-  if question.status is :held | :held_reworded {
+  if question.ruling is some(ruling) {
     <button
       class="ghost small"
       aria-label="Release {question.entry.printed.subject}"
-      on.click={await Server.pool.release(question.entry.question_id)}
+      on.click={await Server.pool.release(calls.Seen.of(ruling))}
     >
       "Release"
     </button>
