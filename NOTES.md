@@ -27,8 +27,7 @@ The brief leaves these open. Each says what the app does until the owner decides
    empty. So a member who has fewest turns can take a place at every sitting and withdraw it, and if
    there's only one place then nobody else is ever heard. The alternative is to charge a turn.
 11. **May there be more than one clerk?** Yes, for a handover, though the brief has one. A member
-    who's made a clerk sees everyone's questions, and can be made a member again. If two clerks work
-    at once, Release ends whichever hold a question has by then, even a newer one.
+    who's made a clerk sees everyone's questions, and can be made a member again.
 
 ## Rules that must always hold
 ### Who may see and do what
@@ -59,7 +58,7 @@ The brief leaves these open. Each says what the app does until the owner decides
 - Once it has been published it can't be reworded, even if it's carried forward.
 - Withdrawing it is final, and can't be done once its answer is recorded. If it has been published,
   its last paper is marked to say so.
-- Only the clerk ends a hold.
+- Only the clerk ends a hold, and only for the wording and reason that they saw.
 
 ### The record
 - A paper prints each question's own words, member and minister, and names just the ministers who
@@ -101,6 +100,8 @@ The brief leaves these open. Each says what the app does until the owner decides
   reworded", even if it's changed back. Saving the same wording isn't a rewording.
 - The clerk can release a reworded question, or hold it again with a reason, which makes it plain
   "Held".
+- A release is refused, and says why, if the question's wording or the hold's reason isn't what the
+  clerk was looking at. Releasing a question that isn't held changes nothing.
 - A member can withdraw a question until its answer is recorded. Nobody else gets its place. If it's
   withdrawn on or after the sitting's day the clerk can still record that it was answered, so that
   nobody saves a turn by withdrawing a question that they've asked.

@@ -5,8 +5,9 @@ import server/scenarios { TestClient, wait }
 import ./account { joined }
 import ./chamber { ask, health, open_chamber, own, proposed, set_up, transport, wording }
 import ./main { play }
-import ./model { Reason, Wording }
-import ./pool { PoolQuestion }
+import ./ministers
+import ./model { Post, Reason, Wording }
+import ./pool { PoolQuestion, Ruling }
 import ./questions
 
 with scenarios
@@ -29,6 +30,10 @@ fn hold_for(clerk: TestClient, reason: Reason) {
   clerk.send(Server.pool.hold(Seen.of(pooled(clerk).entry), reason))
 }
 
+fn look(clerk: TestClient) -> Seen<Ruling> {
+  Seen.of(pooled(clerk).ruling else panic("it isn't held"))
+}
+
 fn reword_to(ann: TestClient, new: Wording) {
   all = ann.send(Server.questions.desk()).waiting
   saved = all.first_where(it => it.version.serial == 1)?.version.wording else panic("not waiting")
@@ -37,14 +42,16 @@ fn reword_to(ann: TestClient, new: Wording) {
 
 const spaced = Wording { minister_id: health, subject: "Doctor", text: "What about Doctor? " }
 
+const rewordings: List<Wording> = [
+  spaced,
+  Wording { ..wording("Doctor"), subject: "Dr" },
+  wording("Doctor", to: transport),
+]
+
 test "a held question stays off the list when its text, its subject or its minister is changed" {
   play(() => {
     (clerk, ann, _) = hold_doctor()
-    new = each(
-      spaced,
-      Wording { ..wording("Doctor"), subject: "Dr" },
-      wording("Doctor", to: transport),
-    )
+    new = each(rewordings)
     reword_to(ann, new)
     expect proposed(clerk, set_up(clerk)) == ["Beds"]
     expect own(ann, new.subject).hold_reason == "Names a person"
@@ -99,12 +106,53 @@ test "Release doesn't end a hold whose wording or reason changed under the clerk
   play(() => {
     (clerk, ann, _) = hold_doctor()
     office = clerk.open_tab("/pool")
-    if each(true, false) { hold_for(clerk, "Before the courts") } else { reword_to(ann, spaced) }
+    is_reworded = each(true, false)
+    if is_reworded { reword_to(ann, spaced) } else { hold_for(clerk, "Before the courts") }
     newer = pooled(clerk)
 
     // The server refuses if the page hasn't heard of the change yet, and otherwise the page does.
-    wait(each(0s, 15s))
+    (delay, message) = each(
+      (0s, if is_reworded { "has reworded it" } else { "held for another reason" }),
+      (20s, "this has changed since you opened it"),
+    )
+    wait(delay)
     office.click("Release Doctor")
-    expect pooled(clerk) == newer
+    expect pooled(clerk) == newer and office.has_text(css("body"), message)
+    office.click("Release Doctor")
+    expect office.texts(css("tbody .badge")) == ["Waiting", "Waiting"]
+  })
+}
+
+test "a release is refused until the clerk has seen the latest wording and reason" {
+  play(() => {
+    (clerk, ann, _) = hold_doctor()
+    before_rewording = look(clerk)
+    reword_to(ann, each(rewordings))
+    expect clerk.send(Server.pool.release(before_rewording)) fails e
+      and e.message == "The member has reworded it since you saw it. Read it again."
+
+    before_ruling = look(clerk)
+    hold_for(clerk, "Before the courts")
+    expect clerk.send(Server.pool.release(before_ruling)) fails e
+      and e.message == "It has been held for another reason since you saw it. Read it again."
+    expect pooled(clerk).ruling?.reason == "Before the courts"
+
+    latest = look(clerk)
+    expect ann.send(Server.pool.release(latest)) fails e and e.kind is :forbidden
+    clerk.send(Server.pool.release(latest))
+    released = pooled(clerk)
+    expect released.status is :waiting
+    for seen in [latest, before_rewording] { clerk.send(Server.pool.release(seen)) }
+    expect pooled(clerk) == released
+  })
+}
+
+test "a new holder of the office doesn't stop a release" {
+  play(() => {
+    (clerk, _, _) = hold_doctor()
+    (seen, post) = (look(clerk), pooled(clerk).entry.printed.minister)
+    _ = clerk.send(Server.ministers.update(health, Edit.of(post, Post { ..post, holder: "Cal" })))
+    clerk.send(Server.pool.release(seen))
+    expect pooled(clerk).status is :waiting
   })
 }

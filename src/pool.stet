@@ -8,6 +8,7 @@ import ./ministers
 import ./model { Entry, Hold, Printed, QuestionId, Reason, Wording }
 import ./people
 import ./record
+import ./roles { Role }
 import ./state { State }
 
 pub type Status = waiting | carried | held | held_reworded | member_left | office_retired
@@ -47,30 +48,38 @@ export mutation hold(clerk: Staff, edit db: State, seen: Seen<Entry>, reason: Re
     fail calls.invalid("That question is no longer in the pool.")
   }
 
-  seen.check_unchanged(
-    entry_for(db, Filed { id, question }),
-    message: "The member has reworded it since you saw it. Read it again.",
-  )
+  seen.check_unchanged(entry_for(db, Filed { id, question }), message: reworded_message)
   db.holds.put(id, Private(id.0, Hold { reason }))
 }
 
-export mutation release(_clerk: Staff, edit db: State, seen: Seen<Ruling>) {
-  spec id = seen.value.question_id
-  spec is_as_seen = brief.question(old db, id)?.wording == seen.value.wording
-    and brief.hold(old db, id)?.reason == seen.value.reason
+export mutation release(clerk: Staff, edit db: State, seen: Seen<Ruling>) {
+  require clerk.role >= Role.clerk.rank()  // The server makes no other Staff.
+  spec key = seen.value.question_id
+  spec is_as_seen = brief.question(old db, key)?.wording == seen.value.wording
+    and brief.hold(old db, key)?.reason == seen.value.reason
 
   // It ends that one hold just if the wording and the reason are those that the clerk saw.
   claim if is_as_seen {
-    db.holds.row(id) is none
-      and db.holds.differs_only_at((old db).holds, id)
+    db.holds.row(key) is none
+      and db.holds.differs_only_at((old db).holds, key)
       and identical(db, State { ..old db, holds: db.holds })
   } else {
     identical(db, old db)
   }
 
-  claim succeeds == (is_as_seen or (old db).holds.row(id) is none)
+  claim succeeds == (is_as_seen or (old db).holds.row(key) is none)
 
-  db.holds.remove(seen.value.question_id)
+  id = seen.value.question_id
+  held = access.hold(db, User.of_staff(clerk), id) else return
+  current = ruling_on(Filed { id, question: access.any_question(db, clerk, id) }, held)
+  message = if current.wording != seen.value.wording {
+    reworded_message
+  } else {
+    "It has been held for another reason since you saw it. Read it again."
+  }
+
+  seen.check_unchanged(current, message: message)
+  db.holds.remove(id)
 }
 
 fn ruling_on(filed: Filed, held: Hold) -> Ruling {
@@ -123,3 +132,5 @@ fn status_of(db: State, filed: Filed, held: Hold?) -> Status {
   if ministers.find(db, filed.question.wording.minister_id).is_retired { return :office_retired }
   if record.places_of(db, filed.id).is_empty() { :waiting } else { :carried }
 }
+
+const reworded_message = "The member has reworded it since you saw it. Read it again."

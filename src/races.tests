@@ -166,6 +166,44 @@ test "of a withdrawal, an answer and the closing of the sitting, only an answer 
   })
 }
 
+test "whatever races with a release, it only ends the hold that was seen" {
+  set_time_limit(2m)
+  arrival = each(arrivals)
+  play(() => {
+    (clerk, ann) = (open_chamber(), joined("ann"))
+    ask(ann, "Beds")
+    entry = copy clerk.send(Server.pool.list())[0].entry
+    clerk.send(Server.pool.hold(Seen.of(entry), "Too long."))
+    ruling = clerk.send(Server.pool.list())[0].ruling else panic("it's held")
+    verdicts = race(
+      [
+        clerk.new_call(Server.pool.release(Seen.of(ruling))),
+        ann.new_call(Server.questions.reword(1, Edit.of(wording("Beds"), wording("Libel")))),
+        clerk.new_call(Server.pool.hold(Seen.of(entry), "It's rude.")),
+      ],
+      arrival,
+    )
+
+    // The release has to come first, and the new hold has to come before the rewording.
+    (is_released, is_held_anew) = (verdicts[0] is :done, verdicts[2] is :done)
+    if arrival is some(turns) {
+      expect (is_released, is_held_anew) == (turns[0] == 0, turns[2] < turns[1])
+    }
+
+    expect verdicts[1] is :done and verdicts.all(it => it is :done | :stale)
+    reason: Text? = if is_held_anew {
+      "It's rude."
+    } else if is_released {
+      none
+    } else {
+      "Too long."
+    }
+
+    asked = own(ann, "Libel")
+    expect asked.hold_reason == reason and asked.awaits_clerk == (reason is not none)
+  })
+}
+
 test "of two clerks who remove each other at once, one is left" {
   set_time_limit(2m)
   arrival: List<Int>? = each(some([0, 1]), some([1, 0]), none)

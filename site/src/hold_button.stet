@@ -1,8 +1,8 @@
-// How the clerk keeps a question off the paper, as when it's out of order.
+// How the clerk keeps a question off the paper, as when it's out of order, and lets it back.
 import calls
 import widgets/toasts
 import ../../src/model { Entry }
-import ../../src/pool
+import ../../src/pool { Ruling }
 import ./layout { FormButtons, FormDialog }
 
 pub view HoldButton(entry: Entry, is_held: Bool = false) {
@@ -37,4 +37,16 @@ view HoldDialog(entry: Entry, on.close) {
       <FormButtons submit="Hold it" on.cancel={on.close()}/>
     </form>
   </FormDialog>
+}
+
+pub view ReleaseButton(ruling: Ruling) {
+  live decision = calls.deciding_on(ruling)
+
+  <button
+    class="ghost small"
+    aria-label="Release {ruling.wording.subject}"
+    on.click={await Server.pool.release(@decision.seen)}
+  >
+    "Release"
+  </button>
 }

@@ -1,10 +1,9 @@
 // Every waiting question, for the clerk to read through.
-import calls
 import fields
 import locale
 import extra/data_table { DataTable, column }
 import ../../src/pool { PoolQuestion, Status }
-import ./hold_button { HoldButton }
+import ./hold_button { HoldButton, ReleaseButton }
 import ./layout { Shell }
 
 data Row {
@@ -98,13 +97,7 @@ view QuestionCell(question: PoolQuestion) {
 
 view Action(question: PoolQuestion) {
   if question.ruling is some(ruling) {
-    <button
-      class="ghost small"
-      aria-label="Release {question.entry.printed.subject}"
-      on.click={await Server.pool.release(calls.Seen.of(ruling))}
-    >
-      "Release"
-    </button>
+    <ReleaseButton ruling={ruling}/>
   }
   if question.status is not :held {
     <HoldButton entry={question.entry} is_held={question.status is :held_reworded}/>
