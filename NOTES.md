@@ -100,6 +100,8 @@ The brief leaves these open. Each says what the app does until the owner decides
   reworded", even if it's changed back. Saving the same wording isn't a rewording.
 - The clerk can release a reworded question, or hold it again with a reason, which makes it plain
   "Held".
+- A sitting's proposal lists the reworded questions that would be eligible for it if released, and
+  the clerk can release or hold each there. They don't stop it being published.
 - A release is refused, and says why, if the question's wording or the hold's reason isn't what the
   clerk was looking at. Releasing a question that isn't held changes nothing.
 - A member can withdraw a question until its answer is recorded. Nobody else gets its place. If it's

@@ -137,13 +137,21 @@ pub spec fn takes_room(db: State, id: QuestionId, asked: Question, now: Moment) 
 // ## A fair list
 
 pub spec fn is_eligible(db: State, plan: Plan, id: QuestionId) -> Bool {
+  is_eligible_unless_held(db, plan, id) and db.holds.row(id) is none
+}
+
+pub spec fn is_eligible_unless_held(db: State, plan: Plan, id: QuestionId) -> Bool {
   question(db, id) is some(asked)
     and is_waiting(db, id, asked)
     and plan.minister_ids.has(asked.wording.minister_id)
-    and db.holds.row(id) is none
     and db.people.row(id.0) is some(person)
     and person.role is :member
     and not person.has_left
+}
+
+// Whether a question could miss this sitting only because the clerk hasn't read its new wording.
+pub spec fn needs_second_look(db: State, plan: Plan, id: QuestionId) -> Bool {
+  hold(db, id)?.is_reworded == true and is_eligible_unless_held(db, plan, id)
 }
 
 // The harm that a hold is there to prevent: what the clerk kept back getting onto any list.

@@ -3,11 +3,15 @@ import calls { Edit, Seen }
 import test_tabs { css }
 import server/scenarios { TestClient, wait }
 import ./account { joined }
-import ./chamber { ask, health, open_chamber, own, proposed, set_up, transport, wording }
+import ./chamber {
+  ask, health, open_chamber, own, proposed, published, set_up, transport, withdraw, wording,
+}
 import ./main { play }
 import ./ministers
 import ./model { Post, Reason, Wording }
 import ./pool { PoolQuestion, Ruling }
+import ./people { id_of }
+import ./proposals
 import ./questions
 
 with scenarios
@@ -154,5 +158,69 @@ test "a new holder of the office doesn't stop a release" {
     _ = clerk.send(Server.ministers.update(health, Edit.of(post, Post { ..post, holder: "Cal" })))
     clerk.send(Server.pool.release(seen))
     expect pooled(clerk).status is :waiting
+  })
+}
+
+// The subjects that a sitting's proposal lists as reworded.
+fn reworded(clerk: TestClient, sitting: Int) -> List<Text> {
+  clerk.send(Server.proposals.show(sitting)).reworded.map(it => Text(it.entry.printed.subject))
+}
+
+test "the clerk releases a reworded question from a sitting's proposal" with test_tabs {
+  play(() => {
+    (clerk, ann, _) = hold_doctor()
+    office = clerk.open_tab("/sittings/{set_up(clerk, places: 2, attending: [health])}")
+    expect not office.is_visible("Held, reworded")
+    reword_to(ann, spaced)
+    office.reload()
+    expect office.texts(css(".entries h3")) == ["Beds"]
+    expect office.texts(css("#reworded h3")) == ["Doctor"]
+    expect office.has_text(css("#reworded"), "Held: Names a person")
+
+    office.click("Release Doctor")
+    expect office.texts(css(".entries h3")) == ["Doctor", "Beds"]
+    expect not office.is_visible("Held, reworded")
+  })
+}
+
+test "the clerk holds a question again from a proposal, or publishes without it" with test_tabs {
+  play(() => {
+    (clerk, ann, _) = hold_doctor()
+    reword_to(ann, spaced)
+    expect reworded(clerk, set_up(clerk, day: 9, attending: [transport])).is_empty()
+    sitting = set_up(clerk, places: 2, attending: [health])
+    office = clerk.open_tab("/sittings/{sitting}")
+    office.click("Hold Doctor")
+    office.type(css("dialog textarea"), "Still names a person")
+    office.click("Hold it")
+    expect pooled(clerk).status is :held and not office.is_visible("Held, reworded")
+    expect own(ann, "Doctor").hold_reason == "Still names a person"
+    reword_to(ann, spaced)
+    expect pooled(clerk).status is :held and reworded(clerk, sitting).is_empty()
+
+    // Nor does a rewording that comes while the clerk is confirming stop them.
+    office.click("Publish")
+    reword_to(ann, wording("Doctor"))
+    wait(each(0s, 20s))
+    expect reworded(clerk, sitting) == ["Doctor"]
+    office.click("Publish it")
+    expect published(1) == ["Beds"]
+  })
+}
+
+test "a proposal lists a reworded question just if releasing it would make it eligible" {
+  play(() => {
+    (clerk, ann, _) = hold_doctor()
+    reword_to(ann, wording("Doctor", to: transport))
+    sitting = set_up(clerk, attending: [transport])
+    expect reworded(clerk, sitting) == ["Doctor"]
+    expect reworded(clerk, set_up(clerk, attending: [health])).is_empty()
+    match each(1, 2, 3) {
+      1 => withdraw(ann, "Doctor")
+      2 => clerk.send(Server.people.set_left(id_of(clerk, "ann"), true))
+      else => clerk.send(Server.people.set_role(id_of(clerk, "ann"), :clerk))
+    }
+
+    expect reworded(clerk, sitting).is_empty()
   })
 }

@@ -82,7 +82,7 @@ export mutation release(clerk: Staff, edit db: State, seen: Seen<Ruling>) {
   db.holds.remove(id)
 }
 
-fn ruling_on(filed: Filed, held: Hold) -> Ruling {
+pub fn ruling_on(filed: Filed, held: Hold) -> Ruling {
   Ruling { question_id: filed.id, wording: filed.question.wording, reason: held.reason }
 }
 

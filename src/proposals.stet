@@ -4,13 +4,13 @@ part proposal_proofs
 
 import calls { Seen }
 import time
-import server/backend { Now, ServerZone, Staff }
+import server/backend { Now, ServerZone, Staff, User }
 import ./access { Filed }
 import ./allocation { Allocation, Candidate, Priority }
 import ./brief
 import ./model { Entry, Paper, Plan, Profile, QuestionId }
 import ./people
-import ./pool
+import ./pool { Ruling }
 import ./record
 import ./sittings { ListedSitting }
 import ./state { State }
@@ -27,11 +27,15 @@ pub data Share {
   places: Int,
 }
 
+// A held question that has been reworded, and would be eligible if it were released.
+pub data Reworded { entry: Entry, ruling: Ruling }
+
 pub data Proposal {
   sitting: ListedSitting,
   draft: Draft,
   shares: List<Share>,  // in the order that the members are served
-  obstacle: Text?,      // why it can't be published yet
+  reworded: List<Reworded>,
+  obstacle: Text?,  // why it can't be published yet
 }
 
 export query show(clerk: Staff, db: State, now: Now, zone: ServerZone, id: Int) -> Proposal {
@@ -43,6 +47,7 @@ export query show(clerk: Staff, db: State, now: Now, zone: ServerZone, id: Int) 
     obstacle: obstacle(db, draft, today),
     draft,
     shares: shares_of(db, proposed),
+    reworded: reworded_for(db, clerk, plan),
   }
 }
 
@@ -144,13 +149,39 @@ fn eligible_questions(db: State, clerk: Staff, plan: Plan) -> List<Filed> {
     every j in 0..i { result[i].id != result[j].id }
   }
 
-  pool.waiting_questions(db, clerk).filter(filed => is_eligible(db, filed, plan))
+  pool.waiting_questions(db, clerk)
+    .filter(it => can_be_put(db, it, plan) and not db.holds.has(it.id))
 }
 
-fn is_eligible(db: State, filed: Filed, plan: Plan) -> Bool {
+fn can_be_put(db: State, filed: Filed, plan: Plan) -> Bool {
   plan.minister_ids.has(filed.question.wording.minister_id)
-    and not db.holds.has(filed.id)
     and db.people.get(filed.id.0)?.is_serving_member() == true
+}
+
+fn reworded_for(db: State, clerk: Staff, plan: Plan) -> List<Reworded> {
+  claim if succeeds {
+    every id: QuestionId {
+      result.any(it => it.ruling.question_id == id) == brief.needs_second_look(db, plan, id)
+    }
+  }
+
+  var found = List<Reworded>()
+  ids = db.holds.all().keys()
+  for done, id in ids {
+    invariant every other: QuestionId {
+      found.any(it => it.ruling.question_id == other)
+        == (ids[..done].has(other) and brief.needs_second_look(db, plan, other))
+    }
+
+    hold = access.hold(db, User.of_staff(clerk), id) else never
+    if not hold.is_reworded { continue }
+    filed = Filed { id, question: access.any_question(db, clerk, id) }
+    if record.standing(db, id, filed.question) is :waiting and can_be_put(db, filed, plan) {
+      found.push(Reworded { entry: pool.entry_for(db, filed), ruling: pool.ruling_on(filed, hold) })
+    }
+  }
+
+  found
 }
 
 // A member's wait is that of their oldest eligible question, however they've ranked it.

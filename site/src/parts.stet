@@ -14,6 +14,10 @@ pub view DateTile(date: time.Date) {
 // A row of a paper. `children` goes under the question.
 pub view PrintedQuestion(number: Int, printed: Printed, children: view()) {
   <span class="numeral">"{number}"</span>
+  <QuestionBody printed={printed}>children()</QuestionBody>
+}
+
+pub view QuestionBody(printed: Printed, children: view()) {
   <article class="question">
     <h3>{printed.subject}</h3>
     <p class="byline">

@@ -1,8 +1,8 @@
 // The list that's proposed for a sitting, and the reasons for its order.
 import locale
-import ../../src/proposals { Proposal, Share }
-import ./hold_button { HoldButton }
-import ./parts { PrintedQuestion }
+import ../../src/proposals { Proposal, Reworded, Share }
+import ./hold_button { HoldButton, ReleaseButton }
+import ./parts { PrintedQuestion, QuestionBody }
 
 pub view ProposedList(proposal: Proposal) {
   live entries = proposal.draft.entries
@@ -31,6 +31,30 @@ pub view ProposedList(proposal: Proposal) {
       </ol>
     </div>
     <Shares shares={proposal.shares}/>
+  </div>
+}
+
+pub view RewordedList(reworded: [Reworded]) {
+  <div class="stack" id="reworded">
+    <hgroup>
+      <h2>"Held, reworded"</h2>
+      <p>
+        "Each would be eligible for this sitting if you released it. You can publish without them."
+      </p>
+    </hgroup>
+    <ul class="cards">
+      for held in reworded key held.entry.question_id {
+        <li class="card">
+          <QuestionBody printed={held.entry.printed}>
+            <footer class="row">
+              <p class="standing danger">"Held: {held.ruling.reason}"</p>
+              <ReleaseButton ruling={held.ruling}/>
+              <HoldButton entry={held.entry} is_held/>
+            </footer>
+          </QuestionBody>
+        </li>
+      }
+    </ul>
   </div>
 }
 

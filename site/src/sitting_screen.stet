@@ -8,7 +8,7 @@ import ../../src/proposals { Proposal }
 import ../../src/sittings { ListedSitting }
 import ./layout { Shell }
 import ./parts { offices }
-import ./proposal { ProposedList }
+import ./proposal { ProposedList, RewordedList }
 import ./sitting_form { SittingEditor }
 
 view SittingScreen(id: Int) at "/sittings/{id}" in Shell {
@@ -28,6 +28,7 @@ view SittingScreen(id: Int) at "/sittings/{id}" in Shell {
     <PublishButton proposal={@proposal}/>
   </header>
   if @proposal.obstacle is some(reason) { <p class="alert warning">{reason}</p> }
+  if not @proposal.reworded.is_empty() { <RewordedList reworded={@proposal.reworded}/> }
   <ProposedList proposal={@proposal}/>
   if @is_editing {
     <SittingEditor sitting={@sitting} ministers={@all_ministers} on.close={@is_editing = false}/>
