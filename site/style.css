@@ -136,6 +136,7 @@ main > .paper.paper { width: 100%; max-width: 50rem; margin-inline: auto }
 .answer-form > p { grid-column: 1 / -1 }
 .pooled { gap: 0.125rem; min-width: min(22rem, 100%); padding-block: 0.375rem; white-space: normal }
 .pooled p { font-weight: 400 }
+.pool-actions { display: grid; justify-items: end }
 
 /* ## The archive and the turns */
 

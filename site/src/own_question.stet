@@ -70,15 +70,14 @@ pub view OwnQuestionCard(own: OwnQuestion, ministers: [ListedMinister]) {
 view Obstacle(own: OwnQuestion) {
   if own.hold_reason is some(reason) {
     <div class="alert warning">
-      <p>
-        <b>"Held by the clerk: "</b>
-        {reason}
-      </p>
-      if own.awaits_clerk {
-        <p>"You've reworded it, and it's waiting for the clerk to look again."</p>
-      } else if own.may_reword {
-        <p>"If you reword it, the clerk will look again."</p>
-      }
+      <div>
+        <p><b>"Held by the clerk: "</b>{reason}</p>
+        if own.awaits_clerk {
+          <p>"You've reworded it, and it's waiting for the clerk to look again."</p>
+        } else if own.may_reword {
+          <p>"If you reword it, the clerk will look again."</p>
+        }
+      </div>
     </div>
   } else if own.is_office_retired {
     <p class="alert warning">

@@ -96,10 +96,12 @@ view QuestionCell(question: PoolQuestion) {
 }
 
 view Action(question: PoolQuestion) {
-  if question.ruling is some(ruling) {
-    <ReleaseButton ruling={ruling}/>
-  }
-  if question.status is not :held {
-    <HoldButton entry={question.entry} is_held={question.status is :held_reworded}/>
-  }
+  <div class="pool-actions">
+    if question.ruling is some(ruling) {
+      <ReleaseButton ruling={ruling}/>
+    }
+    if question.status is not :held {
+      <HoldButton entry={question.entry} is_held={question.status is :held_reworded}/>
+    }
+  </div>
 }
