@@ -78,7 +78,7 @@ test "nobody but the clerk can tell what's in a question that missed the paper, 
   })
 }
 
-type Secret = ranking | rewording | withdrawal | hold | release | reason
+type Secret = ranking | rewording | withdrawal | hold | held_rewording | release | reason
 
 // Both members have been on a paper, so each public screen has something that a secret could
 // change.
@@ -103,7 +103,7 @@ test "nobody but the clerk can tell how a waiting question is ranked, reworded, 
     }
 
     holding = Server.pool.hold(Seen.of(entry), ruling.reason)
-    if secret is :release { clerk.send(holding) }
+    if secret is :held_rewording | :release { clerk.send(holding) }
 
     outsiders = [copy bo, anonymous()]
     reply = if secret is :reason {
@@ -116,7 +116,7 @@ test "nobody but the clerk can tell how a waiting question is ranked, reworded, 
     } else {
       worlds.secretly(owner: ann, outsiders: outsiders, () => match secret {
         :ranking => ann.post_call(Server.questions.move(3, 1))
-        :rewording => ann.post_call(
+        :rewording | :held_rewording => ann.post_call(
           Server.questions.reword(2, Edit.of(fraud.wording, wording("Ferries", to: transport)))
         )
         :withdrawal => ann.post_call(Server.questions.withdraw(Seen.of(fraud)))
@@ -144,6 +144,11 @@ test "an open page is sent nothing when another member's questions change" with 
     received = tabs.map(tab => tab.received_text())
     for subject in ["Beds", "Fraud"] { ask(ann, subject) }
     withdraw(ann, "Fraud")
+    clerk.send(Server.pool.hold(Seen.of(clerk.send(Server.pool.list())[0].entry), "Too long."))
+    _ = ann.send(
+      Server.questions.reword(1, Edit.of(wording("Beds"), wording("Beds", to: transport)))
+    )
+    clerk.send(Server.pool.release(Seen.of(clerk.send(Server.pool.list())[0].ruling else never)))
     wait(5s)
     expect tabs.map(tab => tab.received_text()) == received
 
