@@ -5,6 +5,7 @@ import http.client, json, os, re, subprocess, time, uuid
 
 MEMBERS, PAPERS, PLACES = 10, 100, 12
 PORT, PASSWORD = int(os.environ["PORT"]), "a-long-password"
+SHIP = "\U0001F6A2"  # a character that takes four bytes
 
 
 class Client:
@@ -68,13 +69,23 @@ def hold_sitting(clerk, members):
 
 def flood(member):
     """Submits the largest question there can be, until that's refused. Returns how many were taken."""
-    wording = {"minister_id": 1, "subject": "\U0001F6A2" * 80, "text": "\U0001F6A2" * 1000}
+    wording = {"minister_id": 1, "subject": SHIP * 80, "text": SHIP * 1000}
     for taken in range(30_000):
         status, body = member.post("questions/submit", wording=wording)
         if status != 200:
             assert status == 400, (status, body)
             return taken
     return 30_000
+
+
+def reword_all(member):
+    """Changes one character of each question that can be reworded. Returns how many there were."""
+    own = [it["version"] for it in member.call("questions/desk")["waiting"] if it["may_reword"]]
+    for version in own:
+        was = version["wording"]
+        now = dict(was, text=was["text"][:-1] + "!")
+        member.call("questions/reword", serial=version["serial"], change={"was": was, "now": now})
+    return len(own)
 
 
 def timed(client, export, **arguments):
@@ -128,6 +139,30 @@ try:
     sitting = set_up(clerk, 60)
     draft = timed(clerk, "proposals/show", id=sitting)["draft"]
     assert timed(clerk, "proposals/publish", id=sitting, seen=draft) == PAPERS + 2
+
+    # The fullest paper is reopened, with the longest answers.
+    places = [{"paper": PAPERS + 2, "number": number} for number in range(1, 61)]
+    for place in places:
+        clerk.call("proceedings/add_answer", place=place, text=SHIP * 5000)
+    timed(clerk, "proceedings/close", number=PAPERS + 2, unreached=[])
+    timed(clerk, "proceedings/reopen", number=PAPERS + 2)
+    timed(clerk, "proceedings/remove_answer", place=places[-1], seen=SHIP * 5000)
+    assert len(timed(clerk, "proceedings/minutes", number=PAPERS + 2)["on_record"]) == 60
+    clerk.call("proceedings/close", number=PAPERS + 2, unreached=[60])
+
+    # Every question is held, and each that can be is reworded. The clerk can still publish.
+    for question in clerk.call("pool/list"):
+        clerk.call("pool/hold", seen=question["entry"], reason=SHIP * 500)
+    reworded = sum(reword_all(member) for member in members)
+    assert reworded >= MEMBERS * 300 - 60
+    assert len(timed(clerk, "pool/list")) == pooled - 59
+    sitting = set_up(clerk, 60)
+    waiting = timed(clerk, "proposals/show", id=sitting)["reworded"]
+    assert len(waiting) == reworded
+    timed(clerk, "pool/release", seen=waiting[0]["ruling"])
+    draft = clerk.call("proposals/show", id=sitting)["draft"]
+    assert draft["entries"] == [waiting[0]["entry"]]
+    assert timed(clerk, "proposals/publish", id=sitting, seen=draft) == PAPERS + 3
 finally:
     server.terminate()
     server.wait()
