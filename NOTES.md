@@ -1,33 +1,9 @@
 # Notes
 
-## Open questions
-The brief leaves these open. Each says what the app does until the owner decides otherwise.
-
-1. **Whose wait is a "longer wait"?** The member's: the time since they submitted their oldest
-   eligible question. So putting a new question first doesn't cost them their place. It also
-   lets a member keep one old question ranked last, and so go first among those with the same turns
-   at every sitting. The alternative is the wait of the question that would be listed.
-2. **Do turns ever start again from zero,** as after an election? No. They're counted over all the
-   papers, so a new member goes first in each round until they've caught up.
-3. **Does a carried question keep its number?** Numbers belong to a paper, and start at 1. The
-   question keeps its number on the old paper, gets another on the new one, and each links to the
-   other.
-4. **May the clerk rearrange the proposal?** No. The clerk can change the places and the ministers,
-   or hold a question back with a reason that its member sees, and the list is then proposed afresh.
-   So a hold can give one member's place to another's second question, and the paper doesn't say so.
-5. **Does a withdrawn question's text stay public?** Yes, if it was published. It's marked withdrawn.
-6. **May a paper's order hint at unpublished questions?** It does, a little. Of two members with the
-   same turns, the first has the older eligible question, which may not be on the paper. And a
-   paper with an empty place shows that no eligible question was left. Both follow from the rules of
-   fairness, so they're accepted. The alternative in question 1 would end the first.
-7. **How many unpublished questions may a member have?** 300, and one that's withdrawn counts until
-   it's a year old. The brief has no limit, but without one a member can submit so many that no
-   paper can be published again.
-8. **Should withdrawing a published question cost anything?** It costs no turn, and its place stays
-   empty. So a member who has fewest turns can take a place at every sitting and withdraw it, and if
-   there's only one place then nobody else is ever heard. The alternative is to charge a turn.
-11. **May there be more than one clerk?** Yes, for a handover, though the brief has one. A member
-    who's made a clerk sees everyone's questions, and can be made a member again.
+## Open question
+**Should a Hold from an older view be refused, as a Release is?** It's refused if the question has
+been reworded, but not if it has been held meanwhile. The question stays held, and the later reason
+replaces one that this clerk may not have seen.
 
 ## Rules that must always hold
 ### Who may see and do what
@@ -50,10 +26,14 @@ The brief leaves these open. Each says what the app does until the owner decides
 ### Privacy
 - Members can't see each other's unpublished questions, or how many there are. Nor can visitors.
 - Nobody but its member and the clerk can tell that a question is held or reworded, or why.
+- What follows from a fair paper is accepted. Of two members with the same turns, the first has the
+  older eligible question, which may not be on the paper. An empty place shows that no eligible
+  question was left, so a reader can infer a hold if one that wasn't reached doesn't come back.
 - Only its member can submit, reword, rank or withdraw a question.
 
 ### A question
-- No member can add so many that the clerk can't work (open question 7).
+- A member can have up to 300 unpublished questions, so that nobody can add so many that the clerk
+  can't work. One that's withdrawn counts until it's a year old.
 - Its wait begins when it's submitted, and never moves. Its rank only changes while it's in the pool.
 - Once it has been published it can't be reworded, even if it's carried forward.
 - Withdrawing it is final, and can't be done once its answer is recorded. If it has been published,
@@ -75,9 +55,20 @@ The brief leaves these open. Each says what the app does until the owner decides
 - A question is *eligible* for a sitting if it's waiting, its minister attends, the clerk isn't
   holding it, and its member still serves.
 - Nobody joins by themselves. The clerk invites each person, as a member or as a clerk.
+- There can be more than one clerk, as for a handover. A member who's made a clerk sees everyone's
+  questions, and can be made a member again.
+- A member's wait is the time since they submitted their oldest eligible question, however it's
+  ranked. So one old question, ranked last, keeps them first among those with the same turns.
+- Turns are counted over all the papers and don't start again, for now. So a new member goes first
+  in each round until they've caught up.
 - If two members tie on both turns and wait, the one who was invited first goes first.
 - A sitting's day is that of the server's time zone.
 - A sitting has 1 to 60 places and at least one minister, and can't be set for a day that has passed.
+- The clerk can't rearrange a proposal. They can change the places and the ministers, or hold a
+  question back with a reason that its member sees, and the list is then proposed afresh. So a hold
+  can give one member's place to another's second question, and the paper doesn't say so.
+- Numbers belong to a paper, and start at 1. A carried question keeps its number on the old paper,
+  gets another on the new one, and each links to the other.
 - Papers are published in the order of their sittings, no later than the day itself, and never empty.
 - One paper is open at a time. The clerk closes it before publishing the next, so that turns are up
   to date and unreached questions can be carried forward.
@@ -107,6 +98,8 @@ The brief leaves these open. Each says what the app does until the owner decides
 - A member can withdraw a question until its answer is recorded. Nobody else gets its place. If it's
   withdrawn on or after the sitting's day the clerk can still record that it was answered, so that
   nobody saves a turn by withdrawing a question that they've asked.
+- A withdrawal costs no turn, however often a member takes a place and gives it up. If the question
+  was published, its text stays public and is marked as withdrawn.
 - Someone who has left can't sign in. Their turns and questions are kept, in case they return.
 - A search finds the published questions that have all of its words, of which there can be 20.
 - Questions are put to an office, so they stay when its holder changes. A retired office takes no new

@@ -1,6 +1,8 @@
 # The Members' Question Paper
 
-A small legislature's question list. Members submit questions to ministers and rank their own. The clerk sets up each sitting, publishes the list that the app proposes, and records the answers. Unreached questions return to the pool at no cost, and anyone can read and search the published papers. NOTES.md has the rules, and the questions that are open.
+A small legislature's question list. Members submit questions to ministers and rank their own. The clerk sets up each sitting, publishes the list that the app proposes, and records the answers. Unreached questions return to the pool at no cost, and anyone can read and search the published papers. NOTES.md has the rules, and any question that's open.
+
+The clerk can hold a question back, and it stays held even if it's reworded. A hold is on that one question, though: **its member can still submit the same words afresh,** and the new question isn't held or flagged. So the clerk has to read each list before publishing it.
 
 ## Starting it
 
@@ -26,28 +28,33 @@ src/brief.stet says what "waiting", "turn", "eligible" and "fair" mean, from the
 **A question that wasn't reached costs no turn, and comes back.** A member's turns are the number of answers that are charged to them, and an answer is only charged to the member who asked, and never for a question that was withdrawn before its sitting's day. Closing a sitting changes nobody's turns and no question, and puts every question that isn't answered or withdrawn back in the pool.
 
 **For every mutation** (`State.rules` in src/state.stet, which are also checked as each change is saved):
-- A published paper's list, wording and names never change. The server sends each entry under its published number, with its own answer and withdrawal. It calls one not reached just if its paper is closed, it has no answer, and any withdrawal is recorded as coming after the sitting ended. That a withdrawal's time is recorded rightly, and that the page shows all this, are only tested.
+- A published paper's list, wording and names never change. The server sends each entry under its published number, with its own answer, withdrawal, and mark of a correction or a removal. It calls one not reached just if its paper is closed, it has no answer, and any withdrawal is recorded as coming after the sitting ended. That a withdrawal's time is recorded rightly, and that the page shows all this, are only tested.
 - Only its member can submit, reword, rank or withdraw a question, and nobody can delete one.
-- No question is added that takes its member past 300 unpublished ones (NOTES.md, open question 7), and `submit` refuses none below that for want of room. The claims share that number with the code, so that it's 300 is only tested.
+- No question is added that takes its member past 300 unpublished ones, and `submit` refuses none below that for want of room. The claims share that number with the code, so that it's 300 is only tested.
 - A question is put to a minister who's on the list, and no minister is ever removed. That nobody who has asked a question is removed isn't proved, but is checked on every change.
 - A question's wait never moves, and its rank only changes while it's in the pool. It's never reworded once it has been published, withdrawn once it's answered, or revived once it's withdrawn.
 - A published question is marked as withdrawn on its last paper just if it is. Only its member makes that mark, and nobody removes it. A withdrawal that's accepted has withdrawn the question.
-- Only a clerk changes the ministers or the sittings, holds a question, publishes or closes a paper, or records an answer. A member can only end a hold by rewording.
+- Only a clerk changes the ministers or the sittings, publishes or closes a paper, or records an answer.
+- Only a clerk holds a question, changes the reason or ends the hold. A hold is saved as reworded just when its question is, and stays so until a clerk rules again.
 - A paper is closed before the next is published, and answers are only added or removed while their paper is open.
+- An answer goes on the record when its paper is closed with it, and stays there. From then on its words never change without a mark of a correction, and it's never removed without a note. One or the other is there for good, and an answer that isn't on the record gets neither. That the mark has the day of the change is proved of recording, correcting and removing an answer. For any other mutation it's checked on every change, to within a day or so.
 
 Two of these proofs rest on the rows being in order to begin with, which is proved of a new server and kept by every mutation. That questions come back needs the earlier papers to be closed, and a start checks that of another release's rows. The proofs about withdrawn marks need the older marks to match their questions, and a start doesn't check that.
 
+**A release ends just the hold that the clerk saw.** `release` ends it if the wording and the reason that it's sent still stand. Otherwise it changes nothing, and is refused if the question is held. That the page sends what it showed is only tested, and nothing stops another mutation of the clerk's from ending a hold, though none does. The reworded questions that are found for a proposal are just those that would be eligible if released. That the pool, the proposal and a member's desk show them is only tested.
+
 **Privacy** (src/privacy.stet). No reply or refusal that a visitor or a member gets from the papers, the archive, the turns, the sittings, `account.me` or their own desk depends on anyone else's questions or holds, apart from what's on the papers. The same goes for submitting, rewording, ranking and withdrawing. Doing any of those to an unpublished question, or holding or releasing one, changes nothing that another member or a visitor can read. The compiler also checks that an export can only look inside a question through `access.open`, which is proved to let in just its member and the clerk.
 
-That proof covers only the exports that the file lists. The others, which are for accounts or for the clerk, and any that's added later, are left to src/access.tests. That an open page is sent nothing when someone else's question changes is only tested. How long a reply takes isn't covered, and nor is what a paper's order implies (NOTES.md, open question 6).
+That proof covers only the exports that the file lists. The others, which are for accounts or for the clerk, and any that's added later, are left to src/access.tests. That an open page is sent nothing when someone else's question changes is only tested. How long a reply takes isn't covered, and nor is what a paper's order implies (NOTES.md, under Privacy).
 
 ## What's only tested
-Everything else, including dates, the ranks that a move gives, the figures on the page of turns and the clerk's reasons, stale screens, lost replies, crashes, search and all of the page. Apart from submitting a question, that a valid change is accepted is only tested too.
+Everything else, including dates, the ranks that a move gives, the figures on the page of turns and the clerk's reasons, stale screens, lost replies, crashes, search and all of the page. Apart from submitting or releasing a question, that a valid change is accepted is only tested too.
 - src/rules.tests breaks each rule on purpose, and tries every short list on a few small pools, to see that only the fair one is taken.
 - src/session.tests compares runs of ten sittings with a clerk's working by hand.
+- src/corrections.tests does the same for the marks, over drawn runs of answers, closings and reopenings.
 - src/races.tests plays each race with its calls arriving in every order. It also simulates them arriving at once, which tries only a sample of the server's task orders.
 - src/access.tests plays scenes with and without a secret question, ranking, rewording, withdrawal or hold, and compares what every route sends an outsider.
-- test/years.py puts 100 papers through the built server, and then has ten members submit all that it will take.
+- test/years.py puts 100 papers through the built server, and then has ten members submit all that it will take, and reword it all once it's held.
 
 ## Finding your way
 - src/ is the server. Start with model.stet and state.stet. record.stet works out turns and where a question stands, allowance.stet limits a member's questions, and access.stet says who may see what. brief.stet, privacy.stet and proposal_proofs.stet are only for proofs.
@@ -60,7 +67,7 @@ Stet's pages are experimental.
 For a hosting service, run `stet release --verify --target x86_64-linux-gnu` and then `stet deploy docker`, which adds a Dockerfile and out/backup. Ship everything in out/, and give it these settings. `stet doc DEPLOY BACKUPS` has the rest.
 - HOST=0.0.0.0 serves other machines, and PORT is 8080 by default. HOSTS lists the names that people call it by, separated by commas, such as notes.example.com or a router's nas.lan or nas.fritz.box. The server refuses any other, apart from an address or a local name such as localhost.
 - STET_BEHIND_PROXY=https says that a proxy in front of it handles TLS. With no proxy, as on a local network, set it to `none`. Passwords and cookies then travel unencrypted.
-- DATA is the folder that it saves in, which has to be on a disk that lasts. After the first start, set DATA_THERE=1, so that it won't start empty if that disk is missing. Back it up with `out/backup --from FOLDER --to NEW_FOLDER`, and never with cp.
+- DATA is the folder that it saves in, which has to be on a disk that lasts. After the first start, set DATA_THERE=1, so that it won't start empty if that disk is missing. Back it up with `out/backup --from FOLDER --to NEW_FOLDER`, and never with cp. Do that before an upgrade too, since an earlier release may refuse what a later one has saved.
 - ADMIN_EMAIL and ADMIN_PASSWORD add the clerk. Use an address that's yours, since its mail can reset the password. A start with a new address adds another clerk, as is needed if none can sign in.
 - TZ is the island's time zone, such as Atlantic/Faroe, which decides when a sitting's day begins and ends. The machine needs that zone's file.
 - SMTP is the mail relay's HOST:PORT, or `log` to print the mail, and SMTP_LOGIN is user:password@HOST if it needs a login. MAIL_FROM is the sender's address, and SITE_URL is where a mail's links lead.
