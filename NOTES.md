@@ -1,17 +1,20 @@
 # Notes
 
 ## Open question
-**Should a Hold from an older view be refused, as a Release is?** It's refused if the question has
-been reworded, but not if it has been held meanwhile. The question stays held, and the later reason
-replaces one that this clerk may not have seen.
+**Is it acceptable that a later paper can hint at an unsent request?** A question that wasn't reached
+is left off later papers once its member asks for it in writing. If one of those has room for it and
+its minister attends, a reader can infer that it's either held or asked for in writing, though not
+which. That's accepted for now, as it is for a hold. Sending requests before publishing avoids it.
 
 ## Rules that must always hold
 ### Who may see and do what
-- **A visitor** reads and searches the published papers, their answers, and each member's turns.
+- **A visitor** reads and searches the published papers, the written questions, their answers, and
+  each member's turns.
 - **A member** also sees the coming sittings, and submits, rewords, ranks and withdraws their own
-  questions.
+  questions, or asks for them to be answered in writing.
 - **The clerk** sees every waiting question, keeps the lists of people and ministers, sets up
-  sittings, holds questions back, publishes papers and records answers. The clerk asks no questions.
+  sittings, holds questions back, publishes papers, sends written questions and records answers. The
+  clerk asks no questions.
 
 ### Fairness
 - No member gets a second place while another with an eligible question has none. The same goes for
@@ -19,26 +22,29 @@ replaces one that this clerk may not have seen.
 - In each round, members who've had fewer turns go first, and then those who've waited longer.
 - A member's places go to their eligible questions in the order that they ranked them.
 - No place is left empty while an eligible question waits, and no paper has more questions than places.
-- Only an answered question costs a turn. One that wasn't reached costs none, and returns to the pool
-  with its rank and its wait.
-- Nobody's question is lost, and one that was answered or withdrawn is never listed again.
+- Only a question that's answered in the chamber costs a turn. One that wasn't reached costs none,
+  and returns to the pool with its rank and its wait.
+- Nobody's question is lost, and one that was answered, withdrawn or sent is never listed again.
 
 ### Privacy
 - Members can't see each other's unpublished questions, or how many there are. Nor can visitors.
 - Nobody but its member and the clerk can tell that a question is held or reworded, or why.
+  Nor can they tell that it's asked for in writing, until it's sent.
 - What follows from a fair paper is accepted. Of two members with the same turns, the first has the
   older eligible question, which may not be on the paper. An empty place shows that no eligible
-  question was left, so a reader can infer a hold if one that wasn't reached doesn't come back.
-- Only its member can submit, reword, rank or withdraw a question.
+  question was left, so a reader can infer a hold or a request if one that wasn't reached doesn't
+  come back.
+- Only its member can submit, reword, rank or withdraw a question, ask for it in writing or take that
+  back.
 
 ### A question
 - A member can have up to 300 unpublished questions, so that nobody can add so many that the clerk
-  can't work. One that's withdrawn counts until it's a year old.
+  can't work. One that's withdrawn counts until it's a year old. Sending a question publishes it.
 - Its wait begins when it's submitted, and never moves. Its rank only changes while it's in the pool.
 - Once it has been published it can't be reworded, even if it's carried forward.
 - Withdrawing it is final, and can't be done once its answer is recorded. If it has been published,
   its last paper is marked to say so.
-- Only the clerk ends a hold, and only for the wording and reason that they saw.
+- Only the clerk ends or replaces a hold, and only for the wording and the hold that they saw.
 
 ### The record
 - A paper prints each question's own words, member and minister, and names just the ministers who
@@ -51,9 +57,18 @@ replaces one that this clerk may not have seen.
 - An answer on the record is never changed or removed without its paper saying so, for good. An
   answer is *on the record* once its paper has been closed with that answer on it, reopened or not.
 
+### Written questions
+- Only the clerk sends a question or records its written answer. They send exactly what they were
+  looking at, and only if its member has asked for that.
+- A sent question is never listed again or answered in the chamber, and no written answer changes
+  anyone's turns.
+- W numbers are one series, from W1. None is skipped or reused, and no question has two.
+- A sent question's words, names and due date never change.
+- A written answer is on the record at once, and is never changed or removed without a mark.
+
 ## Other rules
 - A question is *eligible* for a sitting if it's waiting, its minister attends, the clerk isn't
-  holding it, and its member still serves.
+  holding it, and its member still serves and hasn't asked for it in writing.
 - Nobody joins by themselves. The clerk invites each person, as a member or as a clerk.
 - There can be more than one clerk, as for a handover. A member who's made a clerk sees everyone's
   questions, and can be made a member again.
@@ -95,6 +110,8 @@ replaces one that this clerk may not have seen.
   the clerk can release or hold each there. They don't stop it being published.
 - A release is refused, and says why, if the question's wording or the hold's reason isn't what the
   clerk was looking at. Releasing a question that isn't held changes nothing.
+- A hold is refused, and says why, if the question's wording or its hold has changed since the clerk
+  looked. That includes its being held, released, held again or marked as reworded.
 - A member can withdraw a question until its answer is recorded. Nobody else gets its place. If it's
   withdrawn on or after the sitting's day the clerk can still record that it was answered, so that
   nobody saves a turn by withdrawing a question that they've asked.
@@ -102,5 +119,33 @@ replaces one that this clerk may not have seen.
   was published, its text stays public and is marked as withdrawn.
 - Someone who has left can't sign in. Their turns and questions are kept, in case they return.
 - A search finds the published questions that have all of its words, of which there can be 20.
+  Written ones come among the papers by the day they were sent, ahead of a paper for the same day.
 - Questions are put to an office, so they stay when its holder changes. A retired office takes no new
   questions or sittings, and can't be retired while it's down to attend one.
+
+### Written answers
+- A member asks for a written answer when submitting a question or while it's in the pool, even if
+  it's carried or held, and can take that back until it's sent. Meanwhile it stays in the pool with
+  its rank and its wait, and doesn't set its member's wait.
+- The clerk sees the requests, oldest question first. One on a reopened paper waits, and is left out
+  while the question has an answer there.
+- Sending is refused, and says why, if the question is held or on an open paper, its member has left
+  or been made a clerk, its office is retired, or its words or names aren't those that the clerk saw.
+- Sending mails nobody. The question leaves the pool, and is printed with its words, member and
+  minister as they stand.
+- It's due 14 days after the day that it's sent, in the server's time zone, and overdue from the day
+  after that. It stays due if its member leaves or its office is retired.
+- If it was carried, its last entry stays "Not reached", and each links to the other. That's so even
+  if the paper is reopened or the question is withdrawn.
+- An answer has up to 5,000 characters. It was received today, unless the clerk gives an earlier day,
+  back to the day that it was sent. If that's after the due date, it shows how many days late it was.
+- An answer is credited to whoever holds the office when it's recorded. A correction keeps that name,
+  and an answer that's recorded after a removal is credited afresh.
+- Correcting its words or its day, removing it and recording another leave the same marks as on a
+  paper. After a removal the question is awaited again, with its original due date.
+- A member can withdraw a sent question while it has no answer. It stays public, and is marked as
+  withdrawn, as is its last entry. It's no longer due, and can't be answered.
+- The page of written questions has the highest number first. Each is just one of awaited, overdue,
+  answered and withdrawn, so to see all that are still owed, choose both awaited and overdue.
+- That page counts the overdue questions of each office, under its present name, however the list is
+  narrowed. A retired office is left out if it was never sent one.
