@@ -5,7 +5,7 @@ import server/scenarios { TestClient, anonymous, wait }
 import server/two_worlds
 import ./account { joined, signed_in }
 import ./chamber {
-  answer, ask, close_paper, open_chamber, own, publish, set_up, transport, withdraw, wording,
+  answer, ask, close_paper, holdable, open_chamber, own, publish, set_up, transport, withdraw, wording,
 }
 import ./main { play }
 import ./model { Profile, Reason }
@@ -73,7 +73,7 @@ test "nobody but the clerk can tell what's in a question that missed the paper, 
     answer(clerk, 1, 1)
     entry = copy clerk.send(Server.pool.list())[0].entry
     reason = Reason.of("{entry.printed.subject} is before the courts.") else never
-    clerk.send(Server.pool.hold(Seen.of(entry), reason))
+    clerk.send(Server.pool.hold(holdable(clerk), reason))
     use_own_desk(bo)
   })
 }
@@ -102,7 +102,8 @@ test "nobody but the clerk can tell how a waiting question is ranked, reworded, 
       reason: "It's before the courts.",
     }
 
-    holding = Server.pool.hold(Seen.of(entry), ruling.reason)
+    unheld = holdable(clerk, 1)
+    holding = Server.pool.hold(unheld, ruling.reason)
     if secret is :held_rewording | :release { clerk.send(holding) }
 
     outsiders = [copy bo, anonymous()]
@@ -111,7 +112,7 @@ test "nobody but the clerk can tell how a waiting question is ranked, reworded, 
         owner: ann,
         outsiders: outsiders,
         () => clerk.post_call(holding),
-        () => clerk.post_call(Server.pool.hold(Seen.of(entry), "It's rude.")),
+        () => clerk.post_call(Server.pool.hold(unheld, "It's rude.")),
       )
     } else {
       worlds.secretly(owner: ann, outsiders: outsiders, () => match secret {
@@ -144,7 +145,7 @@ test "an open page is sent nothing when another member's questions change" with 
     received = tabs.map(tab => tab.received_text())
     for subject in ["Beds", "Fraud"] { ask(ann, subject) }
     withdraw(ann, "Fraud")
-    clerk.send(Server.pool.hold(Seen.of(clerk.send(Server.pool.list())[0].entry), "Too long."))
+    clerk.send(Server.pool.hold(holdable(clerk), "Too long."))
     _ = ann.send(
       Server.questions.reword(1, Edit.of(wording("Beds"), wording("Beds", to: transport)))
     )

@@ -6,6 +6,7 @@ import ./account { signed_in }
 import ./ministers
 import ./model { Place, Places, Plan, Post, Subject, Wording }
 import ./papers
+import ./pool { Holdable }
 import ./proceedings
 import ./proposals
 import ./questions { OwnQuestion }
@@ -44,6 +45,13 @@ pub fn own(member: TestClient, subject: Str) -> OwnQuestion {
 
 pub fn withdraw(member: TestClient, subject: Str) {
   member.send(Server.questions.withdraw(Seen.of(own(member, subject).version)))
+}
+
+// The question at that position in the pool, as the clerk who is about to hold it sees it.
+pub fn holdable(clerk: TestClient, at: Size = 0) -> Seen<Holdable> {
+  pooled = copy clerk.send(Server.pool.list())[at]
+  is_reworded = pooled.status is :held_reworded
+  Seen.of(Holdable { entry: pooled.entry, reason: pooled.ruling?.reason, is_reworded })
 }
 
 pub fn march(day: Int) -> time.Date { time.Date.of(2027, 3, day) else panic("not in March") }

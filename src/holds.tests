@@ -4,7 +4,8 @@ import test_tabs { css }
 import server/scenarios { TestClient, wait }
 import ./account { joined }
 import ./chamber {
-  ask, health, open_chamber, own, proposed, published, set_up, transport, withdraw, wording,
+  ask, health, holdable, open_chamber, own, proposed, published, set_up, transport, withdraw,
+  wording,
 }
 import ./main { play }
 import ./ministers
@@ -31,7 +32,7 @@ fn hold_doctor() -> (TestClient, TestClient, TestClient) {
 fn pooled(clerk: TestClient) -> PoolQuestion { copy clerk.send(Server.pool.list())[0] }
 
 fn hold_for(clerk: TestClient, reason: Reason) {
-  clerk.send(Server.pool.hold(Seen.of(pooled(clerk).entry), reason))
+  clerk.send(Server.pool.hold(holdable(clerk), reason))
 }
 
 fn look(clerk: TestClient) -> Seen<Ruling> {
@@ -148,6 +149,44 @@ test "a release is refused until the clerk has seen the latest wording and reaso
     expect released.status is :waiting
     for seen in [latest, before_rewording] { clerk.send(Server.pool.release(seen)) }
     expect pooled(clerk) == released
+  })
+}
+
+test "Hold doesn't replace a hold that was made from another window" with test_tabs {
+  play(() => {
+    (clerk, ann) = (open_chamber(), joined("ann"))
+    ask(ann, "Doctor")
+    office = clerk.open_tab("/pool")
+    office.click("Hold Doctor")
+    office.type(css("dialog textarea"), "Names a person")
+    hold_for(clerk, "Before the courts")
+
+    // The server refuses if the page hasn't heard of the change yet, and otherwise the page does.
+    (delay, message) = each((0s, "Its hold has changed"), (20s, "has changed since you opened it"))
+    wait(delay)
+    office.click("Hold it")
+    expect own(ann, "Doctor").hold_reason == "Before the courts"
+    expect office.has_text(css("dialog"), message)
+    expect office.has_text(css("dialog"), "Held: Before the courts")
+    office.click("Hold it")
+    expect own(ann, "Doctor").hold_reason == "Names a person"
+  })
+}
+
+test "a hold is refused if the question has since been released, held again or reworded and back" {
+  play(() => {
+    (clerk, ann, _) = hold_doctor()
+    (older_view, change) = (holdable(clerk), each(1, 2, 3))
+    match change {
+      1 => clerk.send(Server.pool.release(look(clerk)))
+      2 => hold_for(clerk, "Before the courts")
+      else => for new in [spaced, wording("Doctor")] { reword_to(ann, new) }
+    }
+
+    newer = pooled(clerk)
+    expect clerk.send(Server.pool.hold(older_view, "It's rude.")) fails e
+      and e.message.starts_with(if change == 1 { "It has been released" } else { "Its hold has" })
+    expect pooled(clerk) == newer
   })
 }
 

@@ -16,6 +16,9 @@ pub type Status = waiting | carried | held | held_reworded | member_left | offic
 // All that the clerk relies on when they release a question.
 pub data Ruling { question_id: QuestionId, wording: Wording, reason: Reason }
 
+// All that the clerk relies on when they hold a question. It has a `reason` if it's held already.
+pub data Holdable { entry: Entry, reason: Reason? = none, is_reworded: Bool = false }
+
 pub data PoolQuestion {
   entry: Entry,
   choice: Int,  // 1 for the question that its member has put first
@@ -41,14 +44,40 @@ export query list(clerk: Staff, db: State) -> List<PoolQuestion> {
 }
 
 // If it's already held, this is a fresh ruling on the words that it has now.
-export mutation hold(clerk: Staff, edit db: State, seen: Seen<Entry>, reason: Reason) {
-  id = seen.value.question_id
+export mutation hold(clerk: Staff, edit db: State, seen: Seen<Holdable>, reason: Reason) {
+  spec key = seen.value.entry.question_id
+
+  // It never replaces a hold that the clerk didn't see, or brings back one that has been released.
+  claim if succeeds {
+    brief.hold(old db, key)?.reason == seen.value.reason
+      and (brief.hold(old db, key)?.is_reworded == true) == seen.value.is_reworded
+      and brief.hold(db, key) == Hold { reason }
+  } else {
+    identical(db, old db)
+  }
+
+  id = seen.value.entry.question_id
   question = access.any_question(db, clerk, id)
   if record.standing(db, id, question) is not :waiting {
     fail calls.invalid("That question is no longer in the pool.")
   }
 
-  seen.check_unchanged(entry_for(db, Filed { id, question }), message: reworded_message)
+  held = access.hold(db, User.of_staff(clerk), id)
+  current = Holdable {
+    entry: entry_for(db, Filed { id, question }),
+    reason: held?.reason,
+    is_reworded: held?.is_reworded == true,
+  }
+
+  message = if current.entry != seen.value.entry {
+    reworded_message
+  } else if current.reason is some(latest) {
+    "Its hold has changed since you saw it, and the reason is now “{latest}”. Read it again."
+  } else {
+    "It has been released since you saw it. Read it again."
+  }
+
+  seen.check_unchanged(current, message: message)
   db.holds.put(id, Private(id.0, Hold { reason }))
 }
 

@@ -3,8 +3,8 @@ import test_tabs { css }
 import server/scenarios
 import ./account { joined }
 import ./chamber {
-  answer, ask, close_paper, open_chamber, own, proposed, publish, set_up, transport, withdraw,
-  wording,
+  answer, ask, close_paper, holdable, open_chamber, own, proposed, publish, set_up, transport,
+  withdraw, wording,
 }
 import ./main { play }
 import ./people { invited }
@@ -67,7 +67,7 @@ test "the clerk can't hold a question that has since been reworded or withdrawn"
   play(() => {
     (clerk, ann) = (open_chamber(), joined("ann"))
     ask(ann, "Beds")
-    holding = Server.pool.hold(Seen.of(clerk.send(Server.pool.list())[0].entry), "Too long.")
+    holding = Server.pool.hold(holdable(clerk), "Too long.")
     expect ann.send(holding) fails e and e.kind is :forbidden
     _ = ann.send(Server.questions.reword(1, Edit.of(wording("Beds"), wording("Wards"))))
     expect clerk.send(holding) fails e and e.message.contains("has reworded it")

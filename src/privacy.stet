@@ -9,10 +9,10 @@ import ./access
 import ./account
 import ./archive
 import ./brief
-import ./model { Entry, QuestionId, Reason, Wording }
+import ./model { QuestionId, Reason, Wording }
 import ./papers
 import ./pool
-import ./pool { Ruling }
+import ./pool { Holdable, Ruling }
 import ./questions
 import ./questions { Version }
 import ./sittings
@@ -235,7 +235,7 @@ pub type SecretChange =
   | reword(serial: Int, change: Edit<Wording>)
   | move(serial: Int, before: Int?)
   | withdraw(Seen<Version>)
-  | hold(Staff, Seen<Entry>, Reason)
+  | hold(Staff, Seen<Holdable>, Reason)
   | release(Staff, Seen<Ruling>)
 
 // None of them touches a row that's another member's or public, so the proofs above hide it all.
@@ -253,7 +253,7 @@ pub fn secret_changes_leave_no_trace(
     :submit(_) | :reword(_, _) | :move(_, _) => user.id != outsider_id
     :withdraw(seen) =>
       user.id != outsider_id and not brief.was_published(db, (user.id, seen.value.serial))
-    :hold(_, seen, _) => seen.value.question_id.0 != outsider_id
+    :hold(_, seen, _) => seen.value.entry.question_id.0 != outsider_id
     :release(_, seen) => seen.value.question_id.0 != outsider_id
   }
 

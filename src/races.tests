@@ -6,8 +6,8 @@ import tasks
 import server/scenarios { Call, TestClient, anonymous, set_disk_fault, wait }
 import ./account { joined }
 import ./chamber {
-  ask, health, march, open_chamber, outcomes, own, publish, published, set_up, transport, waiting,
-  wording,
+  ask, health, holdable, march, open_chamber, outcomes, own, publish, published, set_up, transport,
+  waiting, wording,
 }
 import ./main { play }
 import ./model { Place, Plan }
@@ -87,7 +87,7 @@ test "whatever races with two presses of Publish, the paper is the list that was
         ann.new_call(Server.questions.reword(1, Edit.of(wording("Beds"), wording("Libel"))))
       :move => ann.new_call(Server.questions.move(2, 1))
       :withdraw => ann.new_call(Server.questions.withdraw(Seen.of(own(ann, "Beds").version)))
-      :hold => clerk.new_call(Server.pool.hold(Seen.of(draft.entries[0]), "Too long."))
+      :hold => clerk.new_call(Server.pool.hold(holdable(clerk), "Too long."))
       :leave => clerk.new_call(Server.people.set_left(ann_id, true))
       :fewer_places => clerk.new_call(Server.sittings.update(sitting, Edit.of(draft.plan, Plan {
         ..draft.plan,
@@ -172,24 +172,24 @@ test "whatever races with a release, it only ends the hold that was seen" {
   play(() => {
     (clerk, ann) = (open_chamber(), joined("ann"))
     ask(ann, "Beds")
-    entry = copy clerk.send(Server.pool.list())[0].entry
-    clerk.send(Server.pool.hold(Seen.of(entry), "Too long."))
+    clerk.send(Server.pool.hold(holdable(clerk), "Too long."))
     ruling = clerk.send(Server.pool.list())[0].ruling else panic("it's held")
     verdicts = race(
       [
         clerk.new_call(Server.pool.release(Seen.of(ruling))),
         ann.new_call(Server.questions.reword(1, Edit.of(wording("Beds"), wording("Libel")))),
-        clerk.new_call(Server.pool.hold(Seen.of(entry), "It's rude.")),
+        clerk.new_call(Server.pool.hold(holdable(clerk), "It's rude.")),
       ],
       arrival,
     )
 
-    // The release has to come first, and the new hold has to come before the rewording.
+    // Each of the clerk's calls has to come first, since any of the three changes the hold.
     (is_released, is_held_anew) = (verdicts[0] is :done, verdicts[2] is :done)
     if arrival is some(turns) {
-      expect (is_released, is_held_anew) == (turns[0] == 0, turns[2] < turns[1])
+      expect (is_released, is_held_anew) == (turns[0] == 0, turns[2] == 0)
     }
 
+    expect not (is_released and is_held_anew)
     expect verdicts[1] is :done and verdicts.all(it => it is :done | :stale)
     reason: Text? = if is_held_anew {
       "It's rude."

@@ -152,7 +152,7 @@ try:
 
     # Every question is held, and each that can be is reworded. The clerk can still publish.
     for question in clerk.call("pool/list"):
-        clerk.call("pool/hold", seen=question["entry"], reason=SHIP * 500)
+        clerk.call("pool/hold", seen={"entry": question["entry"]}, reason=SHIP * 500)
     reworded = sum(reword_all(member) for member in members)
     assert reworded >= MEMBERS * 300 - 60
     assert len(timed(clerk, "pool/list")) == pooled - 59

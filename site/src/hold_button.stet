@@ -1,37 +1,43 @@
 // How the clerk keeps a question off the paper, as when it's out of order, and lets it back.
 import calls
 import widgets/toasts
-import ../../src/model { Entry }
-import ../../src/pool { Ruling }
+import ../../src/pool { Holdable, Ruling }
 import ./layout { FormButtons, FormDialog }
 
-pub view HoldButton(entry: Entry, is_held: Bool = false) {
+pub view HoldButton(question: Holdable) {
+  live subject = question.entry.printed.subject
   var is_open = false
 
-  <button class="ghost small" aria-label="Hold {entry.printed.subject}" on.click={@is_open = true}>
-    if is_held { "Hold again" } else { "Hold back" }
-  </button>
-  if @is_open { <HoldDialog entry={entry} on.close={@is_open = false}/> }
+  if question.reason is none or question.is_reworded {
+    <button class="ghost small" aria-label="Hold {@subject}" on.click={@is_open = true}>
+      if question.reason is none { "Hold back" } else { "Hold again" }
+    </button>
+  }
+
+  // This stays open if the question is held from another window, so that the clerk is told.
+  if @is_open { <HoldDialog question={question} on.close={@is_open = false}/> }
 }
 
-view HoldDialog(entry: Entry, on.close) {
-  live decision = calls.deciding_on(entry)
+view HoldDialog(question: Holdable, on.close) {
+  live entry = question.entry
+  live decision = calls.deciding_on(question)
 
-  <FormDialog title="Hold back “{entry.printed.subject}”" on.close={on.close()}>
+  <FormDialog title="Hold back “{@entry.printed.subject}”" on.close={on.close()}>
     <form
-      key={entry.question_id}
+      key={@entry.question_id}
       on.submit={
         await Server.pool.hold(@decision.seen, form)
         toasts.show("It's held until you release it from the pool.")
         on.close()
       }
     >
-      <p class="wording">{entry.printed.text}</p>
+      <p class="wording">{@entry.printed.text}</p>
+      if question.reason is some(reason) { <p class="danger">"Held: {reason}"</p> }
       <div>
         <label>
           "Reason"
           <textarea name="reason" rows="3" required autofocus></textarea>
-          <small>"{entry.printed.member.name} will see this, and nobody else."</small>
+          <small>"{@entry.printed.member.name} will see this, and nobody else."</small>
         </label>
       </div>
       <FormButtons submit="Hold it" on.cancel={on.close()}/>

@@ -2,7 +2,7 @@
 import fields
 import locale
 import extra/data_table { DataTable, column }
-import ../../src/pool { PoolQuestion, Status }
+import ../../src/pool { Holdable, PoolQuestion, Status }
 import ./hold_button { HoldButton, ReleaseButton }
 import ./layout { Shell }
 
@@ -87,6 +87,11 @@ fn id_of(question: PoolQuestion) -> Text {
   "{member_id}-{serial}"
 }
 
+fn holdable(question: PoolQuestion) -> Holdable {
+  is_reworded = question.status is :held_reworded
+  Holdable { entry: question.entry, reason: question.ruling?.reason, is_reworded }
+}
+
 view QuestionCell(question: PoolQuestion) {
   <div class="question pooled">
     <strong>{question.entry.printed.subject}</strong>
@@ -100,8 +105,6 @@ view Action(question: PoolQuestion) {
     if question.ruling is some(ruling) {
       <ReleaseButton ruling={ruling}/>
     }
-    if question.status is not :held {
-      <HoldButton entry={question.entry} is_held={question.status is :held_reworded}/>
-    }
+    <HoldButton question={holdable(question)}/>
   </div>
 }

@@ -1,5 +1,6 @@
 // The list that's proposed for a sitting, and the reasons for its order.
 import locale
+import ../../src/pool { Holdable }
 import ../../src/proposals { Proposal, Reworded, Share }
 import ./hold_button { HoldButton, ReleaseButton }
 import ./parts { PrintedQuestion, QuestionBody }
@@ -24,7 +25,7 @@ pub view ProposedList(proposal: Proposal) {
         for at, entry in @entries key entry.question_id {
           <li>
             <PrintedQuestion number={at + 1} printed={entry.printed}>
-              <footer class="row"><span class="end"><HoldButton entry={entry}/></span></footer>
+              <footer class="row"><span class="end"><HoldButton question={Holdable { entry }}/></span></footer>
             </PrintedQuestion>
           </li>
         }
@@ -49,7 +50,7 @@ pub view RewordedList(reworded: [Reworded]) {
             <footer class="row">
               <p class="standing danger">"Held: {held.ruling.reason}"</p>
               <ReleaseButton ruling={held.ruling}/>
-              <HoldButton entry={held.entry} is_held/>
+              <HoldButton question={Holdable { entry: held.entry, reason: held.ruling.reason, is_reworded: true }}/>
             </footer>
           </QuestionBody>
         </li>
