@@ -5,7 +5,8 @@ import server/scenarios { TestClient, anonymous, wait }
 import server/two_worlds
 import ./account { joined, signed_in }
 import ./chamber {
-  answer, ask, close_paper, holdable, open_chamber, own, publish, set_up, transport, withdraw, wording,
+  answer, ask, close_paper, holdable, open_chamber, own, publish, set_up, transport, withdraw,
+  wording,
 }
 import ./main { play }
 import ./model { Profile, Reason }
@@ -78,11 +79,21 @@ test "nobody but the clerk can tell what's in a question that missed the paper, 
   })
 }
 
-type Secret = ranking | rewording | withdrawal | hold | held_rewording | release | reason
+type Secret =
+  | ranking
+  | rewording
+  | withdrawal
+  | hold
+  | held_rewording
+  | release
+  | reason
+  | request
+  | carried_request
+  | taking_back
 
 // Both members have been on a paper, so each public screen has something that a secret could
 // change.
-test "nobody but the clerk can tell how a waiting question is ranked, reworded, withdrawn or held" {
+test "nobody but the clerk can tell how a waiting question is ranked, reworded, asked, withdrawn or held" {
   set_time_limit(5m)
   secret = each(Secret.all)
   two_worlds.run(play, worlds => {
@@ -105,6 +116,7 @@ test "nobody but the clerk can tell how a waiting question is ranked, reworded, 
     unheld = holdable(clerk, 1)
     holding = Server.pool.hold(unheld, ruling.reason)
     if secret is :held_rewording | :release { clerk.send(holding) }
+    if secret is :taking_back { ann.send(Server.questions.set_in_writing(1, true)) }
 
     outsiders = [copy bo, anonymous()]
     reply = if secret is :reason {
@@ -121,6 +133,9 @@ test "nobody but the clerk can tell how a waiting question is ranked, reworded, 
           Server.questions.reword(2, Edit.of(fraud.wording, wording("Ferries", to: transport)))
         )
         :withdrawal => ann.post_call(Server.questions.withdraw(Seen.of(fraud)))
+        :request => ann.post_call(Server.questions.set_in_writing(2, true))
+        :carried_request => ann.post_call(Server.questions.set_in_writing(1, true))
+        :taking_back => ann.post_call(Server.questions.set_in_writing(1, false))
         :hold | :reason => clerk.post_call(holding)
         :release => clerk.post_call(Server.pool.release(Seen.of(ruling)))
       })
@@ -145,6 +160,7 @@ test "an open page is sent nothing when another member's questions change" with 
     received = tabs.map(tab => tab.received_text())
     for subject in ["Beds", "Fraud"] { ask(ann, subject) }
     withdraw(ann, "Fraud")
+    for in_writing in [true, false] { ann.send(Server.questions.set_in_writing(1, in_writing)) }
     clerk.send(Server.pool.hold(holdable(clerk), "Too long."))
     _ = ann.send(
       Server.questions.reword(1, Edit.of(wording("Beds"), wording("Beds", to: transport)))
@@ -206,6 +222,7 @@ fn set_up_users(name: Str) -> Customer {
   _ = member.send(Server.questions.reword(1, Edit.of(wording("Beds"), wording("Wards"))))
   ask(member, "Doctors")
   member.send(Server.questions.move(2, 1))
+  member.send(Server.questions.set_in_writing(2, true))
   (leaver, leaver_id) = invited("left-{name}", :clerk)
   _ = set_up(clerk)
   Customer {

@@ -143,6 +143,7 @@ pub spec fn is_eligible(db: State, plan: Plan, id: QuestionId) -> Bool {
 pub spec fn is_eligible_unless_held(db: State, plan: Plan, id: QuestionId) -> Bool {
   question(db, id) is some(asked)
     and is_waiting(db, id, asked)
+    and not asked.in_writing
     and plan.minister_ids.has(asked.wording.minister_id)
     and db.people.row(id.0) is some(person)
     and person.role is :member

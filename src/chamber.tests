@@ -32,6 +32,14 @@ pub fn ask(member: TestClient, subject: Subject, to: Int = health) {
   member.send(Server.questions.submit(wording(subject, to)))
 }
 
+pub fn ask_in_writing(member: TestClient, subject: Subject, to: Int = health) {
+  member.send(Server.questions.submit(wording(subject, to), true))
+}
+
+pub fn set_in_writing(member: TestClient, subject: Str, in_writing: Bool = true) {
+  member.send(Server.questions.set_in_writing(own(member, subject).version.serial, in_writing))
+}
+
 // The subjects of the member's waiting questions, in their order.
 pub fn waiting(member: TestClient) -> List<Text> {
   member.send(Server.questions.desk()).waiting.map(it => Text(it.version.wording.subject))

@@ -43,7 +43,13 @@ pub data Wording { minister_id: Int, subject: Subject, text: QuestionText }
 pub type QuestionId = (Text, Int)
 
 // A lower `rank` is asked sooner. Ranks are only compared between one member's questions.
-pub data Question { wording: Wording, submitted_at: Moment, rank: Int, is_withdrawn: Bool = false }
+pub data Question {
+  wording: Wording,
+  submitted_at: Moment,
+  rank: Int,
+  is_withdrawn: Bool = false,
+  in_writing: Bool = false,  // Its member has asked for a written answer.
+}
 
 pub type Reason = Text
   where not it.is_blank() and it.char_count() <= 500, "Give a reason of up to 500 characters."

@@ -11,7 +11,7 @@ import ./record
 import ./roles { Role }
 import ./state { State }
 
-pub type Status = waiting | carried | held | held_reworded | member_left | office_retired
+pub type Status = waiting | carried | in_writing | held | held_reworded | member_left | office_retired
 
 // All that the clerk relies on when they release a question.
 pub data Ruling { question_id: QuestionId, wording: Wording, reason: Reason }
@@ -159,6 +159,7 @@ fn status_of(db: State, filed: Filed, held: Hold?) -> Status {
 
   if not people.find(db, filed.id.0).is_serving_member() { return :member_left }
   if ministers.find(db, filed.question.wording.minister_id).is_retired { return :office_retired }
+  if filed.question.in_writing { return :in_writing }
   if record.places_of(db, filed.id).is_empty() { :waiting } else { :carried }
 }
 

@@ -157,6 +157,7 @@ pub fn submitting_keeps_secrets(
   user: User,
   now: Now,
   wording: Wording,
+  in_writing: Bool,
 ) -> ProofOnly<Bool> fails nothing {
   claim result
 
@@ -176,7 +177,7 @@ pub fn submitting_keeps_secrets(
     unfold brief.unpublished(other, user.id, now)
   }
 
-  agree_in_changing(db, any_other, user, it => questions.submit(user, edit it, now, wording))
+  agree_in_changing(db, any_other, user, it => questions.submit(user, edit it, now, wording, in_writing))
 }
 
 pub fn rewording_keeps_secrets(
@@ -189,6 +190,18 @@ pub fn rewording_keeps_secrets(
   claim result
 
   agree_in_changing(db, any_other, user, it => questions.reword(user, edit it, serial, change))
+}
+
+pub fn asking_in_writing_keeps_secrets(
+  db: State,
+  any_other: State,
+  user: User,
+  serial: Int,
+  in_writing: Bool,
+) -> ProofOnly<Bool> fails nothing {
+  claim result
+
+  agree_in_changing(db, any_other, user, it => questions.set_in_writing(user, edit it, serial, in_writing))
 }
 
 pub fn moving_keeps_secrets(
@@ -231,7 +244,8 @@ pub fn withdrawing_keeps_secrets(
 
 // Each change that's made to an unpublished question.
 pub type SecretChange =
-  | submit(Wording)
+  | submit(wording: Wording, in_writing: Bool)
+  | set_in_writing(serial: Int, in_writing: Bool)
   | reword(serial: Int, change: Edit<Wording>)
   | move(serial: Int, before: Int?)
   | withdraw(Seen<Version>)
@@ -250,7 +264,7 @@ pub fn secret_changes_leave_no_trace(
   claim result
 
   spec is_secret = match change {
-    :submit(_) | :reword(_, _) | :move(_, _) => user.id != outsider_id
+    :submit(_, _) | :set_in_writing(_, _) | :reword(_, _) | :move(_, _) => user.id != outsider_id
     :withdraw(seen) =>
       user.id != outsider_id and not brief.was_published(db, (user.id, seen.value.serial))
     :hold(_, seen, _) => seen.value.entry.question_id.0 != outsider_id
@@ -258,7 +272,8 @@ pub fn secret_changes_leave_no_trace(
   }
 
   _ = outcome(() => match change {
-    :submit(wording) => questions.submit(user, edit db, now, wording)
+    :submit(wording, in_writing) => questions.submit(user, edit db, now, wording, in_writing)
+    :set_in_writing(serial, in_writing) => questions.set_in_writing(user, edit db, serial, in_writing)
     :reword(serial, new) => _ = questions.reword(user, edit db, serial, new)
     :move(serial, before) => questions.move(user, edit db, serial, before)
     :withdraw(seen) => questions.withdraw(user, edit db, now, zone, seen)

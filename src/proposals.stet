@@ -154,7 +154,8 @@ fn eligible_questions(db: State, clerk: Staff, plan: Plan) -> List<Filed> {
 }
 
 fn can_be_put(db: State, filed: Filed, plan: Plan) -> Bool {
-  plan.minister_ids.has(filed.question.wording.minister_id)
+  not filed.question.in_writing
+    and plan.minister_ids.has(filed.question.wording.minister_id)
     and db.people.get(filed.id.0)?.is_serving_member() == true
 }
 

@@ -27,6 +27,7 @@ pub data OwnQuestion {
   awaits_clerk: Bool,  // It's held, and has been reworded since the clerk ruled.
   is_office_retired: Bool,
   may_reword: Bool,
+  in_writing: Bool,
 }
 
 pub data Desk {
@@ -64,6 +65,7 @@ fn describe(db: State, user: User, filed: Filed) -> OwnQuestion {
     awaits_clerk: hold?.is_reworded == true,
     is_office_retired: minister.is_retired,
     may_reword: reword_refusal(db, id, question) is none,
+    in_writing: question.in_writing,
   }
 }
 
@@ -72,13 +74,19 @@ fn version_of(db: State, id: QuestionId, question: Question) -> Version {
 }
 
 fn reword_refusal(db: State, id: QuestionId, question: Question) -> Str? {
-  if question.is_withdrawn { return "You've withdrawn this question." }
+  if question.is_withdrawn { return withdrawn_message }
   if record.places_of(db, id).is_empty() { return none }
   "This question has been published, so its wording is fixed. You can withdraw it and ask another."
 }
 
 // A new question goes last in the member's order.
-export mutation submit(user: User, edit db: State, now: Now, wording: Wording) {
+export mutation submit(
+  user: User,
+  edit db: State,
+  now: Now,
+  wording: Wording,
+  in_writing: Bool = false,
+) {
   claim succeeds
     == (user.role < Role.clerk.rank()
       and (old db).ministers.row(wording.minister_id)?.is_retired == false
@@ -87,6 +95,7 @@ export mutation submit(user: User, edit db: State, now: Now, wording: Wording) {
     any serial: Int {
       (old db).questions.row((user.id, serial)) is none
         and brief.question(db, (user.id, serial))?.wording == wording
+        and brief.question(db, (user.id, serial))?.in_writing == in_writing
     }
   }
 
@@ -97,7 +106,12 @@ export mutation submit(user: User, edit db: State, now: Now, wording: Wording) {
   }
 
   serial = db.questions.count_under(user.id) + 1  // A question is never removed.
-  save_new(edit db, (user.id, serial), Question { wording, submitted_at: now, rank: serial })
+  save_new(edit db, (user.id, serial), Question {
+    wording,
+    submitted_at: now,
+    rank: serial,
+    in_writing,
+  })
 }
 
 fn save_new(edit db: State, id: QuestionId, question: Question) {
@@ -144,6 +158,28 @@ export mutation reword(user: User, edit db: State, serial: Int, change: Edit<Wor
   }
 
   wording
+}
+
+// Asks for a written answer, or takes that back.
+export mutation set_in_writing(user: User, edit db: State, serial: Int, in_writing: Bool) {
+  spec key = (user.id, serial)
+  claim if succeeds {
+    brief.question(old db, key) is some(was)
+      and brief.question(db, key) == Question { ..was, in_writing }
+  }
+
+  id: QuestionId = (user.id, serial)
+  saved = access.own_question(db, user, serial)
+  match record.standing(db, id, saved) {
+    :waiting => {}
+    :listed(_) => if in_writing {
+      fail calls.invalid("This question is on the paper. You can ask if it isn't reached.")
+    }
+    :answered(_) => fail calls.invalid("This question has been answered.")
+    :withdrawn => fail calls.invalid(withdrawn_message)
+  }
+
+  db.questions.put(id, Private(user.id, Question { ..saved, in_writing }))
 }
 
 // Puts a waiting question just ahead of `before`, or else last.
@@ -252,3 +288,5 @@ export mutation withdraw(
       == (other == id or brief.question(old db, other)?.is_withdrawn == true)
   }
 }
+
+const withdrawn_message = "You've withdrawn this question."

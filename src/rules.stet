@@ -102,6 +102,15 @@ pub fn only_waiting_questions_move(before: State, after: State) -> Bool {
   })
 }
 
+pub fn requests_are_timely(before: State, after: State) -> Bool {
+  after.questions.all_changes(before.questions, (id, old_row, new_row) => {
+    was = inside(old_row) else return true
+    was.in_writing
+      or inside(new_row)?.in_writing == false
+      or record.standing(before, id, was) is :waiting
+  })
+}
+
 pub fn clerk_makes_holds(before: State, after: State, tx: Tx) -> Bool {
   after.holds.all_changes(before.holds, (id, old_row, new_row) => {
     (new_row is none or new_row?.owner == id.0)

@@ -184,6 +184,19 @@ test "a question keeps its rank while it's out of the pool" {
   expect anns_broken_rule(db, 1, Question { ..beds, rank: 9 }) is none
 }
 
+const requested = Question { ..beds, in_writing: true }
+
+test "a written answer is only asked for in the pool" {
+  expect anns_broken_rule(chamber(), each(1, 3), requested) is none
+  expect anns_broken_rule(each(with_paper(), with_closed_paper()), 1, requested)
+    == "a written answer is only asked for in the pool"
+  expect broken_rule(
+    chamber(),
+    each("bo", "clerk"),
+    db => put_question(edit db, ("ann", 1), requested),
+  ) == "only its member changes a question, and nobody removes it"
+}
+
 fn put_hold(edit db: State, is_reworded: Bool = false, reason: Reason = "Too long.") {
   db.holds.put(("ann", 1), Private("ann", Hold { reason, is_reworded }))
 }
@@ -345,7 +358,16 @@ test "a paper has to put the longer wait first, which is that of an eligible que
   expect lists_allowed(db) == ["bo1 ann1"]
   put_question(edit db, ("ann", 2), Question { ..beds, rank: 2, submitted_at: Moment.epoch() - 2h })
   expect lists_allowed(db) == ["ann1 bo1"]
-  db.holds.put(("ann", 2), Private("ann", Hold { reason: "Too long." }))
+  if each(true, false) {
+    db.holds.put(("ann", 2), Private("ann", Hold { reason: "Too long." }))
+  } else {
+    put_question(edit db, ("ann", 2), Question {
+      ..requested,
+      rank: 2,
+      submitted_at: Moment.epoch() - 2h,
+    })
+  }
+
   expect lists_allowed(db) == ["bo1 ann1"]
 }
 

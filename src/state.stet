@@ -130,6 +130,12 @@ pub State is saved_state.Stored {
     )
     proved require kept_ranks
 
+    kept_requests = tx.keeps_rule(
+      "a written answer is only asked for in the pool",
+      rules.requests_are_timely(before, after),
+    )
+    proved require kept_requests
+
     kept_holds = tx.keeps_rule(
       "only the clerk holds a question, changes the reason or ends the hold",
       rules.clerk_makes_holds(before, after, tx),

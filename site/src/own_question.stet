@@ -11,6 +11,7 @@ pub view OwnQuestionCard(own: OwnQuestion, ministers: [ListedMinister]) {
   live version = own.version
   live subject = own.version.wording.subject
   live decision = calls.deciding_on(own.version)
+  live has_request = own.in_writing and own.version.standing is :waiting | :listed(_)
   var is_editing = false
 
   action withdraw() {
@@ -48,7 +49,25 @@ pub view OwnQuestionCard(own: OwnQuestion, ministers: [ListedMinister]) {
           :withdrawn => <span class="badge">"Withdrawn"</span>
         }
         if own.last_place is some(place) { <PlaceLink place={place}/> }
+        if @has_request { <span class="badge primary">"Asked in writing"</span> }
       </p>
+      if @has_request {
+        <button
+          class="ghost small"
+          aria-label="Take back the request for {@subject}"
+          on.click={await Server.questions.set_in_writing(@version.serial, false)}
+        >
+          "Take back the request"
+        </button>
+      } else if @version.standing is :waiting {
+        <button
+          class="ghost small"
+          aria-label="Ask in writing for {@subject}"
+          on.click={await Server.questions.set_in_writing(@version.serial, true)}
+        >
+          "Ask in writing"
+        </button>
+      }
       if own.may_reword {
         <button class="ghost small" aria-label="Reword {@subject}" on.click={@is_editing = true}>
           "Reword"
@@ -88,5 +107,7 @@ view Obstacle(own: OwnQuestion) {
         "Withdraw this, and ask another minister."
       }
     </p>
+  } else if own.in_writing {
+    <p class="byline">"It's waiting for the clerk to send it, and won't be listed for a sitting."</p>
   }
 }

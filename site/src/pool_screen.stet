@@ -36,6 +36,7 @@ fn row_for(at: Size, question: PoolQuestion) -> Row {
 table words(status: Status) -> Str {
   :waiting        => "Waiting"
   :carried        => "Carried forward"
+  :in_writing     => "Asked in writing"
   :held           => "Held"
   :held_reworded  => "Held, reworded"
   :member_left    => "Member has left"

@@ -20,6 +20,10 @@ pub view NewQuestionForm(ministers: [ListedMinister], on.close) {
       }
     >
       <WordingFields wording={edit @draft} ministers={ministers}/>
+      <label>
+        <input type="checkbox" name="in_writing"/>
+        "Ask for a written answer"
+      </label>
       <FormButtons submit="Submit" on.cancel={on.close()}/>
     </form>
   </FormDialog>
