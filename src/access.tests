@@ -5,8 +5,8 @@ import server/scenarios { TestClient, anonymous, wait }
 import server/two_worlds
 import ./account { joined, signed_in }
 import ./chamber {
-  answer, ask, close_paper, holdable, open_chamber, own, publish, set_up, transport, withdraw,
-  wording,
+  answer, ask, ask_in_writing, close_paper, holdable, open_chamber, own, publish, send_request,
+  set_up, transport, withdraw, wording,
 }
 import ./main { play }
 import ./model { Profile, Reason }
@@ -25,6 +25,7 @@ test "each route keeps users apart" {
     :shared("/_calls/papers/*"),
     :shared("/_calls/archive/*"),
     :shared("/_calls/turns/list"),
+    :shared("/_calls/written/*"),
     :shared_reply("/_calls/sittings/list"),
   ])
 }
@@ -225,6 +226,8 @@ fn set_up_users(name: Str) -> Customer {
   member.send(Server.questions.set_in_writing(2, true))
   (leaver, leaver_id) = invited("left-{name}", :clerk)
   _ = set_up(clerk)
+  ask_in_writing(member, "Nurses")
+  _ = send_request(clerk, "Nurses")
   Customer {
     people: [member],
     staff: [copy clerk],
@@ -234,6 +237,7 @@ fn set_up_users(name: Str) -> Customer {
       "/_calls/pool/*",
       "/_calls/proceedings/*",
       "/_calls/proposals/*",
+      "/_calls/requests/*",
       "/_calls/sittings/* except /_calls/sittings/list",
     ],
     refused: [(signed_out, "/_calls/account/my_email")],

@@ -16,5 +16,5 @@ pub fn is_used_by(db: State, id: QuestionId, question: Question, now: Moment) ->
   claim result == brief.takes_room(db, id, question, now)
 
   (not question.is_withdrawn or now - question.submitted_at < a_year)
-    and record.places_of(db, id).is_empty()
+    and not record.is_public(db, id)
 }

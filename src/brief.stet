@@ -38,9 +38,20 @@ pub spec fn is_on_open_paper(db: State, id: QuestionId) -> Bool {
   }
 }
 
+pub spec fn is_sent_as(db: State, id: QuestionId, number: Int) -> Bool {
+  db.written.row(number) is some(written) and written.entry.question_id == id
+}
+
+pub spec fn was_sent(db: State, id: QuestionId) -> Bool {
+  any number: Int { is_sent_as(db, id, number) }
+}
+
 // So a question that wasn't reached is waiting again, however many papers it has been on.
 pub spec fn is_waiting(db: State, id: QuestionId, question: Question) -> Bool {
-  not question.is_withdrawn and not was_answered(db, id) and not is_on_open_paper(db, id)
+  not question.is_withdrawn
+    and not was_answered(db, id)
+    and not is_on_open_paper(db, id)
+    and not was_sent(db, id)
 }
 
 // Whether a question was still on its paper when the sitting ended, or was called off. Only then
@@ -116,8 +127,8 @@ pub spec fn turns(db: State, member_id: Text) -> Int {
   min(db.answers.contents().filter((_, answer) => answer.member_id == member_id).size(), 1 << 50)
 }
 
-// How many of a member's questions have never been published, apart from withdrawn ones that were
-// submitted a year ago or more.
+// How many of a member's questions have never been on a paper or sent, apart from withdrawn ones
+// that were submitted a year ago or more.
 pub spec fn unpublished(db: State, member_id: Text, now: Moment) -> Int {
   opaque
   db.questions.entries()
@@ -131,7 +142,9 @@ pub spec fn is_unpublished(db: State, row: (QuestionId, Private<Question>), now:
 }
 
 pub spec fn takes_room(db: State, id: QuestionId, asked: Question, now: Moment) -> Bool {
-  not was_published(db, id) and not (asked.is_withdrawn and now - asked.submitted_at >= 8_760h)
+  not was_published(db, id)
+    and not was_sent(db, id)
+    and not (asked.is_withdrawn and now - asked.submitted_at >= 8_760h)
 }
 
 // ## A fair list
@@ -258,4 +271,17 @@ pub spec fn is_true_copy(db: State, entry: Entry) -> Bool {
     and entry.printed.text == asked.wording.text
     and db.people.row(entry.question_id.0)?.profile == entry.printed.member
     and db.ministers.row(asked.wording.minister_id)?.post == entry.printed.minister
+}
+
+// ## Written questions
+
+pub spec fn may_be_sent(db: State, id: QuestionId) -> Bool {
+  question(db, id) is some(asked)
+    and asked.in_writing
+    and is_waiting(db, id, asked)
+    and db.holds.row(id) is none
+    and db.ministers.row(asked.wording.minister_id)?.is_retired == false
+    and db.people.row(id.0) is some(person)
+    and person.role is :member
+    and not person.has_left
 }

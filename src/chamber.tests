@@ -4,14 +4,16 @@ import time
 import server/scenarios { TestClient, anonymous }
 import ./account { signed_in }
 import ./ministers
-import ./model { Place, Places, Plan, Post, Subject, Wording }
+import ./model { Entry, Place, Places, Plan, Post, Subject, Wording }
 import ./papers
 import ./pool { Holdable }
 import ./proceedings
 import ./proposals
 import ./questions { OwnQuestion }
 import ./record { Outcome }
+import ./requests
 import ./sittings
+import ./written { ShownWritten }
 
 pub const health = 1
 pub const transport = 2
@@ -47,7 +49,7 @@ pub fn waiting(member: TestClient) -> List<Text> {
 
 pub fn own(member: TestClient, subject: Str) -> OwnQuestion {
   desk = member.send(Server.questions.desk())
-  all = desk.listed + desk.waiting + desk.finished
+  all = desk.listed + desk.sent + desk.waiting + desk.finished
   copy (all.first_where(it => it.version.wording.subject == subject) else panic("not theirs"))
 }
 
@@ -101,3 +103,16 @@ pub fn close_paper(clerk: TestClient, paper: Int) {
   unreached = clerk.send(Server.papers.one(paper)).entries.filter(it => it.outcome is :to_be_asked)
   clerk.send(Server.proceedings.close(paper, Seen.of(unreached.map(it => it.place.number))))
 }
+
+// A request, as the clerk who is about to send it sees it.
+pub fn request(clerk: TestClient, subject: Str) -> Seen<Entry> {
+  all = clerk.send(Server.requests.list()).map(it => it.entry)
+  Seen.of(all.first_where(it => it.printed.subject == subject) else panic("it isn't requested"))
+}
+
+// Returns its W number.
+pub fn send_request(clerk: TestClient, subject: Str) -> Int {
+  clerk.send(Server.requests.send(request(clerk, subject)))
+}
+
+pub fn read_written(number: Int) -> ShownWritten { anonymous().send(Server.written.one(number)) }

@@ -116,7 +116,10 @@ fn eligible_questions(db: State, plan: Plan) -> List<(QuestionId, Question)> {
     question = try stored.read(private_rows.read_as(stored.owner))
     member = try db.people.get(id.0)
     if member.role is :clerk or member.has_left or db.holds.has(id) { return none }
-    if question.in_writing or not plan.minister_ids.has(question.wording.minister_id) { return none }
+    if question.in_writing or not plan.minister_ids.has(question.wording.minister_id) {
+      return none
+    }
+
     if record.standing(db, id, question) is :waiting { (id, question) } else { none }
   })
 }

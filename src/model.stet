@@ -103,3 +103,8 @@ pub data Removal { on: time.Date }
 pub data Withdrawal { on: time.Date, after_closing: Bool = false }
 
 pub data Closing { on: time.Date }
+
+// ## Written questions
+
+// A question as it was sent for a written answer, which never changes.
+pub data Written { entry: Entry, minister_id: Int, sent_on: time.Date, due_on: time.Date }

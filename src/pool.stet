@@ -11,7 +11,14 @@ import ./record
 import ./roles { Role }
 import ./state { State }
 
-pub type Status = waiting | carried | in_writing | held | held_reworded | member_left | office_retired
+pub type Status =
+  | waiting
+  | carried
+  | in_writing
+  | held
+  | held_reworded
+  | member_left
+  | office_retired
 
 // All that the clerk relies on when they release a question.
 pub data Ruling { question_id: QuestionId, wording: Wording, reason: Reason }

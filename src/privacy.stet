@@ -177,7 +177,12 @@ pub fn submitting_keeps_secrets(
     unfold brief.unpublished(other, user.id, now)
   }
 
-  agree_in_changing(db, any_other, user, it => questions.submit(user, edit it, now, wording, in_writing))
+  agree_in_changing(
+    db,
+    any_other,
+    user,
+    it => questions.submit(user, edit it, now, wording, in_writing),
+  )
 }
 
 pub fn rewording_keeps_secrets(
@@ -201,7 +206,12 @@ pub fn asking_in_writing_keeps_secrets(
 ) -> ProofOnly<Bool> fails nothing {
   claim result
 
-  agree_in_changing(db, any_other, user, it => questions.set_in_writing(user, edit it, serial, in_writing))
+  agree_in_changing(
+    db,
+    any_other,
+    user,
+    it => questions.set_in_writing(user, edit it, serial, in_writing),
+  )
 }
 
 pub fn moving_keeps_secrets(
@@ -265,15 +275,17 @@ pub fn secret_changes_leave_no_trace(
 
   spec is_secret = match change {
     :submit(_, _) | :set_in_writing(_, _) | :reword(_, _) | :move(_, _) => user.id != outsider_id
-    :withdraw(seen) =>
-      user.id != outsider_id and not brief.was_published(db, (user.id, seen.value.serial))
+    :withdraw(seen) => user.id != outsider_id
+      and not brief.was_published(db, (user.id, seen.value.serial))
+      and not brief.was_sent(db, (user.id, seen.value.serial))
     :hold(_, seen, _) => seen.value.entry.question_id.0 != outsider_id
     :release(_, seen) => seen.value.question_id.0 != outsider_id
   }
 
   _ = outcome(() => match change {
     :submit(wording, in_writing) => questions.submit(user, edit db, now, wording, in_writing)
-    :set_in_writing(serial, in_writing) => questions.set_in_writing(user, edit db, serial, in_writing)
+    :set_in_writing(serial, in_writing) =>
+      questions.set_in_writing(user, edit db, serial, in_writing)
     :reword(serial, new) => _ = questions.reword(user, edit db, serial, new)
     :move(serial, before) => questions.move(user, edit db, serial, before)
     :withdraw(seen) => questions.withdraw(user, edit db, now, zone, seen)

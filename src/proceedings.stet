@@ -143,12 +143,14 @@ export mutation close(
   claim identical(db, State { ..old db, closings: db.closings })
   claim every member_id: Text { brief.turns(db, member_id) == brief.turns(old db, member_id) }
 
-  // Every question that hasn't been answered or withdrawn is then back in the pool.
+  // Every question that hasn't been answered, withdrawn or sent is then back in the pool.
   claim if succeeds and brief.papers_are_in_order(old db) {
     every id: QuestionId {
       every question: Question {
         brief.is_waiting(db, id, question)
-          == not (question.is_withdrawn or brief.was_answered(old db, id))
+          == not (question.is_withdrawn
+            or brief.was_answered(old db, id)
+            or brief.was_sent(old db, id))
       }
     }
   }

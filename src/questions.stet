@@ -32,6 +32,7 @@ pub data OwnQuestion {
 
 pub data Desk {
   listed: List<OwnQuestion>,
+  sent: List<OwnQuestion>,
   waiting: List<OwnQuestion>,   // in the member's order
   finished: List<OwnQuestion>,  // newest first
   ministers: List<ListedMinister>,
@@ -42,6 +43,7 @@ export query desk(user: User, db: State) -> Desk {
   all = access.own_questions(db, user).map(filed => describe(db, user, filed))
   Desk {
     listed: all.filter(it => it.version.standing is :listed(_)),
+    sent: all.filter(it => it.version.standing is :sent(_)),
     waiting: all.filter(it => it.version.standing is :waiting),
     finished: all
       .filter(it => it.version.standing is :withdrawn | :answered(_))
@@ -75,7 +77,7 @@ fn version_of(db: State, id: QuestionId, question: Question) -> Version {
 
 fn reword_refusal(db: State, id: QuestionId, question: Question) -> Str? {
   if question.is_withdrawn { return withdrawn_message }
-  if record.places_of(db, id).is_empty() { return none }
+  if not record.is_public(db, id) { return none }
   "This question has been published, so its wording is fixed. You can withdraw it and ask another."
 }
 
@@ -176,6 +178,7 @@ export mutation set_in_writing(user: User, edit db: State, serial: Int, in_writi
       fail calls.invalid("This question is on the paper. You can ask if it isn't reached.")
     }
     :answered(_) => fail calls.invalid("This question has been answered.")
+    :sent(number) => fail calls.invalid("This question has been sent, as W{number}.")
     :withdrawn => fail calls.invalid(withdrawn_message)
   }
 

@@ -174,8 +174,26 @@ fn places_on(db: State, number: Int, id: QuestionId) -> List<Place> {
   places
 }
 
-// A question that's `listed` is on the paper that's open.
-pub type Standing = waiting | listed(Place) | answered(Place) | withdrawn
+// A question's W number, if it has been sent for a written answer.
+pub fn written_number(db: State, id: QuestionId) -> Int? {
+  claim if result is some(number) {
+    brief.is_sent_as(db, id, number)
+  } else {
+    not brief.was_sent(db, id)
+  }
+
+  copy db.written.all_with_key(it => it.question, id).keys().first()
+}
+
+pub fn is_public(db: State, id: QuestionId) -> Bool {
+  claim result == (brief.was_published(db, id) or brief.was_sent(db, id))
+
+  not places_of(db, id).is_empty() or written_number(db, id) is not none
+}
+
+// A question that's `listed` is on the paper that's open. One that's `sent` has that W number, and
+// stays so when it's answered in writing.
+pub type Standing = waiting | listed(Place) | answered(Place) | sent(Int) | withdrawn
 
 // This is worked out from the record and never saved, so the two can't disagree.
 pub fn standing(db: State, id: QuestionId, question: Question) -> Standing {
@@ -190,9 +208,13 @@ pub fn standing(db: State, id: QuestionId, question: Question) -> Standing {
     brief.is_printed_at(db, id, place) and db.closings.row(place.paper) is none
   }
 
+  claim if result is :sent(number) { brief.is_sent_as(db, id, number) }
+  claim if result is :listed(_) { not brief.was_sent(db, id) }
+
   places = places_of(db, id)
   if places.last_where(it => db.answers.has(it.key())) is some(place) { return :answered(place) }
   if question.is_withdrawn { return :withdrawn }
+  if written_number(db, id) is some(number) { return :sent(number) }
   if places.last_where(it => not db.closings.has(it.paper)) is some(place) {
     :listed(place)
   } else {

@@ -1,14 +1,18 @@
 // Asking for a written answer, and sending the question.
-import calls { Edit }
+import calls { Edit, Seen }
 import test_tabs { css }
-import server/scenarios { wait }
+import server/scenarios { TestClient, wait }
 import ./account { joined }
+import ./ministers
+import ./people { id_of, invited }
+import ./requests
 import ./chamber {
-  answer, ask, ask_in_writing, close_paper, holdable, open_chamber, own, proposed, publish,
-  set_in_writing, set_up, waiting, withdraw, wording,
+  health, march, read_written, request, send_request, answer, ask, ask_in_writing, close_paper,
+  holdable, open_chamber, own, proposed, publish, set_in_writing, set_up, waiting, withdraw,
+  wording,
 }
 import ./main { play }
-import ./model { Subject }
+import ./model { Post, Subject }
 import ./pool
 import ./questions
 import ./proposals
@@ -84,5 +88,96 @@ test "a request that's held and reworded shows so in the pool, but on no proposa
     expect clerk.send(Server.pool.list())[0].status is :held_reworded
     proposal = clerk.send(Server.proposals.show(set_up(clerk)))
     expect proposal.reworded.is_empty() and proposal.draft.entries.is_empty()
+  })
+}
+
+// The subjects of the requests that the clerk sees.
+fn requested(clerk: TestClient) -> List<Text> {
+  clerk.send(Server.requests.list()).map(it => Text(it.entry.printed.subject))
+}
+
+test "requests are listed oldest question first, and numbered as they're sent" {
+  play(() => {
+    (clerk, ann, ben) = (open_chamber(), joined("ann"), joined("ben"))
+    ask(ben, "Wards")
+    wait(1m)
+    ask_in_writing(ann, "Beds")
+    ask(ann, "Nurses")
+    set_in_writing(ben, "Wards")
+    expect requested(clerk) == ["Wards", "Beds"]
+
+    wait(72h)
+    expect (send_request(clerk, "Beds"), send_request(clerk, "Wards")) == (1, 2)
+    expect [1, 2].map(number => Text(read_written(number).printed.subject)) == ["Beds", "Wards"]
+    expect (read_written(1).sent_on, read_written(1).due_on) == (march(4), march(18))
+    expect requested(clerk).is_empty() and waiting(ann) == ["Nurses"]
+    expect clerk.send(Server.pool.list()).size == 1
+      and proposed(clerk, set_up(clerk, day: 4)) == ["Nurses"]
+  })
+}
+
+test "a question is only sent as the clerk saw it, and once" {
+  play(() => {
+    (clerk, ann) = (open_chamber(), joined("ann"))
+    ask_in_writing(ann, "Doctor")
+    clerk.send(Server.pool.hold(holdable(clerk), "Names a person"))
+    expect send_request(clerk, "Doctor") fails e and e.message.starts_with("It's held.")
+    _ = ann.send(Server.questions.reword(1, Edit.of(wording("Doctor"), wording("Dr"))))
+    clerk.send(Server.pool.release(Seen.of(clerk.send(Server.pool.list())[0].ruling else never)))
+
+    older_view = request(clerk, "Dr")
+    _ = ann.send(Server.questions.reword(1, Edit.of(wording("Dr"), wording("Doctors"))))
+    expect clerk.send(Server.requests.send(older_view)) fails e
+      and e.message.contains("has changed since")
+
+    sending = Server.requests.send(request(clerk, "Doctors"))
+    set_in_writing(ann, "Doctors", false)
+    expect clerk.send(sending) fails e and e.message.contains("isn't asking")
+    set_in_writing(ann, "Doctors")
+    expect ann.send(sending) fails e and e.kind is :forbidden
+    expect clerk.send(sending) == 1
+    expect clerk.send(sending) fails e and e.message == "It has already been sent, as W1."
+    expect read_written(2) fails e and e.kind is :not_found
+
+    expect ann.send(Server.questions.reword(1, Edit.of(wording("Doctors"), wording("Dr")))) fails e
+      and e.message.contains("its wording is fixed")
+    expect set_in_writing(ann, "Doctors", false) fails e and e.message.contains("has been sent")
+  })
+}
+
+test "a request isn't sent if its member, its office or a name on it has changed" {
+  play(() => {
+    (clerk, (ann, ann_id)) = (open_chamber(), invited("ann"))
+    ask_in_writing(ann, "Beds")
+    (seen, change) = (request(clerk, "Beds"), each(0..5))
+    post = seen.value.printed.minister
+    match change {
+      0 => withdraw(ann, "Beds")
+      1 => clerk.send(Server.people.set_left(ann_id, true))
+      2 => clerk.send(Server.people.set_role(ann_id, :clerk))
+      3 => clerk.send(Server.ministers.set_retired(health, true))
+      else => _ =
+        clerk.send(Server.ministers.update(health, Edit.of(post, Post { ..post, holder: "Hope" })))
+    }
+
+    reasons: List<Text> = ["withdrawn", "has left", "has left", "retired", "a name on it"]
+    expect clerk.send(Server.requests.send(seen)) fails e and e.message.contains(reasons[change])
+    expect read_written(1) fails e and e.kind is :not_found
+  })
+}
+
+test "a request counts toward its member's 300 until it's sent" {
+  set_time_limit(2m)
+  play(() => {
+    (clerk, ann) = (open_chamber(), joined("ann"))
+    for subject in ["Beds", "Nurses"] { ask_in_writing(ann, subject) }
+    for _ in 2..300 { ask(ann, "Wards") }
+    expect ask(ann, "Ferries") fails e and e.message.contains("up to 300 unpublished questions")
+    expect send_request(clerk, "Beds") == 1
+    ask(ann, "Ferries")
+    expect ask(ann, "Buses") fails e and e.message.contains("up to 300 unpublished questions")
+
+    clerk.send(Server.people.set_left(id_of(clerk, "ann"), true))
+    expect send_request(clerk, "Nurses") fails e and e.message == "Its member has left."
   })
 }

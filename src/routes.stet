@@ -11,10 +11,12 @@ import ./pool
 import ./proceedings
 import ./proposals
 import ./questions
+import ./requests
 import ./reset
 import ./sittings
 import ./state { database }
 import ./turns
+import ./written
 
 pub fn config() -> http.Config {
   http.Config {
@@ -33,9 +35,11 @@ pub fn add(edit router: backend.Router) {
   proceedings.add_routes(edit router)
   proposals.add_routes(edit router)
   questions.add_routes(edit router)
+  requests.add_routes(edit router)
   reset.add_routes(edit router)
   sittings.add_routes(edit router)
   turns.add_routes(edit router)
+  written.add_routes(edit router)
   backend.add_sign_out(edit router, database)
   router.background(() => account_mail.send_links(database))
 }

@@ -6,7 +6,7 @@ import ./access
 import ./allowance
 import ./brief
 import ./fairness
-import ./model { Entry, Paper, QuestionId }
+import ./model { Entry, Paper, QuestionId, Written }
 import ./record
 import ./roles { Role }
 import ./state { State }
@@ -91,7 +91,7 @@ pub fn withdrawing_is_final(before: State, after: State) -> Bool {
 pub fn published_wording_is_fixed(before: State, after: State) -> Bool {
   after.questions.all_changes(before.questions, (id, old_row, new_row) => {
     was = inside(old_row) else return true
-    inside(new_row)?.wording == was.wording or record.places_of(before, id).is_empty()
+    inside(new_row)?.wording == was.wording or not record.is_public(before, id)
   })
 }
 
@@ -105,9 +105,12 @@ pub fn only_waiting_questions_move(before: State, after: State) -> Bool {
 pub fn requests_are_timely(before: State, after: State) -> Bool {
   after.questions.all_changes(before.questions, (id, old_row, new_row) => {
     was = inside(old_row) else return true
-    was.in_writing
-      or inside(new_row)?.in_writing == false
-      or record.standing(before, id, was) is :waiting
+    if inside(new_row)?.in_writing == was.in_writing { return true }
+    if was.in_writing {
+      record.written_number(before, id) is none
+    } else {
+      record.standing(before, id, was) is :waiting
+    }
   })
 }
 
@@ -290,4 +293,42 @@ fn needs_mark(before: State, after: State, place: (Int, Int)) -> Bool {
 
 fn marks_at(db: State, place: (Int, Int)) -> (time.Date?, time.Date?) {
   (db.answers.get(place)?.corrected_on, db.removals.get(place)?.on)
+}
+
+// ## Written questions
+
+pub fn written_are_fixed(before: State, after: State) -> Bool {
+  after.written.all_old_rows(before.written, _ => false)
+}
+
+pub fn clerk_sends_in_order(before: State, after: State, tx: Tx) -> Bool {
+  after.written.all_changes(before.written, (number, _, _) => {
+    is_clerk(tx) and number == before.written.size() + 1
+  })
+}
+
+pub fn only_requests_are_sent(before: State, after: State) -> Bool {
+  after.written.all_changes(before.written, (_, _, written) => {
+    may_be_sent(before, written?.entry.question_id else return true)
+  })
+}
+
+fn may_be_sent(db: State, id: QuestionId) -> Bool {
+  claim result == brief.may_be_sent(db, id)
+
+  question = inside(db.questions.get(id)) else return false
+  question.in_writing
+    and record.standing(db, id, question) is :waiting
+    and not db.holds.has(id)
+    and db.people.get(id.0)?.is_serving_member() == true
+    and db.ministers.get(question.wording.minister_id)?.is_retired == false
+}
+
+pub fn written_print_what_was_asked(before: State, after: State) -> Bool {
+  after.written.all_changes(before.written, (_, _, written) => {
+    Written { entry, minister_id, sent_on, due_on } = written else return true
+    is_true_copy(before, entry)
+      and inside(before.questions.get(entry.question_id))?.wording.minister_id == minister_id
+      and sent_on.plus_days(14) == due_on
+  })
 }

@@ -5,7 +5,7 @@ import server/private_rows { Private }
 import server/saved_state
 import ./model {
   Answer, Closing, Entry, Hold, Minister, Paper, Person, Places, Plan, Post, Printed, Profile,
-  Question, QuestionId, Reason, Removal, Sitting, Withdrawal, Wording,
+  Question, QuestionId, Reason, Removal, Sitting, Withdrawal, Wording, Written,
 }
 
 fn member(name: Str) -> Person { Person { profile: Profile { name }, role: :member } }
@@ -174,6 +174,8 @@ test "a question that has been published is never reworded" {
   expect anns_broken_rule(chamber(), 1, reworded) is none
   expect anns_broken_rule(each(with_paper(), with_closed_paper(), carried), 1, reworded)
     == "a question that has been published is never reworded"
+  expect anns_broken_rule(with_sent(), 1, Question { ..reworded, in_writing: true })
+    == "a question that has been published is never reworded"
 }
 
 test "a question keeps its rank while it's out of the pool" {
@@ -186,10 +188,12 @@ test "a question keeps its rank while it's out of the pool" {
 
 const requested = Question { ..beds, in_writing: true }
 
-test "a written answer is only asked for in the pool" {
+test "a written answer is only asked for in the pool, and taken back until it's sent" {
+  rule = "a written answer is only asked for in the pool, and taken back until it's sent"
   expect anns_broken_rule(chamber(), each(1, 3), requested) is none
-  expect anns_broken_rule(each(with_paper(), with_closed_paper()), 1, requested)
-    == "a written answer is only asked for in the pool"
+  expect anns_broken_rule(each(with_paper(), with_closed_paper()), 1, requested) == rule
+  expect anns_broken_rule(with_request(), 1, beds) is none
+  expect anns_broken_rule(with_sent(), 1, beds) == rule
   expect broken_rule(
     chamber(),
     each("bo", "clerk"),
@@ -379,6 +383,16 @@ test "a paper has to put fewer turns before a longer wait, and only an answer is
   expect lists_allowed(db, places: 3) == ["ann1 bo1 ann2"]
 }
 
+test "a paper can't have a question that's asked for in writing, or has been sent" {
+  var db = each(with_request(), with_sent())
+  expect lists_allowed(db, places: 3) == ["ann2 bo1"]
+
+  // Nor would it help to lose the request.
+  put_question(edit db, ("ann", 1), beds)
+  expect lists_allowed(db, places: 3)
+    == if db.written.has(1) { ["ann2 bo1"] } else { ["ann1 bo1 ann2"] }
+}
+
 test "a paper can't have a question that's withdrawn, for an absent minister, or not a member's" {
   var db = chamber()
   match each(1, 2, 3, 4) {
@@ -542,4 +556,64 @@ test "an answer's mark gives the day of its latest change" {
   on = each(-9, 0, 9)
   expect rule_against(before, each(with_answer(corrected(on)), with_removal(on)))
     == if on == 0 { none } else { "an answer's mark gives the day of its latest change" }
+}
+
+// Ann has asked for her first question in writing.
+fn with_request() -> State {
+  var db = chamber()
+  put_question(edit db, ("ann", 1), requested)
+  db
+}
+
+fn sent() -> Written {
+  Written { entry: paper(fair_list).entries[0], minister_id: 1, sent_on: day(0), due_on: day(14) }
+}
+
+fn with_sent() -> State {
+  var db = with_request()
+  db.written.insert(1, sent())
+  db
+}
+
+test "a sent question never changes" {
+  rule = "a sent question never changes"
+  later = Written { ..sent(), sent_on: day(1), due_on: day(15) }
+  expect broken_rule(with_sent(), "clerk", db => db.written.put(1, later)) == rule
+  expect broken_rule(with_sent(), "clerk", db => db.written.remove(1)) == rule
+}
+
+test "only the clerk sends a question, and it takes the next number" {
+  rule = "only the clerk sends a question, and it takes the next number"
+  expect broken_rule(with_request(), "clerk", db => db.written.put(1, sent())) is none
+  expect broken_rule(with_request(), "clerk", db => db.written.put(each(0, 2), sent())) == rule
+  expect broken_rule(with_request(), "ann", db => db.written.put(1, sent())) == rule
+}
+
+test "only a request that's free to go is sent" {
+  var before = with_request()
+  match each(1..=7) {
+    1 => put_question(edit before, ("ann", 1), beds)
+    2 => put_question(edit before, ("ann", 1), Question { ..requested, is_withdrawn: true })
+    3 => put_hold(edit before)
+    4 => before.papers.insert(1, paper(fair_list))
+    5 => before.people.put("ann", Person { ..member("ann"), has_left: true })
+    6 => before.ministers.put(1, Minister { ..minister, is_retired: true })
+    else => before.written.insert(1, sent())
+  }
+
+  expect broken_rule(before, "clerk", db => db.written.put(before.written.size() + 1, sent()))
+    == "only a request that's free to go is sent"
+}
+
+test "a question is sent with its own words, member and minister, and is due in 14 days" {
+  var misprinted = sent()
+  match each(1..=4) {
+    1 => misprinted.entry.printed.text = "Who took it?"
+    2 => misprinted.minister_id = 2
+    3 => misprinted.due_on = day(13)
+    else => misprinted.due_on = day(15)
+  }
+
+  expect broken_rule(with_request(), "clerk", db => db.written.put(1, misprinted))
+    == "a question is sent with its own words, member and minister, and is due in 14 days"
 }

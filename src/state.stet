@@ -7,7 +7,7 @@ import server/store
 import ./brief
 import ./model {
   Answer, Closing, Hold, Minister, Paper, Person, Question, QuestionId, Removal, Sitting,
-  Withdrawal,
+  Withdrawal, Written,
 }
 import ./roles { Role }
 import ./rules
@@ -23,7 +23,8 @@ pub type State {
   pub withdrawals: store.Table<(Int, Int), Withdrawal> = store.Table(),               // by place
   pub answers: store.Table<(Int, Int), Answer, store.InMemory, AnswerIndexes> = store.Table(),
   pub removals: store.Table<(Int, Int), Removal> = store.Table(),  // by place
-  pub closings: store.Table<Int, Closing> = store.Table(),         // by the paper's number
+  pub closings: store.Table<Int, Closing> = store.Table(),  // by the paper's number
+  pub written: store.Table<Int, Written, store.InMemory, WrittenIndexes> = store.Table(),  // from 1
 }
 
 pub State is store.Tables
@@ -45,6 +46,14 @@ pub data AnswerIndexes { member: store.Index<Text> }
 
 pub AnswerIndexes is store.Indexes<(Int, Int), Answer> {
   fn add_keys(edit self, _place: (Int, Int), answer: Answer) { @member.add(answer.member_id) }
+}
+
+pub data WrittenIndexes { question: store.Index<QuestionId> }
+
+pub WrittenIndexes is store.Indexes<Int, Written> {
+  fn add_keys(edit self, _number: Int, written: Written) {
+    @question.add(written.entry.question_id)
+  }
 }
 
 pub const database = saved_state.Database<State>.new()
@@ -131,7 +140,7 @@ pub State is saved_state.Stored {
     proved require kept_ranks
 
     kept_requests = tx.keeps_rule(
-      "a written answer is only asked for in the pool",
+      "a written answer is only asked for in the pool, and taken back until it's sent",
       rules.requests_are_timely(before, after),
     )
     proved require kept_requests
@@ -231,6 +240,28 @@ pub State is saved_state.Stored {
     // This isn't proved, since it rests on the time zone's file.
     is_dated = rules.marks_are_dated(before, after, tx)
     tx.guard_rule("an answer's mark gives the day of its latest change", is_dated)
+
+    kept_written =
+      tx.keeps_rule("a sent question never changes", rules.written_are_fixed(before, after))
+    proved require kept_written
+
+    kept_series = tx.keeps_rule(
+      "only the clerk sends a question, and it takes the next number",
+      rules.clerk_sends_in_order(before, after, tx),
+    )
+    proved require kept_series
+
+    kept_sendable = tx.keeps_rule(
+      "only a request that's free to go is sent",
+      rules.only_requests_are_sent(before, after),
+    )
+    proved require kept_sendable
+
+    kept_sent_wording = tx.keeps_rule(
+      "a question is sent with its own words, member and minister, and is due in 14 days",
+      rules.written_print_what_was_asked(before, after),
+    )
+    proved require kept_sent_wording
 
     // This leaves out the tests that break a rule on purpose. Nothing else may skip a proof.
     if not tx.skips_proof {

@@ -15,7 +15,9 @@ pub view HoldButton(question: Holdable) {
   }
 
   // This stays open if the question is held from another window, so that the clerk is told.
-  if @is_open { <HoldDialog question={question} on.close={@is_open = false}/> }
+  if @is_open {
+    <HoldDialog question={question} on.close={@is_open = false}/>
+  }
 }
 
 view HoldDialog(question: Holdable, on.close) {

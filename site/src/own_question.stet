@@ -46,6 +46,7 @@ pub view OwnQuestionCard(own: OwnQuestion, ministers: [ListedMinister]) {
           }
           :listed(_) => <span class="badge primary">"Published"</span>
           :answered(_) => <span class="badge success">"Answered"</span>
+          :sent(number) => <span class="badge primary">"Sent as W{number}"</span>
           :withdrawn => <span class="badge">"Withdrawn"</span>
         }
         if own.last_place is some(place) { <PlaceLink place={place}/> }
@@ -108,6 +109,8 @@ view Obstacle(own: OwnQuestion) {
       }
     </p>
   } else if own.in_writing {
-    <p class="byline">"It's waiting for the clerk to send it, and won't be listed for a sitting."</p>
+    <p class="byline">
+      "It's waiting for the clerk to send it, and won't be listed for a sitting."
+    </p>
   }
 }

@@ -25,7 +25,9 @@ pub view ProposedList(proposal: Proposal) {
         for at, entry in @entries key entry.question_id {
           <li>
             <PrintedQuestion number={at + 1} printed={entry.printed}>
-              <footer class="row"><span class="end"><HoldButton question={Holdable { entry }}/></span></footer>
+              <footer class="row">
+                <span class="end"><HoldButton question={Holdable { entry }}/></span>
+              </footer>
             </PrintedQuestion>
           </li>
         }
@@ -50,7 +52,13 @@ pub view RewordedList(reworded: [Reworded]) {
             <footer class="row">
               <p class="standing danger">"Held: {held.ruling.reason}"</p>
               <ReleaseButton ruling={held.ruling}/>
-              <HoldButton question={Holdable { entry: held.entry, reason: held.ruling.reason, is_reworded: true }}/>
+              <HoldButton
+                question={Holdable {
+                  entry: held.entry,
+                  reason: held.ruling.reason,
+                  is_reworded: true,
+                }}
+              />
             </footer>
           </QuestionBody>
         </li>

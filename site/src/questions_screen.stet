@@ -35,6 +35,7 @@ view QuestionsScreen() at "/questions" in Shell {
   <div class="columns">
     <div class="wide stack own-questions">
       <Unranked id="listed" title="On the paper" all={@desk.listed}/>
+      <Unranked id="sent" title="Sent for a written answer" all={@desk.sent}/>
       <h2>"Waiting"</h2>
       <Ranking waiting={@desk.waiting} ministers={@desk.ministers}/>
       <Unranked id="finished" title="Earlier" all={@desk.finished}/>
