@@ -194,8 +194,10 @@ test "an open page stops being sent the pool when its clerk is made a member" wi
 
 test "a member or a visitor who opens the clerk's screens is told why they can't" with test_tabs {
   play(() => {
-    (_, path) =
-      (open_chamber(), each("/sittings", "/sittings/1", "/sittings/record/1", "/pool", "/people"))
+    (_, path) = (
+      open_chamber(),
+      each("/sittings", "/sittings/1", "/sittings/record/1", "/pool", "/pool/requests", "/people"),
+    )
     expect joined("ann").open_tab(path).texts(css("h1"))
       == ["You don't have permission to do that."]
     expect open_tab(path, browser: "visitor").is_visible("Forgot your password?")

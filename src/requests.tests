@@ -1,6 +1,6 @@
 // Asking for a written answer, and sending the question.
 import calls { Edit, Seen }
-import test_tabs { css }
+import test_tabs { css, open_tab }
 import server/scenarios { TestClient, wait }
 import ./account { joined }
 import ./ministers
@@ -179,5 +179,70 @@ test "a request counts toward its member's 300 until it's sent" {
 
     clerk.send(Server.people.set_left(id_of(clerk, "ann"), true))
     expect send_request(clerk, "Nurses") fails e and e.message == "Its member has left."
+  })
+}
+
+test "the clerk sends a request from its screen, and is taken to its address" with test_tabs {
+  play(() => {
+    (clerk, ann, ben) = (open_chamber(), joined("ann"), joined("ben"))
+    office = clerk.open_tab("/pool")
+    office.click("Requests for written answers")
+    expect office.is_visible("No requests are waiting.")
+    ask_in_writing(ben, "Wards")
+    wait(1m)
+    ask_in_writing(ann, "Beds")
+    clerk.send(Server.pool.hold(holdable(clerk), "Too long."))
+    office.reload()
+    expect office.texts(css("tbody strong")) == ["Wards", "Beds"]
+    expect office.texts(css("tbody .danger")) == ["It's held. Release it from the pool first."]
+    expect office.is_disabled("Send Beds")
+
+    office.click("Send Wards")
+    office.set_network(each(:ok, :lost_request(1), :lost_reply(1), :repeat(5s)))
+    office.click("Send it")
+    wait(45s)
+    expect office.address() == "/written/1" and requested(clerk) == ["Beds"]
+    expect open_tab("/written/1", browser: "visitor").texts(css(".question > *")) == [
+      "Wards",
+      "ben to the Minister for Health",
+      "What about Wards?",
+      "Sent on Mar 1, 2027 · due on Mar 15, 2027",
+    ]
+  })
+}
+
+test "Send doesn't publish words that changed while the clerk was confirming" with test_tabs {
+  play(() => {
+    (clerk, ann) = (open_chamber(), joined("ann"))
+    ask_in_writing(ann, "Doctor")
+    office = clerk.open_tab("/pool/requests")
+    office.click("Send Doctor")
+    _ = ann.send(Server.questions.reword(1, Edit.of(wording("Doctor"), wording("Libel"))))
+
+    // The server refuses if the page hasn't heard of the change yet, and otherwise the page does.
+    (delay, message) =
+      each((0s, "has changed since you saw it"), (20s, "has changed since you opened it"))
+    wait(delay)
+    office.click("Send it")
+    expect requested(clerk) == ["Libel"] and office.has_text(css("body"), message)
+  })
+}
+
+test "the clerk is told if a request is taken back while they're confirming" with test_tabs {
+  play(() => {
+    (clerk, ann) = (open_chamber(), joined("ann"))
+    ask_in_writing(ann, "Doctor")
+    office = clerk.open_tab("/pool/requests")
+    office.click("Send Doctor")
+    set_in_writing(ann, "Doctor", false)
+    if each(true, false) {
+      office.click("Send it")
+      expect office.has_text(css("body"), "isn't asking for a written answer")
+    } else {
+      wait(20s)  // The page hears of it, and drops the row along with its dialog.
+      expect office.has_text(css("body"), "This page changed before you could answer")
+    }
+
+    expect read_written(1) fails e and e.kind is :not_found
   })
 }

@@ -10,11 +10,13 @@ import ./people_screen
 import ./pool_screen
 import ./questions_screen
 import ./record_screen
+import ./requests_screen
 import ./reset_screens
 import ./sign_in { SignInForm }
 import ./sitting_screen
 import ./sittings_screen
 import ./turns_screen
+import ./written_screen
 
 const config = site.Config {}
 

@@ -1,7 +1,7 @@
 // Small pieces that several screens draw.
 import locale
 import time
-import ../../src/model { Place, Post, Printed }
+import ../../src/model { Entry, Place, Post, Printed }
 
 // A leaf from a calendar. The date is always written beside it, so a screen reader skips this.
 pub view DateTile(date: time.Date) {
@@ -32,6 +32,14 @@ pub view QuestionBody(printed: Printed, children: view()) {
 
 pub view PlaceLink(place: Place) {
   <a href="/papers/{place.paper}#q{place.number}">"paper {place.paper}, question {place.number}"</a>
+}
+
+pub view WrittenLink(number: Int) { <a href="/written/{number}">"W{number}"</a> }
+
+// What a table knows an unpublished question's row by.
+pub fn id_of(entry: Entry) -> Text {
+  (member_id, serial) = entry.question_id
+  "{member_id}-{serial}"
 }
 
 pub fn offices(attending: [Post]) -> Text { attending.map(post => Text(post.office)).join(", ") }

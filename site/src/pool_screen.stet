@@ -5,6 +5,7 @@ import extra/data_table { DataTable, column }
 import ../../src/pool { Holdable, PoolQuestion, Status }
 import ./hold_button { HoldButton, ReleaseButton }
 import ./layout { Shell }
+import ./parts { id_of }
 
 data Row {
   at: Size,
@@ -55,14 +56,21 @@ view PoolScreen() at "/pool" in Shell {
     column("status", "Status", filter: true),
     data_table.actions_column("Hold or release", width: 110),
   ]
-  live table =
-    data_table.table(@rows, row => id_of(@waiting[row.at]), @columns, default_sort: "submitted_at")
+  live table = data_table.table(
+    @rows,
+    row => id_of(@waiting[row.at].entry),
+    @columns,
+    default_sort: "submitted_at",
+  )
 
   <title>"The pool"</title>
-  <hgroup>
-    <h1>"The pool"</h1>
-    <p>"Questions that are waiting for a place. Each member sees only their own."</p>
-  </hgroup>
+  <header>
+    <hgroup>
+      <h1>"The pool"</h1>
+      <p>"Questions that are waiting for a place. Each member sees only their own."</p>
+    </hgroup>
+    <a class="button" href="/pool/requests">"Requests for written answers"</a>
+  </header>
   <DataTable table={@table} label="Waiting questions" empty="No questions are waiting.">
     view cell(row, field) {
       question = @waiting.get(row.at) else return
@@ -81,11 +89,6 @@ view PoolScreen() at "/pool" in Shell {
       }
     }
   </DataTable>
-}
-
-fn id_of(question: PoolQuestion) -> Text {
-  (member_id, serial) = question.entry.question_id
-  "{member_id}-{serial}"
 }
 
 fn holdable(question: PoolQuestion) -> Holdable {

@@ -1,0 +1,28 @@
+// One written question, at the address that the clerk gives to the ministry.
+import icons { Icon }
+import ../../src/account
+import ../../src/written
+import ./layout { Shell }
+import ./written_entry { WrittenRow }
+
+view WrittenScreen(number: Int) at "/written/{number}" in Shell {
+  live question = await Server.written.one(number)
+  live me = await Server.account.me()
+  live is_clerk = @me?.role == :clerk
+
+  <title>"Written question W{number}"</title>
+  <nav class="row paper" aria-label="Written questions">
+    <button class="ghost end" on.click={Window.print()}><Icon name={icons.printer}/>"Print"</button>
+    if @is_clerk { <a class="button" href="/pool/requests">"Requests"</a> }
+  </nav>
+  <div class="sheet paper">
+    <hgroup class="masthead">
+      <Icon name={icons.landmark}/>
+      <p class="eyebrow">"Question for written answer"</p>
+      <h1>"W{number}"</h1>
+    </hgroup>
+    <ol class="entries">
+      <WrittenRow written={@question}/>
+    </ol>
+  </div>
+}
