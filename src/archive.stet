@@ -24,7 +24,8 @@ export query summaries(_user: User?, db: State) -> List<Summary> by anyone {
     date: paper.plan.date,
     stage: record.stage(db, number, paper.plan.date),
     attending: paper.attending,
-    outcomes: record.placed(number, paper).map(((place, _)) => record.outcome(db, place)),
+    outcomes: record.placed(number, paper)
+      .map(((place, entry)) => record.outcome(db, place, entry.question_id)),
   })
 }
 

@@ -99,6 +99,8 @@ pub fn answer(clerk: TestClient, paper: Int, number: Int) {
   clerk.send(Server.proceedings.add_answer(Place { paper, number }, "Yes."))
 }
 
+pub fn turns_of(member: TestClient) -> Int { member.send(Server.questions.desk()).turns }
+
 pub fn close_paper(clerk: TestClient, paper: Int) {
   unreached = clerk.send(Server.papers.one(paper)).entries.filter(it => it.outcome is :to_be_asked)
   clerk.send(Server.proceedings.close(paper, Seen.of(unreached.map(it => it.place.number))))

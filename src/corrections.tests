@@ -6,12 +6,13 @@ import time
 import server/scenarios { TestClient, anonymous, kill, start, wait }
 import ./account { joined }
 import ./archive
-import ./chamber { ask, close_paper, march, open_chamber, publish, published, set_up, withdraw }
+import ./chamber {
+  ask, close_paper, march, open_chamber, publish, published, set_up, turns_of, withdraw,
+}
 import ./main { play }
 import ./model { AnswerText, Place }
 import ./papers { ShownEntry }
 import ./proceedings
-import ./questions
 
 with scenarios
 
@@ -59,8 +60,6 @@ fn result_at(address: Str, number: Int) -> List<Text> {
   open_tab(address, browser: "visitor")
     .texts(css(".entries > li:nth-child({number}) :is(.result > span, .removal)"))
 }
-
-fn turns_of(member: TestClient) -> Int { member.send(Server.questions.desk()).turns }
 
 test "an answer that's corrected on a reopened paper is marked at once, wherever it's shown"
     with test_tabs {

@@ -2,7 +2,7 @@
 import time
 import server/backend { User }
 import ./brief
-import ./model { AnswerText, Entry, Place, Post, Printed }
+import ./model { AnswerText, Entry, Place, Post, Printed, QuestionId }
 import ./record { Outcome, Stage }
 import ./state { State }
 
@@ -17,6 +17,7 @@ pub data ShownEntry {
   withdrawn_on: time.Date?,
   carried_from: Place?,
   carried_to: Place?,
+  sent_as: Int?,  // its W number, if it has been sent and this is its last entry
 }
 
 pub data ShownPaper {
@@ -44,7 +45,7 @@ pub fn shown_paper(db: State, number: Int) -> ShownPaper {
     result.entries.size == saved.entries.size and every at, shown in result.entries {
       shown.place == Place { paper: number, number: at + 1 }
         and shown.printed == saved.entries[at].printed
-        and shows_what_happened(db, shown)
+        and shows_what_happened(db, shown, saved.entries[at].question_id)
     }
   }
 
@@ -62,23 +63,25 @@ pub fn shown_paper(db: State, number: Int) -> ShownPaper {
 
 pub fn shown_entry(db: State, place: Place, entry: Entry) -> ShownEntry {
   claim result.place == place and result.printed == entry.printed
-  claim shows_what_happened(db, result)
+  claim shows_what_happened(db, result, entry.question_id)
 
   places = record.places_of(db, entry.question_id)
+  carried_to = places.first_where(other => other.paper > place.paper)
   ShownEntry {
     place,
     printed: entry.printed,
-    outcome: record.outcome(db, place),
+    outcome: record.outcome(db, place, entry.question_id),
     answer: db.answers.get(place.key())
       .map(it => ShownAnswer { text: it.text, corrected_on: it.corrected_on }),
     answer_removed_on: db.removals.get(place.key())?.on,
     withdrawn_on: db.withdrawals.get(place.key())?.on,
     carried_from: places.last_where(other => other.paper < place.paper),
-    carried_to: places.first_where(other => other.paper > place.paper),
+    carried_to,
+    sent_as: if carried_to is none { record.written_number(db, entry.question_id) } else { none },
   }
 }
 
-spec fn shows_what_happened(db: State, shown: ShownEntry) -> Bool {
+spec fn shows_what_happened(db: State, shown: ShownEntry, id: QuestionId) -> Bool {
   place = (shown.place.paper, shown.place.number)
   shown.answer?.text == db.answers.row(place)?.text
     and shown.answer?.corrected_on == db.answers.row(place)?.corrected_on
@@ -87,5 +90,6 @@ spec fn shows_what_happened(db: State, shown: ShownEntry) -> Bool {
     and (shown.outcome is :answered) == (db.answers.row(place) is not none)
     and (db.papers.row(place.0) is none
       or (shown.outcome is :not_reached)
-        == (db.answers.row(place) is none and brief.stood_to_the_end(db, shown.place)))
+        == (db.answers.row(place) is none
+          and (brief.was_sent(db, id) or brief.stood_to_the_end(db, shown.place))))
 }

@@ -73,6 +73,11 @@ fn answer_refusal(db: State, place: Place, today: time.Date) -> Str? {
 
   if db.answers.has(place.key()) { return "An answer to that has already been recorded." }
 
+  if record.entry_at(db, place.key()) is some(entry)
+      and record.written_number(db, entry.question_id) is not none {
+    return "That question has been sent for a written answer, so it can't be answered here."
+  }
+
   // One that was withdrawn any later may have been asked first.
   if db.withdrawals.get(place.key()) is some(withdrawal) and withdrawal.on < date {
     return "That question was withdrawn before the sitting."

@@ -72,19 +72,23 @@ pub fn is_on_record(db: State, place: (Int, Int)) -> Bool {
 
 pub type Outcome = to_be_asked | answered | withdrawn | not_reached
 
-pub fn outcome(db: State, place: Place) -> Outcome {
+// `id` is the question at that place. Once it's sent, not even a reopening brings it back.
+pub fn outcome(db: State, place: Place, id: QuestionId) -> Outcome {
   spec key = (place.paper, place.number)
   spec is_answered = db.answers.row(key) is not none
   claim (result is :answered) == is_answered
   claim (result is :to_be_asked)
     == (not is_answered
+      and not brief.was_sent(db, id)
       and db.closings.row(place.paper) is none
       and db.withdrawals.row(key) is none)
   claim if db.papers.row(place.paper) is not none {
-    (result is :not_reached) == (not is_answered and brief.stood_to_the_end(db, place))
+    (result is :not_reached)
+      == (not is_answered and (brief.was_sent(db, id) or brief.stood_to_the_end(db, place)))
   }
 
   if db.answers.has(place.key()) { return :answered }
+  if written_number(db, id) is not none { return :not_reached }
   is_closed = db.closings.has(place.paper)
   if db.withdrawals.get(place.key()) is some(withdrawal)
       and not (is_closed
@@ -104,8 +108,9 @@ fn ended_on(db: State, number: Int) -> time.Date {
 
 // The numbers of a paper's questions that are still to be asked.
 pub fn unanswered(db: State, paper_number: Int) -> List<Int> {
-  places = placed(paper_number, paper(db, paper_number)).map(((place, _)) => place)
-  places.filter(place => outcome(db, place) is :to_be_asked).map(place => place.number)
+  placed(paper_number, paper(db, paper_number))
+    .filter(((place, entry)) => outcome(db, place, entry.question_id) is :to_be_asked)
+    .map(((place, _)) => place.number)
 }
 
 // Each place that a question has had, earliest first.

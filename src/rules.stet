@@ -324,6 +324,13 @@ fn may_be_sent(db: State, id: QuestionId) -> Bool {
     and db.ministers.get(question.wording.minister_id)?.is_retired == false
 }
 
+pub fn sent_questions_stay_unanswered(before: State, after: State) -> Bool {
+  after.answers.all_changes(before.answers, (place, old_answer, _) => {
+    id = record.entry_at(after, place)?.question_id else return true
+    old_answer is not none or record.written_number(after, id) is none
+  })
+}
+
 pub fn written_print_what_was_asked(before: State, after: State) -> Bool {
   after.written.all_changes(before.written, (_, _, written) => {
     Written { entry, minister_id, sent_on, due_on } = written else return true

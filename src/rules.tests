@@ -617,3 +617,14 @@ test "a question is sent with its own words, member and minister, and is due in 
   expect broken_rule(with_request(), "clerk", db => db.written.put(1, misprinted))
     == "a question is sent with its own words, member and minister, and is due in 14 days"
 }
+
+test "a sent question isn't answered in the chamber" {
+  var db = with_sent()
+  db.papers.insert(1, paper(fair_list))
+  expect broken_rule(db, "clerk", after => after.answers.put((1, 1), yes))
+    == "a sent question isn't answered in the chamber"
+  expect broken_rule(db, "clerk", after => after.answers.put((1, 2), Answer {
+    ..yes,
+    member_id: "bo",
+  })) is none
+}

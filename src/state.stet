@@ -263,6 +263,12 @@ pub State is saved_state.Stored {
     )
     proved require kept_sent_wording
 
+    kept_out = tx.keeps_rule(
+      "a sent question isn't answered in the chamber",
+      rules.sent_questions_stay_unanswered(before, after),
+    )
+    proved require kept_out
+
     // This leaves out the tests that break a rule on purpose. Nothing else may skip a proof.
     if not tx.skips_proof {
       proved require if brief.papers_are_in_order(before) { brief.papers_are_in_order(after) }

@@ -29,7 +29,7 @@ export query list(_user: User?, db: State) -> List<MemberTurns> by anyone {
     for (place, entry) in record.placed(number, paper) {
       edit counted = by_id.get(entry.question_id.0) else continue
       counted.places += 1
-      match record.outcome(db, place) {
+      match record.outcome(db, place, entry.question_id) {
         :answered => counted.last_turn = paper.plan.date
         :not_reached => counted.not_reached += 1
         :to_be_asked | :withdrawn => {}

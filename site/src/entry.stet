@@ -2,7 +2,7 @@
 import locale
 import ../../src/papers { ShownEntry }
 import ../../src/record { Outcome }
-import ./parts { PlaceLink, PrintedQuestion }
+import ./parts { PlaceLink, PrintedQuestion, WrittenLink }
 
 // `children` goes at the end, as for the clerk's buttons.
 pub view EntryRow(entry: ShownEntry, children: view(), ...li) {
@@ -33,13 +33,16 @@ view Result(entry: ShownEntry) {
   } else if entry.outcome is :not_reached {
     <p class="row result">
       <span class="badge warning">"Not reached"</span>
-      <span class="byline">
-        match (entry.carried_to, entry.withdrawn_on) {
-          (some(place), _) => { "Carried forward to " <PlaceLink place={place}/> }
-          (none, some(day)) => "Withdrawn later, on {locale.date(day)}"
-          (none, none) => "Returned to the pool"
-        }
-      </span>
+      if entry.carried_to is some(place) {
+        <span class="byline">"Carried forward to " <PlaceLink place={place}/></span>
+      } else if entry.sent_as is some(number) {
+        <span class="byline">"Sent for a written answer as " <WrittenLink number={number}/></span>
+      } else if entry.withdrawn_on is none {
+        <span class="byline">"Returned to the pool"</span>
+      }
+      if entry.withdrawn_on is some(day) {
+        <span class="byline">"Withdrawn later, on {locale.date(day)}"</span>
+      }
     </p>
   } else if entry.withdrawn_on is some(day) {
     <p class="row result">
