@@ -5,8 +5,8 @@ import server/scenarios { TestClient, anonymous, wait }
 import server/two_worlds
 import ./account { joined, signed_in }
 import ./chamber {
-  answer, ask, ask_in_writing, close_paper, holdable, open_chamber, own, publish, send_request,
-  set_up, transport, withdraw, wording,
+  answer, answer_in_writing, ask, ask_in_writing, close_paper, holdable, open_chamber, own, publish,
+  send_request, set_up, transport, withdraw, wording,
 }
 import ./main { play }
 import ./model { Profile, Reason }
@@ -229,7 +229,7 @@ fn set_up_users(name: Str) -> Customer {
   (leaver, leaver_id) = invited("left-{name}", :clerk)
   _ = set_up(clerk)
   ask_in_writing(member, "Nurses")
-  _ = send_request(clerk, "Nurses")
+  answer_in_writing(clerk, send_request(clerk, "Nurses"), "Six")
   Customer {
     people: [member],
     staff: [copy clerk],
@@ -240,6 +240,7 @@ fn set_up_users(name: Str) -> Customer {
       "/_calls/proceedings/*",
       "/_calls/proposals/*",
       "/_calls/requests/*",
+      "/_calls/written_answers/*",
       "/_calls/sittings/* except /_calls/sittings/list",
     ],
     refused: [(signed_out, "/_calls/account/my_email")],

@@ -1,10 +1,10 @@
 // What the scenes share: a legislature to play in, and short ways to act in it.
-import calls { Seen }
+import calls { Edit, Seen }
 import time
-import server/scenarios { TestClient, anonymous }
+import server/scenarios { TestClient, anonymous, wait }
 import ./account { signed_in }
 import ./ministers
-import ./model { Entry, Place, Places, Plan, Post, Subject, Wording }
+import ./model { AnswerText, Entry, Place, Places, Plan, Post, Subject, Wording }
 import ./papers
 import ./pool { Holdable }
 import ./proceedings
@@ -14,6 +14,7 @@ import ./record { Outcome }
 import ./requests
 import ./sittings
 import ./written { ShownWritten }
+import ./written_answers { Receipt }
 
 pub const health = 1
 pub const transport = 2
@@ -118,3 +119,30 @@ pub fn send_request(clerk: TestClient, subject: Str) -> Int {
 }
 
 pub fn read_written(number: Int) -> ShownWritten { anonymous().send(Server.written.one(number)) }
+
+pub fn answer_in_writing(clerk: TestClient, number: Int, text: AnswerText, on: time.Date? = none) {
+  clerk.send(Server.written_answers.add(number, text, on))
+}
+
+pub fn receipt(number: Int) -> Receipt {
+  reply = read_written(number).answer else panic("it has no answer")
+  Receipt { text: reply.text, received_on: reply.received_on }
+}
+
+pub fn correct_written(clerk: TestClient, number: Int, text: AnswerText, on: time.Date) {
+  change = Edit.of(receipt(number), Receipt { text, received_on: on })
+  _ = clerk.send(Server.written_answers.correct(number, change))
+}
+
+pub fn remove_written(clerk: TestClient, number: Int) {
+  clerk.send(Server.written_answers.remove(number, Seen.of(receipt(number))))
+}
+
+pub fn wait_until_march(day: Int) {
+  wait(24h * (Int(march(day).day_number()) - time.date(Clock.now()).day_number()))
+}
+
+pub fn replace_hal(clerk: TestClient) {
+  hal = Post { office: "Minister for Health", holder: "Hal" }
+  _ = clerk.send(Server.ministers.update(health, Edit.of(hal, Post { ..hal, holder: "Hope" })))
+}

@@ -108,3 +108,11 @@ pub data Closing { on: time.Date }
 
 // A question as it was sent for a written answer, which never changes.
 pub data Written { entry: Entry, minister_id: Int, sent_on: time.Date, due_on: time.Date }
+
+// It's on the record as soon as it's saved.
+pub data WrittenAnswer {
+  text: AnswerText,
+  received_on: time.Date,
+  holder: Name,                     // who held the office when it was recorded
+  corrected_on: time.Date? = none,  // the day of the latest change
+}

@@ -7,12 +7,12 @@ import ./ministers
 import ./people { id_of, invited }
 import ./requests
 import ./chamber {
-  health, march, read_written, request, send_request, answer, ask, ask_in_writing, close_paper,
-  holdable, open_chamber, own, proposed, publish, set_in_writing, set_up, waiting, withdraw,
-  wording,
+  health, march, read_written, replace_hal, request, send_request, answer, ask, ask_in_writing,
+  close_paper, holdable, open_chamber, own, proposed, publish, set_in_writing, set_up, waiting,
+  withdraw, wording,
 }
 import ./main { play }
-import ./model { Post, Subject }
+import ./model { Subject }
 import ./pool
 import ./questions
 import ./proposals
@@ -150,14 +150,12 @@ test "a request isn't sent if its member, its office or a name on it has changed
     (clerk, (ann, ann_id)) = (open_chamber(), invited("ann"))
     ask_in_writing(ann, "Beds")
     (seen, change) = (request(clerk, "Beds"), each(0..5))
-    post = seen.value.printed.minister
     match change {
       0 => withdraw(ann, "Beds")
       1 => clerk.send(Server.people.set_left(ann_id, true))
       2 => clerk.send(Server.people.set_role(ann_id, :clerk))
       3 => clerk.send(Server.ministers.set_retired(health, true))
-      else => _ =
-        clerk.send(Server.ministers.update(health, Edit.of(post, Post { ..post, holder: "Hope" })))
+      else => replace_hal(clerk)
     }
 
     reasons: List<Text> = ["withdrawn", "has left", "has left", "retired", "a name on it"]

@@ -17,6 +17,7 @@ import ./sittings
 import ./state { database }
 import ./turns
 import ./written
+import ./written_answers
 
 pub fn config() -> http.Config {
   http.Config {
@@ -40,6 +41,7 @@ pub fn add(edit router: backend.Router) {
   sittings.add_routes(edit router)
   turns.add_routes(edit router)
   written.add_routes(edit router)
+  written_answers.add_routes(edit router)
   backend.add_sign_out(edit router, database)
   router.background(() => account_mail.send_links(database))
 }

@@ -277,12 +277,15 @@ pub fn changes_are_marked(before: State, after: State) -> Bool {
 }
 
 // A rule isn't given the time zone, so this takes the day in any.
+fn is_today(day: time.Date, tx: Tx) -> Bool {
+  time.date(tx.now - 26h) <= day <= time.date(tx.now + 26h)
+}
+
 pub fn marks_are_dated(before: State, after: State, tx: Tx) -> Bool {
   all_changed_answers(before, after, place => {
     (corrected_on, removed_on) = marks_at(after, place)
     day = corrected_on else (removed_on else return true)
-    not needs_mark(before, after, place)
-      or time.date(tx.now - 26h) <= day <= time.date(tx.now + 26h)
+    not needs_mark(before, after, place) or is_today(day, tx)
   })
 }
 
@@ -337,5 +340,46 @@ pub fn written_print_what_was_asked(before: State, after: State) -> Bool {
     is_true_copy(before, entry)
       and inside(before.questions.get(entry.question_id))?.wording.minister_id == minister_id
       and sent_on.plus_days(14) == due_on
+  })
+}
+
+// Tests each written question whose answer or note of a removal has changed.
+fn all_changed_written(before: State, after: State, rule: fn(Int) -> Bool) -> Bool {
+  after.written_answers.all_changes(before.written_answers, (number, _, _) => rule(number))
+    and after.written_removals.all_changes(before.written_removals, (number, _, _) => rule(number))
+}
+
+pub fn clerk_records_written_answers(before: State, after: State, tx: Tx) -> Bool {
+  all_changed_written(before, after, number => {
+    answer = after.written_answers.get(number) else return is_clerk(tx)
+    is_clerk(tx)
+      and before.written.get(number) is some(written)
+      and written.sent_on <= answer.received_on
+  })
+}
+
+pub fn written_answers_name_their_holder(before: State, after: State) -> Bool {
+  after.written_answers.all_changes(before.written_answers, (number, old_answer, new_answer) => {
+    holder = new_answer?.holder else return true
+    if old_answer is some(was) { return holder == was.holder }
+    minister_id = before.written.get(number)?.minister_id else return false
+    before.ministers.get(minister_id)?.post.holder == holder
+  })
+}
+
+pub fn written_changes_are_marked(before: State, after: State) -> Bool {
+  all_changed_written(before, after, number => {
+    (was, was_removed) = (before.written_answers.get(number), before.written_removals.has(number))
+    is_removed = after.written_removals.has(number)
+    now = after.written_answers.get(number) else return was is not none and is_removed
+    if was?.text == now.text and was?.received_on == now.received_on { return false }
+    not is_removed and (now.corrected_on is not none) == (was is not none or was_removed)
+  })
+}
+
+pub fn written_marks_are_dated(before: State, after: State, tx: Tx) -> Bool {
+  all_changed_written(before, after, number => {
+    corrected_on = after.written_answers.get(number)?.corrected_on
+    is_today(corrected_on else (after.written_removals.get(number)?.on else return true), tx)
   })
 }

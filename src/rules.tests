@@ -4,8 +4,9 @@ import time
 import server/private_rows { Private }
 import server/saved_state
 import ./model {
-  Answer, Closing, Entry, Hold, Minister, Paper, Person, Places, Plan, Post, Printed, Profile,
-  Question, QuestionId, Reason, Removal, Sitting, Withdrawal, Wording, Written,
+  Answer, AnswerText, Closing, Entry, Hold, Minister, Paper, Person, Places, Plan, Post, Printed,
+  Profile, Question, QuestionId, Reason, Removal, Sitting, Withdrawal, Wording, Written,
+  WrittenAnswer,
 }
 
 fn member(name: Str) -> Person { Person { profile: Profile { name }, role: :member } }
@@ -627,4 +628,64 @@ test "a sent question isn't answered in the chamber" {
     ..yes,
     member_id: "bo",
   })) is none
+}
+
+fn reply(text: AnswerText = "Ten", corrected_on: time.Date? = none) -> WrittenAnswer {
+  WrittenAnswer { text, received_on: day(0), holder: "Tom", corrected_on }
+}
+
+// What W1 has: an answer, and the day that one was removed.
+type Replied = (WrittenAnswer?, time.Date?)
+
+fn put_replied(edit db: State, replied: Replied) {
+  db.written_answers.remove(1)
+  db.written_removals.remove(1)
+  if replied.0 is some(answer) { db.written_answers.put(1, answer) }
+  if replied.1 is some(on) { db.written_removals.put(1, Removal { on }) }
+}
+
+fn rule_against_reply(before: Replied, after: Replied, by: Str = "clerk") -> Text? {
+  var db = with_sent()
+  put_replied(edit db, before)
+  broken_rule(db, by, changed => put_replied(edit changed, after))
+}
+
+test "only the clerk records a written answer, and none predates its question" {
+  rule = "only the clerk records a written answer, and none predates its question"
+  expect rule_against_reply((none, none), (reply(), none)) is none
+  expect rule_against_reply((none, none), (reply(), none), by: "ann") == rule
+  expect rule_against_reply((reply(), none), (none, day(0)), by: "ann") == rule
+  expect rule_against_reply((none, none), (WrittenAnswer { ..reply(), received_on: day(-1) }, none))
+    == rule
+  expect broken_rule(with_sent(), "clerk", db => db.written_answers.put(2, reply())) == rule
+}
+
+test "a written answer is credited to whoever held the office when it was recorded" {
+  rule = "a written answer is credited to whoever held the office when it was recorded"
+  sams = WrittenAnswer { ..reply(), holder: "Sam" }
+  expect rule_against_reply((none, none), (sams, none)) == rule
+  expect rule_against_reply((sams, none), (reply("Six", day(0)), none)) == rule
+}
+
+test "each change to a written answer is marked, and nothing else is" {
+  rule = "each change to a written answer is marked, and nothing else is"
+  recorded: Replied = each((some(reply()), none), (none, some(day(-9))))
+  expect rule_against_reply(recorded, (reply("Six", day(0)), none)) is none
+  expect rule_against_reply(recorded, (reply("Six"), none)) == rule
+  expect rule_against_reply(recorded, (WrittenAnswer { ..reply(), received_on: day(1) }, none))
+    == rule
+  expect rule_against_reply(recorded, (none, none)) == rule
+  expect rule_against_reply(recorded, (reply("Six", day(0)), day(0))) == rule
+  expect rule_against_reply((reply(), none), (none, day(0))) is none
+
+  expect rule_against_reply((none, none), (reply("Ten", day(0)), none)) == rule
+  expect rule_against_reply((none, none), (none, day(0))) == rule
+  expect rule_against_reply((reply(), none), (reply("Ten", day(0)), none)) == rule
+}
+
+test "a written answer's mark gives the day of its latest change" {
+  rule = "a written answer's mark gives the day of its latest change"
+  on = day(each(-9, 9))
+  expect rule_against_reply((reply("Ten", day(-9)), none), (reply("Six", on), none)) == rule
+  expect rule_against_reply((reply(), none), (none, on)) == rule
 }

@@ -7,7 +7,7 @@ import server/store
 import ./brief
 import ./model {
   Answer, Closing, Hold, Minister, Paper, Person, Question, QuestionId, Removal, Sitting,
-  Withdrawal, Written,
+  Withdrawal, Written, WrittenAnswer,
 }
 import ./roles { Role }
 import ./rules
@@ -25,6 +25,8 @@ pub type State {
   pub removals: store.Table<(Int, Int), Removal> = store.Table(),  // by place
   pub closings: store.Table<Int, Closing> = store.Table(),  // by the paper's number
   pub written: store.Table<Int, Written, store.InMemory, WrittenIndexes> = store.Table(),  // from 1
+  pub written_answers: store.Table<Int, WrittenAnswer> = store.Table(),  // by W number
+  pub written_removals: store.Table<Int, Removal> = store.Table(),  // by W number
 }
 
 pub State is store.Tables
@@ -268,6 +270,28 @@ pub State is saved_state.Stored {
       rules.sent_questions_stay_unanswered(before, after),
     )
     proved require kept_out
+
+    kept_written_answers = tx.keeps_rule(
+      "only the clerk records a written answer, and none predates its question",
+      rules.clerk_records_written_answers(before, after, tx),
+    )
+    proved require kept_written_answers
+
+    kept_credit = tx.keeps_rule(
+      "a written answer is credited to whoever held the office when it was recorded",
+      rules.written_answers_name_their_holder(before, after),
+    )
+    proved require kept_credit
+
+    kept_written_marks = tx.keeps_rule(
+      "each change to a written answer is marked, and nothing else is",
+      rules.written_changes_are_marked(before, after),
+    )
+    proved require kept_written_marks
+
+    // This too rests on the time zone's file.
+    is_written_dated = rules.written_marks_are_dated(before, after, tx)
+    tx.guard_rule("a written answer's mark gives the day of its latest change", is_written_dated)
 
     // This leaves out the tests that break a rule on purpose. Nothing else may skip a proof.
     if not tx.skips_proof {

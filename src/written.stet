@@ -1,10 +1,22 @@
 // The questions that have been sent for written answers, which anyone may read.
 import calls
 import time
-import server/backend { User }
-import ./model { Place, Printed, Written }
+import server/backend { Now, ServerZone, User }
+import ./model { AnswerText, Name, Place, Printed, Written }
 import ./record
+import ./sittings
 import ./state { State }
+
+// One that's `awaited` isn't overdue yet.
+pub type Progress = awaited | overdue | answered
+
+pub data ShownReply {
+  text: AnswerText,
+  received_on: time.Date,
+  holder: Name,
+  days_late: Int,
+  corrected_on: time.Date?,
+}
 
 pub data ShownWritten {
   key number: Int,
@@ -12,19 +24,59 @@ pub data ShownWritten {
   sent_on: time.Date,
   due_on: time.Date,
   carried_from: Place?,
+  progress: Progress,
+  answer: ShownReply?,
+  answer_removed_on: time.Date?,
 }
 
-export query one(_user: User?, db: State, number: Int) -> ShownWritten by anyone {
-  Written { entry, sent_on, due_on, .. } = find(db, number)
-  ShownWritten {
-    number,
-    printed: entry.printed,
-    sent_on,
-    due_on,
-    carried_from: record.last_place(db, entry.question_id),
-  }
+export query one(
+  _user: User?,
+  db: State,
+  now: Now,
+  zone: ServerZone,
+  number: Int,
+) -> ShownWritten by anyone {
+  shown(db, number, find(db, number), sittings.today(now, zone))
 }
 
 pub fn find(db: State, number: Int) -> Written {
   db.written.get(number) else fail calls.not_found("There's no written question with that number.")
+}
+
+pub fn shown(db: State, number: Int, question: Written, today: time.Date) -> ShownWritten {
+  // It's sent as it was published, with its own answer and marks.
+  spec answer = db.written_answers.row(number)
+  claim result.number == number and result.printed == question.entry.printed
+  claim result.sent_on == question.sent_on and result.due_on == question.due_on
+  claim result.answer?.text == answer?.text and result.answer?.received_on == answer?.received_on
+  claim result.answer?.holder == answer?.holder
+  claim result.answer?.corrected_on == answer?.corrected_on
+  claim result.answer_removed_on == db.written_removals.row(number)?.on
+
+  ShownWritten {
+    number,
+    printed: question.entry.printed,
+    sent_on: question.sent_on,
+    due_on: question.due_on,
+    carried_from: record.last_place(db, question.entry.question_id),
+    progress: progress(db, number, question.due_on, today),
+    answer: db.written_answers.get(number).map(it => ShownReply {
+      text: it.text,
+      received_on: it.received_on,
+      holder: it.holder,
+      days_late: days_late(question.due_on, it.received_on),
+      corrected_on: it.corrected_on,
+    }),
+    answer_removed_on: db.written_removals.get(number)?.on,
+  }
+}
+
+// This is worked out and never saved, so a question becomes overdue by itself.
+pub fn progress(db: State, number: Int, due_on: time.Date, today: time.Date) -> Progress {
+  if db.written_answers.has(number) { return :answered }
+  if today > due_on { :overdue } else { :awaited }
+}
+
+fn days_late(due_on: time.Date, received_on: time.Date) -> Int {
+  max(0, Int(received_on.day_number()) - due_on.day_number())
 }

@@ -1,0 +1,141 @@
+import server/scenarios { TestClient, kill, start, wait }
+import ./account { joined }
+import ./chamber {
+  answer_in_writing, ask_in_writing, correct_written, health, march, open_chamber, read_written,
+  receipt, remove_written, replace_hal, send_request, turns_of, wait_until_march,
+}
+import ./main { play }
+import ./people { id_of }
+
+with scenarios
+
+// On 4 March the clerk sends Ben's "Wards" as W1, and Ann's "Beds" as W2. Returns the clerk, Ann
+// and Ben.
+fn send_two() -> (TestClient, TestClient, TestClient) {
+  (clerk, ann, ben) = (open_chamber(), joined("ann"), joined("ben"))
+  ask_in_writing(ann, "Beds")
+  ask_in_writing(ben, "Wards")
+  wait_until_march(4)
+  expect (send_request(clerk, "Wards"), send_request(clerk, "Beds")) == (1, 2)
+  (clerk, ann, ben)
+}
+
+test "an answer is credited to the office's holder, says how late it was, and costs no turn" {
+  play(() => {
+    (clerk, ann, ben) = send_two()
+    wait_until_march(10)
+    replace_hal(clerk)
+    wait_until_march(18)
+    expect [1, 2].map(number => read_written(number).progress) == [:awaited, :awaited]
+    wait_until_march(19)
+    expect [1, 2].map(number => read_written(number).progress) == [:overdue, :overdue]
+
+    wait_until_march(22)
+    expect answer_in_writing(clerk, 1, "Six", march(3)) fails e
+      and e.message.contains("before the question")
+    expect answer_in_writing(clerk, 1, "Six", march(23)) fails e
+      and e.message.contains("hasn't come")
+    answer_in_writing(clerk, 1, "Six", march(18))
+    answer_in_writing(clerk, 2, "Ten")
+    for (number, day, late) in [(1, 18, 0), (2, 22, 4)] {
+      question = read_written(number)
+      expect question.progress is :answered and question.due_on == march(18)
+      expect question.answer?.received_on == march(day) and question.answer?.days_late == late
+      expect question.answer?.holder == "Hope" and question.printed.minister.holder == "Hal"
+    }
+
+    expect (turns_of(ann), turns_of(ben)) == (0, 0)
+    expect answer_in_writing(clerk, 1, "Seven") fails e
+      and e.message.contains("already been recorded")
+    expect answer_in_writing(clerk, 3, "Seven") fails e and e.kind is :not_found
+  })
+}
+
+// The day that W1's answer was corrected, and the day that one was removed.
+fn marks() -> (time.Date?, time.Date?) {
+  (read_written(1).answer?.corrected_on, read_written(1).answer_removed_on)
+}
+
+test "a written answer is on the record at once, so each change to it is marked" {
+  play(() => {
+    (clerk, _, _) = send_two()
+    wait_until_march(5)
+    answer_in_writing(clerk, 1, "Ten")
+    wait_until_march(6)
+    correct_written(clerk, 1, "Ten", march(5))
+    expect marks() == (none, none)
+    replace_hal(clerk)
+    correct_written(clerk, 1, "Twelve", march(5))
+    expect marks() == (march(6), none)
+      and receipt(1) == Receipt { text: "Twelve", received_on: march(5) }
+    wait_until_march(7)
+    for day in [3, 8] {
+      expect correct_written(clerk, 1, "Twelve", march(day)) fails e and e.kind is :invalid
+    }
+
+    correct_written(clerk, 1, "Twelve", march(4))
+    expect marks() == (march(7), none) and read_written(1).answer?.holder == "Hal"
+
+    wait_until_march(20)
+    remove_written(clerk, 1)
+    expect marks() == (none, march(20)) and read_written(1).progress is :overdue
+    wait_until_march(21)
+    kill()
+    start([])
+    answer_in_writing(clerk, 1, "Twelve")
+    expect marks() == (march(21), none) and read_written(1).answer?.days_late == 3
+    expect read_written(1).answer?.holder == "Hope"
+  })
+}
+
+test "an older view can't correct or remove an answer that has since changed" {
+  play(() => {
+    (clerk, _, _) = send_two()
+    wait_until_march(5)
+    answer_in_writing(clerk, 1, "Ten")
+    was = receipt(1)
+    if each(true, false) {
+      correct_written(clerk, 1, "Six", march(5))
+    } else {
+      correct_written(clerk, 1, "Ten", march(4))
+    }
+
+    newer = receipt(1)
+    expect clerk.send(Server.written_answers.remove(1, Seen.of(was))) fails e
+      and e.code == "changed_elsewhere"
+    expect clerk.send(Server.written_answers.correct(1, Edit.of(was, Receipt {
+      ..was,
+      text: "Two",
+    }))) fails e and e.code == "changed_elsewhere"
+
+    expect receipt(1) == newer
+  })
+}
+
+test "a question stays due, and can be answered, when its member leaves and its office is retired" {
+  play(() => {
+    (clerk, _, _) = send_two()
+    clerk.send(Server.people.set_left(id_of(clerk, "ben"), true))
+    clerk.send(Server.ministers.set_retired(health, true))
+    expect read_written(1).progress is :awaited
+    answer_in_writing(clerk, 1, "Six")
+    expect read_written(1).answer?.holder == "Hal"
+  })
+}
+
+test "the days are the island's own" {
+  // A scene begins at 09:00 UTC on 1 March, which is 23:00 on 28 February here.
+  play(zone: "ISL10", () => {
+    (clerk, ann) = (open_chamber(), joined("ann"))
+    ask_in_writing(ann, "Beds")
+    _ = send_request(clerk, "Beds")
+    expect read_written(1).due_on == march(14)
+    wait(24h * 14)
+    expect read_written(1).progress is :awaited
+    expect answer_in_writing(clerk, 1, "Six", march(15)) fails e and e.kind is :invalid
+    wait(1h)
+    expect read_written(1).progress is :overdue
+    answer_in_writing(clerk, 1, "Six")
+    expect read_written(1).answer?.days_late == 1
+  })
+}
