@@ -200,12 +200,14 @@ test "the clerk sends a request from its screen, and is taken to its address" wi
     office.click("Send it")
     wait(45s)
     expect office.address() == "/written/1" and requested(clerk) == ["Beds"]
-    expect open_tab("/written/1", browser: "visitor").texts(css(".question > *")) == [
-      "Wards",
-      "ben to the Minister for Health",
-      "What about Wards?",
-      "Sent on Mar 1, 2027 · due on Mar 15, 2027",
-    ]
+    expect open_tab("/written/1", browser: "visitor")
+        .texts(css(".question :is(h3, .byline, .wording)"))
+      == [
+        "Wards",
+        "ben to the Minister for Health",
+        "What about Wards?",
+        "Sent on Mar 1, 2027 · due on Mar 15, 2027",
+      ]
   })
 }
 

@@ -1,3 +1,4 @@
+import test_tabs { css, open_tab }
 import server/scenarios { TestClient, kill, start, wait }
 import ./account { joined }
 import ./chamber {
@@ -137,5 +138,53 @@ test "the days are the island's own" {
     expect read_written(1).progress is :overdue
     answer_in_writing(clerk, 1, "Six")
     expect read_written(1).answer?.days_late == 1
+  })
+}
+
+// What a visitor is told has become of W1.
+fn result() -> List<Text> {
+  tab = open_tab("/written/1", browser: "visitor")
+  texts = tab.texts(css(".result .badge, .answer p, .removal"))
+  tab.close()  // or it would go on listening for changes through each wait
+  texts
+}
+
+test "the clerk records, corrects and removes an answer at the question's address" with test_tabs {
+  play(() => {
+    (clerk, ann, _) = send_two()
+    expect result() == ["Awaited"]
+    wait_until_march(22)
+    expect not ann.open_tab("/written/1", browser: "ann").is_visible("Record the answer")
+    office = clerk.open_tab("/written/1")
+    office.type("Answer", "Six")
+    office.type(css("input[type=date]"), "2027-03-03")
+    office.click("Record the answer")
+    expect office.is_visible("That's before the question was sent.")
+    office.type(css("input[type=date]"), "2027-03-18")
+    office.click("Record the answer")
+    expect result() == ["Answered", "Hal answered · received on Mar 18, 2027", "Six"]
+
+    office.click("Correct")
+    office.type("Received on", "2027-03-19")
+    office.click("Save")
+    expect result()[1]
+      == "Hal answered · received on Mar 19, 2027, 1 day late (corrected on Mar 22, 2027)"
+
+    office.click("Remove")
+    office.click("Remove it")
+    expect result() == ["Overdue", "An answer was removed on Mar 22, 2027"]
+
+    // The form has been open since yesterday.
+    wait(24h)
+    office.type("Answer", "?".repeat(5_001))
+    office.click("Record the answer")
+    expect office.is_visible("Give the answer, in up to 5,000 characters.")
+    office.type("Answer", "Ten")
+    office.click("Record the answer")
+    expect result() == [
+      "Answered",
+      "Hal answered · received on Mar 23, 2027, 5 days late (corrected on Mar 23, 2027)",
+      "Ten",
+    ]
   })
 }

@@ -1,6 +1,6 @@
 // A question that was sent for a written answer, with what became of it.
 import locale
-import ../../src/written { ShownWritten }
+import ../../src/written { Progress, ShownReply, ShownWritten }
 import ./parts { PlaceLink, QuestionBody }
 
 // `children` goes at the end, as for the clerk's buttons.
@@ -8,13 +8,51 @@ pub view WrittenRow(written: ShownWritten, children: view()) {
   <li>
     <span class="numeral">"W{written.number}"</span>
     <QuestionBody printed={written.printed}>
-      <p class="byline dates">
-        "Sent on {locale.date(written.sent_on)} · due on {locale.date(written.due_on)}"
-      </p>
       if written.carried_from is some(place) {
         <p class="byline">"Not reached on " <PlaceLink place={place}/></p>
+      }
+      <p class="row result">
+        <ProgressBadge progress={written.progress}/>
+        <span class="byline">
+          "Sent on {locale.date(written.sent_on)} · due on {locale.date(written.due_on)}"
+        </span>
+      </p>
+      if written.answer is some(answer) { <Reply answer={answer}/> }
+      if written.answer_removed_on is some(day) {
+        <p class="byline removal">"An answer was removed on {locale.date(day)}"</p>
       }
       children()
     </QuestionBody>
   </li>
 }
+
+view Reply(answer: ShownReply) {
+  <div class="answer">
+    <p class="byline">
+      <b>{answer.holder}</b>
+      " answered · received on {locale.date(answer.received_on)}"
+      if answer.days_late > 0 { ", {lateness(answer.days_late)}" }
+      if answer.corrected_on is some(day) { " (corrected on {locale.date(day)})" }
+    </p>
+    <p class="wording">{answer.text}</p>
+  </div>
+}
+
+pub view ProgressBadge(progress: Progress) {
+  <span
+    class="badge"
+    class.primary={progress is :awaited}
+    class.danger={progress is :overdue}
+    class.success={progress is :answered}
+  >
+    {words(progress)}
+  </span>
+}
+
+pub table words(progress: Progress) -> Str {
+  :awaited  => "Awaited"
+  :overdue  => "Overdue"
+  :answered => "Answered"
+}
+
+pub fn lateness(days_late: Int) -> Text { "{days_late.with_noun("day", "days")} late" }

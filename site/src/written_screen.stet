@@ -2,7 +2,9 @@
 import icons { Icon }
 import ../../src/account
 import ../../src/written
+import ../../src/written_answers { Receipt }
 import ./layout { Shell }
+import ./written_answer_forms { NewReplyForm, ReplyButtons }
 import ./written_entry { WrittenRow }
 
 view WrittenScreen(number: Int) at "/written/{number}" in Shell {
@@ -22,7 +24,16 @@ view WrittenScreen(number: Int) at "/written/{number}" in Shell {
       <h1>"W{number}"</h1>
     </hgroup>
     <ol class="entries">
-      <WrittenRow written={@question}/>
+      <WrittenRow written={@question}>
+        if @is_clerk and @question.answer is some(answer) {
+          <ReplyButtons
+            number={number}
+            receipt={Receipt { text: answer.text, received_on: answer.received_on }}
+          />
+        } else if @is_clerk and @question.progress is :awaited | :overdue {
+          <NewReplyForm number={number}/>
+        }
+      </WrittenRow>
     </ol>
   </div>
 }
