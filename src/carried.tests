@@ -4,8 +4,8 @@ import test_tabs { css, open_tab }
 import server/scenarios { TestClient, anonymous, wait }
 import ./account { joined }
 import ./chamber {
-  answer, ask, close_paper, open_chamber, outcomes, own, proposed, publish, read_written, request,
-  send_request, set_in_writing, set_up, turns_of,
+  answer, answer_in_writing, ask, close_paper, open_chamber, outcomes, own, proposed, publish,
+  read_written, request, send_request, set_in_writing, set_up, turns_of, wait_until_march, withdraw,
 }
 import ./main { play }
 import ./model { Place }
@@ -102,5 +102,43 @@ test "only the last entry of a question that was carried twice links to its W nu
     expect [1, 2].map(number => anonymous().send(Server.papers.one(number)).entries[0].sent_as)
       == [none, 1]
     expect read_written(1).carried_from == Place { paper: 2, number: 1 }
+  })
+}
+
+test "a sent question that's withdrawn stays public, is marked in both places, and takes no answer"
+    with test_tabs {
+  play(() => {
+    (clerk, ann, ben) = send_beds()
+    wait_until_march(20)
+    expect read_written(1).progress is :overdue
+    is_reopened = each(false, true)
+    if is_reopened { clerk.send(Server.proceedings.reopen(1)) }
+    desk = ann.open_tab("/questions")
+    desk.click("Withdraw Beds")
+    desk.click("Withdraw it")
+    expect desk.texts(css("#finished .standing > *")) == ["Withdrawn", "W1"]
+
+    marked: List<Text> = [
+      "Not reached",
+      "Sent for a written answer as W1",
+      "Withdrawn later, on Mar 20, 2027",
+    ]
+    expect result_of(1) == marked
+    expect open_tab("/written/1", browser: "visitor").texts(css(".wording, .result > span")) == [
+      "What about Beds?",
+      "Withdrawn",
+      "Sent on Mar 4, 2027 · withdrawn by the member on Mar 20, 2027",
+    ]
+    expect answer_in_writing(clerk, 1, "Six") fails e and e.message.contains("has been withdrawn")
+    expect not clerk.open_tab("/written/1", browser: "clerk").is_visible("Record the answer")
+    if is_reopened {
+      expect answer(clerk, 1, 1) fails e and e.kind is :invalid
+      close_paper(clerk, 1)
+      expect result_of(1) == marked
+    }
+
+    expect send_request(clerk, "Wards") == 2
+    answer_in_writing(clerk, 2, "Ten")
+    expect withdraw(ben, "Wards") fails e and e.message.contains("has been answered")
   })
 }

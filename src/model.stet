@@ -116,3 +116,5 @@ pub data WrittenAnswer {
   holder: Name,                     // who held the office when it was recorded
   corrected_on: time.Date? = none,  // the day of the latest change
 }
+
+pub data WrittenWithdrawal { on: time.Date }

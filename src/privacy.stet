@@ -111,12 +111,17 @@ pub fn sittings_keep_secrets(
   agree(db, with_secrets_of(db, any_other), it => sittings.list(user, it, now, zone))
 }
 
-pub fn desk_keeps_secrets(db: State, any_other: State, user: User) -> ProofOnly<Bool>
-    fails nothing {
+pub fn desk_keeps_secrets(
+  db: State,
+  any_other: State,
+  user: User,
+  now: Now,
+  zone: ServerZone,
+) -> ProofOnly<Bool> fails nothing {
   claim result
 
   other = with_secrets_of(db, any_other)
-  is_same = agree(db, other, it => questions.desk(user, it))
+  is_same = agree(db, other, it => questions.desk(user, it, now, zone))
   proof own_rows_agree(db, other, user.id)
   proof_only(not look_alike(db, other, user.id) or is_same)
 }

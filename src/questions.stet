@@ -1,6 +1,7 @@
 // A member's own questions. Nothing here reads another member's, so no answer or refusal can give
 // those away.
 import calls { Edit, Seen }
+import time
 import server/backend { Now, ServerZone, User }
 import server/private_rows { Private }
 import ./access { Filed }
@@ -8,15 +9,18 @@ import ./allowance
 import ./brief
 import ./ministers
 import ./ministers { ListedMinister }
-import ./model { Hold, Place, Question, QuestionId, Withdrawal, Wording }
+import ./model { Hold, Place, Question, QuestionId, Withdrawal, Wording, WrittenWithdrawal }
 import ./ranking
 import ./record { Standing }
 import ./roles { Role }
 import ./sittings
 import ./state { State }
+import ./written { Progress }
 
 // What a member relies on when they withdraw a question.
 pub data Version { serial: Int, wording: Wording, standing: Standing }
+
+pub data OwnWritten { number: Int, due_on: time.Date, progress: Progress }
 
 pub data OwnQuestion {
   version: Version,
@@ -28,32 +32,38 @@ pub data OwnQuestion {
   is_office_retired: Bool,
   may_reword: Bool,
   in_writing: Bool,
+  sent_as: OwnWritten?,
 }
 
 pub data Desk {
   listed: List<OwnQuestion>,
-  sent: List<OwnQuestion>,
+  sent: List<OwnQuestion>,      // still due, and the soonest first
   waiting: List<OwnQuestion>,   // in the member's order
   finished: List<OwnQuestion>,  // newest first
   ministers: List<ListedMinister>,
   turns: Int,
 }
 
-export query desk(user: User, db: State) -> Desk {
-  all = access.own_questions(db, user).map(filed => describe(db, user, filed))
+export query desk(user: User, db: State, now: Now, zone: ServerZone) -> Desk {
+  today = sittings.today(now, zone)
+  all = access.own_questions(db, user).map(filed => describe(db, user, filed, today))
   Desk {
     listed: all.filter(it => it.version.standing is :listed(_)),
-    sent: all.filter(it => it.version.standing is :sent(_)),
+    sent: all
+      .filter(it => it.sent_as?.progress is some(:awaited | :overdue))
+      .sorted_by(it => it.sent_as?.number else panic("it was sent")),
     waiting: all.filter(it => it.version.standing is :waiting),
     finished: all
-      .filter(it => it.version.standing is :withdrawn | :answered(_))
+      .filter(
+        it => it.version.standing is :withdrawn | :answered(_) or it.sent_as?.progress == :answered
+      )
       .sorted_by(it => -it.version.serial),
     ministers: ministers.all(db),
     turns: record.turns(db, user.id),
   }
 }
 
-fn describe(db: State, user: User, filed: Filed) -> OwnQuestion {
+fn describe(db: State, user: User, filed: Filed, today: time.Date) -> OwnQuestion {
   Filed { id, question } = filed
   minister =
     db.ministers.get(question.wording.minister_id) else panic("no minister is ever removed")
@@ -68,7 +78,14 @@ fn describe(db: State, user: User, filed: Filed) -> OwnQuestion {
     is_office_retired: minister.is_retired,
     may_reword: reword_refusal(db, id, question) is none,
     in_writing: question.in_writing,
+    sent_as: own_written(db, id, today),
   }
+}
+
+fn own_written(db: State, id: QuestionId, today: time.Date) -> OwnWritten? {
+  number = try record.written_number(db, id)
+  due_on = db.written.get(number)?.due_on else panic("the index found it")
+  OwnWritten { number, due_on, progress: written.progress(db, number, due_on, today) }
 }
 
 fn version_of(db: State, id: QuestionId, question: Question) -> Version {
@@ -246,8 +263,8 @@ spec fn row_after(db: State, changed: [Filed], id: QuestionId) -> Private<Questi
   Private(id.0, filed.question)
 }
 
-// A question that has been published stays on its paper, under its number, and is marked as
-// withdrawn.
+// A question that has been published stays public, under its number or its W number, and is marked
+// as withdrawn.
 export mutation withdraw(
   user: User,
   edit db: State,
@@ -271,7 +288,8 @@ export mutation withdraw(
   saved = access.own_question(db, user, id.1)
   current = version_of(db, id, saved)
   if current.standing is :withdrawn { return }
-  if current.standing is :answered(_) {
+  if current.standing is :answered(_)
+      or (current.standing is :sent(number) and db.written_answers.has(number)) {
     fail calls.invalid("That question has been answered, so it can't be withdrawn.")
   }
 
@@ -282,6 +300,10 @@ export mutation withdraw(
   if record.last_place(db, id) is some(place) {
     after_closing = current.standing is :waiting
     db.withdrawals.put(place.key(), Withdrawal { on: sittings.today(now, zone), after_closing })
+  }
+
+  if current.standing is :sent(number) {
+    db.written_withdrawals.insert(number, WrittenWithdrawal { on: sittings.today(now, zone) })
   }
 
   db.questions.put(id, Private(user.id, Question { ..saved, is_withdrawn: true }))

@@ -383,3 +383,31 @@ pub fn written_marks_are_dated(before: State, after: State, tx: Tx) -> Bool {
     is_today(corrected_on else (after.written_removals.get(number)?.on else return true), tx)
   })
 }
+
+// Only its member can change the question, so only they can make the mark.
+pub fn written_withdrawals_match(before: State, after: State) -> Bool {
+  marks_are_true = after.written_withdrawals.all_changes(
+    before.written_withdrawals,
+    (number, old_row, _) => {
+      id = before.written.get(number)?.entry.question_id else return false
+      old_row is none
+        and inside(before.questions.get(id))?.is_withdrawn == false
+        and inside(after.questions.get(id))?.is_withdrawn == true
+    },
+  )
+
+  marks_are_true and after.questions.all_changes(before.questions, (id, _, row) => {
+    if inside(row)?.is_withdrawn != true { return true }
+    after.written_withdrawals.has(record.written_number(after, id) else return true)
+  })
+}
+
+pub fn withdrawn_written_have_no_answer(before: State, after: State) -> Bool {
+  after.written_withdrawals.all_changes(
+    before.written_withdrawals,
+    (number, _, _) => not after.written_answers.has(number),
+  )
+    and after.written_answers.all_changes(before.written_answers, (number, old_answer, _) => {
+      old_answer is not none or not after.written_withdrawals.has(number)
+    })
+}

@@ -6,7 +6,7 @@ import server/saved_state
 import ./model {
   Answer, AnswerText, Closing, Entry, Hold, Minister, Paper, Person, Places, Plan, Post, Printed,
   Profile, Question, QuestionId, Reason, Removal, Sitting, Withdrawal, Wording, Written,
-  WrittenAnswer,
+  WrittenAnswer, WrittenWithdrawal,
 }
 
 fn member(name: Str) -> Person { Person { profile: Profile { name }, role: :member } }
@@ -688,4 +688,32 @@ test "a written answer's mark gives the day of its latest change" {
   on = day(each(-9, 9))
   expect rule_against_reply((reply("Ten", day(-9)), none), (reply("Six", on), none)) == rule
   expect rule_against_reply((reply(), none), (none, on)) == rule
+}
+
+fn withdraw_sent(edit db: State) {
+  put_question(edit db, ("ann", 1), Question { ..requested, is_withdrawn: true })
+  db.written_withdrawals.put(1, WrittenWithdrawal { on: day(0) })
+}
+
+test "a sent question is marked as withdrawn just as its member withdraws it, and for good" {
+  rule = "a sent question is marked as withdrawn just as its member withdraws it, and for good"
+  var db = with_sent()
+  mark = WrittenWithdrawal { on: day(1) }
+  expect broken_rule(db, "ann", after => withdraw_sent(edit after)) is none
+  expect anns_broken_rule(db, 1, Question { ..requested, is_withdrawn: true }) == rule
+  expect broken_rule(db, each("ann", "clerk"), after => after.written_withdrawals.put(1, mark))
+    == rule
+
+  withdraw_sent(edit db)
+  expect broken_rule(db, "ann", after => after.written_withdrawals.put(1, mark)) == rule
+  expect broken_rule(db, "ann", after => after.written_withdrawals.remove(1)) == rule
+}
+
+test "a sent question is never both answered and withdrawn" {
+  rule = "a sent question is never both answered and withdrawn"
+  var answered = with_sent(), taken_back = with_sent()
+  answered.written_answers.put(1, reply())
+  withdraw_sent(edit taken_back)
+  expect broken_rule(answered, "ann", db => withdraw_sent(edit db)) == rule
+  expect broken_rule(taken_back, "clerk", db => db.written_answers.put(1, reply())) == rule
 }

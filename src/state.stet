@@ -7,7 +7,7 @@ import server/store
 import ./brief
 import ./model {
   Answer, Closing, Hold, Minister, Paper, Person, Question, QuestionId, Removal, Sitting,
-  Withdrawal, Written, WrittenAnswer,
+  Withdrawal, Written, WrittenAnswer, WrittenWithdrawal,
 }
 import ./roles { Role }
 import ./rules
@@ -27,6 +27,7 @@ pub type State {
   pub written: store.Table<Int, Written, store.InMemory, WrittenIndexes> = store.Table(),  // from 1
   pub written_answers: store.Table<Int, WrittenAnswer> = store.Table(),  // by W number
   pub written_removals: store.Table<Int, Removal> = store.Table(),  // by W number
+  pub written_withdrawals: store.Table<Int, WrittenWithdrawal> = store.Table(),  // by W number
 }
 
 pub State is store.Tables
@@ -292,6 +293,18 @@ pub State is saved_state.Stored {
     // This too rests on the time zone's file.
     is_written_dated = rules.written_marks_are_dated(before, after, tx)
     tx.guard_rule("a written answer's mark gives the day of its latest change", is_written_dated)
+
+    kept_written_withdrawals = tx.keeps_rule(
+      "a sent question is marked as withdrawn just as its member withdraws it, and for good",
+      rules.written_withdrawals_match(before, after),
+    )
+    proved require kept_written_withdrawals
+
+    kept_apart = tx.keeps_rule(
+      "a sent question is never both answered and withdrawn",
+      rules.withdrawn_written_have_no_answer(before, after),
+    )
+    proved require kept_apart
 
     // This leaves out the tests that break a rule on purpose. Nothing else may skip a proof.
     if not tx.skips_proof {

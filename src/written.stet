@@ -8,7 +8,7 @@ import ./sittings
 import ./state { State }
 
 // One that's `awaited` isn't overdue yet.
-pub type Progress = awaited | overdue | answered
+pub type Progress = awaited | overdue | answered | withdrawn
 
 pub data ShownReply {
   text: AnswerText,
@@ -27,6 +27,7 @@ pub data ShownWritten {
   progress: Progress,
   answer: ShownReply?,
   answer_removed_on: time.Date?,
+  withdrawn_on: time.Date?,
 }
 
 export query one(
@@ -52,6 +53,7 @@ pub fn shown(db: State, number: Int, question: Written, today: time.Date) -> Sho
   claim result.answer?.holder == answer?.holder
   claim result.answer?.corrected_on == answer?.corrected_on
   claim result.answer_removed_on == db.written_removals.row(number)?.on
+  claim result.withdrawn_on == db.written_withdrawals.row(number)?.on
 
   ShownWritten {
     number,
@@ -68,12 +70,14 @@ pub fn shown(db: State, number: Int, question: Written, today: time.Date) -> Sho
       corrected_on: it.corrected_on,
     }),
     answer_removed_on: db.written_removals.get(number)?.on,
+    withdrawn_on: db.written_withdrawals.get(number)?.on,
   }
 }
 
 // This is worked out and never saved, so a question becomes overdue by itself.
 pub fn progress(db: State, number: Int, due_on: time.Date, today: time.Date) -> Progress {
   if db.written_answers.has(number) { return :answered }
+  if db.written_withdrawals.has(number) { return :withdrawn }
   if today > due_on { :overdue } else { :awaited }
 }
 

@@ -36,6 +36,10 @@ export mutation add(
     fail calls.invalid("An answer to that has already been recorded.")
   }
 
+  if db.written_withdrawals.has(number) {
+    fail calls.invalid("That question has been withdrawn, so it can't be answered.")
+  }
+
   save(edit db, number, WrittenAnswer {
     text,
     received_on: checked_day(question, received_on else today, today),

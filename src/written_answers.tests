@@ -3,10 +3,11 @@ import server/scenarios { TestClient, kill, start, wait }
 import ./account { joined }
 import ./chamber {
   answer_in_writing, ask_in_writing, correct_written, health, march, open_chamber, read_written,
-  receipt, remove_written, replace_hal, send_request, turns_of, wait_until_march,
+  receipt, remove_written, replace_hal, send_request, turns_of, wait_until_march, withdraw, own,
 }
 import ./main { play }
 import ./people { id_of }
+import ./questions
 
 with scenarios
 
@@ -176,7 +177,7 @@ test "the clerk records, corrects and removes an answer at the question's addres
 
     // The form has been open since yesterday.
     wait(24h)
-    office.type("Answer", "?".repeat(5_001))
+    office.paste("Answer", "?".repeat(5_001))
     office.click("Record the answer")
     expect office.is_visible("Give the answer, in up to 5,000 characters.")
     office.type("Answer", "Ten")
@@ -186,5 +187,44 @@ test "the clerk records, corrects and removes an answer at the question's addres
       "Hal answered · received on Mar 23, 2027, 5 days late (corrected on Mar 23, 2027)",
       "Ten",
     ]
+  })
+}
+
+test "a member sees their own written questions, with their due dates" with test_tabs {
+  play(() => {
+    (clerk, ann, _) = send_two()
+    wait_until_march(6)
+    for subject in ["Nurses", "Doctors"] { ask_in_writing(ann, subject) }
+    expect (send_request(clerk, "Doctors"), send_request(clerk, "Nurses")) == (3, 4)
+    answer_in_writing(clerk, 3, "Six")
+    wait_until_march(19)
+    desk = ann.open_tab("/questions")
+    expect desk.texts(css("#sent .standing > *"))
+      == ["Overdue", "W2", "due on Mar 18, 2027", "Awaited", "W4", "due on Mar 20, 2027"]
+    expect desk.texts(css("#finished .standing > *")) == ["Answered", "W3", "due on Mar 20, 2027"]
+    expect desk.texts(css(".question button")) == ["Withdraw", "Withdraw"]
+  })
+}
+
+test "a question whose answer was removed can be withdrawn, and keeps the note" {
+  play(() => {
+    (clerk, _, ben) = send_two()
+    answer_in_writing(clerk, 1, "Six")
+    remove_written(clerk, 1)
+    withdraw(ben, "Wards")
+    wait_until_march(19)
+    withdraw(ben, "Wards")  // This changes nothing.
+    expect marks() == (none, march(4)) and read_written(1).withdrawn_on == march(4)
+    expect read_written(1).progress is :withdrawn
+  })
+}
+
+test "a member who hasn't seen that their question was sent is stopped from withdrawing it" {
+  play(() => {
+    (clerk, ann, _) = send_two()
+    ask_in_writing(ann, "Nurses")
+    withdrawing = Server.questions.withdraw(Seen.of(own(ann, "Nurses").version))
+    _ = send_request(clerk, "Nurses")
+    expect ann.send(withdrawing) fails e and e.code == "changed_elsewhere"
   })
 }

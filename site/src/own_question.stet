@@ -4,8 +4,9 @@ import locale
 import widgets/dialog
 import ../../src/ministers { ListedMinister }
 import ../../src/questions { OwnQuestion }
-import ./parts { PlaceLink }
+import ./parts { PlaceLink, WrittenLink }
 import ./question_form { QuestionEditor }
+import ./written_entry { ProgressBadge }
 
 pub view OwnQuestionCard(own: OwnQuestion, ministers: [ListedMinister]) {
   live version = own.version
@@ -19,6 +20,8 @@ pub view OwnQuestionCard(own: OwnQuestion, ministers: [ListedMinister]) {
 
     detail = if @version.standing is :listed(_) {
       "It will stay on the paper, marked as withdrawn, and costs you no turn. This can't be undone."
+    } else if @version.standing is :sent(_) {
+      "It will stay public, marked as withdrawn, and won't be answered. This can't be undone."
     } else {
       "This can't be undone."
     }
@@ -46,10 +49,15 @@ pub view OwnQuestionCard(own: OwnQuestion, ministers: [ListedMinister]) {
           }
           :listed(_) => <span class="badge primary">"Published"</span>
           :answered(_) => <span class="badge success">"Answered"</span>
-          :sent(number) => <span class="badge primary">"Sent as W{number}"</span>
+          :sent(_) => if own.sent_as is some(sent) { <ProgressBadge progress={sent.progress}/> }
           :withdrawn => <span class="badge">"Withdrawn"</span>
         }
-        if own.last_place is some(place) { <PlaceLink place={place}/> }
+        if own.sent_as is some(sent) {
+          <WrittenLink number={sent.number}/>
+          if sent.progress is not :withdrawn { <span>"due on {locale.date(sent.due_on)}"</span> }
+        } else if own.last_place is some(place) {
+          <PlaceLink place={place}/>
+        }
         if @has_request { <span class="badge primary">"Asked in writing"</span> }
       </p>
       if @has_request {
@@ -74,7 +82,8 @@ pub view OwnQuestionCard(own: OwnQuestion, ministers: [ListedMinister]) {
           "Reword"
         </button>
       }
-      if @version.standing is :waiting | :listed(_) {
+      if @version.standing is :waiting | :listed(_)
+          or own.sent_as?.progress is some(:awaited | :overdue) {
         <button class="ghost small" aria-label="Withdraw {@subject}" on.click={withdraw()}>
           "Withdraw"
         </button>

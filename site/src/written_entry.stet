@@ -5,7 +5,7 @@ import ./parts { PlaceLink, QuestionBody }
 
 // `children` goes at the end, as for the clerk's buttons.
 pub view WrittenRow(written: ShownWritten, children: view()) {
-  <li>
+  <li class.withdrawn={written.progress is :withdrawn}>
     <span class="numeral">"W{written.number}"</span>
     <QuestionBody printed={written.printed}>
       if written.carried_from is some(place) {
@@ -14,7 +14,12 @@ pub view WrittenRow(written: ShownWritten, children: view()) {
       <p class="row result">
         <ProgressBadge progress={written.progress}/>
         <span class="byline">
-          "Sent on {locale.date(written.sent_on)} · due on {locale.date(written.due_on)}"
+          "Sent on {locale.date(written.sent_on)} · "
+          if written.withdrawn_on is some(day) {
+            "withdrawn by the member on {locale.date(day)}"
+          } else {
+            "due on {locale.date(written.due_on)}"
+          }
         </span>
       </p>
       if written.answer is some(answer) { <Reply answer={answer}/> }
@@ -50,9 +55,10 @@ pub view ProgressBadge(progress: Progress) {
 }
 
 pub table words(progress: Progress) -> Str {
-  :awaited  => "Awaited"
-  :overdue  => "Overdue"
-  :answered => "Answered"
+  :awaited   => "Awaited"
+  :overdue   => "Overdue"
+  :answered  => "Answered"
+  :withdrawn => "Withdrawn"
 }
 
 pub fn lateness(days_late: Int) -> Text { "{days_late.with_noun("day", "days")} late" }
