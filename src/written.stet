@@ -1,7 +1,9 @@
 // The questions that have been sent for written answers, which anyone may read.
 import calls
 import time
+import extra/data_table { Query, ServerPage }
 import server/backend { Now, ServerZone, User }
+import ./ministers
 import ./model { AnswerText, Name, Place, Printed, Written }
 import ./record
 import ./sittings
@@ -38,6 +40,76 @@ export query one(
   number: Int,
 ) -> ShownWritten by anyone {
   shown(db, number, find(db, number), sittings.today(now, zone))
+}
+
+pub data Summary {
+  number: Int,
+  subject: Text,
+  member: Text,
+  office: Text,
+  due_on: time.Date,
+  progress: Progress,
+  days_late: Int,
+}
+
+pub data OfficeTally { key id: Int, office: Text, overdue: Size }
+
+pub data Listing { page: ServerPage<Summary>, offices: List<OfficeTally> }
+
+// Just enough of a question to narrow the list by, so that the rest is only read for one page.
+data Outline { number: Int, minister_id: Int, progress: Progress }
+
+// Highest number first. `query` can narrow it by offices' ids, and by progress.
+export query list(
+  _user: User?,
+  db: State,
+  now: Now,
+  zone: ServerZone,
+  query: Query,
+) -> Listing by anyone {
+  today = sittings.today(now, zone)
+  all = db.written.all().reversed().map(row => {
+    (minister_id, due_on) = row.read(it => (it.minister_id, it.due_on))
+    Outline { number: row.key(), minister_id, progress: progress(db, row.key(), due_on, today) }
+  })
+
+  (chosen_offices, chosen_progress) =
+    (query.filter_values("office"), query.filter_values("progress"))
+  ministers_listed = ministers.all(db)
+  ids = ministers_listed
+    .map(it => it.id)
+    .filter(id => chosen_offices.is_empty() or chosen_offices.has("{id}"))
+  kinds = Progress.all.filter(it => chosen_progress.is_empty() or chosen_progress.has(it.name))
+  page = query.page_of(all.filter(it => ids.has(it.minister_id) and kinds.has(it.progress)))
+
+  Listing {
+    page: ServerPage {
+      rows: page.rows.map(it => summary(db, it)),
+      total: page.total,
+      query: page.query,
+    },
+    offices: ministers_listed
+      .filter(minister => not minister.is_retired or all.any(it => it.minister_id == minister.id))
+      .map(minister => OfficeTally {
+        id: minister.id,
+        office: minister.post.office,
+        overdue: all.count(it => it.minister_id == minister.id and it.progress is :overdue),
+      }),
+  }
+}
+
+fn summary(db: State, outline: Outline) -> Summary {
+  Written { entry, due_on, .. } = find(db, outline.number)
+  received_on = db.written_answers.read(outline.number, it => it.received_on)
+  Summary {
+    number: outline.number,
+    subject: entry.printed.subject,
+    member: entry.printed.member.name,
+    office: entry.printed.minister.office,
+    due_on,
+    progress: outline.progress,
+    days_late: if received_on is some(day) { days_late(due_on, day) } else { 0 },
+  }
 }
 
 pub fn find(db: State, number: Int) -> Written {

@@ -16,6 +16,7 @@ import ./sign_in { SignInForm }
 import ./sitting_screen
 import ./sittings_screen
 import ./turns_screen
+import ./written_list_screen
 import ./written_screen
 
 const config = site.Config {}

@@ -32,6 +32,7 @@ pub view Shell(children: view()) in Layout {
       <nav>
         <NavLink href="/" section={none}><Icon name={icons.scroll_text}/>"Latest"</NavLink>
         <NavLink href="/papers" section="papers"><Icon name={icons.library}/>"Archive"</NavLink>
+        <NavLink href="/written" section="written"><Icon name={icons.mail}/>"Written"</NavLink>
         <NavLink href="/turns" section="turns"><Icon name={icons.scale}/>"Turns"</NavLink>
         if @me?.role == :member {
           <NavLink href="/questions" section="questions">

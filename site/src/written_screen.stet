@@ -14,6 +14,9 @@ view WrittenScreen(number: Int) at "/written/{number}" in Shell {
 
   <title>"Written question W{number}"</title>
   <nav class="row paper" aria-label="Written questions">
+    <a class="button ghost" href="/written">
+      <Icon name={icons.arrow_left}/>"All written questions"
+    </a>
     <button class="ghost end" on.click={Window.print()}><Icon name={icons.printer}/>"Print"</button>
     if @is_clerk { <a class="button" href="/pool/requests">"Requests"</a> }
   </nav>
