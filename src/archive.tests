@@ -1,7 +1,10 @@
 import test_tabs { css, open_tab }
 import server/scenarios { anonymous, wait }
 import ./account { joined, signed_in }
-import ./chamber { answer, ask, close_paper, open_chamber, publish, set_up, transport, withdraw }
+import ./chamber {
+  answer, answer_in_writing, ask_in_writing, replace_hal, send_request, set_in_writing,
+  wait_until_march, ask, close_paper, open_chamber, publish, set_up, transport, withdraw,
+}
 import ./main { play }
 import ./people { id_of, invited }
 import ./proceedings
@@ -56,7 +59,7 @@ test "any kind of space separates the words of a search" {
     hold_two_sittings()
     space = each(" ", "\t", "\u{a0}", "\u{2009}", "\u{202f}", "\u{3000}")
     found = anonymous().send(Server.archive.search("hiring{space}nurses", 1))
-    expect found.matches.map(it => Text(it.entry.printed.subject)) == ["Nurses"]
+    expect found.matches is [:on_paper(_, entry)] and entry.printed.subject == "Nurses"
     expect anonymous().send(Server.archive.search(space, 1)).total == 0
   })
 }
@@ -88,5 +91,51 @@ test "the table of turns counts answers, places and unreached questions" {
     expect tab.texts(css("tbody td:nth-child(3)")) == ["3", "3", "0"]
     expect tab.texts(css("tbody td:nth-child(4)")) == ["0", "1", "0"]
     expect tab.texts(css("tbody td:nth-child(5)")) == ["Mar 1, 2027", "Mar 2, 2027", ""]
+  })
+}
+
+test "a search finds written questions and their answers, among the papers by their days" {
+  play(() => {
+    (clerk, ann) = (open_chamber(), joined("ann"))
+    for subject in ["Wards", "Nurses", "Doctors", "Secrets"] { ask_in_writing(ann, subject) }
+    ask(ann, "Beds")
+    _ = send_request(clerk, "Wards")
+    publish(clerk, set_up(clerk, day: 2))
+    wait_until_march(2)
+    close_paper(clerk, 1)
+    _ = send_request(clerk, "Nurses")
+    publish(clerk, set_up(clerk, day: 3))
+    wait_until_march(4)
+    close_paper(clerk, 2)
+    set_in_writing(ann, "Beds")
+    replace_hal(clerk)
+    expect send_request(clerk, "Beds") == 3
+    answer_in_writing(clerk, 1, "Twelve, with the café.")
+
+    searches: List<(Str, List<Text>)> = [
+      (
+        "about",
+        [
+          "Written question W3",
+          "Paper No. 2",
+          "Written question W2",
+          "Paper No. 1",
+          "Written question W1",
+        ],
+      ),
+      ("hope", ["Written question W3", "Written question W1"]),
+      ("secrets", []),
+      ("TWELVE cafe wards", ["Written question W1"]),
+    ]
+    tab = open_tab("/papers", browser: "visitor")
+    for (words, sources) in searches {
+      tab.type("Words to search for", words)
+      tab.click("Search")
+      expect tab.texts(css(".source a")) == sources
+    }
+
+    expect tab.texts(css(".answer .wording")) == ["Twelve, with the café."]
+    tab.click("Written question W1")
+    expect tab.address() == "/written/1"
   })
 }

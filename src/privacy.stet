@@ -82,12 +82,14 @@ pub fn search_keeps_secrets(
   db: State,
   any_other: State,
   user: User?,
+  now: Now,
+  zone: ServerZone,
   text: Text,
   page: u16,
 ) -> ProofOnly<Bool> fails nothing {
   claim result
 
-  agree(db, with_secrets_of(db, any_other), it => archive.search(user, it, text, page))
+  agree(db, with_secrets_of(db, any_other), it => archive.search(user, it, now, zone, text, page))
 }
 
 pub fn turns_keep_secrets(db: State, any_other: State, user: User?) -> ProofOnly<Bool>

@@ -1,5 +1,5 @@
 import test_tabs { css, open_tab }
-import server/scenarios { TestClient, kill, start, wait }
+import server/scenarios { TestClient, anonymous, kill, start, wait }
 import ./account { joined }
 import ./chamber {
   answer_in_writing, ask_in_writing, correct_written, health, march, open_chamber, read_written,
@@ -8,6 +8,7 @@ import ./chamber {
 import ./main { play }
 import ./people { id_of }
 import ./questions
+import ./archive
 
 with scenarios
 
@@ -58,6 +59,12 @@ fn marks() -> (time.Date?, time.Date?) {
   (read_written(1).answer?.corrected_on, read_written(1).answer_removed_on)
 }
 
+// The W numbers that a visitor's search finds.
+fn found_by(words: Str) -> List<Int> {
+  matches = anonymous().send(Server.archive.search(words, 1)).matches
+  matches.filter_map(it => if it is :written(question) { question.number } else { none })
+}
+
 test "a written answer is on the record at once, so each change to it is marked" {
   play(() => {
     (clerk, _, _) = send_two()
@@ -70,6 +77,7 @@ test "a written answer is on the record at once, so each change to it is marked"
     correct_written(clerk, 1, "Twelve", march(5))
     expect marks() == (march(6), none)
       and receipt(1) == Receipt { text: "Twelve", received_on: march(5) }
+    expect found_by("twelve") == [1] and found_by("ten").is_empty()
     wait_until_march(7)
     for day in [3, 8] {
       expect correct_written(clerk, 1, "Twelve", march(day)) fails e and e.kind is :invalid
@@ -81,6 +89,7 @@ test "a written answer is on the record at once, so each change to it is marked"
     wait_until_march(20)
     remove_written(clerk, 1)
     expect marks() == (none, march(20)) and read_written(1).progress is :overdue
+    expect found_by("twelve").is_empty()
     wait_until_march(21)
     kill()
     start([])

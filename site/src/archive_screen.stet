@@ -1,4 +1,4 @@
-// Every published paper, and a search of their questions and answers.
+// Every published paper, and a search of the published questions and their answers.
 import fields
 import locale
 import router
@@ -9,6 +9,7 @@ import ../../src/archive { Found, Summary }
 import ./entry { EntryRow, tally }
 import ./layout { Shell }
 import ./parts { offices }
+import ./written_entry { WrittenRow }
 
 view ArchiveScreen(search: Text = "", page: u16 = 1) at "/papers" in Shell {
   live summaries = await Server.archive.summaries()
@@ -51,14 +52,22 @@ view Matches(found: Found) {
       "{found.total.with_noun("question", "questions")}, newest first"
     </p>
     <ol class="sheet entries">
-      for found_one in found.matches key found_one.entry.place {
-        place = found_one.entry.place
-        <EntryRow entry={found_one.entry}>
-          <p class="byline source">
-            <a href="/papers/{place.paper}#q{place.number}">"Paper No. {place.paper}"</a>
-            " · {locale.date(found_one.date, :long)}"
-          </p>
-        </EntryRow>
+      for at, found_one in found.matches key at {
+        match found_one {
+          :on_paper(date, entry) => <EntryRow entry={entry}>
+            <p class="byline source">
+              <a href="/papers/{entry.place.paper}#q{entry.place.number}">
+                "Paper No. {entry.place.paper}"
+              </a>
+              " · {locale.date(date, :long)}"
+            </p>
+          </EntryRow>
+          :written(question) => <WrittenRow written={question}>
+            <p class="byline source">
+              <a href="/written/{question.number}">"Written question W{question.number}"</a>
+            </p>
+          </WrittenRow>
+        }
       }
     </ol>
   }
