@@ -1,56 +1,14 @@
 #!/usr/bin/env python3
 """Fills the built server with five years of sittings, and then with all the questions that it will
 take, and checks that its largest calls stay quick."""
-import http.client, json, os, re, subprocess, time, uuid
+import time
+from served import HOURS_AHEAD, SHIP, Client, invite, running_server, timed
 
 MEMBERS, PAPERS, PLACES = 10, 100, 12
-PORT, PASSWORD = int(os.environ["PORT"]), "a-long-password"
-SHIP = "\U0001F6A2"  # a character that takes four bytes
-
-
-class Client:
-    def __init__(self, email=None):
-        self.cookie = ""
-        if email:
-            self.call("account/sign_in", email=email, password=PASSWORD)
-
-    def call(self, export, **arguments):
-        status, body = self.post(export, **arguments)
-        assert status == 200, (export, status, body)
-        return json.loads(body)
-
-    def post(self, export, **arguments):
-        connection = http.client.HTTPConnection("127.0.0.1", PORT, timeout=60)
-        headers = {"content-type": "application/json", "idempotency-key": uuid.uuid4().hex}
-        if self.cookie:
-            headers["cookie"] = self.cookie
-        connection.request("POST", "/_calls/" + export, json.dumps(arguments), headers)
-        reply = connection.getresponse()
-        body = reply.read()
-        self.cookie = reply.getheader("set-cookie", self.cookie).split(";")[0]
-        connection.close()
-        return reply.status, body
-
-
-def wait_for_log(pattern, count=1):
-    for _ in range(600):
-        found = re.findall(pattern, open("server.log").read())
-        if len(found) >= count:
-            return found[count - 1]
-        time.sleep(0.05)
-    raise TimeoutError(pattern)
-
-
-def invite(clerk, number):
-    email = f"member{number}@example.com"
-    clerk.call("people/invite", profile={"name": f"Member {number}"}, email=email, role="member")
-    code = wait_for_log(r"/reset#([\w-]+)", number)
-    Client().call("reset/set_password", code=code, password=PASSWORD)
-    return Client(email)
 
 
 def set_up(clerk, places):
-    today = time.strftime("%Y-%m-%d", time.gmtime(time.time() + hours_ahead * 3600))
+    today = time.strftime("%Y-%m-%d", time.gmtime(time.time() + HOURS_AHEAD * 3600))
     return clerk.call("sittings/add", plan={"date": today, "places": places, "minister_ids": [1]})
 
 
@@ -88,28 +46,7 @@ def reword_all(member):
     return len(own)
 
 
-def timed(client, export, **arguments):
-    began = time.monotonic()
-    result = client.call(export, **arguments)
-    seconds = time.monotonic() - began
-    print(f"{export}: {seconds * 1000:.0f} ms")
-    assert seconds < 5
-    return result
-
-
-# In this zone it's about noon, so the day can't change while the script runs.
-hours_ahead = 12 - time.gmtime().tm_hour
-settings = dict(
-    os.environ,
-    TZ=f"ISL{-hours_ahead}",
-    SMTP="log",
-    ADMIN_EMAIL="clerk@example.com",
-    ADMIN_PASSWORD=PASSWORD,
-)
-with open("server.log", "w") as log:
-    server = subprocess.Popen([os.environ["PROGRAM"]], env=settings, stdout=log, stderr=log)
-try:
-    wait_for_log("listening on")
+with running_server():
     clerk, visitor = Client("clerk@example.com"), Client()
     clerk.call("ministers/add", post={"office": "Minister for Transport", "holder": "Tess"})
     members = [invite(clerk, number) for number in range(1, MEMBERS + 1)]
@@ -163,6 +100,3 @@ try:
     draft = clerk.call("proposals/show", id=sitting)["draft"]
     assert draft["entries"] == [waiting[0]["entry"]]
     assert timed(clerk, "proposals/publish", id=sitting, seen=draft) == PAPERS + 3
-finally:
-    server.terminate()
-    server.wait()
