@@ -1,5 +1,6 @@
 // What the brief's words mean, in terms of the saved rows alone. Only proofs read this. It uses no
 // index and none of the app's functions, so that a slip in those can't change a rule as well.
+import time
 import server/private_rows { Private }
 import ./model { AnswerText, Entry, Hold, Place, Plan, Question, QuestionId }
 import ./state { State }
@@ -119,6 +120,7 @@ pub spec fn keeps_faith_with_readers(before: State, after: State) -> Bool {
 
 pub proof fn a_new_server_starts_in_order() {
   claim papers_are_in_order(State {}) and marks_are_true(State {})
+  claim written_are_in_order(State {})
 }
 
 // This reads only the answers, so a place that wasn't reached costs nothing. The store counts no
@@ -284,4 +286,61 @@ pub spec fn may_be_sent(db: State, id: QuestionId) -> Bool {
     and db.people.row(id.0) is some(person)
     and person.role is :member
     and not person.has_left
+}
+
+// The W numbers run from 1 with no gaps, and no question has two.
+pub spec fn written_are_in_order(db: State) -> Bool {
+  (every number: Int {
+    (db.written.row(number) is not none) == (1 <= number <= db.written.size())
+  })
+    and (every id: QuestionId {
+      every a: Int {
+        every b: Int {
+          if is_sent_as(db, id, a) and is_sent_as(db, id, b) { a == b }
+        }
+      }
+    })
+}
+
+// The harm that sending mustn't do: a question being put in the chamber too, and so taking a place
+// or costing a turn.
+pub spec fn keeps_sent_out_of_chamber(before: State, after: State) -> Bool {
+  every id: QuestionId {
+    if was_sent(after, id) {
+      every place: Place {
+        if is_printed_at(after, id, place) {
+          is_printed_at(before, id, place)
+            and (after.answers.row((place.paper, place.number)) is none
+              or (was_sent(before, id)
+                and before.answers.row((place.paper, place.number)) is not none))
+        }
+      }
+    }
+  }
+}
+
+// Whether someone who quoted a written answer and its day can rely on its page: it either still
+// has them, or says that the answer was corrected or removed.
+pub spec fn bears_out_written(db: State, number: Int, quote: AnswerText, day: time.Date) -> Bool {
+  answer = db.written_answers.row(number) else return db.written_removals.row(number) is not none
+  answer.corrected_on is not none or (answer.text == quote and answer.received_on == day)
+}
+
+pub spec fn keeps_faith_in_writing(before: State, after: State) -> Bool {
+  every number: Int {
+    every quote: AnswerText {
+      every day: time.Date {
+        if bears_out_written(before, number, quote, day) {
+          bears_out_written(after, number, quote, day)
+        }
+      }
+    }
+  }
+}
+
+// Turns are counted from `answers` alone, so a change that sends or answers in writing moves none.
+pub spec fn writing_moves_no_turn(before: State, after: State) -> Bool {
+  identical(after.answers, before.answers)
+    or (identical(after.written, before.written)
+      and identical(after.written_answers, before.written_answers))
 }

@@ -1,9 +1,10 @@
 // Proves that nothing which a visitor or a member is sent depends on anyone else's questions or
-// holds, apart from what's printed on the papers. Nothing calls this code.
+// holds, apart from what has been published. Nothing calls this code.
 //
 // Each function makes the same call in two States, and compares the replies or the refusals. Add
 // one for each new export that doesn't take `Staff`.
 import calls { Edit, Seen }
+import extra/data_table { Query }
 import server/backend { Now, ServerZone, Staff, User }
 import ./access
 import ./account
@@ -18,6 +19,7 @@ import ./questions { Version }
 import ./sittings
 import ./state { State }
 import ./turns
+import ./written
 
 // `db`, but with all the questions and holds of any other State.
 fn with_secrets_of(db: State, any_other: State) -> State {
@@ -97,6 +99,32 @@ pub fn turns_keep_secrets(db: State, any_other: State, user: User?) -> ProofOnly
   claim result
 
   agree(db, with_secrets_of(db, any_other), it => turns.list(user, it))
+}
+
+pub fn written_list_keeps_secrets(
+  db: State,
+  any_other: State,
+  user: User?,
+  now: Now,
+  zone: ServerZone,
+  query: Query,
+) -> ProofOnly<Bool> fails nothing {
+  claim result
+
+  agree(db, with_secrets_of(db, any_other), it => written.list(user, it, now, zone, query))
+}
+
+pub fn one_written_keeps_secrets(
+  db: State,
+  any_other: State,
+  user: User?,
+  now: Now,
+  zone: ServerZone,
+  number: Int,
+) -> ProofOnly<Bool> fails nothing {
+  claim result
+
+  agree(db, with_secrets_of(db, any_other), it => written.one(user, it, now, zone, number))
 }
 
 // ## What a member may read

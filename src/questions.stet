@@ -49,9 +49,7 @@ export query desk(user: User, db: State, now: Now, zone: ServerZone) -> Desk {
   all = access.own_questions(db, user).map(filed => describe(db, user, filed, today))
   Desk {
     listed: all.filter(it => it.version.standing is :listed(_)),
-    sent: all
-      .filter(it => it.sent_as?.progress is some(:awaited | :overdue))
-      .sorted_by(it => it.sent_as?.number else panic("it was sent")),
+    sent: still_due(all),
     waiting: all.filter(it => it.version.standing is :waiting),
     finished: all
       .filter(
@@ -61,6 +59,15 @@ export query desk(user: User, db: State, now: Now, zone: ServerZone) -> Desk {
     ministers: ministers.all(db),
     turns: record.turns(db, user.id),
   }
+}
+
+fn still_due(all: [OwnQuestion]) -> List<OwnQuestion> {
+  numbered = all.filter_map(own => {
+    sent = try own.sent_as
+    if sent.progress is :awaited | :overdue { (sent.number, own) } else { none }
+  })
+
+  numbered.sorted_by(((number, _)) => number).map(((_, own)) => own)
 }
 
 fn describe(db: State, user: User, filed: Filed, today: time.Date) -> OwnQuestion {

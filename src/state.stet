@@ -312,6 +312,10 @@ pub State is saved_state.Stored {
       proved require if brief.marks_are_true(before) { brief.marks_are_true(after) }
       proved require if brief.marks_are_true(before) { is_members_mark }
       proved require brief.keeps_faith_with_readers(before, after)
+      proved require brief.keeps_faith_in_writing(before, after)
+      proved require brief.keeps_sent_out_of_chamber(before, after)
+      proved require brief.writing_moves_no_turn(before, after)
+      proved require if brief.written_are_in_order(before) { brief.written_are_in_order(after) }
       proved require if tx.role < Role.clerk.rank() { brief.frees_no_held_question(before, after) }
     }
   }

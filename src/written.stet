@@ -125,6 +125,7 @@ pub fn shown(db: State, number: Int, question: Written, today: time.Date) -> Sho
   claim result.answer?.holder == answer?.holder
   claim result.answer?.corrected_on == answer?.corrected_on
   claim result.answer_removed_on == db.written_removals.row(number)?.on
+  claim result.progress == progress(db, number, question.due_on, today)
   claim result.withdrawn_on == db.written_withdrawals.row(number)?.on
 
   ShownWritten {
@@ -148,6 +149,12 @@ pub fn shown(db: State, number: Int, question: Written, today: time.Date) -> Sho
 
 // This is worked out and never saved, so a question becomes overdue by itself.
 pub fn progress(db: State, number: Int, due_on: time.Date, today: time.Date) -> Progress {
+  // No ministry is called late before its time, or for what it has answered or no longer owes.
+  spec is_owed =
+    db.written_answers.row(number) is none and db.written_withdrawals.row(number) is none
+  claim (result is :overdue) == (is_owed and today > due_on)
+  claim (result is :awaited) == (is_owed and today <= due_on)
+
   if db.written_answers.has(number) { return :answered }
   if db.written_withdrawals.has(number) { return :withdrawn }
   if today > due_on { :overdue } else { :awaited }
