@@ -153,6 +153,20 @@ test "nobody but the clerk can tell how a waiting question is ranked, reworded, 
   })
 }
 
+test "a sent question doesn't show how many others its member has, or that they've asked for more" {
+  set_time_limit(5m)
+  two_worlds.run(play, worlds => {
+    (clerk, ann, bo) = (open_chamber(), joined("ann"), joined("bo"))
+    _ = worlds.secretly(owner: ann, outsiders: [bo, anonymous()], () => {
+      ann.post_call(Server.questions.submit(wording("Fraud"), true))
+    })
+
+    ask_in_writing(ann, "Beds")
+    answer_in_writing(clerk, send_request(clerk, "Beds"), "Six")
+    use_own_desk(bo)
+  })
+}
+
 test "an open page is sent nothing when another member's questions change" with test_tabs {
   play(() => {
     (clerk, ann, bo) = (open_chamber(), joined("ann"), joined("bo"))

@@ -6,7 +6,8 @@ import tasks
 import server/scenarios { Call, TestClient, anonymous, set_disk_fault, wait }
 import ./account { joined }
 import ./chamber {
-  ask, health, holdable, march, open_chamber, outcomes, own, publish, published, set_up, transport,
+  ask, ask_in_writing, close_paper, read_written, request, send_request, set_in_writing, turns_of,
+  health, holdable, march, open_chamber, outcomes, own, publish, published, set_up, transport,
   waiting, wording,
 }
 import ./main { play }
@@ -20,6 +21,8 @@ import ./proposals
 import ./questions
 import ./sittings
 import ./record { Outcome }
+import ./requests
+import ./written_answers
 
 with scenarios
 
@@ -201,6 +204,97 @@ test "whatever races with a release, it only ends the hold that was seen" {
 
     asked = own(ann, "Libel")
     expect asked.hold_reason == reason and asked.awaits_clerk == (reason is not none)
+  })
+}
+
+// Each of these stops a request from being sent. `if_early` is what Send then gets, and `if_late`
+// is what the rival gets once it has been sent.
+table Blocker | if_early: Verdict | if_late: Verdict {
+  reword      | :stale            | :refused
+  take_back   | :refused          | :refused
+  withdraw    | :refused          | :stale
+  hold        | :refused          | :refused
+  leave       | :refused          | :done
+}
+
+test "whatever races with two presses of Send, the question that was seen is sent once, or not at all" {
+  set_time_limit(2m)
+  (rival, arrival) = (each(Blocker.all), each(arrivals))
+  play(() => {
+    (clerk, (ann, ann_id)) = (open_chamber(), invited("ann"))
+    ask_in_writing(ann, "Beds")
+    change = match rival {
+      :reword =>
+        ann.new_call(Server.questions.reword(1, Edit.of(wording("Beds"), wording("Libel"))))
+      :take_back => ann.new_call(Server.questions.set_in_writing(1, false))
+      :withdraw => ann.new_call(Server.questions.withdraw(Seen.of(own(ann, "Beds").version)))
+      :hold => clerk.new_call(Server.pool.hold(holdable(clerk), "Too long."))
+      :leave => clerk.new_call(Server.people.set_left(ann_id, true))
+    }
+
+    sending = Server.requests.send(request(clerk, "Beds"))
+    verdicts = race([change, clerk.new_call(sending), clerk.new_call(sending)], arrival)
+
+    is_sent = verdicts[1..].has(:done)
+    if arrival is some(turns) { expect is_sent == (turns[0] != 0) }
+    if is_sent {
+      expect verdicts[0] == rival.if_late and verdicts[1..].has(:refused)
+      expect read_written(1).printed.subject == "Beds" and read_written(1).progress is :awaited
+    } else {
+      expect verdicts == [:done, rival.if_early, rival.if_early]
+    }
+
+    expect read_written(if is_sent { 2 } else { 1 }) fails e and e.kind is :not_found
+  })
+}
+
+test "a carried question that's sent as its paper is reopened is answered in only one place" {
+  set_time_limit(2m)
+  arrival = each(arrivals)
+  play(() => {
+    (clerk, ann) = (open_chamber(), joined("ann"))
+    ask(ann, "Beds")
+    publish(clerk, set_up(clerk))
+    close_paper(clerk, 1)
+    set_in_writing(ann, "Beds")
+    verdicts = race(
+      [
+        clerk.new_call(Server.requests.send(request(clerk, "Beds"))),
+        clerk.new_call(Server.proceedings.reopen(1)),
+        clerk.new_call(Server.proceedings.add_answer(Place { paper: 1, number: 1 }, "Yes.")),
+      ],
+      arrival,
+    )
+
+    endings: List<(List<Verdict>, List<Outcome>, Int)> = [
+      ([:done, :done, :refused], [:not_reached], 0),
+      ([:refused, :done, :done], [:answered], 1),
+      ([:refused, :done, :refused], [:to_be_asked], 0),
+    ]
+    ending = endings.find((verdicts, outcomes(1), turns_of(ann)))
+    match arrival {
+      some(turns) => expect ending
+        == if turns[0] < turns[1] { 0 } else if turns[1] < turns[2] { 1 } else { 2 }
+      none => expect ending is not none
+    }
+  })
+}
+
+test "a sent question that's withdrawn as its answer is recorded twice ends as the first call left it" {
+  set_time_limit(2m)
+  arrival = each(arrivals)
+  play(() => {
+    (clerk, ann) = (open_chamber(), joined("ann"))
+    ask_in_writing(ann, "Beds")
+    answering = Server.written_answers.add(send_request(clerk, "Beds"), "Six", none)
+    withdrawing = ann.new_call(Server.questions.withdraw(Seen.of(own(ann, "Beds").version)))
+    verdicts = race([withdrawing, clerk.new_call(answering), clerk.new_call(answering)], arrival)
+
+    if arrival is some(turns) { expect verdicts.find(:done) == turns.find(0) }
+    expect verdicts.count(it => it is :done) == 1 and verdicts.count(it => it is :refused) == 2
+    (question, is_withdrawn) = (read_written(1), verdicts[0] is :done)
+    expect (question.withdrawn_on is not none, question.answer is none)
+      == (is_withdrawn, is_withdrawn)
   })
 }
 

@@ -4,8 +4,8 @@ import random
 import server/scenarios { TestClient, anonymous, wait }
 import ./account { joined }
 import ./chamber {
-  answer, ask, close_paper, health, open_chamber, own, publish, published, set_up, transport,
-  waiting, withdraw,
+  answer, answer_in_writing, send_request, set_in_writing, ask, close_paper, health, open_chamber,
+  own, publish, published, set_up, transport, waiting, withdraw,
 }
 import ./main { play }
 import ./model { Places, Subject }
@@ -13,14 +13,16 @@ import ./questions
 import ./turns
 
 // `age` is lower for a question that was submitted earlier.
-data Slip { subject: Subject, to: Int, age: Int }
+data Slip { subject: Subject, to: Int, age: Int, in_writing: Bool = false }
 
 // The slips are the questions that aren't finished with, in the member's order.
 data Member { client: TestClient, turns: Int = 0, slips: List<Slip> = [] }
 
 // Goes round the members in order of turns and then wait, taking each one's next slip.
 fn by_hand(members: [Member], attending: [Int], places: Int) -> List<(Int, Subject)> {
-  eligible = members.map(member => member.slips.filter(slip => attending.has(slip.to)))
+  eligible = members.map(
+    member => member.slips.filter(slip => attending.has(slip.to) and not slip.in_writing)
+  )
   line = List
     .filled_by(members.size, at => at)
     .sorted_by(at => (members[at].turns, eligible[at].map(slip => slip.age).min() else 0))
@@ -40,9 +42,12 @@ fn by_hand(members: [Member], attending: [Int], places: Int) -> List<(Int, Subje
 test "each paper in a session is the one that a clerk would work out by hand" with scenarios {
   set_time_limit(2m)
   var rng = random.new(each(1, 2, 3))
+  has_writing = each(false, true)
   play(() => {
     clerk = open_chamber()
-    var members = ["ann", "bo", "cy", "di"].map(name => Member { client: joined(name) }), age = 0
+    var members = ["ann", "bo", "cy", "di"].map(name => Member { client: joined(name) })
+    var age = 0
+    var sent = 0
     for number in 1..=10 {
       for _ in 0..5 {
         age += 1
@@ -52,10 +57,26 @@ test "each paper in a session is the one that a clerk would work out by hand" wi
         submit(edit members[min(rng.below(4), rng.below(4))], slip, goes_first: rng.below(3) == 0)
       }
 
+      for _ in 0..if has_writing { 3 } else { 0 } {
+        edit member = members[min(rng.below(4), rng.below(4))]
+        if member.slips.is_empty() { continue }
+        at = rng.below(member.slips.size)
+        Slip { subject, in_writing, .. } = copy member.slips[at]
+        if in_writing and rng.below(3) > 0 {
+          sent += 1
+          expect send_request(clerk, subject) == sent
+          if rng.below(2) == 0 { answer_in_writing(clerk, sent, "Yes.") }
+          member.slips.remove(at)
+        } else {
+          set_in_writing(member.client, subject, not in_writing)
+          member.slips[at].in_writing = not in_writing
+        }
+      }
+
       attending: List<Int> = if rng.below(2) == 0 {
         [health, transport]
       } else {
-        [members[0].slips.first()?.to else health]
+        [members[0].slips.first_where(slip => not slip.in_writing)?.to else health]
       }
 
       places = Places.of(1 + rng.below(7)) else never
@@ -86,6 +107,8 @@ test "each paper in a session is the one that a clerk would work out by hand" wi
 
       wait(24h)
     }
+
+    expect (sent > 0) == has_writing
   })
 }
 
