@@ -57,7 +57,8 @@ main > .alert { max-width: none }
 .wording { font: 1.0625rem/1.5 var(--font-serif); white-space: pre-line }
 .withdrawn :is(h3, .wording) { color: var(--muted-foreground); text-decoration: line-through 1px }
 .result, .standing { --gap: 0.5rem }
-.standing { flex: 1; max-width: none; margin: 0; font-size: 0.875rem }
+.result .byline + .byline { flex-basis: 100% }
+.standing { flex: 1 1 auto; max-width: none; margin: 0; font-size: 0.875rem }
 .numeral {
   min-width: 1.75rem;
   color: var(--primary-text);
@@ -111,6 +112,7 @@ main > .paper.paper { width: 100%; max-width: 50rem; margin-inline: auto }
 .attending { margin: 0; padding: 0; list-style: none }
 .attending li { display: grid; margin: 0; text-align: center }
 .attending small { color: var(--muted-foreground) }
+.written .numeral { display: none }
 .colophon { max-width: none; text-align: center }
 
 @media print {

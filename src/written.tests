@@ -81,6 +81,8 @@ test "anyone can read the written questions, and narrow them by office and by st
       == ["Minister for Health", "1 overdue", "Minister for Transport", "1 overdue"]
     tab.click("W4")
     expect tab.texts(css("h3")) == ["Nurses"]
+    tab.visit("/written?filter=office:2,progress:answered")
+    expect tab.count(css("tbody a")) == 0 and not tab.is_visible("No question has been sent yet.")
   })
 }
 

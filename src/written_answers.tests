@@ -166,6 +166,7 @@ test "the clerk records, corrects and removes an answer at the question's addres
     wait_until_march(22)
     expect not ann.open_tab("/written/1", browser: "ann").is_visible("Record the answer")
     office = clerk.open_tab("/written/1")
+    expect office.is_visible("Sent to Hal, Minister for Health")
     office.type("Answer", "Six")
     office.type(css("input[type=date]"), "2027-03-03")
     office.click("Record the answer")

@@ -44,7 +44,7 @@ view QuestionsScreen() at "/questions" in Shell {
       <div class="card">
         <h2>"You've had {@desk.turns.with_noun("turn", "turns")}"</h2>
         <p class="muted">
-          "Members with fewer go first, and only an answer counts. "
+          "Members with fewer go first, and only an answer in the chamber counts. "
           <a href="/turns">"See everyone's"</a>
         </p>
       </div>

@@ -49,7 +49,7 @@ view TurnsScreen() at "/turns" in Shell {
       " Between members with the same number, the one who has waited longer does."
     </li>
     <li>
-      <b>"Only an answer costs a turn."</b>
+      <b>"Only a spoken answer costs a turn."</b>
       " A question that isn't reached returns to the pool, and keeps its wait."
     </li>
   </ol>

@@ -20,11 +20,12 @@ view WrittenScreen(number: Int) at "/written/{number}" in Shell {
     <button class="ghost end" on.click={Window.print()}><Icon name={icons.printer}/>"Print"</button>
     if @is_clerk { <a class="button" href="/pool/requests">"Requests"</a> }
   </nav>
-  <div class="sheet paper">
+  <div class="sheet paper written">
     <hgroup class="masthead">
       <Icon name={icons.landmark}/>
       <p class="eyebrow">"Question for written answer"</p>
       <h1>"W{number}"</h1>
+      <p>"Sent to {@question.printed.minister.holder}, {@question.printed.minister.office}"</p>
     </hgroup>
     <ol class="entries">
       <WrittenRow written={@question}>
