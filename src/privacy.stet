@@ -4,7 +4,6 @@
 // Each function makes the same call in two States, and compares the replies or the refusals. Add
 // one for each new export that doesn't take `Staff`.
 import calls { Edit, Seen }
-import extra/data_table { Query }
 import server/backend { Now, ServerZone, Staff, User }
 import ./access
 import ./account
@@ -19,7 +18,7 @@ import ./questions { Version }
 import ./sittings
 import ./state { State }
 import ./turns
-import ./written
+import ./written { Progress }
 
 // `db`, but with all the questions and holds of any other State.
 fn with_secrets_of(db: State, any_other: State) -> State {
@@ -107,11 +106,17 @@ pub fn written_list_keeps_secrets(
   user: User?,
   now: Now,
   zone: ServerZone,
-  query: Query,
+  minister_ids: List<Int>,
+  kinds: List<Progress>,
+  page: Int,
 ) -> ProofOnly<Bool> fails nothing {
   claim result
 
-  agree(db, with_secrets_of(db, any_other), it => written.list(user, it, now, zone, query))
+  agree(
+    db,
+    with_secrets_of(db, any_other),
+    it => written.list(user, it, now, zone, minister_ids, kinds, page),
+  )
 }
 
 pub fn one_written_keeps_secrets(

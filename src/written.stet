@@ -1,7 +1,6 @@
 // The questions that have been sent for written answers, which anyone may read.
 import calls
 import time
-import extra/data_table { Query, ServerPage }
 import server/backend { Now, ServerZone, User }
 import ./ministers
 import ./model { AnswerText, Name, Place, Printed, Written }
@@ -54,18 +53,22 @@ pub data Summary {
 
 pub data OfficeTally { key id: Int, office: Text, overdue: Size }
 
-pub data Listing { page: ServerPage<Summary>, offices: List<OfficeTally> }
+pub data Listing { rows: List<Summary>, total: Size, offices: List<OfficeTally> }
 
 // Just enough of a question to narrow the list by, so that the rest is only read for one page.
 data Outline { number: Int, minister_id: Int, progress: Progress }
 
-// Highest number first. `query` can narrow it by offices' ids, and by progress.
+const page_size = 25
+
+// Highest number first. An empty list of ministers or of kinds doesn't narrow it.
 export query list(
   _user: User?,
   db: State,
   now: Now,
   zone: ServerZone,
-  query: Query,
+  minister_ids: List<Int>,
+  kinds: List<Progress>,
+  page: Int,
 ) -> Listing by anyone {
   today = sittings.today(now, zone)
   all = db.written.all().reversed().map(row => {
@@ -73,22 +76,19 @@ export query list(
     Outline { number: row.key(), minister_id, progress: progress(db, row.key(), due_on, today) }
   })
 
-  (chosen_offices, chosen_progress) =
-    (query.filter_values("office"), query.filter_values("progress"))
-  ministers_listed = ministers.all(db)
-  ids = ministers_listed
-    .map(it => it.id)
-    .filter(id => chosen_offices.is_empty() or chosen_offices.has("{id}"))
-  kinds = Progress.all.filter(it => chosen_progress.is_empty() or chosen_progress.has(it.name))
-  page = query.page_of(all.filter(it => ids.has(it.minister_id) and kinds.has(it.progress)))
+  // The caller's lists can be any length, so they aren't searched for each question.
+  chosen_ids =
+    db.ministers.all().keys().filter(id => minister_ids.is_empty() or minister_ids.has(id))
+  chosen_kinds = Progress.all.filter(kind => kinds.is_empty() or kinds.has(kind))
+  matching = all.filter(it => chosen_ids.has(it.minister_id) and chosen_kinds.has(it.progress))
 
+  // A page past the end gives the last one, since the list can shrink while it's open.
+  page_count = max(1, matching.size.ceil_div(page_size))
+  first = (page.clamp(1, page_count) - 1) * page_size
   Listing {
-    page: ServerPage {
-      rows: page.rows.map(it => summary(db, it)),
-      total: page.total,
-      query: page.query,
-    },
-    offices: ministers_listed
+    rows: matching[first..min(first + page_size, matching.size)].map(it => summary(db, it)),
+    total: matching.size,
+    offices: ministers.all(db)
       .filter(minister => not minister.is_retired or all.any(it => it.minister_id == minister.id))
       .map(minister => OfficeTally {
         id: minister.id,

@@ -22,7 +22,7 @@ fn send_four() -> (TestClient, TestClient) {
 
 // How many Health and Transport each have overdue.
 fn overdue() -> List<Size> {
-  anonymous().send(Server.written.list(Query {})).offices.map(it => it.overdue)
+  anonymous().send(Server.written.list([], [], 1)).offices.map(it => it.overdue)
 }
 
 test "an office's count has just the questions that are past their due date and still owed" {
@@ -112,5 +112,8 @@ test "the list starts empty, and its second page starts where the first one ends
     expect tab.count(css("tbody a")) == 25 and tab.texts(css("tbody a"))[24] == "W3"
     tab.click(css("main nav button", text: "2"))
     expect tab.texts(css("tbody a")) == ["W2", "W1"]
+    for (page, highest) in [(-1, 27), (3, 2)] {
+      expect anonymous().send(Server.written.list([], [], page)).rows[0].number == highest
+    }
   })
 }

@@ -24,6 +24,10 @@ def ask_and_send(clerk, members, each):
     return in_parallel(lambda request: clerk.call("requests/send", seen=request["entry"]), requests)
 
 
+def listed(client, minister_ids=(), kinds=(), page=1):
+    return timed(client, "written/list", minister_ids=minister_ids, kinds=kinds, page=page)
+
+
 with running_server():
     clerk, visitor = Client("clerk@example.com"), Client()
     for office in "Health", "Transport":
@@ -33,16 +37,15 @@ with running_server():
     # Sends that overlap still take each number once.
     numbers = ask_and_send(clerk, members, 300) + ask_and_send(clerk, members, 200)
     assert sorted(numbers) == list(range(1, WRITTEN + 1))
-    assert timed(visitor, "written/list", query={})["page"]["total"] == WRITTEN
+    assert listed(visitor)["total"] == WRITTEN
     assert len(timed(members[0], "questions/desk")["sent"]) == WRITTEN // MEMBERS
     assert timed(clerk, "pool/list") == []
 
     in_parallel(lambda n: clerk.call("written_answers/add", number=n, text=SHIP * 5000), numbers)
-    assert timed(visitor, "written/list", query={})["page"]["rows"][0]["number"] == WRITTEN
-    last_page = timed(visitor, "written/list", query={"page": WRITTEN // 25})["page"]
+    assert listed(visitor)["rows"][0]["number"] == WRITTEN
+    last_page = listed(visitor, page=WRITTEN // 25)
     assert [row["number"] for row in last_page["rows"]] == list(range(25, 0, -1))
-    narrowed = timed(visitor, "written/list", query={"filter": "office:2,progress:answered"})
-    assert narrowed["page"]["total"] == WRITTEN // 2, narrowed["page"]["total"]
+    assert listed(visitor, minister_ids=[2], kinds=["answered"])["total"] == WRITTEN // 2
 
     answer = timed(visitor, "written/one", number=WRITTEN)["answer"]
     was = {"text": answer["text"], "received_on": answer["received_on"]}

@@ -3,6 +3,7 @@ import fields
 import locale
 import time
 import extra/data_table { FilterOption, Query, column }
+import extra/data_table/pagination { Pagination }
 import ../../src/account
 import ../../src/written { OfficeTally, Progress, Summary }
 import ./layout { Shell }
@@ -25,15 +26,18 @@ fn row_for(summary: Summary) -> Row {
   Row { number, subject, member, office, due_on, progress, days_late }
 }
 
-view WrittenListScreen(
-  edit filter: Text = "",
-  edit page: Int = 1,
-  edit page_size: Int = 25,
-) at "/written" in Shell {
-  live listing =
-    await Server.written.list(Query { filter: @filter, page: @page, page_size: @page_size })
+fn chosen_offices(filter: Text) -> List<Int> {
+  Query { filter }.filter_values("office").filter_map(id => id.to_int())
+}
+
+fn chosen_kinds(filter: Text) -> List<Progress> {
+  Query { filter }.filter_values("progress").filter_map(name => Progress.from_name(name))
+}
+
+view WrittenListScreen(edit filter: Text = "", edit page: Int = 1) at "/written" in Shell {
+  live listing = await Server.written.list(chosen_offices(@filter), chosen_kinds(@filter), @page)
   live me = Server.account.me()
-  live query = Query { filter: @filter, page: @page, page_size: @page_size }
+  live query = Query { filter: @filter, page: @page, page_size: 25 }  // as the server pages it
   live offices = @listing.offices.map(it => FilterOption { value: "{it.id}", label: it.office })
   live kinds = Progress.all.map(it => FilterOption { value: it.name, label: words(it) })
   live columns = [
@@ -52,13 +56,12 @@ view WrittenListScreen(
     column("progress", "Status", sortable: false, filter: true, options: @kinds),
   ]
   live table = data_table.table(
-    @listing.page.rows.map(row_for),
+    @listing.rows.map(row_for),
     row => "{row.number}",
     @columns,
     @query,
-    server_total: @listing.page.total,
-    is_loading: @listing.page.query != @query,
-    on.query: (@filter, @page, @page_size) = (value.filter, value.page, value.page_size),
+    server_total: @listing.total,
+    on.query: (@filter, @page) = (value.filter, value.page),
   )
 
   <title>"Written questions"</title>
@@ -89,7 +92,9 @@ view WrittenListScreen(
       }
     }
   </data_table.Table>
-  <data_table.Footer table={@table}/>
+  if @table.page_count > 1 {
+    <Pagination page={@table.page_number} page_count={@table.page_count} on.change={@page = value}/>
+  }
 }
 
 view OverdueCounts(offices: [OfficeTally]) {
