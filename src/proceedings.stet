@@ -174,6 +174,11 @@ export mutation reopen(_clerk: Staff, edit db: State, number: Int) {
     record.is_on_record(db, place) == record.is_on_record(old db, place)
   }
 
+  // It adds no answer and removes none.
+  claim every place: (Int, Int) {
+    (db.answers.row(place) is none) == ((old db).answers.row(place) is none)
+  }
+
   if number != db.papers.size() { fail calls.invalid("Only the latest paper can be reopened.") }
   if not db.closings.has(number) { return }
 

@@ -329,8 +329,9 @@ fn may_be_sent(db: State, id: QuestionId) -> Bool {
 
 pub fn sent_questions_stay_unanswered(before: State, after: State) -> Bool {
   after.answers.all_changes(before.answers, (place, old_answer, _) => {
+    if old_answer is not none { return true }
     id = record.entry_at(after, place)?.question_id else return true
-    old_answer is not none or record.written_number(after, id) is none
+    record.written_number(after, id) is none
   })
 }
 
