@@ -1,10 +1,9 @@
 # Notes
 
 ## Open question
-**Is it acceptable that a later paper can hint at an unsent request?** A question that wasn't reached
-is left off later papers once its member asks for it in writing. If one of those has room for it and
-its minister attends, a reader can infer that it's either held or asked for in writing, though not
-which. That's accepted for now, as it is for a hold. Sending requests before publishing avoids it.
+**Should a held question also match the words that it had when it was held?** Only its present words
+are saved, so only those are compared. A member who rewords a held question, and then submits its
+first words afresh, gets no mark unless the two still share a subject or a text.
 
 ## Rules that must always hold
 ### Who may see and do what
@@ -33,7 +32,10 @@ which. That's accepted for now, as it is for a hold. Sending requests before pub
 - What follows from a fair paper is accepted. Of two members with the same turns, the first has the
   older eligible question, which may not be on the paper. An empty place shows that no eligible
   question was left, so a reader can infer a hold or a request if one that wasn't reached doesn't
-  come back.
+  come back. The owner has accepted that hint.
+- "Also asked" tells a member only of their own questions and of published ones. It shows, orders
+  and counts another member's by the public record alone. So one that wasn't reached is just
+  "Waiting", even if it's held, and one that's withdrawn unanswered doesn't count, even if it's held.
 - Only its member can submit, reword, rank or withdraw a question, ask for it in writing or take that
   back.
 
@@ -65,6 +67,11 @@ which. That's accepted for now, as it is for a hold. Sending requests before pub
 - W numbers are one series, from W1. None is skipped or reused, and no question has two.
 - A sent question's words, names and due date never change.
 - A written answer is on the record at once, and is never changed or removed without a mark.
+
+### Questions that were also asked
+- A match changes no list, turn, wait or number, and nothing is refused or held because of one.
+- Whatever is shown as a match really is one.
+- A waiting copy of a held question is always marked for the clerk.
 
 ## Other rules
 - A question is *eligible* for a sitting if it's waiting, its minister attends, the clerk isn't
@@ -149,3 +156,18 @@ which. That's accepted for now, as it is for a hold. Sending requests before pub
   answered and withdrawn, so to see all that are still owed, choose both awaited and overdue.
 - That page counts the overdue questions of each office, under its present name, however the list is
   narrowed. A retired office is left out if it was never sent one.
+- "Awaited" and "Answered" have colors that are easy to tell apart.
+
+### Also asked
+- Two different questions *match* if they're to the same office and have the same subject or the same
+  text, ignoring capitals and extra spaces. An office stays the same when its name or holder changes.
+- A line break counts as a space. Accents and punctuation count, but not how an accent was typed.
+- A withdrawn question doesn't count, unless it was answered or the clerk was holding it. If the clerk
+  releases it afterward, from a screen that still showed it, it stops counting.
+- A waiting question that has a match is marked "Also asked" in the pool, on a proposal and its list
+  of reworded questions, among the requests and under My questions. So is a request that's waiting
+  for a reopened paper to close. No paper has the mark.
+- The mark gives each match's subject, its member's present name and where it stands. It links to its
+  W number if it was sent, or else to its latest place on a paper.
+- It lists three at most, and says how many more there are. Held ones come first, then the others
+  that are still to be asked or sent, oldest first, and then the rest of the record, latest first.
