@@ -61,6 +61,8 @@ test "anyone can read the written questions, and narrow them by office and by st
       == ["Apr 5, 2027", "Mar 18, 2027", "", "Mar 18, 2027", "Mar 18, 2027"]
     expect tab.texts(css("tbody .result > *"))
       == ["Awaited", "Overdue", "Withdrawn", "Overdue", "Answered", "4 days late"]
+    expect tab.texts(css("tbody .badge.hue-1")) == ["Awaited"]
+    expect tab.texts(css("tbody .badge.success, tbody .badge.primary")) == ["Answered"]
 
     tab.click(css("main .row button", text: "Status"))
     for (kind, numbers) in [

@@ -46,7 +46,7 @@ view Reply(answer: ShownReply) {
 pub view ProgressBadge(progress: Progress) {
   <span
     class="badge"
-    class.primary={progress is :awaited}
+    class.hue-1={progress is :awaited}
     class.danger={progress is :overdue}
     class.success={progress is :answered}
   >
