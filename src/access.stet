@@ -5,6 +5,7 @@ import server/backend { Staff, User }
 import server/private_rows { Private }
 import ./brief
 import ./model { Hold, Question, QuestionId }
+import ./record
 import ./roles { Role }
 import ./state { State }
 
@@ -68,18 +69,31 @@ pub fn own_question(db: State, user: User, serial: Int) -> Question {
   one_question(db, user, (user.id, serial))
 }
 
-pub fn all_questions(db: State, clerk: Staff) -> List<Filed> {
+// Those that are waiting, on the open paper or held. The rest build up over the years, until they're
+// too many to copy in one call.
+pub fn current_questions(db: State, clerk: Staff) -> List<Filed> {
   require clerk.role >= Role.clerk.rank()  // Nobody else can open them all.
   claim every filed in result { brief.question(db, filed.id) == filed.question }
   claim every id: QuestionId {
-    if brief.question(db, id) is some(question) { result.has(Filed { id, question }) }
+    if brief.question(db, id) is some(question)
+        and (brief.is_waiting(db, id, question) or db.holds.row(id) is not none) {
+      result.has(Filed { id, question })
+    }
   }
 
   claim every i in 0..result.size {
     every j in 0..i { result[i].id != result[j].id }
   }
 
-  opened(User.of_staff(clerk), db.questions.all().to_list())
+  db.questions.all().keys().filter_map(id => {
+    stored = db.questions.get(id) else never
+    question = open(User.of_staff(clerk), stored) else panic("the clerk can open any question")
+    if db.holds.has(id) or record.standing(db, id, question) is :waiting | :listed(_) {
+      Filed { id, question }
+    } else {
+      none
+    }
+  })
 }
 
 pub fn any_question(db: State, clerk: Staff, id: QuestionId) -> Question {

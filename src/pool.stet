@@ -138,7 +138,8 @@ pub fn waiting_questions(db: State, clerk: Staff) -> List<Filed> {
     every j in 0..i { result[i].id != result[j].id }
   }
 
-  access.all_questions(db, clerk).filter(it => record.standing(db, it.id, it.question) is :waiting)
+  access.current_questions(db, clerk)
+    .filter(it => record.standing(db, it.id, it.question) is :waiting)
 }
 
 // A question as it would be printed today.

@@ -22,7 +22,7 @@ pub data Request {
 
 // Oldest question first. One on a reopened paper is here too, unless it has an answer there.
 export query list(clerk: Staff, db: State) -> List<Request> {
-  access.all_questions(db, clerk)
+  access.current_questions(db, clerk)
     .filter(
       it => it.question.in_writing
         and record.standing(db, it.id, it.question) is :waiting | :listed(_)
