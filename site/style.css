@@ -72,6 +72,16 @@ main > .alert { max-width: none }
   border-radius: var(--radius);
   background: color-mix(in srgb, var(--primary-text) 7%, transparent);
 }
+.also-asked {
+  display: grid;
+  gap: 0.125rem;
+  margin-top: 0.25rem;
+  padding-inline-start: 0.75rem;
+  border-inline-start: 3px solid var(--warning);
+  font-size: 0.875rem;
+  font-weight: 400;
+}
+.also-asked ul, .also-asked li { margin: 0; padding: 0; list-style: none }
 
 /* ## A paper, or the draft of one, which is a sheet with its numbers down the margin */
 

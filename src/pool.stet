@@ -8,6 +8,7 @@ import ./ministers
 import ./model { Entry, Hold, Printed, QuestionId, Reason, Wording }
 import ./people
 import ./record
+import ./repeats { AlsoAsked, Finder }
 import ./roles { Role }
 import ./state { State }
 
@@ -32,10 +33,13 @@ pub data PoolQuestion {
   submitted_at: Moment,
   status: Status,
   ruling: Ruling?,
+  also_asked: AlsoAsked?,
 }
 
 export query list(clerk: Staff, db: State) -> List<PoolQuestion> {
-  waiting = waiting_questions(db, clerk)
+  current = access.current_questions(db, clerk)
+  finder = Finder(db, User.of_staff(clerk), current)
+  waiting = current.filter(it => record.standing(db, it.id, it.question) is :waiting)
   waiting.map(filed => {
     held = access.hold(db, User.of_staff(clerk), filed.id)
     PoolQuestion {
@@ -46,6 +50,7 @@ export query list(clerk: Staff, db: State) -> List<PoolQuestion> {
       submitted_at: filed.question.submitted_at,
       status: status_of(db, filed, held),
       ruling: held.map(it => ruling_on(filed, it)),
+      also_asked: finder.also_asked(filed.id),
     }
   })
 }

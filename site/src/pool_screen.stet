@@ -3,6 +3,7 @@ import fields
 import locale
 import extra/data_table { DataTable, column }
 import ../../src/pool { Holdable, PoolQuestion, Status }
+import ./also_asked { AlsoAskedNote }
 import ./hold_button { HoldButton, ReleaseButton }
 import ./layout { Shell }
 import ./parts { id_of }
@@ -101,6 +102,7 @@ view QuestionCell(question: PoolQuestion) {
     <strong>{question.entry.printed.subject}</strong>
     <p>{question.entry.printed.text}</p>
     if question.ruling is some(ruling) { <p class="danger">"Held: {ruling.reason}"</p> }
+    <AlsoAskedNote mark={question.also_asked}/>
   </div>
 }
 
