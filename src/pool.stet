@@ -1,6 +1,6 @@
 // The waiting questions, as the clerk sees them. The clerk can hold one back, but has to say why.
 import calls { Seen }
-import server/backend { Staff, User }
+import server/backend { Now, ServerZone, Staff, User }
 import server/private_rows { Private }
 import ./access { Filed }
 import ./brief
@@ -10,6 +10,7 @@ import ./people
 import ./record
 import ./repeats { AlsoAsked, Finder }
 import ./roles { Role }
+import ./sittings
 import ./state { State }
 
 pub type Status =
@@ -36,9 +37,9 @@ pub data PoolQuestion {
   also_asked: AlsoAsked?,
 }
 
-export query list(clerk: Staff, db: State) -> List<PoolQuestion> {
+export query list(clerk: Staff, db: State, now: Now, zone: ServerZone) -> List<PoolQuestion> {
   current = access.current_questions(db, clerk)
-  finder = Finder(db, User.of_staff(clerk), current)
+  finder = Finder(db, User.of_staff(clerk), current, sittings.today(now, zone))
   waiting = current.filter(it => record.standing(db, it.id, it.question) is :waiting)
   waiting.map(filed => {
     held = access.hold(db, User.of_staff(clerk), filed.id)

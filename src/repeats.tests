@@ -3,13 +3,16 @@ import test_tabs { BrowserTab, css }
 import server/scenarios { TestClient, wait }
 import ./account { joined }
 import ./chamber {
-  ask, health, holdable, open_chamber, own, proposed, publish, set_up, transport, withdraw, wording,
+  answer, answer_in_writing, ask_in_writing, close_paper, replace_hal, send_request, set_in_writing,
+  wait_until_march, ask, health, holdable, open_chamber, own, proposed, publish, set_up, transport,
+  withdraw, wording,
 }
 import ./main { play }
-import ./model { QuestionText, Subject, Wording }
+import ./model { Post, QuestionText, Subject, Wording }
 import ./questions
 import ./pool
 import ./proposals
+import ./ministers
 
 with scenarios, test_tabs
 
@@ -76,5 +79,94 @@ test "it's no match if the office differs, a subject is the other's text, or it 
     submit(ann, "Wards", "How soon?")
     expect clerk.send(Server.pool.list()).map(it => it.also_asked?.matches.size else 0)
       == [1, 0, 0, 0, 2, 1]
+  })
+}
+
+fn reword(member: TestClient, subject: Str, new: Wording) {
+  saved = own(member, subject).version
+  _ = member.send(Server.questions.reword(saved.serial, Edit.of(saved.wording, new)))
+}
+
+test "an answered question is a match whatever its office is now called, until the copy is reworded" {
+  play(() => {
+    (clerk, ann, ben) = (open_chamber(), joined("ann"), joined("ben"))
+    ask(ann, "Beds")
+    publish(clerk, set_up(clerk))
+    submit(ben, "BEDS", "How soon?")
+    pool = clerk.open_tab("/pool")
+    expect marks(pool) == ["“Beds” · ann · On the paper · paper 1, question 1"]
+
+    answer(clerk, 1, 1)
+    close_paper(clerk, 1)
+    answered: List<Text> = ["“Beds” · ann · Answered · paper 1, question 1"]
+    expect marks(pool) == answered
+    expect pool.attribute(css(".also-asked a"), "href") == "/papers/1#q1"
+
+    // Transport even takes over the name and the holder that the paper printed.
+    replace_hal(clerk)
+    rename(clerk, health, Post { office: "Health and Care", holder: "Hope" })
+    rename(clerk, transport, Post { office: "Minister for Health", holder: "Hal" })
+    expect marks(pool) == answered
+
+    reword(ben, "BEDS", wording("Hospital beds"))
+    expect marks(pool).is_empty()
+    reword(ben, "Hospital beds", wording("Beds", to: transport))
+    expect marks(pool).is_empty()
+  })
+}
+
+fn rename(clerk: TestClient, id: Int, new: Post) {
+  saved = copy clerk.send(Server.ministers.list())[id - 1].post
+  _ = clerk.send(Server.ministers.update(id, Edit.of(saved, new)))
+}
+
+test "a carried question is one match, which links to its latest place and then to its W number" {
+  play(() => {
+    (clerk, ann, ben) = (open_chamber(), joined("ann"), joined("ben"))
+    ask(ann, "Beds")
+    for paper in 1..=2 {
+      publish(clerk, set_up(clerk))
+      close_paper(clerk, paper)
+    }
+
+    submit(ben, "Beds", each("How soon?", "What about Beds?"))
+    pool = clerk.open_tab("/pool")
+    expect marks(pool) == ["“Beds” · ben · Waiting", "“Beds” · ann · Waiting · paper 2, question 1"]
+
+    set_in_writing(ann, "Beds")
+    _ = send_request(clerk, "Beds")
+    expect marks(pool) == ["“Beds” · ann · Awaited · W1"]
+    expect pool.attribute(css(".also-asked a"), "href") == "/written/1"
+    pool.close()
+    wait_until_march(16)
+    later = clerk.open_tab("/pool")
+    expect marks(later) == ["“Beds” · ann · Overdue · W1"]
+    answer_in_writing(clerk, 1, "Six")
+    expect marks(later) == ["“Beds” · ann · Answered · W1"]
+  })
+}
+
+test "a question that was withdrawn after it was sent is no match" {
+  play(() => {
+    (clerk, ann, ben) = (open_chamber(), joined("ann"), joined("ben"))
+    ask_in_writing(ann, "Beds")
+    _ = send_request(clerk, "Beds")
+    withdraw(ann, "Beds")
+    ask(ben, "Beds")
+    expect marks(clerk.open_tab("/pool")).is_empty()
+  })
+}
+
+test "a question that was withdrawn from a paper is only a match while it has an answer" {
+  play(() => {
+    (clerk, ann, ben) = (open_chamber(), joined("ann"), joined("ben"))
+    ask(ann, "Beds")
+    publish(clerk, set_up(clerk))
+    withdraw(ann, "Beds")
+    ask(ben, "Beds")
+    pool = clerk.open_tab("/pool")
+    expect marks(pool).is_empty()
+    answer(clerk, 1, 1)
+    expect marks(pool) == ["“Beds” · ann · Answered · paper 1, question 1"]
   })
 }

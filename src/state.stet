@@ -11,6 +11,7 @@ import ./model {
 }
 import ./roles { Role }
 import ./rules
+import ./topics { Topic, EntryTopic }
 
 pub type State {
   pub people: store.Table<Text, Person> = store.Table(),      // by account id
@@ -32,7 +33,7 @@ pub type State {
 
 pub State is store.Tables
 
-pub data PaperIndexes { question: store.Index<QuestionId> }
+pub data PaperIndexes { question: store.Index<QuestionId>, topic: store.Index<EntryTopic> }
 
 pub PaperIndexes is store.Indexes<Int, Paper> {
   fn add_keys(edit self, _number: Int, paper: Paper) {
@@ -42,6 +43,12 @@ pub PaperIndexes is store.Indexes<Int, Paper> {
     }
 
     for entry in paper.entries { @question.add(entry.question_id) }
+    for entry in paper.entries {
+      // State.rules refuses a paper that leaves a question's minister out of its heading.
+      wording = topics.printed_wording(paper, entry) else continue
+      @topic.add(topics.with_id(topics.of(wording, :subject), entry.question_id))
+      @topic.add(topics.with_id(topics.of(wording, :text), entry.question_id))
+    }
   }
 }
 
@@ -51,11 +58,13 @@ pub AnswerIndexes is store.Indexes<(Int, Int), Answer> {
   fn add_keys(edit self, _place: (Int, Int), answer: Answer) { @member.add(answer.member_id) }
 }
 
-pub data WrittenIndexes { question: store.Index<QuestionId> }
+pub data WrittenIndexes { question: store.Index<QuestionId>, topic: store.Index<Topic> }
 
 pub WrittenIndexes is store.Indexes<Int, Written> {
   fn add_keys(edit self, _number: Int, written: Written) {
     @question.add(written.entry.question_id)
+    @topic.add(topics.of(topics.sent_wording(written), :subject))
+    @topic.add(topics.of(topics.sent_wording(written), :text))
   }
 }
 

@@ -1,6 +1,6 @@
 // What two questions have to share in order to match.
 import unicode
-import ./model { Wording }
+import ./model { Entry, Paper, QuestionId, Wording, Written }
 
 pub type Part = subject | text
 
@@ -8,12 +8,31 @@ pub type Part = subject | text
 // key.
 pub type Topic = (Int, Int, Text)
 
+// A Topic and then a QuestionId. A paper has many questions, so its index has to say which it means.
+pub type EntryTopic = (Int, Int, Text, Text, Int)
+
+pub fn with_id(topic: Topic, id: QuestionId) -> EntryTopic { (topic.0, topic.1, topic.2, id.0, id.1) }
+
+pub fn id_in(key: EntryTopic) -> QuestionId { (key.3, key.4) }
+
 pub fn of(wording: Wording, part: Part) -> Topic {
   (
     wording.minister_id,
     Int(part),
     plain(if part is :subject { wording.subject } else { wording.text }),
   )
+}
+
+// An entry names its office as it was called then. No two offices share a name, so the paper's own
+// heading gives its id, and the private question needn't be opened.
+pub fn printed_wording(paper: Paper, entry: Entry) -> Wording? {
+  minister_id = try paper.plan.minister_ids.get(try paper.attending.find(entry.printed.minister))
+  Wording { minister_id, subject: entry.printed.subject, text: entry.printed.text }
+}
+
+pub fn sent_wording(written: Written) -> Wording {
+  printed = written.entry.printed
+  Wording { minister_id: written.minister_id, subject: printed.subject, text: printed.text }
 }
 
 // The words without their capitals or extra spaces.

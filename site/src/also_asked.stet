@@ -1,6 +1,6 @@
 // The mark on a waiting question that matches others.
 import ../../src/repeats { AlsoAsked, Stand }
-import ./parts { PlaceLink }
+import ./parts { PlaceLink, WrittenLink }
 
 pub view AlsoAskedNote(mark: AlsoAsked?) {
   found = mark else return
@@ -14,6 +14,7 @@ pub view AlsoAskedNote(mark: AlsoAsked?) {
           if other.link is some(link) {
             " · "
             match link {
+              :written(number) => <WrittenLink number={number}/>
               :on_paper(place) => <PlaceLink place={place}/>
             }
           }
@@ -31,4 +32,6 @@ table words(stand: Stand, is_held: Bool) -> Str {
   :listed    | true  => "Held and on the paper"
   :withdrawn | _     => "Held and withdrawn"
   :answered  | _     => "Answered"
+  :awaited   | _     => "Awaited"
+  :overdue   | _     => "Overdue"
 }
