@@ -12,6 +12,7 @@ import ./model { Entry, Paper, Plan, Profile, QuestionId }
 import ./people
 import ./pool { Ruling }
 import ./record
+import ./repeats { AlsoAsked, Finder }
 import ./sittings { ListedSitting }
 import ./state { State }
 
@@ -28,12 +29,13 @@ pub data Share {
 }
 
 // A held question that has been reworded, and would be eligible if it were released.
-pub data Reworded { entry: Entry, ruling: Ruling }
+pub data Reworded { entry: Entry, ruling: Ruling, also_asked: AlsoAsked? }
 
 pub data Proposal {
   sitting: ListedSitting,
   draft: Draft,
-  shares: List<Share>,  // in the order that the members are served
+  also_asked: List<AlsoAsked?>,  // by entry, and outside the draft so that it can't stop a paper
+  shares: List<Share>,           // in the order that the members are served
   reworded: List<Reworded>,
   obstacle: Text?,  // why it can't be published yet
 }
@@ -42,12 +44,14 @@ export query show(clerk: Staff, db: State, now: Now, zone: ServerZone, id: Int) 
   (plan, today) = (sittings.find(db, id), sittings.today(now, zone))
   proposed = propose(db, clerk, plan)
   draft = draft_of(db, clerk, plan, proposed)
+  finder = Finder(db, User.of_staff(clerk), access.current_questions(db, clerk), today)
   Proposal {
     sitting: sittings.describe(db, id, plan, today),
     obstacle: obstacle(db, draft, today),
+    also_asked: draft.entries.map(entry => finder.also_asked(entry.question_id)),
     draft,
     shares: shares_of(db, proposed),
-    reworded: reworded_for(db, clerk, plan),
+    reworded: reworded_for(db, clerk, plan, finder),
   }
 }
 
@@ -159,7 +163,7 @@ fn can_be_put(db: State, filed: Filed, plan: Plan) -> Bool {
     and db.people.get(filed.id.0)?.is_serving_member() == true
 }
 
-fn reworded_for(db: State, clerk: Staff, plan: Plan) -> List<Reworded> {
+fn reworded_for(db: State, clerk: Staff, plan: Plan, finder: Finder) -> List<Reworded> {
   claim if succeeds {
     every id: QuestionId {
       result.any(it => it.ruling.question_id == id) == brief.needs_second_look(db, plan, id)
@@ -178,7 +182,11 @@ fn reworded_for(db: State, clerk: Staff, plan: Plan) -> List<Reworded> {
     if not hold.is_reworded { continue }
     filed = Filed { id, question: access.any_question(db, clerk, id) }
     if record.standing(db, id, filed.question) is :waiting and can_be_put(db, filed, plan) {
-      found.push(Reworded { entry: pool.entry_for(db, filed), ruling: pool.ruling_on(filed, hold) })
+      found.push(Reworded {
+        entry: pool.entry_for(db, filed),
+        ruling: pool.ruling_on(filed, hold),
+        also_asked: finder.also_asked(id),
+      })
     }
   }
 

@@ -4,7 +4,7 @@ import server/scenarios { TestClient, wait }
 import ./account { joined }
 import ./chamber {
   answer, answer_in_writing, ask_in_writing, close_paper, replace_hal, send_request, set_in_writing,
-  wait_until_march, ask, health, holdable, open_chamber, own, proposed, publish, set_up, transport,
+  wait_until_march, ask, health, holdable, open_chamber, own, published, publish, set_up, transport,
   withdraw, wording,
 }
 import ./main { play }
@@ -37,10 +37,12 @@ test "a copy of a held question is marked, even once that's withdrawn" {
     submit(ann, "Staff", "is  dr lee qualified?")
     pool = clerk.open_tab("/pool")
     expect marks(pool) == ["“Staff” · ann · Waiting", "“Doctor” · ann · Held"]
-    expect proposed(clerk, set_up(clerk)) == ["Staff"]
+    proposal = clerk.open_tab("/sittings/{set_up(clerk)}")
+    expect marks(proposal) == ["“Doctor” · ann · Held"]
+    expect proposal.texts(css(".entries :is(.numeral, h3)")) == ["1", "Staff"]
 
     withdraw(ann, "Doctor")
-    expect marks(pool) == ["“Doctor” · ann · Held and withdrawn"]
+    for tab in [pool, proposal] { expect marks(tab) == ["“Doctor” · ann · Held and withdrawn"] }
   })
 }
 
@@ -143,6 +145,13 @@ test "a carried question is one match, which links to its latest place and then 
     expect marks(later) == ["“Beds” · ann · Overdue · W1"]
     answer_in_writing(clerk, 1, "Six")
     expect marks(later) == ["“Beds” · ann · Answered · W1"]
+
+    set_in_writing(ben, "Beds")
+    later.visit("/pool/requests")
+    expect marks(later) == ["“Beds” · ann · Answered · W1"]
+    later.click("Send Beds")
+    later.click("Send it")
+    expect later.address() == "/written/2"
   })
 }
 
@@ -168,5 +177,43 @@ test "a question that was withdrawn from a paper is only a match while it has an
     expect marks(pool).is_empty()
     answer(clerk, 1, 1)
     expect marks(pool) == ["“Beds” · ann · Answered · paper 1, question 1"]
+  })
+}
+
+test "three matches are listed, with the held one first, and the rest are counted" {
+  play(() => {
+    (clerk, ann) = (open_chamber(), joined("ann"))
+
+    // The capitals tell them apart.
+    subjects: List<Subject> = ["Beds", "bEds", "beDs", "bedS", "BEds"]
+    for subject in subjects { submit(ann, subject, "On {Clock.now()}?") }
+    ask_in_writing(ann, "BEDS")
+    clerk.send(Server.pool.hold(holdable(clerk, 3), "Asked already"))
+    requests = clerk.open_tab("/pool/requests")
+    expect marks(requests)
+      == ["“bedS” · ann · Held", "“Beds” · ann · Waiting", "“bEds” · ann · Waiting", "and 2 more"]
+
+    for subject in subjects[..2] { withdraw(ann, subject) }
+    expect marks(requests)
+      == ["“bedS” · ann · Held", "“beDs” · ann · Waiting", "“BEds” · ann · Waiting"]
+  })
+}
+
+test "a proposal marks its reworded questions, and a match that comes late doesn't stop its paper" {
+  play(() => {
+    (clerk, ann, ben) = (open_chamber(), joined("ann"), joined("ben"))
+    for subject in ["Doctor", "Nurses", "Beds"] { ask(ann, subject) }
+    clerk.send(Server.pool.hold(holdable(clerk), "Names a person"))
+    reword(ann, "Doctor", wording("BEDS"))
+    proposal = clerk.open_tab("/sittings/{set_up(clerk)}")
+    expect proposal.texts(css("#reworded .also-asked li")) == ["“Beds” · ann · Waiting"]
+    expect proposal.texts(css(".entries h3, .entries .also-asked li"))
+      == ["Nurses", "Beds", "“BEDS” · ann · Held"]
+
+    proposal.click("Publish")
+    ask_in_writing(ben, "Nurses")
+    wait(each(0s, 20s))
+    proposal.click("Publish it")
+    expect published(1) == ["Nurses", "Beds"]
   })
 }

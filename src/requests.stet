@@ -1,6 +1,6 @@
 // The requests for written answers, which the clerk sends one at a time.
 import calls { Seen }
-import server/backend { Now, ServerZone, Staff }
+import server/backend { Now, ServerZone, Staff, User }
 import ./access { Filed }
 import ./brief
 import ./ministers
@@ -8,6 +8,7 @@ import ./model { Entry, Written }
 import ./people
 import ./pool
 import ./record
+import ./repeats { AlsoAsked, Finder }
 import ./roles { Role }
 import ./sittings
 import ./state { State }
@@ -18,11 +19,14 @@ pub data Request {
   entry: Entry,
   submitted_at: Moment,
   obstacle: Text?,  // why it can't be sent yet
+  also_asked: AlsoAsked?,
 }
 
 // Oldest question first. One on a reopened paper is here too, unless it has an answer there.
-export query list(clerk: Staff, db: State) -> List<Request> {
-  access.current_questions(db, clerk)
+export query list(clerk: Staff, db: State, now: Now, zone: ServerZone) -> List<Request> {
+  current = access.current_questions(db, clerk)
+  finder = Finder(db, User.of_staff(clerk), current, sittings.today(now, zone))
+  current
     .filter(
       it => it.question.in_writing
         and record.standing(db, it.id, it.question) is :waiting | :listed(_)
@@ -32,6 +36,7 @@ export query list(clerk: Staff, db: State) -> List<Request> {
       entry: pool.entry_for(db, filed),
       submitted_at: filed.question.submitted_at,
       obstacle: obstacle(db, filed),
+      also_asked: finder.also_asked(filed.id),
     })
 }
 

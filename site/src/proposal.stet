@@ -2,6 +2,7 @@
 import locale
 import ../../src/pool { Holdable }
 import ../../src/proposals { Proposal, Reworded, Share }
+import ./also_asked { AlsoAskedNote }
 import ./hold_button { HoldButton, ReleaseButton }
 import ./parts { PrintedQuestion, QuestionBody }
 
@@ -25,6 +26,7 @@ pub view ProposedList(proposal: Proposal) {
         for at, entry in @entries key entry.question_id {
           <li>
             <PrintedQuestion number={at + 1} printed={entry.printed}>
+              <AlsoAskedNote mark={proposal.also_asked[at]}/>
               <footer class="row">
                 <span class="end"><HoldButton question={Holdable { entry }}/></span>
               </footer>
@@ -49,6 +51,7 @@ pub view RewordedList(reworded: [Reworded]) {
       for held in reworded key held.entry.question_id {
         <li class="card">
           <QuestionBody printed={held.entry.printed}>
+            <AlsoAskedNote mark={held.also_asked}/>
             <footer class="row">
               <p class="standing danger">"Held: {held.ruling.reason}"</p>
               <ReleaseButton ruling={held.ruling}/>

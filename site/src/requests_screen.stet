@@ -6,6 +6,7 @@ import router
 import extra/data_table { column }
 import widgets/dialog
 import ../../src/requests { Request }
+import ./also_asked { AlsoAskedNote }
 import ./layout { Shell }
 import ./parts { id_of }
 
@@ -54,6 +55,7 @@ view RequestsScreen() at "/pool/requests" in Shell {
           <strong>{row.subject}</strong>
           <p>{request.entry.printed.text}</p>
           if request.obstacle is some(reason) { <p class="danger">{reason}</p> }
+          <AlsoAskedNote mark={request.also_asked}/>
         </div>
         "submitted_at" => "{locale.moment_date(row.submitted_at)}"
         "actions" => <SendButton request={request}/>
