@@ -69,8 +69,8 @@ pub fn own_question(db: State, user: User, serial: Int) -> Question {
   one_question(db, user, (user.id, serial))
 }
 
-// Those that are waiting, on the open paper or held. The rest build up over the years, until they're
-// too many to copy in one call.
+// Those that are waiting, on the open paper or held. The rest build up over the years, until
+// they're too many to copy in one call.
 pub fn current_questions(db: State, clerk: Staff) -> List<Filed> {
   require clerk.role >= Role.clerk.rank()  // Nobody else can open them all.
   claim every filed in result { brief.question(db, filed.id) == filed.question }

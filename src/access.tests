@@ -153,6 +153,33 @@ test "nobody but the clerk can tell how a waiting question is ranked, reworded, 
   })
 }
 
+// Ann's "Beds" is carried and her "Wards" is unpublished, and Bo has a copy of each.
+test "a member's matches don't show that another's question is waiting, held or asked in writing" {
+  set_time_limit(5m)
+  secret = each(MatchSecret.all)
+  two_worlds.run(play, worlds => {
+    (clerk, ann, bo) = (open_chamber(), joined("ann"), joined("bo"))
+    for subject in ["Beds", "Wards"] { ask(ann, subject) }
+    publish(clerk, set_up(clerk, places: 1))
+    close_paper(clerk, 1)
+    for subject in ["Nurses", "Beds", "Wards"] { ask(bo, subject) }
+
+    holding = Server.pool.hold(holdable(clerk, if secret is :hold { 1 } else { 0 }), "It's rude.")
+    reply = worlds.secretly(owner: ann, outsiders: [bo, anonymous()], () => match secret {
+      :repeat => ann.post_call(Server.questions.submit(wording("Beds")))
+      :request => ann.post_call(Server.questions.set_in_writing(1, true))
+      :hold | :carried_hold | :withdrawn_hold => clerk.post_call(holding)
+    })
+
+    expect reply.status() == 200
+    if secret is :withdrawn_hold { withdraw(ann, "Beds") }
+    expect (own(bo, "Beds").also_asked is none) == (secret is :withdrawn_hold)
+    use_own_desk(bo)
+  })
+}
+
+type MatchSecret = repeat | request | hold | carried_hold | withdrawn_hold
+
 test "a sent question doesn't show how many others its member has, or that they've asked for more" {
   set_time_limit(5m)
   two_worlds.run(play, worlds => {

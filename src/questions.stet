@@ -1,5 +1,5 @@
-// A member's own questions. Nothing here reads another member's, so no answer or refusal can give
-// those away.
+// A member's own questions. Nothing here reads another member's, apart from what has been
+// published, so no answer or refusal can give those away.
 import calls { Edit, Seen }
 import time
 import server/backend { Now, ServerZone, User }
@@ -12,6 +12,7 @@ import ./ministers { ListedMinister }
 import ./model { Hold, Place, Question, QuestionId, Withdrawal, Wording, WrittenWithdrawal }
 import ./ranking
 import ./record { Standing }
+import ./repeats { AlsoAsked, Finder }
 import ./roles { Role }
 import ./sittings
 import ./state { State }
@@ -33,6 +34,7 @@ pub data OwnQuestion {
   may_reword: Bool,
   in_writing: Bool,
   sent_as: OwnWritten?,
+  also_asked: AlsoAsked?,
 }
 
 pub data Desk {
@@ -46,7 +48,9 @@ pub data Desk {
 
 export query desk(user: User, db: State, now: Now, zone: ServerZone) -> Desk {
   today = sittings.today(now, zone)
-  all = access.own_questions(db, user).map(filed => describe(db, user, filed, today))
+  own = access.own_questions(db, user)
+  finder = Finder(db, user, own, today)
+  all = own.map(filed => describe(db, user, filed, today, finder))
   Desk {
     listed: all.filter(it => it.version.standing is :listed(_)),
     sent: still_due(all),
@@ -70,13 +74,15 @@ fn still_due(all: [OwnQuestion]) -> List<OwnQuestion> {
   numbered.sorted_by(((number, _)) => number).map(((_, own)) => own)
 }
 
-fn describe(db: State, user: User, filed: Filed, today: time.Date) -> OwnQuestion {
+fn describe(db: State, user: User, filed: Filed, today: time.Date, finder: Finder) -> OwnQuestion {
   Filed { id, question } = filed
   minister =
     db.ministers.get(question.wording.minister_id) else panic("no minister is ever removed")
   hold = access.hold(db, user, id)
+  version = version_of(db, id, question)
   OwnQuestion {
-    version: version_of(db, id, question),
+    also_asked: if version.standing is :waiting { finder.also_asked(id) } else { none },
+    version,
     office: minister.post.office,
     submitted_at: question.submitted_at,
     last_place: record.last_place(db, id),

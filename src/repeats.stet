@@ -27,11 +27,10 @@ data Known { id: QuestionId, shown: Match, subject_group: Size?, text_group: Siz
 // Every question that one reader could be shown as a match, in the order that they're listed.
 pub type Finder { known: List<Known> }
 
-// `questions` has all the current ones that this user may open.
+// `questions` are ones that this user may open, and include all such that are current. Of any other
+// question, the user is only told what has been published.
 pub fn Finder.new(db: State, user: User, questions: [Filed], today: time.Date) -> Finder {
-  current = questions
-    .map(filed => Current { filed, is_held: access.hold(db, user, filed.id) is not none })
-    .sorted_by(it => (it.filed.question.submitted_at, it.filed.id))
+  current = current_among(db, user, questions)
   (by_subject, by_text) = (groups(db, current, :subject), groups(db, current, :text))
 
   opened = current.map(it => (it.filed.id, describe_current(db, it, today)))
@@ -64,6 +63,22 @@ pub fn Finder.also_asked(self, id: QuestionId) -> AlsoAsked? {
   }
 
   if matches.is_empty() { none } else { AlsoAsked { matches, more } }
+}
+
+// Oldest first.
+fn current_among(db: State, user: User, questions: [Filed]) -> List<Current> {
+  // privacy.stet can follow a read of the store in `map`, but not in `filter`.
+  all = questions.map(
+    filed => (
+      Current { filed, is_held: access.hold(db, user, filed.id) is not none },
+      record.standing(db, filed.id, filed.question),
+    )
+  )
+
+  all
+    .filter(((it, standing)) => it.is_held or standing is :waiting | :listed(_))
+    .map(((it, _)) => it)
+    .sorted_by(it => (it.filed.question.submitted_at, it.filed.id))
 }
 
 // A group's number is the position of the first current question that has its topic. A published

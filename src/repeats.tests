@@ -13,6 +13,7 @@ import ./questions
 import ./pool
 import ./proposals
 import ./ministers
+import ./proceedings
 
 with scenarios, test_tabs
 
@@ -29,20 +30,35 @@ fn marks(tab: BrowserTab) -> List<Text> {
   lines
 }
 
+// This closes its tab, which would otherwise go on listening for changes through a long wait.
+fn marks_now(reader: TestClient, address: Str) -> List<Text> {
+  tab = reader.open_tab(address)
+  lines = marks(tab)
+  tab.close()
+  lines
+}
+
+fn desk_of(member: TestClient) -> BrowserTab { member.open_tab("/questions", browser: "member") }
+
 test "a copy of a held question is marked, even once that's withdrawn" {
   play(() => {
     (clerk, ann) = (open_chamber(), joined("ann"))
     submit(ann, "Doctor", "Is Dr Lee qualified?")
     clerk.send(Server.pool.hold(holdable(clerk), "Names a person"))
     submit(ann, "Staff", "is  dr lee qualified?")
-    pool = clerk.open_tab("/pool")
-    expect marks(pool) == ["“Staff” · ann · Waiting", "“Doctor” · ann · Held"]
+    (pool, desk) = (clerk.open_tab("/pool"), desk_of(ann))
+    for tab in [pool, desk] {
+      expect marks(tab) == ["“Staff” · ann · Waiting", "“Doctor” · ann · Held"]
+    }
+
     proposal = clerk.open_tab("/sittings/{set_up(clerk)}")
     expect marks(proposal) == ["“Doctor” · ann · Held"]
     expect proposal.texts(css(".entries :is(.numeral, h3)")) == ["1", "Staff"]
 
     withdraw(ann, "Doctor")
-    for tab in [pool, proposal] { expect marks(tab) == ["“Doctor” · ann · Held and withdrawn"] }
+    for tab in [pool, proposal, desk] {
+      expect marks(tab) == ["“Doctor” · ann · Held and withdrawn"]
+    }
   })
 }
 
@@ -53,6 +69,7 @@ test "two members' waiting copies are marked for the clerk, and both are still l
     submit(ben, "Beds", "How soon?")
     pool = clerk.open_tab("/pool")
     expect marks(pool) == ["“Beds” · ben · Waiting", "“Beds” · ann · Waiting"]
+    expect marks(desk_of(ben)).is_empty()
     sitting = set_up(clerk, places: 2)
     expect clerk.send(Server.proposals.show(sitting)).draft.entries
         .map(it => Text(it.printed.member.name))
@@ -95,25 +112,25 @@ test "an answered question is a match whatever its office is now called, until t
     ask(ann, "Beds")
     publish(clerk, set_up(clerk))
     submit(ben, "BEDS", "How soon?")
-    pool = clerk.open_tab("/pool")
-    expect marks(pool) == ["“Beds” · ann · On the paper · paper 1, question 1"]
+    tab = if each(true, false) { clerk.open_tab("/pool") } else { desk_of(ben) }
+    expect marks(tab) == ["“Beds” · ann · On the paper · paper 1, question 1"]
 
     answer(clerk, 1, 1)
     close_paper(clerk, 1)
     answered: List<Text> = ["“Beds” · ann · Answered · paper 1, question 1"]
-    expect marks(pool) == answered
-    expect pool.attribute(css(".also-asked a"), "href") == "/papers/1#q1"
+    expect marks(tab) == answered
+    expect tab.attribute(css(".also-asked a"), "href") == "/papers/1#q1"
 
     // Transport even takes over the name and the holder that the paper printed.
     replace_hal(clerk)
     rename(clerk, health, Post { office: "Health and Care", holder: "Hope" })
     rename(clerk, transport, Post { office: "Minister for Health", holder: "Hal" })
-    expect marks(pool) == answered
+    expect marks(tab) == answered
 
     reword(ben, "BEDS", wording("Hospital beds"))
-    expect marks(pool).is_empty()
+    expect marks(tab).is_empty()
     reword(ben, "Hospital beds", wording("Beds", to: transport))
-    expect marks(pool).is_empty()
+    expect marks(tab).is_empty()
   })
 }
 
@@ -132,26 +149,27 @@ test "a carried question is one match, which links to its latest place and then 
     }
 
     submit(ben, "Beds", each("How soon?", "What about Beds?"))
-    pool = clerk.open_tab("/pool")
-    expect marks(pool) == ["“Beds” · ben · Waiting", "“Beds” · ann · Waiting · paper 2, question 1"]
+    expect marks_now(clerk, "/pool")
+      == ["“Beds” · ben · Waiting", "“Beds” · ann · Waiting · paper 2, question 1"]
+    expect marks_now(ben, "/questions") == ["“Beds” · ann · Waiting · paper 2, question 1"]
 
     set_in_writing(ann, "Beds")
     _ = send_request(clerk, "Beds")
-    expect marks(pool) == ["“Beds” · ann · Awaited · W1"]
-    expect pool.attribute(css(".also-asked a"), "href") == "/written/1"
-    pool.close()
+    expect marks_now(clerk, "/pool") == ["“Beds” · ann · Awaited · W1"]
+    expect marks_now(ben, "/questions") == ["“Beds” · ann · Awaited · W1"]
     wait_until_march(16)
-    later = clerk.open_tab("/pool")
-    expect marks(later) == ["“Beds” · ann · Overdue · W1"]
+    desk = desk_of(ben)
+    expect marks(desk) == ["“Beds” · ann · Overdue · W1"]
+    expect desk.attribute(css(".also-asked a"), "href") == "/written/1"
     answer_in_writing(clerk, 1, "Six")
-    expect marks(later) == ["“Beds” · ann · Answered · W1"]
+    expect marks(desk) == ["“Beds” · ann · Answered · W1"]
 
     set_in_writing(ben, "Beds")
-    later.visit("/pool/requests")
-    expect marks(later) == ["“Beds” · ann · Answered · W1"]
-    later.click("Send Beds")
-    later.click("Send it")
-    expect later.address() == "/written/2"
+    requests = clerk.open_tab("/pool/requests")
+    expect marks(requests) == ["“Beds” · ann · Answered · W1"]
+    requests.click("Send Beds")
+    requests.click("Send it")
+    expect requests.address() == "/written/2"
   })
 }
 
@@ -162,7 +180,7 @@ test "a question that was withdrawn after it was sent is no match" {
     _ = send_request(clerk, "Beds")
     withdraw(ann, "Beds")
     ask(ben, "Beds")
-    expect marks(clerk.open_tab("/pool")).is_empty()
+    expect marks_now(clerk, "/pool").is_empty() and marks_now(ben, "/questions").is_empty()
   })
 }
 
@@ -215,5 +233,44 @@ test "a proposal marks its reworded questions, and a match that comes late doesn
     wait(each(0s, 20s))
     proposal.click("Publish it")
     expect published(1) == ["Nurses", "Beds"]
+  })
+}
+
+test "another member's carried question never shows as held, or outlasts its withdrawal" {
+  play(() => {
+    (clerk, ann, ben) = (open_chamber(), joined("ann"), joined("ben"))
+    ask(ann, "Beds")
+    publish(clerk, set_up(clerk))
+    close_paper(clerk, 1)
+    clerk.send(Server.pool.hold(holdable(clerk), "Before the courts"))
+    ask(ben, "Beds")
+    (pool, desk) = (clerk.open_tab("/pool"), desk_of(ben))
+    expect marks(pool) == ["“Beds” · ben · Waiting", "“Beds” · ann · Held · paper 1, question 1"]
+    expect marks(desk) == ["“Beds” · ann · Waiting · paper 1, question 1"]
+
+    clerk.send(Server.proceedings.reopen(1))
+    expect marks(pool) == ["“Beds” · ann · Held and on the paper · paper 1, question 1"]
+    expect marks(desk) == ["“Beds” · ann · On the paper · paper 1, question 1"]
+
+    withdraw(ann, "Beds")
+    expect marks(pool) == ["“Beds” · ann · Held and withdrawn · paper 1, question 1"]
+    expect marks(desk).is_empty()
+
+    answer(clerk, 1, 1)
+    for tab in [pool, desk] {
+      expect marks(tab) == ["“Beds” · ann · Answered · paper 1, question 1"]
+    }
+  })
+}
+
+test "a member's matches don't show which of another's published questions was submitted first" {
+  play(() => {
+    (clerk, ann, ben) = (open_chamber(), joined("ann"), joined("ben"))
+    subjects: List<Subject> = each(["Beds", "BEDS"], ["BEDS", "Beds"])
+    for subject in subjects { ask(ann, subject) }
+    ann.send(Server.questions.move(own(ann, "BEDS").version.serial, none))
+    publish(clerk, set_up(clerk))
+    ask(ben, "beds")
+    expect own(ben, "beds").also_asked?.matches.map(it => copy it.subject) == ["Beds", "BEDS"]
   })
 }

@@ -4,6 +4,7 @@ import locale
 import widgets/dialog
 import ../../src/ministers { ListedMinister }
 import ../../src/questions { OwnQuestion }
+import ./also_asked { AlsoAskedNote }
 import ./parts { PlaceLink, WrittenLink }
 import ./question_form { QuestionEditor }
 import ./written_entry { ProgressBadge }
@@ -41,6 +42,7 @@ pub view OwnQuestionCard(own: OwnQuestion, ministers: [ListedMinister]) {
     <p class="byline">"To the {own.office} · submitted {locale.moment_date(own.submitted_at)}"</p>
     <p class="wording">{@version.wording.text}</p>
     if @version.standing is :waiting { <Obstacle own={own}/> }
+    <AlsoAskedNote mark={own.also_asked}/>
     <footer class="row">
       <p class="row standing">
         match @version.standing {
