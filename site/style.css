@@ -75,7 +75,6 @@ main > .alert { max-width: none }
 .also-asked {
   display: grid;
   gap: 0.125rem;
-  margin-top: 0.25rem;
   padding-inline-start: 0.75rem;
   border-inline-start: 3px solid var(--warning);
   font-size: 0.875rem;
@@ -148,6 +147,7 @@ main > .paper.paper { width: 100%; max-width: 50rem; margin-inline: auto }
 .answer-form > p { grid-column: 1 / -1 }
 .pooled { gap: 0.125rem; min-width: min(22rem, 100%); padding-block: 0.375rem; white-space: normal }
 .pooled p { font-weight: 400 }
+.pooled > .also-asked { margin-top: 0.375rem }
 .pool-actions { display: grid; justify-items: end }
 
 /* ## The archive and the turns */
