@@ -15,6 +15,7 @@ import ./pool
 import ./pool { Holdable, Ruling }
 import ./questions
 import ./questions { Version }
+import ./repeats { Finder }
 import ./sittings
 import ./state { State }
 import ./turns
@@ -156,8 +157,15 @@ pub fn desk_keeps_secrets(
   claim result
 
   other = with_secrets_of(db, any_other)
-  is_same = agree(db, other, it => questions.desk(user, it, now, zone))
   proof own_rows_agree(db, other, user.id)
+
+  // Their own questions are the same in both, and so is all that those could be shown to match.
+  today = sittings.today(now, zone)
+  same_own = agree(db, other, it => access.own_questions(it, user))
+  prove if look_alike(db, other, user.id) { same_own }
+  same_finder = agree(db, other, it => Finder(it, user, access.own_questions(it, user), today))
+  prove if look_alike(db, other, user.id) { same_finder }
+  is_same = agree(db, other, it => questions.desk(user, it, now, zone))
   proof_only(not look_alike(db, other, user.id) or is_same)
 }
 

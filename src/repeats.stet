@@ -30,7 +30,11 @@ pub type Finder { known: List<Known> }
 // `questions` are ones that this user may open, and include all such that are current. Of any other
 // question, the user is only told what has been published.
 pub fn Finder.new(db: State, user: User, questions: [Filed], today: time.Date) -> Finder {
-  current = current_among(db, user, questions)
+  finder_for(db, current_among(db, user, questions), today)
+}
+
+// This opens no private row, which is how privacy.stet knows that it gives none away.
+fn finder_for(db: State, current: [Current], today: time.Date) -> Finder {
   (by_subject, by_text) = (groups(db, current, :subject), groups(db, current, :text))
 
   opened = current.map(it => (it.filed.id, describe_current(db, it, today)))
