@@ -1,9 +1,10 @@
 // What the brief's words mean, in terms of the saved rows alone. Only proofs read this. It uses no
-// index and none of the app's functions, so that a slip in those can't change a rule as well.
+// index and none of the app's functions but `plain`, so that a slip can't change a rule as well.
 import time
 import server/private_rows { Private }
-import ./model { AnswerText, Entry, Hold, Place, Plan, Question, QuestionId }
+import ./model { AnswerText, Entry, Hold, Place, Plan, Question, QuestionId, Wording }
 import ./state { State }
+import ./topics { known_plain }
 
 pub spec fn question(db: State, id: QuestionId) -> Question? {
   stored = try db.questions.row(id)
@@ -343,4 +344,80 @@ pub spec fn writing_moves_no_turn(before: State, after: State) -> Bool {
   identical(after.answers, before.answers)
     or (identical(after.written, before.written)
       and identical(after.written_answers, before.written_answers))
+}
+
+// ## Questions that were also asked
+
+spec fn read_the_same(a: Str, b: Str) -> Bool {
+  known_plain(a) is some(words) and known_plain(b) == words
+}
+
+pub spec fn are_alike(a: Wording, b: Wording) -> Bool {
+  a.minister_id == b.minister_id
+    and (read_the_same(a.subject, b.subject) or read_the_same(a.text, b.text))
+}
+
+pub spec fn counts(db: State, id: QuestionId) -> Bool {
+  question(db, id) is some(asked)
+    and (not asked.is_withdrawn or was_answered(db, id) or db.holds.row(id) is not none)
+}
+
+pub spec fn is_match(db: State, id: QuestionId, other_id: QuestionId) -> Bool {
+  other_id != id
+    and question(db, id) is some(asked)
+    and question(db, other_id) is some(other)
+    and are_alike(asked.wording, other.wording)
+    and counts(db, other_id)
+}
+
+pub spec fn is_waiting_copy(db: State, id: QuestionId, held_id: QuestionId) -> Bool {
+  question(db, id) is some(asked)
+    and is_waiting(db, id, asked)
+    and db.holds.row(held_id) is not none
+    and is_match(db, id, held_id)
+}
+
+// The harm that "Also asked" is there to prevent: what the clerk kept back returning unnoticed.
+pub spec fn repeats_a_held_question(db: State, id: QuestionId) -> Bool {
+  opaque
+  any held_id: QuestionId { is_waiting_copy(db, id, held_id) }
+}
+
+// Each paper prints its questions' own words, and a name that only their own office has on it.
+pub spec fn papers_are_true(db: State) -> Bool {
+  every number: Int {
+    if db.papers.row(number) is some(paper) {
+      every position, entry in paper.entries {
+        (every earlier in 0..position { paper.entries[earlier].question_id != entry.question_id })
+          and question(db, entry.question_id) is some(asked)
+          and entry.printed.subject == asked.wording.subject
+          and entry.printed.text == asked.wording.text
+          and every at, post in paper.attending {
+            if post == entry.printed.minister {
+              paper.plan.minister_ids.get(at) == asked.wording.minister_id
+            }
+          }
+      }
+    }
+  }
+}
+
+// A written question has its own words and office, and if it's withdrawn it says so, unanswered.
+pub spec fn written_are_true(db: State) -> Bool {
+  every number: Int {
+    if db.written.row(number) is some(written) {
+      question(db, written.entry.question_id) is some(asked)
+        and written.entry.printed.subject == asked.wording.subject
+        and written.entry.printed.text == asked.wording.text
+        and written.minister_id == asked.wording.minister_id
+        and if asked.is_withdrawn {
+          db.written_withdrawals.row(number) is not none and db.written_answers.row(number) is none
+        }
+    }
+  }
+}
+
+pub spec fn record_is_true(db: State) -> Bool {
+  opaque
+  papers_are_true(db) and written_are_true(db) and marks_are_true(db)
 }

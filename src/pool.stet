@@ -38,6 +38,18 @@ pub data PoolQuestion {
 }
 
 export query list(clerk: Staff, db: State, now: Now, zone: ServerZone) -> List<PoolQuestion> {
+  claim if succeeds {
+    every row in result {
+      repeats.serves_clerk(db, row.entry.question_id, row.also_asked)
+    }
+  }
+
+  claim if succeeds {
+    every id: QuestionId {
+      if brief.repeats_a_held_question(db, id) { result.any(it => it.entry.question_id == id) }
+    }
+  }
+
   current = access.current_questions(db, clerk)
   finder = Finder(db, User.of_staff(clerk), current, sittings.today(now, zone))
   waiting = current.filter(it => record.standing(db, it.id, it.question) is :waiting)
@@ -51,7 +63,7 @@ export query list(clerk: Staff, db: State, now: Now, zone: ServerZone) -> List<P
       submitted_at: filed.question.submitted_at,
       status: status_of(db, filed, held),
       ruling: held.map(it => ruling_on(filed, it)),
-      also_asked: finder.also_asked(filed.id),
+      also_asked: finder.also_asked(db, filed.id),
     }
   })
 }

@@ -41,6 +41,19 @@ pub data Proposal {
 }
 
 export query show(clerk: Staff, db: State, now: Now, zone: ServerZone, id: Int) -> Proposal {
+  claim if succeeds {
+    result.also_asked.size == result.draft.entries.size
+      and every at, entry in result.draft.entries {
+        repeats.serves_clerk(db, entry.question_id, result.also_asked[at])
+      }
+  }
+
+  claim if succeeds {
+    every row in result.reworded {
+      repeats.serves_clerk(db, row.entry.question_id, row.also_asked)
+    }
+  }
+
   (plan, today) = (sittings.find(db, id), sittings.today(now, zone))
   proposed = propose(db, clerk, plan)
   draft = draft_of(db, clerk, plan, proposed)
@@ -48,7 +61,7 @@ export query show(clerk: Staff, db: State, now: Now, zone: ServerZone, id: Int) 
   Proposal {
     sitting: sittings.describe(db, id, plan, today),
     obstacle: obstacle(db, draft, today),
-    also_asked: draft.entries.map(entry => finder.also_asked(entry.question_id)),
+    also_asked: draft.entries.map(entry => finder.also_asked(db, entry.question_id)),
     draft,
     shares: shares_of(db, proposed),
     reworded: reworded_for(db, clerk, plan, finder),
@@ -170,6 +183,12 @@ fn reworded_for(db: State, clerk: Staff, plan: Plan, finder: Finder) -> List<Rew
     }
   }
 
+  claim if succeeds and finder.is_sound(db) and finder.finds_held(db) {
+    every row in result {
+      repeats.serves_clerk(db, row.entry.question_id, row.also_asked)
+    }
+  }
+
   var found = List<Reworded>()
   ids = db.holds.all().keys()
   for done, id in ids {
@@ -185,7 +204,7 @@ fn reworded_for(db: State, clerk: Staff, plan: Plan, finder: Finder) -> List<Rew
       found.push(Reworded {
         entry: pool.entry_for(db, filed),
         ruling: pool.ruling_on(filed, hold),
-        also_asked: finder.also_asked(id),
+        also_asked: finder.also_asked(db, id),
       })
     }
   }

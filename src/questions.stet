@@ -47,6 +47,12 @@ pub data Desk {
 }
 
 export query desk(user: User, db: State, now: Now, zone: ServerZone) -> Desk {
+  claim if succeeds {
+    every row in result.waiting {
+      repeats.shows_only_matches(db, (user.id, row.version.serial), row.also_asked)
+    }
+  }
+
   today = sittings.today(now, zone)
   own = access.own_questions(db, user)
   finder = Finder(db, user, own, today)
@@ -81,7 +87,7 @@ fn describe(db: State, user: User, filed: Filed, today: time.Date, finder: Finde
   hold = access.hold(db, user, id)
   version = version_of(db, id, question)
   OwnQuestion {
-    also_asked: if version.standing is :waiting { finder.also_asked(id) } else { none },
+    also_asked: if version.standing is :waiting { finder.also_asked(db, id) } else { none },
     version,
     office: minister.post.office,
     submitted_at: question.submitted_at,

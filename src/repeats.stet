@@ -1,7 +1,10 @@
 // Finds the questions that match a waiting one. It's only advice, so no mutation calls this.
+part repeat_proofs
+
 import time
 import server/backend { User }
 import ./access { Filed }
+import ./brief
 import ./model { Place, QuestionId }
 import ./record
 import ./state { State }
@@ -30,47 +33,116 @@ pub type Finder { known: List<Known> }
 // `questions` are ones that this user may open, and include all such that are current. Of any other
 // question, the user is only told what has been published.
 pub fn Finder.new(db: State, user: User, questions: [Filed], today: time.Date) -> Finder {
+  proved require every filed in questions { brief.question(db, filed.id) == filed.question }
+  claim result.is_sound(db)
+  claim if has_all_current(db, questions) { result.finds_held(db) }
+
   finder_for(db, current_among(db, user, questions), today)
 }
 
 // This opens no private row, which is how privacy.stet knows that it gives none away.
 fn finder_for(db: State, current: [Current], today: time.Date) -> Finder {
+  claim if are_current(db, current) { result.is_sound(db) }
+  claim if are_current(db, current) and miss_none(db, current) { result.finds_held(db) }
+
   (by_subject, by_text) = (groups(db, current, :subject), groups(db, current, :text))
+  grouped = by_subject.keys() + by_text.keys().filter(id => not by_subject.has(id))
+  known = described(db, current, grouped, today).map(((id, shown)) => Known {
+    id,
+    shown,
+    subject_group: by_subject.get(id),
+    text_group: by_text.get(id),
+  })
 
-  opened = current.map(it => (it.filed.id, describe_current(db, it, today)))
-  current_ids = Set.of(current.map(it => it.filed.id))
-  published = (by_subject.keys() + by_text.keys().filter(id => not by_subject.has(id)))
-    .filter(id => not current_ids.has(id))
-    .filter_map(id => (id, try describe_published(db, id, today)))
-  in_order = opened.sorted_by(((_, shown)) => not shown.is_held)
-    + published.sorted_by(((_, shown)) => order_of(shown.link))
-
-  Finder {
-    known: in_order.map(((id, shown)) => Known {
-      id,
-      shown,
-      subject_group: by_subject.get(id),
-      text_group: by_text.get(id),
-    }),
+  prove every it in known {
+    it.subject_group == by_subject.get(it.id) and it.text_group == by_text.get(it.id)
   }
-}
 
-// Returns none if that question has no match.
-pub fn Finder.also_asked(self, id: QuestionId) -> AlsoAsked? {
-  own_at = try @known.find_where(it => it.id == id)
-  (subject_group, text_group) = (try @known[own_at].subject_group, try @known[own_at].text_group)
-  var matches = List<Match>(), more: Size = 0
-  for at, other in @known {
-    if at != own_at and (other.subject_group == subject_group or other.text_group == text_group) {
-      if matches.size < max_shown { matches.push(other.shown) } else { more += 1 }
+  prove every it in current { known.any(other => other.id == it.filed.id) }
+  finder = Finder { known }
+  prove if are_current(db, current) {
+    every a in current {
+      every b in current {
+        if share(db, a.filed.id, b.filed.id, :subject) or share(db, a.filed.id, b.filed.id, :text) {
+          finder.links(a.filed.id, b.filed.id)
+        }
+      }
     }
   }
 
-  if matches.is_empty() { none } else { AlsoAsked { matches, more } }
+  prove every id: QuestionId {
+    every held_id: QuestionId {
+      if brief.is_waiting_copy(db, id, held_id) {
+        share(db, id, held_id, :subject) or share(db, id, held_id, :text)
+      }
+    }
+  }
+
+  finder
+}
+
+// The current questions, held ones first, and then the rest of `ids`, which have been published.
+fn described(
+  db: State,
+  current: [Current],
+  ids: [QuestionId],
+  today: time.Date,
+) -> List<(QuestionId, Match)> {
+  claim every it in current { result.any(((id, _)) => id == it.filed.id) }
+  claim if are_current(db, current) and brief.record_is_true(db) {
+    every (id, shown) in result { brief.counts(db, id) and describes(db, shown, id) }
+  }
+
+  opened = current.map(it => (it.filed.id, describe_current(db, it, today)))
+  current_ids = Set.of(current.map(it => it.filed.id))
+  published = ids
+    .filter(id => not current_ids.has(id))
+    .filter_map(id => (id, try describe_published(db, id, today)))
+  opened.sorted_by(((_, shown)) => not shown.is_held)
+    + published.sorted_by(((_, shown)) => order_of(shown.link))
+}
+
+// Returns none if that question has no match. `db` is only for the claims.
+pub fn Finder.also_asked(self, db: State, id: QuestionId) -> AlsoAsked? {
+  claim if @is_sound(db) { shows_only_matches(db, id, result) }
+  claim if @finds_held(db) and brief.repeats_a_held_question(db, id) { result is not none }
+
+  own = try @known.first_where(it => it.id == id)
+  (subject_group, text_group) = (try own.subject_group, try own.text_group)
+  var matches = List<Match>()
+  for at, other in @known {
+    invariant every shown in matches {
+      any it in @known {
+        it.shown == shown and it.id != id and it.is_in(subject_group, text_group)
+      }
+    }
+
+    invariant matches.size < max_shown
+    invariant not matches.is_empty() or every done in 0..at {
+      @known[done].id == id or not @known[done].is_in(subject_group, text_group)
+    }
+
+    if other.is_in(subject_group, text_group) and other.id != id { matches.push(other.shown) }
+    if matches.size == max_shown { break }
+  }
+
+  if matches.is_empty() { return none }
+  with_own = @known.count(it => it.is_in(subject_group, text_group))
+  AlsoAsked { more: with_own - 1 - matches.size, matches }
+}
+
+fn Known.is_in(self, subject_group: Size, text_group: Size) -> Bool {
+  @subject_group == subject_group or @text_group == text_group
 }
 
 // Oldest first.
 fn current_among(db: State, user: User, questions: [Filed]) -> List<Current> {
+  claim if (every filed in questions { brief.question(db, filed.id) == filed.question }) {
+    are_current(db, result)
+  }
+
+  claim if has_all_current(db, questions) { miss_none(db, result) }
+
   // privacy.stet can follow a read of the store in `map`, but not in `filter`.
   all = questions.map(
     filed => (
@@ -88,13 +160,54 @@ fn current_among(db: State, user: User, questions: [Filed]) -> List<Current> {
 // A group's number is the position of the first current question that has its topic. A published
 // question is only in a group if a current one shares its topic.
 fn groups(db: State, current: [Current], part: Part) -> Map<QuestionId, Size> {
+  claim are_true_groups(db, current, part, result)
+  claim if are_current(db, current) {
+    every a in current {
+      result.has(a.filed.id) and every b in current {
+        if share(db, a.filed.id, b.filed.id, part) {
+          result.get(a.filed.id) == result.get(b.filed.id)
+        }
+      }
+    }
+  }
+
   var firsts = Map<Topic, Size>(), by_id = Map<QuestionId, Size>()
   for at, it in current {
+    invariant if are_current(db, current) {
+      every topic, first in firsts {
+        first < at and topic.1 == Int(part) and topic_of(db, current[first].filed.id, part) == topic
+      }
+    }
+
+    invariant if are_current(db, current) {
+      every id, first in by_id {
+        topic_of(db, id, part) is some(topic) and firsts.get(topic) == first
+      }
+    }
+
+    invariant every done in 0..at { by_id.has(current[done].filed.id) }
+
     by_id[it.filed.id] = firsts.get_or_insert(topics.of(it.filed.question.wording, part), at)
   }
 
+  spec of_current = by_id
   for topic, first in firsts {
-    for id in published_on(db, topic) { by_id[id] = first }
+    invariant every id, group in of_current { by_id.get(id) == group }
+    invariant are_true_groups(db, current, part, by_id)
+
+    published = published_on(db, topic)
+    prove if are_current(db, current) and brief.record_is_true(db) {
+      every id in published {
+        first < current.size and share(db, id, current[first].filed.id, part)
+      }
+    }
+
+    for id in published {
+      invariant every other, group in of_current { by_id.get(other) == group }
+      invariant are_true_groups(db, current, part, by_id)
+
+      _ = by_id.get_or_insert(id, first)
+    }
   }
 
   by_id
@@ -102,13 +215,39 @@ fn groups(db: State, current: [Current], part: Part) -> Map<QuestionId, Size> {
 
 // A question comes once for each paper that it was on, and again if it was sent.
 fn published_on(db: State, topic: Topic) -> List<QuestionId> {
-  db.papers.all_by(it => it.topic).under(topic).map(row => topics.id_in(row.walk_key()))
-    + db.written
-      .all_with_key(it => it.topic, topic)
-      .map(row => row.read(it => it.entry.question_id))
+  claim if brief.record_is_true(db) { all_have(db, result, topic) }
+
+  printed_on(db, topic) + sent_on(db, topic)
+}
+
+fn printed_on(db: State, topic: Topic) -> List<QuestionId> {
+  claim if brief.papers_are_true(db) { all_have(db, result, topic) }
+
+  db.papers.all_by(it => it.topic).under(topic).map(row => topics.id_in(row.walk_key())).map(id => {
+    // A proof knows what a lookup in this index finds, but not what a walk of it does.
+    numbers = db.papers.all_with_key(it => it.topic, topics.with_id(topic, id)).keys()
+    if numbers.is_empty() { panic("the walk found it") }
+    prove db.papers.row(numbers[0]) is some(paper)
+      and paper.entries.any(it => topics.is_key_of(paper, it, topics.with_id(topic, id)))
+    id
+  })
+}
+
+fn sent_on(db: State, topic: Topic) -> List<QuestionId> {
+  claim if brief.written_are_true(db) { all_have(db, result, topic) }
+
+  db.written
+    .all_with_key(it => it.topic, topic)
+    .keys()
+    .map(number => db.written.read(number, it => it.entry.question_id) else never)
 }
 
 fn describe_current(db: State, current: Current, today: time.Date) -> Match {
+  claim if brief.question(db, current.filed.id) == current.filed.question
+      and (not current.is_held or db.holds.row(current.filed.id) is not none) {
+    describes(db, result, current.filed.id)
+  }
+
   Filed { id, question } = current.filed
   link = link_of(db, id)
   stand = if link is some(it) {
@@ -131,6 +270,10 @@ fn describe_current(db: State, current: Current, today: time.Date) -> Match {
 // This reads only the public record, so it can't show that the question is held. It returns none if
 // the question was withdrawn unanswered.
 fn describe_published(db: State, id: QuestionId, today: time.Date) -> Match? {
+  claim if brief.record_is_true(db) and result is some(shown) {
+    describes(db, shown, id) and brief.counts(db, id)
+  }
+
   link = link_of(db, id) else panic("an index found it")
   stand = public_stand(db, link, today)
   if stand is :withdrawn { return none }
@@ -144,6 +287,8 @@ fn describe_published(db: State, id: QuestionId, today: time.Date) -> Match? {
 }
 
 fn link_of(db: State, id: QuestionId) -> Link? {
+  claim is_link_to(db, id, result)
+
   if record.written_number(db, id) is some(number) { return :written(number) }
   :on_paper(try record.last_place(db, id))
 }

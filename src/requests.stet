@@ -24,6 +24,12 @@ pub data Request {
 
 // Oldest question first. One on a reopened paper is here too, unless it has an answer there.
 export query list(clerk: Staff, db: State, now: Now, zone: ServerZone) -> List<Request> {
+  claim if succeeds {
+    every row in result {
+      repeats.serves_clerk(db, row.entry.question_id, row.also_asked)
+    }
+  }
+
   current = access.current_questions(db, clerk)
   finder = Finder(db, User.of_staff(clerk), current, sittings.today(now, zone))
   current
@@ -36,7 +42,7 @@ export query list(clerk: Staff, db: State, now: Now, zone: ServerZone) -> List<R
       entry: pool.entry_for(db, filed),
       submitted_at: filed.question.submitted_at,
       obstacle: obstacle(db, filed),
-      also_asked: finder.also_asked(filed.id),
+      also_asked: finder.also_asked(db, filed.id),
     })
 }
 

@@ -42,6 +42,11 @@ pub PaperIndexes is store.Indexes<Int, Paper> {
         == ((old @question).has(id) or paper.entries.any(it => it.question_id == id))
     }
 
+    claim every key: EntryTopic {
+      @topic.has(key)
+        == ((old @topic).has(key) or paper.entries.any(it => topics.is_key_of(paper, it, key)))
+    }
+
     for entry in paper.entries { @question.add(entry.question_id) }
     for entry in paper.entries {
       // State.rules refuses a paper that leaves a question's minister out of its heading.

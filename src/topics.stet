@@ -8,14 +8,19 @@ pub type Part = subject | text
 // key.
 pub type Topic = (Int, Int, Text)
 
-// A Topic and then a QuestionId. A paper has many questions, so its index has to say which it means.
+// A Topic and then a QuestionId. A paper has many questions, so its index has to say which it
+// means.
 pub type EntryTopic = (Int, Int, Text, Text, Int)
 
-pub fn with_id(topic: Topic, id: QuestionId) -> EntryTopic { (topic.0, topic.1, topic.2, id.0, id.1) }
+pub fn with_id(topic: Topic, id: QuestionId) -> EntryTopic {
+  (topic.0, topic.1, topic.2, id.0, id.1)
+}
 
 pub fn id_in(key: EntryTopic) -> QuestionId { (key.3, key.4) }
 
 pub fn of(wording: Wording, part: Part) -> Topic {
+  claim known_topic(wording, part) == result
+
   (
     wording.minister_id,
     Int(part),
@@ -30,6 +35,13 @@ pub fn printed_wording(paper: Paper, entry: Entry) -> Wording? {
   Wording { minister_id, subject: entry.printed.subject, text: entry.printed.text }
 }
 
+pub spec fn is_key_of(paper: Paper, entry: Entry, key: EntryTopic) -> Bool {
+  topic = (key.0, key.1, key.2)
+  printed_wording(paper, entry) is some(wording)
+    and id_in(key) == entry.question_id
+    and (known_topic(wording, :subject) == topic or known_topic(wording, :text) == topic)
+}
+
 pub fn sent_wording(written: Written) -> Wording {
   printed = written.entry.printed
   Wording { minister_id: written.minister_id, subject: printed.subject, text: printed.text }
@@ -37,6 +49,14 @@ pub fn sent_wording(written: Written) -> Wording {
 
 // The words without their capitals or extra spaces.
 pub fn plain(words: Str) -> Text { unicode.name_key(unicode.words(words).join(" ")) }
+
+// For proofs, which can't tell that `plain` always returns. To them this is none if it doesn't.
+pub fn known_plain(words: Str) -> Text? { plain(words) }
+
+pub spec fn known_topic(wording: Wording, part: Part) -> Topic? {
+  words = if part is :subject { wording.subject } else { wording.text }
+  (wording.minister_id, Int(part), try known_plain(words))
+}
 
 test plain {
   "  Is  Dr\tLee\r\nqualified? " => "is dr lee qualified?"

@@ -4,6 +4,7 @@ import ./parts { PlaceLink, WrittenLink }
 
 pub view AlsoAskedNote(mark: AlsoAsked?) {
   found = mark else return
+
   <div class="also-asked">
     <b>"Also asked"</b>
     <ul>
@@ -21,7 +22,9 @@ pub view AlsoAskedNote(mark: AlsoAsked?) {
         </li>
       }
     </ul>
-    if found.more > 0 { <span class="muted">"and {found.more.with_commas()} more"</span> }
+    if found.more > 0 {
+      <span class="muted">"and {found.more.with_commas()} more"</span>
+    }
   </div>
 }
 
