@@ -122,6 +122,7 @@ pub spec fn keeps_faith_with_readers(before: State, after: State) -> Bool {
 pub proof fn a_new_server_starts_in_order() {
   claim papers_are_in_order(State {}) and marks_are_true(State {})
   claim written_are_in_order(State {})
+  claim offices_differ(State {}) and record_is_true(State {})
 }
 
 // This reads only the answers, so a place that wasn't reached costs nothing. The store counts no
@@ -383,6 +384,16 @@ pub spec fn repeats_a_held_question(db: State, id: QuestionId) -> Bool {
   any held_id: QuestionId { is_waiting_copy(db, id, held_id) }
 }
 
+pub spec fn offices_differ(db: State) -> Bool {
+  every a: Int {
+    every b: Int {
+      if a != b and db.ministers.row(a) is some(first) and db.ministers.row(b) is some(second) {
+        first.post.office != second.post.office
+      }
+    }
+  }
+}
+
 // Each paper prints its questions' own words, and a name that only their own office has on it.
 pub spec fn papers_are_true(db: State) -> Bool {
   every number: Int {
@@ -396,6 +407,19 @@ pub spec fn papers_are_true(db: State) -> Bool {
             if post == entry.printed.minister {
               paper.plan.minister_ids.get(at) == asked.wording.minister_id
             }
+          }
+      }
+    }
+  }
+}
+
+pub spec fn keeps_printed_wording(before: State, after: State) -> Bool {
+  every number: Int {
+    if before.papers.row(number) is some(paper) {
+      every at, entry in paper.entries {
+        is_printed_at(before, entry.question_id, Place { paper: number, number: at + 1 })
+          and if question(before, entry.question_id) is some(asked) {
+            question(after, entry.question_id)?.wording == asked.wording
           }
       }
     }

@@ -223,6 +223,11 @@ export mutation set_in_writing(user: User, edit db: State, serial: Int, in_writi
 
 // Puts a waiting question just ahead of `before`, or else last.
 export mutation move(user: User, edit db: State, serial: Int, before: Int?) {
+  claim every id: QuestionId {
+    brief.question(db, id)?.wording == brief.question(old db, id)?.wording
+      and brief.question(db, id)?.is_withdrawn == brief.question(old db, id)?.is_withdrawn
+  }
+
   save_all(edit db, reranked(own_waiting(db, user), serial, before))
 }
 

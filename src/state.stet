@@ -330,6 +330,16 @@ pub State is saved_state.Stored {
       proved require brief.keeps_sent_out_of_chamber(before, after)
       proved require brief.writing_moves_no_turn(before, after)
       proved require if brief.written_are_in_order(before) { brief.written_are_in_order(after) }
+      proved require if brief.offices_differ(before) { brief.offices_differ(after) }
+      proved require brief.keeps_printed_wording(before, after)
+      proved require if brief.offices_differ(before) and brief.papers_are_true(before) {
+        brief.papers_are_true(after)
+      }
+
+      proved require if brief.written_are_in_order(before) and brief.written_are_true(before) {
+        brief.written_are_true(after)
+      }
+
       proved require if tx.role < Role.clerk.rank() { brief.frees_no_held_question(before, after) }
     }
   }
