@@ -274,3 +274,19 @@ test "a member's matches don't show which of another's published questions was s
     expect own(ben, "beds").also_asked?.matches.map(it => copy it.subject) == ["Beds", "BEDS"]
   })
 }
+
+// These grow the most when they're made plain or saved, and an index's key has a limit.
+test "a question is published and matched whatever characters it's made of" {
+  play(() => {
+    (clerk, ann, ben) = (open_chamber(), joined("ann"), joined("ben"))
+    piece = each("\u{1d160}", "\u{1d160}\u{0}\u{0}", "\u{390}", "\u{fdfa}", "\u{0}")
+    text = QuestionText.of(piece.repeat(1_000 / piece.char_count())) else never
+    submit(ann, "Beds", text)
+    publish(clerk, set_up(clerk))
+    submit(ann, "Wards", text)
+    set_in_writing(ann, "Wards")
+    _ = send_request(clerk, "Wards")
+    submit(ben, "Nurses", text)
+    expect own(ben, "Nurses").also_asked?.matches.map(it => copy it.subject) == ["Wards", "Beds"]
+  })
+}

@@ -48,7 +48,14 @@ pub fn sent_wording(written: Written) -> Wording {
 }
 
 // The words without their capitals or extra spaces.
-pub fn plain(words: Str) -> Text { unicode.name_key(unicode.words(words).join(" ")) }
+pub fn plain(words: Str) -> Text {
+  spaced = unicode.words(words).join(" ")
+  key = unicode.name_key(spaced)
+
+  // That triples a few musical symbols, and a question whose topic didn't fit in an index's 8,192
+  // bytes would stop its paper. A simple folding never takes more than four bytes for a character.
+  if key.size <= 6_000 { key } else { unicode.fold_simple(spaced) }
+}
 
 // For proofs, which can't tell that `plain` always returns. To them this is none if it doesn't.
 pub fn known_plain(words: Str) -> Text? { plain(words) }
@@ -63,5 +70,6 @@ test plain {
   "Dr\u{a0}Lee"                  => "dr lee"
   "TÓRSHAVN"                     => "tórshavn"
   "To\u{301}rshavn"              => "tórshavn"
+  "Straße"                       => "strasse"
   "Bed s."                       => "bed s."
 }
