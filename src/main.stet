@@ -14,12 +14,26 @@ import server/private_rows
 import server/saved_state
 import ./access
 import ./people
+import ./pool
 import ./privacy  // for its proofs
+import ./proposals
+import ./questions
+import ./repeats
+import ./requests
 import ./routes
 import ./state { database }
 
 // Only access.open and the rules can look inside an unpublished question.
 claim never uses private_rows.read_as except [access.open, state.State.rules]
+
+// A match is only advice. Only these queries look for one, and a query can't change anything.
+claim never uses repeats.Finder.new except [
+  pool.list,
+  proposals.show,
+  questions.desk,
+  requests.list,
+  privacy.desk_keeps_secrets,
+]
 
 fn main() {
   system.private_file_modes()  // so that this machine's other users can't read what it saves
