@@ -170,4 +170,5 @@ first words afresh, gets no mark unless the two still share a subject or a text.
 - The mark gives each match's subject, its member's present name and where it stands. It links to its
   W number if it was sent, or else to its latest place on a paper.
 - It lists three at most, and says how many more there are. Held ones come first, then the others
-  that are still to be asked or sent, oldest first, and then the rest of the record, latest first.
+  that are still to be asked or sent, oldest first, and then the rest: written ones and then those on
+  papers, each from the latest back. To a member, all of another's are among the rest.

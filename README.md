@@ -2,7 +2,7 @@
 
 A small legislature's question list. Members submit questions to ministers and rank their own. The clerk sets up each sitting, publishes the list that the app proposes, and records the answers. Unreached questions return to the pool at no cost, and anyone can read and search the published papers. A member can ask for a written answer instead: the clerk sends the question from the pool's list of requests, it gets a W number and is due in 14 days, and anyone can see which offices are late. NOTES.md has the rules, and any question that's open.
 
-The clerk can hold a question back, and it stays held even if it's reworded. A hold is on that one question, though: **its member can still submit the same words afresh,** and the new question isn't held or flagged. So the clerk has to read each list before publishing it.
+The clerk can hold a question back, and it stays held even if it's reworded. A waiting question that has the same office as another, and the same subject or text, is marked "Also asked" for the clerk. Its member sees that too, if the other is their own or has been published. That's only advice, so a copy of a held question is marked but isn't held, and **one that's put in other words isn't marked at all.** The clerk still has to read each list before publishing it.
 
 ## Starting it
 
@@ -12,10 +12,11 @@ Open http://127.0.0.1:8081, sign in as that clerk, add the ministers and invite 
 
     stet prove --thorough
     stet test --thorough --scripts    # The scripts need Chromium and Python 3.
+    slow/repeats.sh                   # the largest test of matches, which takes about four minutes
     stet accept                       # after a change to the saved types
 
 ## What's proved
-src/brief.stet says what "waiting", "turn", "eligible", "sent" and "fair" mean, from the saved rows alone. The proofs take Stet's store and sign-in on trust, and say nothing of a call that panics.
+src/brief.stet says what "waiting", "turn", "eligible", "sent", "match" and "fair" mean, from the saved rows alone. The proofs take Stet's store and sign-in on trust, and say nothing of a call that panics.
 
 **Every paper that's saved is fair,** whichever mutation saves it:
 - It has only eligible questions, each once, and leaves no place empty while one waits. So a question that was answered, withdrawn or sent is never listed again, and one that's asked for in writing isn't listed and sets no wait.
@@ -54,7 +55,14 @@ Three of these proofs rest on the rows being in order to begin with, which is pr
 
 **A release ends just the hold that the clerk saw.** `release` ends it if the wording and the reason that it's sent still stand. Otherwise it changes nothing, and is refused if the question is held. That the page sends what it showed is only tested, and nothing stops another mutation of the clerk's from ending a hold, though none does. Likewise, `hold` only succeeds if the question's hold, or its having none, is what the clerk saw. The reworded questions that are found for a proposal are just those that would be eligible if released. That the pool, the proposal and a member's desk show them is only tested.
 
-**Privacy** (src/privacy.stet). No reply or refusal that a visitor or a member gets from the papers, the written questions, the archive, the turns, the sittings, `account.me` or their own desk depends on anyone else's questions, requests or holds, apart from what has been published. The same goes for submitting, rewording, ranking, withdrawing, and asking in writing or taking that back. Doing any of those to an unpublished question, asking in writing for a carried one, or holding or releasing one, changes nothing that another member or a visitor can read. The compiler also checks that an export can only look inside a question through `access.open`, which is proved to let in just its member and the clerk.
+**"Also asked" is true, and is only advice.**
+- Each match that the server sends for the pool, a proposal, the requests or a member's waiting questions really is one. It's another question to the same office, with the same subject or text, and isn't withdrawn unless it was answered or is held. It has its own subject, member and link, and is only called held if it is. A mark lists from one to three.
+- A waiting copy of a held question is always in the clerk's pool, and is marked there and wherever else it's listed for them.
+- Only the queries for those four screens look for matches, and a query can change nothing. The compiler checks that.
+
+The first of those rests on each paper and written question having its question's own words, office and withdrawal, and on no two offices sharing a name. That's proved of a new server and kept by every mutation, but a start doesn't check it of another release's rows. That a walk of the papers' index finds only what's in it is checked on every call. The claims share `topics.plain` with the code, so that it ignores just capitals and extra spaces is only tested. So are that every other match is found, where each stands, their order, the count of the rest and that the page shows them.
+
+**Privacy** (src/privacy.stet). No reply or refusal that a visitor or a member gets from the papers, the written questions, the archive, the turns, the sittings, `account.me` or their own desk and its matches depends on anyone else's questions, requests or holds, apart from what has been published. The same goes for submitting, rewording, ranking, withdrawing, and asking in writing or taking that back. Doing any of those to an unpublished question, asking in writing for a carried one, or holding or releasing one, changes nothing that another member or a visitor can read. The compiler also checks that an export can only look inside a question through `access.open`, which is proved to let in just its member and the clerk.
 
 That proof covers only the exports that the file lists. The others, which are for accounts or for the clerk, and any that's added later, are left to src/access.tests. That an open page is sent nothing when someone else's question changes is only tested. How long a reply takes isn't covered, and nor is what a paper's order implies (NOTES.md, under Privacy).
 
@@ -63,13 +71,15 @@ Everything else, including dates, the ranks that a move gives, the figures on th
 - src/rules.tests breaks each rule on purpose, and tries every short list on a few small pools, to see that only the fair one is taken.
 - src/session.tests compares runs of ten sittings, with and without written questions, with a clerk's working by hand.
 - src/corrections.tests does the same for the marks, over drawn runs of answers, closings and reopenings.
+- src/repeats_by_hand.tests does the same for "Also asked", as the clerk and each member see it.
 - src/races.tests plays each race with its calls arriving in every order. It also simulates them arriving at once, which tries only a sample of the server's task orders.
 - src/access.tests plays scenes with and without a secret question, ranking, rewording, request, withdrawal or hold, and compares what every route sends an outsider.
 - test/years.py puts 100 papers through the built server, and then has ten members submit all that it will take, and reword it all once it's held.
 - test/written.py sends 5,000 of the longest written questions through it, several at a time, and gives each the longest answer. The page of them then takes under 10 ms, and a search, which reads every word, about 0.6 s.
+- test/repeats.py gives it 400 papers, 5,000 written questions and 3,000 waiting ones, all of the longest and all matching, and slow/repeats.sh fills all 60 places on each paper too. The pool then takes about 1 s, a proposal or the requests 0.6 s, and a member's questions 0.2 s. With as many published, but 300 waiting and a match or so for each, none takes much over 0.1 s.
 
 ## Finding your way
-- src/ is the server. Start with model.stet and state.stet. record.stet works out turns and where a question stands, allowance.stet limits a member's questions, and access.stet says who may see what. Written questions are sent in requests.stet, answered in written_answers.stet and read in written.stet. brief.stet, privacy.stet and proposal_proofs.stet are only for proofs.
+- src/ is the server. Start with model.stet and state.stet. record.stet works out turns and where a question stands, allowance.stet limits a member's questions, and access.stet says who may see what. Written questions are sent in requests.stet, answered in written_answers.stet and read in written.stet. repeats.stet finds matches, by the topics of topics.stet. brief.stet, privacy.stet, proposal_proofs.stet and repeat_proofs.stet are only for proofs.
 - site/src/ is the page, with a file for each screen. It uses Stet's look, data tables, sortable list, dialogs, menus and toasts. Ministers are chosen with a plain select and checkboxes, and not the combobox, since there are only a few.
 - A clerk can make another clerk, as for a handover. Each sees every question, and can demote or remove the other.
 

@@ -1,5 +1,5 @@
 // What the brief's words mean, in terms of the saved rows alone. Only proofs read this. It uses no
-// index and none of the app's functions but `plain`, so that a slip can't change a rule as well.
+// index and none of the app's functions but `known_plain`, so that a slip can't change a rule too.
 import time
 import server/private_rows { Private }
 import ./model { AnswerText, Entry, Hold, Place, Plan, Question, QuestionId, Wording }
