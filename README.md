@@ -16,58 +16,82 @@ Open http://127.0.0.1:8081, sign in as that clerk, add the ministers and invite 
     stet accept                       # after a change to the saved types
 
 ## What's proved
-src/brief.stet says what "waiting", "turn", "eligible", "sent", "match" and "fair" mean, from the saved rows alone. The proofs take Stet's store and sign-in on trust, and say nothing of a call that panics.
+A rule about what's saved holds for every action, even one that's added later, unless it names one, such as Publish. Most of them are in `State.rules` in src/state.stet, and those are also checked as each change is saved. src/brief.stet says exactly what words such as "waiting" and "fair" mean.
 
-**Every paper that's saved is fair,** whichever mutation saves it:
-- It has only eligible questions, each once, and leaves no place empty while one waits. So a question that was answered, withdrawn or sent is never listed again, and one that's asked for in writing isn't listed and sets no wait.
+The proofs share these gaps:
+- **They cover the server, and not the page.** That the page shows what it's sent, and that a button sends back what was on the screen, are only tested.
+- They take Stet's store and sign-in on trust. That the list of people follows their accounts, and so who counts as a serving member, is only tested.
+- They say nothing of a call that panics or runs out of memory.
+- They mostly say what can't happen. That a valid action goes through is proved of submitting, releasing and sending a question, and is only tested of the rest.
+- Some need the saved data to be in order already. That's proved of a new server and kept by every change. Of an earlier release's data, a start checks only that the earlier papers are closed. The rules about withdrawn marks, W numbers and true matches take the rest on trust.
+
+**Every paper that's published is fair.** A question is *eligible* if it's waiting, isn't held or asked for in writing, its minister attends and its member still serves.
+- A paper has only eligible questions, each once, and leaves no place empty while one waits. So a question that's answered, withdrawn or sent isn't listed again.
 - No member is two places ahead of one who has an eligible question left, so nobody gets a second while another has none.
-- Each place goes to the member with fewest places so far, then fewest turns, then the longest wait, then the lowest id, and to their highest-ranked eligible question.
+- Each place goes to the member with fewest places so far, then fewest turns, then the oldest eligible question, then the lowest id. That ids are in the order of invitation is only tested.
+- It goes to their highest-ranked eligible question. That moving a question gives the ranks that its member meant is only tested.
 - Each entry prints its own question's words, member and minister, and the heading names just the ministers who attend.
+- Publish saves just the list that the clerk saw, with that sitting's places and ministers, or nothing.
 
-`publish` saves just the list that the clerk saw, with that sitting's places and ministers, or nothing. That a sitting can be published when it should be, that ids are in the order of invitation, and that the list of people follows their accounts, are only tested.
+**A question that wasn't reached costs no turn, and comes back.**
+- A turn is an answer in the chamber, and is only charged to the member who asked.
+- A question that was withdrawn before its sitting's day costs no turn. That a withdrawal is dated rightly is only tested. One that's withdrawn on the day or later can still be recorded as answered, and then costs a turn.
+- Closing a sitting changes nobody's turns and no question. It puts every question that isn't answered, withdrawn or sent back in the pool.
 
-**A question that wasn't reached costs no turn, and comes back.** A member's turns are the number of answers in the chamber that are charged to them, and an answer is only charged to the member who asked, and never for a question that was withdrawn before its sitting's day. Closing a sitting changes nobody's turns and no question, and puts every question that isn't answered, withdrawn or sent back in the pool.
+**A question belongs to its member.**
+- Only they can submit, reword, rank or withdraw it, ask for it in writing or take that back. Nobody can delete it.
+- Its wait never moves, and its rank only changes while it's in the pool.
+- It can't be reworded once it has been published or sent, withdrawn while it has an answer, or revived once it's withdrawn.
+- A published question is recorded as withdrawn on its last paper just when its member withdraws it, and for good. The page doesn't show that if the question was answered anyway.
+- A member can't go past their limit of unpublished questions, and isn't refused for want of room below it. A withdrawn one counts until it's a year old. That the limit is 300 is only tested.
+- It's put to a minister who's on the list, and no minister is ever removed. That its member is never removed isn't proved, but is checked on every change.
 
-**For every mutation** (`State.rules` in src/state.stet, which are also checked as each change is saved):
-- A published paper's list, wording and names never change. The server sends each entry under its published number, with its own answer, withdrawal, and mark of a correction or a removal. It calls one not reached just if it has no answer, and either it has been sent, or its paper is closed and any withdrawal is recorded as coming after the sitting ended. That a withdrawal's time is recorded rightly, and that the page shows all this, are only tested.
-- Only its member can submit, reword, rank or withdraw a question, ask for it in writing or take that back, and nobody can delete one.
-- No question is added that takes its member past 300 that have been neither on a paper nor sent, and `submit` refuses none below that for want of room. The claims share that number with the code, so that it's 300 is only tested.
-- A question is put to a minister who's on the list, and no minister is ever removed. That nobody who has asked a question is removed isn't proved, but is checked on every change.
-- A question's wait never moves, and its rank only changes while it's in the pool. It's never reworded once it has been published or sent, withdrawn once it's answered, or revived once it's withdrawn.
-- A published question is marked as withdrawn on its last paper just if it is. Only its member makes that mark, and nobody removes it. A withdrawal that's accepted has withdrawn the question.
+**Only a clerk ends a hold.**
+- Only a clerk holds a question, changes the reason or ends the hold. If its member rewords it, it stays held, and is marked as reworded until a clerk rules again.
+- Release ends a hold just if the wording and the reason are those that the clerk saw. It's the only action that ends one today, and this wouldn't cover a new one.
+- Hold is refused if the question's hold has changed since the clerk looked. That it's also refused if the wording has changed is only tested.
+- The reworded questions that are found for a proposal are just those that would be eligible if released.
+
+**A published paper never changes, and nor does an answer on the record without a mark.**
 - Only a clerk changes the ministers or the sittings, publishes or closes a paper, or records an answer.
-- Only a clerk holds a question, changes the reason or ends the hold. A hold is saved as reworded just when its question is, and stays so until a clerk rules again.
-- A paper is closed before the next is published, and answers are only added or removed while their paper is open.
-- An answer goes on the record when its paper is closed with it, and stays there. From then on its words never change without a mark of a correction, and it's never removed without a note. One or the other is there for good, and an answer that isn't on the record gets neither. That the mark has the day of the change is proved of recording, correcting and removing an answer. For any other mutation it's checked on every change, to within a day or so.
+- A paper's list, numbers, wording and names never change. When a paper is read, each entry has its own answer and marks.
+- An entry is "Not reached" just if it has no answer, and either it was still on the paper when the sitting ended or it has been sent for a written answer.
+- A paper is closed before the next is published. Answers are only added or removed while their paper is open.
+- An answer goes on the record when its paper is closed with it. From then on, changing or removing it leaves a mark, for good. An answer that isn't on the record gets no mark.
+- Recording, correcting and removing an answer give any mark that day's date. For any new action the date isn't proved, but is checked on every change, to within a day or so. The same goes for written answers.
 
-**For written questions,** also for every mutation:
-- A request is only made with a new question or in the pool, and is never taken back once it's sent.
-- Only a clerk sends a question, and only a request that's in the pool, isn't held, and whose member serves and office isn't retired.
-- W numbers run from 1 with no gaps, and no question has two. A sent question has its own words, member and minister, is due 14 days after the day it's sent, and none of that ever changes.
-- A sent question is never put on another paper or given an answer in the chamber. No change that sends a question or touches a written answer changes anyone's turns.
-- Only a clerk records, corrects or removes a written answer. It's never dated before its question was sent, and it names whoever held the office when it was recorded.
-- Its words and its day never change without a mark of a correction, and it's never removed without a note. One or the other is there for good, and a first answer has neither.
-- A sent question is marked as withdrawn just when its member withdraws it, and for good. It can't be withdrawn while it has an answer, or answered once it's withdrawn.
+**Written questions keep their numbers, and cost no turn.**
+- A request is only made with a new question or in the pool, and can't be taken back once it's sent.
+- Only a clerk sends a question, and only a request that's in the pool, isn't held, and whose member serves and office isn't retired. Send takes any such request that's still as the clerk saw it, and dates it today.
+- W numbers run from 1 with no gaps, and no question has two.
+- A sent question has its own words, member and minister, and is due 14 days after the day it's sent. None of that ever changes.
+- It's never put on another paper or answered in the chamber. Sending it and answering it change nobody's turns.
+- Only a clerk records, corrects or removes its answer. Recording saves what they gave, and removing removes only what they saw.
+- The answer names whoever held the office when it was recorded. It's never dated before the question was sent, and can't be recorded or corrected with a day after today.
+- Changing the answer's words or its day, or removing it, leaves a mark, for good. A first answer has none.
+- A sent question is marked as withdrawn just when its member withdraws it, and for good. It's never both withdrawn and answered.
+- It's shown with its own words, dates, answer and marks, and is overdue just if its due date has passed and it's neither answered nor withdrawn.
 
-`send` succeeds just if the question may be sent and is as the clerk saw it, and dates it today. Recording an answer saves what the clerk gave, and removing one removes only what they saw. Neither recording nor correcting takes a day after today, and all three date any mark today. For any other mutation a mark's day is checked on every change, to within a day or so. The function that shows a written question gives its own words, dates, answer and marks. It calls one overdue just if its due date has passed and it's neither answered nor withdrawn. The days late, the day of a withdrawal, the links to and from a paper, the list of requests, the list of written questions with its filters and counts, and a member's view of their own are only tested.
+The days late, the day of a withdrawal, the links to and from a paper, the list of requests, the list of written questions with its filters and counts, and a member's view of their own are only tested.
 
-Three of these proofs rest on the rows being in order to begin with, which is proved of a new server and kept by every mutation. That questions come back needs the earlier papers to be closed, and a start checks that of another release's rows. The proofs about withdrawn marks need the older marks to match their questions, and the one about W numbers needs the older numbers to be in order. A start checks neither.
+**What's shown as "Also asked" is a match.**
+- Each match is another question to the same office, with the same subject or text, and isn't withdrawn unless it was answered or is held. It has its own subject, member and link. A mark lists from one to three.
+- A waiting question that matches a held one is always in the clerk's pool, and is marked wherever it's listed for them. That the mark lists the held one, and calls it held, is only tested.
+- **That compares only the held question's present words and office.** If its member changes those and submits the first ones afresh, there's no mark. Nor is there if the subject and the text each differ by any punctuation or an invisible character (REVIEWS.md).
+- The compiler checks that only the pool, a proposal, the requests and My questions use the code that finds matches, and reading those changes nothing.
 
-**A release ends just the hold that the clerk saw.** `release` ends it if the wording and the reason that it's sent still stand. Otherwise it changes nothing, and is refused if the question is held. That the page sends what it showed is only tested, and nothing stops another mutation of the clerk's from ending a hold, though none does. Likewise, `hold` only succeeds if the question's hold, or its having none, is what the clerk saw. The reworded questions that are found for a proposal are just those that would be eligible if released. That the pool, the proposal and a member's desk show them is only tested.
+That "the same" ignores just capitals and extra spaces is only tested. So are that every other match is found, where each stands, their order and the count of the rest. That the papers' index gives only what's in it is checked on every call.
 
-**"Also asked" is true, and is only advice.**
-- Each match that the server sends for the pool, a proposal, the requests or a member's waiting questions really is one. It's another question to the same office, with the same subject or text, and isn't withdrawn unless it was answered or is held. It has its own subject, member and link, and is only called held if it is. A mark lists from one to three.
-- A waiting copy of a held question is always in the clerk's pool, and is marked there and wherever else it's listed for them.
-- Only the queries for those four screens look for matches, and a query can change nothing. The compiler checks that.
+**Members and visitors can't see anyone else's unpublished questions** (src/privacy.stet).
+- What they get from the papers, the written questions, the archive, the turns, the sittings and My questions, with its matches, doesn't depend on anyone else's questions, requests or holds, apart from what has been published. That includes refusals.
+- Nor does the reply to submitting, rewording, ranking or withdrawing a question, or to asking in writing or taking that back.
+- Doing any of those to an unpublished question changes nothing that another member or a visitor can read. Nor does asking in writing for a carried question, or holding or releasing one.
+- The compiler checks that a call can only look inside a question through one function, which lets in just its member and a clerk.
 
-The first of those rests on each paper and written question having its question's own words, office and withdrawal, and on no two offices sharing a name. That's proved of a new server and kept by every mutation, but a start doesn't check it of another release's rows. That a walk of the papers' index finds only what's in it is checked on every call. The claims share `topics.plain` with the code, so that it ignores just capitals and extra spaces is only tested. So are that every other match is found, where each stands, their order, the count of the rest and that the page shows them.
-
-**Privacy** (src/privacy.stet). No reply or refusal that a visitor or a member gets from the papers, the written questions, the archive, the turns, the sittings, `account.me` or their own desk and its matches depends on anyone else's questions, requests or holds, apart from what has been published. The same goes for submitting, rewording, ranking, withdrawing, and asking in writing or taking that back. Doing any of those to an unpublished question, asking in writing for a carried one, or holding or releasing one, changes nothing that another member or a visitor can read. The compiler also checks that an export can only look inside a question through `access.open`, which is proved to let in just its member and the clerk.
-
-That proof covers only the exports that the file lists. The others, which are for accounts or for the clerk, and any that's added later, are left to src/access.tests. That an open page is sent nothing when someone else's question changes is only tested. How long a reply takes isn't covered, and nor is what a paper's order implies (NOTES.md, under Privacy).
+Apart from that last check, the privacy proofs cover only the calls that src/privacy.stet lists. The rest, which are for accounts or for the clerk, and any that's added later, are left to src/access.tests. That an open page is sent nothing when someone else's question changes is only tested. How long a reply takes isn't covered, and nor is what a paper's order implies (NOTES.md, under Privacy).
 
 ## What's only tested
-Everything else, including dates, the ranks that a move gives, the figures on the page of turns and the clerk's reasons, stale screens, lost replies, crashes, search and all of the page. Apart from submitting, releasing or sending a question, that a valid change is accepted is only tested too.
+Everything else, including dates, the figures on the page of turns and the clerk's reasons, stale screens, lost replies, crashes, search and all of the page.
 - src/rules.tests breaks each rule on purpose, and tries every short list on a few small pools, to see that only the fair one is taken.
 - src/session.tests compares runs of ten sittings, with and without written questions, with a clerk's working by hand.
 - src/corrections.tests does the same for the marks, over drawn runs of answers, closings and reopenings.
