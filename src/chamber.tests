@@ -146,3 +146,8 @@ pub fn replace_hal(clerk: TestClient) {
   hal = Post { office: "Minister for Health", holder: "Hal" }
   _ = clerk.send(Server.ministers.update(health, Edit.of(hal, Post { ..hal, holder: "Hope" })))
 }
+
+pub fn rename(clerk: TestClient, id: Int, new: Post) {
+  saved = copy clerk.send(Server.ministers.list())[id - 1].post
+  _ = clerk.send(Server.ministers.update(id, Edit.of(saved, new)))
+}

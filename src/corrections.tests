@@ -7,10 +7,11 @@ import server/scenarios { TestClient, anonymous, kill, start, wait }
 import ./account { joined }
 import ./archive
 import ./chamber {
-  ask, close_paper, march, open_chamber, publish, published, set_up, turns_of, withdraw,
+  ask, close_paper, health, march, open_chamber, publish, published, rename, set_up, turns_of,
+  wait_until_march, withdraw,
 }
 import ./main { play }
-import ./model { AnswerText, Place }
+import ./model { AnswerText, Place, Post }
 import ./papers { ShownEntry }
 import ./proceedings
 
@@ -195,6 +196,37 @@ test "the clerk is told which changes the paper will mark, and then sees the mar
 
     expect office.texts(css("#q1 .removal")) == ["An answer was removed on Mar 3, 2027"]
     expect office.count(css("#q2 .removal")) == 0
+  })
+}
+
+test "an answer is credited to whoever holds the office when it's recorded" with test_tabs {
+  play(() => {
+    (clerk, ann) = (open_chamber(), joined("ann"))
+    ask(ann, "Beds")
+    publish(clerk, set_up(clerk, day: 5, attending: [health]))
+    wait_until_march(2)
+    rename(clerk, health, Post { office: "Health and Care", holder: "Hope" })
+    wait_until_march(5)
+    record_answer(clerk, first, "Ten")
+    close_paper(clerk, 1)
+    for address in ["/papers/1", "/papers?search=beds", "/papers?search=hope"] {
+      expect answers_at(address) == ["Hope answered", "Ten"]
+    }
+
+    expect open_tab("/papers/1").texts(css(".attending li > *, .question > .byline"))
+      == ["Hal", "Minister for Health", "ann to the Minister for Health"]
+
+    wait_until_march(6)
+    rename(clerk, health, Post { office: "Health and Care", holder: "Hugo" })
+    correct(clerk, first, "Six")
+    expect answers_at("/") == ["Hope answered (corrected on Mar 6, 2027)", "Six"]
+
+    wait_until_march(7)
+    reopen_paper(clerk)
+    remove(clerk, first)
+    record_answer(clerk, first, "Six")
+    expect answers_at("/") == ["Hugo answered (corrected on Mar 7, 2027)", "Six"]
+    expect turns_of(ann) == 1
   })
 }
 

@@ -5,7 +5,7 @@ import ./account { joined }
 import ./chamber {
   answer, answer_in_writing, ask_in_writing, close_paper, replace_hal, send_request, set_in_writing,
   wait_until_march, ask, health, holdable, open_chamber, own, published, publish, set_up, transport,
-  withdraw, wording,
+  rename, withdraw, wording,
 }
 import ./main { play }
 import ./model { Post, QuestionText, Subject, Wording }
@@ -132,11 +132,6 @@ test "an answered question is a match whatever its office is now called, until t
     reword(ben, "Hospital beds", wording("Beds", to: transport))
     expect marks(tab).is_empty()
   })
-}
-
-fn rename(clerk: TestClient, id: Int, new: Post) {
-  saved = copy clerk.send(Server.ministers.list())[id - 1].post
-  _ = clerk.send(Server.ministers.update(id, Edit.of(saved, new)))
 }
 
 test "a carried question is one match, which links to its latest place and then to its W number" {
