@@ -94,6 +94,10 @@ pub data Answer {
   text: AnswerText,
   corrected_on: time.Date? = none,   // the day of the latest change since it went on the record
   predates_reopening: Bool = false,  // Its paper was closed with it, and has since been reopened.
+
+  // Who held the office when it was recorded. An earlier release didn't save that, and its answers
+  // go by the name that's printed with the question.
+  holder: Name? = none,
 }
 
 // An answer that was on the record has been removed, and no other has been recorded in its place.

@@ -234,6 +234,16 @@ pub fn turns_go_to_askers(before: State, after: State) -> Bool {
   })
 }
 
+pub fn answers_name_their_holder(before: State, after: State) -> Bool {
+  after.answers.all_changes(before.answers, (place, old_answer, new_answer) => {
+    holder = (new_answer else return true).holder
+    if old_answer is some(was) { return holder == was.holder }
+    id = record.entry_at(before, place)?.question_id else return false
+    minister_id = inside(before.questions.get(id))?.wording.minister_id else return false
+    holder is some(name) and before.ministers.get(minister_id)?.post.holder == name
+  })
+}
+
 pub fn early_withdrawals_cost_no_turn(before: State, after: State) -> Bool {
   after.answers.all_changes(before.answers, (place, old_answer, _) => {
     withdrawal = after.withdrawals.get(place) else return true

@@ -4,8 +4,8 @@ import time
 import server/private_rows { Private }
 import server/saved_state
 import ./model {
-  Answer, AnswerText, Closing, Entry, Hold, Minister, Paper, Person, Places, Plan, Post, Printed,
-  Profile, Question, QuestionId, Reason, Removal, Sitting, Withdrawal, Wording, Written,
+  Answer, AnswerText, Closing, Entry, Hold, Minister, Name, Paper, Person, Places, Plan, Post,
+  Printed, Profile, Question, QuestionId, Reason, Removal, Sitting, Withdrawal, Wording, Written,
   WrittenAnswer, WrittenWithdrawal,
 }
 
@@ -55,7 +55,7 @@ fn with_paper() -> State {
 
 fn with_closed_paper() -> State {
   var db = with_paper()
-  db.answers.insert((1, 1), Answer { member_id: "ann", text: "Yes." })
+  db.answers.insert((1, 1), Answer { member_id: "ann", text: "Yes.", holder: "Tom" })
   db.closings.insert(1, Closing { on: plan(2).date })
   db
 }
@@ -440,7 +440,7 @@ test "a paper is closed before the next is published" {
     == "a paper is closed before the next is published"
 }
 
-const yes = Answer { member_id: "ann", text: "Yes." }
+const yes = Answer { member_id: "ann", text: "Yes.", holder: "Tom" }
 
 fn reopen(edit db: State) {
   db.closings.remove(1)
@@ -458,7 +458,7 @@ test "only the clerk closes or reopens a paper, and only the latest" {
 
 test "only the clerk adds or removes an answer, while its paper is open" {
   rule = "only the clerk adds or removes an answer, while its paper is open"
-  (anns, bos) = (corrected(0), Answer { member_id: "bo", text: "No." })
+  (anns, bos) = (corrected(0), Answer { member_id: "bo", text: "No.", holder: "Tom" })
   expect broken_rule(with_paper(), "clerk", db => db.answers.put((1, 2), bos)) is none
   expect broken_rule(with_paper(), "bo", db => db.answers.put((1, 2), bos)) == rule
   expect broken_rule(with_closed_paper(), "clerk", db => db.answers.put((1, 1), anns)) is none
@@ -467,13 +467,13 @@ test "only the clerk adds or removes an answer, while its paper is open" {
 }
 
 test "a turn is only charged to the member whose question was answered" {
-  answer = Answer { member_id: "bo", text: "No." }
+  answer = Answer { member_id: "bo", text: "No.", holder: "Tom" }
   expect broken_rule(with_paper(), "clerk", db => db.answers.put((1, each(1, 3)), answer))
     == "a turn is only charged to the member whose question was answered"
 }
 
 test "a question that was withdrawn before its sitting's day costs no turn" {
-  (answer, days_later) = (Answer { member_id: "bo", text: "No." }, each(-1, 0, 1))
+  (answer, days_later) = (Answer { member_id: "bo", text: "No.", holder: "Tom" }, each(-1, 0, 1))
   var db = with_paper()
   withdraw_bos(edit db, [])
   db.withdrawals.put((1, 2), Withdrawal { on: plan(2).date.plus_days(days_later) else never })
@@ -518,6 +518,25 @@ fn rule_against(before: State, after: State) -> Text? {
     if after.removals.get((1, 1)) is some(removal) { db.removals.put((1, 1), removal) }
     if after.closings.get(1) is some(closing) { db.closings.put(1, closing) }
   })
+}
+
+test "an answer is credited to whoever held the office when it was recorded" {
+  rule = "an answer is credited to whoever held the office when it was recorded"
+  holder: Name? = each(some("Tom"), some("Sam"), none)
+  credited = Answer { ..yes, holder }
+
+  // The paper still prints Tom.
+  var db = with_paper()
+  db.ministers.put(1, Minister { post: Post { ..minister.post, holder: "Sam" } })
+  expect broken_rule(db, "clerk", after => after.answers.put((1, 1), credited))
+    == if holder == "Sam" { none } else { rule }
+
+  // Whatever name it has, or if it has none, a correction keeps that.
+  db.answers.put((1, 1), credited)
+  new_holder: Name? = each(some("Tom"), some("Sam"), none)
+  correction = Answer { ..yes, text: "No.", holder: new_holder }
+  expect broken_rule(db, "clerk", after => after.answers.put((1, 1), correction))
+    == if new_holder == holder { none } else { rule }
 }
 
 test "an answer goes on the record as its paper is closed, and stays there" {

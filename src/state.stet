@@ -242,6 +242,12 @@ pub State is saved_state.Stored {
     )
     proved require kept_unasked
 
+    kept_speakers = tx.keeps_rule(
+      "an answer is credited to whoever held the office when it was recorded",
+      rules.answers_name_their_holder(before, after),
+    )
+    proved require kept_speakers
+
     kept_record = tx.keeps_rule(
       "an answer goes on the record as its paper is closed, and stays there",
       rules.answers_stay_on_record(before, after),
