@@ -58,6 +58,7 @@ first words afresh, gets no mark unless the two still share a subject or a text.
 - Once the next paper is published, which questions were answered on the one before is settled.
 - An answer on the record is never changed or removed without its paper saying so, for good. An
   answer is *on the record* once its paper has been closed with that answer on it, reopened or not.
+- The name on an answer only changes if the answer is removed and another is recorded.
 
 ### Written questions
 - Only the clerk sends a question or records its written answer. They send exactly what they were
@@ -95,6 +96,9 @@ first words afresh, gets no mark unless the two still share a subject or a text.
 - One paper is open at a time. The clerk closes it before publishing the next, so that turns are up
   to date and unreached questions can be carried forward.
 - Answers are recorded from the day of the sitting. Closing a sitting before its day calls it off.
+- An answer, spoken or written, is credited to whoever holds the office when it's recorded, and a
+  search for that name finds it. A correction keeps the name, and an answer that's recorded after a
+  removal is credited afresh. One that an earlier release saved with no name has the paper's.
 - The clerk can reopen the latest paper. An answer can be corrected at any time, and removed while
   its paper is open. One that isn't on the record yet, even on a reopened paper, gets no mark.
 - Changing the words of an answer on the record shows "corrected on" that day, at once. Saving the
@@ -146,8 +150,6 @@ first words afresh, gets no mark unless the two still share a subject or a text.
   if the paper is reopened or the question is withdrawn.
 - An answer has up to 5,000 characters. It was received today, unless the clerk gives an earlier day,
   back to the day that it was sent. If that's after the due date, it shows how many days late it was.
-- An answer is credited to whoever holds the office when it's recorded. A correction keeps that name,
-  and an answer that's recorded after a removal is credited afresh.
 - Correcting its words or its day, removing it and recording another leave the same marks as on a
   paper. After a removal the question is awaited again, with its original due date.
 - A member can withdraw a sent question while it has no answer. It stays public, and is marked as

@@ -4,6 +4,8 @@ A small legislature's question list. Members submit questions to ministers and r
 
 The clerk can hold a question back, and it stays held even if it's reworded. A waiting question that has the same office as another, and the same subject or text, is marked "Also asked" for the clerk. Its member sees that too, if the other is their own or has been published. That's only advice, so a copy of a held question is marked but isn't held, and **one that's put in other words isn't marked at all.** The clerk still has to read each list before publishing it.
 
+An answer is credited to whoever holds the office when it's recorded, and not on the day of the sitting. So **record a sitting's answers before entering a later change of holder.**
+
 ## Starting it
 
     ADMIN_EMAIL=clerk@example.com ADMIN_PASSWORD=a-long-password stet run --watch
@@ -57,6 +59,7 @@ The proofs share these gaps:
 - A paper's list, numbers, wording and names never change. When a paper is read, each entry has its own answer and marks.
 - An entry is "Not reached" just if it has no answer, and either it was still on the paper when the sitting ended or it has been sent for a written answer.
 - A paper is closed before the next is published. Answers are only added or removed while their paper is open.
+- An answer names whoever held the office when it was recorded, and keeps that name until it's removed. One that an earlier release saved with no name is read with the name that its paper printed.
 - An answer goes on the record when its paper is closed with it. From then on, changing or removing it leaves a mark, for good. An answer that isn't on the record gets no mark.
 - Recording, correcting and removing an answer give any mark that day's date. For any new action the date isn't proved, but is checked on every change, to within a day or so. The same goes for written answers.
 
@@ -98,6 +101,7 @@ Everything else, including dates, the figures on the page of turns and the clerk
 - src/repeats_by_hand.tests does the same for "Also asked", as the clerk and each member see it.
 - src/races.tests plays each race with its calls arriving in every order. It also simulates them arriving at once, which tries only a sample of the server's task orders.
 - src/access.tests plays scenes with and without a secret question, ranking, rewording, request, withdrawal or hold, and compares what every route sends an outsider.
+- test/old_data.py starts the built server on a small data folder that an earlier release wrote.
 - test/years.py puts 100 papers through the built server, and then has ten members submit all that it will take, and reword it all once it's held.
 - test/written.py sends 5,000 of the longest written questions through it, several at a time, and gives each the longest answer. The page of them then takes under 10 ms, and a search, which reads every word, about 0.6 s.
 - test/repeats.py gives it 400 papers, 5,000 written questions and 3,000 waiting ones, all of the longest and all matching, and slow/repeats.sh fills all 60 places on each paper too. The pool then takes about 1 s, a proposal or the requests 0.6 s, and a member's questions 0.2 s. With as many published, but 300 waiting and a match or so for each, none takes much over 0.1 s.

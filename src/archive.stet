@@ -74,9 +74,8 @@ fn hits(db: State, words: [Text]) -> List<Hit> {
     }
 
     for (place, entry) in record.placed(row.key(), paper) {
-      if has_words(entry.printed, db.answers.get(place.key())?.text else "", words) {
-        all.push(:on_paper(place))
-      }
+      answer = db.answers.read(place.key(), it => "{it.text} {it.holder else ""}") else ""
+      if has_words(entry.printed, answer, words) { all.push(:on_paper(place)) }
     }
   }
 

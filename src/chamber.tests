@@ -1,5 +1,6 @@
 // What the scenes share: a legislature to play in, and short ways to act in it.
 import calls { Edit, Seen }
+import test_tabs { css, open_tab }
 import time
 import server/scenarios { TestClient, anonymous, wait }
 import ./account { signed_in }
@@ -150,4 +151,12 @@ pub fn replace_hal(clerk: TestClient) {
 pub fn rename(clerk: TestClient, id: Int, new: Post) {
   saved = copy clerk.send(Server.ministers.list())[id - 1].post
   _ = clerk.send(Server.ministers.update(id, Edit.of(saved, new)))
+}
+
+// This closes its tab, which would otherwise go on listening for changes through a long wait.
+pub fn visitor_reads(address: Str, selector: Str) -> List<Text> {
+  tab = open_tab(address, browser: "visitor")
+  texts = tab.texts(css(selector))
+  tab.close()
+  texts
 }

@@ -1,14 +1,14 @@
 // What a paper says once an answer that's on the record has been changed or removed.
 import calls { Edit, Seen }
 import random
-import test_tabs { css, open_tab }
+import test_tabs { css }
 import time
 import server/scenarios { TestClient, anonymous, kill, start, wait }
 import ./account { joined }
 import ./archive
 import ./chamber {
   ask, close_paper, health, march, open_chamber, publish, published, rename, set_up, turns_of,
-  wait_until_march, withdraw,
+  visitor_reads, wait_until_march, withdraw,
 }
 import ./main { play }
 import ./model { AnswerText, Place, Post }
@@ -52,14 +52,11 @@ fn remove(clerk: TestClient, place: Place) {
 fn reopen_paper(clerk: TestClient) { clerk.send(Server.proceedings.reopen(1)) }
 
 // The answers that a visitor reads at that address, each under its byline.
-fn answers_at(address: Str) -> List<Text> {
-  open_tab(address, browser: "visitor").texts(css(".answer p"))
-}
+fn answers_at(address: Str) -> List<Text> { visitor_reads(address, ".answer p") }
 
 // What a visitor is told there about a question that has no answer.
 fn result_at(address: Str, number: Int) -> List<Text> {
-  open_tab(address, browser: "visitor")
-    .texts(css(".entries > li:nth-child({number}) :is(.result > span, .removal)"))
+  visitor_reads(address, ".entries > li:nth-child({number}) :is(.result > span, .removal)")
 }
 
 test "an answer that's corrected on a reopened paper is marked at once, wherever it's shown"
@@ -213,7 +210,7 @@ test "an answer is credited to whoever holds the office when it's recorded" with
       expect answers_at(address) == ["Hope answered", "Ten"]
     }
 
-    expect open_tab("/papers/1").texts(css(".attending li > *, .question > .byline"))
+    expect visitor_reads("/papers/1", ".attending li > *, .question > .byline")
       == ["Hal", "Minister for Health", "ann to the Minister for Health"]
 
     wait_until_march(6)

@@ -2,11 +2,11 @@
 import time
 import server/backend { User }
 import ./brief
-import ./model { AnswerText, Entry, Place, Post, Printed, QuestionId }
+import ./model { AnswerText, Entry, Name, Place, Post, Printed, QuestionId }
 import ./record { Outcome, Stage }
 import ./state { State }
 
-pub data ShownAnswer { text: AnswerText, corrected_on: time.Date? }
+pub data ShownAnswer { text: AnswerText, holder: Name, corrected_on: time.Date? }
 
 pub data ShownEntry {
   key place: Place,
@@ -71,8 +71,11 @@ pub fn shown_entry(db: State, place: Place, entry: Entry) -> ShownEntry {
     place,
     printed: entry.printed,
     outcome: record.outcome(db, place, entry.question_id),
-    answer: db.answers.get(place.key())
-      .map(it => ShownAnswer { text: it.text, corrected_on: it.corrected_on }),
+    answer: db.answers.get(place.key()).map(it => ShownAnswer {
+      text: it.text,
+      holder: it.holder else entry.printed.minister.holder,
+      corrected_on: it.corrected_on,
+    }),
     answer_removed_on: db.removals.get(place.key())?.on,
     withdrawn_on: db.withdrawals.get(place.key())?.on,
     carried_from: places.last_where(other => other.paper < place.paper),
@@ -84,6 +87,8 @@ pub fn shown_entry(db: State, place: Place, entry: Entry) -> ShownEntry {
 spec fn shows_what_happened(db: State, shown: ShownEntry, id: QuestionId) -> Bool {
   place = (shown.place.paper, shown.place.number)
   shown.answer?.text == db.answers.row(place)?.text
+    and shown.answer?.holder
+      == db.answers.row(place).map(it => it.holder else shown.printed.minister.holder)
     and shown.answer?.corrected_on == db.answers.row(place)?.corrected_on
     and shown.answer_removed_on == db.removals.row(place)?.on
     and shown.withdrawn_on == db.withdrawals.row(place)?.on

@@ -2,7 +2,9 @@
 import calls { Edit, Seen }
 import time
 import server/backend { Now, ServerZone, Staff }
+import ./access
 import ./brief
+import ./ministers
 import ./model { Answer, AnswerText, Closing, Place, Question, QuestionId, Removal }
 import ./papers { ShownPaper }
 import ./record
@@ -31,7 +33,7 @@ export query minutes(_clerk: Staff, db: State, now: Now, zone: ServerZone, numbe
 
 // This is what costs a member a turn.
 export mutation add_answer(
-  _clerk: Staff,
+  clerk: Staff,
   edit db: State,
   now: Now,
   zone: ServerZone,
@@ -48,7 +50,9 @@ export mutation add_answer(
   entry = record.entry_at(db, place.key()) else fail calls.not_found("There's no such question.")
   today = sittings.today(now, zone)
   if answer_refusal(db, place, today) is some(reason) { fail calls.invalid(reason) }
-  save_answer(edit db, place, Answer { member_id: entry.question_id.0, text }, today)
+  minister_id = access.any_question(db, clerk, entry.question_id).wording.minister_id
+  holder = ministers.find(db, minister_id).post.holder
+  save_answer(edit db, place, Answer { member_id: entry.question_id.0, text, holder }, today)
 }
 
 // The day that a change to this place's answer has to be marked with, if it has to be marked.

@@ -24,7 +24,7 @@ view Result(entry: ShownEntry) {
   if entry.answer is some(answer) {
     <div class="answer">
       <p class="byline">
-        <b>{entry.printed.minister.holder}</b>
+        <b>{answer.holder}</b>
         " answered"
         if answer.corrected_on is some(day) { " (corrected on {locale.date(day)})" }
       </p>
