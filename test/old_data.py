@@ -23,3 +23,6 @@ with running_server():
     change = {"was": "Yes.", "now": "No."}
     clerk.call("proceedings/correct_answer", place={"paper": 1, "number": 1}, change=change)
     assert (entry(1)["answer"]["holder"], entry(1)["answer"]["text"]) == ("Hal", "No.")
+
+    # That release showed this as withdrawn from the sitting.
+    assert (entry(3)["outcome"], entry(3)["withdrawn_on"]) == ("not_reached", "2027-01-09")
