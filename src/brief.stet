@@ -57,12 +57,14 @@ pub spec fn is_waiting(db: State, id: QuestionId, question: Question) -> Bool {
 }
 
 // Whether a question was still on its paper when the sitting ended, or was called off. Only then
-// can it have gone unreached. A paper can be closed, reopened and closed again, so any withdrawal
-// has to have been made while it was closed, and no sooner than the day on which it finally ended.
+// can it have gone unreached. A sitting is over once its day is. Before then, a paper can be
+// closed, reopened and closed again, so a withdrawal has to have been made while it was closed, and
+// no sooner than the day on which it finally ended.
 pub spec fn stood_to_the_end(db: State, place: Place) -> Bool {
   paper = db.papers.row(place.paper) else return false
   closing = db.closings.row(place.paper) else return false
   withdrawal = db.withdrawals.row((place.paper, place.number)) else return true
+  if withdrawal.on > paper.plan.date { return true }
   withdrawal.after_closing and not (withdrawal.on < paper.plan.date and withdrawal.on < closing.on)
 }
 

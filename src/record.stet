@@ -87,6 +87,13 @@ pub fn outcome(db: State, place: Place, id: QuestionId) -> Outcome {
       == (not is_answered and (brief.was_sent(db, id) or brief.stood_to_the_end(db, place)))
   }
 
+  // No closed paper says that a member backed out of a sitting whose day had already passed.
+  claim if result is :withdrawn
+      and db.closings.row(place.paper) is not none
+      and db.papers.row(place.paper) is some(listing) {
+    db.withdrawals.row(key) is some(mark) and mark.on <= listing.plan.date
+  }
+
   if db.answers.has(place.key()) { return :answered }
   if written_number(db, id) is not none { return :not_reached }
   is_closed = db.closings.has(place.paper)

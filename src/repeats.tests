@@ -12,7 +12,6 @@ import ./model { Post, QuestionText, Subject, Wording }
 import ./questions
 import ./pool
 import ./proposals
-import ./ministers
 import ./proceedings
 
 with scenarios, test_tabs
