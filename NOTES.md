@@ -126,6 +126,8 @@ first words afresh, gets no mark unless the two still share a subject or a text.
 - A member can withdraw a question until its answer is recorded. Nobody else gets its place. If it's
   withdrawn on or after the sitting's day the clerk can still record that it was answered, so that
   nobody saves a turn by withdrawing a question that they've asked.
+- On a closed paper, an unanswered question that was withdrawn after the sitting's day is "Not
+  reached" and "Withdrawn later", and counts so under Turns. While the paper is open it's "Withdrawn".
 - A withdrawal costs no turn, however often a member takes a place and gives it up. If the question
   was published, its text stays public and is marked as withdrawn.
 - Someone who has left can't sign in. Their turns and questions are kept, in case they return.

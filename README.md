@@ -57,7 +57,7 @@ The proofs share these gaps:
 **A published paper never changes, and nor does an answer on the record without a mark.**
 - Only a clerk changes the ministers or the sittings, publishes or closes a paper, or records an answer.
 - A paper's list, numbers, wording and names never change. When a paper is read, each entry has its own answer and marks.
-- An entry is "Not reached" just if it has no answer, and either it was still on the paper when the sitting ended or it has been sent for a written answer.
+- An entry is "Not reached" just if it has no answer, and either it was still on the paper when the sitting ended or it has been sent for a written answer. So on a closed paper, one that was withdrawn after the sitting's day is never "Withdrawn".
 - A paper is closed before the next is published. Answers are only added or removed while their paper is open.
 - An answer names whoever held the office when it was recorded, and keeps that name until it's removed. One that an earlier release saved with no name is read with the name that its paper printed.
 - An answer goes on the record when its paper is closed with it. From then on, changing or removing it leaves a mark, for good. An answer that isn't on the record gets no mark.

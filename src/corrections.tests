@@ -143,11 +143,17 @@ test "a removal stays on its paper when the question is withdrawn" with test_tab
     close_paper(clerk, 1)
     reopen_paper(clerk)
     remove(clerk, second)
-    wait(24h)
+    day = each(3, 4)
+    wait_until_march(day)
     withdraw(ben, "Wards")
     close_paper(clerk, 1)
+    removal = "An answer was removed on Mar 3, 2027"
     expect result_at("/", 2)
-      == ["Withdrawn", "By the member, on Mar 4, 2027", "An answer was removed on Mar 3, 2027"]
+      == if day == 3 {
+        ["Withdrawn", "By the member, on Mar 3, 2027", removal]
+      } else {
+        ["Not reached", "Withdrawn later, on Mar 4, 2027", removal]
+      }
   })
 }
 

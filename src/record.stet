@@ -2,7 +2,7 @@
 import calls
 import time
 import ./brief
-import ./model { Entry, Paper, Place, Question, QuestionId }
+import ./model { Entry, Paper, Place, Question, QuestionId, Withdrawal }
 import ./state { State }
 
 pub fn paper(db: State, number: Int) -> Paper {
@@ -98,19 +98,18 @@ pub fn outcome(db: State, place: Place, id: QuestionId) -> Outcome {
   if written_number(db, id) is not none { return :not_reached }
   is_closed = db.closings.has(place.paper)
   if db.withdrawals.get(place.key()) is some(withdrawal)
-      and not (is_closed
-        and withdrawal.after_closing
-        and withdrawal.on >= ended_on(db, place.paper)) {
+      and not (is_closed and came_afterward(db, place.paper, withdrawal)) {
     return :withdrawn
   }
 
   if is_closed { :not_reached } else { :to_be_asked }
 }
 
-// The day of a closed paper's sitting, or the day that it was called off.
-fn ended_on(db: State, number: Int) -> time.Date {
+// Whether a withdrawal was made after a closed paper's sitting had ended, or been called off.
+fn came_afterward(db: State, number: Int, withdrawal: Withdrawal) -> Bool {
   closing = db.closings.get(number) else panic("it's closed")
-  min(closing.on, db.papers.get(number)?.plan.date else panic("only a paper is closed"))
+  date = db.papers.read(number, it => it.plan.date) else panic("only a paper is closed")
+  withdrawal.on > date or (withdrawal.after_closing and withdrawal.on >= min(closing.on, date))
 }
 
 // The numbers of a paper's questions that are still to be asked.
