@@ -56,6 +56,12 @@ pub spec fn is_waiting(db: State, id: QuestionId, question: Question) -> Bool {
     and not was_sent(db, id)
 }
 
+pub spec fn was_called_off(db: State, number: Int) -> Bool {
+  db.papers.row(number) is some(paper)
+    and db.closings.row(number) is some(closing)
+    and closing.on < paper.plan.date
+}
+
 // Whether a question was still on its paper when the sitting ended, or was called off. Only then
 // can it have gone unreached. A sitting is over once its day is. Before then, a paper can be
 // closed, reopened and closed again, so a withdrawal has to have been made while it was closed, and

@@ -18,6 +18,7 @@ import ./pool
 import ./privacy  // for its proofs
 import ./proposals
 import ./questions
+import ./reopening  // for its proof
 import ./repeats
 import ./requests
 import ./routes

@@ -1,15 +1,18 @@
 // Reopening a paper doesn't rewrite what happened at its sitting.
+import random
 import test_tabs
 import server/scenarios { TestClient, anonymous, kill, start }
 import ./account { joined }
 import ./chamber {
-  answer, ask, close_paper, open_chamber, publish, set_up, visitor_reads, wait_until_march,
-  withdraw,
+  answer, ask, outcomes, close_paper, open_chamber, publish, set_up, visitor_reads,
+  wait_until_march, withdraw,
 }
 import ./main { play }
+import ./model { Subject }
 import ./papers
 import ./pool
-import ./proceedings
+import ./archive
+import ./record { Stage }
 import ./turns
 
 with scenarios, test_tabs
@@ -125,5 +128,76 @@ test "a called-off sitting was held if it gets an answer, or is reopened by its 
     expect anonymous().send(Server.papers.one(1)).stage is :closed
     expect counts() == [if is_answered { (1, 0) } else { (0, 1) }, (0, 0)]
     expect struck_through() == ["Nurses"]
+  })
+}
+
+// All that the server sends a visitor about the paper.
+fn public_replies() -> List<Text> {
+  visitor = anonymous()
+  [
+    visitor.post_call(Server.papers.one(1)).json_at(""),
+    visitor.post_call(Server.archive.summaries()).json_at(""),
+    visitor.post_call(Server.archive.search("about", 1)).json_at(""),
+    visitor.post_call(Server.turns.list()).json_at(""),
+  ]
+}
+
+// One question on the paper, as a clerk would keep it by hand.
+data Line { is_answered: Bool = false, withdrawn_on: Int? = none }
+
+test "after any run of days, withdrawals, answers and reopenings, the paper says what happened" {
+  set_time_limit(2m)
+  var rng = random.new(each(0..24))
+  play(() => {
+    (clerk, ann, sitting_day) = (open_chamber(), joined("ann"), 3)
+    for number in 1..=3 { ask(ann, Subject.of("Q{number}") else never) }
+    publish(clerk, set_up(clerk, day: sitting_day))
+    var lines = List.filled(3, Line {}), day = 1, stage = Stage.open, stays_called_off = false
+    for _ in 0..30 {
+      at = rng.below(3)
+      Line { is_answered, withdrawn_on } = copy lines[at]
+      match rng.below(6) {
+        0 | 1 => if stage is :open {
+          close_paper(clerk, 1)
+          is_off = day < sitting_day or (stays_called_off and not lines.any(it => it.is_answered))
+          stage = if is_off { :called_off } else { :closed }
+        } else if rng.below(2) == 0 {
+          reopen_paper(clerk)
+          stays_called_off = stage is :called_off and day > sitting_day
+          stage = :open
+        }
+        2 | 3 => {
+          day += 1
+          wait_until_march(day)
+        }
+        4 => if not is_answered and withdrawn_on is none {
+          withdraw(ann, "Q{at + 1}")
+          lines[at].withdrawn_on = day
+        }
+        else => if stage is :open and (withdrawn_on else day) >= sitting_day {
+          if is_answered {
+            place = Place { paper: 1, number: at + 1 }
+            clerk.send(Server.proceedings.remove_answer(place, Seen.of("Yes.")))
+          } else {
+            answer(clerk, 1, at + 1)
+          }
+
+          lines[at].is_answered = not is_answered
+        }
+      }
+
+      expect anonymous().send(Server.papers.one(1)).stage == stage
+      if stage is :open or day <= sitting_day { continue }
+      for number, line in lines {
+        if not line.is_answered and (line.withdrawn_on else day) > sitting_day {
+          expect outcomes(1)[number] is :not_reached
+        }
+      }
+
+      replies = public_replies()
+      reopen_paper(clerk)
+      close_paper(clerk, 1)
+      expect public_replies() == replies
+    }
   })
 }
