@@ -58,6 +58,8 @@ first words afresh, gets no mark unless the two still share a subject or a text.
 - Once the next paper is published, which questions were answered on the one before is settled.
 - An answer on the record is never changed or removed without its paper saying so, for good. An
   answer is *on the record* once its paper has been closed with that answer on it, reopened or not.
+- Once its day has passed, reopening a paper and closing it again doesn't by itself change anything
+  that a visitor reads.
 - The name on an answer only changes if the answer is removed and another is recorded.
 
 ### Written questions
@@ -110,7 +112,11 @@ first words afresh, gets no mark unless the two still share a subject or a text.
 - A mark gives the day of the latest change, and is shown wherever the entry is.
 - In data from an earlier release, the answers on closed papers are on the record, and so is any
   that's already marked.
-- If a sitting is called off and then reinstated by reopening it, a question that was withdrawn
+- Reopening a called-off paper on or before its day reinstates it. If it's reopened later, it's still
+  called off when it's closed, unless it then has an answer, in which case it was held.
+- The button that closes a paper says whether that calls it off. It's refused if that has changed
+  since the clerk pressed it, as when an answer is recorded elsewhere or the sitting's day comes.
+- If a sitting is called off, and then reinstated or held after all, a question that was withdrawn
   before its day is shown as withdrawn, and not as not reached.
 - A held question whose subject, text or minister is changed stays held, with its reason, rank and
   wait. Its member sees that it's waiting for the clerk to look again, and the pool shows "Held,

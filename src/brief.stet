@@ -2,7 +2,7 @@
 // index and none of the app's functions but `known_plain`, so that a slip can't change a rule too.
 import time
 import server/private_rows { Private }
-import ./model { AnswerText, Entry, Hold, Place, Plan, Question, QuestionId, Wording }
+import ./model { Answer, AnswerText, Entry, Hold, Place, Plan, Question, QuestionId, Wording }
 import ./state { State }
 import ./topics { known_plain }
 
@@ -107,6 +107,11 @@ pub spec fn is_last_place(db: State, id: QuestionId, place: Place) -> Bool {
   is_printed_at(db, id, place) and every other: Place {
     if is_printed_at(db, id, other) { other.paper <= place.paper }
   }
+}
+
+// All of an answer but the one part that no reader is shown.
+pub spec fn answer_as_read(db: State, place: (Int, Int)) -> Answer? {
+  Answer { ..try db.answers.row(place), predates_reopening: false }
 }
 
 // Whether someone who quoted these words can rely on the paper: it either has them on the record,

@@ -49,7 +49,9 @@ pub fn shown_paper(db: State, number: Int) -> ShownPaper {
     }
   }
 
-  claim if succeeds { (result.stage is :called_off) == brief.was_called_off(db, number) }
+  claim if succeeds {
+    (result.stage is :called_off) == brief.was_called_off(db, number)
+  }
 
   paper = record.paper(db, number)
   ShownPaper {

@@ -16,7 +16,8 @@ pub data Minutes {
   answerable: List<Place>,
   on_record: List<Place>,
   unanswered: List<Int>,
-  is_early: Bool,  // The sitting's day hasn't come.
+  is_early: Bool,   // The sitting's day hasn't come.
+  calls_off: Bool,  // Closing it now would leave it called off.
 }
 
 export query minutes(_clerk: Staff, db: State, now: Now, zone: ServerZone, number: Int) -> Minutes {
@@ -27,6 +28,7 @@ export query minutes(_clerk: Staff, db: State, now: Now, zone: ServerZone, numbe
     on_record: places.filter(place => record.is_on_record(db, place.key())),
     unanswered: record.unanswered(db, number),
     is_early: today < paper.date,
+    calls_off: closing_for(db, number, today).on < paper.date,
     paper,
   }
 }
@@ -139,7 +141,8 @@ export mutation remove_answer(
   db.answers.remove(place.key())
 }
 
-// `unreached` has the numbers of the questions that the clerk was told would return to the pool.
+// `unreached` has the numbers of the questions that the clerk was told would return to the pool,
+// and `calls_off` is what their button said, if the caller gives that.
 export mutation close(
   _clerk: Staff,
   edit db: State,
@@ -147,10 +150,13 @@ export mutation close(
   zone: ServerZone,
   number: Int,
   unreached: Seen<List<Int>>,
+  calls_off: Bool? = none,
 ) {
   // Closing changes no question and no answer, so it can't cost anyone a rank, a wait or a turn.
-  claim identical(db, State { ..old db, closings: db.closings })
+  claim identical(db, State { ..old db, closings: db.closings, call_offs: db.call_offs })
   claim every member_id: Text { brief.turns(db, member_id) == brief.turns(old db, member_id) }
+
+  claim if succeeds and calls_off is some(said) { brief.was_called_off(db, number) == said }
 
   // Every question that hasn't been answered, withdrawn or sent is then back in the pool.
   claim if succeeds and brief.papers_are_in_order(old db) {
@@ -170,21 +176,52 @@ export mutation close(
     still_to_ask,
     message: "What was answered has changed since you saw it. Look it over again.",
   )
-  db.closings.put(number, Closing { on: sittings.today(now, zone) })
+  closing = closing_for(db, number, sittings.today(now, zone))
+  if calls_off is some(said) and said != (closing.on < record.paper(db, number).plan.date) {
+    fail calls.invalid("Whether this sitting counts as held has changed. Look it over again.")
+  }
+
+  db.closings.put(number, closing)
+  db.call_offs.remove(number)
 }
 
-export mutation reopen(_clerk: Staff, edit db: State, number: Int) {
+// A call-off keeps its own day, which decides whether each withdrawal came before it or after.
+fn closing_for(db: State, number: Int, today: time.Date) -> Closing {
+  if db.call_offs.get(number) is some(call_off) and db.answers.keys_in(:under(number)).is_empty() {
+    call_off
+  } else {
+    Closing { on: today }
+  }
+}
+
+export mutation reopen(_clerk: Staff, edit db: State, now: Now, zone: ServerZone, number: Int) {
   claim every place: (Int, Int) {
     record.is_on_record(db, place) == record.is_on_record(old db, place)
   }
 
-  // It adds no answer and removes none.
+  // It adds no answer, removes none, and changes nothing that's shown of one.
   claim every place: (Int, Int) {
-    (db.answers.row(place) is none) == ((old db).answers.row(place) is none)
+    brief.answer_as_read(db, place) == brief.answer_as_read(old db, place)
+  }
+
+  // A call-off is set aside just if it's too late to reinstate the sitting.
+  claim db.closings.differs_only_at((old db).closings, number)
+  claim if succeeds and (old db).papers.row(number) is some(paper) {
+    db.call_offs.row(number)
+      == if brief.was_called_off(old db, number) and paper.plan.date < zone.to_local(now).date {
+        (old db).closings.row(number)
+      } else {
+        (old db).call_offs.row(number)
+      }
   }
 
   if number != db.papers.size() { fail calls.invalid("Only the latest paper can be reopened.") }
-  if not db.closings.has(number) { return }
+  closing = db.closings.get(number) else return
+
+  // Once its day has passed, it's too late to reinstate a sitting that was called off.
+  if closing.on < record.paper(db, number).plan.date < sittings.today(now, zone) {
+    db.call_offs.put(number, closing)
+  }
 
   // It was the closing that put these on the record, and they have to stay there without it.
   for place in db.answers.keys_in(:under(number)) {

@@ -3,7 +3,7 @@
 import calls { Seen }
 import server/backend { Now, ServerZone, Staff }
 import ./brief
-import ./model { Answer, Place }
+import ./model { Place }
 import ./proceedings
 import ./state { State }
 
@@ -15,6 +15,7 @@ pub fn reopen_and_close(
   zone: ServerZone,
   number: Int,
   unreached: Seen<List<Int>>,
+  calls_off: Bool?,
 ) {
   claim if succeeds
       and is_over(old db, number, reopened_at, zone)
@@ -22,8 +23,8 @@ pub fn reopen_and_close(
     reads_the_same(old db, db)
   }
 
-  proceedings.reopen(clerk, edit db, number)
-  proceedings.close(clerk, edit db, closed_at, zone, number, unreached)
+  proceedings.reopen(clerk, edit db, reopened_at, zone, number)
+  proceedings.close(clerk, edit db, closed_at, zone, number, unreached, calls_off)
 }
 
 // The paper is closed and its day has passed. If it was called off it has no answer, since none can
@@ -31,6 +32,7 @@ pub fn reopen_and_close(
 spec fn is_over(db: State, number: Int, now: Moment, zone: ServerZone) -> Bool {
   db.papers.row(number) is some(paper)
     and db.closings.row(number) is not none
+    and db.call_offs.row(number) is none
     and paper.plan.date < zone.to_local(now).date
     and if brief.was_called_off(db, number) {
       every place: (Int, Int) {
@@ -39,10 +41,12 @@ spec fn is_over(db: State, number: Int, now: Moment, zone: ServerZone) -> Bool {
     }
 }
 
-// A visitor is shown neither the day of a closing nor `predates_reopening`.
+// A visitor is shown neither `call_offs` nor the day of a closing.
 spec fn reads_the_same(a: State, b: State) -> Bool {
-  identical(b, State { ..a, answers: b.answers, closings: b.closings })
-    and (every place: (Int, Int) { as_read(a, place) == as_read(b, place) })
+  identical(b, State { ..a, answers: b.answers, closings: b.closings, call_offs: b.call_offs })
+    and (every place: (Int, Int) {
+      brief.answer_as_read(a, place) == brief.answer_as_read(b, place)
+    })
     and (every number: Int {
       (a.closings.row(number) is none) == (b.closings.row(number) is none)
         and brief.was_called_off(a, number) == brief.was_called_off(b, number)
@@ -50,8 +54,4 @@ spec fn reads_the_same(a: State, b: State) -> Bool {
     and (every place: Place {
       brief.stood_to_the_end(a, place) == brief.stood_to_the_end(b, place)
     })
-}
-
-spec fn as_read(db: State, place: (Int, Int)) -> Answer? {
-  Answer { ..try db.answers.row(place), predates_reopening: false }
 }

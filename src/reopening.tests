@@ -1,7 +1,7 @@
 // Reopening a paper doesn't rewrite what happened at its sitting.
 import random
 import test_tabs
-import server/scenarios { TestClient, anonymous, kill, start }
+import server/scenarios { TestClient, anonymous, kill, start, wait }
 import ./account { joined }
 import ./chamber {
   answer, ask, outcomes, close_paper, open_chamber, publish, set_up, visitor_reads,
@@ -128,6 +128,47 @@ test "a called-off sitting was held if it gets an answer, or is reopened by its 
     expect anonymous().send(Server.papers.one(1)).stage is :closed
     expect counts() == [if is_answered { (1, 0) } else { (0, 1) }, (0, 0)]
     expect struck_through() == ["Nurses"]
+  })
+}
+
+test "a sitting isn't closed as held by a clerk who was asked about calling it off" {
+  play(() => {
+    (clerk, ann) = (open_chamber(), joined("ann"))
+    ask(ann, "Beds")
+    publish(clerk, set_up(clerk, day: 2))
+    close_paper(clerk, 1)
+    wait_until_march(3)
+    reopen_paper(clerk)
+    withdraw(ann, "Beds")  // so that its answer doesn't change which are still to be asked
+    office = clerk.open_tab("/sittings/record/1")
+    expect office.is_visible("This sitting was called off. With an answer, it will count as held.")
+    office.click("Call off the sitting")
+    answer(clerk, 1, 1)
+    wait(each(0s, 20s))
+    office.click("Yes, go ahead")
+    expect office.is_visible("Whether this sitting counts as held has changed. Look it over again.")
+    expect anonymous().send(Server.papers.one(1)).stage is :open
+
+    office.click("Remove answer 1")
+    office.click("Remove it")
+    office.click("Call off the sitting")
+    office.click("Yes, go ahead")
+    expect visitor_reads("/", "#tally") == ["This sitting was called off · 1 not reached"]
+  })
+}
+
+test "a call-off that's confirmed too late is refused, and the button then says what it would do" {
+  play(() => {
+    (clerk, ann) = (open_chamber(), joined("ann"))
+    ask(ann, "Beds")
+    publish(clerk, set_up(clerk, day: 2))
+    wait(14h + 58m)
+    office = clerk.open_tab("/sittings/record/1")
+    office.click("Call off the sitting")
+    wait(3m)
+    office.click("Yes, go ahead")
+    expect anonymous().send(Server.papers.one(1)).stage is :open
+    expect office.is_visible("Close the sitting")
   })
 }
 

@@ -208,6 +208,22 @@ pub fn clerk_closes_latest(before: State, after: State, tx: Tx) -> Bool {
   })
 }
 
+pub fn call_offs_are_put_back(before: State, after: State) -> Bool {
+  after.call_offs.all_changes(before.call_offs, (number, _, call_off) => {
+    if call_off is none {
+      return after.closings.has(number) and not before.closings.has(number)
+    }
+
+    call_off == before.closings.get(number) and not after.closings.has(number)
+  })
+    and after.closings.all_changes(before.closings, (number, _, closing) => {
+      if closing is none { return true }
+      call_off = before.call_offs.get(number) else return true
+      not after.call_offs.has(number)
+        and (closing == call_off or not after.answers.keys_in(:under(number)).is_empty())
+    })
+}
+
 // This reads every paper, so it's only for a start.
 pub fn papers_are_in_order(db: State) -> Bool {
   claim result == brief.papers_are_in_order(db)

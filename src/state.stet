@@ -24,7 +24,10 @@ pub type State {
   pub withdrawals: store.Table<(Int, Int), Withdrawal> = store.Table(),               // by place
   pub answers: store.Table<(Int, Int), Answer, store.InMemory, AnswerIndexes> = store.Table(),
   pub removals: store.Table<(Int, Int), Removal> = store.Table(),  // by place
-  pub closings: store.Table<Int, Closing> = store.Table(),  // by the paper's number
+  pub closings: store.Table<Int, Closing> = store.Table(),         // by the paper's number
+
+  // The closing of a called-off paper, for as long as that's reopened after its day.
+  pub call_offs: store.Table<Int, Closing> = store.Table(),
   pub written: store.Table<Int, Written, store.InMemory, WrittenIndexes> = store.Table(),  // from 1
   pub written_answers: store.Table<Int, WrittenAnswer> = store.Table(),  // by W number
   pub written_removals: store.Table<Int, Removal> = store.Table(),  // by W number
@@ -223,6 +226,12 @@ pub State is saved_state.Stored {
       rules.clerk_closes_latest(before, after, tx),
     )
     proved require kept_closings
+
+    kept_call_offs = tx.keeps_rule(
+      "a call-off that's set aside is put back, unless its paper is closed with an answer",
+      rules.call_offs_are_put_back(before, after),
+    )
+    proved require kept_call_offs
 
     kept_answers = tx.keeps_rule(
       "only the clerk adds or removes an answer, while its paper is open",

@@ -32,6 +32,8 @@ view RecordScreen(number: Int) at "/sittings/record/{number}" in Shell {
     </p>
   } else if @minutes.is_early {
     <p class="alert paper">"Answers can be recorded from the day of the sitting."</p>
+  } else if @minutes.calls_off {
+    <p class="alert paper">"This sitting was called off. With an answer, it will count as held."</p>
   }
   <ol class="sheet paper entries">
     for entry in @paper.entries {
@@ -53,17 +55,18 @@ view RecordScreen(number: Int) at "/sittings/record/{number}" in Shell {
 
 view CloseButton(minutes: Minutes) {
   live decision = calls.deciding_on(minutes.unanswered)
-  live label = if minutes.is_early { "Call off the sitting" } else { "Close the sitting" }
+  live label = if minutes.calls_off { "Call off the sitting" } else { "Close the sitting" }
 
   action close() {
     skip if running
 
+    calls_off = minutes.calls_off  // The dialog doesn't follow a change.
     if await dialog.confirm("{@label}?", consequence(minutes.unanswered), accept: "Yes, go ahead") {
-      await Server.proceedings.close(minutes.paper.number, @decision.seen)
+      await Server.proceedings.close(minutes.paper.number, @decision.seen, calls_off)
     }
   }
 
-  <button class.primary={not minutes.is_early} on.click={close()}>{@label}</button>
+  <button class.primary={not minutes.calls_off} on.click={close()}>{@label}</button>
 }
 
 fn consequence(unanswered: [Int]) -> Text {
