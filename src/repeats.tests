@@ -61,6 +61,32 @@ test "a copy of a held question is marked, even once that's withdrawn" {
   })
 }
 
+test "a copy of a held question is marked, though it has invisible characters" {
+  play(() => {
+    (clerk, ann) = (open_chamber(), joined("ann"))
+    submit(ann, "Doctor", "Is Dr Lee qualified?")
+    clerk.send(Server.pool.hold(holdable(clerk), "Names a person"))
+    copies: List<(Subject, QuestionText)> = [
+      ("Doctor\u{200b}", "Is Dr Lee qualified?\u{200b}"),
+      ("Doc\u{ad}tor", "Is Dr Lee quali\u{ad}fied?"),
+      ("\u{2060}Doctor", "\u{2060}Is Dr Lee qualified?"),
+      ("Do\u{200e}ctor", "Is Dr L\u{200e}ee qualified?"),
+    ]
+    for (subject, text) in copies { submit(ann, subject, text) }
+    submit(ann, "Staff", "Is Dr Lee qualified ?")
+
+    // Each keeps its words as they were typed. "Staff" comes last, and has no mark.
+    lines = copies.map(((subject, _)) => "“{subject}” · ann · Waiting")
+    var expected = lines[..3] + ["and 1 more"]
+    for line in lines {
+      expected += ["“Doctor” · ann · Held"] + lines.filter(it => it != line)[..2] + ["and 1 more"]
+    }
+
+    expect marks_now(clerk, "/pool") == expected and marks_now(ann, "/questions") == expected
+    for (subject, text) in copies { expect own(ann, subject).version.wording.text == text }
+  })
+}
+
 test "two members' waiting copies are marked for the clerk, and both are still listed" {
   play(() => {
     (clerk, ann, ben) = (open_chamber(), joined("ann"), joined("ben"))

@@ -26,3 +26,11 @@ with running_server():
 
     # That release showed this as withdrawn from the sitting.
     assert (entry(3)["outcome"], entry(3)["withdrawn_on"]) == ("not_reached", "2027-01-09")
+
+    # Invisible characters hide no match, whether it's waiting, held or on a paper.
+    marks = [it["also_asked"]["matches"] for it in clerk.call("pool/list")]
+    assert [[(it["subject"], it["is_held"]) for it in mark] for mark in marks] == [
+        [("Doctor\u200b", False)],
+        [("Doctor", True)],
+        [("Fer\u00adries", False)],
+    ]
