@@ -126,9 +126,10 @@ fn Chamber.draw_wording(edit self) -> (Meaning, Wording) {
 }
 
 fn Chamber.typed(edit self, words: Size) -> Text {
-  match @rng.below(3) {
+  match @rng.below(4) {
     0 => "Ferry to Ísland {words}"
     1 => "FERRY TO ÍSLAND {words}"
+    2 => "\u{2060}Fer\u{ad}ry \u{200b} to Ís\u{feff}land {words}\u{e0041}"
     else => " ferry  to ísland {words} "
   }
 }
