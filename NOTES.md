@@ -1,9 +1,9 @@
 # Notes
 
 ## Open question
-**Should a held question also match the words that it had when it was held?** Only its present words
-are saved, so only those are compared. A member who rewords a held question, and then submits its
-first words afresh, gets no mark unless the two still share a subject or a text.
+**Should matching also ignore the few characters that can look blank, but that Unicode doesn't call
+default-ignorable?** Those are the control characters and the blank Braille cell, U+2800. They count
+today, so a copy of a held question that has one in both its subject and its text gets no mark.
 
 ## Rules that must always hold
 ### Who may see and do what
@@ -74,7 +74,8 @@ first words afresh, gets no mark unless the two still share a subject or a text.
 ### Questions that were also asked
 - A match changes no list, turn, wait or number, and nothing is refused or held because of one.
 - Whatever is shown as a match really is one.
-- A waiting copy of a held question is always marked for the clerk.
+- A waiting copy of a held question is always marked for the clerk, whatever invisible characters
+  either has.
 
 ## Other rules
 - A question is *eligible* for a sitting if it's waiting, its minister attends, the clerk isn't
@@ -172,11 +173,14 @@ first words afresh, gets no mark unless the two still share a subject or a text.
 - Two different questions *match* if they're to the same office and have the same subject or the same
   text, ignoring capitals and extra spaces. An office stays the same when its name or holder changes.
 - A line break counts as a space. Accents and punctuation count, but not how an accent was typed.
+- A character is *invisible* if Unicode calls it default-ignorable, as it does a zero-width space or a
+  soft hyphen. Matching ignores it wherever it is, but the words are saved as they were typed.
+- A held question matches only by its present words and office.
 - A withdrawn question doesn't count, unless it was answered or the clerk was holding it. If the clerk
   releases it afterward, from a screen that still showed it, it stops counting.
 - A waiting question that has a match is marked "Also asked" in the pool, on a proposal and its list
-  of reworded questions, among the requests and under My questions. So is a request that's waiting
-  for a reopened paper to close. No paper has the mark.
+  of reworded questions, among the requests and under My questions. A request that's waiting for a
+  reopened paper to close is marked only among the requests. No paper has the mark.
 - The mark gives each match's subject, its member's present name and where it stands. It links to its
   W number if it was sent, or else to its latest place on a paper.
 - It lists three at most, and says how many more there are. Held ones come first, then the others

@@ -82,10 +82,10 @@ The days late, the day of a withdrawal, the links to and from a paper, the list 
 **What's shown as "Also asked" is a match.**
 - Each match is another question to the same office, with the same subject or text, and isn't withdrawn unless it was answered or is held. It has its own subject, member and link. A mark lists from one to three.
 - A waiting question that matches a held one is always in the clerk's pool, and is marked wherever it's listed for them. That the mark lists the held one, and calls it held, is only tested.
-- **That compares only the held question's present words and office.** If its member changes those and submits the first ones afresh, there's no mark. Nor is there if the subject and the text each differ by any punctuation or an invisible character (REVIEWS.md).
+- **That compares only the held question's present words and office.** If its member changes those and submits the first ones afresh, there's no mark. Nor is there if the subject and the text each differ by any punctuation.
 - The compiler checks that only the pool, a proposal, the requests and My questions use the code that finds matches, and reading those changes nothing.
 
-That "the same" ignores just capitals and extra spaces is only tested. So are that every other match is found, where each stands, their order and the count of the rest. That the papers' index gives only what's in it is checked on every call.
+That "the same" ignores just capitals, extra spaces and Unicode's default-ignorable characters is only tested. So are that every other match is found, where each stands, their order and the count of the rest. That the papers' index gives only what's in it is checked on every call.
 
 **Members and visitors can't see anyone else's unpublished questions** (src/privacy.stet).
 - What they get from the papers, the written questions, the archive, the turns, the sittings and My questions, with its matches, doesn't depend on anyone else's questions, requests or holds, apart from what has been published. That includes refusals.
@@ -102,6 +102,7 @@ Everything else, including dates, the figures on the page of turns and the clerk
 - src/corrections.tests does the same for the marks, over drawn runs of answers, closings and reopenings.
 - src/reopening.tests does the same for whether a sitting was held, and checks that a visitor's replies don't change when it's reopened and closed.
 - src/repeats_by_hand.tests does the same for "Also asked", as the clerk and each member see it.
+- src/topics.tests tries every character there is, to see that matching ignores just the default-ignorable ones.
 - src/races.tests plays each race with its calls arriving in every order. It also simulates them arriving at once, which tries only a sample of the server's task orders.
 - src/access.tests plays scenes with and without a secret question, ranking, rewording, request, withdrawal or hold, and compares what every route sends an outsider.
 - test/old_data.py starts the built server on a small data folder that an earlier release wrote.

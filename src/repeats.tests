@@ -295,11 +295,12 @@ test "a member's matches don't show which of another's published questions was s
   })
 }
 
-// These grow the most when they're made plain or saved, and an index's key has a limit.
+// These grow the most when they're made plain or saved, and an index's key has a limit. The last
+// leaves nothing at all.
 test "a question is published and matched whatever characters it's made of" {
   play(() => {
     (clerk, ann, ben) = (open_chamber(), joined("ann"), joined("ben"))
-    piece = each("\u{1d160}", "\u{1d160}\u{0}\u{0}", "\u{390}", "\u{fdfa}", "\u{0}")
+    piece = each("\u{1d160}", "\u{1d160}\u{0}\u{0}", "\u{390}", "\u{fdfa}", "\u{0}", "\u{ad}")
     text = QuestionText.of(piece.repeat(1_000 / piece.char_count())) else never
     submit(ann, "Beds", text)
     publish(clerk, set_up(clerk))

@@ -47,9 +47,11 @@ pub fn sent_wording(written: Written) -> Wording {
   Wording { minister_id: written.minister_id, subject: printed.subject, text: printed.text }
 }
 
-// The words without their capitals or extra spaces.
+// The words without their invisible characters, capitals or extra spaces. The first have to go
+// before the others, since one can stand between two spaces, or between a letter and its accent.
 pub fn plain(words: Str) -> Text {
-  spaced = unicode.words(words).join(" ")
+  visible = unicode.split_where(words, unicode.is_default_ignorable).join("")
+  spaced = unicode.words(visible).join(" ")
   key = unicode.name_key(spaced)
 
   // That triples a few musical symbols, and a question whose topic didn't fit in an index's 8,192
