@@ -1,10 +1,14 @@
 // A table that's pasted into an answer keeps its columns. These measure the page, so they run in
 // Chromium.
+import calls { Edit }
+import random
 import test_tabs { BrowserTab, css, open_tab }
 import server/scenarios { TestClient }
 import ./account { joined }
 import ./chamber { ask, ask_in_writing, close_paper, open_chamber, publish, send_request, set_up }
 import ./main { play }
+import ./model { AnswerText, Place }
+import ./proceedings
 
 with scenarios, test_tabs
 
@@ -33,6 +37,9 @@ fn is_under(tab: BrowserTab, figure: Str, heading: Str) -> Bool {
   cells.map(it => it.x) == headings.map(it => it.x) and cells[0].y > headings[0].y
 }
 
+// A width and whether it's printed: a desk, a phone and a sheet of paper.
+const media: List<(Int, Bool)> = [(1_200, false), (390, false), (700, true)]
+
 const figures =
   "The figures follow.\nYear\tBeds\tWaiting\n2024, to the end of September\t210\t9\n2025\t\t12"
 
@@ -44,7 +51,7 @@ test "each figure stays under its heading, wherever its answer is shown" {
     for address in ["/papers/1", "/written/1", "/papers?search=210", "/sittings/record/1"] {
       tab.visit(address)
       shown = if address.contains("search") { 2 } else { 1 }
-      for (width, is_printing) in [(1_200, false), (390, false), (700, true)] {
+      for (width, is_printing) in media {
         tab.resize(width, 800)
         tab.set_printing(is_printing)
         expect tab.texts(css(".answer p.wording")) == List.filled(shown, "The figures follow.")
@@ -74,6 +81,76 @@ test "a table keeps an empty first cell, and gets no mark if its correction is s
       office.click("Save")
       expect office.count(css("dialog")) == 0 and not office.has_text(css(".answer"), "corrected")
       expect is_under(office, "210", heading)
+    }
+  })
+}
+
+// The last is written from right to left, and has a mark that reverses whatever follows it.
+const kinds_of_cell: List<Text> = [
+  "",
+  "",
+  "7",
+  "1,234,567",
+  "Beds that were open on the last day of the quarter, in all of the wards",
+  "Llanfairpwllgwyngyllgogerychwyrndrobwllllantysiliogogogoch",
+  "מיטות \u{202e}12",
+]
+
+test "whatever a table's shape, each cell is in its own row and column, and none is cut off in print" {
+  set_time_limit(2m)
+  var rng = random.new(each(0..2))
+  play(() => {
+    (clerk, tab) = (answer_both("None"), open_tab("/", browser: "visitor"))
+    var was: AnswerText = "None"
+    for columns in [2, 3, 6, 12, 30] {
+      // The rows under the headings may stop short.
+      rows = List.filled_by(4, row => {
+        size = if row == 0 { columns } else { 2 + rng.below(columns - 1) }
+        List.filled_by(size, _ => kinds_of_cell[rng.below(kinds_of_cell.size)])
+      })
+
+      lines = rows.map(row => row.join("\t")).join(if columns == 3 { "\r\n" } else { "\n" })
+      change = Edit.of(was, AnswerText.of("Before\n{lines}\nAfter") else never)
+      was = clerk.send(Server.proceedings.correct_answer(Place { paper: 1, number: 1 }, change))
+      tab.reload()
+      expect tab.texts(css(".answer p.wording")) == ["Before", "After"]
+      for (width, is_printing) in media {
+        tab.resize(width, 800)
+        tab.set_printing(is_printing)
+        expect_grid(tab, rows)
+        expect not tab.overflows_horizontally(
+          css(if is_printing { "html, .answer *" } else { "html" })
+        )
+      }
+
+      tab.set_printing(false)
+    }
+  })
+}
+
+fn expect_grid(tab: BrowserTab, rows: [List<Text>]) {
+  expect not tab.overflows_horizontally(css("td"))
+  headings = tab.bounding_boxes(css("tr:first-child td"))
+  for at in 1..headings.size { expect headings[at].x > headings[at - 1].x }
+  var above = -1.0
+  for at, row in rows {
+    target = css("tr:nth-child({at + 1}) td")
+    expect tab.texts(target) == row
+    cells = tab.bounding_boxes(target)
+    expect cells.map(it => (it.x, it.width)) == headings[..row.size].map(it => (it.x, it.width))
+    expect cells.all(it => it.y == cells[0].y) and cells[0].y > above
+    above = cells[0].y
+  }
+}
+
+test "a long cell doesn't squeeze a figure onto two lines" {
+  play(() => {
+    tab = answer_both("a\tb\nc\t1,234,567\n{"Long words ".repeat(100)}\td").open_tab("/")
+    for (width, is_printing) in media {
+      tab.resize(width, 800)
+      tab.set_printing(is_printing)
+      expect tab.bounding_box(css("td", text: "1,234,567")).height
+        < tab.bounding_box(css("td", text: "b")).height * 1.2
     }
   })
 }
