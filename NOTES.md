@@ -102,6 +102,10 @@ today, so a copy of a held question that has one in both its subject and its tex
 - An answer, spoken or written, is credited to whoever holds the office when it's recorded, and a
   search for that name finds it. A correction keeps the name, and an answer that's recorded after a
   removal is credited afresh. One that an earlier release saved with no name has the paper's.
+- In any answer, two or more consecutive lines that have tabs are shown as a table, with each cell in
+  its own column, even if it's empty. A lone line with a tab, such as a numbered paragraph, is prose.
+- A table that's too wide scrolls sideways on a screen. In print it's made to fit, in smaller type if
+  it has many columns.
 - The clerk can reopen the latest paper. An answer can be corrected at any time, and removed while
   its paper is open. One that isn't on the record yet, even on a reopened paper, gets no mark.
 - Changing the words of an answer on the record shows "corrected on" that day, at once. Saving the

@@ -103,6 +103,7 @@ Everything else, including dates, the figures on the page of turns and the clerk
 - src/reopening.tests does the same for whether a sitting was held, and checks that a visitor's replies don't change when it's reopened and closed.
 - src/repeats_by_hand.tests does the same for "Also asked", as the clerk and each member see it.
 - src/topics.tests tries every character there is, to see that matching ignores just the default-ignorable ones.
+- src/tables.tests measures tables of up to 30 columns in an answer, in Chromium, at a desk's and a phone's width and with the print styles.
 - src/races.tests plays each race with its calls arriving in every order. It also simulates them arriving at once, which tries only a sample of the server's task orders.
 - src/access.tests plays scenes with and without a secret question, ranking, rewording, request, withdrawal or hold, and compares what every route sends an outsider.
 - test/old_data.py starts the built server on a small data folder that an earlier release wrote.
@@ -112,7 +113,7 @@ Everything else, including dates, the figures on the page of turns and the clerk
 
 ## Finding your way
 - src/ is the server. Start with model.stet and state.stet. record.stet works out turns and where a question stands, allowance.stet limits a member's questions, and access.stet says who may see what. Written questions are sent in requests.stet, answered in written_answers.stet and read in written.stet. repeats.stet finds matches, by the topics of topics.stet. brief.stet, privacy.stet, reopening.stet, proposal_proofs.stet and repeat_proofs.stet are only for proofs.
-- site/src/ is the page, with a file for each screen. It uses Stet's look, data tables, sortable list, dialogs, menus and toasts. Ministers are chosen with a plain select and checkboxes, and not the combobox, since there are only a few.
+- site/src/ is the page, with a file for each screen. It uses Stet's look, data tables, sortable list, dialogs, menus and toasts. Ministers are chosen with a plain select and checkboxes, and not the combobox, since there are only a few. A table in an answer is a plain one, and not a data table, since its rows have no fixed fields or headings, and a data table that's too wide loses columns in print.
 - A clerk can make another clerk, as for a handover. Each sees every question, and can demote or remove the other.
 
 ## Putting it online

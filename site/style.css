@@ -72,6 +72,50 @@ main > .alert { max-width: none }
   border-radius: var(--radius);
   background: color-mix(in srgb, var(--primary-text) 7%, transparent);
 }
+
+/* A table in an answer scrolls sideways if it has to, so that no figure is split over two lines.
+   The shadow shows that there's more, and the first layer covers it when there isn't. */
+.pasted {
+  contain: inline-size;
+  overflow-x: auto;
+  background:
+    linear-gradient(color-mix(in srgb, var(--primary-text) 7%, var(--card)) 0 0)
+      right / 1rem no-repeat local,
+    linear-gradient(to right, transparent, var(--muted-foreground)) right / 0.625rem no-repeat;
+}
+.pasted table {
+  width: auto;
+  margin: 0;
+  border-spacing: 1px;
+  font: 1rem/1.4 var(--font-serif);
+  font-variant-numeric: lining-nums tabular-nums;
+}
+.pasted td {
+  max-width: 24rem;
+  padding: 0.25em 0.5em;
+  border: 0;
+  outline: 1px solid var(--border);
+  overflow-wrap: break-word;
+  vertical-align: top;
+}
+
+/* Paper can't scroll, so many columns get smaller type. Unlike a table, a grid gives the narrow
+   columns all the room that they need before it widens the rest. */
+@media print {
+  .pasted { overflow-x: visible; background: none }
+  .pasted table {
+    display: grid;
+    grid-template-columns: repeat(var(--columns), auto);
+    justify-content: start;
+    gap: 1px;
+    padding: 1px;
+    font-size: min(1rem, 15vw / var(--columns));
+  }
+  .pasted :is(tbody, tr) { display: contents }
+  .pasted td { max-width: none; overflow-wrap: anywhere }
+  .pasted td:first-child { grid-column: 1 }
+}
+
 .also-asked {
   display: grid;
   gap: 0.125rem;

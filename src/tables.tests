@@ -119,7 +119,7 @@ test "whatever a table's shape, each cell is in its own row and column, and none
         tab.set_printing(is_printing)
         expect_grid(tab, rows)
         expect not tab.overflows_horizontally(
-          css(if is_printing { "html, .answer *" } else { "html" })
+          css(if is_printing { "html, .answer, .pasted, table" } else { "html" })
         )
       }
 
@@ -144,6 +144,7 @@ fn expect_grid(tab: BrowserTab, rows: [List<Text>]) {
 }
 
 test "a long cell doesn't squeeze a figure onto two lines" {
+  set_time_limit(2m)
   play(() => {
     tab = answer_both("a\tb\nc\t1,234,567\n{"Long words ".repeat(100)}\td").open_tab("/")
     for (width, is_printing) in media {

@@ -2,6 +2,7 @@
 import locale
 import ../../src/papers { ShownEntry }
 import ../../src/record { Outcome }
+import ./answer_words { AnswerWords }
 import ./parts { PlaceLink, PrintedQuestion, WrittenLink }
 
 // `children` goes at the end, as for the clerk's buttons.
@@ -28,7 +29,7 @@ view Result(entry: ShownEntry) {
         " answered"
         if answer.corrected_on is some(day) { " (corrected on {locale.date(day)})" }
       </p>
-      <p class="wording">{answer.text}</p>
+      <AnswerWords text={answer.text}/>
     </div>
   } else if entry.outcome is :not_reached {
     <p class="row result">

@@ -1,6 +1,7 @@
 // A question that was sent for a written answer, with what became of it.
 import locale
 import ../../src/written { Progress, ShownReply, ShownWritten }
+import ./answer_words { AnswerWords }
 import ./parts { PlaceLink, QuestionBody }
 
 // `children` goes at the end, as for the clerk's buttons.
@@ -39,7 +40,7 @@ view Reply(answer: ShownReply) {
       if answer.days_late > 0 { ", {lateness(answer.days_late)}" }
       if answer.corrected_on is some(day) { " (corrected on {locale.date(day)})" }
     </p>
-    <p class="wording">{answer.text}</p>
+    <AnswerWords text={answer.text}/>
   </div>
 }
 
