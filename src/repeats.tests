@@ -283,6 +283,24 @@ test "another member's carried question never shows as held, or outlasts its wit
   })
 }
 
+test "a held question that was then answered comes after those that are waiting" {
+  play(() => {
+    (clerk, ann, ben) = (open_chamber(), joined("ann"), joined("ben"))
+    ask(ann, "Beds")
+    publish(clerk, set_up(clerk))
+    close_paper(clerk, 1)
+    clerk.send(Server.pool.hold(holdable(clerk), "Before the courts"))
+    clerk.send(Server.proceedings.reopen(1))
+    answer(clerk, 1, 1)
+    close_paper(clerk, 1)
+    for _ in 0..2 { submit(ben, "Beds", "How soon?") }
+
+    mark: List<Text> = ["“Beds” · ben · Waiting", "“Beds” · ann · Answered · paper 1, question 1"]
+    expect marks_now(clerk, "/pool") == mark + mark
+    expect marks_now(ben, "/questions") == mark + mark
+  })
+}
+
 test "a member's matches don't show which of another's published questions was submitted first" {
   play(() => {
     (clerk, ann, ben) = (open_chamber(), joined("ann"), joined("ben"))
