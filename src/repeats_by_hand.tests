@@ -2,7 +2,7 @@
 // would find by reading every question.
 import calls { Edit, Seen }
 import random
-import server/scenarios { TestClient }
+import server/scenarios { TestClient, wait }
 import ./account { joined }
 import ./chamber {
   answer, answer_in_writing, close_paper, holdable, open_chamber, publish, remove_written, set_up,
@@ -15,6 +15,7 @@ import ./pool
 import ./questions
 import ./requests
 import ./proposals
+import ./proceedings
 
 with scenarios
 
@@ -40,33 +41,55 @@ fn Slip.is_waiting(self) -> Bool {
   not (@is_listed or @is_answered or @is_withdrawn) and @sent_as is none
 }
 
+fn Slip.is_left_on(self, paper: Int) -> Bool {
+  @place?.paper == paper and not @is_answered and @sent_as is none
+}
+
 // `reader` is a member's position, or none for the clerk.
 fn by_hand(slips: [Slip], asked: Slip, reader: Size?) -> List<Match> {
-  var found = List<Match>()
-  for other in slips {
+  var found = List<((Int, Int, Int), Match)>()
+  for age, other in slips {
     (a, b) = (asked.meaning, other.meaning)
     if (other.asker, other.serial) == (asked.asker, asked.serial) { continue }
     if a.office != b.office or (a.subject != b.subject and a.text != b.text) { continue }
 
     may_open = reader is none or reader == other.asker
     if not may_open and other.place is none and other.sent_as is none { continue }
-    is_held = may_open and other.is_held
+    is_held = may_open and other.is_held and not other.is_answered
     if other.is_withdrawn and not other.is_answered and not is_held { continue }
 
-    found.push(Match {
-      subject: other.wording.subject,
-      member: names[other.asker],
-      stand: stand_of(other),
-      is_held,
-      link: if other.sent_as is some(number) {
-        Link.written(number)
-      } else {
-        other.place.map(it => Link.on_paper(it))
-      },
-    })
+    // Held, then still to be asked or sent, then written, and then on papers.
+    is_to_come = may_open and not other.is_answered and other.sent_as is none
+    order: (Int, Int, Int) = if is_held {
+      (0, age, 0)
+    } else if is_to_come {
+      (1, age, 0)
+    } else if other.sent_as is some(number) {
+      (2, -number, 0)
+    } else {
+      place = other.place else panic("it was published")
+      (3, -place.paper, place.number)
+    }
+
+    found.push(
+      (
+        order,
+        Match {
+          subject: other.wording.subject,
+          member: names[other.asker],
+          stand: stand_of(other),
+          is_held,
+          link: if other.sent_as is some(number) {
+            Link.written(number)
+          } else {
+            other.place.map(it => Link.on_paper(it))
+          },
+        },
+      )
+    )
   }
 
-  found
+  found.sorted_by(((order, _)) => order).map(((_, shown)) => shown)
 }
 
 fn stand_of(slip: Slip) -> Stand {
@@ -76,15 +99,10 @@ fn stand_of(slip: Slip) -> Stand {
   if slip.is_listed { :listed } else { :waiting }
 }
 
-// Any three will do, so long as the held ones come first.
 fn expect_mark(mark: AlsoAsked?, expected: [Match]) {
   expect (mark is none) == expected.is_empty()
   AlsoAsked { matches, more } = mark else return
-  expect matches.size == min(3, expected.size) and matches.size + more == expected.size
-  for at, shown in matches {
-    expect matches.count(it => it == shown) <= expected.count(it => it == shown)
-    expect shown.is_held == (at < expected.count(it => it.is_held))
-  }
+  expect matches == expected[..min(3, expected.size)] and matches.size + more == expected.size
 }
 
 type Chamber {
@@ -136,6 +154,7 @@ fn Chamber.typed(edit self, words: Size) -> Text {
 
 fn Chamber.submit(edit self) {
   (asker, (meaning, wording)) = (@rng.below(2), @draw_wording())
+  wait(1s)  // so that the slips are in order of age
   @members[asker].send(Server.questions.submit(wording))
   serial = @slips.count(it => it.asker == asker) + 1
   @slips.push(Slip { asker, serial, meaning, wording })
@@ -190,7 +209,7 @@ fn Chamber.act_on(edit self, at: Size, step: Step) {
   @slips[at] = slip
 }
 
-// Closes the open paper, with about half of it answered, or else publishes the next.
+// Closes the open paper, with about half of it answered, or else reopens it or publishes the next.
 fn Chamber.sit(edit self) {
   if @slips.any(it => it.is_listed) {
     for at in 0..@slips.size {
@@ -203,6 +222,15 @@ fn Chamber.sit(edit self) {
     }
 
     close_paper(@clerk, @papers)
+  } else if @slips.any(it => it.is_left_on(@papers)) and @rng.below(2) == 0 {
+    // This is the only way for a held question to be answered, so some are held first.
+    for at in 0..@slips.size {
+      if not @slips[at].is_left_on(@papers) { continue }
+      if @rng.below(2) == 0 { @act_on(at, :hold_or_release) }
+      @slips[at].is_listed = true
+    }
+
+    @clerk.send(Server.proceedings.reopen(@papers))
   } else if @slips.any(it => it.is_waiting() and not it.is_held) {
     sitting = set_up(@clerk)
     @papers += 1
@@ -218,7 +246,7 @@ fn Chamber.sit(edit self) {
 
 test "each mark is the one that a clerk would find by hand" {
   set_time_limit(2m)
-  seed = each(1..=6)
+  seed = each(1..=12)
   play(() => {
     (clerk, members) = (open_chamber(), names.map(name => joined(name)))
     ids = names.map(name => id_of(clerk, name))
