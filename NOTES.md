@@ -189,4 +189,5 @@ today, so a copy of a held question that has one in both its subject and its tex
   W number if it was sent, or else to its latest place on a paper.
 - It lists three at most, and says how many more there are. Held ones come first, then the others
   that are still to be asked or sent, oldest first, and then the rest: written ones and then those on
-  papers, each from the latest back. To a member, all of another's are among the rest.
+  papers, each from the latest back. To a member, all of another's are among the rest. So, to
+  anyone, is a held question that has since been answered.

@@ -101,7 +101,7 @@ Everything else, including dates, the figures on the page of turns and the clerk
 - src/session.tests compares runs of ten sittings, with and without written questions, with a clerk's working by hand.
 - src/corrections.tests does the same for the marks, over drawn runs of answers, closings and reopenings.
 - src/reopening.tests does the same for whether a sitting was held, and checks that a visitor's replies don't change when it's reopened and closed.
-- src/repeats_by_hand.tests does the same for "Also asked", as the clerk and each member see it.
+- src/repeats_by_hand.tests does the same for "Also asked" and the order of its matches, as the clerk and each member see it.
 - src/topics.tests tries every character there is, to see that matching ignores just the default-ignorable ones.
 - src/tables.tests measures tables of up to 30 columns in an answer, in Chromium, at a desk's and a phone's width and with the print styles.
 - src/races.tests plays each race with its calls arriving in every order. It also simulates them arriving at once, which tries only a sample of the server's task orders.

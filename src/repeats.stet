@@ -81,7 +81,8 @@ fn finder_for(db: State, current: [Current], today: time.Date) -> Finder {
   finder
 }
 
-// The current questions, held ones first, and then the rest of `ids`, which have been published.
+// The current questions and the rest of `ids`, which have been published, in the order that they're
+// listed. An answered one is only current if it still has a hold, and goes among the published.
 fn described(
   db: State,
   current: [Current],
@@ -98,8 +99,15 @@ fn described(
   published = ids
     .filter(id => not current_ids.has(id))
     .filter_map(id => (id, try describe_published(db, id, today)))
-  opened.sorted_by(((_, shown)) => not shown.is_held)
-    + published.sorted_by(((_, shown)) => order_of(shown.link))
+  prove if are_current(db, current) and brief.record_is_true(db) {
+    (every (id, shown) in opened { brief.counts(db, id) and describes(db, shown, id) })
+      and (every (id, shown) in published { brief.counts(db, id) and describes(db, shown, id) })
+  }
+
+  answered = opened.filter(((_, shown)) => shown.stand is :answered)
+  unanswered = opened.filter(((_, shown)) => shown.stand is not :answered)
+  unanswered.sorted_by(((_, shown)) => not shown.is_held)
+    + (answered + published).sorted_by(((_, shown)) => order_of(shown.link))
 }
 
 // Returns none if that question has no match. `db` is only for the claims.
