@@ -51,7 +51,13 @@ pub PaperIndexes is store.Indexes<Int, Paper> {
     }
 
     for entry in paper.entries { @question.add(entry.question_id) }
-    for entry in paper.entries {
+    for at, entry in paper.entries {
+      invariant every key: EntryTopic {
+        @topic.has(key)
+          == ((old @topic).has(key)
+            or paper.entries[..at].any(it => topics.is_key_of(paper, it, key)))
+      }
+
       // State.rules refuses a paper that leaves a question's minister out of its heading.
       wording = topics.printed_wording(paper, entry) else continue
       @topic.add(topics.with_id(topics.of(wording, :subject), entry.question_id))
