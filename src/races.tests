@@ -8,7 +8,7 @@ import ./account { joined }
 import ./chamber {
   ask, ask_in_writing, close_paper, read_written, request, send_request, set_in_writing, turns_of,
   health, holdable, march, open_chamber, outcomes, own, publish, published, set_up, transport,
-  waiting, wording,
+  waiting, withdraw, wording,
 }
 import ./main { play }
 import ./model { Place, Plan }
@@ -320,5 +320,29 @@ test "of two clerks who remove each other at once, one is left" {
     survivor = if verdicts[0] is :done { clerk } else { ann }
     expect survivor.send(Server.people.list()).count(it => it.role is :clerk and not it.has_left)
       == 1
+  })
+}
+
+test "a sitting that's called off again just as an answer is recorded never ends up with both" {
+  set_time_limit(2m)
+  arrival = each(arrivals)
+  play(() => {
+    (clerk, ann) = (open_chamber(), joined("ann"))
+    ask(ann, "Beds")
+    publish(clerk, set_up(clerk, day: 2))
+    close_paper(clerk, 1)
+    wait(48h)
+    clerk.send(Server.proceedings.reopen(1))
+    withdraw(ann, "Beds")
+    closing = Server.proceedings.close(1, Seen.of([]), true)
+    answering = Server.proceedings.add_answer(Place { paper: 1, number: 1 }, "Yes.")
+    verdicts = race([answering, closing, closing].map(it => clerk.new_call(it)), arrival)
+
+    is_answered = verdicts[0] is :done
+    if arrival is some(turns) { expect is_answered == (turns[0] == 0) }
+    expect verdicts.count(it => it is :done) == 1 and verdicts.count(it => it is :refused) == 2
+    expect anonymous().send(Server.papers.one(1)).stage
+      == if is_answered { :open } else { :called_off }
+    expect outcomes(1) == [if is_answered { :answered } else { :not_reached }]
   })
 }
