@@ -58,7 +58,7 @@ The proofs share these gaps:
 - Only a clerk changes the ministers or the sittings, publishes or closes a paper, or records an answer.
 - A paper's list, numbers, wording and names never change. When a paper is read, each entry has its own answer and marks.
 - An entry is "Not reached" just if it has no answer, and either it was still on the paper when the sitting ended or it has been sent for a written answer. So on a closed paper, one that was withdrawn after the sitting's day is never "Withdrawn".
-- Once a paper's day has passed, Reopen and then Close leave its answers, their names and marks, which entries are "Not reached" and whether it was called off just as they were (src/reopening.stet). That takes it that a called-off paper has no answer, and that a closed one has no call-off set aside. That a visitor is then sent the very same replies, and what happens if something is done in between, are only tested.
+- Once a closed paper's day has passed, Reopen and then Close leave its answers, their names and marks, which entries are "Not reached" and whether it was called off just as they were (src/reopening.stet). That assumes that a called-off paper has no answer, and that Close has cleared any call-off that an earlier Reopen set aside. That a visitor is then sent the very same replies, and what happens if something is done in between, are only tested.
 - If Close is told what its button said, it calls a sitting off just if the button said so.
 - A paper is closed before the next is published. Answers are only added or removed while their paper is open.
 - An answer names whoever held the office when it was recorded, and keeps that name until it's removed. One that an earlier release saved with no name is read with the name that its paper printed.
@@ -82,7 +82,7 @@ The days late, the day of a withdrawal, the links to and from a paper, the list 
 **What's shown as "Also asked" is a match.**
 - Each match is another question to the same office, with the same subject or text, and isn't withdrawn unless it was answered or is held. It has its own subject, member and link. A mark lists from one to three.
 - A waiting question that matches a held one is always in the clerk's pool, and is marked wherever it's listed for them. That the mark lists the held one, and calls it held, is only tested.
-- **That compares only the held question's present words and office.** If its member changes those and submits the first ones afresh, there's no mark. Nor is there if the subject and the text each differ by any punctuation.
+- **That compares only the held question's present words and office.** If its member changes those and submits the first ones afresh, there's no mark. Nor is there if the subject and the text each differ by any punctuation, or by a control or blank character that Unicode doesn't call default-ignorable (NOTES.md).
 - The compiler checks that only the pool, a proposal, the requests and My questions use the code that finds matches, and reading those changes nothing.
 
 That "the same" ignores just capitals, extra spaces and Unicode's default-ignorable characters is only tested. So are that every other match is found, where each stands, their order and the count of the rest. That the papers' index gives only what's in it is checked on every call.
@@ -103,7 +103,7 @@ Everything else, including dates, the figures on the page of turns and the clerk
 - src/reopening.tests does the same for whether a sitting was held, and checks that a visitor's replies don't change when it's reopened and closed.
 - src/repeats_by_hand.tests does the same for "Also asked" and the order of its matches, as the clerk and each member see it.
 - src/topics.tests tries every character there is, to see that matching ignores just the default-ignorable ones.
-- src/tables.tests measures tables of up to 30 columns in an answer, in Chromium, at a desk's and a phone's width and with the print styles.
+- src/tables.tests measures tables of up to 30 columns in an answer, in Chromium, at a desk's and a phone's width and with the print styles. A paper of 60 answers, each a table of 800 figures, opens in about 2.5 s. If each is 5,000 tabs and line breaks, that's 15 s.
 - src/races.tests plays each race with its calls arriving in every order. It also simulates them arriving at once, which tries only a sample of the server's task orders.
 - src/access.tests plays scenes with and without a secret question, ranking, rewording, request, withdrawal or hold, and compares what every route sends an outsider.
 - test/old_data.py starts the built server on a small data folder that an earlier release wrote.
