@@ -109,7 +109,7 @@ Everything else, including dates, the figures on the page of turns and the clerk
 - test/old_data.py starts the built server on a small data folder that an earlier release wrote.
 - test/years.py puts 100 papers through the built server, and then has ten members submit all that it will take, and reword it all once it's held.
 - test/written.py sends 5,000 of the longest written questions through it, several at a time, and gives each the longest answer. The page of them then takes under 10 ms, and a search, which reads every word, about 0.6 s.
-- test/repeats.py gives it 400 papers, 5,000 written questions and 3,000 waiting ones, all of the longest and all matching, and slow/repeats.sh fills all 60 places on each paper too. The pool then takes about 1 s, a proposal or the requests 0.6 s, and a member's questions 0.2 s. With as many published, but 300 waiting and a match or so for each, none takes much over 0.1 s.
+- test/repeats.py gives it 400 papers, 5,000 written questions and 3,000 waiting ones, all of the longest and all matching, and slow/repeats.sh fills all 60 places on each paper too. The pool then takes about 1.2 s, a proposal or the requests 0.7 s, and a member's questions 0.2 s. With as many published, but 300 waiting and a match or so for each, none takes much over 0.1 s.
 
 ## Finding your way
 - src/ is the server. Start with model.stet and state.stet. record.stet works out turns and where a question stands, allowance.stet limits a member's questions, and access.stet says who may see what. Written questions are sent in requests.stet, answered in written_answers.stet and read in written.stet. repeats.stet finds matches, by the topics of topics.stet. brief.stet, privacy.stet, reopening.stet, proposal_proofs.stet and repeat_proofs.stet are only for proofs.
