@@ -3,7 +3,7 @@ import test_tabs { css, open_tab }
 import server/access_test { Customer }
 import server/scenarios { TestClient, anonymous, wait }
 import server/two_worlds
-import ./account { joined, signed_in }
+import ./callers { invited, joined, signed_in }
 import ./chamber {
   answer, answer_in_writing, ask, ask_in_writing, close_paper, holdable, open_chamber, own, publish,
   send_request, set_up, transport, withdraw, wording,
@@ -11,7 +11,7 @@ import ./chamber {
 import ./main { play }
 import ./model { Profile, Reason }
 import ./pool { Ruling }
-import ./people { invited }
+import ./people
 import ./questions
 
 with scenarios

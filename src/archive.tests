@@ -1,12 +1,12 @@
 import test_tabs { css, open_tab }
 import server/scenarios { anonymous, wait }
-import ./account { joined, signed_in }
+import ./callers { id_of, invited, joined, signed_in }
 import ./chamber {
   answer, answer_in_writing, ask_in_writing, replace_hal, send_request, set_in_writing,
   wait_until_march, ask, close_paper, open_chamber, publish, set_up, transport, withdraw,
 }
 import ./main { play }
-import ./people { id_of, invited }
+import ./people
 import ./proceedings
 
 with scenarios, test_tabs

@@ -2,7 +2,7 @@
 import calls { Seen }
 import test_tabs { css, open_tab }
 import server/scenarios { TestClient, anonymous, wait }
-import ./account { joined }
+import ./callers { joined }
 import ./chamber {
   answer, answer_in_writing, ask, close_paper, open_chamber, outcomes, own, proposed, publish,
   read_written, request, send_request, set_in_writing, set_up, turns_of, wait_until_march, withdraw,

@@ -3,7 +3,7 @@ import calls { Edit, Seen }
 import test_tabs { css, open_tab }
 import time
 import server/scenarios { TestClient, anonymous, wait }
-import ./account { signed_in }
+import ./callers { signed_in }
 import ./ministers
 import ./model { AnswerText, Entry, Place, Places, Plan, Post, Subject, Wording }
 import ./papers

@@ -4,7 +4,7 @@ import random
 import test_tabs { css }
 import time
 import server/scenarios { TestClient, anonymous, kill, start, wait }
-import ./account { joined }
+import ./callers { joined }
 import ./archive
 import ./chamber {
   ask, close_paper, health, march, open_chamber, publish, published, rename, set_up, turns_of,

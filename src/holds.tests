@@ -2,7 +2,7 @@
 import calls { Edit, Seen }
 import test_tabs { css }
 import server/scenarios { TestClient, wait }
-import ./account { joined }
+import ./callers { id_of, joined }
 import ./chamber {
   ask, health, holdable, open_chamber, own, proposed, published, set_up, transport, withdraw,
   wording,
@@ -11,7 +11,7 @@ import ./main { play }
 import ./ministers
 import ./model { Post, Reason, Wording }
 import ./pool { PoolQuestion, Ruling }
-import ./people { id_of }
+import ./people
 import ./proposals
 import ./questions
 

@@ -1,6 +1,6 @@
 import test_tabs { css }
 import server/scenarios
-import ./account { signed_in }
+import ./callers { signed_in }
 import ./main { play }
 
 with scenarios, test_tabs

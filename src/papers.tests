@@ -1,13 +1,12 @@
 import calls { Edit, Seen }
 import test_tabs { css, open_tab }
 import server/scenarios { anonymous, kill, start, wait }
-import ./account { joined }
+import ./callers { id_of, joined }
 import ./chamber { ask, health, open_chamber, own, publish, published, set_up, transport, wording }
 import ./main { play }
 import ./ministers
 import ./model { Profile }
 import ./people
-import ./people { id_of }
 import ./proposals
 import ./questions
 

@@ -1,22 +1,8 @@
 import test_tabs { css }
-import server/scenarios { TestClient, anonymous, checkpoint, kill, start, wait }
-import ./account { mailed_code, signed_in }
+import server/scenarios { anonymous, checkpoint, kill, start, wait }
+import ./callers { id_of, invited, mailed_code, signed_in }
 import ./main { play }
 import ./reset
-
-// Returns someone whom the clerk has invited, and their account's id.
-pub fn invited(name: Str, role: Role = :member) -> (TestClient, Text) {
-  (clerk, since) = (signed_in("clerk"), checkpoint())
-  clerk.send(Server.people.invite(Profile { name }, "{name}@example.com", role))
-  anonymous().send(Server.reset.set_password(mailed_code(name, since), "a-password"))
-  (signed_in(name), id_of(clerk, name))
-}
-
-pub fn id_of(clerk: TestClient, name: Str) -> Text {
-  everyone = clerk.send(Server.people.list())
-  email = "{name.lower_ascii()}@example.com"
-  copy (everyone.first_where(it => it.email.lower_ascii() == email) else panic("not listed")).id
-}
 
 test "the clerk invites a member, changes their name and role, and marks them as having left"
     with scenarios, test_tabs {

@@ -1,13 +1,13 @@
 import calls { Edit }
 import test_tabs { css }
 import server/scenarios
-import ./account { joined }
+import ./callers { invited, joined }
 import ./chamber {
   answer, ask, close_paper, holdable, open_chamber, own, proposed, publish, set_up, transport,
   withdraw, wording,
 }
 import ./main { play }
-import ./people { invited }
+import ./people
 import ./questions
 
 with scenarios

@@ -1,6 +1,6 @@
 import test_tabs { becomes_true, css, open_tab }
 import server/scenarios { anonymous, wait }
-import ./account { joined }
+import ./callers { joined }
 import ./chamber {
   answer, ask, close_paper, health, open_chamber, outcomes, own, proposed, publish, published,
   set_up, transport, waiting, withdraw,

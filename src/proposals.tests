@@ -1,12 +1,12 @@
 import calls { Seen }
 import test_tabs { css }
 import server/scenarios { wait }
-import ./account { joined }
+import ./callers { invited, joined }
 import ./chamber {
   answer, ask, close_paper, health, open_chamber, own, proposed, publish, set_up, transport,
 }
 import ./main { play }
-import ./people { invited }
+import ./people
 import ./questions
 
 with scenarios

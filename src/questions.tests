@@ -1,6 +1,6 @@
 import test_tabs { css }
 import server/scenarios { anonymous, kill, start, wait }
-import ./account { joined, signed_in }
+import ./callers { joined, signed_in }
 import ./chamber {
   ask, close_paper, health, open_chamber, own, publish, set_up, transport, waiting, withdraw,
   wording,

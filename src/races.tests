@@ -4,7 +4,7 @@
 import calls { Edit, Seen }
 import tasks
 import server/scenarios { Call, TestClient, anonymous, set_disk_fault, wait }
-import ./account { joined }
+import ./callers { id_of, invited, joined }
 import ./chamber {
   ask, ask_in_writing, close_paper, read_written, request, send_request, set_in_writing, turns_of,
   health, holdable, march, open_chamber, outcomes, own, publish, published, set_up, transport,
@@ -14,7 +14,6 @@ import ./main { play }
 import ./model { Place, Plan }
 import ./papers
 import ./people
-import ./people { id_of, invited }
 import ./pool
 import ./proceedings
 import ./proposals

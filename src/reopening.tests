@@ -2,7 +2,7 @@
 import random
 import test_tabs
 import server/scenarios { TestClient, anonymous, kill, start, wait }
-import ./account { joined }
+import ./callers { joined }
 import ./chamber {
   answer, ask, outcomes, close_paper, open_chamber, publish, set_up, visitor_reads,
   wait_until_march, withdraw,

@@ -1,7 +1,7 @@
 import calls { Edit }
 import test_tabs { BrowserTab, css }
 import server/scenarios { TestClient, wait }
-import ./account { joined }
+import ./callers { joined }
 import ./chamber {
   answer, answer_in_writing, ask_in_writing, close_paper, replace_hal, send_request, set_in_writing,
   wait_until_march, ask, health, holdable, open_chamber, own, published, publish, set_up, transport,

@@ -3,13 +3,12 @@
 import calls { Edit, Seen }
 import random
 import server/scenarios { TestClient, wait }
-import ./account { joined }
+import ./callers { id_of, joined }
 import ./chamber {
   answer, answer_in_writing, close_paper, holdable, open_chamber, publish, remove_written, set_up,
 }
 import ./main { play }
 import ./model { Place, QuestionText, Subject, Wording }
-import ./people { id_of }
 import ./repeats { AlsoAsked, Link, Match, Stand }
 import ./pool
 import ./questions

@@ -2,9 +2,9 @@
 import calls { Edit, Seen }
 import test_tabs { css, open_tab }
 import server/scenarios { TestClient, wait }
-import ./account { joined }
+import ./callers { id_of, invited, joined }
 import ./ministers
-import ./people { id_of, invited }
+import ./people
 import ./requests
 import ./chamber {
   health, march, read_written, replace_hal, request, send_request, answer, ask, ask_in_writing,

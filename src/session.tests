@@ -2,7 +2,7 @@
 // clerk would work out by hand.
 import random
 import server/scenarios { TestClient, anonymous, wait }
-import ./account { joined }
+import ./callers { joined }
 import ./chamber {
   answer, answer_in_writing, send_request, set_in_writing, ask, close_paper, health, open_chamber,
   own, publish, published, set_up, transport, waiting, withdraw,

@@ -1,6 +1,6 @@
 import test_tabs { css }
 import server/scenarios { anonymous, wait }
-import ./account { joined }
+import ./callers { joined }
 import ./chamber { health, march, open_chamber, set_up, transport }
 import ./main { play }
 

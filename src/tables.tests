@@ -4,7 +4,7 @@ import calls { Edit }
 import random
 import test_tabs { BrowserTab, css, open_tab }
 import server/scenarios { TestClient }
-import ./account { joined }
+import ./callers { joined }
 import ./chamber { ask, ask_in_writing, close_paper, open_chamber, publish, send_request, set_up }
 import ./main { play }
 import ./model { AnswerText, Place }

@@ -1,6 +1,6 @@
 import test_tabs { css, open_tab }
 import server/scenarios { TestClient, anonymous, wait }
-import ./account { joined }
+import ./callers { joined }
 import ./chamber {
   answer_in_writing, ask_in_writing, health, open_chamber, send_request, transport,
   wait_until_march, withdraw,

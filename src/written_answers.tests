@@ -1,12 +1,12 @@
 import test_tabs { css, open_tab }
 import server/scenarios { TestClient, anonymous, kill, start, wait }
-import ./account { joined }
+import ./callers { id_of, joined }
 import ./chamber {
   answer_in_writing, ask_in_writing, correct_written, health, march, open_chamber, read_written,
   receipt, remove_written, replace_hal, send_request, turns_of, wait_until_march, withdraw, own,
 }
 import ./main { play }
-import ./people { id_of }
+import ./people
 import ./questions
 import ./archive
 
