@@ -2,12 +2,12 @@ import test_tabs { css, open_tab }
 import server/scenarios { anonymous, wait }
 import ./callers { id_of, invited, joined, signed_in }
 import ./chamber {
-  answer, answer_in_writing, ask_in_writing, replace_hal, send_request, set_in_writing,
-  wait_until_march, ask, close_paper, open_chamber, publish, set_up, transport, withdraw,
+  answer, answer_in_writing, ask, ask_in_writing, change_minister, close_paper, health,
+  open_chamber, publish, send_request, set_in_writing, set_up, transport, wait_until_march,
+  withdraw,
 }
 import ./main { play }
 import ./people
-import ./proceedings
 
 with scenarios, test_tabs
 
@@ -20,7 +20,7 @@ fn hold_two_sittings() {
   ask(bo, "Ferries", to: transport)
   publish(clerk, set_up(clerk))
   answer(clerk, 1, 1)
-  clerk.send(Server.proceedings.add_answer(Place { paper: 1, number: 3 }, "The café is hiring."))
+  answer(clerk, 1, 3, "The café is hiring.")
   close_paper(clerk, 1)
 
   wait(24h)
@@ -108,7 +108,7 @@ test "a search finds written questions and their answers, among the papers by th
     wait_until_march(4)
     close_paper(clerk, 2)
     set_in_writing(ann, "Beds")
-    replace_hal(clerk)
+    change_minister(clerk, health, holder: "Hope")
     expect send_request(clerk, "Beds") == 3
     answer_in_writing(clerk, 1, "Twelve, with the café.")
 

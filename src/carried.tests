@@ -1,11 +1,11 @@
 // What a paper says of a question that wasn't reached, and was then sent for a written answer.
-import calls { Seen }
 import test_tabs { css, open_tab }
 import server/scenarios { TestClient, anonymous, wait }
 import ./callers { joined }
 import ./chamber {
   answer, answer_in_writing, ask, close_paper, open_chamber, outcomes, own, proposed, publish,
-  read_written, request, send_request, set_in_writing, set_up, turns_of, wait_until_march, withdraw,
+  read_written, remove_answer, reopen_paper, request, send_request, set_in_writing, set_up,
+  turns_of, visitor_reads, wait_until_march, withdraw,
 }
 import ./main { play }
 import ./model { Place }
@@ -32,9 +32,7 @@ fn send_beds() -> (TestClient, TestClient, TestClient) {
 }
 
 // What a visitor is told about that entry on paper 1.
-fn result_of(number: Int) -> List<Text> {
-  open_tab("/papers/1", browser: "visitor").texts(css("#q{number} .result > span"))
-}
+fn result_of(number: Int) -> List<Text> { visitor_reads("/papers/1", "#q{number} .result > span") }
 
 test "a sent question's entry stays not reached, even if its paper is reopened" with test_tabs {
   play(() => {
@@ -46,7 +44,7 @@ test "a sent question's entry stays not reached, even if its paper is reopened" 
     expect tab.address() == "/written/1"
     expect tab.attribute("paper 1, question 1", "href") == "/papers/1#q1"
 
-    clerk.send(Server.proceedings.reopen(1))
+    reopen_paper(clerk, 1)
     expect result_of(1) == ["Not reached", "Sent for a written answer as W1"]
     expect answer(clerk, 1, 1) fails e and e.message.contains("sent for a written answer")
     minutes = clerk.send(Server.proceedings.minutes(1))
@@ -65,12 +63,12 @@ test "a request on a reopened paper waits, and comes back if its answer there is
   play(() => {
     (clerk, _, _) = send_beds()
     sending = Server.requests.send(request(clerk, "Wards"))
-    clerk.send(Server.proceedings.reopen(1))
+    reopen_paper(clerk, 1)
     answer(clerk, 1, 2)
     expect clerk.send(Server.requests.list()).is_empty()
     expect clerk.send(sending) fails e and e.message.contains("answered in the chamber")
 
-    clerk.send(Server.proceedings.remove_answer(Place { paper: 1, number: 2 }, Seen.of("Yes.")))
+    remove_answer(clerk, 1, 2)
     expect clerk.send(Server.requests.list()).size == 1
     close_paper(clerk, 1)
     expect proposed(clerk, set_up(clerk, day: 4)).is_empty() and clerk.send(sending) == 2
@@ -80,7 +78,7 @@ test "a request on a reopened paper waits, and comes back if its answer there is
 test "a request on a reopened paper can be taken back" with test_tabs {
   play(() => {
     (clerk, _, ben) = send_beds()
-    clerk.send(Server.proceedings.reopen(1))
+    reopen_paper(clerk, 1)
     ben.open_tab("/questions").click("Take back the request for Wards")
     expect not own(ben, "Wards").in_writing
     close_paper(clerk, 1)
@@ -112,7 +110,7 @@ test "a sent question that's withdrawn stays public, is marked in both places, a
     wait_until_march(20)
     expect read_written(1).progress is :overdue
     is_reopened = each(false, true)
-    if is_reopened { clerk.send(Server.proceedings.reopen(1)) }
+    if is_reopened { reopen_paper(clerk, 1) }
     desk = ann.open_tab("/questions")
     desk.click("Withdraw Beds")
     desk.click("Withdraw it")
@@ -124,7 +122,7 @@ test "a sent question that's withdrawn stays public, is marked in both places, a
       "Withdrawn later, on Mar 20, 2027",
     ]
     expect result_of(1) == marked
-    expect open_tab("/written/1", browser: "visitor").texts(css(".wording, .result > span")) == [
+    expect visitor_reads("/written/1", ".wording, .result > span") == [
       "What about Beds?",
       "Withdrawn",
       "Sent on Mar 4, 2027 · withdrawn by the member on Mar 20, 2027",

@@ -5,8 +5,8 @@ import time
 import server/scenarios { TestClient, anonymous, wait }
 import ./callers { signed_in }
 import ./ministers
-import ./model { AnswerText, Entry, Place, Places, Plan, Post, Subject, Wording }
-import ./papers
+import ./model { AnswerText, Entry, Name, Office, Place, Places, Plan, Post, Subject, Wording }
+import ./papers { ShownEntry }
 import ./pool { Holdable }
 import ./proceedings
 import ./proposals
@@ -16,6 +16,16 @@ import ./requests
 import ./sittings
 import ./written { ShownWritten }
 import ./written_answers { Receipt }
+
+// ## Days
+
+pub fn march(day: Int) -> time.Date { time.Date.of(2027, 3, day) else panic("not in March") }
+
+pub fn wait_until_march(day: Int) {
+  wait(24h * (Int(march(day).day_number()) - time.date(Clock.now()).day_number()))
+}
+
+// ## Ministers
 
 pub const health = 1
 pub const transport = 2
@@ -28,6 +38,15 @@ pub fn open_chamber() -> TestClient {
   clerk
 }
 
+// Gives an office a new name, a new holder or both.
+pub fn change_minister(clerk: TestClient, id: Int, office: Office? = none, holder: Name? = none) {
+  saved = copy clerk.send(Server.ministers.list())[id - 1].post
+  new = Post { office: office else saved.office, holder: holder else saved.holder }
+  _ = clerk.send(Server.ministers.update(id, Edit.of(saved, new)))
+}
+
+// ## Questions
+
 pub fn wording(subject: Subject, to: Int = health) -> Wording {
   Wording { minister_id: to, subject, text: "What about {subject}?" }
 }
@@ -36,12 +55,10 @@ pub fn ask(member: TestClient, subject: Subject, to: Int = health) {
   member.send(Server.questions.submit(wording(subject, to)))
 }
 
-pub fn ask_in_writing(member: TestClient, subject: Subject, to: Int = health) {
-  member.send(Server.questions.submit(wording(subject, to), true))
-}
-
-pub fn set_in_writing(member: TestClient, subject: Str, in_writing: Bool = true) {
-  member.send(Server.questions.set_in_writing(own(member, subject).version.serial, in_writing))
+pub fn own(member: TestClient, subject: Str) -> OwnQuestion {
+  desk = member.send(Server.questions.desk())
+  all = desk.listed + desk.sent + desk.waiting + desk.finished
+  copy (all.first_where(it => it.version.wording.subject == subject) else panic("not theirs"))
 }
 
 // The subjects of the member's waiting questions, in their order.
@@ -49,10 +66,9 @@ pub fn waiting(member: TestClient) -> List<Text> {
   member.send(Server.questions.desk()).waiting.map(it => Text(it.version.wording.subject))
 }
 
-pub fn own(member: TestClient, subject: Str) -> OwnQuestion {
-  desk = member.send(Server.questions.desk())
-  all = desk.listed + desk.sent + desk.waiting + desk.finished
-  copy (all.first_where(it => it.version.wording.subject == subject) else panic("not theirs"))
+pub fn reword(member: TestClient, subject: Str, new: Wording) {
+  saved = own(member, subject).version
+  _ = member.send(Server.questions.reword(saved.serial, Edit.of(saved.wording, new)))
 }
 
 pub fn withdraw(member: TestClient, subject: Str) {
@@ -66,7 +82,7 @@ pub fn holdable(clerk: TestClient, at: Size = 0) -> Seen<Holdable> {
   Seen.of(Holdable { entry: pooled.entry, reason: pooled.ruling?.reason, is_reworded })
 }
 
-pub fn march(day: Int) -> time.Date { time.Date.of(2027, 3, day) else panic("not in March") }
+// ## Sittings and papers
 
 // Sets up a sitting, and returns its id. A scene begins on day 1.
 pub fn set_up(
@@ -88,24 +104,41 @@ pub fn publish(clerk: TestClient, sitting: Int) {
   _ = clerk.send(Server.proposals.publish(sitting, Seen.of(draft)))
 }
 
-// The subjects on a paper, as a visitor sees them.
-pub fn published(number: Int) -> List<Text> {
-  anonymous().send(Server.papers.one(number)).entries.map(it => Text(it.printed.subject))
+pub fn answer(clerk: TestClient, paper: Int, number: Int, text: AnswerText = "Yes.") {
+  clerk.send(Server.proceedings.add_answer(Place { paper, number }, text))
 }
 
-pub fn outcomes(number: Int) -> List<Outcome> {
-  anonymous().send(Server.papers.one(number)).entries.map(it => it.outcome)
+fn answer_at(paper: Int, number: Int) -> AnswerText {
+  read_entry(paper, number).answer?.text else panic("it has no answer")
 }
 
-pub fn answer(clerk: TestClient, paper: Int, number: Int) {
-  clerk.send(Server.proceedings.add_answer(Place { paper, number }, "Yes."))
+pub fn correct_answer(clerk: TestClient, paper: Int, number: Int, text: AnswerText) {
+  change = Edit.of(answer_at(paper, number), text)
+  _ = clerk.send(Server.proceedings.correct_answer(Place { paper, number }, change))
 }
 
-pub fn turns_of(member: TestClient) -> Int { member.send(Server.questions.desk()).turns }
+pub fn remove_answer(clerk: TestClient, paper: Int, number: Int) {
+  seen = Seen.of(answer_at(paper, number))
+  clerk.send(Server.proceedings.remove_answer(Place { paper, number }, seen))
+}
 
 pub fn close_paper(clerk: TestClient, paper: Int) {
   unreached = clerk.send(Server.papers.one(paper)).entries.filter(it => it.outcome is :to_be_asked)
   clerk.send(Server.proceedings.close(paper, Seen.of(unreached.map(it => it.place.number))))
+}
+
+pub fn reopen_paper(clerk: TestClient, paper: Int) { clerk.send(Server.proceedings.reopen(paper)) }
+
+pub fn turns_of(member: TestClient) -> Int { member.send(Server.questions.desk()).turns }
+
+// ## Written questions
+
+pub fn ask_in_writing(member: TestClient, subject: Subject, to: Int = health) {
+  member.send(Server.questions.submit(wording(subject, to), true))
+}
+
+pub fn set_in_writing(member: TestClient, subject: Str, in_writing: Bool = true) {
+  member.send(Server.questions.set_in_writing(own(member, subject).version.serial, in_writing))
 }
 
 // A request, as the clerk who is about to send it sees it.
@@ -118,8 +151,6 @@ pub fn request(clerk: TestClient, subject: Str) -> Seen<Entry> {
 pub fn send_request(clerk: TestClient, subject: Str) -> Int {
   clerk.send(Server.requests.send(request(clerk, subject)))
 }
-
-pub fn read_written(number: Int) -> ShownWritten { anonymous().send(Server.written.one(number)) }
 
 pub fn answer_in_writing(clerk: TestClient, number: Int, text: AnswerText, on: time.Date? = none) {
   clerk.send(Server.written_answers.add(number, text, on))
@@ -139,19 +170,22 @@ pub fn remove_written(clerk: TestClient, number: Int) {
   clerk.send(Server.written_answers.remove(number, Seen.of(receipt(number))))
 }
 
-pub fn wait_until_march(day: Int) {
-  wait(24h * (Int(march(day).day_number()) - time.date(Clock.now()).day_number()))
+// ## What a visitor reads
+
+// The subjects on a paper, as a visitor sees them.
+pub fn published(number: Int) -> List<Text> {
+  anonymous().send(Server.papers.one(number)).entries.map(it => Text(it.printed.subject))
 }
 
-pub fn replace_hal(clerk: TestClient) {
-  hal = Post { office: "Minister for Health", holder: "Hal" }
-  _ = clerk.send(Server.ministers.update(health, Edit.of(hal, Post { ..hal, holder: "Hope" })))
+pub fn outcomes(number: Int) -> List<Outcome> {
+  anonymous().send(Server.papers.one(number)).entries.map(it => it.outcome)
 }
 
-pub fn rename(clerk: TestClient, id: Int, new: Post) {
-  saved = copy clerk.send(Server.ministers.list())[id - 1].post
-  _ = clerk.send(Server.ministers.update(id, Edit.of(saved, new)))
+pub fn read_entry(paper: Int, number: Int) -> ShownEntry {
+  copy anonymous().send(Server.papers.one(paper)).entries[number - 1]
 }
+
+pub fn read_written(number: Int) -> ShownWritten { anonymous().send(Server.written.one(number)) }
 
 // This closes its tab, which would otherwise go on listening for changes through a long wait.
 pub fn visitor_reads(address: Str, selector: Str) -> List<Text> {

@@ -1,5 +1,4 @@
 // What a paper says once an answer that's on the record has been changed or removed.
-import calls { Edit, Seen }
 import random
 import test_tabs { css }
 import time
@@ -7,18 +6,14 @@ import server/scenarios { TestClient, anonymous, kill, start, wait }
 import ./callers { joined }
 import ./archive
 import ./chamber {
-  ask, close_paper, health, march, open_chamber, publish, published, rename, set_up, turns_of,
-  visitor_reads, wait_until_march, withdraw,
+  answer, ask, change_minister, close_paper, correct_answer, health, march, open_chamber, publish,
+  published, read_entry, remove_answer, reopen_paper, set_up, turns_of, visitor_reads,
+  wait_until_march, withdraw,
 }
 import ./main { play }
-import ./model { AnswerText, Place, Post }
-import ./papers { ShownEntry }
-import ./proceedings
+import ./model { AnswerText }
 
 with scenarios
-
-const first = Place { paper: 1, number: 1 }
-const second = Place { paper: 1, number: 2 }
 
 // Publishes Ann's question and then Ben's for 3 March, and waits for that day. Returns the clerk
 // and Ben.
@@ -31,26 +26,6 @@ fn begin_sitting() -> (TestClient, TestClient) {
   (clerk, ben)
 }
 
-fn entry(place: Place) -> ShownEntry {
-  copy anonymous().send(Server.papers.one(place.paper)).entries[place.number - 1]
-}
-
-fn words_at(place: Place) -> AnswerText { entry(place).answer?.text else panic("it has no answer") }
-
-fn record_answer(clerk: TestClient, place: Place, text: AnswerText) {
-  clerk.send(Server.proceedings.add_answer(place, text))
-}
-
-fn correct(clerk: TestClient, place: Place, text: AnswerText) {
-  _ = clerk.send(Server.proceedings.correct_answer(place, Edit.of(words_at(place), text)))
-}
-
-fn remove(clerk: TestClient, place: Place) {
-  clerk.send(Server.proceedings.remove_answer(place, Seen.of(words_at(place))))
-}
-
-fn reopen_paper(clerk: TestClient) { clerk.send(Server.proceedings.reopen(1)) }
-
 // The answers that a visitor reads at that address, each under its byline.
 fn answers_at(address: Str) -> List<Text> { visitor_reads(address, ".answer p") }
 
@@ -59,21 +34,26 @@ fn result_at(address: Str, number: Int) -> List<Text> {
   visitor_reads(address, ".entries > li:nth-child({number}) :is(.result > span, .removal)")
 }
 
+// The day that each of the two answers was corrected.
+fn corrected_on() -> List<time.Date?> {
+  [1, 2].map(number => read_entry(1, number).answer?.corrected_on)
+}
+
 test "an answer that's corrected on a reopened paper is marked at once, wherever it's shown"
     with test_tabs {
   play(() => {
     (clerk, _) = begin_sitting()
-    record_answer(clerk, first, "Yse")
-    correct(clerk, first, "Yes")
+    answer(clerk, 1, 1, "Yse")
+    correct_answer(clerk, 1, 1, "Yes")
     close_paper(clerk, 1)
     expect answers_at("/") == ["Hal answered", "Yes"]
 
     wait(24h)
-    reopen_paper(clerk)
-    correct(clerk, first, "Yes")
+    reopen_paper(clerk, 1)
+    correct_answer(clerk, 1, 1, "Yes")
     expect answers_at("/") == ["Hal answered", "Yes"]
 
-    correct(clerk, first, "No")
+    correct_answer(clerk, 1, 1, "No")
     marked: List<Text> = ["Hal answered (corrected on Mar 4, 2027)", "No"]
     expect answers_at("/") == marked
     close_paper(clerk, 1)
@@ -86,24 +66,24 @@ test "an answer that's corrected on a reopened paper is marked at once, wherever
 test "removing an answer and recording it again doesn't shed its mark" with test_tabs {
   play(() => {
     (clerk, ben) = begin_sitting()
-    record_answer(clerk, second, "Ten")
+    answer(clerk, 1, 2, "Ten")
     close_paper(clerk, 1)
     wait(24h)
-    correct(clerk, second, "Twelve")
+    correct_answer(clerk, 1, 2, "Twelve")
 
     wait(24h)
-    reopen_paper(clerk)
-    remove(clerk, second)
+    reopen_paper(clerk, 1)
+    remove_answer(clerk, 1, 2)
     expect result_at("/", 2) == ["To be asked", "An answer was removed on Mar 5, 2027"]
-    expect entry(second).answer is none and turns_of(ben) == 0
+    expect read_entry(1, 2).answer is none and turns_of(ben) == 0
     expect anonymous().send(Server.archive.search("twelve", 1)).total == 0
 
     wait(24h)
-    record_answer(clerk, second, "Twelve")
+    answer(clerk, 1, 2, "Twelve")
     expect answers_at("/") == ["Hal answered (corrected on Mar 6, 2027)", "Twelve"]
     expect result_at("/", 2).is_empty() and turns_of(ben) == 1
 
-    remove(clerk, second)
+    remove_answer(clerk, 1, 2)
     expect result_at("/", 2) == ["To be asked", "An answer was removed on Mar 6, 2027"]
   })
 }
@@ -112,17 +92,17 @@ test "a removal stays on its paper when the question is carried forward and answ
     with test_tabs {
   play(() => {
     (clerk, ben) = begin_sitting()
-    for place in [first, second] { record_answer(clerk, place, "Yes") }
+    for number in [1, 2] { answer(clerk, 1, number, "Yes") }
     close_paper(clerk, 1)
     wait(24h)
-    reopen_paper(clerk)
-    remove(clerk, second)
+    reopen_paper(clerk, 1)
+    remove_answer(clerk, 1, 2)
     close_paper(clerk, 1)
 
     publish(clerk, set_up(clerk, day: 10))
     expect published(2) == ["Wards"]
     wait(24h * 6)
-    record_answer(clerk, Place { paper: 2, number: 1 }, "Soon")
+    answer(clerk, 2, 1, "Soon")
     for address in ["/papers/1", "/papers?search=wards"] {
       expect result_at(address, 2) == [
         "Not reached",
@@ -139,10 +119,10 @@ test "a removal stays on its paper when the question is carried forward and answ
 test "a removal stays on its paper when the question is withdrawn" with test_tabs {
   play(() => {
     (clerk, ben) = begin_sitting()
-    record_answer(clerk, second, "Ten")
+    answer(clerk, 1, 2, "Ten")
     close_paper(clerk, 1)
-    reopen_paper(clerk)
-    remove(clerk, second)
+    reopen_paper(clerk, 1)
+    remove_answer(clerk, 1, 2)
     day = each(3, 4)
     wait_until_march(day)
     withdraw(ben, "Wards")
@@ -160,32 +140,32 @@ test "a removal stays on its paper when the question is withdrawn" with test_tab
 test "a first answer on a reopened paper goes on the record at the next closing, for good" {
   play(() => {
     (clerk, _) = begin_sitting()
-    record_answer(clerk, first, "Yes")
+    answer(clerk, 1, 1, "Yes")
     close_paper(clerk, 1)
     wait(24h)
-    reopen_paper(clerk)
-    record_answer(clerk, second, "Sixx")
-    reopen_paper(clerk)  // A second press finds it open, and so puts nothing on the record.
-    correct(clerk, second, "Six")
+    reopen_paper(clerk, 1)
+    answer(clerk, 1, 2, "Sixx")
+    reopen_paper(clerk, 1)  // A second press finds it open, and so puts nothing on the record.
+    correct_answer(clerk, 1, 2, "Six")
     close_paper(clerk, 1)
-    expect [first, second].map(place => entry(place).answer?.corrected_on) == [none, none]
+    expect corrected_on() == [none, none]
 
     wait(24h)
     kill()
     start([])
-    reopen_paper(clerk)
-    correct(clerk, second, "Seven")
-    expect [first, second].map(place => entry(place).answer?.corrected_on) == [none, march(5)]
+    reopen_paper(clerk, 1)
+    correct_answer(clerk, 1, 2, "Seven")
+    expect corrected_on() == [none, march(5)]
   })
 }
 
 test "the clerk is told which changes the paper will mark, and then sees the mark" with test_tabs {
   play(() => {
     (clerk, _) = begin_sitting()
-    record_answer(clerk, first, "Yes")
+    answer(clerk, 1, 1, "Yes")
     close_paper(clerk, 1)
-    reopen_paper(clerk)
-    record_answer(clerk, second, "Ten")
+    reopen_paper(clerk, 1)
+    answer(clerk, 1, 2, "Ten")
 
     office = clerk.open_tab("/sittings/record/1")
     for number in [1, 2] {
@@ -208,9 +188,9 @@ test "an answer is credited to whoever holds the office when it's recorded" with
     ask(ann, "Beds")
     publish(clerk, set_up(clerk, day: 5, attending: [health]))
     wait_until_march(2)
-    rename(clerk, health, Post { office: "Health and Care", holder: "Hope" })
+    change_minister(clerk, health, office: "Health and Care", holder: "Hope")
     wait_until_march(5)
-    record_answer(clerk, first, "Ten")
+    answer(clerk, 1, 1, "Ten")
     close_paper(clerk, 1)
     for address in ["/papers/1", "/papers?search=beds", "/papers?search=hope"] {
       expect answers_at(address) == ["Hope answered", "Ten"]
@@ -220,14 +200,14 @@ test "an answer is credited to whoever holds the office when it's recorded" with
       == ["Hal", "Minister for Health", "ann to the Minister for Health"]
 
     wait_until_march(6)
-    rename(clerk, health, Post { office: "Health and Care", holder: "Hugo" })
-    correct(clerk, first, "Six")
+    change_minister(clerk, health, holder: "Hugo")
+    correct_answer(clerk, 1, 1, "Six")
     expect answers_at("/") == ["Hope answered (corrected on Mar 6, 2027)", "Six"]
 
     wait_until_march(7)
-    reopen_paper(clerk)
-    remove(clerk, first)
-    record_answer(clerk, first, "Six")
+    reopen_paper(clerk, 1)
+    remove_answer(clerk, 1, 1)
+    answer(clerk, 1, 1, "Six")
     expect answers_at("/") == ["Hugo answered (corrected on Mar 7, 2027)", "Six"]
     expect turns_of(ann) == 1
   })
@@ -241,7 +221,6 @@ test "after any run of changes and reopenings, the marks are those that a clerk 
   var rng = random.new(each(0..12))
   play(() => {
     (clerk, ben) = begin_sitting()
-    places = [first, second]
     var lines = [Line {}, Line {}], is_closed = false, day = 3
     for _ in 0..40 {
       at = rng.below(2)
@@ -256,7 +235,7 @@ test "after any run of changes and reopenings, the marks are those that a clerk 
           }
         }
         1 | 2 => {
-          reopen_paper(clerk)
+          reopen_paper(clerk, 1)
           is_closed = false
         }
         3 => {
@@ -264,21 +243,21 @@ test "after any run of changes and reopenings, the marks are those that a clerk 
           day += 1
         }
         4 => if was is not none and not is_closed {
-          remove(clerk, places[at])
+          remove_answer(clerk, 1, at + 1)
           lines[at].words = none
         }
         else => if was is not none {
-          correct(clerk, places[at], words)
+          correct_answer(clerk, 1, at + 1, words)
           lines[at].words = words
         } else if not is_closed {
-          record_answer(clerk, places[at], words)
+          answer(clerk, 1, at + 1, words)
           lines[at].words = words
         }
       }
 
       if lines[at].is_on_record and lines[at].words != was { lines[at].changed_on = march(day) }
-      for number, line in lines {
-        shown = entry(places[number])
+      for position, line in lines {
+        shown = read_entry(1, position + 1)
         expect shown.answer?.text == line.words
         expect (shown.answer?.corrected_on, shown.answer_removed_on)
           == if line.words is none { (none, line.changed_on) } else { (line.changed_on, none) }

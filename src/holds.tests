@@ -1,15 +1,14 @@
 // A hold lasts until the clerk ends it, whatever its member does.
-import calls { Edit, Seen }
+import calls { Seen }
 import test_tabs { css }
 import server/scenarios { TestClient, wait }
 import ./callers { id_of, joined }
 import ./chamber {
-  ask, health, holdable, open_chamber, own, proposed, published, set_up, transport, withdraw,
-  wording,
+  ask, change_minister, health, holdable, open_chamber, own, proposed, published, reword, set_up,
+  transport, withdraw, wording,
 }
 import ./main { play }
-import ./ministers
-import ./model { Post, Reason, Wording }
+import ./model { Reason, Wording }
 import ./pool { PoolQuestion, Ruling }
 import ./people
 import ./proposals
@@ -39,12 +38,6 @@ fn look(clerk: TestClient) -> Seen<Ruling> {
   Seen.of(pooled(clerk).ruling else panic("it isn't held"))
 }
 
-fn reword_to(ann: TestClient, new: Wording) {
-  all = ann.send(Server.questions.desk()).waiting
-  saved = all.first_where(it => it.version.serial == 1)?.version.wording else panic("not waiting")
-  _ = ann.send(Server.questions.reword(1, Edit.of(saved, new)))
-}
-
 const spaced = Wording { minister_id: health, subject: "Doctor", text: "What about Doctor? " }
 
 const rewordings: List<Wording> = [
@@ -57,7 +50,7 @@ test "a held question stays off the list when its text, its subject or its minis
   play(() => {
     (clerk, ann, _) = hold_doctor()
     new = each(rewordings)
-    reword_to(ann, new)
+    reword(ann, "Doctor", new)
     expect proposed(clerk, set_up(clerk)) == ["Beds"]
     expect own(ann, new.subject).hold_reason == "Names a person"
   })
@@ -93,13 +86,13 @@ test "only a change of wording is a rewording, and it moves neither the rank nor
     (clerk, ann, _) = hold_doctor()
     ask(ann, "Nurses")
     ann.send(Server.questions.move(1, none))
-    reword_to(ann, wording("Doctor"))
+    reword(ann, "Doctor", wording("Doctor"))
     before = pooled(clerk)
     expect before.status is :held and before.choice == 2
 
     // Going back to the words that were held doesn't undo it.
     for new in [spaced, spaced, wording("Doctor")] {
-      reword_to(ann, new)
+      reword(ann, "Doctor", new)
       expect pooled(clerk).status is :held_reworded
     }
 
@@ -112,7 +105,7 @@ test "Release doesn't end a hold whose wording or reason changed under the clerk
     (clerk, ann, _) = hold_doctor()
     office = clerk.open_tab("/pool")
     is_reworded = each(true, false)
-    if is_reworded { reword_to(ann, spaced) } else { hold_for(clerk, "Before the courts") }
+    if is_reworded { reword(ann, "Doctor", spaced) } else { hold_for(clerk, "Before the courts") }
     newer = pooled(clerk)
 
     // The server refuses if the page hasn't heard of the change yet, and otherwise the page does.
@@ -132,7 +125,7 @@ test "a release is refused until the clerk has seen the latest wording and reaso
   play(() => {
     (clerk, ann, _) = hold_doctor()
     before_rewording = look(clerk)
-    reword_to(ann, each(rewordings))
+    reword(ann, "Doctor", each(rewordings))
     expect clerk.send(Server.pool.release(before_rewording)) fails e
       and e.message == "The member has reworded it since you saw it. Read it again."
 
@@ -180,7 +173,7 @@ test "a hold is refused if the question has since been released, held again or r
     match change {
       1 => clerk.send(Server.pool.release(look(clerk)))
       2 => hold_for(clerk, "Before the courts")
-      else => for new in [spaced, wording("Doctor")] { reword_to(ann, new) }
+      else => for new in [spaced, wording("Doctor")] { reword(ann, "Doctor", new) }
     }
 
     newer = pooled(clerk)
@@ -193,8 +186,8 @@ test "a hold is refused if the question has since been released, held again or r
 test "a new holder of the office doesn't stop a release" {
   play(() => {
     (clerk, _, _) = hold_doctor()
-    (seen, post) = (look(clerk), pooled(clerk).entry.printed.minister)
-    _ = clerk.send(Server.ministers.update(health, Edit.of(post, Post { ..post, holder: "Cal" })))
+    seen = look(clerk)
+    change_minister(clerk, health, holder: "Cal")
     clerk.send(Server.pool.release(seen))
     expect pooled(clerk).status is :waiting
   })
@@ -210,7 +203,7 @@ test "the clerk releases a reworded question from a sitting's proposal" with tes
     (clerk, ann, _) = hold_doctor()
     office = clerk.open_tab("/sittings/{set_up(clerk, places: 2, attending: [health])}")
     expect not office.is_visible("Held, reworded")
-    reword_to(ann, spaced)
+    reword(ann, "Doctor", spaced)
     office.reload()
     expect office.texts(css(".entries h3")) == ["Beds"]
     expect office.texts(css("#reworded h3")) == ["Doctor"]
@@ -225,7 +218,7 @@ test "the clerk releases a reworded question from a sitting's proposal" with tes
 test "the clerk holds a question again from a proposal, or publishes without it" with test_tabs {
   play(() => {
     (clerk, ann, _) = hold_doctor()
-    reword_to(ann, spaced)
+    reword(ann, "Doctor", spaced)
     expect reworded(clerk, set_up(clerk, day: 9, attending: [transport])).is_empty()
     sitting = set_up(clerk, places: 2, attending: [health])
     office = clerk.open_tab("/sittings/{sitting}")
@@ -234,12 +227,12 @@ test "the clerk holds a question again from a proposal, or publishes without it"
     office.click("Hold it")
     expect pooled(clerk).status is :held and not office.is_visible("Held, reworded")
     expect own(ann, "Doctor").hold_reason == "Still names a person"
-    reword_to(ann, spaced)
+    reword(ann, "Doctor", spaced)
     expect pooled(clerk).status is :held and reworded(clerk, sitting).is_empty()
 
     // Nor does a rewording that comes while the clerk is confirming stop them.
     office.click("Publish")
-    reword_to(ann, wording("Doctor"))
+    reword(ann, "Doctor", wording("Doctor"))
     wait(each(0s, 20s))
     expect reworded(clerk, sitting) == ["Doctor"]
     office.click("Publish it")
@@ -250,7 +243,7 @@ test "the clerk holds a question again from a proposal, or publishes without it"
 test "a proposal lists a reworded question just if releasing it would make it eligible" {
   play(() => {
     (clerk, ann, _) = hold_doctor()
-    reword_to(ann, wording("Doctor", to: transport))
+    reword(ann, "Doctor", wording("Doctor", to: transport))
     sitting = set_up(clerk, attending: [transport])
     expect reworded(clerk, sitting) == ["Doctor"]
     expect reworded(clerk, set_up(clerk, attending: [health])).is_empty()

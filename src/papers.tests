@@ -2,9 +2,11 @@ import calls { Edit, Seen }
 import test_tabs { css, open_tab }
 import server/scenarios { anonymous, kill, start, wait }
 import ./callers { id_of, joined }
-import ./chamber { ask, health, open_chamber, own, publish, published, set_up, transport, wording }
+import ./chamber {
+  ask, change_minister, health, open_chamber, own, publish, published, reword, set_up, transport,
+  wording,
+}
 import ./main { play }
-import ./ministers
 import ./model { Profile }
 import ./people
 import ./proposals
@@ -78,7 +80,7 @@ test "the clerk can't publish a list that has changed since they saw it" {
     match each(1, 2, 3) {
       1 => ask(bo, "Wards")
       2 => ann.send(Server.questions.move(2, 1))
-      else => _ = ann.send(Server.questions.reword(1, Edit.of(wording("Beds"), wording("Libel"))))
+      else => reword(ann, "Beds", wording("Libel"))
     }
 
     expect clerk.send(Server.proposals.publish(sitting, seen)) fails e
@@ -136,12 +138,7 @@ test "a paper keeps the names that it was published with, through a restart" {
     ask(ann, "Beds")
     publish(clerk, set_up(clerk))
     as_published = anonymous().send(Server.papers.one(1))
-    post = as_published.attending[0]
-    _ = clerk.send(Server.ministers.update(health, Edit.of(post, Post {
-      office: "Care",
-      holder: "Cal",
-    })))
-
+    change_minister(clerk, health, office: "Care", holder: "Cal")
     renaming = Edit.of(Profile { name: "ann" }, Profile { name: "Anne" })
     _ = clerk.send(Server.people.update(id_of(clerk, "ann"), renaming))
     kill()

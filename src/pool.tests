@@ -1,10 +1,9 @@
-import calls { Edit }
 import test_tabs { css }
 import server/scenarios
 import ./callers { invited, joined }
 import ./chamber {
-  answer, ask, close_paper, holdable, open_chamber, own, proposed, publish, set_up, transport,
-  withdraw, wording,
+  answer, ask, close_paper, holdable, open_chamber, own, proposed, publish, reword, set_up,
+  transport, withdraw, wording,
 }
 import ./main { play }
 import ./people
@@ -52,10 +51,10 @@ test "a held question gives way to the member's next, until it's released" with 
       .has_text(css(".ranking .alert"), "It's before the courts.")
 
     // Saving the same words isn't a rewording.
-    _ = ann.send(Server.questions.reword(1, Edit.of(wording("Beds"), wording("Beds"))))
+    reword(ann, "Beds", wording("Beds"))
     expect proposed(clerk, sitting) == ["Nurses"]
     new = wording(each("Beds", "Wards"))
-    _ = ann.send(Server.questions.reword(1, Edit.of(wording("Beds"), new)))
+    reword(ann, "Beds", new)
     expect proposed(clerk, sitting) == ["Nurses"]
     office.visit("/pool")
     office.click("Release {new.subject}")
@@ -69,7 +68,7 @@ test "the clerk can't hold a question that has since been reworded or withdrawn"
     ask(ann, "Beds")
     holding = Server.pool.hold(holdable(clerk), "Too long.")
     expect ann.send(holding) fails e and e.kind is :forbidden
-    _ = ann.send(Server.questions.reword(1, Edit.of(wording("Beds"), wording("Wards"))))
+    reword(ann, "Beds", wording("Wards"))
     expect clerk.send(holding) fails e and e.message.contains("has reworded it")
     withdraw(ann, "Wards")
     expect clerk.send(holding) fails e and e.message.contains("no longer in the pool")

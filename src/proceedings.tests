@@ -2,8 +2,8 @@ import test_tabs { becomes_true, css, open_tab }
 import server/scenarios { anonymous, wait }
 import ./callers { joined }
 import ./chamber {
-  answer, ask, close_paper, health, open_chamber, outcomes, own, proposed, publish, published,
-  set_up, transport, waiting, withdraw,
+  answer, ask, close_paper, correct_answer, health, open_chamber, outcomes, own, proposed, publish,
+  published, remove_answer, reopen_paper, set_up, transport, waiting, withdraw,
 }
 import ./main { play }
 import ./papers
@@ -159,7 +159,7 @@ test "an answered question can't be answered again or withdrawn, until the answe
     expect answer(clerk, 1, 1) fails e and e.message.contains("already been recorded")
     expect answer(clerk, 1, each(0, 2, Int.min_value())) fails e and e.kind is :not_found
     expect withdraw(ann, "Beds") fails e and e.message.contains("has been answered")
-    clerk.send(Server.proceedings.remove_answer(Place { paper: 1, number: 1 }, Seen.of("Yes.")))
+    remove_answer(clerk, 1, 1)
     withdraw(ann, "Beds")
     expect outcomes(1) == [:withdrawn]
   })
@@ -167,7 +167,7 @@ test "an answered question can't be answered again or withdrawn, until the answe
 
 test "a closed sitting takes only corrections, and can be reopened until the next is published" {
   play(() => {
-    (clerk, ann, first) = (open_chamber(), joined("ann"), Place { paper: 1, number: 1 })
+    (clerk, ann) = (open_chamber(), joined("ann"))
     for subject in ["Beds", "Nurses", "Wards"] { ask(ann, subject) }
     publish(clerk, set_up(clerk))
     answer(clerk, 1, 1)
@@ -175,20 +175,16 @@ test "a closed sitting takes only corrections, and can be reopened until the nex
       and e.code == "changed_elsewhere"
     close_paper(clerk, 1)
     expect answer(clerk, 1, 2) fails e and e.message == closed_message
-    expect clerk.send(Server.proceedings.remove_answer(first, Seen.of("Yes."))) fails e
-      and e.message == closed_message
+    expect remove_answer(clerk, 1, 1) fails e and e.message == closed_message
 
-    clerk.send(Server.proceedings.reopen(1))
+    reopen_paper(clerk, 1)
     answer(clerk, 1, 2)
-    _ = clerk.send(
-      Server.proceedings.correct_answer(Place { paper: 1, number: 2 }, Edit.of("Yes.", "Aye."))
-    )
+    correct_answer(clerk, 1, 2, "Aye.")
     close_paper(clerk, 1)
     publish(clerk, set_up(clerk))
     expect published(2) == ["Wards"]
-    expect clerk.send(Server.proceedings.reopen(1)) fails e
-      and e.message.contains("Only the latest")
-    _ = clerk.send(Server.proceedings.correct_answer(first, Edit.of("Yes.", "No.")))
+    expect reopen_paper(clerk, 1) fails e and e.message.contains("Only the latest")
+    correct_answer(clerk, 1, 1, "No.")
     expect anonymous()
         .send(Server.papers.one(1)).entries
         .map(it => (it.answer?.text, it.answer?.corrected_on is not none))
@@ -205,7 +201,7 @@ test "a question that's withdrawn after it came back isn't revived by reopening 
     close_paper(clerk, 1)
     withdraw(ann, "Beds")
     expect outcomes(1) == [:not_reached]
-    clerk.send(Server.proceedings.reopen(1))
+    reopen_paper(clerk, 1)
     expect outcomes(1) == [:withdrawn]
   })
 }
@@ -217,7 +213,7 @@ test "a question that was withdrawn before a sitting went ahead isn't shown as n
     publish(clerk, set_up(clerk, day: 3))
     close_paper(clerk, 1)
     withdraw(ann, "Beds")
-    clerk.send(Server.proceedings.reopen(1))
+    reopen_paper(clerk, 1)
     wait(48h)
     close_paper(clerk, 1)
     expect outcomes(1) == [:withdrawn]

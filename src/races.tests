@@ -3,12 +3,12 @@
 // first is still being saved, and then with them all at once, in a simulation.
 import calls { Edit, Seen }
 import tasks
-import server/scenarios { Call, TestClient, anonymous, set_disk_fault, wait }
+import server/scenarios { Call, anonymous, set_disk_fault, wait }
 import ./callers { id_of, invited, joined }
 import ./chamber {
-  ask, ask_in_writing, close_paper, read_written, request, send_request, set_in_writing, turns_of,
-  health, holdable, march, open_chamber, outcomes, own, publish, published, set_up, transport,
-  waiting, withdraw, wording,
+  ask, ask_in_writing, close_paper, holdable, open_chamber, outcomes, own, publish, published,
+  read_written, reopen_paper, request, send_request, set_in_writing, set_up, turns_of, waiting,
+  withdraw, wording,
 }
 import ./main { play }
 import ./model { Place, Plan }
@@ -331,7 +331,7 @@ test "a sitting that's called off again just as an answer is recorded never ends
     publish(clerk, set_up(clerk, day: 2))
     close_paper(clerk, 1)
     wait(48h)
-    clerk.send(Server.proceedings.reopen(1))
+    reopen_paper(clerk, 1)
     withdraw(ann, "Beds")
     closing = Server.proceedings.close(1, Seen.of([]), true)
     answering = Server.proceedings.add_answer(Place { paper: 1, number: 1 }, "Yes.")

@@ -4,8 +4,8 @@ import test_tabs
 import server/scenarios { TestClient, anonymous, kill, start, wait }
 import ./callers { joined }
 import ./chamber {
-  answer, ask, outcomes, close_paper, open_chamber, publish, set_up, visitor_reads,
-  wait_until_march, withdraw,
+  answer, ask, close_paper, open_chamber, outcomes, publish, remove_answer, reopen_paper, set_up,
+  visitor_reads, wait_until_march, withdraw,
 }
 import ./main { play }
 import ./model { Subject }
@@ -16,8 +16,6 @@ import ./record { Stage }
 import ./turns
 
 with scenarios, test_tabs
-
-fn reopen_paper(clerk: TestClient) { clerk.send(Server.proceedings.reopen(1)) }
 
 // What a visitor is told has become of each question that has no answer.
 fn results() -> List<Text> { visitor_reads("/papers/1", ".result > span") }
@@ -42,7 +40,7 @@ test "a question that wasn't reached stays so if it's withdrawn while its paper 
     (clerk, ann) = publish_beds()
     close_paper(clerk, 1)
     wait_until_march(8)
-    reopen_paper(clerk)
+    reopen_paper(clerk, 1)
     withdraw(ann, "Beds")
     close_paper(clerk, 1)
     expect results() == ["Not reached", "Withdrawn later, on Mar 8, 2027"]
@@ -102,10 +100,10 @@ test "a called-off paper that's reopened after its day is called off again" {
     screens = public_screens()
     for day in [8, 9] {
       wait_until_march(day)
-      reopen_paper(clerk)
+      reopen_paper(clerk, 1)
       kill()
       start([])
-      reopen_paper(clerk)  // A second press finds it open.
+      reopen_paper(clerk, 1)  // A second press finds it open.
       close_by_button(clerk, "Call off the sitting")
       expect public_screens() == screens
     }
@@ -121,7 +119,7 @@ test "a called-off sitting was held if it gets an answer, or is reopened by its 
     clerk = call_off()
     (day, is_answered) = each((8, true), (5, false), (4, false))
     wait_until_march(day)
-    reopen_paper(clerk)
+    reopen_paper(clerk, 1)
     wait_until_march(each(max(day, 5), 9))
     if is_answered { answer(clerk, 1, 1) }
     close_by_button(clerk, "Close the sitting")
@@ -138,7 +136,7 @@ test "a sitting isn't closed as held by a clerk who was asked about calling it o
     publish(clerk, set_up(clerk, day: 2))
     close_paper(clerk, 1)
     wait_until_march(3)
-    reopen_paper(clerk)
+    reopen_paper(clerk, 1)
     withdraw(ann, "Beds")  // so that its answer doesn't change which are still to be asked
     office = clerk.open_tab("/sittings/record/1")
     expect office.is_visible("This sitting was called off. With an answer, it will count as held.")
@@ -203,7 +201,7 @@ test "after any run of days, withdrawals, answers and reopenings, the paper says
           is_off = day < sitting_day or (stays_called_off and not lines.any(it => it.is_answered))
           stage = if is_off { :called_off } else { :closed }
         } else if rng.below(2) == 0 {
-          reopen_paper(clerk)
+          reopen_paper(clerk, 1)
           stays_called_off = stage is :called_off and day > sitting_day
           stage = :open
         }
@@ -216,12 +214,7 @@ test "after any run of days, withdrawals, answers and reopenings, the paper says
           lines[at].withdrawn_on = day
         }
         else => if stage is :open and (withdrawn_on else day) >= sitting_day {
-          if is_answered {
-            place = Place { paper: 1, number: at + 1 }
-            clerk.send(Server.proceedings.remove_answer(place, Seen.of("Yes.")))
-          } else {
-            answer(clerk, 1, at + 1)
-          }
+          if is_answered { remove_answer(clerk, 1, at + 1) } else { answer(clerk, 1, at + 1) }
 
           lines[at].is_answered = not is_answered
         }
@@ -236,7 +229,7 @@ test "after any run of days, withdrawals, answers and reopenings, the paper says
       }
 
       replies = public_replies()
-      reopen_paper(clerk)
+      reopen_paper(clerk, 1)
       close_paper(clerk, 1)
       expect public_replies() == replies
     }

@@ -1,18 +1,16 @@
-import calls { Edit }
 import test_tabs { BrowserTab, css }
 import server/scenarios { TestClient, wait }
 import ./callers { joined }
 import ./chamber {
-  answer, answer_in_writing, ask_in_writing, close_paper, replace_hal, send_request, set_in_writing,
-  wait_until_march, ask, health, holdable, open_chamber, own, published, publish, set_up, transport,
-  rename, withdraw, wording,
+  answer, answer_in_writing, ask, ask_in_writing, change_minister, close_paper, health, holdable,
+  open_chamber, own, publish, published, reopen_paper, reword, send_request, set_in_writing, set_up,
+  transport, wait_until_march, withdraw, wording,
 }
 import ./main { play }
-import ./model { Post, QuestionText, Subject, Wording }
+import ./model { QuestionText, Subject, Wording }
 import ./questions
 import ./pool
 import ./proposals
-import ./proceedings
 
 with scenarios, test_tabs
 
@@ -126,11 +124,6 @@ test "it's no match if the office differs, a subject is the other's text, or it 
   })
 }
 
-fn reword(member: TestClient, subject: Str, new: Wording) {
-  saved = own(member, subject).version
-  _ = member.send(Server.questions.reword(saved.serial, Edit.of(saved.wording, new)))
-}
-
 test "an answered question is a match whatever its office is now called, until the copy is reworded" {
   play(() => {
     (clerk, ann, ben) = (open_chamber(), joined("ann"), joined("ben"))
@@ -147,9 +140,9 @@ test "an answered question is a match whatever its office is now called, until t
     expect tab.attribute(css(".also-asked a"), "href") == "/papers/1#q1"
 
     // Transport even takes over the name and the holder that the paper printed.
-    replace_hal(clerk)
-    rename(clerk, health, Post { office: "Health and Care", holder: "Hope" })
-    rename(clerk, transport, Post { office: "Minister for Health", holder: "Hal" })
+    change_minister(clerk, health, holder: "Hope")
+    change_minister(clerk, health, office: "Health and Care")
+    change_minister(clerk, transport, office: "Minister for Health", holder: "Hal")
     expect marks(tab) == answered
 
     reword(ben, "BEDS", wording("Hospital beds"))
@@ -268,7 +261,7 @@ test "another member's carried question never shows as held, or outlasts its wit
     expect marks(pool) == ["“Beds” · ben · Waiting", "“Beds” · ann · Held · paper 1, question 1"]
     expect marks(desk) == ["“Beds” · ann · Waiting · paper 1, question 1"]
 
-    clerk.send(Server.proceedings.reopen(1))
+    reopen_paper(clerk, 1)
     expect marks(pool) == ["“Beds” · ann · Held and on the paper · paper 1, question 1"]
     expect marks(desk) == ["“Beds” · ann · On the paper · paper 1, question 1"]
 
@@ -290,7 +283,7 @@ test "a held question that was then answered comes after those that are waiting"
     publish(clerk, set_up(clerk))
     close_paper(clerk, 1)
     clerk.send(Server.pool.hold(holdable(clerk), "Before the courts"))
-    clerk.send(Server.proceedings.reopen(1))
+    reopen_paper(clerk, 1)
     answer(clerk, 1, 1)
     close_paper(clerk, 1)
     for _ in 0..2 { submit(ben, "Beds", "How soon?") }

@@ -5,7 +5,8 @@ import random
 import server/scenarios { TestClient, wait }
 import ./callers { id_of, joined }
 import ./chamber {
-  answer, answer_in_writing, close_paper, holdable, open_chamber, publish, remove_written, set_up,
+  answer, answer_in_writing, close_paper, holdable, open_chamber, publish, remove_written,
+  reopen_paper, set_up,
 }
 import ./main { play }
 import ./model { Place, QuestionText, Subject, Wording }
@@ -14,7 +15,6 @@ import ./pool
 import ./questions
 import ./requests
 import ./proposals
-import ./proceedings
 
 with scenarios
 
@@ -229,7 +229,7 @@ fn Chamber.sit(edit self) {
       @slips[at].is_listed = true
     }
 
-    @clerk.send(Server.proceedings.reopen(@papers))
+    reopen_paper(@clerk, @papers)
   } else if @slips.any(it => it.is_waiting() and not it.is_held) {
     sitting = set_up(@clerk)
     @papers += 1

@@ -7,9 +7,9 @@ import ./ministers
 import ./people
 import ./requests
 import ./chamber {
-  health, march, read_written, replace_hal, request, send_request, answer, ask, ask_in_writing,
-  close_paper, holdable, open_chamber, own, proposed, publish, set_in_writing, set_up, waiting,
-  withdraw, wording,
+  answer, ask, ask_in_writing, change_minister, close_paper, health, holdable, march, open_chamber,
+  own, proposed, publish, read_written, request, reword, send_request, set_in_writing, set_up,
+  visitor_reads, waiting, withdraw, wording,
 }
 import ./main { play }
 import ./model { Subject }
@@ -84,7 +84,7 @@ test "a request that's held and reworded shows so in the pool, but on no proposa
     (clerk, ann) = (open_chamber(), joined("ann"))
     ask_in_writing(ann, "Doctor")
     clerk.send(Server.pool.hold(holdable(clerk), "Names a person"))
-    _ = ann.send(Server.questions.reword(1, Edit.of(wording("Doctor"), wording("Dr"))))
+    reword(ann, "Doctor", wording("Dr"))
     expect clerk.send(Server.pool.list())[0].status is :held_reworded
     proposal = clerk.send(Server.proposals.show(set_up(clerk)))
     expect proposal.reworded.is_empty() and proposal.draft.entries.is_empty()
@@ -122,11 +122,11 @@ test "a question is only sent as the clerk saw it, and once" {
     ask_in_writing(ann, "Doctor")
     clerk.send(Server.pool.hold(holdable(clerk), "Names a person"))
     expect send_request(clerk, "Doctor") fails e and e.message.starts_with("It's held.")
-    _ = ann.send(Server.questions.reword(1, Edit.of(wording("Doctor"), wording("Dr"))))
+    reword(ann, "Doctor", wording("Dr"))
     clerk.send(Server.pool.release(Seen.of(clerk.send(Server.pool.list())[0].ruling else never)))
 
     older_view = request(clerk, "Dr")
-    _ = ann.send(Server.questions.reword(1, Edit.of(wording("Dr"), wording("Doctors"))))
+    reword(ann, "Dr", wording("Doctors"))
     expect clerk.send(Server.requests.send(older_view)) fails e
       and e.message.contains("has changed since")
 
@@ -155,7 +155,7 @@ test "a request isn't sent if its member, its office or a name on it has changed
       1 => clerk.send(Server.people.set_left(ann_id, true))
       2 => clerk.send(Server.people.set_role(ann_id, :clerk))
       3 => clerk.send(Server.ministers.set_retired(health, true))
-      else => replace_hal(clerk)
+      else => change_minister(clerk, health, holder: "Hope")
     }
 
     reasons: List<Text> = ["withdrawn", "has left", "has left", "retired", "a name on it"]
@@ -200,14 +200,12 @@ test "the clerk sends a request from its screen, and is taken to its address" wi
     office.click("Send it")
     wait(45s)
     expect office.address() == "/written/1" and requested(clerk) == ["Beds"]
-    expect open_tab("/written/1", browser: "visitor")
-        .texts(css(".question :is(h3, .byline, .wording)"))
-      == [
-        "Wards",
-        "ben to the Minister for Health",
-        "What about Wards?",
-        "Sent on Mar 1, 2027 · due on Mar 15, 2027",
-      ]
+    expect visitor_reads("/written/1", ".question :is(h3, .byline, .wording)") == [
+      "Wards",
+      "ben to the Minister for Health",
+      "What about Wards?",
+      "Sent on Mar 1, 2027 · due on Mar 15, 2027",
+    ]
   })
 }
 
@@ -217,7 +215,7 @@ test "Send doesn't publish words that changed while the clerk was confirming" wi
     ask_in_writing(ann, "Doctor")
     office = clerk.open_tab("/pool/requests")
     office.click("Send Doctor")
-    _ = ann.send(Server.questions.reword(1, Edit.of(wording("Doctor"), wording("Libel"))))
+    reword(ann, "Doctor", wording("Libel"))
 
     // The server refuses if the page hasn't heard of the change yet, and otherwise the page does.
     (delay, message) =

@@ -4,8 +4,8 @@ import random
 import server/scenarios { TestClient, anonymous, wait }
 import ./callers { joined }
 import ./chamber {
-  answer, answer_in_writing, send_request, set_in_writing, ask, close_paper, health, open_chamber,
-  own, publish, published, set_up, transport, waiting, withdraw,
+  answer, answer_in_writing, ask, close_paper, health, open_chamber, own, publish, published,
+  send_request, set_in_writing, set_up, transport, waiting, withdraw,
 }
 import ./main { play }
 import ./model { Places, Subject }

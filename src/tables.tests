@@ -1,14 +1,14 @@
 // A table that's pasted into an answer keeps its columns. These measure the page, so they run in
 // Chromium.
-import calls { Edit }
 import random
 import test_tabs { BrowserTab, css, open_tab }
 import server/scenarios { TestClient }
 import ./callers { joined }
-import ./chamber { ask, ask_in_writing, close_paper, open_chamber, publish, send_request, set_up }
+import ./chamber {
+  ask, ask_in_writing, close_paper, correct_answer, open_chamber, publish, send_request, set_up,
+}
 import ./main { play }
-import ./model { AnswerText, Place }
-import ./proceedings
+import ./model { AnswerText }
 
 with scenarios, test_tabs
 
@@ -101,7 +101,6 @@ test "whatever a table's shape, each cell is in its own row and column, and none
   var rng = random.new(each(0..2))
   play(() => {
     (clerk, tab) = (answer_both("None"), open_tab("/", browser: "visitor"))
-    var was: AnswerText = "None"
     for columns in [2, 3, 6, 12, 30] {
       // The rows under the headings may stop short.
       rows = List.filled_by(4, row => {
@@ -110,8 +109,7 @@ test "whatever a table's shape, each cell is in its own row and column, and none
       })
 
       lines = rows.map(row => row.join("\t")).join(if columns == 3 { "\r\n" } else { "\n" })
-      change = Edit.of(was, AnswerText.of("Before\n{lines}\nAfter") else never)
-      was = clerk.send(Server.proceedings.correct_answer(Place { paper: 1, number: 1 }, change))
+      correct_answer(clerk, 1, 1, AnswerText.of("Before\n{lines}\nAfter") else never)
       tab.reload()
       expect tab.texts(css(".answer p.wording")) == ["Before", "After"]
       for (width, is_printing) in media {

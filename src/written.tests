@@ -2,8 +2,8 @@ import test_tabs { css, open_tab }
 import server/scenarios { TestClient, anonymous, wait }
 import ./callers { joined }
 import ./chamber {
-  answer_in_writing, ask_in_writing, health, open_chamber, send_request, transport,
-  wait_until_march, withdraw,
+  answer_in_writing, ask_in_writing, open_chamber, send_request, transport, wait_until_march,
+  withdraw,
 }
 import ./main { play }
 import ./model { Post }

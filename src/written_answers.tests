@@ -2,8 +2,9 @@ import test_tabs { css, open_tab }
 import server/scenarios { TestClient, anonymous, kill, start, wait }
 import ./callers { id_of, joined }
 import ./chamber {
-  answer_in_writing, ask_in_writing, correct_written, health, march, open_chamber, read_written,
-  receipt, remove_written, replace_hal, send_request, turns_of, wait_until_march, withdraw, own,
+  answer_in_writing, ask_in_writing, change_minister, correct_written, health, march, open_chamber,
+  own, read_written, receipt, remove_written, send_request, turns_of, visitor_reads,
+  wait_until_march, withdraw,
 }
 import ./main { play }
 import ./people
@@ -27,7 +28,7 @@ test "an answer is credited to the office's holder, says how late it was, and co
   play(() => {
     (clerk, ann, ben) = send_two()
     wait_until_march(10)
-    replace_hal(clerk)
+    change_minister(clerk, health, holder: "Hope")
     wait_until_march(18)
     expect [1, 2].map(number => read_written(number).progress) == [:awaited, :awaited]
     wait_until_march(19)
@@ -73,7 +74,7 @@ test "a written answer is on the record at once, so each change to it is marked"
     wait_until_march(6)
     correct_written(clerk, 1, "Ten", march(5))
     expect marks() == (none, none)
-    replace_hal(clerk)
+    change_minister(clerk, health, holder: "Hope")
     correct_written(clerk, 1, "Twelve", march(5))
     expect marks() == (march(6), none)
       and receipt(1) == Receipt { text: "Twelve", received_on: march(5) }
@@ -153,10 +154,7 @@ test "the days are the island's own" {
 
 // What a visitor is told has become of W1.
 fn result() -> List<Text> {
-  tab = open_tab("/written/1", browser: "visitor")
-  texts = tab.texts(css(".result .badge, .answer p, .removal"))
-  tab.close()  // or it would go on listening for changes through each wait
-  texts
+  visitor_reads("/written/1", ".result .badge, .answer p, .removal")
 }
 
 test "the clerk records, corrects and removes an answer at the question's address" with test_tabs {
