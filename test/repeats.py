@@ -1,18 +1,12 @@
 #!/usr/bin/env python3
 """Fills the built server with 400 papers and 5,000 written questions, all as long as can be, and
 checks that the screens which point out repeats stay quick and count every one."""
-import os, time
-from concurrent.futures import ThreadPoolExecutor
-from served import HOURS_AHEAD, SHIP, Client, invite, running_server, timed
+import os
+from served import SHIP, Client, in_parallel, invite, running_server, set_up, timed
 
 MEMBERS, PAPERS, WRITTEN, WAITING = 30, 400, 5_000, 3_000
 PLACES = int(os.environ.get("PLACES", 3))  # slow/repeats.sh fills all 60
 PUBLISHED = PAPERS * PLACES + WRITTEN
-
-
-def in_parallel(call, items):
-    with ThreadPoolExecutor(4) as threads:
-        return list(threads.map(call, items))
 
 
 def submit(members, numbers, in_writing=False):
@@ -22,11 +16,6 @@ def submit(members, numbers, in_writing=False):
         members[number % MEMBERS].call("questions/submit", wording=wording, in_writing=in_writing)
 
     in_parallel(ask, numbers)
-
-
-def set_up(clerk, places):
-    today = time.strftime("%Y-%m-%d", time.gmtime(time.time() + HOURS_AHEAD * 3600))
-    return clerk.call("sittings/add", plan={"date": today, "places": places, "minister_ids": [1]})
 
 
 def hold_sitting(clerk):

@@ -1,5 +1,6 @@
 """What the scripts share: the built server, and clients to call it with."""
 import contextlib, http.client, json, os, re, subprocess, time, uuid
+from concurrent.futures import ThreadPoolExecutor
 
 PORT, PASSWORD = int(os.environ["PORT"]), "a-long-password"
 SHIP = "\U0001F6A2"  # a character that takes four bytes
@@ -47,6 +48,17 @@ def invite(clerk, number):
     code = wait_for_log(r"/reset#([\w-]+)", number)
     Client().call("reset/set_password", code=code, password=PASSWORD)
     return Client(email)
+
+
+def set_up(clerk, places):
+    """Sets up a sitting for today, which the first minister attends. Returns its id."""
+    today = time.strftime("%Y-%m-%d", time.gmtime(time.time() + HOURS_AHEAD * 3600))
+    return clerk.call("sittings/add", plan={"date": today, "places": places, "minister_ids": [1]})
+
+
+def in_parallel(call, items):
+    with ThreadPoolExecutor(4) as threads:
+        return list(threads.map(call, items))
 
 
 def timed(client, export, **arguments):

@@ -1,15 +1,9 @@
 #!/usr/bin/env python3
 """Sends 5,000 of the longest written questions through the built server, gives them the longest
 answers, and checks that reading them stays quick."""
-from concurrent.futures import ThreadPoolExecutor
-from served import SHIP, Client, invite, running_server, timed
+from served import SHIP, Client, in_parallel, invite, running_server, timed
 
 MEMBERS, WRITTEN = 10, 5_000
-
-
-def in_parallel(call, items):
-    with ThreadPoolExecutor(4) as threads:
-        return list(threads.map(call, items))
 
 
 def ask_and_send(clerk, members, each):

@@ -1,15 +1,9 @@
 #!/usr/bin/env python3
 """Fills the built server with five years of sittings, and then with all the questions that it will
 take, and checks that its largest calls stay quick."""
-import time
-from served import HOURS_AHEAD, SHIP, Client, invite, running_server, timed
+from served import SHIP, Client, invite, running_server, set_up, timed
 
 MEMBERS, PAPERS, PLACES = 10, 100, 12
-
-
-def set_up(clerk, places):
-    today = time.strftime("%Y-%m-%d", time.gmtime(time.time() + HOURS_AHEAD * 3600))
-    return clerk.call("sittings/add", plan={"date": today, "places": places, "minister_ids": [1]})
 
 
 def hold_sitting(clerk, members):
