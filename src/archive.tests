@@ -1,12 +1,14 @@
+import calls { Edit }
 import test_tabs { css, open_tab }
 import server/scenarios { anonymous, wait }
 import ./callers { id_of, invited, joined, signed_in }
 import ./chamber {
   answer, answer_in_writing, ask, ask_in_writing, change_minister, close_paper, health,
-  open_chamber, publish, send_request, set_in_writing, set_up, transport, wait_until_march,
-  withdraw,
+  open_chamber, publish, remove_answer, reopen_paper, send_request, set_in_writing, set_up,
+  transport, visitor_reads, wait_until_march, withdraw,
 }
 import ./main { play }
+import ./model { Profile }
 import ./people
 
 with scenarios, test_tabs
@@ -137,5 +139,44 @@ test "a search finds written questions and their answers, among the papers by th
     expect tab.texts(css(".answer .wording")) == ["Twelve, with the café."]
     tab.click("Written question W1")
     expect tab.address() == "/written/1"
+  })
+}
+
+fn subjects_found(words: Str) -> List<Text> {
+  visitor_reads("/papers?search={words}", ".entries h3")
+}
+
+test "a paper and a search go by the constituency that was printed, and Turns by the present one" {
+  play(() => {
+    (clerk, (ann, ann_id)) = (open_chamber(), invited("ann"))
+    north = Profile { name: "Ann", constituency: "North Isles" }
+    south = Profile { name: "Ann", constituency: "South Isles" }
+    _ = clerk.send(Server.people.update(ann_id, Edit.of(Profile { name: "ann" }, north)))
+    ask(ann, "Beds")
+    publish(clerk, set_up(clerk))
+    _ = clerk.send(Server.people.update(ann_id, Edit.of(north, south)))
+
+    expect visitor_reads("/papers/1", ".question > .byline")
+      == ["Ann (North Isles) to the Minister for Health"]
+    expect subjects_found("north") == ["Beds"] and subjects_found("south").is_empty()
+    expect visitor_reads("/turns", "tbody small") == ["South Isles"]
+  })
+}
+
+test "a search finds an answer by the name that it's credited to, until it's removed" {
+  play(() => {
+    (clerk, ann) = (open_chamber(), joined("ann"))
+    ask(ann, "Beds")
+    publish(clerk, set_up(clerk))
+    change_minister(clerk, health, holder: "Hope")
+    answer(clerk, 1, 1)
+    close_paper(clerk, 1)
+    expect subjects_found("hope+hal") == ["Beds"]
+
+    reopen_paper(clerk, 1)
+    remove_answer(clerk, 1, 1)
+    expect subjects_found("hope").is_empty() and subjects_found("hal") == ["Beds"]
+    expect visitor_reads("/papers?search=hal", ".removal")
+      == ["An answer was removed on Mar 1, 2027"]
   })
 }

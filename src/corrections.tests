@@ -213,6 +213,24 @@ test "an answer is credited to whoever holds the office when it's recorded" with
   })
 }
 
+test "adding a tab to a table is a correction, and the lines after the table stay prose"
+    with test_tabs {
+  play(() => {
+    (clerk, ann) = (open_chamber(), joined("ann"))
+    ask(ann, "Beds")
+    publish(clerk, set_up(clerk))
+    answer(clerk, 1, 1, "Year\tBeds\n2025\t12\n\n1.\tEstimated.\nSource: the hospital")
+    close_paper(clerk, 1)
+    correct_answer(clerk, 1, 1, "Year\tBeds\n2025\t\t12\n\n1.\tEstimated.\nSource: the hospital")
+
+    expect answers_at("/")
+      == ["Hal answered (corrected on Mar 1, 2027)", "1. Estimated. Source: the hospital"]
+    expect visitor_reads("/", ".answer table").size == 1
+    expect [1, 2, 3].map(row => visitor_reads("/", ".answer tr:nth-child({row}) td"))
+      == [["Year", "Beds"], ["2025", "", "12"], []]
+  })
+}
+
 // One place on the paper, as a clerk would keep it by hand.
 data Line { words: AnswerText? = none, is_on_record: Bool = false, changed_on: time.Date? = none }
 

@@ -1,6 +1,7 @@
 import test_tabs { css }
 import server/scenarios
-import ./callers { signed_in }
+import ./callers { joined, signed_in }
+import ./chamber { ask, close_paper, open_chamber, proposed, publish, set_up }
 import ./main { play }
 
 with scenarios, test_tabs
@@ -30,5 +31,29 @@ test "an office can't be listed twice, however it's typed" {
     tab.click("Add")
     expect tab.is_visible("That office is already on the list.")
     expect tab.texts(css("main li small")) == ["Tom"]
+  })
+}
+
+test "a retired office's questions say what their member can do, until it's restored" {
+  play(() => {
+    (clerk, ann) = (open_chamber(), joined("ann"))
+    ask(ann, "Beds")
+    publish(clerk, set_up(clerk))
+    close_paper(clerk, 1)
+    ask(ann, "Wards")
+    office = clerk.open_tab("/ministers")
+    office.click("Retire Minister for Health")
+    desk = ann.open_tab("/questions", browser: "ann")
+    expect desk.texts(css(".ranking :is(h3, .alert)")) == [
+      "Beds",
+      "That office has been retired. Withdraw this, and ask another minister.",
+      "Wards",
+      "That office has been retired. Reword this to put it to another minister.",
+    ]
+
+    office.click("Restore Minister for Health")
+    desk.reload()
+    expect desk.texts(css(".ranking :is(h3, .alert)")) == ["Beds", "Wards"]
+    expect proposed(clerk, set_up(clerk, places: 3)) == ["Beds", "Wards"]
   })
 }

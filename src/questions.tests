@@ -2,8 +2,8 @@ import test_tabs { css }
 import server/scenarios { anonymous, kill, start, wait }
 import ./callers { joined, signed_in }
 import ./chamber {
-  ask, close_paper, health, open_chamber, own, publish, set_up, transport, waiting, withdraw,
-  wording,
+  ask, ask_in_writing, close_paper, health, open_chamber, own, publish, send_request, set_up,
+  transport, waiting, withdraw, wording,
 }
 import ./main { play }
 
@@ -35,6 +35,37 @@ test "a member submits, rewords and withdraws a question" with test_tabs {
     tab.click("Withdraw Ferries")
     tab.click("Withdraw it")
     expect tab.count(css(".ranking h3")) == 0 and tab.texts(css("#finished h3")) == ["Ferries"]
+  })
+}
+
+test "Withdraw says what will stay public, and does nothing if it's canceled" with test_tabs {
+  play(() => {
+    (clerk, ann) = (open_chamber(), joined("ann"))
+    ask(ann, "Beds")
+    publish(clerk, set_up(clerk))
+    ask_in_writing(ann, "Wards")
+    expect send_request(clerk, "Wards") == 1
+    ask(ann, "Nurses")
+
+    warnings: List<(Str, Text)> = [
+      (
+        "Beds",
+        "It will stay on the paper, marked as withdrawn, and costs you no turn. This can't be undone.",
+      ),
+      (
+        "Wards",
+        "It will stay public, marked as withdrawn, and won't be answered. This can't be undone.",
+      ),
+      ("Nurses", "This can't be undone."),
+    ]
+    (before, tab) = (ann.send(Server.questions.desk()), ann.open_tab("/questions"))
+    for (subject, warning) in warnings {
+      tab.click("Withdraw {subject}")
+      expect tab.texts(css("dialog p")) == [warning]
+      tab.click("Cancel")
+    }
+
+    expect ann.send(Server.questions.desk()) == before
   })
 }
 

@@ -5,7 +5,7 @@ import server/scenarios { TestClient, anonymous, kill, start, wait }
 import ./callers { joined }
 import ./chamber {
   answer, ask, close_paper, open_chamber, outcomes, publish, remove_answer, reopen_paper, set_up,
-  visitor_reads, wait_until_march, withdraw,
+  turns_of, visitor_reads, wait_until_march, withdraw,
 }
 import ./main { play }
 import ./model { Subject }
@@ -126,6 +126,29 @@ test "a called-off sitting was held if it gets an answer, or is reopened by its 
     expect anonymous().send(Server.papers.one(1)).stage is :closed
     expect counts() == [if is_answered { (1, 0) } else { (0, 1) }, (0, 0)]
     expect struck_through() == ["Nurses"]
+  })
+}
+
+test "a called-off sitting whose answer is removed again is called off, with no trace of it" {
+  play(() => {
+    (clerk, ann) = (open_chamber(), joined("ann"))
+    ask(ann, "Beds")
+    publish(clerk, set_up(clerk, day: 5))
+    wait_until_march(2)
+    close_by_button(clerk, "Call off the sitting")
+    wait_until_march(8)
+    office = clerk.open_tab("/sittings/record/1")
+    office.click("Reopen")
+    office.type("Answer to question 1", "Yes.")
+    office.click("Record answer 1")
+    expect office.is_visible("Close the sitting")
+
+    office.click("Remove answer 1")
+    office.click("Remove it")
+    office.click("Call off the sitting")
+    office.click("Yes, go ahead")
+    expect visitor_reads("/", "#tally, .removal") == ["This sitting was called off · 1 not reached"]
+    expect turns_of(ann) == 0
   })
 }
 

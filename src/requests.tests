@@ -1,6 +1,6 @@
 // Asking for a written answer, and sending the question.
 import calls { Edit, Seen }
-import test_tabs { css, open_tab }
+import test_tabs { BrowserTab, css }
 import server/scenarios { TestClient, wait }
 import ./callers { id_of, invited, joined }
 import ./ministers
@@ -242,5 +242,45 @@ test "the clerk is told if a request is taken back while they're confirming" wit
     }
 
     expect read_written(1) fails e and e.kind is :not_found
+  })
+}
+
+// What the pool calls each question, and then why each request can't be sent.
+fn obstacles(office: BrowserTab) -> List<Text> {
+  office.visit("/pool")
+  labels = office.texts(css("tbody .badge"))
+  office.visit("/pool/requests")
+  labels + office.texts(css("tbody .danger"))
+}
+
+test "the clerk is told of a hold, then of a member who has left, and then of a retired office"
+    with test_tabs {
+  play(() => {
+    (clerk, (ann, ann_id)) = (open_chamber(), invited("ann"))
+    ask(ann, "Beds")
+    publish(clerk, set_up(clerk))
+    close_paper(clerk, 1)
+    set_in_writing(ann, "Beds")
+    clerk.send(Server.ministers.set_retired(health, true))
+    clerk.send(Server.people.set_left(ann_id, true))
+    clerk.send(Server.pool.hold(holdable(clerk), "Too long."))
+    office = clerk.open_tab("/")
+    expect obstacles(office) == ["Held", "It's held. Release it from the pool first."]
+
+    office.visit("/pool")
+    office.click("Release Beds")
+    expect obstacles(office) == ["Member has left", "Its member has left."]
+
+    office.visit("/people")
+    office.click("Manage ann")
+    office.click("Reinstate")
+    expect obstacles(office) == ["Office retired", "Its office has been retired."]
+
+    office.visit("/ministers")
+    office.click("Restore Minister for Health")
+    expect obstacles(office) == ["Asked in writing"]
+    office.click("Send Beds")
+    office.click("Send it")
+    expect office.address() == "/written/1" and read_written(1).printed.subject == "Beds"
   })
 }
