@@ -48,7 +48,7 @@ spec fn are_current(db: State, current: [Current]) -> Bool {
   every it in current {
     brief.question(db, it.filed.id) == it.filed.question
       and brief.counts(db, it.filed.id)
-      and (not it.is_held or db.holds.row(it.filed.id) is not none)
+      and (not it.has_hold or db.holds.row(it.filed.id) is not none)
   }
 }
 

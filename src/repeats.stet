@@ -5,6 +5,7 @@ import time
 import server/backend { User }
 import ./access { Filed }
 import ./brief
+import ./match_order { Position }
 import ./model { Place, QuestionId }
 import ./record
 import ./state { State }
@@ -22,7 +23,9 @@ pub data AlsoAsked { matches: List<Match>, more: Size }
 const max_shown = 3
 
 // A question that's waiting, on the open paper or held, and that the reader may open.
-data Current { filed: Filed, is_held: Bool }
+data Current { filed: Filed, has_hold: Bool }
+
+data Described { id: QuestionId, shown: Match, position: Position }
 
 // Questions share a group just if they share that topic. Numbers are far quicker to compare.
 data Known { id: QuestionId, shown: Match, subject_group: Size?, text_group: Size? }
@@ -47,11 +50,11 @@ fn finder_for(db: State, current: [Current], today: time.Date) -> Finder {
 
   (by_subject, by_text) = (groups(db, current, :subject), groups(db, current, :text))
   grouped = by_subject.keys() + by_text.keys().filter(id => not by_subject.has(id))
-  known = described(db, current, grouped, today).map(((id, shown)) => Known {
-    id,
-    shown,
-    subject_group: by_subject.get(id),
-    text_group: by_text.get(id),
+  known = described(db, current, grouped, today).map(it => Known {
+    id: it.id,
+    shown: it.shown,
+    subject_group: by_subject.get(it.id),
+    text_group: by_text.get(it.id),
   })
 
   prove every it in known {
@@ -82,32 +85,30 @@ fn finder_for(db: State, current: [Current], today: time.Date) -> Finder {
 }
 
 // The current questions and the rest of `ids`, which have been published, in the order that they're
-// listed. An answered one is only current if it still has a hold, and goes among the published.
+// listed.
 fn described(
   db: State,
   current: [Current],
   ids: [QuestionId],
   today: time.Date,
-) -> List<(QuestionId, Match)> {
-  claim every it in current { result.any(((id, _)) => id == it.filed.id) }
+) -> List<Described> {
+  claim every it in current { result.any(other => other.id == it.filed.id) }
   claim if are_current(db, current) and brief.record_is_true(db) {
-    every (id, shown) in result { brief.counts(db, id) and describes(db, shown, id) }
+    every it in result { brief.counts(db, it.id) and describes(db, it.shown, it.id) }
   }
 
-  opened = current.map(it => (it.filed.id, describe_current(db, it, today)))
+  opened = current.map(it => describe_current(db, it, today))
   current_ids = Set.of(current.map(it => it.filed.id))
-  published = ids
-    .filter(id => not current_ids.has(id))
-    .filter_map(id => (id, try describe_published(db, id, today)))
+  published =
+    ids.filter(id => not current_ids.has(id)).filter_map(id => describe_published(db, id, today))
   prove if are_current(db, current) and brief.record_is_true(db) {
-    (every (id, shown) in opened { brief.counts(db, id) and describes(db, shown, id) })
-      and (every (id, shown) in published { brief.counts(db, id) and describes(db, shown, id) })
+    (every it in opened { brief.counts(db, it.id) and describes(db, it.shown, it.id) })
+      and (every it in published { brief.counts(db, it.id) and describes(db, it.shown, it.id) })
   }
 
-  answered = opened.filter(((_, shown)) => shown.stand is :answered)
-  unanswered = opened.filter(((_, shown)) => shown.stand is not :answered)
-  unanswered.sorted_by(((_, shown)) => not shown.is_held)
-    + (answered + published).sorted_by(((_, shown)) => order_of(shown.link))
+  var all = opened + published
+  all.sort_with((a, b) => match_order.comes_before(a.position, b.position))
+  all
 }
 
 // Returns none if that question has no match. `db` is only for the claims.
@@ -143,7 +144,6 @@ fn Known.is_in(self, subject_group: Size, text_group: Size) -> Bool {
   @subject_group == subject_group or @text_group == text_group
 }
 
-// Oldest first.
 fn current_among(db: State, user: User, questions: [Filed]) -> List<Current> {
   claim if (every filed in questions { brief.question(db, filed.id) == filed.question }) {
     are_current(db, result)
@@ -154,15 +154,14 @@ fn current_among(db: State, user: User, questions: [Filed]) -> List<Current> {
   // privacy.stet can follow a read of the store in `map`, but not in `filter`.
   all = questions.map(
     filed => (
-      Current { filed, is_held: access.hold(db, user, filed.id) is not none },
+      Current { filed, has_hold: access.hold(db, user, filed.id) is not none },
       record.standing(db, filed.id, filed.question),
     )
   )
 
   all
-    .filter(((it, standing)) => it.is_held or standing is :waiting | :listed(_))
+    .filter(((it, standing)) => it.has_hold or standing is :waiting | :listed(_))
     .map(((it, _)) => it)
-    .sorted_by(it => (it.filed.question.submitted_at, it.filed.id))
 }
 
 // A group's number is the position of the first current question that has its topic. A published
@@ -250,10 +249,11 @@ fn sent_on(db: State, topic: Topic) -> List<QuestionId> {
     .map(number => db.written.read(number, it => it.entry.question_id) else never)
 }
 
-fn describe_current(db: State, current: Current, today: time.Date) -> Match {
+fn describe_current(db: State, current: Current, today: time.Date) -> Described {
+  claim result.id == current.filed.id
   claim if brief.question(db, current.filed.id) == current.filed.question
-      and (not current.is_held or db.holds.row(current.filed.id) is not none) {
-    describes(db, result, current.filed.id)
+      and (not current.has_hold or db.holds.row(current.filed.id) is not none) {
+    describes(db, result.shown, current.filed.id)
   }
 
   Filed { id, question } = current.filed
@@ -266,20 +266,24 @@ fn describe_current(db: State, current: Current, today: time.Date) -> Match {
     Stand.waiting
   }
 
-  Match {
+  answered_at = if stand is :answered { link } else { none }
+  position = match_order.of_current(current.filed, current.has_hold, answered_at)
+  shown = Match {
     subject: question.wording.subject,
     member: name_of(db, id),
     stand,
-    is_held: current.is_held and stand is not :answered,
+    is_held: position is :held(_),
     link,
   }
+
+  Described { id, shown, position }
 }
 
 // This reads only the public record, so it can't show that the question is held. It returns none if
 // the question was withdrawn unanswered.
-fn describe_published(db: State, id: QuestionId, today: time.Date) -> Match? {
-  claim if brief.record_is_true(db) and result is some(shown) {
-    describes(db, shown, id) and brief.counts(db, id)
+fn describe_published(db: State, id: QuestionId, today: time.Date) -> Described? {
+  claim if brief.record_is_true(db) and result is some(found) {
+    found.id == id and describes(db, found.shown, id) and brief.counts(db, id)
   }
 
   link = link_of(db, id) else panic("an index found it")
@@ -291,7 +295,15 @@ fn describe_published(db: State, id: QuestionId, today: time.Date) -> Match? {
       db.papers.read(place.paper, it => it.entries[place.number - 1].printed.subject)
   }
 
-  Match { subject: subject else never, member: name_of(db, id), stand, is_held: false, link }
+  shown = Match {
+    subject: subject else never,
+    member: name_of(db, id),
+    stand,
+    is_held: false,
+    link,
+  }
+
+  Described { id, shown, position: :published(link) }
 }
 
 fn link_of(db: State, id: QuestionId) -> Link? {
@@ -321,13 +333,4 @@ fn public_stand(db: State, link: Link, today: time.Date) -> Stand {
 
 fn name_of(db: State, id: QuestionId) -> Text {
   db.people.get(id.0)?.profile.name else panic("nobody who has asked a question is removed")
-}
-
-// Written questions and then those on papers, each from the latest back. An order by id would show
-// which of a member's questions was submitted first.
-fn order_of(link: Link?) -> (Int, Int, Int) {
-  match link else panic("it was published") {
-    :written(number) => (0, -number, 0)
-    :on_paper(place) => (1, -place.paper, place.number)
-  }
 }
