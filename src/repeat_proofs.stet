@@ -39,9 +39,7 @@ spec fn topic_of(db: State, id: QuestionId, part: Part) -> Topic? {
 }
 
 spec fn all_have(db: State, ids: [QuestionId], topic: Topic) -> Bool {
-  every id in ids {
-    topic_of(db, id, if topic.1 == Int(Part.subject) { :subject } else { :text }) == topic
-  }
+  every id in ids { topic_of(db, id, topic.part()) == topic }
 }
 
 spec fn are_current(db: State, current: [Current]) -> Bool {

@@ -182,7 +182,7 @@ fn groups(db: State, current: [Current], part: Part) -> Map<QuestionId, Size> {
   for at, it in current {
     invariant if are_current(db, current) {
       every topic, first in firsts {
-        first < at and topic.1 == Int(part) and topic_of(db, current[first].filed.id, part) == topic
+        first < at and topic.part() == part and topic_of(db, current[first].filed.id, part) == topic
       }
     }
 
@@ -230,12 +230,12 @@ fn published_on(db: State, topic: Topic) -> List<QuestionId> {
 fn printed_on(db: State, topic: Topic) -> List<QuestionId> {
   claim if brief.papers_are_true(db) { all_have(db, result, topic) }
 
-  db.papers.all_by(it => it.topic).under(topic).map(row => topics.id_in(row.walk_key())).map(id => {
+  db.papers.all_by(it => it.topic).under(topic).map(row => row.walk_key()).map(((_, id)) => {
     // A proof knows what a lookup in this index finds, but not what a walk of it does.
-    numbers = db.papers.all_with_key(it => it.topic, topics.with_id(topic, id)).keys()
+    numbers = db.papers.all_with_key(it => it.topic, (topic, id)).keys()
     if numbers.is_empty() { panic("the walk found it") }
     prove db.papers.row(numbers[0]) is some(paper)
-      and paper.entries.any(it => topics.is_key_of(paper, it, topics.with_id(topic, id)))
+      and paper.entries.any(it => topics.is_key_of(paper, it, (topic, id)))
     id
   })
 }

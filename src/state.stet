@@ -60,8 +60,8 @@ pub PaperIndexes is store.Indexes<Int, Paper> {
 
       // State.rules refuses a paper that leaves a question's minister out of its heading.
       wording = topics.printed_wording(paper, entry) else continue
-      @topic.add(topics.with_id(topics.of(wording, :subject), entry.question_id))
-      @topic.add(topics.with_id(topics.of(wording, :text), entry.question_id))
+      @topic.add((topics.of(wording, :subject), entry.question_id))
+      @topic.add((topics.of(wording, :text), entry.question_id))
     }
   }
 }

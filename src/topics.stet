@@ -4,28 +4,27 @@ import ./model { Entry, Paper, QuestionId, Wording, Written }
 
 pub type Part = subject | text
 
-// An office's id, a Part's number and that part's plain words. It's a tuple so that it can be a
-// key.
-pub type Topic = (Int, Int, Text)
+// An office, and the plain words of a question's subject or else of its text. This is an index's
+// key, so it can't hold a Part.
+pub data Topic { minister_id: Int, is_subject: Bool, words: Text }
 
-// A Topic and then a QuestionId. A paper has many questions, so its index has to say which it
-// means.
-pub type EntryTopic = (Int, Int, Text, Text, Int)
+Topic is Ordered
 
-pub fn with_id(topic: Topic, id: QuestionId) -> EntryTopic {
-  (topic.0, topic.1, topic.2, id.0, id.1)
+pub spec fn Topic.part(self) -> Part {
+  if @is_subject { :subject } else { :text }
 }
 
-pub fn id_in(key: EntryTopic) -> QuestionId { (key.3, key.4) }
+// A paper has many questions, so its index has to say which it means.
+pub type EntryTopic = (Topic, QuestionId)
 
 pub fn of(wording: Wording, part: Part) -> Topic {
   claim known_topic(wording, part) == result
 
-  (
-    wording.minister_id,
-    Int(part),
-    plain(if part is :subject { wording.subject } else { wording.text }),
-  )
+  Topic {
+    minister_id: wording.minister_id,
+    is_subject: part is :subject,
+    words: plain(if part is :subject { wording.subject } else { wording.text }),
+  }
 }
 
 // An entry names its office as it was called then. No two offices share a name, so the paper's own
@@ -36,9 +35,9 @@ pub fn printed_wording(paper: Paper, entry: Entry) -> Wording? {
 }
 
 pub spec fn is_key_of(paper: Paper, entry: Entry, key: EntryTopic) -> Bool {
-  topic = (key.0, key.1, key.2)
+  (topic, id) = key
   printed_wording(paper, entry) is some(wording)
-    and id_in(key) == entry.question_id
+    and id == entry.question_id
     and (known_topic(wording, :subject) == topic or known_topic(wording, :text) == topic)
 }
 
@@ -63,8 +62,8 @@ pub fn plain(words: Str) -> Text {
 pub fn known_plain(words: Str) -> Text? { plain(words) }
 
 pub spec fn known_topic(wording: Wording, part: Part) -> Topic? {
-  words = if part is :subject { wording.subject } else { wording.text }
-  (wording.minister_id, Int(part), try known_plain(words))
+  words = try known_plain(if part is :subject { wording.subject } else { wording.text })
+  Topic { minister_id: wording.minister_id, is_subject: part is :subject, words }
 }
 
 test plain {
