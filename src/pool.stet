@@ -1,5 +1,6 @@
 // The waiting questions, as the clerk sees them. The clerk can hold one back, but has to say why.
 import calls { Seen }
+import time
 import server/backend { Now, ServerZone, Staff, User }
 import server/private_rows { Private }
 import ./access { Filed }
@@ -50,9 +51,8 @@ export query list(clerk: Staff, db: State, now: Now, zone: ServerZone) -> List<P
     }
   }
 
-  current = access.current_questions(db, clerk)
-  finder = Finder(db, User.of_staff(clerk), current, sittings.today(now, zone))
-  waiting = current.filter(it => record.standing(db, it.id, it.question) is :waiting)
+  Survey { current, finder } = survey(db, clerk, sittings.today(now, zone))
+  waiting = waiting_among(db, current)
   waiting.map(filed => {
     held = access.hold(db, User.of_staff(clerk), filed.id)
     PoolQuestion {
@@ -156,8 +156,19 @@ pub fn waiting_questions(db: State, clerk: Staff) -> List<Filed> {
     every j in 0..i { result[i].id != result[j].id }
   }
 
-  access.current_questions(db, clerk)
-    .filter(it => record.standing(db, it.id, it.question) is :waiting)
+  waiting_among(db, access.current_questions(db, clerk))
+}
+
+fn waiting_among(db: State, questions: [Filed]) -> List<Filed> {
+  questions.filter(it => record.standing(db, it.id, it.question) is :waiting)
+}
+
+// The questions that are waiting, on the open paper or held, and the clerk's Finder for them.
+pub data Survey { current: List<Filed>, finder: Finder }
+
+pub fn survey(db: State, clerk: Staff, today: time.Date) -> Survey {
+  current = access.current_questions(db, clerk)
+  Survey { finder: Finder(db, User.of_staff(clerk), current, today), current }
 }
 
 // A question as it would be printed today.

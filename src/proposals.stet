@@ -57,7 +57,7 @@ export query show(clerk: Staff, db: State, now: Now, zone: ServerZone, id: Int) 
   (plan, today) = (sittings.find(db, id), sittings.today(now, zone))
   proposed = propose(db, clerk, plan)
   draft = draft_of(db, clerk, plan, proposed)
-  finder = Finder(db, User.of_staff(clerk), access.current_questions(db, clerk), today)
+  finder = pool.survey(db, clerk, today).finder
   Proposal {
     sitting: sittings.describe(db, id, plan, today),
     obstacle: obstacle(db, draft, today),

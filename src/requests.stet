@@ -1,14 +1,14 @@
 // The requests for written answers, which the clerk sends one at a time.
 import calls { Seen }
-import server/backend { Now, ServerZone, Staff, User }
+import server/backend { Now, ServerZone, Staff }
 import ./access { Filed }
 import ./brief
 import ./ministers
 import ./model { Entry, Written }
 import ./people
-import ./pool
+import ./pool { Survey }
 import ./record
-import ./repeats { AlsoAsked, Finder }
+import ./repeats { AlsoAsked }
 import ./roles { Role }
 import ./sittings
 import ./state { State }
@@ -30,8 +30,7 @@ export query list(clerk: Staff, db: State, now: Now, zone: ServerZone) -> List<R
     }
   }
 
-  current = access.current_questions(db, clerk)
-  finder = Finder(db, User.of_staff(clerk), current, sittings.today(now, zone))
+  Survey { current, finder } = pool.survey(db, clerk, sittings.today(now, zone))
   current
     .filter(
       it => it.question.in_writing
