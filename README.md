@@ -58,7 +58,7 @@ The proofs share these gaps:
 - Only a clerk changes the ministers or the sittings, publishes or closes a paper, or records an answer.
 - A paper's list, numbers, wording and names never change. When a paper is read, each entry has its own answer and marks.
 - An entry is "Not reached" just if it has no answer, and either it was still on the paper when the sitting ended or it has been sent for a written answer. So on a closed paper, one that was withdrawn after the sitting's day is never "Withdrawn".
-- Once a closed paper's day has passed, Reopen and then Close leave its answers, their names and marks, which entries are "Not reached" and whether it was called off just as they were (src/reopening.stet). That assumes that a called-off paper has no answer, and that Close has cleared any call-off that an earlier Reopen set aside. That a visitor is then sent the very same replies, and what happens if something is done in between, are only tested.
+- Once a closed paper's day has passed, Reopen and then Close leave its answers, their names and marks, which entries are "Not reached" and whether it was called off just as they were (src/reopening_proofs.stet). That assumes that a called-off paper has no answer, and that Close has cleared any call-off that an earlier Reopen set aside. That a visitor is then sent the very same replies, and what happens if something is done in between, are only tested.
 - If Close is told what its button said, it calls a sitting off just if the button said so.
 - A paper is closed before the next is published. Answers are only added or removed while their paper is open.
 - An answer names whoever held the office when it was recorded, and keeps that name until it's removed. One that an earlier release saved with no name is read with the name that its paper printed.
@@ -112,7 +112,7 @@ Everything else, including dates, the figures on the page of turns and the clerk
 - test/repeats.py gives it 400 papers, 5,000 written questions and 3,000 waiting ones, all of the longest and all matching, and slow/repeats.sh fills all 60 places on each paper too. The pool then takes about 1.2 s, a proposal or the requests 0.7 s, and a member's questions 0.2 s. With as many published, but 300 waiting and a match or so for each, none takes much over 0.1 s.
 
 ## Finding your way
-- src/ is the server. Start with model.stet and state.stet. record.stet works out turns and where a question stands, allowance.stet limits a member's questions, and access.stet says who may see what. Written questions are sent in requests.stet, answered in written_answers.stet and read in written.stet. repeats.stet finds matches, by the topics of topics.stet. brief.stet, privacy.stet, reopening.stet, proposal_proofs.stet and repeat_proofs.stet are only for proofs.
+- src/ is the server. Start with model.stet and state.stet. record.stet works out turns and where a question stands, allowance.stet limits a member's questions, and access.stet says who may see what. Written questions are sent in requests.stet, answered in written_answers.stet and read in written.stet. repeats.stet finds matches, by the topics of topics.stet. brief.stet, privacy.stet, reopening_proofs.stet, proposal_proofs.stet and repeat_proofs.stet are only for proofs.
 - site/src/ is the page, with a file for each screen. It uses Stet's look, data tables, sortable list, dialogs, menus and toasts. Ministers are chosen with a plain select and checkboxes, and not the combobox, since there are only a few. A table in an answer is a plain one, and not a data table, since its rows have no fixed fields or headings, and a data table that's too wide loses columns in print.
 - A clerk can make another clerk, as for a handover. Each sees every question, and can demote or remove the other.
 

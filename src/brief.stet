@@ -362,13 +362,13 @@ pub spec fn writing_moves_no_turn(before: State, after: State) -> Bool {
 
 // ## Questions that were also asked
 
-spec fn read_the_same(a: Str, b: Str) -> Bool {
+spec fn have_the_same_words(a: Str, b: Str) -> Bool {
   known_plain(a) is some(words) and known_plain(b) == words
 }
 
 pub spec fn are_alike(a: Wording, b: Wording) -> Bool {
   a.minister_id == b.minister_id
-    and (read_the_same(a.subject, b.subject) or read_the_same(a.text, b.text))
+    and (have_the_same_words(a.subject, b.subject) or have_the_same_words(a.text, b.text))
 }
 
 pub spec fn counts(db: State, id: QuestionId) -> Bool {

@@ -18,7 +18,7 @@ import ./pool
 import ./privacy  // for its proofs
 import ./proposals
 import ./questions
-import ./reopening  // for its proof
+import ./reopening_proofs
 import ./repeats
 import ./requests
 import ./routes

@@ -106,6 +106,7 @@ pub data Removal { on: time.Date }
 // If it's `after_closing`, the question was withdrawn from the pool, while its paper was closed.
 pub data Withdrawal { on: time.Date, after_closing: Bool = false }
 
+// Its day says whether the sitting was called off (see call_offs.stet).
 pub data Closing { on: time.Date }
 
 // ## Written questions

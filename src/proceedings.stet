@@ -4,8 +4,9 @@ import time
 import server/backend { Now, ServerZone, Staff }
 import ./access
 import ./brief
+import ./call_offs
 import ./ministers
-import ./model { Answer, AnswerText, Closing, Place, Question, QuestionId, Removal }
+import ./model { Answer, AnswerText, Place, Question, QuestionId, Removal }
 import ./papers { ShownPaper }
 import ./record
 import ./sittings
@@ -28,7 +29,7 @@ export query minutes(_clerk: Staff, db: State, now: Now, zone: ServerZone, numbe
     on_record: places.filter(place => record.is_on_record(db, place.key())),
     unanswered: record.unanswered(db, number),
     is_early: today < paper.date,
-    calls_off: closing_for(db, number, today).on < paper.date,
+    calls_off: call_offs.is_call_off(call_offs.closing_for(db, number, today), paper.date),
     paper,
   }
 }
@@ -176,22 +177,14 @@ export mutation close(
     still_to_ask,
     message: "What was answered has changed since you saw it. Look it over again.",
   )
-  closing = closing_for(db, number, sittings.today(now, zone))
-  if calls_off is some(said) and said != (closing.on < record.paper(db, number).plan.date) {
+  closing = call_offs.closing_for(db, number, sittings.today(now, zone))
+  if calls_off is some(said)
+      and said != call_offs.is_call_off(closing, record.paper(db, number).plan.date) {
     fail calls.invalid("Whether this sitting counts as held has changed. Look it over again.")
   }
 
   db.closings.put(number, closing)
   db.call_offs.remove(number)
-}
-
-// A call-off keeps its own day, which decides whether each withdrawal came before it or after.
-fn closing_for(db: State, number: Int, today: time.Date) -> Closing {
-  if db.call_offs.get(number) is some(call_off) and db.answers.keys_in(:under(number)).is_empty() {
-    call_off
-  } else {
-    Closing { on: today }
-  }
 }
 
 export mutation reopen(_clerk: Staff, edit db: State, now: Now, zone: ServerZone, number: Int) {
@@ -217,9 +210,8 @@ export mutation reopen(_clerk: Staff, edit db: State, now: Now, zone: ServerZone
 
   if number != db.papers.size() { fail calls.invalid("Only the latest paper can be reopened.") }
   closing = db.closings.get(number) else return
-
-  // Once its day has passed, it's too late to reinstate a sitting that was called off.
-  if closing.on < record.paper(db, number).plan.date < sittings.today(now, zone) {
+  sitting_day = record.paper(db, number).plan.date
+  if call_offs.outlasts_reopening(closing, sitting_day, sittings.today(now, zone)) {
     db.call_offs.put(number, closing)
   }
 

@@ -2,6 +2,7 @@
 import calls
 import time
 import ./brief
+import ./call_offs
 import ./model { Entry, Paper, Place, Question, QuestionId, Withdrawal }
 import ./state { State }
 
@@ -52,7 +53,7 @@ pub type Stage = open | closed | called_off
 
 pub fn stage(db: State, number: Int, date: time.Date) -> Stage {
   closing = db.closings.get(number) else return :open
-  if closing.on < date { :called_off } else { :closed }
+  if call_offs.is_call_off(closing, date) { :called_off } else { :closed }
 }
 
 // Each answer is a turn, and nothing else is.
@@ -98,7 +99,7 @@ pub fn outcome(db: State, place: Place, id: QuestionId) -> Outcome {
   if written_number(db, id) is not none { return :not_reached }
   is_closed = db.closings.has(place.paper)
   if db.withdrawals.get(place.key()) is some(withdrawal)
-      and not (is_closed and came_afterward(db, place.paper, withdrawal)) {
+      and not (is_closed and came_after_sitting(db, place.paper, withdrawal)) {
     return :withdrawn
   }
 
@@ -106,10 +107,16 @@ pub fn outcome(db: State, place: Place, id: QuestionId) -> Outcome {
 }
 
 // Whether a withdrawal was made after a closed paper's sitting had ended, or been called off.
-fn came_afterward(db: State, number: Int, withdrawal: Withdrawal) -> Bool {
+fn came_after_sitting(db: State, number: Int, withdrawal: Withdrawal) -> Bool {
   closing = db.closings.get(number) else panic("it's closed")
-  date = db.papers.read(number, it => it.plan.date) else panic("only a paper is closed")
-  withdrawal.on > date or (withdrawal.after_closing and withdrawal.on >= min(closing.on, date))
+  sitting_day = db.papers.read(number, it => it.plan.date) else panic("only a paper is closed")
+
+  // A sitting is over once its day is, even if the clerk hadn't closed the paper yet.
+  if withdrawal.on > sitting_day { return true }
+
+  // Until then, the paper has to have been closed. That isn't enough if the withdrawal predates the
+  // sitting's end, since it then followed a call-off that was later undone.
+  withdrawal.after_closing and withdrawal.on >= call_offs.ended_on(closing, sitting_day)
 }
 
 // The numbers of a paper's questions that are still to be asked.

@@ -20,7 +20,7 @@ pub fn reopen_and_close(
   claim if succeeds
       and is_over(old db, number, reopened_at, zone)
       and is_over(old db, number, closed_at, zone) {
-    reads_the_same(old db, db)
+    tell_the_same_history(old db, db)
   }
 
   proceedings.reopen(clerk, edit db, reopened_at, zone, number)
@@ -42,7 +42,7 @@ spec fn is_over(db: State, number: Int, now: Moment, zone: ServerZone) -> Bool {
 }
 
 // A visitor is shown neither `call_offs` nor the day of a closing.
-spec fn reads_the_same(a: State, b: State) -> Bool {
+spec fn tell_the_same_history(a: State, b: State) -> Bool {
   identical(b, State { ..a, answers: b.answers, closings: b.closings, call_offs: b.call_offs })
     and (every place: (Int, Int) {
       brief.answer_as_read(a, place) == brief.answer_as_read(b, place)
