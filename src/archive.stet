@@ -4,14 +4,14 @@ import text_search
 import time
 import unicode
 import server/backend { Now, ServerZone, User }
+import ./calendar
 import ./model { Place, Post, Printed }
 import ./papers { ShownEntry }
 import ./record { Outcome, Stage }
-import ./sittings
 import ./state { State }
 import ./written { ShownWritten }
 
-pub data Summary {
+pub data PaperSummary {
   number: Int,
   date: time.Date,
   stage: Stage,
@@ -20,8 +20,8 @@ pub data Summary {
 }
 
 // Newest first.
-export query summaries(_user: User?, db: State) -> List<Summary> by anyone {
-  db.papers.all().reversed().to_list().map(((number, paper)) => Summary {
+export query summaries(_user: User?, db: State) -> List<PaperSummary> by anyone {
+  db.papers.all().reversed().to_list().map(((number, paper)) => PaperSummary {
     number,
     date: paper.plan.date,
     stage: record.stage(db, number, paper.plan.date),
@@ -31,8 +31,8 @@ export query summaries(_user: User?, db: State) -> List<Summary> by anyone {
   })
 }
 
-pub type Match = on_paper(date: time.Date, entry: ShownEntry) | written(ShownWritten)
-pub data Found { total: Size, page_count: Size, matches: List<Match> }
+pub type SearchResult = on_paper(date: time.Date, entry: ShownEntry) | written(ShownWritten)
+pub data Found { total: Size, page_count: Size, matches: List<SearchResult> }
 
 // Where a match is, so that only those on the page have to be read again.
 type Hit = on_paper(Place) | written(Int)
@@ -54,9 +54,9 @@ export query search(
   if words.is_empty() { return Found { total: 0, page_count: 0, matches: [] } }
 
   all = hits(db, words)
-  var matches = List<Match>()
+  var matches = List<SearchResult>()
   for at, hit in all {
-    if at / page_size + 1 == page { matches.push(shown(db, hit, sittings.today(now, zone))) }
+    if at / page_size + 1 == page { matches.push(shown(db, hit, calendar.today(now, zone))) }
   }
 
   Found { total: all.size, page_count: all.size.ceil_div(page_size), matches }
@@ -102,7 +102,7 @@ fn has_words(printed: Printed, answer: Str, words: [Text]) -> Bool {
   words.all(word => all.contains(word))
 }
 
-fn shown(db: State, hit: Hit, today: time.Date) -> Match {
+fn shown(db: State, hit: Hit, today: time.Date) -> SearchResult {
   match hit {
     :on_paper(place) => {
       paper = record.paper(db, place.paper)

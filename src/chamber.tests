@@ -15,7 +15,7 @@ import ./record { Outcome }
 import ./requests
 import ./sittings
 import ./written { ShownWritten }
-import ./written_answers { Receipt }
+import ./written_answers { WrittenAnswerFields }
 
 // ## Days
 
@@ -156,18 +156,18 @@ pub fn answer_in_writing(clerk: TestClient, number: Int, text: AnswerText, on: t
   clerk.send(Server.written_answers.add(number, text, on))
 }
 
-pub fn receipt(number: Int) -> Receipt {
-  reply = read_written(number).answer else panic("it has no answer")
-  Receipt { text: reply.text, received_on: reply.received_on }
+pub fn written_fields(number: Int) -> WrittenAnswerFields {
+  shown = read_written(number).answer else panic("it has no answer")
+  WrittenAnswerFields { text: shown.text, received_on: shown.received_on }
 }
 
 pub fn correct_written(clerk: TestClient, number: Int, text: AnswerText, on: time.Date) {
-  change = Edit.of(receipt(number), Receipt { text, received_on: on })
+  change = Edit.of(written_fields(number), WrittenAnswerFields { text, received_on: on })
   _ = clerk.send(Server.written_answers.correct(number, change))
 }
 
 pub fn remove_written(clerk: TestClient, number: Int) {
-  clerk.send(Server.written_answers.remove(number, Seen.of(receipt(number))))
+  clerk.send(Server.written_answers.remove(number, Seen.of(written_fields(number))))
 }
 
 // ## What a visitor reads

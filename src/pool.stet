@@ -5,16 +5,17 @@ import server/backend { Now, ServerZone, Staff, User }
 import server/private_rows { Private }
 import ./access { Filed }
 import ./brief
+import ./calendar
 import ./ministers
 import ./model { Entry, Hold, Printed, QuestionId, Reason, Wording }
 import ./people
 import ./record
 import ./repeats { AlsoAsked, Finder }
 import ./roles { Role }
-import ./sittings
 import ./state { State }
 
-pub type Status =
+// What the pool calls a question whose Standing is `waiting`.
+pub type PoolLabel =
   | waiting
   | carried
   | in_writing
@@ -33,7 +34,7 @@ pub data PoolQuestion {
   entry: Entry,
   choice: Int,  // 1 for the question that its member has put first
   submitted_at: Moment,
-  status: Status,
+  status: PoolLabel,
   ruling: Ruling?,
   also_asked: AlsoAsked?,
 }
@@ -51,7 +52,7 @@ export query list(clerk: Staff, db: State, now: Now, zone: ServerZone) -> List<P
     }
   }
 
-  Survey { current, finder } = survey(db, clerk, sittings.today(now, zone))
+  Survey { current, finder } = survey(db, clerk, calendar.today(now, zone))
   waiting = waiting_among(db, current)
   waiting.map(filed => {
     held = access.hold(db, User.of_staff(clerk), filed.id)
@@ -61,7 +62,7 @@ export query list(clerk: Staff, db: State, now: Now, zone: ServerZone) -> List<P
         it => it.id.0 == filed.id.0 and it.question.rank <= filed.question.rank
       ),
       submitted_at: filed.question.submitted_at,
-      status: status_of(db, filed, held),
+      status: label_of(db, filed, held),
       ruling: held.map(it => ruling_on(filed, it)),
       also_asked: finder.also_asked(db, filed.id),
     }
@@ -189,7 +190,7 @@ pub fn entry_for(db: State, filed: Filed) -> Entry {
   Entry { question_id: filed.id, printed }
 }
 
-fn status_of(db: State, filed: Filed, held: Hold?) -> Status {
+fn label_of(db: State, filed: Filed, held: Hold?) -> PoolLabel {
   if held is some(it) {
     return if it.is_reworded { :held_reworded } else { :held }
   }

@@ -9,6 +9,7 @@ import ./access
 import ./account
 import ./archive
 import ./brief
+import ./calendar
 import ./model { QuestionId, Reason, Wording }
 import ./papers
 import ./pool
@@ -36,14 +37,14 @@ spec fn look_alike(a: State, b: State, member_id: Text) -> Bool {
   }
 }
 
-type Outcome<T, E> = replied(T) | refused(E)
+type Response<T, E> = replied(T) | refused(E)
 
-fn outcome<T, E>(call: fn() -> T fails E) -> Outcome<T, E> {
+fn response_to<T, E>(call: fn() -> T fails E) -> Response<T, E> {
   :replied(call() catch refusal { return :refused(refusal) })
 }
 
 fn agree<T, E>(a: State, b: State, query: fn(State) -> T fails E) -> ProofOnly<Bool> {
-  (first, second) = (outcome(() => query(a)), outcome(() => query(b)))
+  (first, second) = (response_to(() => query(a)), response_to(() => query(b)))
   proof_only(identical(first, second))
 }
 
@@ -160,7 +161,7 @@ pub fn desk_keeps_secrets(
   proof own_rows_agree(db, other, user.id)
 
   // Their own questions are the same in both, and so is all that those could be shown to match.
-  today = sittings.today(now, zone)
+  today = calendar.today(now, zone)
   same_own = agree(db, other, it => access.own_questions(it, user))
   prove if look_alike(db, other, user.id) { same_own }
   same_finder = agree(db, other, it => Finder(it, user, access.own_questions(it, user), today))
@@ -195,7 +196,7 @@ fn agree_in_changing<T, E>(
   spec looked_alike = look_alike(a, b, user.id)
 
   // allow(lost-edit): both are only trials, to compare.
-  (first, second) = (outcome(() => mutation(edit a)), outcome(() => mutation(edit b)))
+  (first, second) = (response_to(() => mutation(edit a)), response_to(() => mutation(edit b)))
   proof_only(not looked_alike or (identical(first, second) and look_alike(a, b, user.id)))
 }
 
@@ -278,8 +279,8 @@ pub fn moving_keeps_secrets(
 
   // allow(lost-edit): both are only trials, to compare.
   (first, second) = (
-    outcome(() => questions.move(user, edit a, serial, before)),
-    outcome(() => questions.move(user, edit b, serial, before)),
+    response_to(() => questions.move(user, edit a, serial, before)),
+    response_to(() => questions.move(user, edit b, serial, before)),
   )
   prove not looked_alike or identical(first, second)
   proof_only(not looked_alike or (identical(first, second) and look_alike(a, b, user.id)))
@@ -330,7 +331,7 @@ pub fn secret_changes_leave_no_trace(
     :release(_, seen) => seen.value.question_id.0 != outsider_id
   }
 
-  _ = outcome(() => match change {
+  _ = response_to(() => match change {
     :submit(wording, in_writing) => questions.submit(user, edit db, now, wording, in_writing)
     :set_in_writing(serial, in_writing) =>
       questions.set_in_writing(user, edit db, serial, in_writing)

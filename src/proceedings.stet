@@ -4,12 +4,12 @@ import time
 import server/backend { Now, ServerZone, Staff }
 import ./access
 import ./brief
+import ./calendar
 import ./call_offs
 import ./ministers
 import ./model { Answer, AnswerText, Place, Question, QuestionId, Removal }
 import ./papers { ShownPaper }
 import ./record
-import ./sittings
 import ./state { State }
 
 pub data Minutes {
@@ -22,7 +22,7 @@ pub data Minutes {
 }
 
 export query minutes(_clerk: Staff, db: State, now: Now, zone: ServerZone, number: Int) -> Minutes {
-  (paper, today) = (papers.shown_paper(db, number), sittings.today(now, zone))
+  (paper, today) = (papers.shown_paper(db, number), calendar.today(now, zone))
   places = paper.entries.map(entry => entry.place)
   Minutes {
     answerable: places.filter(place => answer_refusal(db, place, today) is none),
@@ -51,7 +51,7 @@ export mutation add_answer(
   }
 
   entry = record.entry_at(db, place.key()) else fail calls.not_found("There's no such question.")
-  today = sittings.today(now, zone)
+  today = calendar.today(now, zone)
   if answer_refusal(db, place, today) is some(reason) { fail calls.invalid(reason) }
   minister_id = access.any_question(db, clerk, entry.question_id).wording.minister_id
   holder = ministers.find(db, minister_id).post.holder
@@ -113,7 +113,7 @@ export mutation correct_answer(
   answer = find_answer(db, place)
   text = change.over(answer.text)
   if text != answer.text {
-    save_answer(edit db, place, Answer { ..answer, text }, sittings.today(now, zone))
+    save_answer(edit db, place, Answer { ..answer, text }, calendar.today(now, zone))
   }
 
   text
@@ -136,7 +136,7 @@ export mutation remove_answer(
   seen.check_unchanged(find_answer(db, place).text)
   if record.open_paper(db) != place.paper { fail calls.invalid(closed_message) }
   if record.is_on_record(db, place.key()) {
-    db.removals.put(place.key(), Removal { on: sittings.today(now, zone) })
+    db.removals.put(place.key(), Removal { on: calendar.today(now, zone) })
   }
 
   db.answers.remove(place.key())
@@ -177,7 +177,7 @@ export mutation close(
     still_to_ask,
     message: "What was answered has changed since you saw it. Look it over again.",
   )
-  closing = call_offs.closing_for(db, number, sittings.today(now, zone))
+  closing = call_offs.closing_for(db, number, calendar.today(now, zone))
   if calls_off is some(said)
       and said != call_offs.is_call_off(closing, record.paper(db, number).plan.date) {
     fail calls.invalid("Whether this sitting counts as held has changed. Look it over again.")
@@ -211,7 +211,7 @@ export mutation reopen(_clerk: Staff, edit db: State, now: Now, zone: ServerZone
   if number != db.papers.size() { fail calls.invalid("Only the latest paper can be reopened.") }
   closing = db.closings.get(number) else return
   sitting_day = record.paper(db, number).plan.date
-  if call_offs.outlasts_reopening(closing, sitting_day, sittings.today(now, zone)) {
+  if call_offs.outlasts_reopening(closing, sitting_day, calendar.today(now, zone)) {
     db.call_offs.put(number, closing)
   }
 

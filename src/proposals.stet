@@ -8,6 +8,7 @@ import server/backend { Now, ServerZone, Staff, User }
 import ./access { Filed }
 import ./allocation { Allocation, Candidate, Priority }
 import ./brief
+import ./calendar
 import ./model { Entry, Paper, Plan, Profile, QuestionId }
 import ./people
 import ./pool { Ruling }
@@ -54,7 +55,7 @@ export query show(clerk: Staff, db: State, now: Now, zone: ServerZone, id: Int) 
     }
   }
 
-  (plan, today) = (sittings.find(db, id), sittings.today(now, zone))
+  (plan, today) = (sittings.find(db, id), calendar.today(now, zone))
   proposed = propose(db, clerk, plan)
   draft = draft_of(db, clerk, plan, proposed)
   finder = pool.survey(db, clerk, today).finder
@@ -89,7 +90,7 @@ export mutation publish(
 
   plan = sittings.find(db, id)
   draft = draft_of(db, clerk, plan, propose(db, clerk, plan))
-  if obstacle(db, draft, sittings.today(now, zone)) is some(reason) { fail calls.invalid(reason) }
+  if obstacle(db, draft, calendar.today(now, zone)) is some(reason) { fail calls.invalid(reason) }
   seen.check_unchanged(draft, message: "The list has changed since you saw it. Look it over again.")
 
   number = db.papers.size() + 1

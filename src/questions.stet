@@ -7,6 +7,7 @@ import server/private_rows { Private }
 import ./access { Filed }
 import ./allowance
 import ./brief
+import ./calendar
 import ./ministers
 import ./ministers { ListedMinister }
 import ./model { Hold, Place, Question, QuestionId, Withdrawal, Wording, WrittenWithdrawal }
@@ -14,7 +15,6 @@ import ./ranking
 import ./record { Standing }
 import ./repeats { AlsoAsked, Finder }
 import ./roles { Role }
-import ./sittings
 import ./state { State }
 import ./written { Progress }
 
@@ -53,7 +53,7 @@ export query desk(user: User, db: State, now: Now, zone: ServerZone) -> Desk {
     }
   }
 
-  today = sittings.today(now, zone)
+  today = calendar.today(now, zone)
   own = access.own_questions(db, user)
   finder = Finder(db, user, own, today)
   all = own.map(filed => describe(db, user, filed, today, finder))
@@ -323,11 +323,11 @@ export mutation withdraw(
   )
   if record.last_place(db, id) is some(place) {
     after_closing = current.standing is :waiting
-    db.withdrawals.put(place.key(), Withdrawal { on: sittings.today(now, zone), after_closing })
+    db.withdrawals.put(place.key(), Withdrawal { on: calendar.today(now, zone), after_closing })
   }
 
   if current.standing is :sent(number) {
-    db.written_withdrawals.insert(number, WrittenWithdrawal { on: sittings.today(now, zone) })
+    db.written_withdrawals.insert(number, WrittenWithdrawal { on: calendar.today(now, zone) })
   }
 
   db.questions.put(id, Private(user.id, Question { ..saved, is_withdrawn: true }))

@@ -12,11 +12,13 @@ import ./state { State }
 import ./topics { Part, Topic }
 import ./written
 
-pub type Stand = waiting | listed | answered | awaited | overdue | withdrawn
+// What "Also asked" says has become of a match, which is no more than its reader may know.
+pub type MatchLabel = waiting | listed | answered | awaited | overdue | withdrawn
+
 pub type Link = written(Int) | on_paper(Place)
 
 // This has no id, since a serial would show how many questions its member has.
-pub data Match { subject: Text, member: Text, stand: Stand, is_held: Bool, link: Link? }
+pub data Match { subject: Text, member: Text, stand: MatchLabel, is_held: Bool, link: Link? }
 
 pub data AlsoAsked { matches: List<Match>, more: Size }
 
@@ -259,11 +261,11 @@ fn describe_current(db: State, current: Current, today: time.Date) -> Described 
   Filed { id, question } = current.filed
   link = link_of(db, id)
   stand = if link is some(it) {
-    public_stand(db, it, today)
+    public_label(db, it, today)
   } else if question.is_withdrawn {
-    Stand.withdrawn
+    MatchLabel.withdrawn
   } else {
-    Stand.waiting
+    MatchLabel.waiting
   }
 
   answered_at = if stand is :answered { link } else { none }
@@ -287,7 +289,7 @@ fn describe_published(db: State, id: QuestionId, today: time.Date) -> Described?
   }
 
   link = link_of(db, id) else panic("an index found it")
-  stand = public_stand(db, link, today)
+  stand = public_label(db, link, today)
   if stand is :withdrawn { return none }
   subject = match link {
     :written(number) => db.written.read(number, it => it.entry.printed.subject)
@@ -314,7 +316,7 @@ fn link_of(db: State, id: QuestionId) -> Link? {
 }
 
 // A question is only ever answered or marked as withdrawn where it was last published.
-fn public_stand(db: State, link: Link, today: time.Date) -> Stand {
+fn public_label(db: State, link: Link, today: time.Date) -> MatchLabel {
   match link {
     :written(number) => {
       due_on = db.written.read(number, it => it.due_on) else panic("the index found it")

@@ -10,7 +10,7 @@ import ./chamber {
 }
 import ./main { play }
 import ./model { Place, QuestionText, Subject, Wording }
-import ./repeats { AlsoAsked, Link, Match, Stand }
+import ./repeats { AlsoAsked, Link, Match, MatchLabel }
 import ./pool
 import ./questions
 import ./requests
@@ -76,7 +76,7 @@ fn by_hand(slips: [Slip], asked: Slip, reader: Size?) -> List<Match> {
         Match {
           subject: other.wording.subject,
           member: names[other.asker],
-          stand: stand_of(other),
+          stand: label_of(other),
           is_held,
           link: if other.sent_as is some(number) {
             Link.written(number)
@@ -91,7 +91,7 @@ fn by_hand(slips: [Slip], asked: Slip, reader: Size?) -> List<Match> {
   found.sorted_by(((order, _)) => order).map(((_, shown)) => shown)
 }
 
-fn stand_of(slip: Slip) -> Stand {
+fn label_of(slip: Slip) -> MatchLabel {
   if slip.is_answered { return :answered }
   if slip.is_withdrawn { return :withdrawn }
   if slip.sent_as is not none { return :awaited }

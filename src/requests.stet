@@ -3,6 +3,7 @@ import calls { Seen }
 import server/backend { Now, ServerZone, Staff }
 import ./access { Filed }
 import ./brief
+import ./calendar
 import ./ministers
 import ./model { Entry, Written }
 import ./people
@@ -10,7 +11,6 @@ import ./pool { Survey }
 import ./record
 import ./repeats { AlsoAsked }
 import ./roles { Role }
-import ./sittings
 import ./state { State }
 
 const days_to_answer = 14
@@ -30,7 +30,7 @@ export query list(clerk: Staff, db: State, now: Now, zone: ServerZone) -> List<R
     }
   }
 
-  Survey { current, finder } = pool.survey(db, clerk, sittings.today(now, zone))
+  Survey { current, finder } = pool.survey(db, clerk, calendar.today(now, zone))
   current
     .filter(
       it => it.question.in_writing
@@ -77,7 +77,7 @@ export mutation send(
     message: "Its wording, or a name on it, has changed since you saw it. Read it again.",
   )
 
-  (number, sent_on) = (db.written.size() + 1, sittings.today(now, zone))
+  (number, sent_on) = (db.written.size() + 1, calendar.today(now, zone))
   due_on = sent_on.plus_days(days_to_answer) else panic("the calendar has ended")
   minister_id = filed.question.wording.minister_id
   db.written.insert(number, Written { entry, minister_id, sent_on, due_on })

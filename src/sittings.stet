@@ -2,6 +2,7 @@
 import calls { Edit, Seen }
 import time
 import server/backend { Now, ServerZone, Staff, User }
+import ./calendar
 import ./ministers
 import ./model { Plan, Post, Sitting }
 import ./state { State }
@@ -10,12 +11,15 @@ pub data ListedSitting { key id: Int, plan: Plan, attending: List<Post>, has_pas
 
 // Soonest first.
 export query list(_user: User, db: State, now: Now, zone: ServerZone) -> List<ListedSitting> {
-  in_order(db).map(((id, sitting)) => describe(db, id, sitting.plan, today(now, zone)))
+  in_order(db).map(((id, sitting)) => describe(db, id, sitting.plan, calendar.today(now, zone)))
 }
 
 export mutation add(_clerk: Staff, edit db: State, now: Now, zone: ServerZone, plan: Plan) -> Int {
   db.last_sitting_id += 1
-  db.sittings.put(db.last_sitting_id, Sitting { plan: checked(db, plan, today(now, zone)) })
+  db.sittings.put(db.last_sitting_id, Sitting {
+    plan: checked(db, plan, calendar.today(now, zone)),
+  })
+
   db.last_sitting_id
 }
 
@@ -27,7 +31,7 @@ export mutation update(
   id: Int,
   change: Edit<Plan>,
 ) -> Plan {
-  plan = checked(db, change.over(find(db, id)), today(now, zone))
+  plan = checked(db, change.over(find(db, id)), calendar.today(now, zone))
   db.sittings.put(id, Sitting { plan })
   plan
 }
@@ -36,8 +40,6 @@ export mutation delete(_clerk: Staff, edit db: State, id: Int, seen: Seen<Plan>)
   seen.check_unchanged(find(db, id))
   db.sittings.remove(id)
 }
-
-pub fn today(now: Moment, zone: ServerZone) -> time.Date { zone.to_local(now).date }
 
 pub fn find(db: State, id: Int) -> Plan {
   db.sittings.get(id)?.plan

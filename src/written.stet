@@ -2,16 +2,16 @@
 import calls
 import time
 import server/backend { Now, ServerZone, User }
+import ./calendar
 import ./ministers
 import ./model { AnswerText, Name, Place, Printed, Written }
 import ./record
-import ./sittings
 import ./state { State }
 
 // One that's `awaited` isn't overdue yet.
 pub type Progress = awaited | overdue | answered | withdrawn
 
-pub data ShownReply {
+pub data ShownWrittenAnswer {
   text: AnswerText,
   received_on: time.Date,
   holder: Name,
@@ -26,7 +26,7 @@ pub data ShownWritten {
   due_on: time.Date,
   carried_from: Place?,
   progress: Progress,
-  answer: ShownReply?,
+  answer: ShownWrittenAnswer?,
   answer_removed_on: time.Date?,
   withdrawn_on: time.Date?,
 }
@@ -38,10 +38,10 @@ export query one(
   zone: ServerZone,
   number: Int,
 ) -> ShownWritten by anyone {
-  shown(db, number, find(db, number), sittings.today(now, zone))
+  shown(db, number, find(db, number), calendar.today(now, zone))
 }
 
-pub data Summary {
+pub data WrittenSummary {
   number: Int,
   subject: Text,
   member: Text,
@@ -53,7 +53,7 @@ pub data Summary {
 
 pub data OfficeTally { key id: Int, office: Text, overdue: Size }
 
-pub data Listing { rows: List<Summary>, total: Size, offices: List<OfficeTally> }
+pub data Listing { rows: List<WrittenSummary>, total: Size, offices: List<OfficeTally> }
 
 // Just enough of a question to narrow the list by, so that the rest is only read for one page.
 data Outline { number: Int, minister_id: Int, progress: Progress }
@@ -70,7 +70,7 @@ export query list(
   kinds: List<Progress>,
   page: Int,
 ) -> Listing by anyone {
-  today = sittings.today(now, zone)
+  today = calendar.today(now, zone)
   all = db.written.all().reversed().map(row => {
     (minister_id, due_on) = row.read(it => (it.minister_id, it.due_on))
     Outline { number: row.key(), minister_id, progress: progress(db, row.key(), due_on, today) }
@@ -98,10 +98,10 @@ export query list(
   }
 }
 
-fn summary(db: State, outline: Outline) -> Summary {
+fn summary(db: State, outline: Outline) -> WrittenSummary {
   Written { entry, due_on, .. } = find(db, outline.number)
   received_on = db.written_answers.read(outline.number, it => it.received_on)
-  Summary {
+  WrittenSummary {
     number: outline.number,
     subject: entry.printed.subject,
     member: entry.printed.member.name,
@@ -135,7 +135,7 @@ pub fn shown(db: State, number: Int, question: Written, today: time.Date) -> Sho
     due_on: question.due_on,
     carried_from: record.last_place(db, question.entry.question_id),
     progress: progress(db, number, question.due_on, today),
-    answer: db.written_answers.get(number).map(it => ShownReply {
+    answer: db.written_answers.get(number).map(it => ShownWrittenAnswer {
       text: it.text,
       received_on: it.received_on,
       holder: it.holder,

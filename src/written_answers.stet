@@ -2,14 +2,14 @@
 import calls { Edit, Seen }
 import time
 import server/backend { Now, ServerZone, Staff }
+import ./calendar
 import ./ministers
 import ./model { AnswerText, Removal, Written, WrittenAnswer }
-import ./sittings
 import ./state { State }
 import ./written
 
-// What the clerk can correct.
-pub data Receipt { text: AnswerText, received_on: time.Date }
+// The parts of a written answer that the clerk types in, and can correct.
+pub data WrittenAnswerFields { text: AnswerText, received_on: time.Date }
 
 // With no `received_on`, it came today.
 export mutation add(
@@ -25,13 +25,13 @@ export mutation add(
   claim changes_only_its_answer(old db, db, number)
   claim if succeeds {
     (old db).written_answers.row(number) is none
-      and has_receipt(db, number, Receipt { text, received_on: received_on else day })
+      and has_fields(db, number, WrittenAnswerFields { text, received_on: received_on else day })
       and (received_on else day) <= day
       and db.written_answers.row(number)?.corrected_on
         == (old db).written_removals.row(number).map(_ => day)
   }
 
-  (question, today) = (written.find(db, number), sittings.today(now, zone))
+  (question, today) = (written.find(db, number), calendar.today(now, zone))
   if db.written_answers.has(number) {
     fail calls.invalid("An answer to that has already been recorded.")
   }
@@ -54,30 +54,30 @@ export mutation correct(
   now: Now,
   zone: ServerZone,
   number: Int,
-  change: Edit<Receipt>,
-) -> Receipt {
+  change: Edit<WrittenAnswerFields>,
+) -> WrittenAnswerFields {
   spec day = zone.to_local(now).date
   claim changes_only_its_answer(old db, db, number)
   claim if succeeds {
-    has_receipt(db, number, result)
-      and if has_receipt(old db, number, result) {
+    has_fields(db, number, result)
+      and if has_fields(old db, number, result) {
         identical(db, old db)
       } else {
         db.written_answers.row(number)?.corrected_on == day and result.received_on <= day
       }
   }
 
-  (saved, today) = (find_answer(db, number), sittings.today(now, zone))
-  receipt = change.over(receipt_of(saved))
-  if receipt == receipt_of(saved) { return receipt }
+  (saved, today) = (find_answer(db, number), calendar.today(now, zone))
+  fields = change.over(fields_of(saved))
+  if fields == fields_of(saved) { return fields }
   save(edit db, number, WrittenAnswer {
     ..saved,
-    text: receipt.text,
-    received_on: checked_day(written.find(db, number), receipt.received_on, today),
+    text: fields.text,
+    received_on: checked_day(written.find(db, number), fields.received_on, today),
     corrected_on: today,
   })
 
-  receipt
+  fields
 }
 
 // The question is then awaited again.
@@ -87,17 +87,17 @@ export mutation remove(
   now: Now,
   zone: ServerZone,
   number: Int,
-  seen: Seen<Receipt>,
+  seen: Seen<WrittenAnswerFields>,
 ) {
   claim changes_only_its_answer(old db, db, number)
   claim if succeeds {
-    has_receipt(old db, number, seen.value)
+    has_fields(old db, number, seen.value)
       and db.written_answers.row(number) is none
       and db.written_removals.row(number)?.on == zone.to_local(now).date
   }
 
-  seen.check_unchanged(receipt_of(find_answer(db, number)))
-  db.written_removals.put(number, Removal { on: sittings.today(now, zone) })
+  seen.check_unchanged(fields_of(find_answer(db, number)))
+  db.written_removals.put(number, Removal { on: calendar.today(now, zone) })
   db.written_answers.remove(number)
 }
 
@@ -112,10 +112,10 @@ spec fn changes_only_its_answer(before: State, after: State, number: Int) -> Boo
     and after.written_removals.differs_only_at(before.written_removals, number)
 }
 
-spec fn has_receipt(db: State, number: Int, receipt: Receipt) -> Bool {
+spec fn has_fields(db: State, number: Int, fields: WrittenAnswerFields) -> Bool {
   db.written_answers.row(number) is some(answer)
-    and answer.text == receipt.text
-    and answer.received_on == receipt.received_on
+    and answer.text == fields.text
+    and answer.received_on == fields.received_on
 }
 
 // An answer takes the place of any note of a removal.
@@ -141,6 +141,6 @@ fn find_answer(db: State, number: Int) -> WrittenAnswer {
     else fail calls.not_found("No answer is recorded for that question.")
 }
 
-fn receipt_of(answer: WrittenAnswer) -> Receipt {
-  Receipt { text: answer.text, received_on: answer.received_on }
+fn fields_of(answer: WrittenAnswer) -> WrittenAnswerFields {
+  WrittenAnswerFields { text: answer.text, received_on: answer.received_on }
 }

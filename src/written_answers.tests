@@ -3,8 +3,8 @@ import server/scenarios { TestClient, anonymous, kill, start, wait }
 import ./callers { id_of, joined }
 import ./chamber {
   answer_in_writing, ask_in_writing, change_minister, correct_written, health, march, open_chamber,
-  own, read_written, receipt, remove_written, send_request, turns_of, visitor_reads,
-  wait_until_march, withdraw,
+  own, read_written, remove_written, send_request, turns_of, visitor_reads, wait_until_march,
+  withdraw, written_fields,
 }
 import ./main { play }
 import ./people
@@ -77,7 +77,7 @@ test "a written answer is on the record at once, so each change to it is marked"
     change_minister(clerk, health, holder: "Hope")
     correct_written(clerk, 1, "Twelve", march(5))
     expect marks() == (march(6), none)
-      and receipt(1) == Receipt { text: "Twelve", received_on: march(5) }
+      and written_fields(1) == WrittenAnswerFields { text: "Twelve", received_on: march(5) }
     expect found_by("twelve") == [1] and found_by("ten").is_empty()
     wait_until_march(7)
     for day in [3, 8] {
@@ -105,22 +105,22 @@ test "an older view can't correct or remove an answer that has since changed" {
     (clerk, _, _) = send_two()
     wait_until_march(5)
     answer_in_writing(clerk, 1, "Ten")
-    was = receipt(1)
+    was = written_fields(1)
     if each(true, false) {
       correct_written(clerk, 1, "Six", march(5))
     } else {
       correct_written(clerk, 1, "Ten", march(4))
     }
 
-    newer = receipt(1)
+    newer = written_fields(1)
     expect clerk.send(Server.written_answers.remove(1, Seen.of(was))) fails e
       and e.code == "changed_elsewhere"
-    expect clerk.send(Server.written_answers.correct(1, Edit.of(was, Receipt {
+    expect clerk.send(Server.written_answers.correct(1, Edit.of(was, WrittenAnswerFields {
       ..was,
       text: "Two",
     }))) fails e and e.code == "changed_elsewhere"
 
-    expect receipt(1) == newer
+    expect written_fields(1) == newer
   })
 }
 

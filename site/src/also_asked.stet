@@ -1,5 +1,5 @@
 // The mark on a waiting question that matches others.
-import ../../src/repeats { AlsoAsked, Stand }
+import ../../src/repeats { AlsoAsked, MatchLabel }
 import ./parts { PlaceLink, WrittenLink }
 
 pub view AlsoAskedNote(mark: AlsoAsked?) {
@@ -28,7 +28,7 @@ pub view AlsoAskedNote(mark: AlsoAsked?) {
   </div>
 }
 
-table words(stand: Stand, is_held: Bool) -> Str {
+table words(stand: MatchLabel, is_held: Bool) -> Str {
   :waiting   | false => "Waiting"
   :waiting   | true  => "Held"
   :listed    | false => "On the paper"

@@ -5,7 +5,7 @@ import router
 import time
 import extra/data_table { column }
 import extra/data_table/pagination { Pagination }
-import ../../src/archive { Found, Summary }
+import ../../src/archive { Found, PaperSummary }
 import ./entry { EntryRow, tally }
 import ./layout { Shell }
 import ./parts { offices }
@@ -77,7 +77,7 @@ data Row { number: Int, date: time.Date, ministers: Text, result: Text }
 
 Row is fields.Fields
 
-fn row_for(summary: Summary) -> Row {
+fn row_for(summary: PaperSummary) -> Row {
   Row {
     number: summary.number,
     date: summary.date,
@@ -86,7 +86,7 @@ fn row_for(summary: Summary) -> Row {
   }
 }
 
-view PaperTable(summaries: [Summary]) {
+view PaperTable(summaries: [PaperSummary]) {
   live columns = [
     column("number", "Paper", numeric: false),
     column("date", "Sitting"),

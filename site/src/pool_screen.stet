@@ -2,7 +2,7 @@
 import fields
 import locale
 import extra/data_table { DataTable, column }
-import ../../src/pool { Holdable, PoolQuestion, Status }
+import ../../src/pool { Holdable, PoolQuestion, PoolLabel }
 import ./also_asked { AlsoAskedNote }
 import ./hold_button { HoldButton, ReleaseButton }
 import ./layout { Shell }
@@ -35,7 +35,7 @@ fn row_for(at: Size, question: PoolQuestion) -> Row {
   }
 }
 
-table words(status: Status) -> Str {
+table words(status: PoolLabel) -> Str {
   :waiting        => "Waiting"
   :carried        => "Carried forward"
   :in_writing     => "Asked in writing"

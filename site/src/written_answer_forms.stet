@@ -2,10 +2,10 @@
 import calls
 import editing { Draft }
 import widgets/dialog
-import ../../src/written_answers { Receipt }
+import ../../src/written_answers { WrittenAnswerFields }
 import ./layout { Field, FormButtons, FormDialog }
 
-pub view NewReplyForm(number: Int) {
+pub view WrittenAnswerForm(number: Int) {
   <form key={number} on.submit={await Server.written_answers.add(number, form)}>
     <div><label>"Answer" <textarea name="text" rows="5" required></textarea></label></div>
 
@@ -21,8 +21,8 @@ pub view NewReplyForm(number: Int) {
   </form>
 }
 
-pub view ReplyButtons(number: Int, receipt: Receipt) {
-  live decision = calls.deciding_on(receipt)
+pub view WrittenAnswerButtons(number: Int, fields: WrittenAnswerFields) {
+  live decision = calls.deciding_on(fields)
   var is_editing = false
 
   action remove() {
@@ -43,12 +43,12 @@ pub view ReplyButtons(number: Int, receipt: Receipt) {
     <button class="ghost small" on.click={remove()}>"Remove"</button>
   </footer>
   if @is_editing {
-    <ReplyEditor number={number} receipt={receipt} on.close={@is_editing = false}/>
+    <WrittenAnswerEditor number={number} fields={fields} on.close={@is_editing = false}/>
   }
 }
 
-view ReplyEditor(number: Int, receipt: Receipt, on.close) {
-  var draft = Draft.of(receipt)
+view WrittenAnswerEditor(number: Int, fields: WrittenAnswerFields, on.close) {
+  var draft = Draft.of(fields)
 
   <FormDialog title="Correct the answer to W{number}" on.close={on.close()}>
     <form

@@ -1,6 +1,6 @@
 // A question that was sent for a written answer, with what became of it.
 import locale
-import ../../src/written { Progress, ShownReply, ShownWritten }
+import ../../src/written { Progress, ShownWrittenAnswer, ShownWritten }
 import ./answer_words { AnswerWords }
 import ./parts { PlaceLink, QuestionBody }
 
@@ -32,7 +32,7 @@ pub view WrittenRow(written: ShownWritten, children: view()) {
   </li>
 }
 
-view Reply(answer: ShownReply) {
+view Reply(answer: ShownWrittenAnswer) {
   <div class="answer">
     <p class="byline">
       <b>{answer.holder}</b>

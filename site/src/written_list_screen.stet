@@ -5,7 +5,7 @@ import time
 import extra/data_table { FilterOption, Query, column }
 import extra/data_table/pagination { Pagination }
 import ../../src/account
-import ../../src/written { OfficeTally, Progress, Summary }
+import ../../src/written { OfficeTally, Progress, WrittenSummary }
 import ./layout { Shell }
 import ./written_entry { ProgressBadge, lateness, words }
 
@@ -21,8 +21,8 @@ data Row {
 
 Row is fields.Fields
 
-fn row_for(summary: Summary) -> Row {
-  Summary { number, subject, member, office, due_on, progress, days_late } = summary
+fn row_for(summary: WrittenSummary) -> Row {
+  WrittenSummary { number, subject, member, office, due_on, progress, days_late } = summary
   Row { number, subject, member, office, due_on, progress, days_late }
 }
 

@@ -2,9 +2,9 @@
 import icons { Icon }
 import ../../src/account
 import ../../src/written
-import ../../src/written_answers { Receipt }
+import ../../src/written_answers { WrittenAnswerFields }
 import ./layout { Shell }
-import ./written_answer_forms { NewReplyForm, ReplyButtons }
+import ./written_answer_forms { WrittenAnswerForm, WrittenAnswerButtons }
 import ./written_entry { WrittenRow }
 
 view WrittenScreen(number: Int) at "/written/{number}" in Shell {
@@ -30,12 +30,12 @@ view WrittenScreen(number: Int) at "/written/{number}" in Shell {
     <ol class="entries">
       <WrittenRow written={@question}>
         if @is_clerk and @question.answer is some(answer) {
-          <ReplyButtons
+          <WrittenAnswerButtons
             number={number}
-            receipt={Receipt { text: answer.text, received_on: answer.received_on }}
+            fields={WrittenAnswerFields { text: answer.text, received_on: answer.received_on }}
           />
         } else if @is_clerk and @question.progress is :awaited | :overdue {
-          <NewReplyForm number={number}/>
+          <WrittenAnswerForm number={number}/>
         }
       </WrittenRow>
     </ol>
