@@ -84,8 +84,8 @@ pub spec fn papers_are_in_order(db: State) -> Bool {
   }
 }
 
-// A paper marks a question as withdrawn just if it is, and that's the last paper that it was on.
-pub spec fn marks_are_true(db: State) -> Bool {
+// A paper records a question's withdrawal just if it's withdrawn, and that's its last paper.
+pub spec fn withdrawals_are_true(db: State) -> Bool {
   (every place: Place {
     if db.withdrawals.row((place.paper, place.number)) is not none {
       any id: QuestionId {
@@ -123,7 +123,7 @@ pub spec fn bears_out(db: State, place: (Int, Int), quote: AnswerText) -> Bool {
       and (db.closings.row(place.0) is not none or answer.predates_reopening))
 }
 
-// The harm that marks are there to prevent: a true quotation coming to look like a false one.
+// The harm that an answer's marks prevent: a true quotation coming to look like a false one.
 pub spec fn keeps_faith_with_readers(before: State, after: State) -> Bool {
   every place: (Int, Int) {
     every quote: AnswerText {
@@ -133,7 +133,7 @@ pub spec fn keeps_faith_with_readers(before: State, after: State) -> Bool {
 }
 
 pub proof fn a_new_server_starts_in_order() {
-  claim papers_are_in_order(State {}) and marks_are_true(State {})
+  claim papers_are_in_order(State {}) and withdrawals_are_true(State {})
   claim written_are_in_order(State {})
   claim offices_differ(State {}) and record_is_true(State {})
 }
@@ -456,5 +456,5 @@ pub spec fn written_are_true(db: State) -> Bool {
 
 pub spec fn record_is_true(db: State) -> Bool {
   opaque
-  papers_are_true(db) and written_are_true(db) and marks_are_true(db)
+  papers_are_true(db) and written_are_true(db) and withdrawals_are_true(db)
 }

@@ -300,7 +300,7 @@ export mutation withdraw(
     brief.question(db, (user.id, seen.value.serial))?.is_withdrawn == true
   }
 
-  claim if brief.marks_are_true(old db) { brief.marks_are_true(db) }
+  claim if brief.withdrawals_are_true(old db) { brief.withdrawals_are_true(db) }
   claim every id: QuestionId {
     identical(db.questions.row(id), (old db).questions.row(id))
       or (id == (user.id, seen.value.serial)

@@ -92,7 +92,7 @@ pub fn outcome(db: State, place: Place, id: QuestionId) -> Outcome {
   claim if result is :withdrawn
       and db.closings.row(place.paper) is not none
       and db.papers.row(place.paper) is some(listing) {
-    db.withdrawals.row(key) is some(mark) and mark.on <= listing.plan.date
+    db.withdrawals.row(key) is some(withdrawal) and withdrawal.on <= listing.plan.date
   }
 
   if db.answers.has(place.key()) { return :answered }

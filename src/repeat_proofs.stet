@@ -1,10 +1,10 @@
 // What the claims in repeats.stet are stated with. None of this is built.
 part of repeats
 
-// The mark lists at least one question and at most three, and each is a match for `id`.
-pub spec fn shows_only_matches(db: State, id: QuestionId, mark: AlsoAsked?) -> Bool {
+// "Also asked" lists at least one question and at most three, and each is a match for `id`.
+pub spec fn shows_only_matches(db: State, id: QuestionId, also_asked: AlsoAsked?) -> Bool {
   opaque
-  found = mark else return true
+  found = also_asked else return true
   1 <= found.matches.size <= 3
     and if brief.record_is_true(db) {
       every shown in found.matches {
@@ -116,10 +116,10 @@ pub spec fn Finder.finds_held(self, db: State) -> Bool {
   }
 }
 
-// What the clerk can rely on: only matches are shown, and a copy of a held question has its mark.
-pub spec fn serves_clerk(db: State, id: QuestionId, mark: AlsoAsked?) -> Bool {
-  shows_only_matches(db, id, mark)
-    and (mark is not none or not brief.repeats_a_held_question(db, id))
+// What the clerk can rely on: only matches are shown, and a held question's copy always has some.
+pub spec fn serves_clerk(db: State, id: QuestionId, also_asked: AlsoAsked?) -> Bool {
+  shows_only_matches(db, id, also_asked)
+    and (also_asked is not none or not brief.repeats_a_held_question(db, id))
 }
 
 pub spec fn has_all_current(db: State, questions: [Filed]) -> Bool {

@@ -20,7 +20,7 @@ fn submit(member: TestClient, subject: Subject, text: QuestionText, to: Int = he
 }
 
 // Each line under each "Also asked" on the screen, once it has heard of the latest change.
-fn marks(tab: BrowserTab) -> List<Text> {
+fn also_asked(tab: BrowserTab) -> List<Text> {
   wait(5s)
   lines = tab.texts(css(".also-asked li, .also-asked > span"))
   expect lines.is_empty() != tab.has_text(css("main"), "Also asked")
@@ -28,9 +28,9 @@ fn marks(tab: BrowserTab) -> List<Text> {
 }
 
 // This closes its tab, which would otherwise go on listening for changes through a long wait.
-fn marks_now(reader: TestClient, address: Str) -> List<Text> {
+fn also_asked_at(reader: TestClient, address: Str) -> List<Text> {
   tab = reader.open_tab(address)
-  lines = marks(tab)
+  lines = also_asked(tab)
   tab.close()
   lines
 }
@@ -45,16 +45,16 @@ test "a copy of a held question is marked, even once that's withdrawn" {
     submit(ann, "Staff", "is  dr lee qualified?")
     (pool, desk) = (clerk.open_tab("/pool"), desk_of(ann))
     for tab in [pool, desk] {
-      expect marks(tab) == ["“Staff” · ann · Waiting", "“Doctor” · ann · Held"]
+      expect also_asked(tab) == ["“Staff” · ann · Waiting", "“Doctor” · ann · Held"]
     }
 
     proposal = clerk.open_tab("/sittings/{set_up(clerk)}")
-    expect marks(proposal) == ["“Doctor” · ann · Held"]
+    expect also_asked(proposal) == ["“Doctor” · ann · Held"]
     expect proposal.texts(css(".entries :is(.numeral, h3)")) == ["1", "Staff"]
 
     withdraw(ann, "Doctor")
     for tab in [pool, proposal, desk] {
-      expect marks(tab) == ["“Doctor” · ann · Held and withdrawn"]
+      expect also_asked(tab) == ["“Doctor” · ann · Held and withdrawn"]
     }
   })
 }
@@ -80,7 +80,8 @@ test "a copy of a held question is marked, though it has invisible characters" {
       expected += ["“Doctor” · ann · Held"] + lines.filter(it => it != line)[..2] + ["and 1 more"]
     }
 
-    expect marks_now(clerk, "/pool") == expected and marks_now(ann, "/questions") == expected
+    expect also_asked_at(clerk, "/pool") == expected
+      and also_asked_at(ann, "/questions") == expected
     for (subject, text) in copies { expect own(ann, subject).version.wording.text == text }
   })
 }
@@ -91,19 +92,19 @@ test "two members' waiting copies are marked for the clerk, and both are still l
     submit(ann, "Beds", "How many?")
     submit(ben, "Beds", "How soon?")
     pool = clerk.open_tab("/pool")
-    expect marks(pool) == ["“Beds” · ben · Waiting", "“Beds” · ann · Waiting"]
-    expect marks(desk_of(ben)).is_empty()
+    expect also_asked(pool) == ["“Beds” · ben · Waiting", "“Beds” · ann · Waiting"]
+    expect also_asked(desk_of(ben)).is_empty()
     sitting = set_up(clerk, places: 2)
     expect clerk.send(Server.proposals.show(sitting)).draft.entries
         .map(it => Text(it.printed.member.name))
       == ["ann", "ben"]
 
     withdraw(ben, "Beds")
-    expect marks(pool).is_empty()
+    expect also_asked(pool).is_empty()
     submit(ben, "Beds", "How soon?")
     publish(clerk, sitting)
     pool.visit("/papers/1")
-    expect pool.texts(css(".entries h3")) == ["Beds", "Beds"] and marks(pool).is_empty()
+    expect pool.texts(css(".entries h3")) == ["Beds", "Beds"] and also_asked(pool).is_empty()
   })
 }
 
@@ -115,7 +116,7 @@ test "it's no match if the office differs, a subject is the other's text, or it 
     submit(ann, "How many?", "Beds")
     submit(ann, "Bed s", "How many")
     pool = clerk.open_tab("/pool")
-    expect marks(pool).is_empty()
+    expect also_asked(pool).is_empty()
 
     submit(ann, "BEDS", "How soon?")
     submit(ann, "Wards", "How soon?")
@@ -131,24 +132,24 @@ test "an answered question is a match whatever its office is now called, until t
     publish(clerk, set_up(clerk))
     submit(ben, "BEDS", "How soon?")
     tab = if each(true, false) { clerk.open_tab("/pool") } else { desk_of(ben) }
-    expect marks(tab) == ["“Beds” · ann · On the paper · paper 1, question 1"]
+    expect also_asked(tab) == ["“Beds” · ann · On the paper · paper 1, question 1"]
 
     answer(clerk, 1, 1)
     close_paper(clerk, 1)
     answered: List<Text> = ["“Beds” · ann · Answered · paper 1, question 1"]
-    expect marks(tab) == answered
+    expect also_asked(tab) == answered
     expect tab.attribute(css(".also-asked a"), "href") == "/papers/1#q1"
 
     // Transport even takes over the name and the holder that the paper printed.
     change_minister(clerk, health, holder: "Hope")
     change_minister(clerk, health, office: "Health and Care")
     change_minister(clerk, transport, office: "Minister for Health", holder: "Hal")
-    expect marks(tab) == answered
+    expect also_asked(tab) == answered
 
     reword(ben, "BEDS", wording("Hospital beds"))
-    expect marks(tab).is_empty()
+    expect also_asked(tab).is_empty()
     reword(ben, "Hospital beds", wording("Beds", to: transport))
-    expect marks(tab).is_empty()
+    expect also_asked(tab).is_empty()
   })
 }
 
@@ -162,24 +163,24 @@ test "a carried question is one match, which links to its latest place and then 
     }
 
     submit(ben, "Beds", each("How soon?", "What about Beds?"))
-    expect marks_now(clerk, "/pool")
+    expect also_asked_at(clerk, "/pool")
       == ["“Beds” · ben · Waiting", "“Beds” · ann · Waiting · paper 2, question 1"]
-    expect marks_now(ben, "/questions") == ["“Beds” · ann · Waiting · paper 2, question 1"]
+    expect also_asked_at(ben, "/questions") == ["“Beds” · ann · Waiting · paper 2, question 1"]
 
     set_in_writing(ann, "Beds")
     _ = send_request(clerk, "Beds")
-    expect marks_now(clerk, "/pool") == ["“Beds” · ann · Awaited · W1"]
-    expect marks_now(ben, "/questions") == ["“Beds” · ann · Awaited · W1"]
+    expect also_asked_at(clerk, "/pool") == ["“Beds” · ann · Awaited · W1"]
+    expect also_asked_at(ben, "/questions") == ["“Beds” · ann · Awaited · W1"]
     wait_until_march(16)
     desk = desk_of(ben)
-    expect marks(desk) == ["“Beds” · ann · Overdue · W1"]
+    expect also_asked(desk) == ["“Beds” · ann · Overdue · W1"]
     expect desk.attribute(css(".also-asked a"), "href") == "/written/1"
     answer_in_writing(clerk, 1, "Six")
-    expect marks(desk) == ["“Beds” · ann · Answered · W1"]
+    expect also_asked(desk) == ["“Beds” · ann · Answered · W1"]
 
     set_in_writing(ben, "Beds")
     requests = clerk.open_tab("/pool/requests")
-    expect marks(requests) == ["“Beds” · ann · Answered · W1"]
+    expect also_asked(requests) == ["“Beds” · ann · Answered · W1"]
     requests.click("Send Beds")
     requests.click("Send it")
     expect requests.address() == "/written/2"
@@ -193,7 +194,7 @@ test "a question that was withdrawn after it was sent is no match" {
     _ = send_request(clerk, "Beds")
     withdraw(ann, "Beds")
     ask(ben, "Beds")
-    expect marks_now(clerk, "/pool").is_empty() and marks_now(ben, "/questions").is_empty()
+    expect also_asked_at(clerk, "/pool").is_empty() and also_asked_at(ben, "/questions").is_empty()
   })
 }
 
@@ -205,9 +206,9 @@ test "a question that was withdrawn from a paper is only a match while it has an
     withdraw(ann, "Beds")
     ask(ben, "Beds")
     pool = clerk.open_tab("/pool")
-    expect marks(pool).is_empty()
+    expect also_asked(pool).is_empty()
     answer(clerk, 1, 1)
-    expect marks(pool) == ["“Beds” · ann · Answered · paper 1, question 1"]
+    expect also_asked(pool) == ["“Beds” · ann · Answered · paper 1, question 1"]
   })
 }
 
@@ -221,11 +222,11 @@ test "three matches are listed, with the held one first, and the rest are counte
     ask_in_writing(ann, "BEDS")
     clerk.send(Server.pool.hold(holdable(clerk, 3), "Asked already"))
     requests = clerk.open_tab("/pool/requests")
-    expect marks(requests)
+    expect also_asked(requests)
       == ["“bedS” · ann · Held", "“Beds” · ann · Waiting", "“bEds” · ann · Waiting", "and 2 more"]
 
     for subject in subjects[..2] { withdraw(ann, subject) }
-    expect marks(requests)
+    expect also_asked(requests)
       == ["“bedS” · ann · Held", "“beDs” · ann · Waiting", "“BEds” · ann · Waiting"]
   })
 }
@@ -258,20 +259,21 @@ test "another member's carried question never shows as held, or outlasts its wit
     clerk.send(Server.pool.hold(holdable(clerk), "Before the courts"))
     ask(ben, "Beds")
     (pool, desk) = (clerk.open_tab("/pool"), desk_of(ben))
-    expect marks(pool) == ["“Beds” · ben · Waiting", "“Beds” · ann · Held · paper 1, question 1"]
-    expect marks(desk) == ["“Beds” · ann · Waiting · paper 1, question 1"]
+    expect also_asked(pool)
+      == ["“Beds” · ben · Waiting", "“Beds” · ann · Held · paper 1, question 1"]
+    expect also_asked(desk) == ["“Beds” · ann · Waiting · paper 1, question 1"]
 
     reopen_paper(clerk, 1)
-    expect marks(pool) == ["“Beds” · ann · Held and on the paper · paper 1, question 1"]
-    expect marks(desk) == ["“Beds” · ann · On the paper · paper 1, question 1"]
+    expect also_asked(pool) == ["“Beds” · ann · Held and on the paper · paper 1, question 1"]
+    expect also_asked(desk) == ["“Beds” · ann · On the paper · paper 1, question 1"]
 
     withdraw(ann, "Beds")
-    expect marks(pool) == ["“Beds” · ann · Held and withdrawn · paper 1, question 1"]
-    expect marks(desk).is_empty()
+    expect also_asked(pool) == ["“Beds” · ann · Held and withdrawn · paper 1, question 1"]
+    expect also_asked(desk).is_empty()
 
     answer(clerk, 1, 1)
     for tab in [pool, desk] {
-      expect marks(tab) == ["“Beds” · ann · Answered · paper 1, question 1"]
+      expect also_asked(tab) == ["“Beds” · ann · Answered · paper 1, question 1"]
     }
   })
 }
@@ -288,9 +290,9 @@ test "a held question that was then answered comes after those that are waiting"
     close_paper(clerk, 1)
     for _ in 0..2 { submit(ben, "Beds", "How soon?") }
 
-    mark: List<Text> = ["“Beds” · ben · Waiting", "“Beds” · ann · Answered · paper 1, question 1"]
-    expect marks_now(clerk, "/pool") == mark + mark
-    expect marks_now(ben, "/questions") == mark + mark
+    lines: List<Text> = ["“Beds” · ben · Waiting", "“Beds” · ann · Answered · paper 1, question 1"]
+    expect also_asked_at(clerk, "/pool") == lines + lines
+    expect also_asked_at(ben, "/questions") == lines + lines
   })
 }
 

@@ -1,5 +1,5 @@
-// Plays the chamber at random against the real server, and compares each mark with what a clerk
-// would find by reading every question.
+// Plays the chamber at random against the real server, and compares each "Also asked" with what a
+// clerk would find by reading every question.
 import calls { Edit, Seen }
 import random
 import server/scenarios { TestClient, wait }
@@ -98,9 +98,9 @@ fn label_of(slip: Slip) -> MatchLabel {
   if slip.is_listed { :listed } else { :waiting }
 }
 
-fn expect_mark(mark: AlsoAsked?, expected: [Match]) {
-  expect (mark is none) == expected.is_empty()
-  AlsoAsked { matches, more } = mark else return
+fn expect_matches(also_asked: AlsoAsked?, expected: [Match]) {
+  expect (also_asked is none) == expected.is_empty()
+  AlsoAsked { matches, more } = also_asked else return
   expect matches == expected[..min(3, expected.size)] and matches.size + more == expected.size
 }
 
@@ -120,7 +120,7 @@ fn Chamber.position(self, id: (Text, Int)) -> Size {
 fn Chamber.compare(self) {
   for pooled in @clerk.send(Server.pool.list()) {
     slip = @slips[@position(pooled.entry.question_id)]
-    expect_mark(pooled.also_asked, by_hand(@slips, slip, none))
+    expect_matches(pooled.also_asked, by_hand(@slips, slip, none))
   }
 
   for reader, member in @members {
@@ -129,7 +129,7 @@ fn Chamber.compare(self) {
     expect (desk.listed + desk.sent + desk.finished).all(it => it.also_asked is none)
     for own in desk.waiting {
       slip = @slips[@position((@ids[reader], own.version.serial))]
-      expect_mark(own.also_asked, by_hand(@slips, slip, reader))
+      expect_matches(own.also_asked, by_hand(@slips, slip, reader))
     }
   }
 }

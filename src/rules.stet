@@ -143,14 +143,14 @@ pub fn members_withdraw(before: State, after: State, tx: Tx) -> Bool {
   })
 }
 
-pub fn marks_match_questions(before: State, after: State) -> Bool {
-  marks_are_true = after.withdrawals.all_changes(before.withdrawals, (place, _, _) => {
+pub fn withdrawals_match_questions(before: State, after: State) -> Bool {
+  each_is_true = after.withdrawals.all_changes(before.withdrawals, (place, _, _) => {
     id = record.entry_at(after, place)?.question_id else return false
     inside(after.questions.get(id))?.is_withdrawn == true
       and record.last_place(after, id)?.paper == place.0
   })
 
-  marks_are_true and after.questions.all_changes(before.questions, (id, _, row) => {
+  each_is_true and after.questions.all_changes(before.questions, (id, _, row) => {
     if inside(row)?.is_withdrawn != true { return true }
     after.withdrawals.has((record.last_place(after, id) else return true).key())
   })
@@ -289,9 +289,9 @@ fn follows_closing(before: State, after: State, place: (Int, Int)) -> Bool {
 
 pub fn changes_are_marked(before: State, after: State) -> Bool {
   all_changed_answers(before, after, place => {
-    (corrected_on, removed_on) = marks_at(after, place)
+    (corrected_on, removed_on) = answer_marks_at(after, place)
     if not needs_mark(before, after, place) {
-      return (corrected_on, removed_on) == marks_at(before, place)
+      return (corrected_on, removed_on) == answer_marks_at(before, place)
     }
 
     if after.answers.has(place) {
@@ -307,9 +307,9 @@ fn is_today(day: time.Date, tx: Tx) -> Bool {
   time.date(tx.now - 26h) <= day <= time.date(tx.now + 26h)
 }
 
-pub fn marks_are_dated(before: State, after: State, tx: Tx) -> Bool {
+pub fn answer_marks_are_dated(before: State, after: State, tx: Tx) -> Bool {
   all_changed_answers(before, after, place => {
-    (corrected_on, removed_on) = marks_at(after, place)
+    (corrected_on, removed_on) = answer_marks_at(after, place)
     day = corrected_on else (removed_on else return true)
     not needs_mark(before, after, place) or is_today(day, tx)
   })
@@ -320,7 +320,7 @@ fn needs_mark(before: State, after: State, place: (Int, Int)) -> Bool {
     and after.answers.get(place)?.text != before.answers.get(place)?.text
 }
 
-fn marks_at(db: State, place: (Int, Int)) -> (time.Date?, time.Date?) {
+fn answer_marks_at(db: State, place: (Int, Int)) -> (time.Date?, time.Date?) {
   (db.answers.get(place)?.corrected_on, db.removals.get(place)?.on)
 }
 
@@ -411,9 +411,9 @@ pub fn written_marks_are_dated(before: State, after: State, tx: Tx) -> Bool {
   })
 }
 
-// Only its member can change the question, so only they can make the mark.
+// Only its member can change the question, so only they can add the withdrawal.
 pub fn written_withdrawals_match(before: State, after: State) -> Bool {
-  marks_are_true = after.written_withdrawals.all_changes(
+  each_is_true = after.written_withdrawals.all_changes(
     before.written_withdrawals,
     (number, old_row, _) => {
       id = before.written.get(number)?.entry.question_id else return false
@@ -423,7 +423,7 @@ pub fn written_withdrawals_match(before: State, after: State) -> Bool {
     },
   )
 
-  marks_are_true and after.questions.all_changes(before.questions, (id, _, row) => {
+  each_is_true and after.questions.all_changes(before.questions, (id, _, row) => {
     if inside(row)?.is_withdrawn != true { return true }
     after.written_withdrawals.has(record.written_number(after, id) else return true)
   })

@@ -753,14 +753,14 @@ fn withdraw_sent(edit db: State) {
 test "a sent question is marked as withdrawn just as its member withdraws it, and for good" {
   rule = "a sent question is marked as withdrawn just as its member withdraws it, and for good"
   var db = with_sent()
-  mark = WrittenWithdrawal { on: day(1) }
+  another = WrittenWithdrawal { on: day(1) }
   expect broken_rule(db, "ann", after => withdraw_sent(edit after)) is none
   expect anns_broken_rule(db, 1, Question { ..requested, is_withdrawn: true }) == rule
-  expect broken_rule(db, each("ann", "clerk"), after => after.written_withdrawals.put(1, mark))
+  expect broken_rule(db, each("ann", "clerk"), after => after.written_withdrawals.put(1, another))
     == rule
 
   withdraw_sent(edit db)
-  expect broken_rule(db, "ann", after => after.written_withdrawals.put(1, mark)) == rule
+  expect broken_rule(db, "ann", after => after.written_withdrawals.put(1, another)) == rule
   expect broken_rule(db, "ann", after => after.written_withdrawals.remove(1)) == rule
 }
 

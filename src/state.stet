@@ -184,14 +184,14 @@ pub State is saved_state.Stored {
     proved require kept_rewordings
 
     // This is proved below, since that takes a fact about all of the rows.
-    is_members_mark = rules.members_withdraw(before, after, tx)
-    tx.guard_rule("only its member withdraws a published question, and for good", is_members_mark)
+    is_by_its_member = rules.members_withdraw(before, after, tx)
+    tx.guard_rule("only its member withdraws a published question, and for good", is_by_its_member)
 
-    kept_marks = tx.keeps_rule(
+    kept_in_step = tx.keeps_rule(
       "a question and its last paper are marked as withdrawn together",
-      rules.marks_match_questions(before, after),
+      rules.withdrawals_match_questions(before, after),
     )
-    proved require kept_marks
+    proved require kept_in_step
 
     kept_papers =
       tx.keeps_rule("a published paper never changes", rules.papers_are_fixed(before, after))
@@ -276,7 +276,7 @@ pub State is saved_state.Stored {
     proved require kept_corrections
 
     // This isn't proved, since it rests on the time zone's file.
-    is_dated = rules.marks_are_dated(before, after, tx)
+    is_dated = rules.answer_marks_are_dated(before, after, tx)
     tx.guard_rule("an answer's mark gives the day of its latest change", is_dated)
 
     kept_written =
@@ -344,8 +344,8 @@ pub State is saved_state.Stored {
     // This leaves out the tests that break a rule on purpose. Nothing else may skip a proof.
     if not tx.skips_proof {
       proved require if brief.papers_are_in_order(before) { brief.papers_are_in_order(after) }
-      proved require if brief.marks_are_true(before) { brief.marks_are_true(after) }
-      proved require if brief.marks_are_true(before) { is_members_mark }
+      proved require if brief.withdrawals_are_true(before) { brief.withdrawals_are_true(after) }
+      proved require if brief.withdrawals_are_true(before) { is_by_its_member }
       proved require brief.keeps_faith_with_readers(before, after)
       proved require brief.keeps_faith_in_writing(before, after)
       proved require brief.keeps_sent_out_of_chamber(before, after)
@@ -366,7 +366,7 @@ pub State is saved_state.Stored {
   }
 
   // A start runs this with an empty `before`, and so tests the rows that another release saved. It
-  // can't test the marks too, since it isn't allowed to look inside a question (see main.stet).
+  // can't test the withdrawals too, since it isn't allowed to look inside a question (see main.stet).
   fn invariants(before: State, after: State, edit checks: saved_state.Checks) {
     if before.papers.size() > 0 { return }
     checks.guard_rule("every paper but the latest is closed", rules.papers_are_in_order(after))

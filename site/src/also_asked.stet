@@ -1,9 +1,9 @@
-// The mark on a waiting question that matches others.
+// The note on a waiting question that matches others.
 import ../../src/repeats { AlsoAsked, MatchLabel }
 import ./parts { PlaceLink, WrittenLink }
 
-pub view AlsoAskedNote(mark: AlsoAsked?) {
-  found = mark else return
+pub view AlsoAskedNote(also_asked: AlsoAsked?) {
+  found = also_asked else return
 
   <div class="also-asked">
     <b>"Also asked"</b>

@@ -42,7 +42,7 @@ pub view OwnQuestionCard(own: OwnQuestion, ministers: [ListedMinister]) {
     <p class="byline">"To the {own.office} · submitted {locale.moment_date(own.submitted_at)}"</p>
     <p class="wording">{@version.wording.text}</p>
     if @version.standing is :waiting { <Obstacle own={own}/> }
-    <AlsoAskedNote mark={own.also_asked}/>
+    <AlsoAskedNote also_asked={own.also_asked}/>
     <footer class="row">
       <p class="row standing">
         match @version.standing {

@@ -102,7 +102,7 @@ view QuestionCell(question: PoolQuestion) {
     <strong>{question.entry.printed.subject}</strong>
     <p>{question.entry.printed.text}</p>
     if question.ruling is some(ruling) { <p class="danger">"Held: {ruling.reason}"</p> }
-    <AlsoAskedNote mark={question.also_asked}/>
+    <AlsoAskedNote also_asked={question.also_asked}/>
   </div>
 }
 

@@ -26,7 +26,7 @@ pub view ProposedList(proposal: Proposal) {
         for at, entry in @entries key entry.question_id {
           <li>
             <PrintedQuestion number={at + 1} printed={entry.printed}>
-              <AlsoAskedNote mark={proposal.also_asked[at]}/>
+              <AlsoAskedNote also_asked={proposal.also_asked[at]}/>
               <footer class="row">
                 <span class="end"><HoldButton question={Holdable { entry }}/></span>
               </footer>
@@ -51,7 +51,7 @@ pub view RewordedList(reworded: [Reworded]) {
       for held in reworded key held.entry.question_id {
         <li class="card">
           <QuestionBody printed={held.entry.printed}>
-            <AlsoAskedNote mark={held.also_asked}/>
+            <AlsoAskedNote also_asked={held.also_asked}/>
             <footer class="row">
               <p class="standing danger">"Held: {held.ruling.reason}"</p>
               <ReleaseButton ruling={held.ruling}/>

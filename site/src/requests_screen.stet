@@ -55,7 +55,7 @@ view RequestsScreen() at "/pool/requests" in Shell {
           <strong>{row.subject}</strong>
           <p>{request.entry.printed.text}</p>
           if request.obstacle is some(reason) { <p class="danger">{reason}</p> }
-          <AlsoAskedNote mark={request.also_asked}/>
+          <AlsoAskedNote also_asked={request.also_asked}/>
         </div>
         "submitted_at" => "{locale.moment_date(row.submitted_at)}"
         "actions" => <SendButton request={request}/>
