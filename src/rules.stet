@@ -1,4 +1,8 @@
 // What each rule in `State.rules` tests. Each is given the State from before and after a change.
+part rules/lists
+part rules/questions
+part rules/holds
+
 import time
 import server/private_rows { Private }
 import server/saved_state { Tx }
@@ -13,23 +17,6 @@ import ./state { State }
 
 fn is_clerk(tx: Tx) -> Bool { tx.role >= Role.clerk.rank() }
 
-pub fn clerk_keeps_people(before: State, after: State, tx: Tx) -> Bool {
-  // The first clerk is added as the server starts, by a change in their own name.
-  is_clerk(tx)
-    or after.people.all_changes(
-      before.people,
-      (id, old_row, _) => id == tx.user_id and old_row is none,
-    )
-}
-
-pub fn clerk_keeps_ministers(before: State, after: State, tx: Tx) -> Bool {
-  after.ministers.all_changes(before.ministers, (_, _, _) => is_clerk(tx))
-}
-
-pub fn clerk_keeps_sittings(before: State, after: State, tx: Tx) -> Bool {
-  after.sittings.all_changes(before.sittings, (_, _, _) => is_clerk(tx))
-}
-
 // ## Questions
 
 // Only `State.rules` may reach this (see main.stet).
@@ -38,67 +25,12 @@ fn inside<T: Copy>(row: Private<T>?) -> T? {
   stored.read(private_rows.read_as(stored.owner))
 }
 
-pub fn members_keep_questions(before: State, after: State, tx: Tx) -> Bool {
-  after.questions.all_changes(before.questions, (id, _, stored) => {
-    id.0 == tx.user_id and stored?.owner == tx.user_id
-  })
-}
-
-// The pool can't be shown at all if one question's member or minister is missing.
-pub fn questions_keep_their_ministers(before: State, after: State) -> Bool {
-  after.ministers.all_changes(before.ministers, (_, _, minister) => minister is not none)
-    and after.questions.all_changes(before.questions, (_, old_row, new_row) => {
-      id = inside(new_row)?.wording.minister_id else return true
-      inside(old_row)?.wording.minister_id == id or after.ministers.has(id)
-    })
-}
-
-pub fn questions_keep_their_members(before: State, after: State) -> Bool {
-  after.people.all_changes(before.people, (id, _, person) => {
-    person is not none or after.questions.count_under(id) == 0
-  })
-}
-
-pub fn members_keep_to_allowance(before: State, after: State, tx: Tx) -> Bool {
-  after.questions.all_changes(before.questions, (id, old_row, _) => {
-    old_row is not none or allowance_used(after, id.0, tx.now) <= allowance.max_unpublished
-  })
-}
-
-fn allowance_used(db: State, member_id: Text, now: Moment) -> Size {
-  claim result == brief.unpublished(db, member_id, now)
-
-  access.rows_of(db, member_id).count(((id, stored)) => {
-    inside(stored) is some(question) and allowance.is_used_by(db, id, question, now)
-  })
-}
-
-pub fn waits_are_fixed(before: State, after: State, tx: Tx) -> Bool {
-  after.questions.all_changes(before.questions, (_, old_row, new_row) => {
-    inside(new_row)?.submitted_at == (inside(old_row)?.submitted_at else tx.now)
-  })
-}
-
 pub fn withdrawing_is_final(before: State, after: State) -> Bool {
   after.questions.all_changes(before.questions, (id, old_row, new_row) => {
     (was, now) = (inside(old_row), inside(new_row))
     if was?.is_withdrawn == true { return now == was }
     now?.is_withdrawn != true
       or (was is some(question) and record.standing(before, id, question) is not :answered(_))
-  })
-}
-
-pub fn published_wording_is_fixed(before: State, after: State) -> Bool {
-  after.questions.all_changes(before.questions, (id, old_row, new_row) => {
-    was = inside(old_row) else return true
-    inside(new_row)?.wording == was.wording or not record.is_public(before, id)
-  })
-}
-
-pub fn only_waiting_questions_move(before: State, after: State) -> Bool {
-  after.questions.all_changes(before.questions, (id, old_row, new_row) => {
-    was = inside(old_row) else return true
-    inside(new_row)?.rank == was.rank or record.standing(before, id, was) is :waiting
   })
 }
 
@@ -112,29 +44,6 @@ pub fn requests_are_timely(before: State, after: State) -> Bool {
       record.standing(before, id, was) is :waiting
     }
   })
-}
-
-pub fn clerk_makes_holds(before: State, after: State, tx: Tx) -> Bool {
-  after.holds.all_changes(before.holds, (id, old_row, new_row) => {
-    (new_row is none or new_row?.owner == id.0)
-      and (is_clerk(tx) or inside(new_row)?.reason == inside(old_row)?.reason)
-  })
-}
-
-pub fn holds_show_rewordings(before: State, after: State, tx: Tx) -> Bool {
-  after.holds.all_changes(before.holds, (id, _, _) => shows_rewording(before, after, tx, id))
-    and after.questions.all_changes(
-      before.questions,
-      (id, _, _) => shows_rewording(before, after, tx, id),
-    )
-}
-
-fn shows_rewording(before: State, after: State, tx: Tx, id: QuestionId) -> Bool {
-  hold = inside(after.holds.get(id)) else return true
-  was = inside(before.questions.get(id)) else return true
-  if inside(after.questions.get(id))?.wording != was.wording { return hold.is_reworded }
-  hold.is_reworded == inside(before.holds.get(id))?.is_reworded
-    or (is_clerk(tx) and not hold.is_reworded)
 }
 
 pub fn members_withdraw(before: State, after: State, tx: Tx) -> Bool {

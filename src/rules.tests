@@ -4,9 +4,8 @@ import time
 import server/private_rows { Private }
 import server/saved_state
 import ./model {
-  Answer, AnswerText, Closing, Entry, Hold, Minister, Name, Paper, Person, Places, Plan, Post,
-  Printed, Profile, Question, QuestionId, Reason, Removal, Sitting, Withdrawal, Wording, Written,
-  WrittenAnswer, WrittenWithdrawal,
+  Answer, AnswerText, Closing, Hold, Minister, Name, Person, Places, Plan, Post, Printed, Profile,
+  Question, Reason, Removal, Withdrawal, Wording, WrittenAnswer, WrittenWithdrawal,
 }
 
 fn member(name: Str) -> Person { Person { profile: Profile { name }, role: :member } }
@@ -82,81 +81,13 @@ fn broken_rule(before: State, user_id: Str, make_edit: fn(edit State)) -> Text? 
   tx.broken_rule.map(rule => "{rule.text()}")
 }
 
-test "only the clerk changes the list of people" {
-  expect broken_rule(chamber(), "clerk", db => db.people.put("ann", member("Anne"))) is none
-  expect broken_rule(chamber(), each("ann", "bo"), db => db.people.put("ann", member("Anne")))
-    == "only the clerk changes the list of people"
-}
-
-test "only the clerk changes the ministers" {
-  expect broken_rule(chamber(), "clerk", db => db.ministers.put(3, minister)) is none
-  expect broken_rule(chamber(), "ann", db => db.ministers.put(3, minister))
-    == "only the clerk changes the ministers"
-}
-
-test "only the clerk changes the sittings" {
-  sitting = Sitting { plan: plan(2) }
-  expect broken_rule(chamber(), "clerk", db => db.sittings.put(1, sitting)) is none
-  expect broken_rule(chamber(), "ann", db => db.sittings.put(1, sitting))
-    == "only the clerk changes the sittings"
-}
-
-test "only its member changes a question, and nobody removes it" {
-  rule = "only its member changes a question, and nobody removes it"
-  id: QuestionId = ("ann", each(1, 3))
-  other = each("bo", "clerk")
-  expect broken_rule(chamber(), "ann", db => db.questions.put(id, question("ann", 9))) is none
-  expect broken_rule(chamber(), other, db => db.questions.put(id, question("ann", 9))) == rule
-  expect broken_rule(chamber(), "ann", db => db.questions.put(id, question("bo"))) == rule
-  expect broken_rule(chamber(), "ann", db => db.questions.remove(("ann", 1))) == rule
-}
-
 const reworded = Question { ..beds, wording: Wording { ..beds.wording, text: "How few?" } }
+
 const withdrawn = Question { ..beds, is_withdrawn: true }
 
 // Returns the rule that stops Ann from saving this as her question with that serial.
 fn anns_broken_rule(before: State, serial: Int, saved: Question) -> Text? {
   broken_rule(before, "ann", db => put_question(edit db, ("ann", serial), saved))
-}
-
-test "a question is put to a minister on the list, and no minister is removed" {
-  rule = "a question is put to a minister on the list, and no minister is removed"
-  astray = Question { ..beds, wording: Wording { ..beds.wording, minister_id: 2 } }
-  expect anns_broken_rule(chamber(), each(1, 3), astray) == rule
-  expect broken_rule(chamber(), "clerk", db => db.ministers.remove(1)) == rule
-}
-
-test "nobody who has asked a question is removed" {
-  var db = chamber()
-  db.people.insert("b", member("b"))
-  expect broken_rule(db, "clerk", after => after.people.remove("b")) is none
-  expect broken_rule(db, "clerk", after => after.people.remove("bo"))
-    == "nobody who has asked a question is removed"
-}
-
-test "no question is added beyond its member's allowance" {
-  rule = "no question is added beyond its member's allowance"
-  var db = chamber()
-  for serial in 3..300 { put_question(edit db, ("ann", serial), beds) }
-  expect anns_broken_rule(db, 300, beds) is none
-  expect broken_rule(db, "ann", after => {
-    for serial in [300, 301] { put_question(edit after, ("ann", serial), beds) }
-  }) == rule
-
-  put_question(edit db, ("ann", 300), beds)
-  expect anns_broken_rule(db, 301, beds) == rule
-  expect broken_rule(db, "bo", after => put_question(edit after, ("bo", 2), beds)) is none
-
-  // Someone who is already over it can still withdraw.
-  put_question(edit db, ("ann", 301), beds)
-  expect anns_broken_rule(db, 301, withdrawn) is none
-}
-
-test "a question's wait begins when it's submitted, and never moves" {
-  moved = Question { ..beds, submitted_at: Moment.epoch() + each(-1ms, 1ms) }
-  expect anns_broken_rule(chamber(), 3, beds) is none
-  expect anns_broken_rule(chamber(), each(1, 3), moved)
-    == "a question's wait begins when it's submitted, and never moves"
 }
 
 test "a question is only withdrawn before it's answered, and for good" {
@@ -167,24 +98,6 @@ test "a question is only withdrawn before it's answered, and for good" {
   expect anns_broken_rule(with_closed_paper(), 1, withdrawn) == rule
   put_question(edit db, ("ann", 1), withdrawn)
   expect anns_broken_rule(db, 1, each(beds, Question { ..reworded, is_withdrawn: true })) == rule
-}
-
-test "a question that has been published is never reworded" {
-  var carried = with_closed_paper()
-  carried.answers.remove((1, 1))
-  expect anns_broken_rule(chamber(), 1, reworded) is none
-  expect anns_broken_rule(each(with_paper(), with_closed_paper(), carried), 1, reworded)
-    == "a question that has been published is never reworded"
-  expect anns_broken_rule(with_sent(), 1, Question { ..reworded, in_writing: true })
-    == "a question that has been published is never reworded"
-}
-
-test "a question keeps its rank while it's out of the pool" {
-  var db = with_paper()
-  expect anns_broken_rule(db, 1, Question { ..beds, rank: 9 })
-    == "a question keeps its rank while it's out of the pool"
-  db.closings.put(1, Closing { on: plan(2).date })
-  expect anns_broken_rule(db, 1, Question { ..beds, rank: 9 }) is none
 }
 
 const requested = Question { ..beds, in_writing: true }
@@ -204,49 +117,6 @@ test "a written answer is only asked for in the pool, and taken back until it's 
 
 fn put_hold(edit db: State, is_reworded: Bool = false, reason: Reason = "Too long.") {
   db.holds.put(("ann", 1), Private("ann", Hold { reason, is_reworded }))
-}
-
-test "a member can't end a hold or change its reason, even by rewording the question" {
-  var before = chamber()
-  put_hold(edit before)
-  (saved, is_removed) = (each(reworded, beds, Question { ..beds, rank: 9 }), each(true, false))
-  broken = broken_rule(before, "ann", db => {
-    put_question(edit db, ("ann", 1), saved)
-    put_hold(edit db, is_reworded: true, reason: "It's fine.")
-    if is_removed { db.holds.remove(("ann", 1)) }
-  })
-
-  expect broken == "only the clerk holds a question, changes the reason or ends the hold"
-}
-
-test "a hold shows that its question was reworded, until the clerk rules again" {
-  rule = "a hold shows that its question was reworded, until the clerk rules again"
-  var before = chamber()
-  put_hold(edit before)
-  expect anns_broken_rule(before, 1, reworded) == rule
-  expect broken_rule(before, each("ann", "clerk"), db => put_hold(edit db, is_reworded: true))
-    == rule
-  expect broken_rule(before, "ann", db => {
-    put_question(edit db, ("ann", 1), reworded)
-    put_hold(edit db, is_reworded: true)
-  }) is none
-
-  put_hold(edit before, is_reworded: true)
-  expect broken_rule(before, "ann", db => put_hold(edit db)) == rule
-  expect broken_rule(before, "clerk", db => put_hold(edit db)) is none
-}
-
-test "only the clerk holds a question, changes the reason or ends the hold" {
-  rule = "only the clerk holds a question, changes the reason or ends the hold"
-  id: QuestionId = ("ann", 1)
-  hold = Private("ann", Hold { reason: "Too long." })
-  var before = chamber()
-  expect broken_rule(before, "clerk", db => db.holds.put(id, hold)) is none
-  expect broken_rule(before, "clerk", db => db.holds.put(("bo", 1), hold)) == rule
-  expect broken_rule(before, each("ann", "bo"), db => db.holds.put(id, hold)) == rule
-  before.holds.put(id, hold)
-  expect broken_rule(before, "clerk", db => db.holds.remove(id)) is none
-  expect broken_rule(before, each("ann", "bo"), db => db.holds.remove(id)) == rule
 }
 
 test "a published paper never changes" {

@@ -101,51 +101,9 @@ pub State is saved_state.Stored {
   // This runs after every change, and nothing is saved if a rule is broken. Each `proved require`
   // also has the prover show that no mutation breaks that rule. A new table needs a rule here.
   fn rules(before: State, after: State, edit tx: saved_state.Tx) {
-    kept_people = tx.keeps_rule(
-      "only the clerk changes the list of people",
-      rules.clerk_keeps_people(before, after, tx),
-    )
-    proved require kept_people
-
-    kept_ministers = tx.keeps_rule(
-      "only the clerk changes the ministers",
-      rules.clerk_keeps_ministers(before, after, tx),
-    )
-    proved require kept_ministers
-
-    kept_sittings = tx.keeps_rule(
-      "only the clerk changes the sittings",
-      rules.clerk_keeps_sittings(before, after, tx),
-    )
-    proved require kept_sittings
-
-    kept_questions = tx.keeps_rule(
-      "only its member changes a question, and nobody removes it",
-      rules.members_keep_questions(before, after, tx),
-    )
-    proved require kept_questions
-
-    kept_offices = tx.keeps_rule(
-      "a question is put to a minister on the list, and no minister is removed",
-      rules.questions_keep_their_ministers(before, after),
-    )
-    proved require kept_offices
-
-    // This isn't proved, since it rests on sign-in: an invitation can't be canceled once it's used.
-    has_members = rules.questions_keep_their_members(before, after)
-    tx.guard_rule("nobody who has asked a question is removed", has_members)
-
-    kept_allowance = tx.keeps_rule(
-      "no question is added beyond its member's allowance",
-      rules.members_keep_to_allowance(before, after, tx),
-    )
-    proved require kept_allowance
-
-    kept_waits = tx.keeps_rule(
-      "a question's wait begins when it's submitted, and never moves",
-      rules.waits_are_fixed(before, after, tx),
-    )
-    proved require kept_waits
+    rules.check_lists(before, after, edit tx)
+    rules.check_questions(before, after, edit tx)
+    rules.check_holds(before, after, edit tx)
 
     kept_withdrawn = tx.keeps_rule(
       "a question is only withdrawn before it's answered, and for good",
@@ -153,35 +111,11 @@ pub State is saved_state.Stored {
     )
     proved require kept_withdrawn
 
-    kept_published = tx.keeps_rule(
-      "a question that has been published is never reworded",
-      rules.published_wording_is_fixed(before, after),
-    )
-    proved require kept_published
-
-    kept_ranks = tx.keeps_rule(
-      "a question keeps its rank while it's out of the pool",
-      rules.only_waiting_questions_move(before, after),
-    )
-    proved require kept_ranks
-
     kept_requests = tx.keeps_rule(
       "a written answer is only asked for in the pool, and taken back until it's sent",
       rules.requests_are_timely(before, after),
     )
     proved require kept_requests
-
-    kept_holds = tx.keeps_rule(
-      "only the clerk holds a question, changes the reason or ends the hold",
-      rules.clerk_makes_holds(before, after, tx),
-    )
-    proved require kept_holds
-
-    kept_rewordings = tx.keeps_rule(
-      "a hold shows that its question was reworded, until the clerk rules again",
-      rules.holds_show_rewordings(before, after, tx),
-    )
-    proved require kept_rewordings
 
     // This is proved below, since that takes a fact about all of the rows.
     is_by_its_member = rules.members_withdraw(before, after, tx)
