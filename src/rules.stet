@@ -2,6 +2,8 @@
 part rules/lists
 part rules/questions
 part rules/holds
+part rules/papers
+part rules/closings
 
 import time
 import server/private_rows { Private }
@@ -67,32 +69,6 @@ pub fn withdrawals_match_questions(before: State, after: State) -> Bool {
 
 // ## Papers
 
-pub fn papers_are_fixed(before: State, after: State) -> Bool {
-  after.papers.all_old_rows(before.papers, _ => false)
-}
-
-pub fn clerk_publishes_in_order(before: State, after: State, tx: Tx) -> Bool {
-  after.papers.all_changes(before.papers, (number, _, _) => {
-    is_clerk(tx) and number == before.papers.size() + 1
-  })
-}
-
-pub fn one_paper_is_open(before: State, after: State) -> Bool {
-  after.papers.size() == before.papers.size() or record.open_paper(before) is none
-}
-
-pub fn papers_are_fair(before: State, after: State) -> Bool {
-  after.papers.all_changes(before.papers, (_, _, new_paper) => {
-    fairness.is_fair(before, new_paper else return true)
-  })
-}
-
-pub fn papers_print_what_was_asked(before: State, after: State) -> Bool {
-  after.papers.all_changes(before.papers, (_, _, new_paper) => {
-    (new_paper else return true).entries.all(entry => is_true_copy(before, entry))
-  })
-}
-
 fn is_true_copy(db: State, entry: Entry) -> Bool {
   claim result == brief.is_true_copy(db, entry)
 
@@ -102,45 +78,6 @@ fn is_true_copy(db: State, entry: Entry) -> Bool {
     and printed.text == wording.text
     and db.people.get(id.0)?.profile == printed.member
     and db.ministers.get(wording.minister_id)?.post == printed.minister
-}
-
-pub fn papers_name_who_attends(before: State, after: State) -> Bool {
-  after.papers.all_changes(before.papers, (_, _, new_paper) => {
-    Paper { plan, attending, .. } = new_paper else return true
-    attending.map(post => some(post)) == plan.minister_ids.map(id => before.ministers.get(id)?.post)
-  })
-}
-
-pub fn clerk_closes_latest(before: State, after: State, tx: Tx) -> Bool {
-  after.closings.all_changes(before.closings, (number, _, _) => {
-    is_clerk(tx) and number == after.papers.size()
-  })
-}
-
-pub fn call_offs_are_put_back(before: State, after: State) -> Bool {
-  after.call_offs.all_changes(before.call_offs, (number, _, call_off) => {
-    if call_off is none {
-      return after.closings.has(number) and not before.closings.has(number)
-    }
-
-    call_off == before.closings.get(number) and not after.closings.has(number)
-  })
-    and after.closings.all_changes(before.closings, (number, _, closing) => {
-      if closing is none { return true }
-      call_off = before.call_offs.get(number) else return true
-      not after.call_offs.has(number)
-        and (closing == call_off or not after.answers.keys_in(:under(number)).is_empty())
-    })
-}
-
-// This reads every paper, so it's only for a start.
-pub fn papers_are_in_order(db: State) -> Bool {
-  claim result == brief.papers_are_in_order(db)
-
-  latest = db.papers.size()
-  db.papers.all()
-    .keys()
-    .all(number => 1 <= number <= latest and (number == latest or db.closings.has(number)))
 }
 
 // ## Answers

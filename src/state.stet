@@ -104,6 +104,8 @@ pub State is saved_state.Stored {
     rules.check_lists(before, after, edit tx)
     rules.check_questions(before, after, edit tx)
     rules.check_holds(before, after, edit tx)
+    rules.check_papers(before, after, edit tx)
+    rules.check_closings(before, after, edit tx)
 
     kept_withdrawn = tx.keeps_rule(
       "a question is only withdrawn before it's answered, and for good",
@@ -126,52 +128,6 @@ pub State is saved_state.Stored {
       rules.withdrawals_match_questions(before, after),
     )
     proved require kept_in_step
-
-    kept_papers =
-      tx.keeps_rule("a published paper never changes", rules.papers_are_fixed(before, after))
-    proved require kept_papers
-
-    kept_order = tx.keeps_rule(
-      "only the clerk publishes a paper, and it takes the next number",
-      rules.clerk_publishes_in_order(before, after, tx),
-    )
-    proved require kept_order
-
-    kept_one_open = tx.keeps_rule(
-      "a paper is closed before the next is published",
-      rules.one_paper_is_open(before, after),
-    )
-    proved require kept_one_open
-
-    kept_fair = tx.keeps_rule(
-      "a paper shares its places fairly among eligible questions",
-      rules.papers_are_fair(before, after),
-    )
-    proved require kept_fair
-
-    kept_wording = tx.keeps_rule(
-      "a paper prints each question's own words, member and minister",
-      rules.papers_print_what_was_asked(before, after),
-    )
-    proved require kept_wording
-
-    kept_attending = tx.keeps_rule(
-      "a paper names just the ministers who attend",
-      rules.papers_name_who_attends(before, after),
-    )
-    proved require kept_attending
-
-    kept_closings = tx.keeps_rule(
-      "only the clerk closes or reopens a paper, and only the latest",
-      rules.clerk_closes_latest(before, after, tx),
-    )
-    proved require kept_closings
-
-    kept_call_offs = tx.keeps_rule(
-      "a call-off that's set aside is put back, unless its paper is closed with an answer",
-      rules.call_offs_are_put_back(before, after),
-    )
-    proved require kept_call_offs
 
     kept_answers = tx.keeps_rule(
       "only the clerk adds or removes an answer, while its paper is open",
