@@ -4,6 +4,7 @@ part rules/questions
 part rules/holds
 part rules/papers
 part rules/closings
+part rules/answers
 
 import time
 import server/private_rows { Private }
@@ -82,30 +83,6 @@ fn is_true_copy(db: State, entry: Entry) -> Bool {
 
 // ## Answers
 
-pub fn clerk_answers_while_open(before: State, after: State, tx: Tx) -> Bool {
-  after.answers.all_changes(before.answers, (place, old_answer, new_answer) => {
-    is_correction = old_answer is not none and new_answer is not none
-    is_clerk(tx) and (is_correction or record.open_paper(before) == place.0)
-  })
-}
-
-pub fn turns_go_to_askers(before: State, after: State) -> Bool {
-  after.answers.all_changes(before.answers, (place, old_answer, new_answer) => {
-    member_id = new_answer?.member_id else return true
-    old_answer?.member_id == member_id or record.entry_at(before, place)?.question_id.0 == member_id
-  })
-}
-
-pub fn answers_name_their_holder(before: State, after: State) -> Bool {
-  after.answers.all_changes(before.answers, (place, old_answer, new_answer) => {
-    holder = (new_answer else return true).holder
-    if old_answer is some(was) { return holder == was.holder }
-    id = record.entry_at(before, place)?.question_id else return false
-    minister_id = inside(before.questions.get(id))?.wording.minister_id else return false
-    holder is some(name) and before.ministers.get(minister_id)?.post.holder == name
-  })
-}
-
 pub fn early_withdrawals_cost_no_turn(before: State, after: State) -> Bool {
   after.answers.all_changes(before.answers, (place, old_answer, _) => {
     withdrawal = after.withdrawals.get(place) else return true
@@ -114,60 +91,9 @@ pub fn early_withdrawals_cost_no_turn(before: State, after: State) -> Bool {
   })
 }
 
-// Tests each place whose answer or note of a removal has changed.
-fn all_changed_answers(before: State, after: State, rule: fn((Int, Int)) -> Bool) -> Bool {
-  after.answers.all_changes(before.answers, (place, _, _) => rule(place))
-    and after.removals.all_changes(before.removals, (place, _, _) => rule(place))
-}
-
-pub fn answers_stay_on_record(before: State, after: State) -> Bool {
-  all_changed_answers(before, after, place => follows_closing(before, after, place))
-    and after.closings.all_changes(before.closings, (number, _, _) => {
-      after.answers.keys_in(:under(number)).all(place => follows_closing(before, after, place))
-    })
-}
-
-fn follows_closing(before: State, after: State, place: (Int, Int)) -> Bool {
-  record.is_on_record(after, place)
-    == (record.is_on_record(before, place)
-      or (after.closings.has(place.0) and after.answers.has(place)))
-}
-
-pub fn changes_are_marked(before: State, after: State) -> Bool {
-  all_changed_answers(before, after, place => {
-    (corrected_on, removed_on) = answer_marks_at(after, place)
-    if not needs_mark(before, after, place) {
-      return (corrected_on, removed_on) == answer_marks_at(before, place)
-    }
-
-    if after.answers.has(place) {
-      corrected_on is not none and removed_on is none
-    } else {
-      removed_on is not none
-    }
-  })
-}
-
 // A rule isn't given the time zone, so this takes the day in any.
 fn is_today(day: time.Date, tx: Tx) -> Bool {
   time.date(tx.now - 26h) <= day <= time.date(tx.now + 26h)
-}
-
-pub fn answer_marks_are_dated(before: State, after: State, tx: Tx) -> Bool {
-  all_changed_answers(before, after, place => {
-    (corrected_on, removed_on) = answer_marks_at(after, place)
-    day = corrected_on else (removed_on else return true)
-    not needs_mark(before, after, place) or is_today(day, tx)
-  })
-}
-
-fn needs_mark(before: State, after: State, place: (Int, Int)) -> Bool {
-  record.is_on_record(before, place)
-    and after.answers.get(place)?.text != before.answers.get(place)?.text
-}
-
-fn answer_marks_at(db: State, place: (Int, Int)) -> (time.Date?, time.Date?) {
-  (db.answers.get(place)?.corrected_on, db.removals.get(place)?.on)
 }
 
 // ## Written questions

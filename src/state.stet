@@ -106,6 +106,7 @@ pub State is saved_state.Stored {
     rules.check_holds(before, after, edit tx)
     rules.check_papers(before, after, edit tx)
     rules.check_closings(before, after, edit tx)
+    rules.check_answers(before, after, edit tx)
 
     kept_withdrawn = tx.keeps_rule(
       "a question is only withdrawn before it's answered, and for good",
@@ -129,45 +130,11 @@ pub State is saved_state.Stored {
     )
     proved require kept_in_step
 
-    kept_answers = tx.keeps_rule(
-      "only the clerk adds or removes an answer, while its paper is open",
-      rules.clerk_answers_while_open(before, after, tx),
-    )
-    proved require kept_answers
-
-    kept_turns = tx.keeps_rule(
-      "a turn is only charged to the member whose question was answered",
-      rules.turns_go_to_askers(before, after),
-    )
-    proved require kept_turns
-
     kept_unasked = tx.keeps_rule(
       "a question that was withdrawn before its sitting's day costs no turn",
       rules.early_withdrawals_cost_no_turn(before, after),
     )
     proved require kept_unasked
-
-    kept_speakers = tx.keeps_rule(
-      "an answer is credited to whoever held the office when it was recorded",
-      rules.answers_name_their_holder(before, after),
-    )
-    proved require kept_speakers
-
-    kept_record = tx.keeps_rule(
-      "an answer goes on the record as its paper is closed, and stays there",
-      rules.answers_stay_on_record(before, after),
-    )
-    proved require kept_record
-
-    kept_corrections = tx.keeps_rule(
-      "a paper marks each change to an answer that's on the record, and no other",
-      rules.changes_are_marked(before, after),
-    )
-    proved require kept_corrections
-
-    // This isn't proved, since it rests on the time zone's file.
-    is_dated = rules.answer_marks_are_dated(before, after, tx)
-    tx.guard_rule("an answer's mark gives the day of its latest change", is_dated)
 
     kept_written =
       tx.keeps_rule("a sent question never changes", rules.written_are_fixed(before, after))
