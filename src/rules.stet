@@ -5,6 +5,8 @@ part rules/holds
 part rules/papers
 part rules/closings
 part rules/answers
+part rules/written
+part rules/written_answers
 
 import time
 import server/private_rows { Private }
@@ -34,18 +36,6 @@ pub fn withdrawing_is_final(before: State, after: State) -> Bool {
     if was?.is_withdrawn == true { return now == was }
     now?.is_withdrawn != true
       or (was is some(question) and record.standing(before, id, question) is not :answered(_))
-  })
-}
-
-pub fn requests_are_timely(before: State, after: State) -> Bool {
-  after.questions.all_changes(before.questions, (id, old_row, new_row) => {
-    was = inside(old_row) else return true
-    if inside(new_row)?.in_writing == was.in_writing { return true }
-    if was.in_writing {
-      record.written_number(before, id) is none
-    } else {
-      record.standing(before, id, was) is :waiting
-    }
   })
 }
 
@@ -97,91 +87,6 @@ fn is_today(day: time.Date, tx: Tx) -> Bool {
 }
 
 // ## Written questions
-
-pub fn written_are_fixed(before: State, after: State) -> Bool {
-  after.written.all_old_rows(before.written, _ => false)
-}
-
-pub fn clerk_sends_in_order(before: State, after: State, tx: Tx) -> Bool {
-  after.written.all_changes(before.written, (number, _, _) => {
-    is_clerk(tx) and number == before.written.size() + 1
-  })
-}
-
-pub fn only_requests_are_sent(before: State, after: State) -> Bool {
-  after.written.all_changes(before.written, (_, _, written) => {
-    may_be_sent(before, written?.entry.question_id else return true)
-  })
-}
-
-fn may_be_sent(db: State, id: QuestionId) -> Bool {
-  claim result == brief.may_be_sent(db, id)
-
-  question = inside(db.questions.get(id)) else return false
-  question.in_writing
-    and record.standing(db, id, question) is :waiting
-    and not db.holds.has(id)
-    and db.people.get(id.0)?.is_serving_member() == true
-    and db.ministers.get(question.wording.minister_id)?.is_retired == false
-}
-
-pub fn sent_questions_stay_unanswered(before: State, after: State) -> Bool {
-  after.answers.all_changes(before.answers, (place, old_answer, _) => {
-    if old_answer is not none { return true }
-    id = record.entry_at(after, place)?.question_id else return true
-    record.written_number(after, id) is none
-  })
-}
-
-pub fn written_print_what_was_asked(before: State, after: State) -> Bool {
-  after.written.all_changes(before.written, (_, _, written) => {
-    Written { entry, minister_id, sent_on, due_on } = written else return true
-    is_true_copy(before, entry)
-      and inside(before.questions.get(entry.question_id))?.wording.minister_id == minister_id
-      and sent_on.plus_days(14) == due_on
-  })
-}
-
-// Tests each written question whose answer or note of a removal has changed.
-fn all_changed_written(before: State, after: State, rule: fn(Int) -> Bool) -> Bool {
-  after.written_answers.all_changes(before.written_answers, (number, _, _) => rule(number))
-    and after.written_removals.all_changes(before.written_removals, (number, _, _) => rule(number))
-}
-
-pub fn clerk_records_written_answers(before: State, after: State, tx: Tx) -> Bool {
-  all_changed_written(before, after, number => {
-    answer = after.written_answers.get(number) else return is_clerk(tx)
-    is_clerk(tx)
-      and before.written.get(number) is some(written)
-      and written.sent_on <= answer.received_on
-  })
-}
-
-pub fn written_answers_name_their_holder(before: State, after: State) -> Bool {
-  after.written_answers.all_changes(before.written_answers, (number, old_answer, new_answer) => {
-    holder = new_answer?.holder else return true
-    if old_answer is some(was) { return holder == was.holder }
-    minister_id = before.written.get(number)?.minister_id else return false
-    before.ministers.get(minister_id)?.post.holder == holder
-  })
-}
-
-pub fn written_changes_are_marked(before: State, after: State) -> Bool {
-  all_changed_written(before, after, number => {
-    (was, was_removed) = (before.written_answers.get(number), before.written_removals.has(number))
-    is_removed = after.written_removals.has(number)
-    now = after.written_answers.get(number) else return was is not none and is_removed
-    if was?.text == now.text and was?.received_on == now.received_on { return false }
-    not is_removed and (now.corrected_on is not none) == (was is not none or was_removed)
-  })
-}
-
-pub fn written_marks_are_dated(before: State, after: State, tx: Tx) -> Bool {
-  all_changed_written(before, after, number => {
-    corrected_on = after.written_answers.get(number)?.corrected_on
-    is_today(corrected_on else (after.written_removals.get(number)?.on else return true), tx)
-  })
-}
 
 // Only its member can change the question, so only they can add the withdrawal.
 pub fn written_withdrawals_match(before: State, after: State) -> Bool {

@@ -5,7 +5,7 @@ import server/private_rows { Private }
 import server/saved_state
 import ./model {
   Answer, AnswerText, Closing, Hold, Minister, Person, Places, Plan, Post, Printed, Profile,
-  Question, Reason, Removal, Withdrawal, Wording, WrittenAnswer, WrittenWithdrawal,
+  Question, Reason, Withdrawal, Wording, WrittenAnswer, WrittenWithdrawal,
 }
 
 fn member(name: Str) -> Person { Person { profile: Profile { name }, role: :member } }
@@ -102,19 +102,6 @@ test "a question is only withdrawn before it's answered, and for good" {
 
 const requested = Question { ..beds, in_writing: true }
 
-test "a written answer is only asked for in the pool, and taken back until it's sent" {
-  rule = "a written answer is only asked for in the pool, and taken back until it's sent"
-  expect anns_broken_rule(chamber(), each(1, 3), requested) is none
-  expect anns_broken_rule(each(with_paper(), with_closed_paper()), 1, requested) == rule
-  expect anns_broken_rule(with_request(), 1, beds) is none
-  expect anns_broken_rule(with_sent(), 1, beds) == rule
-  expect broken_rule(
-    chamber(),
-    each("bo", "clerk"),
-    db => put_question(edit db, ("ann", 1), requested),
-  ) == "only its member changes a question, and nobody removes it"
-}
-
 fn put_hold(edit db: State, is_reworded: Bool = false, reason: Reason = "Too long.") {
   db.holds.put(("ann", 1), Private("ann", Hold { reason, is_reworded }))
 }
@@ -197,127 +184,8 @@ fn with_sent() -> State {
   db
 }
 
-test "a sent question never changes" {
-  rule = "a sent question never changes"
-  later = Written { ..sent(), sent_on: day(1), due_on: day(15) }
-  expect broken_rule(with_sent(), "clerk", db => db.written.put(1, later)) == rule
-  expect broken_rule(with_sent(), "clerk", db => db.written.remove(1)) == rule
-}
-
-test "only the clerk sends a question, and it takes the next number" {
-  rule = "only the clerk sends a question, and it takes the next number"
-  expect broken_rule(with_request(), "clerk", db => db.written.put(1, sent())) is none
-  expect broken_rule(with_request(), "clerk", db => db.written.put(each(0, 2), sent())) == rule
-  expect broken_rule(with_request(), "ann", db => db.written.put(1, sent())) == rule
-}
-
-test "only a request that's free to go is sent" {
-  var before = with_request()
-  match each(1..=7) {
-    1 => put_question(edit before, ("ann", 1), beds)
-    2 => put_question(edit before, ("ann", 1), Question { ..requested, is_withdrawn: true })
-    3 => put_hold(edit before)
-    4 => before.papers.insert(1, paper(fair_list))
-    5 => before.people.put("ann", Person { ..member("ann"), has_left: true })
-    6 => before.ministers.put(1, Minister { ..minister, is_retired: true })
-    else => before.written.insert(1, sent())
-  }
-
-  expect broken_rule(before, "clerk", db => db.written.put(before.written.size() + 1, sent()))
-    == "only a request that's free to go is sent"
-}
-
-test "a question is sent with its own words, member and minister, and is due in 14 days" {
-  var misprinted = sent()
-  match each(1..=4) {
-    1 => misprinted.entry.printed.text = "Who took it?"
-    2 => misprinted.minister_id = 2
-    3 => misprinted.due_on = day(13)
-    else => misprinted.due_on = day(15)
-  }
-
-  expect broken_rule(with_request(), "clerk", db => db.written.put(1, misprinted))
-    == "a question is sent with its own words, member and minister, and is due in 14 days"
-}
-
-test "a sent question isn't answered in the chamber" {
-  var db = with_sent()
-  db.papers.insert(1, paper(fair_list))
-  expect broken_rule(db, "clerk", after => after.answers.put((1, 1), yes))
-    == "a sent question isn't answered in the chamber"
-  expect broken_rule(db, "clerk", after => after.answers.put((1, 2), Answer {
-    ..yes,
-    member_id: "bo",
-  })) is none
-}
-
 fn written_answer(text: AnswerText = "Ten", corrected_on: time.Date? = none) -> WrittenAnswer {
   WrittenAnswer { text, received_on: day(0), holder: "Tom", corrected_on }
-}
-
-// What W1 has: an answer, and the day that one was removed.
-type WrittenRecord = (WrittenAnswer?, time.Date?)
-
-fn put_record(edit db: State, saved: WrittenRecord) {
-  db.written_answers.remove(1)
-  db.written_removals.remove(1)
-  if saved.0 is some(answer) { db.written_answers.put(1, answer) }
-  if saved.1 is some(on) { db.written_removals.put(1, Removal { on }) }
-}
-
-fn rule_against_written(before: WrittenRecord, after: WrittenRecord, by: Str = "clerk") -> Text? {
-  var db = with_sent()
-  put_record(edit db, before)
-  broken_rule(db, by, changed => put_record(edit changed, after))
-}
-
-test "only the clerk records a written answer, and none predates its question" {
-  rule = "only the clerk records a written answer, and none predates its question"
-  expect rule_against_written((none, none), (written_answer(), none)) is none
-  expect rule_against_written((none, none), (written_answer(), none), by: "ann") == rule
-  expect rule_against_written((written_answer(), none), (none, day(0)), by: "ann") == rule
-  expect rule_against_written(
-    (none, none),
-    (WrittenAnswer { ..written_answer(), received_on: day(-1) }, none),
-  ) == rule
-  expect broken_rule(with_sent(), "clerk", db => db.written_answers.put(2, written_answer()))
-    == rule
-}
-
-test "a written answer is credited to whoever held the office when it was recorded" {
-  rule = "a written answer is credited to whoever held the office when it was recorded"
-  sams = WrittenAnswer { ..written_answer(), holder: "Sam" }
-  expect rule_against_written((none, none), (sams, none)) == rule
-  expect rule_against_written((sams, none), (written_answer("Six", day(0)), none)) == rule
-}
-
-test "each change to a written answer is marked, and nothing else is" {
-  rule = "each change to a written answer is marked, and nothing else is"
-  recorded: WrittenRecord = each((some(written_answer()), none), (none, some(day(-9))))
-  expect rule_against_written(recorded, (written_answer("Six", day(0)), none)) is none
-  expect rule_against_written(recorded, (written_answer("Six"), none)) == rule
-  expect rule_against_written(
-    recorded,
-    (WrittenAnswer { ..written_answer(), received_on: day(1) }, none),
-  ) == rule
-  expect rule_against_written(recorded, (none, none)) == rule
-  expect rule_against_written(recorded, (written_answer("Six", day(0)), day(0))) == rule
-  expect rule_against_written((written_answer(), none), (none, day(0))) is none
-
-  expect rule_against_written((none, none), (written_answer("Ten", day(0)), none)) == rule
-  expect rule_against_written((none, none), (none, day(0))) == rule
-  expect rule_against_written((written_answer(), none), (written_answer("Ten", day(0)), none))
-    == rule
-}
-
-test "a written answer's mark gives the day of its latest change" {
-  rule = "a written answer's mark gives the day of its latest change"
-  on = day(each(-9, 9))
-  expect rule_against_written(
-    (written_answer("Ten", day(-9)), none),
-    (written_answer("Six", on), none),
-  ) == rule
-  expect rule_against_written((written_answer(), none), (none, on)) == rule
 }
 
 fn withdraw_sent(edit db: State) {

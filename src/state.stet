@@ -107,18 +107,14 @@ pub State is saved_state.Stored {
     rules.check_papers(before, after, edit tx)
     rules.check_closings(before, after, edit tx)
     rules.check_answers(before, after, edit tx)
+    rules.check_written(before, after, edit tx)
+    rules.check_written_answers(before, after, edit tx)
 
     kept_withdrawn = tx.keeps_rule(
       "a question is only withdrawn before it's answered, and for good",
       rules.withdrawing_is_final(before, after),
     )
     proved require kept_withdrawn
-
-    kept_requests = tx.keeps_rule(
-      "a written answer is only asked for in the pool, and taken back until it's sent",
-      rules.requests_are_timely(before, after),
-    )
-    proved require kept_requests
 
     // This is proved below, since that takes a fact about all of the rows.
     is_by_its_member = rules.members_withdraw(before, after, tx)
@@ -135,56 +131,6 @@ pub State is saved_state.Stored {
       rules.early_withdrawals_cost_no_turn(before, after),
     )
     proved require kept_unasked
-
-    kept_written =
-      tx.keeps_rule("a sent question never changes", rules.written_are_fixed(before, after))
-    proved require kept_written
-
-    kept_series = tx.keeps_rule(
-      "only the clerk sends a question, and it takes the next number",
-      rules.clerk_sends_in_order(before, after, tx),
-    )
-    proved require kept_series
-
-    kept_sendable = tx.keeps_rule(
-      "only a request that's free to go is sent",
-      rules.only_requests_are_sent(before, after),
-    )
-    proved require kept_sendable
-
-    kept_sent_wording = tx.keeps_rule(
-      "a question is sent with its own words, member and minister, and is due in 14 days",
-      rules.written_print_what_was_asked(before, after),
-    )
-    proved require kept_sent_wording
-
-    kept_out = tx.keeps_rule(
-      "a sent question isn't answered in the chamber",
-      rules.sent_questions_stay_unanswered(before, after),
-    )
-    proved require kept_out
-
-    kept_written_answers = tx.keeps_rule(
-      "only the clerk records a written answer, and none predates its question",
-      rules.clerk_records_written_answers(before, after, tx),
-    )
-    proved require kept_written_answers
-
-    kept_credit = tx.keeps_rule(
-      "a written answer is credited to whoever held the office when it was recorded",
-      rules.written_answers_name_their_holder(before, after),
-    )
-    proved require kept_credit
-
-    kept_written_marks = tx.keeps_rule(
-      "each change to a written answer is marked, and nothing else is",
-      rules.written_changes_are_marked(before, after),
-    )
-    proved require kept_written_marks
-
-    // This too rests on the time zone's file.
-    is_written_dated = rules.written_marks_are_dated(before, after, tx)
-    tx.guard_rule("a written answer's mark gives the day of its latest change", is_written_dated)
 
     kept_written_withdrawals = tx.keeps_rule(
       "a sent question is marked as withdrawn just as its member withdraws it, and for good",
