@@ -104,51 +104,17 @@ pub State is saved_state.Stored {
     rules.check_lists(before, after, edit tx)
     rules.check_questions(before, after, edit tx)
     rules.check_holds(before, after, edit tx)
+    rules.check_withdrawals(before, after, edit tx)
     rules.check_papers(before, after, edit tx)
     rules.check_closings(before, after, edit tx)
     rules.check_answers(before, after, edit tx)
     rules.check_written(before, after, edit tx)
     rules.check_written_answers(before, after, edit tx)
 
-    kept_withdrawn = tx.keeps_rule(
-      "a question is only withdrawn before it's answered, and for good",
-      rules.withdrawing_is_final(before, after),
-    )
-    proved require kept_withdrawn
-
-    // This is proved below, since that takes a fact about all of the rows.
-    is_by_its_member = rules.members_withdraw(before, after, tx)
-    tx.guard_rule("only its member withdraws a published question, and for good", is_by_its_member)
-
-    kept_in_step = tx.keeps_rule(
-      "a question and its last paper are marked as withdrawn together",
-      rules.withdrawals_match_questions(before, after),
-    )
-    proved require kept_in_step
-
-    kept_unasked = tx.keeps_rule(
-      "a question that was withdrawn before its sitting's day costs no turn",
-      rules.early_withdrawals_cost_no_turn(before, after),
-    )
-    proved require kept_unasked
-
-    kept_written_withdrawals = tx.keeps_rule(
-      "a sent question is marked as withdrawn just as its member withdraws it, and for good",
-      rules.written_withdrawals_match(before, after),
-    )
-    proved require kept_written_withdrawals
-
-    kept_apart = tx.keeps_rule(
-      "a sent question is never both answered and withdrawn",
-      rules.withdrawn_written_have_no_answer(before, after),
-    )
-    proved require kept_apart
-
     // This leaves out the tests that break a rule on purpose. Nothing else may skip a proof.
     if not tx.skips_proof {
       proved require if brief.papers_are_in_order(before) { brief.papers_are_in_order(after) }
       proved require if brief.withdrawals_are_true(before) { brief.withdrawals_are_true(after) }
-      proved require if brief.withdrawals_are_true(before) { is_by_its_member }
       proved require brief.keeps_faith_with_readers(before, after)
       proved require brief.keeps_faith_in_writing(before, after)
       proved require brief.keeps_sent_out_of_chamber(before, after)
