@@ -1,4 +1,9 @@
-// What each rule in `State.rules` tests. Each is given the State from before and after a change.
+// The rules that every change has to pass. Each subject has a part, with its tests beside it. A
+// part begins with the function that `State.rules` calls, which names its rules, and each rule is
+// given the State from before and after the change.
+//
+// Nothing is saved if a rule is broken. Each `proved require` also has the prover show that no
+// mutation breaks that rule.
 part rules/lists
 part rules/questions
 part rules/holds
@@ -20,6 +25,8 @@ import ./model { Entry, Paper, QuestionId, Written }
 import ./record
 import ./roles { Role }
 import ./state { State }
+
+// ## What several subjects use
 
 fn is_clerk(tx: Tx) -> Bool { tx.role >= Role.clerk.rank() }
 

@@ -98,8 +98,7 @@ pub State is saved_state.Stored {
   keeps_jobs = true
   staff_role = Role.clerk.rank()
 
-  // This runs after every change, and nothing is saved if a rule is broken. Each `proved require`
-  // also has the prover show that no mutation breaks that rule. A new table needs a rule here.
+  // This runs after every change. A new table needs a rule in src/rules/.
   fn rules(before: State, after: State, edit tx: saved_state.Tx) {
     rules.check_lists(before, after, edit tx)
     rules.check_questions(before, after, edit tx)
@@ -111,15 +110,13 @@ pub State is saved_state.Stored {
     rules.check_written(before, after, edit tx)
     rules.check_written_answers(before, after, edit tx)
 
-    // This leaves out the tests that break a rule on purpose. Nothing else may skip a proof.
+    // These are about all of the rows, so they're proved and never run. The `if` leaves out the tests
+    // that break a rule on purpose. Nothing else may skip a proof.
     if not tx.skips_proof {
+      // A record that's in order stays so.
       proved require if brief.papers_are_in_order(before) { brief.papers_are_in_order(after) }
-      proved require if brief.withdrawals_are_true(before) { brief.withdrawals_are_true(after) }
-      proved require brief.keeps_faith_with_readers(before, after)
-      proved require brief.keeps_faith_in_writing(before, after)
-      proved require brief.keeps_sent_out_of_chamber(before, after)
-      proved require brief.writing_moves_no_turn(before, after)
       proved require if brief.written_are_in_order(before) { brief.written_are_in_order(after) }
+      proved require if brief.withdrawals_are_true(before) { brief.withdrawals_are_true(after) }
       proved require if brief.offices_differ(before) { brief.offices_differ(after) }
       proved require brief.keeps_printed_wording(before, after)
       proved require if brief.offices_differ(before) and brief.papers_are_true(before) {
@@ -130,12 +127,17 @@ pub State is saved_state.Stored {
         brief.written_are_true(after)
       }
 
+      // No change does the harm that the rules are there to prevent.
+      proved require brief.keeps_faith_with_readers(before, after)
+      proved require brief.keeps_faith_in_writing(before, after)
+      proved require brief.keeps_sent_out_of_chamber(before, after)
+      proved require brief.writing_moves_no_turn(before, after)
       proved require if tx.role < Role.clerk.rank() { brief.frees_no_held_question(before, after) }
     }
   }
 
   // A start runs this with an empty `before`, and so tests the rows that another release saved. It
-  // can't test the withdrawals too, since it isn't allowed to look inside a question (see main.stet).
+  // can't test the withdrawals too, since it may not look inside a question (see main.stet).
   fn invariants(before: State, after: State, edit checks: saved_state.Checks) {
     if before.papers.size() > 0 { return }
     checks.guard_rule("every paper but the latest is closed", rules.papers_are_in_order(after))

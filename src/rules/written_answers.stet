@@ -20,7 +20,7 @@ pub fn check_written_answers(before: State, after: State, edit tx: Tx) {
   )
   proved require kept_written_marks
 
-  // This too rests on the time zone's file.
+  // This isn't proved, since it rests on the time zone's file.
   is_written_dated = written_marks_are_dated(before, after, tx)
   tx.guard_rule("a written answer's mark gives the day of its latest change", is_written_dated)
 }
