@@ -2,7 +2,7 @@
 import locale
 import ../../src/papers { ShownEntry }
 import ../../src/record { Outcome }
-import ./answer_words { AnswerWords }
+import ./answer { AnswerBlock, RemovalNote }
 import ./parts { PlaceLink, PrintedQuestion, WrittenLink }
 
 // `children` goes at the end, as for the clerk's buttons.
@@ -13,9 +13,7 @@ pub view EntryRow(entry: ShownEntry, children: view(), ...li) {
         <p class="byline">"Carried forward from " <PlaceLink place={place}/></p>
       }
       <Result entry={entry}/>
-      if entry.answer_removed_on is some(day) {
-        <p class="byline removal">"An answer was removed on {locale.date(day)}"</p>
-      }
+      <RemovalNote removed_on={entry.answer_removed_on}/>
       children()
     </PrintedQuestion>
   </li>
@@ -23,14 +21,7 @@ pub view EntryRow(entry: ShownEntry, children: view(), ...li) {
 
 view Result(entry: ShownEntry) {
   if entry.answer is some(answer) {
-    <div class="answer">
-      <p class="byline">
-        <b>{answer.holder}</b>
-        " answered"
-        if answer.corrected_on is some(day) { " (corrected on {locale.date(day)})" }
-      </p>
-      <AnswerWords text={answer.text}/>
-    </div>
+    <AnswerBlock holder={answer.holder} text={answer.text} corrected_on={answer.corrected_on}/>
   } else if entry.outcome is :not_reached {
     <p class="row result">
       <span class="badge warning">"Not reached"</span>

@@ -1,7 +1,7 @@
 // A question that was sent for a written answer, with what became of it.
 import locale
-import ../../src/written { Progress, ShownWrittenAnswer, ShownWritten }
-import ./answer_words { AnswerWords }
+import ../../src/written { Progress, ShownWritten, ShownWrittenAnswer }
+import ./answer { AnswerBlock, RemovalNote }
 import ./parts { PlaceLink, QuestionBody }
 
 // `children` goes at the end, as for the clerk's buttons.
@@ -23,25 +23,23 @@ pub view WrittenRow(written: ShownWritten, children: view()) {
           }
         </span>
       </p>
-      if written.answer is some(answer) { <Reply answer={answer}/> }
-      if written.answer_removed_on is some(day) {
-        <p class="byline removal">"An answer was removed on {locale.date(day)}"</p>
+      if written.answer is some(answer) {
+        <AnswerBlock
+          holder={answer.holder}
+          text={answer.text}
+          corrected_on={answer.corrected_on}
+          arrival={arrival_of(answer)}
+        />
       }
+      <RemovalNote removed_on={written.answer_removed_on}/>
       children()
     </QuestionBody>
   </li>
 }
 
-view Reply(answer: ShownWrittenAnswer) {
-  <div class="answer">
-    <p class="byline">
-      <b>{answer.holder}</b>
-      " answered · received on {locale.date(answer.received_on)}"
-      if answer.days_late > 0 { ", {lateness(answer.days_late)}" }
-      if answer.corrected_on is some(day) { " (corrected on {locale.date(day)})" }
-    </p>
-    <AnswerWords text={answer.text}/>
-  </div>
+fn arrival_of(answer: ShownWrittenAnswer) -> Text {
+  received = " · received on {locale.date(answer.received_on)}"
+  if answer.days_late > 0 { "{received}, {lateness(answer.days_late)}" } else { received }
 }
 
 pub view ProgressBadge(progress: Progress) {
