@@ -2,9 +2,9 @@
 import fields
 import locale
 import extra/data_table { DataTable, column }
-import ../../src/pool { Holdable, PoolQuestion, PoolLabel }
+import ../../src/pool { PoolLabel, PoolQuestion }
 import ./also_asked { AlsoAskedNote }
-import ./hold_button { HoldButton, ReleaseButton }
+import ./hold_buttons { HoldButtons }
 import ./layout { Shell }
 import ./parts { id_of }
 
@@ -92,11 +92,6 @@ view PoolScreen() at "/pool" in Shell {
   </DataTable>
 }
 
-fn holdable(question: PoolQuestion) -> Holdable {
-  is_reworded = question.status is :held_reworded
-  Holdable { entry: question.entry, reason: question.ruling?.reason, is_reworded }
-}
-
 view QuestionCell(question: PoolQuestion) {
   <div class="question pooled">
     <strong>{question.entry.printed.subject}</strong>
@@ -108,9 +103,10 @@ view QuestionCell(question: PoolQuestion) {
 
 view Action(question: PoolQuestion) {
   <div class="pool-actions">
-    if question.ruling is some(ruling) {
-      <ReleaseButton ruling={ruling}/>
-    }
-    <HoldButton question={holdable(question)}/>
+    <HoldButtons
+      entry={question.entry}
+      ruling={question.ruling}
+      is_reworded={question.status is :held_reworded}
+    />
   </div>
 }

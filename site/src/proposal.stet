@@ -1,9 +1,8 @@
 // The list that's proposed for a sitting, and the reasons for its order.
 import locale
-import ../../src/pool { Holdable }
 import ../../src/proposals { Proposal, Reworded, Share }
 import ./also_asked { AlsoAskedNote }
-import ./hold_button { HoldButton, ReleaseButton }
+import ./hold_buttons { HoldButtons }
 import ./parts { PrintedQuestion, QuestionBody }
 
 pub view ProposedList(proposal: Proposal) {
@@ -28,7 +27,7 @@ pub view ProposedList(proposal: Proposal) {
             <PrintedQuestion number={at + 1} printed={entry.printed}>
               <AlsoAskedNote also_asked={proposal.also_asked[at]}/>
               <footer class="row">
-                <span class="end"><HoldButton question={Holdable { entry }}/></span>
+                <span class="end"><HoldButtons entry={entry}/></span>
               </footer>
             </PrintedQuestion>
           </li>
@@ -54,14 +53,7 @@ pub view RewordedList(reworded: [Reworded]) {
             <AlsoAskedNote also_asked={held.also_asked}/>
             <footer class="row">
               <p class="standing danger">"Held: {held.ruling.reason}"</p>
-              <ReleaseButton ruling={held.ruling}/>
-              <HoldButton
-                question={Holdable {
-                  entry: held.entry,
-                  reason: held.ruling.reason,
-                  is_reworded: true,
-                }}
-              />
+              <HoldButtons entry={held.entry} ruling={held.ruling} is_reworded/>
             </footer>
           </QuestionBody>
         </li>

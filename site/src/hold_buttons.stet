@@ -1,10 +1,17 @@
 // How the clerk keeps a question off the paper, as when it's out of order, and lets it back.
 import calls
 import widgets/toasts
+import ../../src/model { Entry }
 import ../../src/pool { Holdable, Ruling }
 import ./layout { FormButtons, FormDialog }
 
-pub view HoldButton(question: Holdable) {
+// A question has a `ruling` if it's held already.
+pub view HoldButtons(entry: Entry, ruling: Ruling? = none, is_reworded: Bool = false) {
+  if ruling is some(held) { <ReleaseButton ruling={held}/> }
+  <HoldButton question={Holdable { entry, reason: ruling?.reason, is_reworded }}/>
+}
+
+view HoldButton(question: Holdable) {
   live subject = question.entry.printed.subject
   var is_open = false
 
@@ -47,7 +54,7 @@ view HoldDialog(question: Holdable, on.close) {
   </FormDialog>
 }
 
-pub view ReleaseButton(ruling: Ruling) {
+view ReleaseButton(ruling: Ruling) {
   live decision = calls.deciding_on(ruling)
 
   <button
