@@ -49,6 +49,14 @@ pub fn check_in_office(db: State, id: Int, field: Str) {
 }
 
 fn check_office_is_free(db: State, id: Int, office: Str) {
+  claim if succeeds {
+    every other_id: Int {
+      if other_id != id and db.ministers.row(other_id) is some(other) {
+        other.post.office != office
+      }
+    }
+  }
+
   name = unicode.name_key(office)
   for other in all(db) {
     if other.id != id and unicode.name_key(other.post.office) == name {

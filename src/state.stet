@@ -110,8 +110,8 @@ pub State is saved_state.Stored {
     rules.check_written(before, after, edit tx)
     rules.check_written_answers(before, after, edit tx)
 
-    // These are about all of the rows, so they're proved and never run. The `if` leaves out the tests
-    // that break a rule on purpose. Nothing else may skip a proof.
+    // These are about all of the rows, so they're proved and never run. The `if` leaves out the
+    // tests that break a rule on purpose. Nothing else may skip a proof.
     if not tx.skips_proof {
       // A record that's in order stays so.
       proved require if brief.papers_are_in_order(before) { brief.papers_are_in_order(after) }
