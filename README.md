@@ -1,120 +1,77 @@
 # The Members' Question Paper
 
-A small legislature's question list. Members submit questions to ministers and rank their own. The clerk sets up each sitting, publishes the list that the app proposes, and records the answers. Unreached questions return to the pool at no cost, and anyone can read and search the published papers. A member can ask for a written answer instead: the clerk sends the question from the pool's list of requests, it gets a W number and is due in 14 days, and anyone can see which offices are late. NOTES.md has the rules, and any question that's open.
+This web app shares a small legislature's question time fairly. Members submit questions to ministers and rank their own. For each sitting the app proposes a list, which the clerk publishes as a numbered *paper*. The clerk then records the answers. Each answer costs its member a *turn*, and members with fewer turns go first. A question that isn't reached costs nothing, and returns to the *pool* of waiting questions. Anyone can read and search the papers.
 
-The clerk can hold a question back, and it stays held even if it's reworded. A waiting question that has the same office as another, and the same subject or text, is marked "Also asked" for the clerk. Its member sees that too, if the other is their own or has been published. That's only advice, so a copy of a held question is marked but isn't held, and **one that's put in other words isn't marked at all.** The clerk still has to read each list before publishing it.
+A member can ask for a written answer instead. The clerk then sends the question, which gets a W number and is due in 14 days. The clerk can also *hold* a question back, giving a reason, and is warned by "Also asked" when a waiting question repeats another. NOTES.md has the full rules.
 
-An answer is credited to whoever holds the office when it's recorded, and not on the day of the sitting. So **record a sitting's answers before entering a later change of holder.**
+## A first sitting
+Start an empty server from this folder. It saves in data/, so move that aside first if you have one.
 
-## Starting it
+    ADMIN_EMAIL=clerk@example.com ADMIN_PASSWORD=a-long-password stet run
 
-    ADMIN_EMAIL=clerk@example.com ADMIN_PASSWORD=a-long-password stet run --watch
+1. Open http://127.0.0.1:8080, press **Member sign-in**, and sign in with that address and password.
+2. Press **Add the ministers**. Enter the office "Minister for Health", held by "Hal", and press **Add**.
+3. Go to **Sittings** and press **People**. Enter the name "Ann" and the email ann@example.com, and press **Invite**. The server prints her invitation instead of mailing it.
+4. Open the printed link in a private window. Enter "another-password", press **Set password** and **Sign in with it**, and sign in as Ann.
+5. Press **Ask a question**. Choose the minister, give the subject "Beds" and any question, and press **Submit**. Do the same for "Wards".
+6. Back in the clerk's window, go to **Sittings**. Enter today's date and 2 places, tick the minister, and press **Set it up**. The app proposes "Beds" and then "Wards". Press **Publish** and **Publish it**.
+7. Press **Record answers**. Type an answer under "Beds", and press **Record**. Then press **Close the sitting** and **Yes, go ahead**.
 
-Open http://127.0.0.1:8081, sign in as that clerk, add the ministers and invite the members. Invitations go by mail, which `stet run` prints. Set up a sitting for today to try a paper from start to finish. With no settings the server starts too, but nobody can sign in. `stet run --watch` and the tests need Node 22.15 or later.
+**Latest** now shows paper 1 with "1 answered · 1 not reached", and **Turns** gives Ann one turn. **Pool** has "Wards" as "Carried forward", ready for the next sitting.
 
-    stet prove --thorough
-    stet test --thorough --scripts    # The scripts need Chromium and Python 3.
-    slow/repeats.sh                   # the largest test of matches, which takes about four minutes
-    stet accept                       # after a change to the saved types
+## Limits
+- A member can have 300 unpublished questions, and a withdrawn one counts until it's a year old. A sitting can have 60 places. A subject can have 80 characters, a question 1,000, an answer 5,000, a hold's reason 500 and a name 100. A search can have 20 words.
+- **"Also asked" is only advice, so read each list before publishing it.** It misses a question that's put in other words. It also misses one whose subject and text both differ from the original's, if only by punctuation, a control character or the blank Braille cell, U+2800. It compares only a held question's present words and office, so its member can change those and submit the first ones again unnoticed.
+- An answer is credited to whoever holds the office when it's recorded. So **record a sitting's answers before entering a later change of holder.**
+- A question that's withdrawn on its sitting's day, or later, costs a turn if the clerk then records its answer, though the dialog says that it won't. The paper then no longer shows the withdrawal.
+- A member who's made a clerk is said to have left, in the pool and among the requests. "Also asked" calls a match "Waiting" though its member has left.
+- A name under Turns only searches for its letters, so "Ann" finds "Planning" too.
+- Inviting an address that's already invited replaces that person, with no warning, if they haven't accepted yet. An address can't be changed, and a new account has no turns.
+- My questions has no pages, so it takes seconds to open for a member who has asked thousands. A paper whose 60 answers are all large tables takes about 2.5 s, or 15 s if they're nothing but tabs and line breaks.
+- After the server is killed, a data file that's cut short still starts, without its latest changes. So **check the latest paper and W number after moving the data.**
 
 ## What's proved
-A rule about what's saved holds for every action, even one that's added later, unless it names one, such as Publish. Most of them are in `State.rules` in src/state.stet, and those are also checked as each change is saved. src/brief.stet says exactly what words such as "waiting" and "fair" mean.
+The prover checks these for every input. A rule about what's saved holds for every action, even one that's added later, unless it names one, such as Publish. src/brief.stet defines words such as "waiting" and "fair".
 
-The proofs share these gaps:
-- **They cover the server, and not the page.** That the page shows what it's sent, and that a button sends back what was on the screen, are only tested.
-- They take Stet's store and sign-in on trust. That the list of people follows their accounts, and so who counts as a serving member, is only tested.
+**Every published paper is fair.** It has only eligible questions, each once, and leaves no place empty while one waits. Nobody gets a second place while another with an eligible question has none. Each place goes to the member with fewest places, then fewest turns, then the longest wait, then the lowest id, and to their highest-ranked eligible question. Publish saves just the list that the clerk saw, or nothing. It's only tested that ids follow the order of invitation, and that moving a question gives the ranks that were meant.
+
+**Only an answer in the chamber costs a turn,** and only to the member who asked. Closing a sitting returns each question that isn't answered, withdrawn or sent to the pool. A question that's withdrawn before its sitting's day costs no turn, but dating the withdrawal is only tested.
+
+**A question belongs to its member.** Nobody else can change it, and nobody can delete it. Its wait never moves, its wording is fixed once it's published, and withdrawing it is final. A member can't pass their limit of unpublished questions, but that it's 300 is only tested. That its member is never removed isn't proved, but is checked on every change.
+
+**Only a clerk makes or ends a hold,** and a rewording leaves it in place. Release ends a hold only if the wording and the reason are those that the clerk saw, but that wouldn't cover a new way to end one. Hold is refused if the hold has changed since they looked. That it's refused if the wording has changed is only tested.
+
+**A published paper's numbers, wording and names never change.** An answer names whoever held the office when it was recorded, unless an earlier release saved it with no name. Once its paper has been closed with it, changing or removing it leaves a mark for good. Today's actions give the mark the right date, for written answers too, but a new action's date would only be checked as it's saved, to within a day or so.
+
+**Reopening a closed paper after its day and closing it again** leaves its answers, its unreached questions and any call-off as they were. That assumes that a called-off paper has no answer, and that no earlier call-off is still set aside. It's only tested that a visitor then gets the very same replies, and what happens if something is done in between.
+
+**Written questions are numbered from W1 with no gaps.** A sent question never changes, is due in 14 days, and is never then listed or answered in the chamber. Changing or removing its answer leaves a mark. It's overdue just if its due date has passed and it's neither answered nor withdrawn. The days late, the day of a withdrawal, the links to and from papers, a member's view of their own, and the lists of requests and written questions, with their filters and counts, are only tested.
+
+**Whatever "Also asked" shows is a match,** and a waiting copy of a held question always has that warning for the clerk. It's only tested that the warning lists the held one and calls it held, that every other match is found, and that their labels, order and count are right. So is which differences in typing are ignored. That the papers' index gives only what's in it is checked on every call.
+
+**Members and visitors can't see anyone else's unpublished questions.** What they read, and the replies to their own actions, don't depend on another member's unpublished questions, requests or holds. That covers the calls that src/privacy.stet lists. The rest, which are for accounts or the clerk, and any that's added later, are only tested, and so is that an open page is sent nothing when another's question changes. Neither covers how long a reply takes, or what a paper's order implies (see Privacy in NOTES.md).
+
+All of the proofs share these gaps:
+- They cover the server, and not the page. It's only tested that the page shows what it's sent, and that a button sends back what was on the screen.
+- They trust Stet's store and sign-in. That the list of people follows their accounts, and so who counts as a serving member, is only tested.
 - They say nothing of a call that panics or runs out of memory.
-- They mostly say what can't happen. That a valid action goes through is proved of submitting, releasing and sending a question, and is only tested of the rest.
-- Some need the saved data to be in order already. That's proved of a new server and kept by every change. Of an earlier release's data, a start checks only that the earlier papers are closed. The rules about withdrawn marks, W numbers and true matches take the rest on trust.
-
-**Every paper that's published is fair.** A question is *eligible* if it's waiting, isn't held or asked for in writing, its minister attends and its member still serves.
-- A paper has only eligible questions, each once, and leaves no place empty while one waits. So a question that's answered, withdrawn or sent isn't listed again.
-- No member is two places ahead of one who has an eligible question left, so nobody gets a second while another has none.
-- Each place goes to the member with fewest places so far, then fewest turns, then the oldest eligible question, then the lowest id. That ids are in the order of invitation is only tested.
-- It goes to their highest-ranked eligible question. That moving a question gives the ranks that its member meant is only tested.
-- Each entry prints its own question's words, member and minister, and the heading names just the ministers who attend.
-- Publish saves just the list that the clerk saw, with that sitting's places and ministers, or nothing.
-
-**A question that wasn't reached costs no turn, and comes back.**
-- A turn is an answer in the chamber, and is only charged to the member who asked.
-- A question that was withdrawn before its sitting's day costs no turn. That a withdrawal is dated rightly is only tested. One that's withdrawn on the day or later can still be recorded as answered, and then costs a turn.
-- Closing a sitting changes nobody's turns and no question. It puts every question that isn't answered, withdrawn or sent back in the pool.
-
-**A question belongs to its member.**
-- Only they can submit, reword, rank or withdraw it, ask for it in writing or take that back. Nobody can delete it.
-- Its wait never moves, and its rank only changes while it's in the pool.
-- It can't be reworded once it has been published or sent, withdrawn while it has an answer, or revived once it's withdrawn.
-- A published question is recorded as withdrawn on its last paper just when its member withdraws it, and for good. The page doesn't show that if the question was answered anyway.
-- A member can't go past their limit of unpublished questions, and isn't refused for want of room below it. A withdrawn one counts until it's a year old. That the limit is 300 is only tested.
-- It's put to a minister who's on the list, and no minister is ever removed. That its member is never removed isn't proved, but is checked on every change.
-
-**Only a clerk ends a hold.**
-- Only a clerk holds a question, changes the reason or ends the hold. If its member rewords it, it stays held, and is marked as reworded until a clerk rules again.
-- Release ends a hold just if the wording and the reason are those that the clerk saw. It's the only action that ends one today, and this wouldn't cover a new one.
-- Hold is refused if the question's hold has changed since the clerk looked. That it's also refused if the wording has changed is only tested.
-- The reworded questions that are found for a proposal are just those that would be eligible if released.
-
-**A published paper never changes, and nor does an answer on the record without a mark.**
-- Only a clerk changes the ministers or the sittings, publishes or closes a paper, or records an answer.
-- A paper's list, numbers, wording and names never change. When a paper is read, each entry has its own answer and marks.
-- An entry is "Not reached" just if it has no answer, and either it was still on the paper when the sitting ended or it has been sent for a written answer. So on a closed paper, one that was withdrawn after the sitting's day is never "Withdrawn".
-- Once a closed paper's day has passed, Reopen and then Close leave its answers, their names and marks, which entries are "Not reached" and whether it was called off just as they were (src/reopening_proofs.stet). That assumes that a called-off paper has no answer, and that Close has cleared any call-off that an earlier Reopen set aside. That a visitor is then sent the very same replies, and what happens if something is done in between, are only tested.
-- If Close is told what its button said, it calls a sitting off just if the button said so.
-- A paper is closed before the next is published. Answers are only added or removed while their paper is open.
-- An answer names whoever held the office when it was recorded, and keeps that name until it's removed. One that an earlier release saved with no name is read with the name that its paper printed.
-- An answer goes on the record when its paper is closed with it. From then on, changing or removing it leaves a mark, for good. An answer that isn't on the record gets no mark.
-- Recording, correcting and removing an answer give any mark that day's date. For any new action the date isn't proved, but is checked on every change, to within a day or so. The same goes for written answers.
-
-**Written questions keep their numbers, and cost no turn.**
-- A request is only made with a new question or in the pool, and can't be taken back once it's sent.
-- Only a clerk sends a question, and only a request that's in the pool, isn't held, and whose member serves and office isn't retired. Send takes any such request that's still as the clerk saw it, and dates it today.
-- W numbers run from 1 with no gaps, and no question has two.
-- A sent question has its own words, member and minister, and is due 14 days after the day it's sent. None of that ever changes.
-- It's never put on another paper or answered in the chamber. Sending it and answering it change nobody's turns.
-- Only a clerk records, corrects or removes its answer. Recording saves what they gave, and removing removes only what they saw.
-- The answer names whoever held the office when it was recorded. It's never dated before the question was sent, and can't be recorded or corrected with a day after today.
-- Changing the answer's words or its day, or removing it, leaves a mark, for good. A first answer has none.
-- A sent question is marked as withdrawn just when its member withdraws it, and for good. It's never both withdrawn and answered.
-- It's shown with its own words, dates, answer and marks, and is overdue just if its due date has passed and it's neither answered nor withdrawn.
-
-The days late, the day of a withdrawal, the links to and from a paper, the list of requests, the list of written questions with its filters and counts, and a member's view of their own are only tested.
-
-**What's shown as "Also asked" is a match.**
-- Each match is another question to the same office, with the same subject or text, and isn't withdrawn unless it was answered or is held. It has its own subject, member and link. A mark lists from one to three.
-- A waiting question that matches a held one is always in the clerk's pool, and is marked wherever it's listed for them. That the mark lists the held one, and calls it held, is only tested.
-- **That compares only the held question's present words and office.** If its member changes those and submits the first ones afresh, there's no mark. Nor is there if the subject and the text each differ by any punctuation, or by a control or blank character that Unicode doesn't call default-ignorable (NOTES.md).
-- The compiler checks that only the pool, a proposal, the requests and My questions use the code that finds matches, and reading those changes nothing.
-
-That "the same" ignores just capitals, extra spaces and Unicode's default-ignorable characters is only tested. So are that every other match is found, where each stands, their order and the count of the rest. That the papers' index gives only what's in it is checked on every call.
-
-**Members and visitors can't see anyone else's unpublished questions** (src/privacy.stet).
-- What they get from the papers, the written questions, the archive, the turns, the sittings and My questions, with its matches, doesn't depend on anyone else's questions, requests or holds, apart from what has been published. That includes refusals.
-- Nor does the reply to submitting, rewording, ranking or withdrawing a question, or to asking in writing or taking that back.
-- Doing any of those to an unpublished question changes nothing that another member or a visitor can read. Nor does asking in writing for a carried question, or holding or releasing one.
-- The compiler checks that a call can only look inside a question through one function, which lets in just its member and a clerk.
-
-Apart from that last check, the privacy proofs cover only the calls that src/privacy.stet lists. The rest, which are for accounts or for the clerk, and any that's added later, are left to src/access.tests. That an open page is sent nothing when someone else's question changes is only tested. How long a reply takes isn't covered, and nor is what a paper's order implies (NOTES.md, under Privacy).
+- They mostly say what can't happen. That a valid action goes through is proved only of submitting, releasing and sending a question.
+- Some need the saved data to be in order already. That's proved of a new server, and every change keeps it so. For an earlier release's data, a start checks only that the earlier papers are closed, and the rest is trusted.
 
 ## What's only tested
-Everything else, including dates, the figures on the page of turns and the clerk's reasons, stale screens, lost replies, crashes, search and all of the page.
-- src/rules.tests breaks each rule on purpose, and tries every short list on a few small pools, to see that only the fair one is taken.
-- src/session.tests compares runs of ten sittings, with and without written questions, with a clerk's working by hand.
-- src/corrections.tests does the same for the marks, over drawn runs of answers, closings and reopenings.
-- src/reopening.tests does the same for whether a sitting was held, and checks that a visitor's replies don't change when it's reopened and closed.
-- src/repeats_by_hand.tests does the same for "Also asked" and the order of its matches, as the clerk and each member see it.
-- src/topics.tests tries every character there is, to see that matching ignores just the default-ignorable ones.
-- src/tables.tests measures tables of up to 30 columns in an answer, in Chromium, at a desk's and a phone's width and with the print styles. A paper of 60 answers, each a table of 800 figures, opens in about 2.5 s. If each is 5,000 tabs and line breaks, that's 15 s.
-- src/races.tests plays each race with its calls arriving in every order. It also simulates them arriving at once, which tries only a sample of the server's task orders.
-- src/access.tests plays scenes with and without a secret question, ranking, rewording, request, withdrawal or hold, and compares what every route sends an outsider.
-- test/old_data.py starts the built server on a small data folder that an earlier release wrote.
-- test/years.py puts 100 papers through the built server, and then has ten members submit all that it will take, and reword it all once it's held.
-- test/written.py sends 5,000 of the longest written questions through it, several at a time, and gives each the longest answer. The page of them then takes under 10 ms, and a search, which reads every word, about 0.6 s.
-- test/repeats.py gives it 400 papers, 5,000 written questions and 3,000 waiting ones, all of the longest and all matching, and slow/repeats.sh fills all 60 places on each paper too. The pool then takes about 1.2 s, a proposal or the requests 0.7 s, and a member's questions 0.2 s. With as many published, but 300 waiting and a match or so for each, none takes much over 0.1 s.
+Everything else is only tested, including the whole page, search, dates, the figures under Turns and the reasons for a list's order. Most tests run the real page and server together, some with stale screens, lost replies or crashes. Others break each rule on purpose, or compare random runs with a clerk's working by hand. Races are played with their calls in every order, but only a sample of the server's own task orders is tried.
 
-## Finding your way
-- src/ is the server. Start with model.stet and state.stet. record.stet works out turns and where a question stands, allowance.stet limits a member's questions, and access.stet says who may see what. Written questions are sent in requests.stet, answered in written_answers.stet and read in written.stet. repeats.stet finds matches, by the topics of topics.stet. brief.stet, privacy.stet, reopening_proofs.stet, proposal_proofs.stet and repeat_proofs.stet are only for proofs.
-- site/src/ is the page, with a file for each screen. It uses Stet's look, data tables, sortable list, dialogs, menus and toasts. Ministers are chosen with a plain select and checkboxes, and not the combobox, since there are only a few. A table in an answer is a plain one, and not a data table, since its rows have no fixed fields or headings, and a data table that's too wide loses columns in print.
-- A clerk can make another clerk, as for a handover. Each sees every question, and can demote or remove the other.
+The scripts in test/ open an earlier release's data, and fill the built server with years of questions. With 400 full papers, 5,000 written questions and 3,000 waiting ones that all match, the pool takes about 1.2 s.
+
+## Working on it
+The tests and `stet run --watch`, which follows your edits at http://127.0.0.1:8081, need Node 22.15 or later. The scripts also need Chromium and Python 3.
+
+    stet prove --thorough
+    stet test --thorough --scripts
+    slow/repeats.sh    # the largest test, which takes about four minutes
+    stet accept        # after a change to the saved types
+
+The server is in src/, where model.stet and state.stet are the place to start. AGENTS.md says where the rest is. The page is in site/src/, with a file for each screen, and uses Stet's own parts with two exceptions. Ministers are too few to need the combobox. A table in an answer isn't a data table, since it has no fixed headings, and a wide one would lose columns in print.
 
 ## Putting it online
 Stet's pages are experimental.
