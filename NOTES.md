@@ -1,6 +1,6 @@
 # Notes
 
-No question about the spec is open.
+No question about the spec is open. README.md has the limits.
 
 ## Rules that must always hold
 ### Who may see and do what
@@ -81,9 +81,8 @@ No question about the spec is open.
   ranked. So one old question, ranked last, keeps them first among those with the same turns.
 - Turns are counted over all the papers and don't start again. So a new member goes first in each
   round until they've caught up.
-- If two members tie on both turns and wait, the one who was invited first goes first.
 - Every day, such as a sitting's or a due date, is that of the server's time zone.
-- A sitting has 1 to 60 places and at least one minister, and can't be set for a day that has passed.
+- A sitting has at least one place and one minister, and can't be set for a day that has passed.
 - The clerk can't rearrange a proposal. They can change the places and the ministers, or hold a
   question, and the list is then proposed afresh. So a hold can give one member's place to another's
   second question, and the paper doesn't say so.
@@ -91,8 +90,8 @@ No question about the spec is open.
   One is open at a time, so the clerk closes it before publishing the next.
 - Numbers belong to a paper, and start at 1. A carried question keeps its number on the old paper,
   gets another on the new one, and each links to the other.
-- A search finds the published questions that have all of its words, of which there can be 20.
-  Written ones come among the papers by the day they were sent, ahead of a paper for the same day.
+- A search finds the published questions that have all of its words. Written ones come among the
+  papers by the day they were sent, ahead of a paper for the same day.
 
 ### Calling off and reopening
 - Closing a sitting before its day calls it off. The button says whether it will, and is refused if
@@ -114,9 +113,9 @@ No question about the spec is open.
   Releasing a question that isn't held changes nothing.
 
 ### Withdrawals
-- Nobody else gets a withdrawn question's place, and it costs no turn, however often a member gives
-  one up. But if it's withdrawn on or after the sitting's day the clerk can still record its answer,
-  so that nobody saves a turn by withdrawing a question that they've asked.
+- Nobody else gets a withdrawn question's place, and a member may give up any number of places. Its
+  answer can only be recorded if it was withdrawn on or after the sitting's day. That's so that nobody
+  saves a turn by withdrawing a question that they've asked.
 - A paper shows it as "Withdrawn", unless the paper is closed and the withdrawal came after the
   sitting's day, or after the sitting ended or was called off. It's then "Not reached" and "Withdrawn
   later", and counts so under Turns. A call-off doesn't count if the sitting is reinstated or held
@@ -126,8 +125,8 @@ No question about the spec is open.
 ### Answers, spoken and written
 - A spoken answer is recorded while its paper is open, from the day of the sitting. It can be
   corrected at any time, and removed while its paper is open, which gives the turn back.
-- An answer is credited to whoever holds the office when it's recorded, and a search for that name
-  finds it. One that an earlier release saved with no name has the paper's.
+- A search finds an answer by the name that it's credited to. One that an earlier release saved with
+  no name has the paper's.
 - A mark gives the day of the latest change, and is shown wherever the question is. It's "corrected
   on" if the words or a written answer's day are changed. It's "An answer was removed on", without the
   old words, after a removal, even if the question is then withdrawn or carried forward. Any answer
@@ -150,10 +149,10 @@ No question about the spec is open.
 - Sending mails nobody. The question leaves the pool, and is printed with its words, member and
   minister as they stand. If it was carried, its last entry stays "Not reached", and each links to the
   other, even if the paper is reopened or the question is withdrawn.
-- It's due 14 days after the day that it's sent, and overdue from the day after that. It stays due if
-  its member leaves or its office is retired, and is due on that day again if its answer is removed.
-- An answer has up to 5,000 characters. It was received today, unless the clerk gives an earlier day,
-  back to the day that it was sent. If that's after the due date, it shows how many days late it was.
+- It stays due if its member leaves or its office is retired, and is owed again, by its original due
+  date, if its answer is removed.
+- An answer was received today, unless the clerk gives an earlier day, back to the day that the
+  question was sent. If that's after the due date, it shows how many days late it was.
 - The page of written questions has the highest number first. Each is just one of awaited, overdue,
   answered and withdrawn, so to see all that are still owed, choose both awaited and overdue.
   "Awaited" and "Answered" have colors that are easy to tell apart.
@@ -163,11 +162,9 @@ No question about the spec is open.
 ### Also asked
 - Two different questions *match* if they're to the same office and have the same subject or the same
   text, ignoring capitals and extra spaces. An office stays the same when its name or holder changes.
-- A line break counts as a space. Accents and punctuation count, but not how an accent was typed.
+- A line break counts as a space. Accents count, but not how an accent was typed.
 - A character is *invisible* if Unicode calls it default-ignorable, as it does a zero-width space or a
-  soft hyphen. Matching ignores it wherever it is, but the words are saved as they were typed. Control
-  characters and the blank Braille cell, U+2800, still count.
-- A held question matches only by its present words and office.
+  soft hyphen. Matching ignores it wherever it is, but the words are saved as they were typed.
 - A withdrawn question doesn't count, unless it was answered or the clerk was holding it. If the clerk
   releases it afterward, from a screen that still showed it, it stops counting.
 - A waiting question that has a match is marked "Also asked" in the pool, on a proposal and its list
