@@ -61,7 +61,7 @@ All of the proofs share these gaps:
 ## What's only tested
 Everything else is only tested, including the whole page, search, dates, the figures under Turns and the reasons for a list's order. Most tests run the real page and server together, some with stale screens, lost replies or crashes. Others break each rule on purpose, or compare random runs with a clerk's working by hand. Races are played with their calls in every order, but only a sample of the server's own task orders is tried.
 
-The scripts in test/ open an earlier release's data, and fill the built server with years of questions. With 400 full papers, 5,000 written questions and 3,000 waiting ones that all match, the pool takes about 1.2 s.
+The scripts in test/ open an earlier release's data, and fill the built server with years of questions. With 400 full papers, 5,000 written questions and 3,000 waiting ones that all match, the pool takes from 0.4 to 1.2 s, depending on the machine.
 
 ## Working on it
 The tests and `stet run --watch`, which follows your edits at http://127.0.0.1:8081, need Node 22.15 or later. The scripts also need Chromium and Python 3.
